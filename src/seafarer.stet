@@ -1,0 +1,17 @@
+// What the crewing office knows about a seafarer.
+import time { Date }
+import ./names { Code, Name }
+
+pub type TourDays = Int where 1 <= it <= 3650
+
+// The last day on which each kind of certificate is valid.
+pub type Certificates = Map<Code, Date> where it.size <= 100, "may have at most 100 certificates"
+
+pub type Ports = Set<Code> where it.size <= 1000, "may have at most 1,000 ports"
+
+pub data Seafarer {
+  name: Name,
+  tour_days: TourDays,  // A contract ends this many days after the day of joining.
+  certificates: Certificates,
+  ports: Ports,  // Where they may join or leave a ship.
+}
