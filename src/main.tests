@@ -50,3 +50,50 @@ test "a login can't be enrolled twice, and trying doesn't spoil the invitation" 
     expect join("ann", invitation).status() == 204
   })
 }
+
+data Sailor { id: Text, client: TestClient }
+
+fn sailor(office: TestClient, name: Str) -> Sailor {
+  enrolled = enroll(office, name)
+  expect join(name, enrolled.text_at("invitation")).status() == 204
+  Sailor { id: enrolled.text_at("id"), client: log_in(name) }
+}
+
+test "a new invitation replaces a forgotten password" {
+  with_server(() => {
+    office = log_in("office")
+    ann = sailor(office, "ann")
+    invitation = office.post("/seafarers/{ann.id}/invitation", "").text_at("invitation")
+    expect ann.client.get("/seafarers/{ann.id}").status() == 401
+    expect join("ann", invitation).status() == 204
+    expect log_in("ann").get("/seafarers/{ann.id}").status() == 200
+  })
+}
+
+test "a seafarer gives their own readiness, and nobody else's" {
+  with_server(() => {
+    office = log_in("office")
+    (ann, bo) = (sailor(office, "ann"), sailor(office, "bo"))
+    path = "/seafarers/{ann.id}/readiness"
+    expect ann.client.put(path, `{"from":"2027-03-05"}`).status() == 200
+    expect ann.client.put(path, `{"from":"2027-03-05","until":"2027-03-04"}`).status() == 400
+    expect bo.client.put(path, `{"from":"2027-04-01"}`).status() == 404
+    expect bo.client.get("/seafarers/{ann.id}").status() == 404
+    expect office.get("/seafarers").text_at("seafarers.0.readiness.from") == "2027-03-05"
+    expect ann.client.delete(path).json_at("readiness") == "null"
+  })
+}
+
+test "only a crewing officer changes papers, and those that aren't sent stay" {
+  with_server(() => {
+    office = log_in("office")
+    ann = sailor(office, "ann")
+    path = "/seafarers/{ann.id}"
+    expect ann.client.patch(path, `{"tour_days":30}`).status() == 403
+    expect office.patch(path, `{"ports":["Suez"]}`).status() == 400
+    expect office.patch(path, `{"certificates":{"Deck":"2030-01-01"}}`).status() == 400
+    expect office.patch(path, `{"ports":["suez"]}`).status() == 200
+    expect ann.client.get(path).json_at("ports") == `["suez"]`
+    expect ann.client.get(path).int_at("tour_days") == 90
+  })
+}

@@ -1,4 +1,5 @@
 // What the crewing office knows about a seafarer.
+import json { Json }
 import time { Date }
 import ./names { Code, Name }
 
@@ -9,9 +10,14 @@ pub type Certificates = Map<Code, Date> where it.size <= 100, "may have at most 
 
 pub type Ports = Set<Code> where it.size <= 1000, "may have at most 1,000 ports"
 
+// The days on which someone can join a ship, including both ends.
+pub data Readiness is Json { from: Date, until: Date? = none }
+  where not (until is some(last) and last < from), "can't end before it begins"
+
 pub data Seafarer {
   name: Name,
   tour_days: TourDays,  // A contract ends this many days after the day of joining.
   certificates: Certificates,
   ports: Ports,  // Where they may join or leave a ship.
+  readiness: Readiness? = none,
 }

@@ -2,15 +2,25 @@
 import error
 import json { Json }
 import server/auth
-import server/http { Created, Reply, Request, Response, Staff }
+import server/http { Created, Reply, Request, Response, SignedIn, Staff }
 import server/members
 import server/password_reset
 import server/verbs { Verbs }
+import ./access
 import ./names { Name }
-import ./seafarer { Certificates, Ports, Seafarer, TourDays }
-import ./state { database }
+import ./paging { PageWanted }
+import ./seafarer { Certificates, Ports, Readiness, Seafarer, TourDays }
+import ./state { database, State }
 
-pub fn add_routes(edit router: http.Router<Text>) { router.write("POST /seafarers", enroll) }
+pub fn add_routes(edit router: http.Router<Text>) {
+  router.write("POST /seafarers", enroll)
+  router.read("GET /seafarers", list)
+  router.read("GET /seafarers/:id", show)
+  router.write("PATCH /seafarers/:id", change_papers)
+  router.write("PUT /seafarers/:id/readiness", give_readiness)
+  router.write("DELETE /seafarers/:id/readiness", withdraw_readiness)
+  router.write("POST /seafarers/:id/invitation", invite_again)
+}
 
 data NewSeafarer is Json {
   login: Text,
@@ -37,4 +47,109 @@ fn enroll(officer: Staff<Text>, request: Request, new: NewSeafarer) -> Response 
   })
 
   response.with_token("invitation", invitation)
+}
+
+// For an invitation that has run out, or a forgotten password, which stops working.
+fn invite_again(officer: Staff<Text>, request: Request, id: Str) -> Response {
+  invitation = auth.new_token()
+  response = database.write(request, officer, (state, tx) => {
+    if not state.seafarers.has(id) { fail error.not_found() }
+    account = tx.members.get(id) else panic("every seafarer has an account")
+    permission = members.as_staff(officer)
+    members.set_password(edit tx, id, members.no_password(), permission, database)
+    _ = password_reset.invite_by_hand(edit tx, account.name, invitation, permission, database)
+    Created(Enrolled { id }).respond()
+  })
+
+  response.with_token("invitation", invitation)
+}
+
+data SeafarerView {
+  id: Text,
+  name: Text,
+  tour_days: Int,
+  certificates: Certificates,
+  ports: Ports,
+  readiness: Readiness?,
+}
+
+SeafarerView is Json { writes_null = true }
+
+fn view(id: Str, seafarer: Seafarer) -> SeafarerView {
+  Seafarer { name, tour_days, certificates, ports, readiness } = seafarer
+  SeafarerView { id, name, tour_days, certificates, ports, readiness }
+}
+
+data SeafarerPage { seafarers: List<SeafarerView>, next: Text? }
+SeafarerPage is Json { writes_null = true }
+
+fn list(_: Staff<Text>, request: Request, wanted: PageWanted) -> SeafarerPage {
+  database.read(request, state => {
+    page = state.seafarers.all().page(wanted.from, wanted.limit, (id, each) => view(id, each))
+    SeafarerPage { seafarers: page.items, next: page.next }
+  })
+}
+
+fn show(caller: SignedIn<Text>, request: Request, id: Str) -> SeafarerView {
+  database.read(request, state => view(id, access.seafarer(state, caller, id)))
+}
+
+// A field that's left out stays as it is, and one that's sent is replaced as a whole.
+data PaperChanges {
+  name: Name? = none,
+  tour_days: TourDays? = none,
+  certificates: Certificates? = none,
+  ports: Ports? = none,
+}
+
+PaperChanges is Json { null_is_none = false }
+
+fn change_papers(
+  officer: Staff<Text>,
+  request: Request,
+  id: Str,
+  changes: PaperChanges,
+) -> Response {
+  database.write(request, officer, (state, _) => {
+    was = error.found(state.seafarers.get(id))
+    changed = Seafarer {
+      name: changes.name else was.name,
+      tour_days: changes.tour_days else was.tour_days,
+      certificates: changes.certificates else was.certificates,
+      ports: changes.ports else was.ports,
+      readiness: was.readiness,
+    }
+
+    save(edit state, id, changed)
+  })
+}
+
+fn give_readiness(
+  caller: SignedIn<Text>,
+  request: Request,
+  id: Str,
+  readiness: Readiness,
+) -> Response {
+  set_readiness(caller, request, id, readiness)
+}
+
+fn withdraw_readiness(caller: SignedIn<Text>, request: Request, id: Str) -> Response {
+  set_readiness(caller, request, id, none)
+}
+
+fn set_readiness(
+  caller: SignedIn<Text>,
+  request: Request,
+  id: Str,
+  readiness: Readiness?,
+) -> Response {
+  database.write(request, caller, (state, _) => {
+    changed = Seafarer { ..access.seafarer(state, caller, id), readiness }
+    save(edit state, id, changed)
+  })
+}
+
+fn save(edit state: State, id: Str, seafarer: Seafarer) -> Response {
+  state.seafarers.put(id, seafarer)
+  http.json_of(200, view(id, seafarer))
 }

@@ -21,7 +21,22 @@ pub State is saved_state.Stored {
     // A new table won't compile until it's listed here.
     State { seafarers } = after
 
-    by_officer = seafarers.all_changes(before.seafarers, (_, _, _) => tx.role >= officer_role)
-    tx.guard_rule("only a crewing officer changes a seafarer's papers", by_officer)
+    is_officer = tx.role >= officer_role
+
+    papers_by_officer = is_officer
+      or seafarers.all_changes(before.seafarers, (_, was, now) => has_same_papers(was, now))
+    tx.guard_rule("only a crewing officer changes a seafarer's papers", papers_by_officer)
+
+    own_readiness = seafarers.all_changes(before.seafarers, (id, was, now) => {
+      is_officer or id == tx.user_id or was?.readiness == now?.readiness
+    })
+
+    tx.guard_rule("only a seafarer or a crewing officer gives their readiness", own_readiness)
   }
+}
+
+fn has_same_papers(was: Seafarer?, now: Seafarer?) -> Bool {
+  was is some(earlier)
+    and now is some(later)
+    and Seafarer { ..earlier, readiness: later.readiness } == later
 }

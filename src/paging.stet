@@ -1,0 +1,6 @@
+import server/http
+
+pub type PageSize = Int where 1 <= it <= 200
+
+// The query of a route that lists rows. `from` is the `next` of the page before.
+pub data PageWanted is http.Query { from: Text = "", limit: PageSize = 50 }
