@@ -11,11 +11,13 @@ import server/members
 import server/saved_state
 import ./accounts
 import ./seafarer_routes
+import ./ship_routes
 import ./state { database, officer_role }
 
 fn add_routes(edit router: http.Router<Text>) {
   accounts.add_routes(edit router)
   seafarer_routes.add_routes(edit router)
+  ship_routes.add_routes(edit router)
   router.health("/healthz", () => true)
 }
 

@@ -97,3 +97,64 @@ test "only a crewing officer changes papers, and those that aren't sent stay" {
     expect ann.client.get(path).int_at("tour_days") == 90
   })
 }
+
+// A ship with one spare bed, whose master and mate are a protected pair.
+fn ship_json(master: Str, mate: Str, cook: Str) -> Text {
+  """
+    \{"name": "Tern", "beds": 4, "captain_post": "master", "protected_pairs": [["master", "mate"]],
+      "posts": [
+        {post_json("master", 24, master, "2027-03-25")},
+        {post_json("mate", 6, mate, "2027-03-28")},
+        {post_json("cook", 2, cook, "2027-09-01")}]}
+    """
+}
+
+fn post_json(post: Str, hours: Int, holder: Str, ends: Str) -> Text {
+  json.object()
+    .put("post", post)
+    .put("certificates", ["deck"])
+    .put("handover_hours", hours)
+    .put("holder", holder)
+    .put("contract_ends", ends)
+    .finish()
+}
+
+data Fleet { office: TestClient, master: Sailor, mate: Sailor, cook: Sailor, ship: Text }
+
+fn fleet() -> Fleet {
+  office = log_in("office")
+  (master, mate, cook) = (sailor(office, "max"), sailor(office, "mia"), sailor(office, "cal"))
+  id = office.post("/ships", ship_json(master.id, mate.id, cook.id)).text_at("id")
+  Fleet { office, master, mate, cook, ship: "/ships/{id}" }
+}
+
+test "a ship is shown to its captain and to crewing officers" {
+  with_server(() => {
+    Fleet { office, master, mate, ship, .. } = fleet()
+    expect office.get("/ships").text_at("ships.0.name") == "Tern"
+    expect office.get(ship).json_at("protected_pairs") == `[["master","mate"]]`
+    expect master.client.get(ship).text_at("posts.1.holder.seafarer.name") == "mia"
+    expect mate.client.get(ship).status() == 404
+  })
+}
+
+test "a ship is entered with a different holder for each post, and a bed for each" {
+  with_server(() => {
+    Fleet { office, cook, .. } = fleet()
+    ids = ["ann", "bo", "cy"].map(name => enroll(office, name).text_at("id"))
+    good = ship_json(ids[0], ids[1], ids[2])
+    for (body, code) in [
+      (ship_json(ids[0], ids[1], ids[1]), "already_assigned"),
+      (ship_json(ids[0], ids[1], cook.id), "already_assigned"),
+      (ship_json(ids[0], ids[1], "nobody"), "bad_request"),
+      (good.replace(`"beds": 4`, `"beds": 2`), "no_bed"),
+      (good.replace(`"cook"`, `"mate"`), "bad_request"),
+      (good.replace(`["master", "mate"]`, `["mate", "mate"]`), "bad_request"),
+      (good.replace(`["master", "mate"]`, `["mate", "bosun"]`), "bad_request"),
+    ] {
+      expect office.post("/ships", body).text_at("error") == code
+    }
+
+    expect office.post("/ships", good).status() == 201
+  })
+}

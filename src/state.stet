@@ -2,12 +2,23 @@
 import server/saved_state { Tx }
 import server/store
 import ./seafarer { Seafarer }
+import ./ship { Ship }
 
 // The role of a crewing officer's account. A seafarer's is 0.
 pub const officer_role = 1
 
+pub data ShipIndexes { seafarer: store.Index<Text> }
+
+pub ShipIndexes is store.Indexes<Text, Ship> {
+  // The key is unique, so no change can put someone on two ships.
+  fn add_keys(edit self, _id: Text, ship: Ship) {
+    for id in ship.people() { @seafarer.add_unique(id) }
+  }
+}
+
 pub type State {
   pub seafarers: store.Table<Text, Seafarer> = store.Table(),  // by the id of their account
+  pub ships: store.Table<Text, Ship, store.InMemory, ShipIndexes> = store.Table(),
 }
 
 pub State is store.Tables
@@ -19,7 +30,7 @@ pub State is saved_state.Stored {
 
   fn rules(before: State, after: State, edit tx: Tx) {
     // A new table won't compile until it's listed here.
-    State { seafarers } = after
+    State { seafarers, ships } = after
 
     is_officer = tx.role >= officer_role
 
@@ -32,6 +43,12 @@ pub State is saved_state.Stored {
     })
 
     tx.guard_rule("only a seafarer or a crewing officer gives their readiness", own_readiness)
+
+    by_captain = ships.all_changes(before.ships, (_, was, _) => {
+      is_officer or (was is some(ship) and ship.captain() == tx.user_id)
+    })
+
+    tx.guard_rule("only its captain or a crewing officer changes a ship", by_captain)
   }
 }
 

@@ -1,0 +1,9 @@
+// Every reason for which a change to a ship is refused. A case's name is its code in the API.
+import error
+
+pub table Refusal  | message: Literal {
+  already_assigned | "That seafarer is already aboard a ship, or booked to join one."
+  no_bed           | "There would be more people aboard than beds."
+}
+
+pub fn Refusal.error(self) -> error.Error { error.conflict("{@message}", code: "{self}") }

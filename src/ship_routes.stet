@@ -1,0 +1,94 @@
+// The routes that enter ships and show them.
+import error
+import json { Json }
+import time { Date }
+import server/http { Created, Reply, Request, Response, SignedIn, Staff }
+import server/verbs { Verbs }
+import ./access
+import ./names { Code, Name }
+import ./paging { PageWanted }
+import ./post { Contract, HandoverHours, Post }
+import ./refusal { Refusal }
+import ./ship { Beds, max_posts, Pair, Ship }
+import ./ship_view { ShipView }
+import ./state { database, State }
+
+pub fn add_routes(edit router: http.Router<Text>) {
+  router.write("POST /ships", create)
+  router.read("GET /ships", list)
+  router.read("GET /ships/:id", show)
+}
+
+data NewPost is Json {
+  post: Code,
+  certificates: List<Code>,
+  handover_hours: HandoverHours,
+  holder: Text,
+  contract_ends: Date,
+} where certificates.size <= 100, "may need at most 100 certificates"
+
+type NewPosts = List<NewPost> where 1 <= it.size <= max_posts, "must have 1 to 100 posts"
+type NewPairs = List<(Code, Code)> where it.size <= 100, "may have at most 100 pairs"
+
+data NewShip is Json {
+  name: Name,
+  beds: Beds,
+  posts: NewPosts,
+  captain_post: Code,
+  protected_pairs: NewPairs,
+}
+
+fn NewShip.position(self, field: Str, code: Str) -> Size {
+  error.check_field(
+    field,
+    @posts.find_where(each => each.post == code),
+    "must name the ship's posts",
+  )
+}
+
+fn NewShip.to_ship(self, state: State) -> Ship {
+  var posts = List<Post>(), pairs = List<Pair>()
+  for at, NewPost { post, certificates, handover_hours, holder, contract_ends } in @posts {
+    error.check(@position("posts", post) == at, "Two posts have the same code.")
+    error.check(state.seafarers.has(holder), "A post's holder isn't an enrolled seafarer.")
+    contract = Contract { seafarer: holder, ends: contract_ends }
+    posts.push(Post { code: post, certificates, handover_hours, holder: contract })
+  }
+
+  for (first, second) in @protected_pairs {
+    error.check(first != second, "A protected pair is two different posts.")
+    pairs.push(Pair {
+      first: @position("protected_pairs", first),
+      second: @position("protected_pairs", second),
+    })
+  }
+
+  captain_post = @position("captain_post", @captain_post)
+  Ship(@name, @beds, posts, captain_post, pairs) catch refusal { fail refusal.error() }
+}
+
+// A ship is entered with its present crew, so that no post is ever empty.
+fn create(officer: Staff<Text>, request: Request, new: NewShip) -> Response {
+  database.write(request, officer, (state, tx) => {
+    (id, ship) = (tx.new_id(), new.to_ship(state))
+    if state.ships.has_conflict(id, ship) { fail Refusal.already_assigned.error() }
+    state.ships.insert(id, ship)
+    Created(ship_view.of_ship(state, id, ship)).respond()
+  })
+}
+
+data ListedShip is Json { id: Text, name: Text }
+data ShipPage { ships: List<ListedShip>, next: Text? }
+ShipPage is Json { writes_null = true }
+
+fn list(_: Staff<Text>, request: Request, wanted: PageWanted) -> ShipPage {
+  database.read(request, state => {
+    page = state.ships.all()
+      .page(wanted.from, wanted.limit, (id, ship) => ListedShip { id, name: ship.name })
+    ShipPage { ships: page.items, next: page.next }
+  })
+}
+
+fn show(caller: SignedIn<Text>, request: Request, id: Str) -> ShipView {
+  database.read(request, state => ship_view.of_ship(state, id, access.ship(state, caller, id)))
+}

@@ -1,0 +1,61 @@
+// A ship as the API shows it.
+import json { Json }
+import time { Date }
+import ./post { Contract, Post }
+import ./ship { Ship }
+import ./state { State }
+
+pub data PersonView is Json { id: Text, name: Text }
+
+pub fn person(state: State, id: Str) -> PersonView {
+  name = state.seafarers.read(id, seafarer => copy seafarer.name)
+  PersonView { id, name: name else panic("a ship's people are all enrolled") }
+}
+
+pub data ContractView is Json { seafarer: PersonView, contract_ends: Date }
+
+fn contract(state: State, agreed: Contract) -> ContractView {
+  ContractView { seafarer: person(state, agreed.seafarer), contract_ends: agreed.ends }
+}
+
+pub data PostView {
+  post: Text,
+  certificates: List<Text>,
+  handover_hours: Int,
+  holder: ContractView,
+}
+
+pub PostView is Json { writes_null = true }
+
+pub fn of_post(state: State, post: Post) -> PostView {
+  PostView {
+    post: post.code,
+    certificates: post.certificates.map(code => Text(code)),
+    handover_hours: post.handover_hours,
+    holder: contract(state, post.holder),
+  }
+}
+
+pub data ShipView {
+  id: Text,
+  name: Text,
+  beds: Int,
+  captain_post: Text,
+  protected_pairs: List<(Text, Text)>,
+  posts: List<PostView>,
+}
+
+pub ShipView is Json { writes_null = true }
+
+pub fn of_ship(state: State, id: Str, ship: Ship) -> ShipView {
+  ShipView {
+    id,
+    name: ship.name,
+    beds: ship.beds,
+    captain_post: ship.posts[ship.captain_post].code,
+    protected_pairs: ship.pairs.map(
+      pair => (Text(ship.posts[pair.first].code), Text(ship.posts[pair.second].code))
+    ),
+    posts: ship.posts.map(post => of_post(state, post)),
+  }
+}
