@@ -13,11 +13,13 @@ import ./accounts
 import ./seafarer_routes
 import ./ship_routes
 import ./state { database, officer_role }
+import ./voyage_routes
 
 fn add_routes(edit router: http.Router<Text>) {
   accounts.add_routes(edit router)
   seafarer_routes.add_routes(edit router)
   ship_routes.add_routes(edit router)
+  voyage_routes.add_routes(edit router)
   router.health("/healthz", () => true)
 }
 

@@ -119,12 +119,34 @@ fn post_json(post: Str, hours: Int, holder: Str, ends: Str) -> Text {
     .finish()
 }
 
+// A call's id, which is also its port, and its day in March 2027. It lasts from 08:00 to 20:00.
+type Stop = (Str, Int)
+
+const rotterdam: Stop = ("rotterdam", 2)
+const suez: Stop = ("suez", 10)
+const colombo: Stop = ("colombo", 20)
+const singapore: Stop = ("singapore", 27)
+
+fn voyage(stops: [Stop]) -> Text {
+  calls = stops.map(
+    ((port, day)) => json.object()
+      .put("id", port)
+      .put("port", port)
+      .put("arrives", "2027-03-{day.zero_pad(2)}T08:00:00Z")
+      .put("departs", "2027-03-{day.zero_pad(2)}T20:00:00Z")
+      .finish()
+  )
+  "\{\"calls\": [{calls.join(", ")}]}"
+}
+
 data Fleet { office: TestClient, master: Sailor, mate: Sailor, cook: Sailor, ship: Text }
 
 fn fleet() -> Fleet {
   office = log_in("office")
   (master, mate, cook) = (sailor(office, "max"), sailor(office, "mia"), sailor(office, "cal"))
   id = office.post("/ships", ship_json(master.id, mate.id, cook.id)).text_at("id")
+  expect office.put("/ships/{id}/voyage", voyage([rotterdam, suez, colombo, singapore])).status()
+    == 200
   Fleet { office, master, mate, cook, ship: "/ships/{id}" }
 }
 
@@ -156,5 +178,30 @@ test "a ship is entered with a different holder for each post, and a bed for eac
     }
 
     expect office.post("/ships", good).status() == 201
+  })
+}
+
+test "the captain revises the voyage, whose calls have to be in order" {
+  with_server(() => {
+    Fleet { master, mate, ship, .. } = fleet()
+    path = "{ship}/voyage"
+    expect mate.client.put(path, voyage([suez])).status() == 404
+    expect master.client.put(path, voyage([suez, rotterdam])).status() == 400
+    expect master.client.put(path, voyage([suez, ("suez", 11)])).status() == 400
+    expect master.client.put(path, voyage([suez]).replace("T20", "T08")).status() == 400
+    expect master.client.put(path, voyage([suez, colombo])).status() == 200
+    expect master.client.get(ship).text_at("calls.0.port") == "suez"
+  })
+}
+
+test "the ship arrives at each call in turn, and can't be revised out of the port that it's in" {
+  with_server(() => {
+    Fleet { master, ship, .. } = fleet()
+    captain = master.client
+    expect captain.post("{ship}/calls/suez/arrival", "").text_at("error") == "not_next_call"
+    expect captain.post("{ship}/calls/rotterdam/departure", "").text_at("error") == "not_in_port"
+    expect captain.post("{ship}/calls/rotterdam/arrival", "").json_at("is_in_port") == "true"
+    expect captain.put("{ship}/voyage", voyage([suez])).text_at("error") == "still_in_port"
+    expect captain.post("{ship}/calls/rotterdam/departure", "").text_at("calls.0.id") == "suez"
   })
 }

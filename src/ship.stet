@@ -4,6 +4,7 @@ import server/store
 import ./names { Name }
 import ./post { Post }
 import ./refusal { Refusal }
+import ./voyage { Calls }
 
 pub const max_posts = 100
 
@@ -18,8 +19,11 @@ pub type Ship {
   pub readonly posts: List<Post>,
   pub readonly captain_post: Size,
   pub readonly pairs: List<Pair>,
+  pub readonly calls: Calls = [],
+  pub readonly is_in_port: Bool = false,  // It's at the first of `calls`.
 }
   claim @captain_post < @posts.size
+  claim if @is_in_port { @calls.size > 0 }
   claim every pair in @pairs { is_pair_of(@posts.size, pair) }
   // **One post each.** Nobody is in two of the ship's posts.
   // allow(slow-guard): there are at most `max_posts` of them.
@@ -66,3 +70,24 @@ pub fn Ship.captain(self) -> Str { @posts[@captain_post].holder.seafarer }
 
 // Everyone who's aboard or booked to join.
 pub fn Ship.people(self) -> List<Text> { @posts.map(post => post.holder.seafarer) }
+
+// Replaces all of the calls that the ship has yet to leave.
+pub fn Ship.revise(edit self, calls: Calls) {
+  if @is_in_port and not (calls.first() is some(first) and first.is_same_as(@calls[0])) {
+    fail Refusal.still_in_port
+  }
+
+  @calls = calls
+}
+
+// The ship is where its captain says that it is, and not where the clock would put it.
+pub fn Ship.arrive(edit self, call_id: Str) {
+  if not (@calls.first() is some(next) and next.id == call_id) { fail Refusal.not_next_call }
+  @is_in_port = true
+}
+
+pub fn Ship.depart(edit self, call_id: Str) {
+  if not @is_in_port or @calls[0].id != call_id { fail Refusal.not_in_port }
+  @is_in_port = false
+  @calls = copy @calls[1..]
+}

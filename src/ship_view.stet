@@ -4,6 +4,7 @@ import time { Date }
 import ./post { Contract, Post }
 import ./ship { Ship }
 import ./state { State }
+import ./voyage { Call }
 
 pub data PersonView is Json { id: Text, name: Text }
 
@@ -43,6 +44,8 @@ pub data ShipView {
   captain_post: Text,
   protected_pairs: List<(Text, Text)>,
   posts: List<PostView>,
+  calls: List<Call>,
+  is_in_port: Bool,
 }
 
 pub ShipView is Json { writes_null = true }
@@ -57,5 +60,7 @@ pub fn of_ship(state: State, id: Str, ship: Ship) -> ShipView {
       pair => (Text(ship.posts[pair.first].code), Text(ship.posts[pair.second].code))
     ),
     posts: ship.posts.map(post => of_post(state, post)),
+    calls: ship.calls,
+    is_in_port: ship.is_in_port,
   }
 }

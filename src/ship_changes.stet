@@ -1,0 +1,22 @@
+// The path that a route takes to change a ship.
+import server/http { Request, Response, SignedIn }
+import ./access
+import ./refusal { Refusal }
+import ./ship { Ship }
+import ./ship_view
+import ./state { database }
+
+// Checks that the caller may see the ship, changes it and responds with it, in one transaction.
+pub fn change_ship(
+  caller: SignedIn<Text>,
+  request: Request,
+  id: Str,
+  change: pure fn(edit Ship) fails Refusal,
+) -> Response {
+  database.write(request, caller, (state, _) => {
+    var ship = access.ship(state, caller, id)
+    change(edit ship) catch refusal { fail refusal.error() }
+    state.ships.put(id, ship)
+    http.json_of(200, ship_view.of_ship(state, id, ship))
+  })
+}

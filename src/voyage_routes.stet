@@ -1,0 +1,26 @@
+// The captain's routes, which a crewing officer may use too.
+import json { Json }
+import server/http { Request, Response, SignedIn }
+import server/verbs { Verbs }
+import ./ship_changes { change_ship }
+import ./voyage { Calls }
+
+pub fn add_routes(edit router: http.Router<Text>) {
+  router.write("PUT /ships/:id/voyage", revise)
+  router.write("POST /ships/:id/calls/:call/arrival", arrive)
+  router.write("POST /ships/:id/calls/:call/departure", depart)
+}
+
+data Revision is Json { calls: Calls }
+
+fn revise(caller: SignedIn<Text>, request: Request, id: Str, revision: Revision) -> Response {
+  change_ship(caller, request, id, ship => ship.revise(revision.calls))
+}
+
+fn arrive(caller: SignedIn<Text>, request: Request, id: Str, call: Str) -> Response {
+  change_ship(caller, request, id, ship => ship.arrive(call))
+}
+
+fn depart(caller: SignedIn<Text>, request: Request, id: Str, call: Str) -> Response {
+  change_ship(caller, request, id, ship => ship.depart(call))
+}
