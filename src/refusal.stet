@@ -1,12 +1,25 @@
 // Every reason for which a change to a ship is refused. A case's name is its code in the API.
 import error
 
-pub table Refusal  | message: Literal {
-  already_assigned | "That seafarer is already aboard a ship, or booked to join one."
-  no_bed           | "There would be more people aboard than beds."
-  not_next_call    | "That isn't the first call of the voyage."
-  not_in_port      | "The ship isn't in that port."
-  still_in_port    | "The ship is in port, so that call has to stay first in the voyage."
+pub table Refusal                 | message: Literal {
+  already_assigned                | "That seafarer is already aboard a ship, or booked to join one."
+  no_bed                          | "There would be more people aboard than beds."
+  not_next_call                   | "That isn't the first call of the voyage."
+  not_in_port                     | "The ship isn't in that port."
+  still_in_port                   | "The ship is in port, so that call has to stay first in the voyage."
+  no_such_call                    | "The voyage has no such call."
+  leaves_before_joining           | "The holder can't leave before the replacement joins."
+  call_is_over                    | "The ship is due to have left that port already."
+  no_crew_change                  | "The crew can't be changed at that call."
+  holder_not_permitted            | "The holder may not leave at that port."
+  replacement_not_permitted       | "The replacement may not use that port."
+  not_ready                       | "The replacement isn't ready on that day."
+  not_certified                   | "The replacement's certificates don't cover the post for their whole contract."
+  handover_too_short              | "The handover wouldn't be over before the ship sails."
+  past_contract_limit             | "The holder would be aboard past their contract limit."
+  replacement_past_contract_limit | "The replacement's contract would end before they took over."
+  handover_under_way              | "A replacement is already aboard for that post."
+  replacement_not_aboard          | "The replacement isn't aboard."
 }
 
 pub fn Refusal.error(self) -> error.Error { error.conflict("{@message}", code: "{self}") }

@@ -21,3 +21,13 @@ pub data Seafarer {
   ports: Ports,  // Where they may join or leave a ship.
   readiness: Readiness? = none,
 }
+
+pub fn Seafarer.is_ready_on(self, day: Date) -> Bool {
+  ready = @readiness else return false
+  ready.from <= day and not (ready.until is some(last) and last < day)
+}
+
+// `last_day` is a day number.
+pub fn Seafarer.is_certified(self, kinds: [Code], last_day: Int) -> Bool {
+  kinds.all(kind => @certificates.get(kind) is some(expires) and expires.day_number() >= last_day)
+}

@@ -1,0 +1,114 @@
+import ./post { Contract, Successor }
+import ./samples { able_seafarer, march, moment, sample_calls, sample_post }
+import ./seafarer { Readiness }
+
+// A relief at Suez, from 08:00 to 20:00 on the 10th, which each test spoils in one way.
+data Case {
+  post: Post = sample_post("mate", 12, 25),
+  calls: List<Call> = sample_calls(),
+  holder: Seafarer = able_seafarer(),
+  replacement: Seafarer = able_seafarer(),
+  joins: Size? = 1,
+  leaves: Size = 1,
+  now: Moment = moment(1, 9),
+}
+
+fn verdict(change: fn(edit Case)) -> Refusal? {
+  var case = Case {}
+  change(edit case)
+  Case { post, calls, holder, replacement, joins, leaves, now } = case
+  relief = soonest(post, calls, "ann", replacement, joins, leaves, now)
+  obstacle(relief, post, calls, holder, replacement)
+}
+
+test "a handover that doesn't fit the stay in port lasts until the next port" {
+  expect verdict(_ => {}) is none
+  expect verdict(case => case.post.handover_hours = 13) == :handover_too_short
+  expect verdict(case => {
+    case.post.handover_hours = 13
+    case.leaves = 2
+  }) is none
+
+  expect verdict(case => case.leaves = 0) == :leaves_before_joining
+}
+
+test "time that has passed can't be used for a handover" {
+  expect verdict(case => case.now = moment(10, 9)) == :handover_too_short
+  expect verdict(case => {
+    case.now = moment(10, 9)
+    case.leaves = 2
+  }) is none
+
+  expect verdict(case => {
+    case.now = moment(10, 21)
+    case.leaves = 2
+  }) == :call_is_over
+}
+
+test "the holder leaves by the last day of their contract" {
+  expect verdict(case => case.post.holder.ends = march(10)) is none
+  expect verdict(case => case.post.holder.ends = march(9)) == :past_contract_limit
+  expect verdict(case => {
+    case.post = sample_post("mate", 16, 10)  // The ship arrives in time, but the handover is late.
+    case.calls[1].departs = moment(12, 0)
+  }) == :past_contract_limit
+}
+
+test "both people need a port that they may use" {
+  expect verdict(case => case.calls[1].allows_crew_change = false) == :no_crew_change
+  expect verdict(case => case.holder.ports = Set()) == :holder_not_permitted
+  expect verdict(case => case.replacement.ports = Set()) == :replacement_not_permitted
+  expect verdict(case => {
+    case.holder.ports = Set.of(["colombo"])
+    case.replacement.ports = Set.of(["suez"])
+    case.leaves = 2
+  }) is none
+}
+
+test "the replacement has to be ready on the day that they join" {
+  for (from, until, expected) in [(10, 10, true), (11, 30, false), (1, 9, false)] {
+    readiness = Readiness { from: march(from), until: march(until) }
+    found = verdict(case => case.replacement.readiness = readiness)
+    expect if expected { found is none } else { found == :not_ready }
+  }
+
+  expect verdict(case => case.replacement.readiness = none) == :not_ready
+  expect verdict(case => {
+    case.calls[1].departs = moment(11, 12)
+    case.replacement.readiness = Readiness { from: march(11) }
+  }) is none
+}
+
+test "the replacement's certificates have to last for their whole contract" {
+  expect verdict(case => case.replacement.certificates = Map.of_pairs([("deck", march(100))]))
+    is none
+  expect verdict(case => case.replacement.certificates = Map.of_pairs([("deck", march(99))]))
+    == :not_certified
+  expect verdict(case => case.post.certificates.push("tanker")) == :not_certified
+}
+
+test "the replacement's own contract can't end before they take over" {
+  expect verdict(case => {
+    case.replacement.tour_days = 10
+    case.leaves = 2
+  }) is none
+
+  expect verdict(case => {
+    case.replacement.tour_days = 9
+    case.leaves = 2
+  }) == :replacement_past_contract_limit
+}
+
+test "once a replacement is aboard, only the holder's leaving is left to book" {
+  aboard = Successor {
+    contract: Contract { seafarer: "ann", ends: march(90) },
+    since: moment(1, 0),
+  }
+
+  expect verdict(case => case.joins = none) == :replacement_not_aboard
+  expect verdict(case => case.post.successor = aboard) == :handover_under_way
+  expect verdict(case => {
+    case.post.successor = aboard
+    case.joins = none
+  }) is none
+}

@@ -1,0 +1,37 @@
+// Plain values for the tests. Days are in March 2027, and run on past its end.
+import time { Date }
+import ./post { Contract, Post }
+import ./seafarer { Readiness, Seafarer }
+import ./voyage { Call }
+
+pub fn march(day: Int) -> Date {
+  Date { year: 2027, month: 3, day: 1 }.plus_days(day - 1) else panic("that's a date")
+}
+
+pub fn moment(day: Int, hour: Int) -> Moment { march(day).start_of_day() + 1h * hour }
+
+// A call from 08:00 to 20:00, whose id is its port.
+pub fn call(port: Str, day: Int) -> Call {
+  Call { id: port, port, arrives: moment(day, 8), departs: moment(day, 20) }
+}
+
+pub fn sample_calls() -> List<Call> {
+  [call("rotterdam", 2), call("suez", 10), call("colombo", 20), call("singapore", 27)]
+}
+
+// Someone who's ready, certified and permitted for all of the sample calls.
+pub fn able_seafarer() -> Seafarer {
+  Seafarer {
+    name: "Able",
+    tour_days: 90,
+    certificates: Map.of_pairs([("deck", march(1000))]),
+    ports: Set.of(sample_calls().map(each => each.port)),
+    readiness: Readiness { from: march(1) },
+  }
+}
+
+// A post whose holder's id is its code.
+pub fn sample_post(code: Str, handover_hours: Int, last_day: Int) -> Post {
+  holder = Contract { seafarer: code, ends: march(last_day) }
+  Post { code, certificates: ["deck"], handover_hours, holder }
+}
