@@ -10,6 +10,7 @@ import server/http
 import server/members
 import server/saved_state
 import ./accounts
+import ./relief_routes
 import ./seafarer_routes
 import ./ship_routes
 import ./state { database, officer_role }
@@ -20,6 +21,7 @@ fn add_routes(edit router: http.Router<Text>) {
   seafarer_routes.add_routes(edit router)
   ship_routes.add_routes(edit router)
   voyage_routes.add_routes(edit router)
+  relief_routes.add_routes(edit router)
   router.health("/healthz", () => true)
 }
 

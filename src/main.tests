@@ -1,5 +1,6 @@
 // These tests run the real server on a simulated network, disk and clock.
 import json
+import tasks
 import server/scenarios { Reply, TestClient, anonymous, as_user, kill, start }
 
 with scenarios
@@ -203,5 +204,76 @@ test "the ship arrives at each call in turn, and can't be revised out of the por
     expect captain.post("{ship}/calls/rotterdam/arrival", "").json_at("is_in_port") == "true"
     expect captain.put("{ship}/voyage", voyage([suez])).text_at("error") == "still_in_port"
     expect captain.post("{ship}/calls/rotterdam/departure", "").text_at("calls.0.id") == "suez"
+  })
+}
+
+// Enrolls someone who's ready from the first of March, and returns their id.
+fn replacement(office: TestClient, name: Str) -> Text {
+  id = enroll(office, name).text_at("id")
+  expect office.put("/seafarers/{id}/readiness", `{"from":"2027-03-01"}`).status() == 200
+  id
+}
+
+fn Fleet.book(self, post: Str, id: Str, joins: Str?, leaves: Str) -> Reply {
+  var body = json.object().put("replacement", id).put("leaves", leaves)
+  if joins is some(call) { body = body.put("joins", call) }
+  @office.put("{@ship}/posts/{post}/relief", body.finish())
+}
+
+test "a relief is booked with its handover, and holds its replacement until it's canceled" {
+  with_server(() => {
+    tern = fleet()
+    ann = replacement(tern.office, "ann")
+    expect tern.book("master", ann, "suez", "suez").text_at("error") == "handover_too_short"
+    booked = tern.book("master", ann, "suez", "colombo")
+    expect booked.text_at("posts.0.relief.handover_ends") == "2027-03-11T08:00:00.000Z"
+    expect booked.text_at("posts.0.relief.holder_leaves_on") == "2027-03-20"
+
+    expect tern.book("cook", ann, "rotterdam", "rotterdam").text_at("error") == "already_assigned"
+    expect tern.master.client.delete("{tern.ship}/posts/master/relief").status() == 403
+    expect tern.office.delete("{tern.ship}/posts/master/relief").status() == 200
+    expect tern.book("cook", ann, "rotterdam", "rotterdam").status() == 200
+    expect tern.book("bosun", ann, "suez", "suez").status() == 404
+    expect tern.book("cook", ann, "suez", "atlantis").text_at("error") == "no_such_call"
+    expect tern.book("cook", "nobody", "suez", "suez").text_at("error") == "no_such_seafarer"
+  })
+}
+
+test "a handover keeps the spare bed, and a protected pair leaves at different calls" {
+  with_server(() => {
+    tern = fleet()
+    (ann, bo) = (replacement(tern.office, "ann"), replacement(tern.office, "bo"))
+    expect tern.book("master", ann, "suez", "colombo").status() == 200
+    expect tern.book("mate", bo, "suez", "suez").text_at("error") == "no_bed"
+    expect tern.book("mate", bo, "colombo", "colombo").text_at("error") == "protected_pair"
+    expect tern.book("mate", bo, "singapore", "singapore").status() == 200
+  })
+}
+
+test "when two bookings race for the last bed, only one gets it" {
+  with_server(() => {
+    tern = fleet()
+    asks = [("mate", replacement(tern.office, "ann")), ("cook", replacement(tern.office, "bo"))]
+    statuses = simulate(only: [], () => {
+      tasks.map_index(2, i => tern.book(asks[i].0, asks[i].1, "suez", "suez").status())
+    })
+
+    expect statuses.sorted() == [200, 409]
+  })
+}
+
+test "when two ships race for one replacement, only one gets them" {
+  with_server(() => {
+    tern = fleet()
+    ids = ["ann", "bo", "cy", "di"].map(name => replacement(tern.office, name))
+    other = tern.office.post("/ships", ship_json(ids[0], ids[1], ids[2])).text_at("id")
+    ships = [tern, Fleet { ..tern, ship: "/ships/{other}" }]
+    expect tern.office.put("/ships/{other}/voyage", voyage([suez])).status() == 200
+    expect tern.book("cook", ids[0], "suez", "suez").text_at("error") == "already_assigned"
+    statuses = simulate(only: [], () => {
+      tasks.map_index(2, i => ships[i].book("cook", ids[3], "suez", "suez").status())
+    })
+
+    expect statuses.sorted() == [200, 409]
   })
 }

@@ -18,12 +18,28 @@ pub data Relief {
   starts: Moment,  // When the handover begins.
 }
 
+// The overlap takes in the whole of the calls at which it begins and ends.
+pub fn Relief.overlaps_at(self, call: Int) -> Bool { (@joins else 0) <= call <= @leaves }
+
 pub data Post {
   code: Code,
   certificates: List<Code>,  // A replacement needs all of these.
   handover_hours: HandoverHours,
   holder: Contract,  // The one person who's responsible.
   successor: Successor? = none,
+  relief: Relief? = none,
 }
 
 pub fn Post.handover(self) -> Duration { 1h * @handover_hours }
+
+// Whoever is aboard to take the post over, or is booked to.
+pub fn Post.incoming(self) -> Text? {
+  if @successor is some(successor) { successor.contract.seafarer } else { @relief?.replacement }
+}
+
+// Whether the post takes a second bed at the call in that position.
+pub fn Post.needs_spare_bed(self, call: Int) -> Bool {
+  if @relief is some(relief) { relief.overlaps_at(call) } else { @successor is not none }
+}
+
+pub fn Post.loses_holder_at(self, call: Int) -> Bool { @relief?.leaves == call }

@@ -20,6 +20,12 @@ pub table Refusal                 | message: Literal {
   replacement_past_contract_limit | "The replacement's contract would end before they took over."
   handover_under_way              | "A replacement is already aboard for that post."
   replacement_not_aboard          | "The replacement isn't aboard."
+  protected_pair                  | "The other officer of a protected pair leaves at that call."
+  no_such_post                    | "The ship has no such post."
+  no_such_seafarer                | "There's no such seafarer."
 }
 
-pub fn Refusal.error(self) -> error.Error { error.conflict("{@message}", code: "{self}") }
+pub fn Refusal.error(self) -> error.Error {
+  if self is :no_such_post { return error.not_found() }
+  error.conflict("{@message}", code: "{self}")
+}

@@ -1,6 +1,7 @@
 // What the crewing office knows about a seafarer.
 import json { Json }
 import time { Date }
+import server/store
 import ./names { Code, Name }
 
 pub type TourDays = Int where 1 <= it <= 3650
@@ -21,6 +22,9 @@ pub data Seafarer {
   ports: Ports,  // Where they may join or leave a ship.
   readiness: Readiness? = none,
 }
+
+// By the id of their account.
+pub type Seafarers = store.Table<Text, Seafarer>
 
 pub fn Seafarer.is_ready_on(self, day: Date) -> Bool {
   ready = @readiness else return false

@@ -2,8 +2,11 @@
 // below the type.
 import server/store
 import ./names { Name }
-import ./post { Post }
+import ./post { Post, Relief }
 import ./refusal { Refusal }
+import ./relief_rules { is_workable }
+import ./seafarer { Seafarers }
+import ./ship_rules { are_all_different_people, are_all_timely, has_enough_beds, keeps_pairs_apart }
 import ./voyage { Calls }
 
 pub const max_posts = 100
@@ -24,26 +27,18 @@ pub type Ship {
 }
   claim @captain_post < @posts.size
   claim if @is_in_port { @calls.size > 0 }
-  claim every pair in @pairs { is_pair_of(@posts.size, pair) }
   // **One post each.** Nobody is in two of the ship's posts.
   // allow(slow-guard): there are at most `max_posts` of them.
   claim are_all_different_people(@posts)
-  // **Enough beds.** The people aboard never outnumber the beds.
-  claim @posts.size <= @beds
+  // **Enough beds.** The people aboard never outnumber the beds, even during handovers.
+  // allow(slow-guard): there are at most 100 posts and 100 calls.
+  claim has_enough_beds(@posts, @calls.size, @beds)
+  // **Protected pairs.** Two officers of a pair never leave at the same call.
+  claim keeps_pairs_apart(@posts, @pairs)
+  // **Handovers and contracts.** Every booked relief has time for both.
+  claim are_all_timely(@posts, @calls)
 
 pub Ship is store.Row
-
-spec fn is_pair_of(post_count: Int, pair: Pair) -> Bool {
-  pair.first < post_count and pair.second < post_count and pair.first != pair.second
-}
-
-spec fn are_all_different_people(posts: [Post]) -> Bool {
-  every i in 0..posts.size {
-    every j in 0..posts.size {
-      if i != j { posts[i].holder.seafarer != posts[j].holder.seafarer }
-    }
-  }
-}
 
 pub fn Ship.new(
   name: Name,
@@ -54,6 +49,7 @@ pub fn Ship.new(
 ) -> Ship {
   require captain_post < posts.size <= max_posts
   require pairs.all(pair => max(pair.first, pair.second) < posts.size and pair.first != pair.second)
+  require posts.all(post => post.incoming() is none)
 
   if posts.size > beds { fail Refusal.no_bed }
   for post in posts {
@@ -69,14 +65,104 @@ pub fn Ship.new(
 pub fn Ship.captain(self) -> Str { @posts[@captain_post].holder.seafarer }
 
 // Everyone who's aboard or booked to join.
-pub fn Ship.people(self) -> List<Text> { @posts.map(post => post.holder.seafarer) }
+pub fn Ship.people(self) -> List<Text> {
+  @posts.map(post => post.holder.seafarer) + @posts.filter_map(post => post.incoming())
+}
 
-// Replaces all of the calls that the ship has yet to leave.
+pub fn Ship.post_position(self, code: Str) -> Size {
+  @posts.find_where(post => post.code == code) else fail Refusal.no_such_post
+}
+
+pub fn Ship.call_position(self, id: Str) -> Size {
+  @calls.find_where(call => call.id == id) else fail Refusal.no_such_call
+}
+
+pub fn Ship.free_beds(self, call: Int) -> Int {
+  @beds - @posts.size - @posts.count(post => post.needs_spare_bed(call))
+}
+
+// The positions of the posts that form a protected pair with this one.
+pub fn Ship.partners(self, at: Size) -> List<Size> {
+  @pairs.filter_map(pair => {
+    if pair.first == at { pair.second } else if pair.second == at { pair.first } else { none }
+  })
+}
+
+// Returns why the rest of the ship has no room for this relief, in place of the post's present one.
+fn Ship.clash(self, at: Size, relief: Relief) -> Refusal? {
+  for other, post in @posts {
+    is_coming = other != at and post.incoming() == relief.replacement
+    if is_coming or post.holder.seafarer == relief.replacement { return :already_assigned }
+  }
+
+  for partner in @partners(at) {
+    if @posts[partner].loses_holder_at(relief.leaves) { return :protected_pair }
+  }
+
+  for call in (relief.joins else 0)..=relief.leaves {
+    if not @posts[at].needs_spare_bed(call) and @free_beds(call) < 1 { return :no_bed }
+  }
+
+  none
+}
+
+// Whether this relief of the post at that position suits the voyage and both people.
+spec fn Ship.can_make(self, at: Int, relief: Relief, seafarers: Seafarers) -> Bool {
+  0 <= at < @posts.size
+    and seafarers.row(@posts[at].holder.seafarer) is some(holder)
+    and seafarers.row(relief.replacement) is some(replacement)
+    and is_workable(relief, @posts[at], @calls, holder, replacement)
+}
+
+// Books a relief for the post at that position, in place of any that it has. `joins` is none if
+// the replacement is already aboard.
+pub fn Ship.book(
+  edit self,
+  at: Size,
+  replacement_id: Str,
+  joins: Size?,
+  leaves: Size,
+  seafarers: Seafarers,
+  now: Moment,
+) {
+  require at < @posts.size
+  claim if fails { identical(self, old self) }
+  claim if succeeds {
+    @posts[at].relief is some(relief)
+      and relief.replacement == replacement_id
+      and relief.joins == joins
+      and relief.leaves == leaves
+      and @can_make(at, relief, seafarers)
+  }
+
+  if joins is some(call) and call >= @calls.size { fail Refusal.no_such_call }
+  post = @posts[at]
+  holder = seafarers.get(post.holder.seafarer) else panic("a ship's people are all enrolled")
+  replacement = seafarers.get(replacement_id) else fail Refusal.no_such_seafarer
+  relief = relief_rules.soonest(post, @calls, replacement_id, replacement, joins, leaves, now)
+  if relief_rules.obstacle(relief, post, @calls, holder, replacement) is some(reason) {
+    fail reason
+  }
+
+  if @clash(at, relief) is some(reason) { fail reason }
+  @posts[at].relief = relief
+}
+
+pub fn Ship.cancel(edit self, at: Size) {
+  require at < @posts.size
+
+  // The holder would then keep a bed that other reliefs may be counting on.
+  if @posts[at].successor is not none { fail Refusal.handover_under_way }
+  @posts[at].relief = none
+}
+
+// Replaces all of the calls that the ship has yet to leave, and for now cancels every relief.
 pub fn Ship.revise(edit self, calls: Calls) {
   if @is_in_port and not (calls.first() is some(first) and first.is_same_as(@calls[0])) {
     fail Refusal.still_in_port
   }
 
+  for edit post in @posts { post.relief = none }
   @calls = calls
 }
 
@@ -89,5 +175,5 @@ pub fn Ship.arrive(edit self, call_id: Str) {
 pub fn Ship.depart(edit self, call_id: Str) {
   if not @is_in_port or @calls[0].id != call_id { fail Refusal.not_in_port }
   @is_in_port = false
-  @calls = copy @calls[1..]
+  @revise(copy @calls[1..])
 }

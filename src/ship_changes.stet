@@ -2,6 +2,7 @@
 import server/http { Request, Response, SignedIn }
 import ./access
 import ./refusal { Refusal }
+import ./seafarer { Seafarers }
 import ./ship { Ship }
 import ./ship_view
 import ./state { database }
@@ -11,11 +12,12 @@ pub fn change_ship(
   caller: SignedIn<Text>,
   request: Request,
   id: Str,
-  change: pure fn(edit Ship) fails Refusal,
+  change: pure fn(edit Ship, Seafarers, Moment) fails Refusal,
 ) -> Response {
-  database.write(request, caller, (state, _) => {
+  database.write(request, caller, (state, tx) => {
     var ship = access.ship(state, caller, id)
-    change(edit ship) catch refusal { fail refusal.error() }
+    change(edit ship, state.seafarers, tx.now) catch refusal { fail refusal.error() }
+    if state.ships.has_conflict(id, ship) { fail Refusal.already_assigned.error() }
     state.ships.put(id, ship)
     http.json_of(200, ship_view.of_ship(state, id, ship))
   })

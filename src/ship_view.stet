@@ -1,7 +1,8 @@
 // A ship as the API shows it.
 import json { Json }
 import time { Date }
-import ./post { Contract, Post }
+import ./post { Contract, Post, Relief }
+import ./relief_rules
 import ./ship { Ship }
 import ./state { State }
 import ./voyage { Call }
@@ -19,21 +20,46 @@ fn contract(state: State, agreed: Contract) -> ContractView {
   ContractView { seafarer: person(state, agreed.seafarer), contract_ends: agreed.ends }
 }
 
+pub data ReliefView {
+  replacement: PersonView,
+  joins: Call?,
+  leaves: Call,
+  handover_starts: Moment,
+  handover_ends: Moment,
+  holder_leaves_on: Date,
+}
+
+pub ReliefView is Json { writes_null = true }
+
+pub fn of_relief(state: State, ship: Ship, post: Post, relief: Relief) -> ReliefView {
+  leaving = ship.calls[relief.leaves]
+  ReliefView {
+    replacement: person(state, relief.replacement),
+    joins: relief.joins.map(at => ship.calls[at]),
+    leaves: leaving,
+    handover_starts: relief.starts,
+    handover_ends: relief.starts + post.handover(),
+    holder_leaves_on: relief_rules.leaving_date(relief, post, leaving),
+  }
+}
+
 pub data PostView {
   post: Text,
   certificates: List<Text>,
   handover_hours: Int,
   holder: ContractView,
+  relief: ReliefView?,
 }
 
 pub PostView is Json { writes_null = true }
 
-pub fn of_post(state: State, post: Post) -> PostView {
+pub fn of_post(state: State, ship: Ship, post: Post) -> PostView {
   PostView {
     post: post.code,
     certificates: post.certificates.map(code => Text(code)),
     handover_hours: post.handover_hours,
     holder: contract(state, post.holder),
+    relief: post.relief.map(relief => of_relief(state, ship, post, relief)),
   }
 }
 
@@ -59,7 +85,7 @@ pub fn of_ship(state: State, id: Str, ship: Ship) -> ShipView {
     protected_pairs: ship.pairs.map(
       pair => (Text(ship.posts[pair.first].code), Text(ship.posts[pair.second].code))
     ),
-    posts: ship.posts.map(post => of_post(state, post)),
+    posts: ship.posts.map(post => of_post(state, ship, post)),
     calls: ship.calls,
     is_in_port: ship.is_in_port,
   }

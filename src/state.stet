@@ -1,7 +1,7 @@
 // The stored data, and the rules that every change to it has to pass.
 import server/saved_state { Tx }
 import server/store
-import ./seafarer { Seafarer }
+import ./seafarer { Seafarer, Seafarers }
 import ./ship { Ship }
 
 // The role of a crewing officer's account. A seafarer's is 0.
@@ -17,7 +17,7 @@ pub ShipIndexes is store.Indexes<Text, Ship> {
 }
 
 pub type State {
-  pub seafarers: store.Table<Text, Seafarer> = store.Table(),  // by the id of their account
+  pub seafarers: Seafarers = store.Table(),
   pub ships: store.Table<Text, Ship, store.InMemory, ShipIndexes> = store.Table(),
 }
 

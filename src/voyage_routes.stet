@@ -14,13 +14,13 @@ pub fn add_routes(edit router: http.Router<Text>) {
 data Revision is Json { calls: Calls }
 
 fn revise(caller: SignedIn<Text>, request: Request, id: Str, revision: Revision) -> Response {
-  change_ship(caller, request, id, ship => ship.revise(revision.calls))
+  change_ship(caller, request, id, (ship, _, _) => ship.revise(revision.calls))
 }
 
 fn arrive(caller: SignedIn<Text>, request: Request, id: Str, call: Str) -> Response {
-  change_ship(caller, request, id, ship => ship.arrive(call))
+  change_ship(caller, request, id, (ship, _, _) => ship.arrive(call))
 }
 
 fn depart(caller: SignedIn<Text>, request: Request, id: Str, call: Str) -> Response {
-  change_ship(caller, request, id, ship => ship.depart(call))
+  change_ship(caller, request, id, (ship, _, _) => ship.depart(call))
 }
