@@ -277,3 +277,75 @@ test "when two ships race for one replacement, only one gets them" {
     expect statuses.sorted() == [200, 409]
   })
 }
+
+fn Fleet.revise(self, stops: [Stop]) -> Reply {
+  @master.client.put("{@ship}/voyage", voyage(stops))
+}
+
+fn Fleet.post_field(self, path: Str) -> Text { @office.get(@ship).text_at("posts.{path}") }
+
+test "a relief follows its calls through a revision, until one makes it unworkable" {
+  with_server(() => {
+    tern = fleet()
+    ann = replacement(tern.office, "ann")
+    for (stops, reason) in [
+      ([suez, singapore], "call_dropped"),
+      ([suez, ("colombo", 26)], "past_contract_limit"),
+      ([("colombo", 5), suez], "leaves_before_joining"),
+    ] {
+      expect tern.revise([suez, colombo]).status() == 200
+      expect tern.book("master", ann, "suez", "colombo").json_at("posts.0.broken") == "null"
+      expect tern.revise([rotterdam, suez, ("aden", 14), ("colombo", 22)]).status() == 200
+      expect tern.post_field("0.relief.holder_leaves_on") == "2027-03-22"
+
+      expect tern.revise(stops).status() == 200
+      expect tern.post_field("0.broken.reason") == reason
+      expect tern.post_field("0.broken.leaves.arrives") == "2027-03-22T08:00:00.000Z"
+    }
+  })
+}
+
+test "when two reliefs come to need one bed, the contract that ends first keeps it" {
+  with_server(() => {
+    tern = fleet()
+    expect tern.book("cook", replacement(tern.office, "ann"), "suez", "colombo").status() == 200
+    expect tern.book("mate", replacement(tern.office, "bo"), "singapore", "singapore").status()
+      == 200
+    expect tern.revise([suez, ("singapore", 15), colombo]).status() == 200
+    expect tern.post_field("1.relief.holder_leaves_on") == "2027-03-15"
+    expect tern.post_field("2.broken.reason") == "no_bed"
+  })
+}
+
+test "a change of readiness, papers, contract or beds breaks a relief too, and so does sailing" {
+  with_server(() => {
+    tern = fleet()
+    (office, ship, ann) = (tern.office, tern.ship, sailor(tern.office, "ann"))
+    readiness = "/seafarers/{ann.id}/readiness"
+    expect ann.client.put(readiness, `{"from":"2027-03-01"}`).status() == 200
+    reason = each(
+      "not_ready",
+      "not_certified",
+      "holder_not_permitted",
+      "past_contract_limit",
+      "no_bed",
+      "missed",
+    )
+    expect tern.book("mate", ann.id, "rotterdam", "rotterdam").status() == 200
+    expect office.post("{ship}/calls/rotterdam/arrival", "").status() == 200
+    reply = match reason {
+      "not_ready" => ann.client.put(readiness, `{"from":"2027-03-03"}`)
+      "not_certified" => office.patch("/seafarers/{ann.id}", `{"certificates":{}}`)
+      "holder_not_permitted" => office.patch("/seafarers/{tern.mate.id}", `{"ports":["suez"]}`)
+      "past_contract_limit" =>
+        office.put("{ship}/contracts/{tern.mate.id}", `{"contract_ends":"2027-03-01"}`)
+      "no_bed" => office.put("{ship}/beds", `{"beds":3}`)
+      else => office.post("{ship}/calls/rotterdam/departure", "")
+    }
+
+    expect reply.status() == 200
+    expect tern.post_field("1.broken.reason") == reason
+    expect office.put("{ship}/beds", `{"beds":2}`).text_at("error") == "no_bed"
+    expect office.delete("{ship}/posts/mate/relief").json_at("posts.1.broken") == "null"
+  })
+}

@@ -1,6 +1,8 @@
 // A post that has to be filled at all times, and who fills it.
 import time { Date }
 import ./names { Code }
+import ./refusal { Refusal }
+import ./voyage { Call }
 
 pub type HandoverHours = Int where 1 <= it <= 8760
 
@@ -21,6 +23,9 @@ pub data Relief {
 // The overlap takes in the whole of the calls at which it begins and ends.
 pub fn Relief.overlaps_at(self, call: Int) -> Bool { (@joins else 0) <= call <= @leaves }
 
+// A relief that was booked and can no longer be made, with its calls as they were then.
+pub data BrokenRelief { replacement: Text, joins: Call?, leaves: Call, reason: Refusal }
+
 pub data Post {
   code: Code,
   certificates: List<Code>,  // A replacement needs all of these.
@@ -28,6 +33,7 @@ pub data Post {
   holder: Contract,  // The one person who's responsible.
   successor: Successor? = none,
   relief: Relief? = none,
+  broken: BrokenRelief? = none,  // It stays until the relief is booked again or canceled.
 }
 
 pub fn Post.handover(self) -> Duration { 1h * @handover_hours }
@@ -43,3 +49,17 @@ pub fn Post.needs_spare_bed(self, call: Int) -> Bool {
 }
 
 pub fn Post.loses_holder_at(self, call: Int) -> Bool { @relief?.leaves == call }
+
+// Turns the post's relief, if it has one, into a report that it's broken.
+pub fn Post.released(self, calls: [Call], reason: Refusal) -> Post {
+  relief = @relief else return self
+  joins = relief.joins.map(at => calls[at])
+  broken = BrokenRelief {
+    replacement: relief.replacement,
+    joins,
+    leaves: calls[relief.leaves],
+    reason,
+  }
+
+  Post { ..self, relief: none, broken }
+}

@@ -1,4 +1,5 @@
-// Every reason for which a change to a ship is refused. A case's name is its code in the API.
+// Every reason for which a change to a ship is refused, or a relief breaks. A case's name is its
+// code in the API.
 import error
 
 pub table Refusal                 | message: Literal {
@@ -23,6 +24,9 @@ pub table Refusal                 | message: Literal {
   protected_pair                  | "The other officer of a protected pair leaves at that call."
   no_such_post                    | "The ship has no such post."
   no_such_seafarer                | "There's no such seafarer."
+  not_aboard                      | "That seafarer isn't aboard this ship."
+  call_dropped                    | "A call that the relief needed is no longer in the voyage."
+  missed                          | "The ship sailed before the relief was made."
 }
 
 pub fn Refusal.error(self) -> error.Error {

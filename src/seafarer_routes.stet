@@ -110,7 +110,7 @@ fn change_papers(
   id: Str,
   changes: PaperChanges,
 ) -> Response {
-  database.write(request, officer, (state, _) => {
+  database.write(request, officer, (state, tx) => {
     was = error.found(state.seafarers.get(id))
     changed = Seafarer {
       name: changes.name else was.name,
@@ -120,7 +120,7 @@ fn change_papers(
       readiness: was.readiness,
     }
 
-    save(edit state, id, changed)
+    save(edit state, id, changed, tx.now)
   })
 }
 
@@ -143,13 +143,19 @@ fn set_readiness(
   id: Str,
   readiness: Readiness?,
 ) -> Response {
-  database.write(request, caller, (state, _) => {
+  database.write(request, caller, (state, tx) => {
     changed = Seafarer { ..access.seafarer(state, caller, id), readiness }
-    save(edit state, id, changed)
+    save(edit state, id, changed, tx.now)
   })
 }
 
-fn save(edit state: State, id: Str, seafarer: Seafarer) -> Response {
+fn save(edit state: State, id: Str, seafarer: Seafarer, now: Moment) -> Response {
   state.seafarers.put(id, seafarer)
+  if state.ship_of(id) is some((ship_id, ship)) {
+    var rechecked = ship
+    rechecked.recheck(state.seafarers, now)
+    state.ships.put(ship_id, rechecked)
+  }
+
   http.json_of(200, view(id, seafarer))
 }

@@ -1,8 +1,9 @@
 // A ship and its posts. Only this module can change one, and each change has to keep the claims
 // below the type.
+import time { Date }
 import server/store
 import ./names { Name }
-import ./post { Post, Relief }
+import ./post { BrokenRelief, Post, Relief }
 import ./refusal { Refusal }
 import ./relief_rules { is_workable }
 import ./seafarer { Seafarers }
@@ -77,6 +78,10 @@ pub fn Ship.call_position(self, id: Str) -> Size {
   @calls.find_where(call => call.id == id) else fail Refusal.no_such_call
 }
 
+pub fn Ship.people_aboard(self) -> Int {
+  @posts.size + @posts.count(post => post.successor is not none)
+}
+
 pub fn Ship.free_beds(self, call: Int) -> Int {
   @beds - @posts.size - @posts.count(post => post.needs_spare_bed(call))
 }
@@ -114,6 +119,15 @@ spec fn Ship.can_make(self, at: Int, relief: Relief, seafarers: Seafarers) -> Bo
     and is_workable(relief, @posts[at], @calls, holder, replacement)
 }
 
+pub fn Ship.has_unworkable_relief(self, seafarers: Seafarers) -> Bool {
+  @posts.any(post => {
+    relief = post.relief else return false
+    holder = seafarers.get(post.holder.seafarer) else return true
+    replacement = seafarers.get(relief.replacement) else return true
+    relief_rules.obstacle(relief, post, @calls, holder, replacement) is not none
+  })
+}
+
 // Books a relief for the post at that position, in place of any that it has. `joins` is none if
 // the replacement is already aboard.
 pub fn Ship.book(
@@ -146,24 +160,88 @@ pub fn Ship.book(
 
   if @clash(at, relief) is some(reason) { fail reason }
   @posts[at].relief = relief
+  @posts[at].broken = none
 }
 
+// Cancels the post's relief, or dismisses the report that it broke.
 pub fn Ship.cancel(edit self, at: Size) {
   require at < @posts.size
 
   // The holder would then keep a bed that other reliefs may be counting on.
   if @posts[at].successor is not none { fail Refusal.handover_under_way }
   @posts[at].relief = none
+  @posts[at].broken = none
 }
 
-// Replaces all of the calls that the ship has yet to leave, and for now cancels every relief.
-pub fn Ship.revise(edit self, calls: Calls) {
+// A change of facts is never refused for the sake of a booking. So each one releases every relief,
+// is made, and then books them again. Those that can't be are left broken.
+//
+// Returns the positions of the posts that had a relief. `reason` is what's reported for one whose
+// call has gone.
+fn Ship.release_reliefs(edit self, reason: Refusal = :call_dropped) -> List<Size> {
+  booked = @by_urgency().filter(at => @posts[at].relief is not none)
+  @posts = @posts.map(post => post.released(@calls, reason))
+  booked
+}
+
+fn Ship.restore_reliefs(edit self, released: [Size], seafarers: Seafarers, now: Moment) {
+  for at in released {
+    broken = @posts[at].broken else panic("a released relief is kept as broken")
+    leaves = @calls.find_where(call => call.is_same_as(broken.leaves)) else continue
+    var joins: Size? = none
+    if broken.joins is some(joining) {
+      joins = @calls.find_where(call => call.is_same_as(joining)) else continue
+    }
+
+    @book(at, broken.replacement, joins, leaves, seafarers, now) catch reason {
+      @posts[at].broken = BrokenRelief { ..broken, reason }
+    }
+  }
+}
+
+// The posts' positions, in the order in which they get a bed or a replacement that several want:
+// handovers that are under way, and then the contracts that end first.
+pub fn Ship.by_urgency(self) -> List<Size> {
+  positions = List.filled_by(@posts.size, at => Size(at))
+  positions.sorted_by(at => (@posts[at].successor is none, @posts[at].holder.ends))
+}
+
+// Breaks the reliefs that no longer work, after a change to a seafarer's record.
+pub fn Ship.recheck(edit self, seafarers: Seafarers, now: Moment) {
+  released = @release_reliefs()
+  @restore_reliefs(released, seafarers, now)
+}
+
+// Replaces all of the calls that the ship has yet to leave.
+pub fn Ship.revise(edit self, calls: Calls, seafarers: Seafarers, now: Moment) {
   if @is_in_port and not (calls.first() is some(first) and first.is_same_as(@calls[0])) {
     fail Refusal.still_in_port
   }
 
-  for edit post in @posts { post.relief = none }
+  released = @release_reliefs()
   @calls = calls
+  @restore_reliefs(released, seafarers, now)
+}
+
+pub fn Ship.set_beds(edit self, beds: Beds, seafarers: Seafarers, now: Moment) {
+  if beds < @people_aboard() { fail Refusal.no_bed }
+  released = @release_reliefs()
+  @beds = beds
+  @restore_reliefs(released, seafarers, now)
+}
+
+pub fn Ship.set_contract_limit(edit self, id: Str, ends: Date, seafarers: Seafarers, now: Moment) {
+  at = @posts.find_where(
+    post => post.holder.seafarer == id or post.successor?.contract.seafarer == id
+  ) else fail Refusal.not_aboard
+  released = @release_reliefs()
+  if @posts[at].holder.seafarer == id {
+    @posts[at].holder.ends = ends
+  } else if edit @posts[at].successor is some(successor) {
+    successor.contract.ends = ends
+  }
+
+  @restore_reliefs(released, seafarers, now)
 }
 
 // The ship is where its captain says that it is, and not where the clock would put it.
@@ -172,8 +250,10 @@ pub fn Ship.arrive(edit self, call_id: Str) {
   @is_in_port = true
 }
 
-pub fn Ship.depart(edit self, call_id: Str) {
+pub fn Ship.depart(edit self, call_id: Str, seafarers: Seafarers, now: Moment) {
   if not @is_in_port or @calls[0].id != call_id { fail Refusal.not_in_port }
+  released = @release_reliefs(:missed)
   @is_in_port = false
-  @revise(copy @calls[1..])
+  @calls = copy @calls[1..]
+  @restore_reliefs(released, seafarers, now)
 }

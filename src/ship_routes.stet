@@ -1,4 +1,4 @@
-// The routes that enter ships and show them.
+// The routes that enter ships, show them and change their limits.
 import error
 import json { Json }
 import time { Date }
@@ -10,6 +10,7 @@ import ./paging { PageWanted }
 import ./post { Contract, HandoverHours, Post }
 import ./refusal { Refusal }
 import ./ship { Beds, max_posts, Pair, Ship }
+import ./ship_changes { change_ship }
 import ./ship_view { ShipView }
 import ./state { database, State }
 
@@ -17,6 +18,8 @@ pub fn add_routes(edit router: http.Router<Text>) {
   router.write("POST /ships", create)
   router.read("GET /ships", list)
   router.read("GET /ships/:id", show)
+  router.write("PUT /ships/:id/beds", set_beds)
+  router.write("PUT /ships/:id/contracts/:seafarer", set_contract_limit)
 }
 
 data NewPost is Json {
@@ -91,4 +94,26 @@ fn list(_: Staff<Text>, request: Request, wanted: PageWanted) -> ShipPage {
 
 fn show(caller: SignedIn<Text>, request: Request, id: Str) -> ShipView {
   database.read(request, state => ship_view.of_ship(state, id, access.ship(state, caller, id)))
+}
+
+data NewBeds is Json { beds: Beds }
+
+fn set_beds(officer: Staff<Text>, request: Request, id: Str, new: NewBeds) -> Response {
+  change_ship(http.caller_of_staff(officer), request, id, (ship, seafarers, now) => {
+    ship.set_beds(new.beds, seafarers, now)
+  })
+}
+
+data NewLimit is Json { contract_ends: Date }
+
+fn set_contract_limit(
+  officer: Staff<Text>,
+  request: Request,
+  id: Str,
+  seafarer: Str,
+  new: NewLimit,
+) -> Response {
+  change_ship(http.caller_of_staff(officer), request, id, (ship, seafarers, now) => {
+    ship.set_contract_limit(seafarer, new.contract_ends, seafarers, now)
+  })
 }

@@ -1,7 +1,7 @@
 // A ship as the API shows it.
 import json { Json }
 import time { Date }
-import ./post { Contract, Post, Relief }
+import ./post { BrokenRelief, Contract, Post, Relief }
 import ./relief_rules
 import ./ship { Ship }
 import ./state { State }
@@ -43,12 +43,33 @@ pub fn of_relief(state: State, ship: Ship, post: Post, relief: Relief) -> Relief
   }
 }
 
+pub data BrokenView {
+  replacement: PersonView,
+  joins: Call?,
+  leaves: Call,
+  reason: Text,
+  message: Text,
+}
+
+pub BrokenView is Json { writes_null = true }
+
+pub fn of_broken(state: State, broken: BrokenRelief) -> BrokenView {
+  BrokenView {
+    replacement: person(state, broken.replacement),
+    joins: broken.joins,
+    leaves: broken.leaves,
+    reason: broken.reason.name,
+    message: "{broken.reason.message}",
+  }
+}
+
 pub data PostView {
   post: Text,
   certificates: List<Text>,
   handover_hours: Int,
   holder: ContractView,
   relief: ReliefView?,
+  broken: BrokenView?,
 }
 
 pub PostView is Json { writes_null = true }
@@ -60,6 +81,7 @@ pub fn of_post(state: State, ship: Ship, post: Post) -> PostView {
     handover_hours: post.handover_hours,
     holder: contract(state, post.holder),
     relief: post.relief.map(relief => of_relief(state, ship, post, relief)),
+    broken: post.broken.map(broken => of_broken(state, broken)),
   }
 }
 

@@ -23,6 +23,11 @@ pub type State {
 
 pub State is store.Tables
 
+// The ship that a seafarer is aboard or booked to join, with its id.
+pub fn State.ship_of(self, seafarer: Str) -> (Text, Ship)? {
+  @ships.find(it => it.seafarer, seafarer)
+}
+
 pub const database = saved_state.Database<State>.new()
 
 pub State is saved_state.Stored {
@@ -44,11 +49,24 @@ pub State is saved_state.Stored {
 
     tx.guard_rule("only a seafarer or a crewing officer gives their readiness", own_readiness)
 
-    by_captain = ships.all_changes(before.ships, (_, was, _) => {
-      is_officer or (was is some(ship) and ship.captain() == tx.user_id)
+    by_captain = is_officer or ships.all_changes(before.ships, (_, was, now) => {
+      was is some(earlier) and now is some(later) and may_change(tx.user_id, earlier, later)
     })
 
-    tx.guard_rule("only its captain or a crewing officer changes a ship", by_captain)
+    tx.guard_rule("only a crewing officer books, and only they or the captain revise", by_captain)
+
+    // A relief depends on three rows, so this looks from both sides.
+    still_workable = ships.all_changes(before.ships, (_, _, now) => {
+      not (now is some(ship) and ship.has_unworkable_relief(seafarers))
+    })
+      and seafarers.all_changes(before.seafarers, (id, _, _) => {
+        ships
+          .all_with_key(it => it.seafarer, id)
+          .values()
+          .all(ship => not ship.has_unworkable_relief(seafarers))
+      })
+
+    tx.guard_rule("every booked relief is workable", still_workable)
   }
 }
 
@@ -56,4 +74,13 @@ fn has_same_papers(was: Seafarer?, now: Seafarer?) -> Bool {
   was is some(earlier)
     and now is some(later)
     and Seafarer { ..earlier, readiness: later.readiness } == later
+}
+
+// What someone who isn't a crewing officer may do to a ship. A seafarer's new dates of readiness
+// can break a relief, so its people may do that much.
+fn may_change(user_id: Str, was: Ship, now: Ship) -> Bool {
+  earlier_people = Set.of(was.people())
+  books_nobody = earlier_people.has_all(Set.of(now.people()))
+  keeps_voyage = now.calls == was.calls and now.is_in_port == was.is_in_port
+  books_nobody and (was.captain() == user_id or (earlier_people.has(user_id) and keeps_voyage))
 }

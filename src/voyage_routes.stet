@@ -14,7 +14,12 @@ pub fn add_routes(edit router: http.Router<Text>) {
 data Revision is Json { calls: Calls }
 
 fn revise(caller: SignedIn<Text>, request: Request, id: Str, revision: Revision) -> Response {
-  change_ship(caller, request, id, (ship, _, _) => ship.revise(revision.calls))
+  change_ship(
+    caller,
+    request,
+    id,
+    (ship, seafarers, now) => ship.revise(revision.calls, seafarers, now),
+  )
 }
 
 fn arrive(caller: SignedIn<Text>, request: Request, id: Str, call: Str) -> Response {
@@ -22,5 +27,5 @@ fn arrive(caller: SignedIn<Text>, request: Request, id: Str, call: Str) -> Respo
 }
 
 fn depart(caller: SignedIn<Text>, request: Request, id: Str, call: Str) -> Response {
-  change_ship(caller, request, id, (ship, _, _) => ship.depart(call))
+  change_ship(caller, request, id, (ship, seafarers, now) => ship.depart(call, seafarers, now))
 }
