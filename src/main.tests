@@ -1,7 +1,10 @@
 // These tests run the real server on a simulated network, disk and clock.
 import json
 import tasks
-import server/scenarios { Reply, TestClient, anonymous, as_user, kill, start }
+import server/scenarios {
+  Reply, TestClient, anonymous, as_user, checkpoint, kill, move_clock, start,
+}
+import ./samples { moment }
 
 with scenarios
 
@@ -347,5 +350,94 @@ test "a change of readiness, papers, contract or beds breaks a relief too, and s
     expect tern.post_field("1.broken.reason") == reason
     expect office.put("{ship}/beds", `{"beds":2}`).text_at("error") == "no_bed"
     expect office.delete("{ship}/posts/mate/relief").json_at("posts.1.broken") == "null"
+  })
+}
+
+fn set_clock(day: Int, hour: Int) {
+  move_clock(moment(day, hour) - Moment.from_ms(checkpoint().at))
+}
+
+// Sends one of the captain's records, and returns "ok" or why it was refused.
+fn Fleet.record(self, path: Str) -> Text {
+  reply = @master.client.post("{@ship}/{path}", "")
+  if reply.status() == 200 { "ok" } else { reply.text_at("error") }
+}
+
+test "the master hands over until the next port, and their replacement is then the captain" {
+  with_server(() => {
+    tern = fleet()
+    ann = sailor(tern.office, "ann")
+    for each in [ann, tern.master] {
+      expect each.client.put("/seafarers/{each.id}/readiness", `{"from":"2027-03-01"}`).status()
+        == 200
+    }
+
+    expect tern.book("master", ann.id, "rotterdam", "suez").status() == 200
+    expect tern.record("posts/master/sign-on") == "not_in_port"
+    set_clock(2, 9)
+    expect tern.record("calls/rotterdam/arrival") == "ok"
+    expect tern.record("posts/master/sign-off") == "replacement_not_aboard"
+    expect tern.record("posts/master/sign-on") == "ok"
+    expect tern.record("posts/master/sign-off") == "not_booked_here"
+    expect tern.record("calls/rotterdam/departure") == "ok"
+    expect tern.office.get(tern.ship).int_at("people_aboard") == 4
+    expect tern.post_field("0.holder.seafarer.name") == "max"
+    expect ann.client.get(tern.ship).status() == 404
+
+    set_clock(10, 9)
+    expect tern.record("posts/master/sign-off") == "not_in_port"
+    expect tern.record("calls/suez/arrival") == "ok"
+    expect tern.record("posts/master/sign-off") == "ok"
+    expect tern.master.client.get(tern.ship).status() == 404
+    expect ann.client.get(tern.ship).int_at("people_aboard") == 3
+    expect tern.post_field("0.holder.contract_ends") == "2027-05-31"
+    expect tern.office.get("/seafarers/{tern.master.id}").json_at("readiness") == "null"
+
+    // The master has left here, so the mate can't.
+    bo = replacement(tern.office, "bo")
+    expect tern.book("mate", bo, "suez", "suez").text_at("error") == "protected_pair"
+  })
+}
+
+test "a handover is timed from when the replacement really comes aboard" {
+  with_server(() => {
+    tern = fleet()
+    expect tern.book("mate", replacement(tern.office, "ann"), "rotterdam", "rotterdam").status()
+      == 200
+    set_clock(2, 15)
+    expect tern.record("calls/rotterdam/arrival") == "ok"
+    expect tern.record("posts/mate/sign-on") == "handover_too_short"
+    later = voyage([rotterdam, suez]).replace("02T20", "02T23")
+    expect tern.master.client.put("{tern.ship}/voyage", later).status() == 200
+    expect tern.record("posts/mate/sign-on") == "ok"
+    move_clock(6h - 1m)
+    expect tern.record("posts/mate/sign-off") == "handover_not_over"
+    move_clock(1m)
+    expect tern.record("posts/mate/sign-off") == "ok"
+  })
+}
+
+test "a holder who loses their port keeps their bed, until they're booked to leave elsewhere" {
+  with_server(() => {
+    tern = fleet()
+    (ann, bo) = (replacement(tern.office, "ann"), replacement(tern.office, "bo"))
+    expect tern.book("mate", ann, "rotterdam", "suez").status() == 200
+    expect tern.book("cook", bo, "singapore", "singapore").status() == 200
+    set_clock(2, 9)
+    expect tern.record("calls/rotterdam/arrival") == "ok"
+    expect tern.record("posts/mate/sign-on") == "ok"
+    expect tern.office.delete("{tern.ship}/posts/mate/relief").text_at("error")
+      == "handover_under_way"
+
+    expect tern.revise([rotterdam, colombo, singapore]).status() == 200
+    expect tern.post_field("1.broken.reason") == "call_dropped"
+    expect tern.post_field("2.broken.reason") == "no_bed"
+    if each(true, false) {
+      expect tern.book("mate", ann, none, "colombo").status() == 200
+    } else {
+      expect tern.office.post("{tern.ship}/posts/mate/call-off", "").int_at("people_aboard") == 3
+    }
+
+    expect tern.book("cook", bo, "singapore", "singapore").status() == 200
   })
 }

@@ -33,7 +33,8 @@ pub data Post {
   holder: Contract,  // The one person who's responsible.
   successor: Successor? = none,
   relief: Relief? = none,
-  broken: BrokenRelief? = none,  // It stays until the relief is booked again or canceled.
+  broken: BrokenRelief? = none,     // It stays until the relief is booked again or canceled.
+  was_relieved_here: Bool = false,  // A holder went home from the port that the ship is still in.
 }
 
 pub fn Post.handover(self) -> Duration { 1h * @handover_hours }
@@ -48,7 +49,9 @@ pub fn Post.needs_spare_bed(self, call: Int) -> Bool {
   if @relief is some(relief) { relief.overlaps_at(call) } else { @successor is not none }
 }
 
-pub fn Post.loses_holder_at(self, call: Int) -> Bool { @relief?.leaves == call }
+pub fn Post.loses_holder_at(self, call: Int) -> Bool {
+  @relief?.leaves == call or (call == 0 and @was_relieved_here)
+}
 
 // Turns the post's relief, if it has one, into a report that it's broken.
 pub fn Post.released(self, calls: [Call], reason: Refusal) -> Post {

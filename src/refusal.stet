@@ -25,6 +25,8 @@ pub table Refusal                 | message: Literal {
   no_such_post                    | "The ship has no such post."
   no_such_seafarer                | "There's no such seafarer."
   not_aboard                      | "That seafarer isn't aboard this ship."
+  not_booked_here                 | "That isn't booked for the port that the ship is in."
+  handover_not_over               | "The handover hasn't lasted long enough yet."
   call_dropped                    | "A call that the relief needed is no longer in the voyage."
   missed                          | "The ship sailed before the relief was made."
 }

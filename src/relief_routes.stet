@@ -8,6 +8,7 @@ import ./ship_changes { change_ship }
 pub fn add_routes(edit router: http.Router<Text>) {
   router.write("PUT /ships/:id/posts/:post/relief", book)
   router.write("DELETE /ships/:id/posts/:post/relief", cancel)
+  router.write("POST /ships/:id/posts/:post/call-off", call_off)
 }
 
 // `joins` and `leaves` are calls' ids. `joins` is left out if the replacement is already aboard.
@@ -24,5 +25,11 @@ fn book(officer: Staff<Text>, request: Request, id: Str, post: Str, booking: Boo
 fn cancel(officer: Staff<Text>, request: Request, id: Str, post: Str) -> Response {
   change_ship(http.caller_of_staff(officer), request, id, (ship, _, _) => {
     ship.cancel(ship.post_position(post))
+  })
+}
+
+fn call_off(officer: Staff<Text>, request: Request, id: Str, post: Str) -> Response {
+  change_ship(http.caller_of_staff(officer), request, id, (ship, seafarers, _) => {
+    ship.call_off(ship.post_position(post), seafarers)
   })
 }

@@ -35,3 +35,8 @@ pub fn Seafarer.is_ready_on(self, day: Date) -> Bool {
 pub fn Seafarer.is_certified(self, kinds: [Code], last_day: Int) -> Bool {
   kinds.all(kind => @certificates.get(kind) is some(expires) and expires.day_number() >= last_day)
 }
+
+// Readiness that began before now is used up, or they could be booked straight onto another ship.
+pub fn Seafarer.go_home(edit self, today: Date) {
+  if @readiness is some(ready) and ready.from <= today { @readiness = none }
+}

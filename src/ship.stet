@@ -3,7 +3,7 @@
 import time { Date }
 import server/store
 import ./names { Name }
-import ./post { BrokenRelief, Post, Relief }
+import ./post { BrokenRelief, Contract, Post, Relief, Successor }
 import ./refusal { Refusal }
 import ./relief_rules { is_workable }
 import ./seafarer { Seafarers }
@@ -50,7 +50,7 @@ pub fn Ship.new(
 ) -> Ship {
   require captain_post < posts.size <= max_posts
   require pairs.all(pair => max(pair.first, pair.second) < posts.size and pair.first != pair.second)
-  require posts.all(post => post.incoming() is none)
+  require posts.all(post => post.incoming() is none and not post.was_relieved_here)
 
   if posts.size > beds { fail Refusal.no_bed }
   for post in posts {
@@ -78,8 +78,9 @@ pub fn Ship.call_position(self, id: Str) -> Size {
   @calls.find_where(call => call.id == id) else fail Refusal.no_such_call
 }
 
-pub fn Ship.people_aboard(self) -> Int {
-  @posts.size + @posts.count(post => post.successor is not none)
+pub fn Ship.people_aboard(self) -> List<Text> {
+  @posts.map(post => post.holder.seafarer)
+    + @posts.filter_map(post => post.successor?.contract.seafarer)
 }
 
 pub fn Ship.free_beds(self, call: Int) -> Int {
@@ -224,7 +225,7 @@ pub fn Ship.revise(edit self, calls: Calls, seafarers: Seafarers, now: Moment) {
 }
 
 pub fn Ship.set_beds(edit self, beds: Beds, seafarers: Seafarers, now: Moment) {
-  if beds < @people_aboard() { fail Refusal.no_bed }
+  if beds < @posts.size + @posts.count(post => post.successor is not none) { fail Refusal.no_bed }
   released = @release_reliefs()
   @beds = beds
   @restore_reliefs(released, seafarers, now)
@@ -253,7 +254,81 @@ pub fn Ship.arrive(edit self, call_id: Str) {
 pub fn Ship.depart(edit self, call_id: Str, seafarers: Seafarers, now: Moment) {
   if not @is_in_port or @calls[0].id != call_id { fail Refusal.not_in_port }
   released = @release_reliefs(:missed)
+  for edit post in @posts { post.was_relieved_here = false }
   @is_in_port = false
   @calls = copy @calls[1..]
   @restore_reliefs(released, seafarers, now)
+}
+
+// The replacement has arrived. Their contract and the handover start now, and the holder stays
+// responsible. It's refused if they've come too late for the relief as it's booked.
+pub fn Ship.sign_on(edit self, at: Size, seafarers: Seafarers, now: Moment) {
+  require at < @posts.size
+  claim if fails { identical(self, old self) }
+
+  post = @posts[at]
+  if post.successor is not none { fail Refusal.handover_under_way }
+  if not @is_in_port { fail Refusal.not_in_port }
+  booked = post.relief else fail Refusal.not_booked_here
+  if booked.joins != 0 { fail Refusal.not_booked_here }
+
+  holder = seafarers.get(post.holder.seafarer) else panic("a ship's people are all enrolled")
+  replacement = seafarers.get(booked.replacement) else panic("a ship's people are all enrolled")
+  ends = time.date(now).plus_days(replacement.tour_days) else panic("the calendar has years left")
+  successor = Successor { contract: Contract { seafarer: booked.replacement, ends }, since: now }
+  relief = Relief { ..booked, joins: none, starts: now }
+  joined = Post { ..post, successor, relief }
+  if relief_rules.obstacle(relief, joined, @calls, holder, replacement) is some(reason) {
+    fail reason
+  }
+
+  @posts[at] = joined
+}
+
+// The holder goes home, and the post passes to their replacement in the same step.
+pub fn Ship.sign_off(edit self, at: Size, seafarers: Seafarers, now: Moment) {
+  require at < @posts.size
+  claim if fails { identical(self, old self) }
+
+  // **Nobody leaves early.** The ship is in a port that the holder may use, and whoever takes over
+  // has been aboard for the whole handover.
+  claim if succeeds {
+    @is_in_port
+      and @calls[0].allows_crew_change
+      and seafarers.row((old @posts[at]).holder.seafarer) is some(leaver)
+      and leaver.ports.has(@calls[0].port)
+      and (old @posts[at]).successor is some(successor)
+      and successor.since + @posts[at].handover() <= now
+      and @posts[at].holder == successor.contract
+      and @posts[at].was_relieved_here
+  }
+
+  post = @posts[at]
+  successor = post.successor else fail Refusal.replacement_not_aboard
+  if not @is_in_port { fail Refusal.not_in_port }
+  if post.relief?.leaves != 0 { fail Refusal.not_booked_here }
+  holder = seafarers.get(post.holder.seafarer) else panic("a ship's people are all enrolled")
+  if relief_rules.leaving_obstacle(@calls[0], holder) is some(reason) { fail reason }
+  if now < successor.since + post.handover() { fail Refusal.handover_not_over }
+  edit relieved = @posts[at]
+  relieved.holder = successor.contract
+  relieved.successor = none
+  relieved.relief = none
+  relieved.was_relieved_here = true
+}
+
+// Gives up a handover that's under way. The replacement goes ashore, and the holder stays.
+pub fn Ship.call_off(edit self, at: Size, seafarers: Seafarers) {
+  require at < @posts.size
+
+  post = @posts[at]
+  successor = post.successor else fail Refusal.replacement_not_aboard
+  if not @is_in_port { fail Refusal.not_in_port }
+  if not @calls[0].allows_crew_change { fail Refusal.no_crew_change }
+  replacement =
+    seafarers.get(successor.contract.seafarer) else panic("a ship's people are all enrolled")
+  if not replacement.ports.has(@calls[0].port) { fail Refusal.replacement_not_permitted }
+  @posts[at].successor = none
+  @posts[at].relief = none
+  @posts[at].broken = none
 }

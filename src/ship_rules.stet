@@ -46,8 +46,12 @@ pub spec fn keeps_pairs_apart(posts: [Post], pairs: [Pair]) -> Bool {
   }
 }
 
+// Someone who has already gone home from the present call still counts as leaving at it.
 spec fn leave_together(one: Post, other: Post) -> Bool {
-  one.relief is some(mine) and other.relief is some(theirs) and mine.leaves == theirs.leaves
+  both_here = (one.was_relieved_here or one.relief?.leaves == 0)
+    and (other.was_relieved_here or other.relief?.leaves == 0)
+  both_here
+    or (one.relief is some(mine) and other.relief is some(theirs) and mine.leaves == theirs.leaves)
 }
 
 pub spec fn are_all_timely(posts: [Post], calls: [Call]) -> Bool {

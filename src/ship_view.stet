@@ -68,6 +68,7 @@ pub data PostView {
   certificates: List<Text>,
   handover_hours: Int,
   holder: ContractView,
+  successor: ContractView?,  // The replacement, once they're aboard.
   relief: ReliefView?,
   broken: BrokenView?,
 }
@@ -80,6 +81,7 @@ pub fn of_post(state: State, ship: Ship, post: Post) -> PostView {
     certificates: post.certificates.map(code => Text(code)),
     handover_hours: post.handover_hours,
     holder: contract(state, post.holder),
+    successor: post.successor.map(successor => contract(state, successor.contract)),
     relief: post.relief.map(relief => of_relief(state, ship, post, relief)),
     broken: post.broken.map(broken => of_broken(state, broken)),
   }
@@ -89,6 +91,7 @@ pub data ShipView {
   id: Text,
   name: Text,
   beds: Int,
+  people_aboard: Int,
   captain_post: Text,
   protected_pairs: List<(Text, Text)>,
   posts: List<PostView>,
@@ -103,6 +106,7 @@ pub fn of_ship(state: State, id: Str, ship: Ship) -> ShipView {
     id,
     name: ship.name,
     beds: ship.beds,
+    people_aboard: ship.people_aboard().size,
     captain_post: ship.posts[ship.captain_post].code,
     protected_pairs: ship.pairs.map(
       pair => (Text(ship.posts[pair.first].code), Text(ship.posts[pair.second].code))

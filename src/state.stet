@@ -44,7 +44,10 @@ pub State is saved_state.Stored {
     tx.guard_rule("only a crewing officer changes a seafarer's papers", papers_by_officer)
 
     own_readiness = seafarers.all_changes(before.seafarers, (id, was, now) => {
-      is_officer or id == tx.user_id or was?.readiness == now?.readiness
+      is_signed_off = now?.readiness is none
+        and before.ship_of(id) is some((_, ship))
+        and ship.captain() == tx.user_id
+      is_officer or id == tx.user_id or was?.readiness == now?.readiness or is_signed_off
     })
 
     tx.guard_rule("only a seafarer or a crewing officer gives their readiness", own_readiness)

@@ -9,6 +9,8 @@ pub fn add_routes(edit router: http.Router<Text>) {
   router.write("PUT /ships/:id/voyage", revise)
   router.write("POST /ships/:id/calls/:call/arrival", arrive)
   router.write("POST /ships/:id/calls/:call/departure", depart)
+  router.write("POST /ships/:id/posts/:post/sign-on", sign_on)
+  router.write("POST /ships/:id/posts/:post/sign-off", sign_off)
 }
 
 data Revision is Json { calls: Calls }
@@ -28,4 +30,16 @@ fn arrive(caller: SignedIn<Text>, request: Request, id: Str, call: Str) -> Respo
 
 fn depart(caller: SignedIn<Text>, request: Request, id: Str, call: Str) -> Response {
   change_ship(caller, request, id, (ship, seafarers, now) => ship.depart(call, seafarers, now))
+}
+
+fn sign_on(caller: SignedIn<Text>, request: Request, id: Str, post: Str) -> Response {
+  change_ship(caller, request, id, (ship, seafarers, now) => {
+    ship.sign_on(ship.post_position(post), seafarers, now)
+  })
+}
+
+fn sign_off(caller: SignedIn<Text>, request: Request, id: Str, post: Str) -> Response {
+  change_ship(caller, request, id, (ship, seafarers, now) => {
+    ship.sign_off(ship.post_position(post), seafarers, now)
+  })
 }
