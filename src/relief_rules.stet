@@ -91,9 +91,13 @@ pub fn obstacle(
   last_day = last_day_of_contract(post, relief.starts, replacement)
   if not replacement.is_certified(post.certificates, last_day) { return :not_certified }
   if leaving_obstacle(leaving, holder) is some(reason) { return reason }
-  if relief.starts + post.handover() > leaving.departs { return :handover_too_short }
+  timing_obstacle(post, relief.starts, leaving, last_day)
+}
 
-  leaving_day = leaving_date(relief, post, leaving).day_number()
+// `last_day` is that of the replacement's contract.
+pub fn timing_obstacle(post: Post, starts: Moment, leaving: Call, last_day: Int) -> Refusal? {
+  if starts + post.handover() > leaving.departs { return :handover_too_short }
+  leaving_day = leaving_date(post, starts, leaving).day_number()
   if leaving_day > post.holder.ends.day_number() { return :past_contract_limit }
   if leaving_day > last_day { return :replacement_past_contract_limit }
   none
@@ -120,8 +124,8 @@ pub fn last_day_of_contract(post: Post, starts: Moment, replacement: Seafarer) -
 }
 
 // The day on which the holder is free to go: the ship is in port, and the handover is over.
-pub fn leaving_date(relief: Relief, post: Post, leaving: Call) -> Date {
-  time.date(max(leaving.arrives, relief.starts + post.handover()))
+pub fn leaving_date(post: Post, starts: Moment, leaving: Call) -> Date {
+  time.date(max(leaving.arrives, starts + post.handover()))
 }
 
 // The relief in which the handover starts as soon as it can. It may not be workable.

@@ -1,7 +1,9 @@
 // Plain values for the tests. Days are in March 2027, and run on past its end.
 import time { Date }
+import server/store
 import ./post { Contract, Post }
-import ./seafarer { Readiness, Seafarer }
+import ./seafarer { Readiness, Seafarer, Seafarers }
+import ./ship { Pair, Ship }
 import ./voyage { Call }
 
 pub fn march(day: Int) -> Date {
@@ -35,3 +37,23 @@ pub fn sample_post(code: Str, handover_hours: Int, last_day: Int) -> Post {
   holder = Contract { seafarer: code, ends: march(last_day) }
   Post { code, certificates: ["deck"], handover_hours, holder }
 }
+
+pub data World { ship: Ship, seafarers: Seafarers, now: Moment }
+
+// A ship on the sample voyage, and some able seafarers ashore.
+pub fn World.new(
+  posts: List<Post>,
+  ashore: [Str],
+  spare_beds: Int = 1,
+  pairs: List<Pair> = [],
+) -> World {
+  var seafarers: Seafarers = store.Table()
+  for post in posts { seafarers.put(post.holder.seafarer, able_seafarer()) }
+  for id in ashore { seafarers.put(id, able_seafarer()) }
+  var ship = Ship("Tern", posts.size + spare_beds, posts, 0, pairs)
+  now = moment(1, 9)
+  ship.revise(sample_calls(), seafarers, now)
+  World { ship, seafarers, now }
+}
+
+pub fn World.people(self) -> List<(Text, Seafarer)> { @seafarers.all().to_list() }

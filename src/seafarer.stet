@@ -40,3 +40,14 @@ pub fn Seafarer.is_certified(self, kinds: [Code], last_day: Int) -> Bool {
 pub fn Seafarer.go_home(edit self, today: Date) {
   if @readiness is some(ready) and ready.from <= today { @readiness = none }
 }
+
+// The last day number on which they hold all of these, or none if they lack one.
+pub fn Seafarer.certified_until(self, kinds: [Code]) -> Int? {
+  var last_day = Int.max_value()
+  for kind in kinds {
+    expires = try @certificates.get(kind)
+    last_day = min(last_day, expires.day_number())
+  }
+
+  last_day
+}

@@ -94,6 +94,15 @@ pub fn Ship.partners(self, at: Size) -> List<Size> {
   })
 }
 
+pub fn Ship.partner_leaves_at(self, at: Size, call: Size) -> Bool {
+  @partners(at).any(partner => @posts[partner].loses_holder_at(call))
+}
+
+// Whether a replacement for that post would have a bed at that call, counting one that it holds.
+pub fn Ship.has_bed_for(self, at: Size, call: Size) -> Bool {
+  @posts[at].needs_spare_bed(call) or @free_beds(call) >= 1
+}
+
 // Returns why the rest of the ship has no room for this relief, in place of the post's present one.
 fn Ship.clash(self, at: Size, relief: Relief) -> Refusal? {
   for other, post in @posts {
@@ -101,12 +110,9 @@ fn Ship.clash(self, at: Size, relief: Relief) -> Refusal? {
     if is_coming or post.holder.seafarer == relief.replacement { return :already_assigned }
   }
 
-  for partner in @partners(at) {
-    if @posts[partner].loses_holder_at(relief.leaves) { return :protected_pair }
-  }
-
+  if @partner_leaves_at(at, relief.leaves) { return :protected_pair }
   for call in (relief.joins else 0)..=relief.leaves {
-    if not @posts[at].needs_spare_bed(call) and @free_beds(call) < 1 { return :no_bed }
+    if not @has_bed_for(at, call) { return :no_bed }
   }
 
   none

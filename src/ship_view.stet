@@ -39,7 +39,7 @@ pub fn of_relief(state: State, ship: Ship, post: Post, relief: Relief) -> Relief
     leaves: leaving,
     handover_starts: relief.starts,
     handover_ends: relief.starts + post.handover(),
-    holder_leaves_on: relief_rules.leaving_date(relief, post, leaving),
+    holder_leaves_on: relief_rules.leaving_date(post, relief.starts, leaving),
   }
 }
 

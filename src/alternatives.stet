@@ -1,0 +1,198 @@
+// Finds the ways in which one post could be relieved, beside the reliefs that are booked already.
+// These are only proposals. `Ship.book` decides.
+import time { Date }
+import ./post { Post, Relief }
+import ./relief_rules
+import ./seafarer { Seafarer }
+import ./ship { Ship }
+
+pub data Candidate { id: Text, seafarer: read Seafarer }
+
+// `candidate` is a position in `Search.pool`.
+pub data Option { candidate: Size, joins: Size?, leaves: Size }
+
+pub type Search { pub readonly ship: read Ship, pub readonly pool: List<Candidate>, now: Moment }
+
+// `people` has the ship's own people, and everyone who's free to join it.
+pub fn Search.new(ship: Ship, people: [(Text, Seafarer)], now: Moment) -> Search {
+  var pool = people.map(((id, seafarer)) => Candidate { id, seafarer })
+
+  // Whoever has been ready longest comes first. They can also start a handover soonest.
+  pool.sort_by(candidate => candidate.seafarer.readiness?.from else last_date)
+  Search { ship, pool, now }
+}
+
+const last_date = Date { year: 9999, month: 12, day: 31 }
+
+// How many options to look for.
+pub data Breadth {
+  joining_calls: Int,
+  candidates: Int,     // for each joining call
+  leaving_calls: Int,  // for each of those candidates
+}
+
+// The last three calls at which a replacement can join, latest first, with up to three people for
+// each. The holder leaves as soon as they can after that. If the replacement is aboard already,
+// it's the last three calls at which the holder can leave.
+pub fn Search.last_workable(self, at: Size) -> List<Relief> {
+  post = @ship.posts[at]
+  options = if post.successor is not none {
+    @ways_to_leave(at, post).last_items(3).reversed()
+  } else {
+    // Whoever was booked has made their arrangements, so they're offered first.
+    booked = post.relief?.replacement else post.broken?.replacement
+    qualified = @qualified(at).sorted_by(each => booked != @pool[each.candidate].id)
+    @ways_to_join(at, post, qualified, Breadth {
+      joining_calls: 3,
+      candidates: 3,
+      leaving_calls: 1,
+    })
+  }
+
+  options.map(option => @relief(at, option))
+}
+
+// The relief that would send the holder home soonest, if their contract were extended for it.
+pub fn Search.soonest_if_extended(self, at: Size) -> Relief? {
+  var post = copy @ship.posts[at]
+  post.holder.ends = last_date
+  options = if post.successor is not none {
+    @ways_to_leave(at, post)
+  } else {
+    breadth = Breadth { joining_calls: @ship.calls.size, candidates: 1, leaving_calls: 1 }
+    @ways_to_join(at, post, @qualified(at), breadth)
+  }
+
+  soonest = try options.min_by(option => option.leaves)
+  @relief(at, soonest)
+}
+
+pub fn Search.relief(self, at: Size, option: Option) -> Relief {
+  Candidate { id, seafarer } = @pool[option.candidate]
+  relief_rules.soonest(
+    @ship.posts[at],
+    @ship.calls,
+    id,
+    seafarer,
+    option.joins,
+    option.leaves,
+    @now,
+  )
+}
+
+fn Search.position(self, id: Str) -> Size {
+  @pool.find_where(candidate => candidate.id == id) else panic("the pool has the ship's people")
+}
+
+// Every call at which the holder can leave a handover that's under way, soonest first.
+fn Search.ways_to_leave(self, at: Size, post: Post) -> List<Option> {
+  successor = post.successor else return []
+  candidate = @position(successor.contract.seafarer)
+  holder = @pool[@position(post.holder.seafarer)].seafarer
+  @leaving_calls(at, post)
+    .map(leaves => Option { candidate, joins: none, leaves })
+    .filter(option => {
+      relief = @relief(at, option)
+      relief_rules.obstacle(relief, post, @ship.calls, holder, @pool[candidate].seafarer) is none
+    })
+}
+
+// The calls that suit the holder and any protected pair, whoever the replacement is.
+fn Search.leaving_calls(self, at: Size, post: Post) -> List<Size> {
+  holder = @pool[@position(post.holder.seafarer)].seafarer
+  var found = List<Size>()
+  for leaves, call in @ship.calls {
+    is_suitable = relief_rules.leaving_obstacle(call, holder) is none
+    if is_suitable and not @ship.partner_leaves_at(at, leaves) { found.push(leaves) }
+  }
+
+  found
+}
+
+// `certified_until` is the day number on which the first of the post's certificates ends.
+data Qualified { candidate: Size, certified_until: Int }
+
+fn Search.qualified(self, at: Size) -> List<Qualified> {
+  post = @ship.posts[at]
+  taken = Set.of(@ship.people().filter(id => post.incoming() != id))
+  var found = List<Qualified>()
+  for candidate, Candidate { id, seafarer } in @pool {
+    if taken.has(id) { continue }
+    certified_until = seafarer.certified_until(post.certificates) else continue
+    found.push(Qualified { candidate, certified_until })
+  }
+
+  found
+}
+
+// Latest joining call first, and then the shortest overlap.
+fn Search.ways_to_join(
+  self,
+  at: Size,
+  post: Post,
+  qualified: [Qualified],
+  breadth: Breadth,
+) -> List<Option> {
+  (calls, suitable) = (@ship.calls, @leaving_calls(at, post))
+  var options = List<Option>(), calls_found = 0
+
+  // The first call, from `joins` on, at which there's no bed for a replacement.
+  var full_at = calls.size
+  for joins in reverse 0..calls.size {
+    if calls_found == breadth.joining_calls { break }
+    if not @ship.has_bed_for(at, joins) { full_at = joins }
+
+    // Leave out what wouldn't work even for the promptest replacement, before trying thousands.
+    promptest = max(calls[joins].arrives, @now)
+    exits = suitable.filter(leaves => {
+      joins <= leaves < full_at
+        and relief_rules.timing_obstacle(post, promptest, calls[leaves], Int.max_value()) is none
+    })
+
+    if exits.is_empty() { continue }
+
+    var candidates_found = 0
+    for each in qualified {
+      if candidates_found == breadth.candidates { break }
+      workable = @workable_exits(post, each, joins, exits, breadth.leaving_calls)
+      for leaves in workable {
+        options.push(Option { candidate: each.candidate, joins, leaves })
+      }
+
+      if not workable.is_empty() { candidates_found += 1 }
+    }
+
+    if candidates_found > 0 { calls_found += 1 }
+  }
+
+  options
+}
+
+// The first few of `exits` at which the holder could leave, if this candidate joined at that call.
+fn Search.workable_exits(
+  self,
+  post: Post,
+  qualified: Qualified,
+  joins: Size,
+  exits: [Size],
+  wanted: Int,
+) -> List<Size> {
+  (seafarer, joining) = (@pool[qualified.candidate].seafarer, @ship.calls[joins])
+  starts = relief_rules.soonest_start(joining, seafarer, @now)
+  last_day = relief_rules.last_day_of_contract(post, starts, seafarer)
+  if last_day > qualified.certified_until { return [] }
+  if relief_rules.joining_obstacle(joining, starts, seafarer) is not none { return [] }
+
+  var found = List<Size>()
+  for leaves in exits {
+    match relief_rules.timing_obstacle(post, starts, @ship.calls[leaves], last_day) {
+      none => found.push(leaves)
+      some(:handover_too_short) => {}
+      some(_) => break  // A contract has ended, so every later call is too late as well.
+    }
+
+    if found.size == wanted { break }
+  }
+
+  found
+}

@@ -1,0 +1,50 @@
+import ./samples { able_seafarer, march, moment, sample_post, World }
+
+// Each relief as "replacement joins leaves".
+fn described(ship: Ship, reliefs: [Relief]) -> List<Text> {
+  reliefs.map(relief => {
+    joins = relief.joins.map(at => ship.calls[at].id) else "aboard"
+    "{relief.replacement} {joins} {ship.calls[relief.leaves].id}"
+  })
+}
+
+fn last_workable(world: World, at: Size) -> List<Text> {
+  people = world.people()
+  described(world.ship, Search(world.ship, people, world.now).last_workable(at))
+}
+
+test "the alternatives are the last calls within the contract, each with the shortest overlap" {
+  world = World([sample_post("mate", 6, 25), sample_post("master", 24, 25)], ["ann"])
+  expect last_workable(world, 0)
+    == ["ann colombo colombo", "ann suez suez", "ann rotterdam rotterdam"]
+  expect last_workable(world, 1) == ["ann suez colombo", "ann rotterdam suez"]
+}
+
+test "the alternatives go around the reliefs that are booked, and offer a post's own first" {
+  var world = World([sample_post("mate", 6, 25), sample_post("cook", 6, 25)], ["ann", "bo", "cy"])
+  world.ship.book(0, "cy", 1, 2, world.seafarers, world.now)
+  expect last_workable(world, 1) == ["ann rotterdam rotterdam", "bo rotterdam rotterdam"]
+  expect last_workable(world, 0)[..3]
+    == ["cy colombo colombo", "ann colombo colombo", "bo colombo colombo"]
+}
+
+test "someone who can't get home within their contract is shown the soonest way after it" {
+  var world = World([sample_post("mate", 6, 9)], ["ann"])
+  world.seafarers.put("mate", Seafarer {
+    ..able_seafarer(),
+    ports: Set.of(["colombo", "singapore"]),
+  })
+
+  expect last_workable(world, 0) == []
+  people = world.people()
+  soonest = Search(world.ship, people, world.now).soonest_if_extended(0) else panic("there's a way")
+  expect described(world.ship, [soonest]) == ["ann colombo colombo"]
+}
+
+test "with the replacement aboard, the alternatives are the last calls at which to leave" {
+  var world = World([sample_post("mate", 24, 25)], ["ann"])
+  world.ship.book(0, "ann", 0, 1, world.seafarers, world.now)
+  world.ship.arrive("rotterdam")
+  world.ship.sign_on(0, world.seafarers, moment(2, 9))
+  expect last_workable(world, 0) == ["ann aboard colombo", "ann aboard suez"]
+}
