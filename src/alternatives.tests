@@ -1,4 +1,4 @@
-import ./samples { able_seafarer, march, moment, sample_post, World }
+import ./samples { able_seafarer, march, moment, ports, sample_post, World }
 
 // Each relief as "replacement joins leaves".
 fn described(ship: Ship, reliefs: [Relief]) -> List<Text> {
@@ -32,7 +32,7 @@ test "someone who can't get home within their contract is shown the soonest way 
   var world = World([sample_post("mate", 6, 9)], ["ann"])
   world.seafarers.put("mate", Seafarer {
     ..able_seafarer(),
-    ports: Set.of(["colombo", "singapore"]),
+    ports: ports(["colombo", "singapore"]),
   })
 
   expect last_workable(world, 0) == []

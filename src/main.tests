@@ -441,3 +441,49 @@ test "a holder who loses their port keeps their bed, until they're booked to lea
     expect tern.book("cook", bo, "singapore", "singapore").status() == 200
   })
 }
+
+test "a revision reports the broken relief, with the last alternatives that can be booked" {
+  with_server(() => {
+    tern = fleet()
+    ann = replacement(tern.office, "ann")
+    expect tern.book("master", ann, "suez", "colombo").status() == 200
+    report = tern.revise([rotterdam, suez, ("colombo", 26), ("singapore", 28)])
+    expect report.int_at("broken.size") == 1
+    expect report.text_at("broken.0.broken.reason") == "past_contract_limit"
+    expect report.int_at("broken.0.alternatives.size") == 1
+    expect report.text_at("broken.0.alternatives.0.joins.id") == "rotterdam"
+    expect report.text_at("broken.0.alternatives.0.leaves.id") == "suez"
+    expect report.int_at("unbooked.size") == 1 and report.text_at("unbooked.0.post") == "mate"
+
+    kill()
+    start([])
+    expect tern.office.get("{tern.ship}/report").body == report.body
+    expect tern.book("master", ann, "rotterdam", "suez").status() == 200
+    expect tern.office.get("{tern.ship}/report").int_at("broken.size") == 0
+  })
+}
+
+test "with no alternative, the report shows the extension that would get the holder home" {
+  with_server(() => {
+    tern = fleet()
+    ann = replacement(tern.office, "ann")
+    report = tern.revise([colombo, singapore])
+    expect report.int_at("unbooked.0.alternatives.size") == 0
+    expect report.text_at("unbooked.0.if_extended.holder_leaves_on") == "2027-03-27"
+    limit = `{"contract_ends":"2027-03-27"}`
+    expect tern.office.put("{tern.ship}/contracts/{tern.master.id}", limit).status() == 200
+    expect tern.book("master", ann, "colombo", "singapore").status() == 200
+    expect tern.office.get("{tern.ship}/posts/master/alternatives").int_at("alternatives.size") == 1
+    expect tern.office.get("{tern.ship}/posts/cook/alternatives").int_at("alternatives.size") == 0
+  })
+}
+
+test "a holder whose certificate ends before their contract is pointed out" {
+  with_server(() => {
+    tern = fleet()
+    expect tern.office.get(tern.ship).json_at("posts.2.holder.is_certified") == "true"
+    shorter = `{"certificates":{"deck":"2027-08-31"}}`
+    expect tern.office.patch("/seafarers/{tern.cook.id}", shorter).status() == 200
+    expect tern.office.get(tern.ship).json_at("posts.2.holder.is_certified") == "false"
+  })
+}

@@ -1,5 +1,5 @@
 import ./post { Contract, Successor }
-import ./samples { able_seafarer, march, moment, sample_calls, sample_post }
+import ./samples { able_seafarer, march, moment, ports, sample_calls, sample_post }
 import ./seafarer { Readiness }
 
 // A relief at Suez, from 08:00 to 20:00 on the 10th, which each test spoils in one way.
@@ -56,11 +56,11 @@ test "the holder leaves by the last day of their contract" {
 
 test "both people need a port that they may use" {
   expect verdict(case => case.calls[1].allows_crew_change = false) == :no_crew_change
-  expect verdict(case => case.holder.ports = Set()) == :holder_not_permitted
-  expect verdict(case => case.replacement.ports = Set()) == :replacement_not_permitted
+  expect verdict(case => case.holder.ports = ports([])) == :holder_not_permitted
+  expect verdict(case => case.replacement.ports = ports([])) == :replacement_not_permitted
   expect verdict(case => {
-    case.holder.ports = Set.of(["colombo"])
-    case.replacement.ports = Set.of(["suez"])
+    case.holder.ports = ports(["colombo"])
+    case.replacement.ports = ports(["suez"])
     case.leaves = 2
   }) is none
 }

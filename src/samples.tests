@@ -1,8 +1,9 @@
 // Plain values for the tests. Days are in March 2027, and run on past its end.
 import time { Date }
 import server/store
+import ./names { Code }
 import ./post { Contract, Post }
-import ./seafarer { Readiness, Seafarer, Seafarers }
+import ./seafarer { Ports, Readiness, Seafarer, Seafarers }
 import ./ship { Pair, Ship }
 import ./voyage { Call }
 
@@ -21,13 +22,15 @@ pub fn sample_calls() -> List<Call> {
   [call("rotterdam", 2), call("suez", 10), call("colombo", 20), call("singapore", 27)]
 }
 
+pub fn ports(codes: [Code]) -> Frozen<Ports> { Frozen.of(Set.of(codes)) }
+
 // Someone who's ready, certified and permitted for all of the sample calls.
 pub fn able_seafarer() -> Seafarer {
   Seafarer {
     name: "Able",
     tour_days: 90,
     certificates: Map.of_pairs([("deck", march(1000))]),
-    ports: Set.of(sample_calls().map(each => each.port)),
+    ports: ports(["rotterdam", "suez", "colombo", "singapore"]),
     readiness: Readiness { from: march(1) },
   }
 }

@@ -19,7 +19,8 @@ pub data Seafarer {
   name: Name,
   tour_days: TourDays,  // A contract ends this many days after the day of joining.
   certificates: Certificates,
-  ports: Ports,  // Where they may join or leave a ship.
+  // Where they may join or leave a ship. It's shared, since a search copies thousands of records.
+  ports: Frozen<Ports>,
   readiness: Readiness? = none,
 }
 

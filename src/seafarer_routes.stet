@@ -42,7 +42,13 @@ fn enroll(officer: Staff<Text>, request: Request, new: NewSeafarer) -> Response 
 
     // The library lets someone who hasn't joined yet be invited again, under the same id.
     if state.seafarers.has(account.id) { fail error.conflict(code: "taken") }
-    state.seafarers.insert(account.id, Seafarer { name, tour_days, certificates, ports })
+    state.seafarers.insert(account.id, Seafarer {
+      name,
+      tour_days,
+      certificates,
+      ports: Frozen.of(ports),
+    })
+
     Created(Enrolled { id: account.id }).respond()
   })
 
@@ -116,7 +122,7 @@ fn change_papers(
       name: changes.name else was.name,
       tour_days: changes.tour_days else was.tour_days,
       certificates: changes.certificates else was.certificates,
-      ports: changes.ports else was.ports,
+      ports: changes.ports.map(ports => Frozen.of(ports)) else was.ports,
       readiness: was.readiness,
     }
 

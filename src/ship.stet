@@ -213,6 +213,20 @@ pub fn Ship.by_urgency(self) -> List<Size> {
   positions.sorted_by(at => (@posts[at].successor is none, @posts[at].holder.ends))
 }
 
+// The last day that the voyage tells us anything about, or today if that's later.
+pub fn Ship.horizon(self, now: Moment) -> Date {
+  time.date(max(now, @calls.last()?.departs else now))
+}
+
+// The posts that have no relief booked and need one, most urgent first.
+pub fn Ship.wanting_relief(self, due_by: Date) -> List<Size> {
+  @by_urgency().filter(at => {
+    post = @posts[at]
+    is_due = post.holder.ends <= due_by or post.broken is not none or post.successor is not none
+    is_due and post.relief is none
+  })
+}
+
 // Breaks the reliefs that no longer work, after a change to a seafarer's record.
 pub fn Ship.recheck(edit self, seafarers: Seafarers, now: Moment) {
   released = @release_reliefs()

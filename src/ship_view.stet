@@ -14,10 +14,19 @@ pub fn person(state: State, id: Str) -> PersonView {
   PersonView { id, name: name else panic("a ship's people are all enrolled") }
 }
 
-pub data ContractView is Json { seafarer: PersonView, contract_ends: Date }
+// `is_certified` says whether the post's certificates last until the contract ends.
+pub data ContractView is Json { seafarer: PersonView, contract_ends: Date, is_certified: Bool }
 
-fn contract(state: State, agreed: Contract) -> ContractView {
-  ContractView { seafarer: person(state, agreed.seafarer), contract_ends: agreed.ends }
+pub fn of_contract(state: State, post: Post, contract: Contract) -> ContractView {
+  is_certified = state.seafarers.read(contract.seafarer, seafarer => {
+    seafarer.is_certified(post.certificates, contract.ends.day_number())
+  })
+
+  ContractView {
+    seafarer: person(state, contract.seafarer),
+    contract_ends: contract.ends,
+    is_certified: is_certified else panic("a ship's people are all enrolled"),
+  }
 }
 
 pub data ReliefView {
@@ -80,8 +89,8 @@ pub fn of_post(state: State, ship: Ship, post: Post) -> PostView {
     post: post.code,
     certificates: post.certificates.map(code => Text(code)),
     handover_hours: post.handover_hours,
-    holder: contract(state, post.holder),
-    successor: post.successor.map(successor => contract(state, successor.contract)),
+    holder: of_contract(state, post, post.holder),
+    successor: post.successor.map(successor => of_contract(state, post, successor.contract)),
     relief: post.relief.map(relief => of_relief(state, ship, post, relief)),
     broken: post.broken.map(broken => of_broken(state, broken)),
   }

@@ -28,6 +28,20 @@ pub fn State.ship_of(self, seafarer: Str) -> (Text, Ship)? {
   @ships.find(it => it.seafarer, seafarer)
 }
 
+// The ship's own people, and everyone who has given their readiness and is on no ship.
+pub fn State.people_for(self, ship: Ship) -> List<(Text, Seafarer)> {
+  own = Set.of(ship.people())
+  var found = List<(Text, Seafarer)>()
+  for row in @seafarers.all() {
+    id = row.key()
+    is_free = row.read(seafarer => seafarer.readiness is not none)
+      and @ships.count_by(it => it.seafarer, id) == 0
+    if is_free or own.has(id) { found.push((id, row.value())) }
+  }
+
+  found
+}
+
 pub const database = saved_state.Database<State>.new()
 
 pub State is saved_state.Stored {

@@ -2,7 +2,10 @@
 import json { Json }
 import server/http { Request, Response, SignedIn }
 import server/verbs { Verbs }
+import ./access
+import ./report { PostReport, Report }
 import ./ship_changes { change_ship }
+import ./state { database }
 import ./voyage { Calls }
 
 pub fn add_routes(edit router: http.Router<Text>) {
@@ -11,17 +14,35 @@ pub fn add_routes(edit router: http.Router<Text>) {
   router.write("POST /ships/:id/calls/:call/departure", depart)
   router.write("POST /ships/:id/posts/:post/sign-on", sign_on)
   router.write("POST /ships/:id/posts/:post/sign-off", sign_off)
+  router.read("GET /ships/:id/report", show_report)
+  router.read("GET /ships/:id/posts/:post/alternatives", show_alternatives)
 }
 
 data Revision is Json { calls: Calls }
 
+// The search for alternatives comes after the change, so that it can't hold up other writers, or
+// cost the captain the revision by running out of time.
 fn revise(caller: SignedIn<Text>, request: Request, id: Str, revision: Revision) -> Response {
-  change_ship(
-    caller,
-    request,
-    id,
-    (ship, seafarers, now) => ship.revise(revision.calls, seafarers, now),
-  )
+  saved = change_ship(caller, request, id, (ship, seafarers, now) => {
+    ship.revise(revision.calls, seafarers, now)
+  })
+
+  if saved.status != 200 { return saved }
+  http.json_of(200, show_report(caller, request, id))
+}
+
+fn show_report(caller: SignedIn<Text>, request: Request, id: Str) -> Report {
+  now = Clock.now()
+  database.read(request, state => report.of_ship(state, access.ship(state, caller, id), now))
+}
+
+fn show_alternatives(caller: SignedIn<Text>, request: Request, id: Str, post: Str) -> PostReport {
+  now = Clock.now()
+  database.read(request, state => {
+    ship = access.ship(state, caller, id)
+    at = ship.post_position(post) catch refusal { fail refusal.error() }
+    report.of_post(state, ship, at, now)
+  })
 }
 
 fn arrive(caller: SignedIn<Text>, request: Request, id: Str, call: Str) -> Response {

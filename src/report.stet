@@ -1,0 +1,48 @@
+// What needs the crewing officer's attention on a ship, and what could be done about it.
+import json { Json }
+import ./alternatives { Search }
+import ./ship { Ship }
+import ./ship_view { BrokenView, ContractView, ReliefView }
+import ./state { State }
+
+pub data PostReport {
+  post: Text,
+  holder: ContractView,
+  broken: BrokenView?,
+  alternatives: List<ReliefView>,
+  if_extended: ReliefView?,  // It's only looked for if there's no alternative.
+}
+
+pub PostReport is Json { writes_null = true }
+
+// `unbooked` has the other posts whose holder is due to leave during the voyage, with no relief.
+pub data Report is Json { broken: List<PostReport>, unbooked: List<PostReport> }
+
+pub fn of_ship(state: State, ship: Ship, now: Moment) -> Report {
+  wanting = ship.wanting_relief(ship.horizon(now))
+  people = if wanting.is_empty() { List() } else { state.people_for(ship) }
+  search = Search(ship, people, now)
+  reports = wanting.map(at => post_report(state, search, at))
+  Report {
+    broken: reports.filter(report => report.broken is not none),
+    unbooked: reports.filter(report => report.broken is none),
+  }
+}
+
+pub fn of_post(state: State, ship: Ship, at: Size, now: Moment) -> PostReport {
+  people = state.people_for(ship)
+  post_report(state, Search(ship, people, now), at)
+}
+
+fn post_report(state: State, search: Search, at: Size) -> PostReport {
+  post = search.ship.posts[at]
+  alternatives = search.last_workable(at)
+  if_extended = if alternatives.is_empty() { search.soonest_if_extended(at) } else { none }
+  PostReport {
+    post: post.code,
+    holder: ship_view.of_contract(state, post, post.holder),
+    broken: post.broken.map(broken => ship_view.of_broken(state, broken)),
+    alternatives: alternatives.map(relief => ship_view.of_relief(state, search.ship, post, relief)),
+    if_extended: if_extended.map(relief => ship_view.of_relief(state, search.ship, post, relief)),
+  }
+}
