@@ -25,7 +25,7 @@ pub fn Search.new(ship: Ship, people: [(Text, Seafarer)], now: Moment) -> Search
 const last_date = Date { year: 9999, month: 12, day: 31 }
 
 // How many options to look for.
-pub data Breadth {
+data Breadth {
   joining_calls: Int,
   candidates: Int,     // for each joining call
   leaving_calls: Int,  // for each of those candidates
@@ -39,10 +39,7 @@ pub fn Search.last_workable(self, at: Size) -> List<Relief> {
   options = if post.successor is not none {
     @ways_to_leave(at, post).last_items(3).reversed()
   } else {
-    // Whoever was booked has made their arrangements, so they're offered first.
-    booked = post.relief?.replacement else post.broken?.replacement
-    qualified = @qualified(at).sorted_by(each => booked != @pool[each.candidate].id)
-    @ways_to_join(at, post, qualified, Breadth {
+    @ways_to_join(at, post, @qualified_booked_first(at), Breadth {
       joining_calls: 3,
       candidates: 3,
       leaving_calls: 1,
@@ -65,6 +62,20 @@ pub fn Search.soonest_if_extended(self, at: Size) -> Relief? {
 
   soonest = try options.min_by(option => option.leaves)
   @relief(at, soonest)
+}
+
+// The options for one of several posts that are planned together, best first. There are enough
+// that the others can't take them all: each of them takes one person, and each partner one call.
+pub fn Search.options_among(self, at: Size, posts: [Size]) -> List<Option> {
+  post = @ship.posts[at]
+  if post.successor is not none { return @ways_to_leave(at, post) }
+  breadth = Breadth {
+    joining_calls: @ship.calls.size,
+    candidates: posts.size + 1,
+    leaving_calls: @ship.partners(at).count(partner => posts.has(partner)) + 1,
+  }
+
+  @ways_to_join(at, post, @qualified_booked_first(at), breadth)
 }
 
 pub fn Search.relief(self, at: Size, option: Option) -> Relief {
@@ -123,6 +134,13 @@ fn Search.qualified(self, at: Size) -> List<Qualified> {
   }
 
   found
+}
+
+// Whoever was booked for the post has made their arrangements, so they're offered first.
+fn Search.qualified_booked_first(self, at: Size) -> List<Qualified> {
+  post = @ship.posts[at]
+  booked = post.relief?.replacement else post.broken?.replacement
+  @qualified(at).sorted_by(each => booked != @pool[each.candidate].id)
 }
 
 // Latest joining call first, and then the shortest overlap.

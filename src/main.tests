@@ -487,3 +487,44 @@ test "a holder whose certificate ends before their contract is pointed out" {
     expect tern.office.get(tern.ship).json_at("posts.2.holder.is_certified") == "false"
   })
 }
+
+test "a plan books everyone who's due, and leaves alone what's booked" {
+  with_server(() => {
+    tern = fleet()
+    for name in ["ann", "bo"] { _ = replacement(tern.office, name) }
+    planned = tern.office.post("{tern.ship}/plan", "")
+    expect planned.int_at("booked.size") == 1 and planned.json_at("unbooked") == "[]"
+    expect tern.post_field("0.relief.leaves.id") == "colombo"
+
+    // The mate's contract ends the day after the voyage does.
+    expect tern.office.get("{tern.ship}/report").int_at("unbooked.size") == 0
+    expect tern.office.get("{tern.ship}/report?due_by=2027-03-28").int_at("unbooked.size") == 1
+    expect tern.office.post("{tern.ship}/plan?due_by=2027-03-28", "").int_at("booked.size") == 1
+    expect tern.post_field("1.relief.leaves.id") == "singapore"
+
+    again = tern.office.post("{tern.ship}/plan?due_by=2027-09-01", "")
+    expect again.int_at("booked.size") == 0 and again.json_at("unbooked") == `["cook"]`
+    _ = replacement(tern.office, "cy")
+    expect tern.office.post("{tern.ship}/plan?due_by=2027-09-01", "")
+        .text_at("booked.0.relief.leaves.id")
+      == "rotterdam"
+  })
+}
+
+test "a plan that races a revision never leaves a relief at a call that has gone" {
+  with_server(() => {
+    tern = fleet()
+    for name in ["ann", "bo"] { _ = replacement(tern.office, name) }
+    (planned, revised) = simulate(
+      only: [],
+      () => tasks.all(
+        () => tern.office.post("{tern.ship}/plan", ""),
+        () => tern.revise([suez, singapore]),
+      ),
+    )
+
+    expect revised.status() == 200
+    expect planned.status() == 200 or planned.text_at("error") == "plan_outdated"
+    expect tern.office.get(tern.ship).json_at("posts.0.relief") == "null"
+  })
+}

@@ -2,13 +2,45 @@
 import json { Json }
 import server/http { Request, Response, Staff }
 import server/verbs { Verbs }
+import ./access
 import ./names { Code }
+import ./planner
+import ./refusal { Refusal }
+import ./report { Due }
 import ./ship_changes { change_ship }
+import ./ship_view { PostView }
+import ./state { database }
 
 pub fn add_routes(edit router: http.Router<Text>) {
+  router.write("POST /ships/:id/plan", plan)
   router.write("PUT /ships/:id/posts/:post/relief", book)
   router.write("DELETE /ships/:id/posts/:post/relief", cancel)
   router.write("POST /ships/:id/posts/:post/call-off", call_off)
+}
+
+data Planned is Json { booked: List<PostView>, unbooked: List<Text>, undecided: List<Text> }
+
+// The search comes before the change, so that it doesn't hold up other writers. The change checks
+// each relief again, and books all of them or none.
+fn plan(officer: Staff<Text>, request: Request, id: Str, due: Due) -> Response {
+  (caller, asked_at) = (http.caller_of_staff(officer), Clock.now())
+  found = database.read(request, state => {
+    ship = access.ship(state, caller, id)
+    due_by = due.due_by else ship.horizon(asked_at)
+    planner.plan(ship, state.seafarers, state.people_for(ship), due_by, asked_at)
+  })
+
+  database.write(request, caller, (state, tx) => {
+    ship = ship_changes.apply(edit state, caller, id, tx.now, (ship, seafarers, now) => {
+      found.book(edit ship, seafarers, now) catch _ { fail Refusal.plan_outdated }
+    })
+
+    http.json_of(200, Planned {
+      booked: found.pairings.map(pairing => ship_view.of_post(state, ship, ship.posts[pairing.at])),
+      unbooked: found.unbooked.map(at => Text(ship.posts[at].code)),
+      undecided: found.undecided.map(at => Text(ship.posts[at].code)),
+    })
+  })
 }
 
 // `joins` and `leaves` are calls' ids. `joins` is left out if the replacement is already aboard.

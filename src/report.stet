@@ -1,9 +1,14 @@
 // What needs the crewing officer's attention on a ship, and what could be done about it.
 import json { Json }
+import time { Date }
+import server/http
 import ./alternatives { Search }
 import ./ship { Ship }
 import ./ship_view { BrokenView, ContractView, ReliefView }
 import ./state { State }
+
+// Contracts that end by this day are due. It's the voyage's last day if it isn't given.
+pub data Due is http.Query { due_by: Date? = none }
 
 pub data PostReport {
   post: Text,
@@ -15,11 +20,11 @@ pub data PostReport {
 
 pub PostReport is Json { writes_null = true }
 
-// `unbooked` has the other posts whose holder is due to leave during the voyage, with no relief.
+// `unbooked` has the other posts whose holder is due to leave, with no relief.
 pub data Report is Json { broken: List<PostReport>, unbooked: List<PostReport> }
 
-pub fn of_ship(state: State, ship: Ship, now: Moment) -> Report {
-  wanting = ship.wanting_relief(ship.horizon(now))
+pub fn of_ship(state: State, ship: Ship, due: Due, now: Moment) -> Report {
+  wanting = ship.wanting_relief(due.due_by else ship.horizon(now))
   people = if wanting.is_empty() { List() } else { state.people_for(ship) }
   search = Search(ship, people, now)
   reports = wanting.map(at => post_report(state, search, at))

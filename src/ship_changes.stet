@@ -6,7 +6,7 @@ import ./refusal { Refusal }
 import ./seafarer { Seafarers }
 import ./ship { Ship }
 import ./ship_view
-import ./state { database }
+import ./state { database, State }
 
 // Checks that the caller may see the ship, changes it and responds with it, in one transaction.
 pub fn change_ship(
@@ -16,18 +16,30 @@ pub fn change_ship(
   change: pure fn(edit Ship, Seafarers, Moment) fails Refusal,
 ) -> Response {
   database.write(request, caller, (state, tx) => {
-    var ship = access.ship(state, caller, id)
-    var gone_home = ship.people_aboard()
-    change(edit ship, state.seafarers, tx.now) catch refusal { fail refusal.error() }
-    if state.ships.has_conflict(id, ship) { fail Refusal.already_assigned.error() }
-    state.ships.put(id, ship)
-
-    still_aboard = Set.of(ship.people_aboard())
-    gone_home.retain(person => not still_aboard.has(person))
-    for person in gone_home {
-      _ = state.seafarers.update(person, seafarer => seafarer.go_home(time.date(tx.now)))
-    }
-
+    ship = apply(edit state, caller, id, tx.now, change)
     http.json_of(200, ship_view.of_ship(state, id, ship))
   })
+}
+
+// The same, inside a change that has a response of its own.
+pub fn apply(
+  edit state: State,
+  caller: SignedIn<Text>,
+  id: Str,
+  now: Moment,
+  change: pure fn(edit Ship, Seafarers, Moment) fails Refusal,
+) -> Ship {
+  var ship = access.ship(state, caller, id)
+  was_aboard = ship.people_aboard()
+  change(edit ship, state.seafarers, now) catch refusal { fail refusal.error() }
+  if state.ships.has_conflict(id, ship) { fail Refusal.already_assigned.error() }
+  state.ships.put(id, ship)
+
+  is_aboard = Set.of(ship.people_aboard())
+  for person in was_aboard {
+    if is_aboard.has(person) { continue }
+    _ = state.seafarers.update(person, seafarer => seafarer.go_home(time.date(now)))
+  }
+
+  ship
 }

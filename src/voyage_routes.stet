@@ -3,7 +3,7 @@ import json { Json }
 import server/http { Request, Response, SignedIn }
 import server/verbs { Verbs }
 import ./access
-import ./report { PostReport, Report }
+import ./report { Due, PostReport, Report }
 import ./ship_changes { change_ship }
 import ./state { database }
 import ./voyage { Calls }
@@ -28,12 +28,12 @@ fn revise(caller: SignedIn<Text>, request: Request, id: Str, revision: Revision)
   })
 
   if saved.status != 200 { return saved }
-  http.json_of(200, show_report(caller, request, id))
+  http.json_of(200, show_report(caller, request, id, Due {}))
 }
 
-fn show_report(caller: SignedIn<Text>, request: Request, id: Str) -> Report {
+fn show_report(caller: SignedIn<Text>, request: Request, id: Str, due: Due) -> Report {
   now = Clock.now()
-  database.read(request, state => report.of_ship(state, access.ship(state, caller, id), now))
+  database.read(request, state => report.of_ship(state, access.ship(state, caller, id), due, now))
 }
 
 fn show_alternatives(caller: SignedIn<Text>, request: Request, id: Str, post: Str) -> PostReport {

@@ -1,0 +1,201 @@
+// Pairs the departures that are due with replacements. It leaves alone what's booked already.
+//
+// Posts are added in order of urgency, each at its latest call. If one has no room, those that were
+// added before it are moved to other calls or other people, as few of them as possible. None of
+// them is ever left out to make room.
+import time { Date }
+import ./alternatives { Option, Search }
+import ./post { Relief }
+import ./refusal { Refusal }
+import ./seafarer { Seafarer, Seafarers }
+import ./ship { Ship }
+
+// `at` is the position of a post, and `holder` is who held it when the plan was made.
+pub data Pairing { at: Size, holder: Text, relief: Relief }
+
+pub data Plan {
+  pairings: List<Pairing> = [],
+  unbooked: List<Size> = [],   // Posts for which there's no room beside the more urgent ones.
+  undecided: List<Size> = [],  // Posts for which the search ran out of steps.
+}
+
+// How many options may be tried while making room for one post. In general that takes exponential
+// time.
+pub const usual_steps = 200_000
+
+pub fn plan(
+  ship: Ship,
+  seafarers: Seafarers,
+  people: [(Text, Seafarer)],
+  due_by: Date,
+  now: Moment,
+  steps: Int = usual_steps,
+) -> Plan {
+  var planned = copy ship, result = Plan {}
+
+  // Ending the handovers that are under way frees beds for the others.
+  for is_under_way in [true, false] {
+    posts = ship.wanting_relief(due_by)
+      .filter(at => (ship.posts[at].successor is not none) == is_under_way)
+    round = plan_posts(Search(planned, people, now), posts, steps)
+    round.book(edit planned, seafarers, now) catch reason {
+      panic("the planner proposed what can't be booked: {reason}")
+    }
+
+    result.pairings += round.pairings
+    result.unbooked += round.unbooked
+    result.undecided += round.undecided
+  }
+
+  result
+}
+
+// Fails if the ship has changed since, so that some of the plan no longer suits it.
+pub fn Plan.book(self, edit ship: Ship, seafarers: Seafarers, now: Moment) {
+  for Pairing { at, holder, relief } in @pairings {
+    is_unchanged = ship.posts[at].relief is none and ship.posts[at].holder.seafarer == holder
+    if not is_unchanged { fail Refusal.plan_outdated }
+    ship.book(at, relief.replacement, relief.joins, relief.leaves, seafarers, now)
+  }
+}
+
+fn plan_posts(search: Search, posts: [Size], steps: Int) -> Plan {
+  ship = search.ship
+  var options = List.filled(ship.posts.size, List<Option>())
+  for at in posts { options[at] = search.options_among(at, posts) }
+
+  var result = Plan {}
+  var board = Board {
+    options,
+    partners: List.filled_by(ship.posts.size, at => ship.partners(at)),
+    free_beds: List.filled_by(ship.calls.size, call => ship.free_beds(call)),
+    chosen: List.filled(ship.posts.size, none),
+    is_pinned: List.filled(ship.posts.size, false),
+  }
+
+  for at in posts {
+    match board.add(at, steps) {
+      :placed => {}
+      :no_room => result.unbooked.push(at)
+      :out_of_steps => result.undecided.push(at)
+    }
+  }
+
+  for at in posts {
+    option = board.chosen[at] else continue
+    holder = ship.posts[at].holder.seafarer
+    result.pairings.push(Pairing { at, holder, relief: search.relief(at, option) })
+  }
+
+  result
+}
+
+// The choices so far, which never clash. Each list but `free_beds` has an item for each post.
+type Board {
+  options: read List<List<Option>>,
+  partners: List<List<Size>>,
+  free_beds: List<Int>,  // at each call
+  chosen: List<Option?>,
+  is_pinned: List<Bool>,  // It was placed earlier in this attempt, so it isn't moved again.
+  steps_left: Int = 0,
+  wants_more_moves: Bool = false,
+}
+
+type Outcome = placed | no_room | out_of_steps
+
+fn Board.add(edit self, at: Size, steps: Int) -> Outcome {
+  // A post that fits without moving any other is always found.
+  @steps_left = @options[at].size + steps
+  var moves = 0
+  loop {
+    @wants_more_moves = false
+    if @place([at], moves) { return :placed }
+    if @steps_left < 0 { return :out_of_steps }
+    if not @wants_more_moves { return :no_room }
+    moves += 1
+  }
+}
+
+// Places all of the waiting posts, by moving at most that many others, or else changes nothing.
+fn Board.place(edit self, waiting: [Size], moves: Int) -> Bool {
+  at = waiting.last() else return true
+  for index in 0..@options[at].size {
+    if @steps_left < 0 { break }
+    if @try_option(at, @options[at][index], waiting[..waiting.size - 1], moves) { return true }
+  }
+
+  false
+}
+
+fn Board.try_option(edit self, at: Size, option: Option, waiting: [Size], moves: Int) -> Bool {
+  @steps_left -= 1
+  if @steps_left < 0 { return false }
+  rivals = @rivals(at, option)
+  if rivals.is_empty() {
+    @choose(at, option)
+    @is_pinned[at] = true
+    is_placed = @place(waiting, moves)
+    @is_pinned[at] = false
+    if not is_placed { _ = @withdraw(at) }
+    return is_placed
+  }
+
+  for rival in rivals {
+    if @is_pinned[rival] { continue }
+    if moves == 0 {
+      @wants_more_moves = true
+      break
+    }
+
+    theirs = @withdraw(rival)
+    if @try_option(at, option, waiting + [rival], moves - 1) { return true }
+    @choose(rival, theirs)
+  }
+
+  false
+}
+
+// Returns posts of which one has to move before this option fits, or none if it fits now.
+fn Board.rivals(self, at: Size, option: Option) -> List<Size> {
+  if @chosen.find_where(each => each?.candidate == option.candidate) is some(rival) {
+    return [rival]
+  }
+
+  for partner in @partners[at] {
+    if @chosen[partner]?.leaves == option.leaves { return [partner] }
+  }
+
+  joins = option.joins else return []  // The replacement has a bed already.
+  for call in joins..=option.leaves {
+    if @free_beds[call] == 0 { return @posts_with_a_bed_at(call) }
+  }
+
+  []
+}
+
+fn Board.posts_with_a_bed_at(self, call: Size) -> List<Size> {
+  var found = List<Size>()
+  for at, each in @chosen {
+    if each is some(Option { joins: some(joins), leaves, .. }) and joins <= call <= leaves {
+      found.push(at)
+    }
+  }
+
+  found
+}
+
+fn Board.choose(edit self, at: Size, option: Option) {
+  @chosen[at] = option
+  @add_beds(option, -1)
+}
+
+fn Board.withdraw(edit self, at: Size) -> Option {
+  option = @chosen[at].take() else panic("only a post that's placed is withdrawn")
+  @add_beds(option, 1)
+  option
+}
+
+fn Board.add_beds(edit self, option: Option, count: Int) {
+  joins = option.joins else return
+  for call in joins..=option.leaves { @free_beds[call] += count }
+}

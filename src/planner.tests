@@ -1,0 +1,59 @@
+import ./names { Code }
+import ./samples { able_seafarer, march, moment, ports, sample_post, World }
+import ./ship { Pair }
+
+fn World.plan(self, steps: Int = usual_steps) -> Plan {
+  plan(@ship, @seafarers, @people(), @ship.horizon(@now), @now, steps)
+}
+
+// Each pairing as "post replacement joins leaves".
+fn World.pairings(self) -> List<Text> {
+  @plan().pairings.map(pairing => {
+    Relief { replacement, joins, leaves, .. } = pairing.relief
+    joining = joins.map(at => @ship.calls[at].id) else "aboard"
+    "{pairing.holder} {replacement} {joining} {@ship.calls[leaves].id}"
+  })
+}
+
+fn World.permit(edit self, id: Str, codes: [Code]) {
+  @seafarers.put(id, Seafarer { ..able_seafarer(), ports: ports(codes) })
+}
+
+test "only those who are due are relieved, as late as their contracts and the beds allow" {
+  posts = [sample_post("mate", 6, 26), sample_post("cook", 6, 25), sample_post("bosun", 6, 28)]
+  expect World(posts, ["ann", "bo", "cy"]).pairings()
+    == ["cook ann colombo colombo", "mate bo suez suez"]
+}
+
+test "an earlier choice gives up its replacement to a post that has no other" {
+  var world = World([sample_post("cook", 6, 24), sample_post("mate", 6, 25)], ["ann", "bo"], 2)
+  world.permit("mate", ["rotterdam"])
+  world.permit("bo", ["colombo"])
+  expect world.pairings() == ["cook bo colombo colombo", "mate ann rotterdam rotterdam"]
+}
+
+test "when a protected pair's replacements can only join together, one hands over at sea" {
+  posts = [sample_post("master", 6, 24), sample_post("mate", 6, 25)]
+  var world = World(posts, ["ann", "bo"], 2, [Pair { first: 0, second: 1 }])
+  for id in ["ann", "bo"] { world.permit(id, ["suez"]) }
+  expect world.pairings() == ["master ann suez suez", "mate bo suez colombo"]
+}
+
+test "the most urgent post gets the only replacement, and a search that gives up says so" {
+  world = World([sample_post("mate", 6, 26), sample_post("cook", 6, 25)], ["ann"])
+  expect world.pairings() == ["cook ann colombo colombo"]
+  expect world.plan().unbooked == [0] and world.plan().undecided == []
+  expect world.plan(steps: 0).unbooked == [] and world.plan(steps: 0).undecided == [0]
+}
+
+test "a handover that has lost its port is ended first, which frees its bed" {
+  var world = World([sample_post("mate", 24, 25), sample_post("cook", 6, 24)], ["ann", "bo"])
+  world.ship.book(0, "ann", 0, 1, world.seafarers, world.now)
+  world.ship.arrive("rotterdam")
+  world.now = moment(2, 9)
+  world.ship.sign_on(0, world.seafarers, world.now)
+  var calls = copy world.ship.calls
+  calls[1].id = "suez-2"
+  world.ship.revise(calls, world.seafarers, world.now)
+  expect world.pairings() == ["mate ann aboard suez-2", "cook bo colombo colombo"]
+}
