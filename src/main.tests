@@ -528,3 +528,41 @@ test "a plan that races a revision never leaves a relief at a call that has gone
     expect tern.office.get(tern.ship).json_at("posts.0.relief") == "null"
   })
 }
+
+test "both people in a relief can see it, and can see that it has broken" {
+  with_server(() => {
+    tern = fleet()
+    ann = sailor(tern.office, "ann")
+    expect ann.client.put("/seafarers/{ann.id}/readiness", `{"from":"2027-03-01"}`).status() == 200
+    expect tern.book("mate", ann.id, "suez", "suez").status() == 200
+    expect tern.cook.client.get("/seafarers/{ann.id}/posts").status() == 404
+    for person in [ann, tern.mate] {
+      expect person.client.get("/seafarers/{person.id}/posts")
+          .text_at("posts.0.post.relief.leaves.port")
+        == "suez"
+    }
+
+    expect tern.revise([colombo]).status() == 200
+    for person in [ann, tern.mate] {
+      own = person.client.get("/seafarers/{person.id}/posts")
+      expect own.int_at("posts.size") == 1
+      expect own.text_at("posts.0.post.broken.reason") == "call_dropped"
+    }
+
+    expect tern.office.delete("{tern.ship}/posts/mate/relief").status() == 200
+    expect ann.client.get("/seafarers/{ann.id}/posts").int_at("posts.size") == 0
+  })
+}
+
+test "a ship with no reliefs booked can be removed, which frees its crew" {
+  with_server(() => {
+    tern = fleet()
+    expect tern.book("mate", replacement(tern.office, "ann"), "suez", "suez").status() == 200
+    expect tern.office.delete(tern.ship).text_at("error") == "has_reliefs"
+    expect tern.office.delete("{tern.ship}/posts/mate/relief").status() == 200
+    expect tern.office.delete(tern.ship).status() == 204
+    expect tern.office.post("/ships", ship_json(tern.master.id, tern.mate.id, tern.cook.id))
+        .status()
+      == 201
+  })
+}

@@ -44,6 +44,10 @@ pub fn Post.incoming(self) -> Text? {
   if @successor is some(successor) { successor.contract.seafarer } else { @relief?.replacement }
 }
 
+pub fn Post.concerns(self, id: Str) -> Bool {
+  @holder.seafarer == id or @incoming() == id or @broken?.replacement == id
+}
+
 // Whether the post takes a second bed at the call in that position.
 pub fn Post.needs_spare_bed(self, call: Int) -> Bool {
   if @relief is some(relief) { relief.overlaps_at(call) } else { @successor is not none }

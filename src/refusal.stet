@@ -27,6 +27,7 @@ pub table Refusal                 | message: Literal {
   not_aboard                      | "That seafarer isn't aboard this ship."
   not_booked_here                 | "That isn't booked for the port that the ship is in."
   handover_not_over               | "The handover hasn't lasted long enough yet."
+  has_reliefs                     | "The ship has reliefs that are booked, or handovers under way."
   plan_outdated                   | "The ship or its people changed while the plan was being made. Ask again."
   call_dropped                    | "A call that the relief needed is no longer in the voyage."
   missed                          | "The ship sailed before the relief was made."

@@ -10,12 +10,14 @@ import ./access
 import ./names { Name }
 import ./paging { PageWanted }
 import ./seafarer { Certificates, Ports, Readiness, Seafarer, TourDays }
+import ./ship_view { PostView }
 import ./state { database, State }
 
 pub fn add_routes(edit router: http.Router<Text>) {
   router.write("POST /seafarers", enroll)
   router.read("GET /seafarers", list)
   router.read("GET /seafarers/:id", show)
+  router.read("GET /seafarers/:id/posts", list_posts)
   router.write("PATCH /seafarers/:id", change_papers)
   router.write("PUT /seafarers/:id/readiness", give_readiness)
   router.write("DELETE /seafarers/:id/readiness", withdraw_readiness)
@@ -98,6 +100,32 @@ fn list(_: Staff<Text>, request: Request, wanted: PageWanted) -> SeafarerPage {
 
 fn show(caller: SignedIn<Text>, request: Request, id: Str) -> SeafarerView {
   database.read(request, state => view(id, access.seafarer(state, caller, id)))
+}
+
+data OwnPost is Json { ship_id: Text, ship_name: Text, post: PostView }
+data OwnPosts is Json { posts: List<OwnPost> }
+
+// The post that they hold or are booked for, and any whose relief by them has broken.
+fn list_posts(caller: SignedIn<Text>, request: Request, id: Str) -> OwnPosts {
+  database.read(request, state => {
+    _ = access.seafarer(state, caller, id)
+    var ships = state.ships.all_with_key(it => it.released, id).to_map()
+    if state.ship_of(id) is some((ship_id, ship)) { ships[ship_id] = ship }
+
+    var posts = List<OwnPost>()
+    for ship_id, ship in ships {
+      for post in ship.posts {
+        if not post.concerns(id) { continue }
+        posts.push(OwnPost {
+          ship_id,
+          ship_name: ship.name,
+          post: ship_view.of_post(state, ship, post),
+        })
+      }
+    }
+
+    OwnPosts { posts }
+  })
 }
 
 // A field that's left out stays as it is, and one that's sent is replaced as a whole.

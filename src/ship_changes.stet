@@ -37,9 +37,13 @@ pub fn apply(
 
   is_aboard = Set.of(ship.people_aboard())
   for person in was_aboard {
-    if is_aboard.has(person) { continue }
-    _ = state.seafarers.update(person, seafarer => seafarer.go_home(time.date(now)))
+    if not is_aboard.has(person) { send_home(edit state, person, now) }
   }
 
   ship
+}
+
+pub fn send_home(edit state: State, id: Str, now: Moment) {
+  is_enrolled = state.seafarers.update(id, seafarer => seafarer.go_home(time.date(now)))
+  if not is_enrolled { panic("a ship's people are all enrolled") }
 }

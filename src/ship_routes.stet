@@ -18,6 +18,7 @@ pub fn add_routes(edit router: http.Router<Text>) {
   router.write("POST /ships", create)
   router.read("GET /ships", list)
   router.read("GET /ships/:id", show)
+  router.write("DELETE /ships/:id", remove)
   router.write("PUT /ships/:id/beds", set_beds)
   router.write("PUT /ships/:id/contracts/:seafarer", set_contract_limit)
 }
@@ -94,6 +95,17 @@ fn list(_: Staff<Text>, request: Request, wanted: PageWanted) -> ShipPage {
 
 fn show(caller: SignedIn<Text>, request: Request, id: Str) -> ShipView {
   database.read(request, state => ship_view.of_ship(state, id, access.ship(state, caller, id)))
+}
+
+// For a ship that's out of service, or was entered wrongly. Its crew are then free to join another.
+fn remove(officer: Staff<Text>, request: Request, id: Str) -> Response {
+  database.write(request, officer, (state, tx) => {
+    ship = error.found(state.ships.get(id))
+    if ship.posts.any(post => post.incoming() is not none) { fail Refusal.has_reliefs.error() }
+    state.ships.remove(id)
+    for person in ship.people_aboard() { ship_changes.send_home(edit state, person, tx.now) }
+    http.empty(204)
+  })
 }
 
 data NewBeds is Json { beds: Beds }

@@ -7,12 +7,18 @@ import ./ship { Ship }
 // The role of a crewing officer's account. A seafarer's is 0.
 pub const officer_role = 1
 
-pub data ShipIndexes { seafarer: store.Index<Text> }
+pub data ShipIndexes {
+  seafarer: store.Index<Text>,  // Those who are aboard, or booked to join.
+  released: store.Index<Text>,  // The replacements in broken reliefs.
+}
 
 pub ShipIndexes is store.Indexes<Text, Ship> {
   // The key is unique, so no change can put someone on two ships.
   fn add_keys(edit self, _id: Text, ship: Ship) {
     for id in ship.people() { @seafarer.add_unique(id) }
+    for post in ship.posts {
+      if post.broken is some(broken) { @released.add(broken.replacement) }
+    }
   }
 }
 
