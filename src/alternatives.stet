@@ -29,6 +29,7 @@ data Breadth {
   joining_calls: Int,
   candidates: Int,     // for each joining call
   leaving_calls: Int,  // for each of those candidates
+  ignores_beds: Bool = false,
 }
 
 // The last three calls at which a replacement can join, latest first, with up to three people for
@@ -66,6 +67,7 @@ pub fn Search.soonest_if_extended(self, at: Size) -> Relief? {
 
 // The options for one of several posts that are planned together, best first. There are enough
 // that the others can't take them all: each of them takes one person, and each partner one call.
+// Beds are left to the caller, since its plan may free some.
 pub fn Search.options_among(self, at: Size, posts: [Size]) -> List<Option> {
   post = @ship.posts[at]
   if post.successor is not none { return @ways_to_leave(at, post) }
@@ -73,6 +75,7 @@ pub fn Search.options_among(self, at: Size, posts: [Size]) -> List<Option> {
     joining_calls: @ship.calls.size,
     candidates: posts.size + 1,
     leaving_calls: @ship.partners(at).count(partner => posts.has(partner)) + 1,
+    ignores_beds: true,
   }
 
   @ways_to_join(at, post, @qualified_booked_first(at), breadth)
@@ -100,7 +103,11 @@ fn Search.ways_to_leave(self, at: Size, post: Post) -> List<Option> {
   successor = post.successor else return []
   candidate = @position(successor.contract.seafarer)
   holder = @pool[@position(post.holder.seafarer)].seafarer
+  var full_at = 0
+  while full_at < @ship.calls.size and @ship.has_bed_for(at, full_at) { full_at += 1 }
+
   @leaving_calls(at, post)
+    .filter(leaves => leaves < full_at)
     .map(leaves => Option { candidate, joins: none, leaves })
     .filter(option => {
       relief = @relief(at, option)
@@ -158,7 +165,7 @@ fn Search.ways_to_join(
   var full_at = calls.size
   for joins in reverse 0..calls.size {
     if calls_found == breadth.joining_calls { break }
-    if not @ship.has_bed_for(at, joins) { full_at = joins }
+    if not @ship.has_bed_for(at, joins) and not breadth.ignores_beds { full_at = joins }
 
     // Leave out what wouldn't work even for the promptest replacement, before trying thousands.
     promptest = max(calls[joins].arrives, @now)

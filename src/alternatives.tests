@@ -48,3 +48,12 @@ test "with the replacement aboard, the alternatives are the last calls at which 
   world.ship.sign_on(0, world.seafarers, moment(2, 9))
   expect last_workable(world, 0) == ["ann aboard colombo", "ann aboard suez"]
 }
+
+test "a handover that's under way can't be stretched into a bed that's booked for another" {
+  var world = World([sample_post("mate", 24, 25), sample_post("cook", 6, 25)], ["ann", "bo"])
+  world.ship.book(0, "ann", 0, 1, world.seafarers, world.now)
+  world.ship.book(1, "bo", 2, 2, world.seafarers, world.now)
+  world.ship.arrive("rotterdam")
+  world.ship.sign_on(0, world.seafarers, moment(2, 9))
+  expect last_workable(world, 0) == ["ann aboard suez"]
+}

@@ -23,33 +23,6 @@ pub data Plan {
 // time.
 pub const usual_steps = 200_000
 
-pub fn plan(
-  ship: Ship,
-  seafarers: Seafarers,
-  people: [(Text, Seafarer)],
-  due_by: Date,
-  now: Moment,
-  steps: Int = usual_steps,
-) -> Plan {
-  var planned = copy ship, result = Plan {}
-
-  // Ending the handovers that are under way frees beds for the others.
-  for is_under_way in [true, false] {
-    posts = ship.wanting_relief(due_by)
-      .filter(at => (ship.posts[at].successor is not none) == is_under_way)
-    round = plan_posts(Search(planned, people, now), posts, steps)
-    round.book(edit planned, seafarers, now) catch reason {
-      panic("the planner proposed what can't be booked: {reason}")
-    }
-
-    result.pairings += round.pairings
-    result.unbooked += round.unbooked
-    result.undecided += round.undecided
-  }
-
-  result
-}
-
 // Fails if the ship has changed since, so that some of the plan no longer suits it.
 pub fn Plan.book(self, edit ship: Ship, seafarers: Seafarers, now: Moment) {
   for Pairing { at, holder, relief } in @pairings {
@@ -59,8 +32,17 @@ pub fn Plan.book(self, edit ship: Ship, seafarers: Seafarers, now: Moment) {
   }
 }
 
-fn plan_posts(search: Search, posts: [Size], steps: Int) -> Plan {
-  ship = search.ship
+pub fn plan(
+  ship: Ship,
+  people: [(Text, Seafarer)],
+  due_by: Date,
+  now: Moment,
+  steps: Int = usual_steps,
+) -> Plan {
+  (search, posts) = (Search(ship, people, now), ship.wanting_relief(due_by))
+
+  // The beds of the handovers that are under way are shared out again. Those posts come first.
+  freed_beds = posts.count(at => ship.posts[at].successor is not none)
   var options = List.filled(ship.posts.size, List<Option>())
   for at in posts { options[at] = search.options_among(at, posts) }
 
@@ -68,16 +50,21 @@ fn plan_posts(search: Search, posts: [Size], steps: Int) -> Plan {
   var board = Board {
     options,
     partners: List.filled_by(ship.posts.size, at => ship.partners(at)),
-    free_beds: List.filled_by(ship.calls.size, call => ship.free_beds(call)),
+    free_beds: List.filled_by(ship.calls.size, call => ship.free_beds(call) + freed_beds),
     chosen: List.filled(ship.posts.size, none),
     is_pinned: List.filled(ship.posts.size, false),
   }
 
   for at in posts {
     match board.add(at, steps) {
-      :placed => {}
+      :placed => continue
       :no_room => result.unbooked.push(at)
       :out_of_steps => result.undecided.push(at)
+    }
+
+    // With no call to leave at, the holder keeps their bed for the whole voyage.
+    if ship.posts[at].successor is not none {
+      for edit free in board.free_beds { free -= 1 }
     }
   }
 
@@ -117,6 +104,7 @@ fn Board.add(edit self, at: Size, steps: Int) -> Outcome {
 }
 
 // Places all of the waiting posts, by moving at most that many others, or else changes nothing.
+// allow(may-not-terminate): each call pins a post or uses up a move, and a ship has few posts.
 fn Board.place(edit self, waiting: [Size], moves: Int) -> Bool {
   at = waiting.last() else return true
   for index in 0..@options[at].size {
@@ -130,8 +118,7 @@ fn Board.place(edit self, waiting: [Size], moves: Int) -> Bool {
 fn Board.try_option(edit self, at: Size, option: Option, waiting: [Size], moves: Int) -> Bool {
   @steps_left -= 1
   if @steps_left < 0 { return false }
-  rivals = @rivals(at, option)
-  if rivals.is_empty() {
+  rivals = @rivals(at, option) else {
     @choose(at, option)
     @is_pinned[at] = true
     is_placed = @place(waiting, moves)
@@ -156,7 +143,7 @@ fn Board.try_option(edit self, at: Size, option: Option, waiting: [Size], moves:
 }
 
 // Returns posts of which one has to move before this option fits, or none if it fits now.
-fn Board.rivals(self, at: Size, option: Option) -> List<Size> {
+fn Board.rivals(self, at: Size, option: Option) -> List<Size>? {
   if @chosen.find_where(each => each?.candidate == option.candidate) is some(rival) {
     return [rival]
   }
@@ -165,20 +152,17 @@ fn Board.rivals(self, at: Size, option: Option) -> List<Size> {
     if @chosen[partner]?.leaves == option.leaves { return [partner] }
   }
 
-  joins = option.joins else return []  // The replacement has a bed already.
-  for call in joins..=option.leaves {
+  for call in (option.joins else 0)..=option.leaves {
     if @free_beds[call] == 0 { return @posts_with_a_bed_at(call) }
   }
 
-  []
+  none
 }
 
 fn Board.posts_with_a_bed_at(self, call: Size) -> List<Size> {
   var found = List<Size>()
   for at, each in @chosen {
-    if each is some(Option { joins: some(joins), leaves, .. }) and joins <= call <= leaves {
-      found.push(at)
-    }
+    if each is some(option) and (option.joins else 0) <= call <= option.leaves { found.push(at) }
   }
 
   found
@@ -196,6 +180,5 @@ fn Board.withdraw(edit self, at: Size) -> Option {
 }
 
 fn Board.add_beds(edit self, option: Option, count: Int) {
-  joins = option.joins else return
-  for call in joins..=option.leaves { @free_beds[call] += count }
+  for call in (option.joins else 0)..=option.leaves { @free_beds[call] += count }
 }

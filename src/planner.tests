@@ -3,7 +3,7 @@ import ./samples { able_seafarer, march, moment, ports, sample_post, World }
 import ./ship { Pair }
 
 fn World.plan(self, steps: Int = usual_steps) -> Plan {
-  plan(@ship, @seafarers, @people(), @ship.horizon(@now), @now, steps)
+  plan(@ship, @people(), @ship.horizon(@now), @now, steps)
 }
 
 // Each pairing as "post replacement joins leaves".
@@ -56,4 +56,18 @@ test "a handover that has lost its port is ended first, which frees its bed" {
   calls[1].id = "suez-2"
   world.ship.revise(calls, world.seafarers, world.now)
   expect world.pairings() == ["mate ann aboard suez-2", "cook bo colombo colombo"]
+}
+
+test "a handover that's under way is stretched if its partner can only leave at the next port" {
+  posts = [sample_post("master", 24, 25), sample_post("mate", 6, 25)]
+  var world = World(posts, ["ann", "bo"], 2, [Pair { first: 0, second: 1 }])
+  world.permit("mate", ["suez"])
+  world.ship.book(0, "ann", 0, 2, world.seafarers, world.now)
+  world.ship.arrive("rotterdam")
+  world.now = moment(2, 9)
+  world.ship.sign_on(0, world.seafarers, world.now)
+  var calls = copy world.ship.calls
+  calls[2].id = "colombo-2"
+  world.ship.revise(calls, world.seafarers, world.now)
+  expect world.pairings() == ["master ann aboard colombo-2", "mate bo suez suez"]
 }

@@ -1,0 +1,269 @@
+// Sails small random ships through random changes. At each step, the searches are compared with
+// trying everything, and what happened aboard is compared with the rules in NOTES.md.
+import random { Rng }
+import time
+import ./alternatives { Search }
+import ./names { Code }
+import ./planner
+import ./post { Post, Relief }
+import ./samples { march, moment, ports, sample_post, World }
+import ./seafarer { Readiness, Seafarer, Seafarers }
+import ./ship { Pair, Ship }
+import ./voyage { Call }
+
+const port_codes: List<Code> = ["aden", "busan", "cork"]
+const post_codes: List<Code> = ["master", "mate", "cook"]
+const ashore: List<Text> = ["ann", "bo", "cy"]
+
+fn pick<T: Copy>(edit rng: Rng, choices: [T]) -> T { choices[rng.below(choices.size)] }
+
+fn random_seafarer(edit rng: Rng) -> Seafarer {
+  from = pick(edit rng, [1, 1, 1, 4, 7])
+  var permitted = List<Code>()
+  for code in port_codes {
+    if rng.below(4) > 0 { permitted.push(code) }
+  }
+
+  Seafarer {
+    name: "Random",
+    tour_days: pick(edit rng, [3, 30, 30, 30]),
+    certificates: Map.of_pairs([("deck", march(pick(edit rng, [36, 99, 99, 99])))]),
+    ports: ports(permitted),
+    readiness: Readiness { from: march(from), until: march(from + pick(edit rng, [3, 99, 99])) },
+  }
+}
+
+// Up to five calls after the one that the ship is in. Each keeps its port from one voyage to the
+// next, but may be left out or moved.
+fn random_calls(edit rng: Rng, ship: Ship, now: Moment) -> List<Call> {
+  var calls = copy ship.calls.first_items(if ship.is_in_port { 1 } else { 0 })
+  var free_from = max(now, calls.first()?.departs else now)
+  for number in 0..5 {
+    if rng.below(5) == 0 or calls.any(call => call.id == "c{number}") { continue }
+    arrives = free_from + 1h * pick(edit rng, [10, 30, 50])
+    free_from = arrives + 1h * pick(edit rng, [6, 12, 30])
+    port = port_codes[number % 3]
+    allows_crew_change = rng.below(8) > 0
+    calls.push(Call { id: "c{number}", port, arrives, departs: free_from, allows_crew_change })
+  }
+
+  calls
+}
+
+fn random_world(edit rng: Rng) -> World {
+  var posts = List<Post>()
+  for code in post_codes {
+    posts.push(sample_post(code, pick(edit rng, [2, 6, 20]), 4 + rng.below(10)))
+  }
+
+  pairs: List<Pair> = [Pair { first: 0, second: 1 }, Pair { first: 2, second: 1 }]
+  var world = World(posts, [], 1 + rng.below(2), copy pairs[..rng.below(3)])
+  for id in everyone() { world.seafarers.put(id, random_seafarer(edit rng)) }
+  world.ship.revise(random_calls(edit rng, world.ship, world.now), world.seafarers, world.now)
+  world
+}
+
+fn everyone() -> List<Text> { post_codes.map(code => Text(code)) + ashore }
+
+// Makes one change, which may be refused.
+fn World.take_step(edit self, edit rng: Rng) {
+  (at, id) = (Size(rng.below(3)), pick(edit rng, everyone()))
+  match rng.below(12) {
+    0 => @ship.revise(random_calls(edit rng, @ship, @now), @seafarers, @now)
+    1 => {
+      @seafarers.put(id, random_seafarer(edit rng))
+      @ship.recheck(@seafarers, @now)
+    }
+    2 => @ship.set_contract_limit(id, time.date(@now + 24h * rng.below(9)), @seafarers, @now)
+    3 => @ship.set_beds(3 + rng.below(3), @seafarers, @now)
+    4 => if rng.below(2) == 0 { @ship.cancel(at) } else { @ship.call_off(at, @seafarers) }
+    5 | 6 => {
+      relief = rng.choice(@bookable(@ship, at)) else return
+      @ship.book(at, relief.replacement, relief.joins, relief.leaves, @seafarers, @now)
+    }
+    7 | 8 => {
+      @now += 1h * rng.below(7)
+      if @ship.posts[at].successor is none {
+        @ship.sign_on(at, @seafarers, @now)
+      } else {
+        @ship.sign_off(at, @seafarers, @now)
+      }
+    }
+    else => @sail_on(edit rng)
+  }
+}
+
+// Arrives and signs on most of those who are due, or signs off most of those who are, and departs.
+fn World.sail_on(edit self, edit rng: Rng) {
+  call = copy (@ship.calls.first() else return)
+  if not @ship.is_in_port {
+    @now = max(@now, call.arrives)
+    @ship.arrive(call.id)
+    for at in 0..3 {
+      if rng.below(5) > 0 {
+        @ship.sign_on(at, @seafarers, @now) catch _ {}
+      }
+    }
+
+    return
+  }
+
+  @now = max(@now, call.departs)
+  at = @ship.posts.find_where(post => post.successor is not none and post.relief?.leaves == 0)
+  if at is some(due) and rng.below(5) > 0 { return @ship.sign_off(due, @seafarers, @now) }
+  @ship.depart(call.id, @seafarers, @now)
+}
+
+// Every relief that `Ship.book` accepts for the post, found by trying them all.
+fn World.bookable(self, ship: Ship, at: Size) -> List<Relief> {
+  var found = List<Relief>(), trial = copy ship
+  for id in everyone() {
+    for leaves in 0..ship.calls.size {
+      for choice in 0..=leaves + 1 {
+        joins: Size? = if choice <= leaves { choice } else { none }
+        trial.book(at, id, joins, leaves, @seafarers, @now) catch _ { continue }
+        found.push(trial.posts[at].relief else panic("it was booked"))
+        trial = copy ship
+      }
+    }
+  }
+
+  found
+}
+
+// Calls `look` with the world before and after each step.
+fn sail(seed: u64, steps: Int, look: fn(World, World)) {
+  var rng = random.new(seed)
+  var world = random_world(edit rng)
+  for _ in 0..steps {
+    before = copy world
+    world.take_step(edit rng) catch _ { expect world.ship == before.ship }
+    look(before, world)
+  }
+}
+
+test "whatever happens, those aboard have beds, and a pair never goes home together" (seed: u64) {
+  var gone_here = Set<Size>()
+  sail(seed, 40, (before, after) => {
+    ship = after.ship
+    aboard = ship.people_aboard()
+    expect aboard.size <= ship.beds and Set.of(aboard).size == aboard.size
+    expect not ship.has_unworkable_relief(after.seafarers)
+
+    if not ship.is_in_port { gone_here = Set() }
+    for at, post in ship.posts {
+      was = before.ship.posts[at]
+      if post.holder.seafarer == was.holder.seafarer { continue }
+      expect ship.is_in_port and before.ship.people_aboard().has(post.holder.seafarer)
+      _ = gone_here.add(at)
+    }
+
+    expect not ship.pairs.any(pair => gone_here.has(pair.first) and gone_here.has(pair.second))
+  })
+}
+
+test "a relief is only broken if it couldn't be booked again as it was" (seed: u64) {
+  sail(seed, 25, (before, after) => {
+    ship = after.ship
+    for at, post in ship.posts {
+      if before.ship.posts[at].relief is none { continue }
+      broken = post.broken else continue
+      expect not after.bookable(ship, at).any(relief => {
+        relief.replacement == broken.replacement
+          and relief.joins.map(joins => ship.calls[joins].id) == broken.joins?.id
+          and ship.calls[relief.leaves].id == broken.leaves.id
+      })
+    }
+  })
+}
+
+test "the alternatives are the last of all that could be booked" (seed: u64) {
+  sail(seed, 12, (_, world) => {
+    people = world.people()
+    search = Search(world.ship, people, world.now)
+    for at, post in world.ship.posts {
+      (offered, all) = (search.last_workable(at), world.bookable(world.ship, at))
+      expect offered.all(relief => all.has(relief))
+      expect last_calls(offered, 99) == last_calls(all, 3)
+      if post.successor is not none { continue }
+      for relief in offered {
+        alike = all.filter(each => each.joins == relief.joins)
+        expect offered.count(each => each.joins == relief.joins)
+          == min(Set.of(alike.map(each => each.replacement)).size, 3)
+        expect alike.all(
+          each => each.replacement != relief.replacement or each.leaves >= relief.leaves
+        )
+      }
+    }
+  })
+}
+
+// The last few calls at which these reliefs begin, or end if they've begun.
+fn last_calls(reliefs: [Relief], count: Size) -> List<Size> {
+  calls = Set.of(reliefs.map(relief => relief.joins else relief.leaves)).keys().sorted()
+  copy calls.last_items(count)
+}
+
+test "an extension gets the holder home on the day that it says, and none does sooner" (seed: u64) {
+  sail(seed, 8, (_, after) => {
+    var world = copy after
+    world.ship.recheck(world.seafarers, world.now)
+    people = world.people()
+    for at, post in world.ship.posts {
+      if post.relief is not none { continue }
+      var extended = copy world.ship
+      extended.set_contract_limit(post.holder.seafarer, march(999), world.seafarers, world.now)
+      all = world.bookable(extended, at)
+      soonest = Search(world.ship, people, world.now).soonest_if_extended(at)
+      expect soonest?.leaves == all.map(relief => relief.leaves).min()
+      if soonest is some(relief) { expect all.has(relief) }
+    }
+  })
+}
+
+fn World.can_book_all(self, ship: Ship, posts: [Size]) -> Bool {
+  at = posts.first() else return true
+  for relief in @bookable(ship, at) {
+    var booked = copy ship
+    booked.book(at, relief.replacement, relief.joins, relief.leaves, @seafarers, @now)
+    if @can_book_all(booked, posts[1..]) { return true }
+  }
+
+  false
+}
+
+test "a plan leaves a post out only if it can't be booked beside the more urgent ones" (seed: u64) {
+  sail(seed, 6, (_, world) => {
+    plan = planner.plan(world.ship, world.people(), march(99), world.now)
+    var booked = copy world.ship
+    plan.book(edit booked, world.seafarers, world.now)
+    expect plan.undecided.is_empty()
+
+    var placed = List<Size>()
+    for at in world.ship.wanting_relief(march(99)) {
+      expect (booked.posts[at].relief is none) == plan.unbooked.has(at)
+      if plan.unbooked.has(at) {
+        expect not world.can_book_all(world.ship, placed + [at])
+      } else {
+        placed.push(at)
+      }
+    }
+  })
+}
+
+test "the random voyages reach sign-offs, and handovers that have lost their port" {
+  var sign_offs = 0, stranded = 0
+  for seed in 0..100 {
+    sail(u64(seed), 40, (before, after) => {
+      for at, post in after.ship.posts {
+        was = before.ship.posts[at]
+        if post.holder.seafarer != was.holder.seafarer { sign_offs += 1 }
+        if post.successor is not none and post.broken is not none and was.broken is none {
+          stranded += 1
+        }
+      }
+    })
+  }
+
+  expect sign_offs >= 20 and stranded >= 20
+}
