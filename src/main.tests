@@ -1,6 +1,8 @@
 // These tests run the real server on a simulated network, disk and clock.
 import json
 import tasks
+import server/access_test { Customer }
+import server/request_search
 import server/scenarios {
   Reply, TestClient, anonymous, as_user, checkpoint, kill, move_clock, start,
 }
@@ -160,7 +162,9 @@ test "a ship is shown to its captain and to crewing officers" {
     expect office.get("/ships").text_at("ships.0.name") == "Tern"
     expect office.get(ship).json_at("protected_pairs") == `[["master","mate"]]`
     expect master.client.get(ship).text_at("posts.1.holder.seafarer.name") == "mia"
-    expect mate.client.get(ship).status() == 404
+    for path in ["", "/report", "/posts/mate/alternatives"] {
+      expect mate.client.get("{ship}{path}").status() == 404
+    }
   })
 }
 
@@ -565,4 +569,106 @@ test "a ship with no reliefs booked can be removed, which frees its crew" {
         .status()
       == 201
   })
+}
+
+// This runs many times, each with a different crash, power loss, full disk or failed sync.
+test "whatever fails, a plan is booked whole or not at all, and a retry finishes it" {
+  set_time_limit(120s)
+  with_server(() => {
+    tern = fleet()
+    for name in ["ann", "bo"] { _ = replacement(tern.office, name) }
+    (office, path) =
+      (tern.office.with_header("idempotency-key", "k"), "{tern.ship}/plan?due_by=2027-03-31")
+    reply = simulate(() => office.post(path, ""))
+
+    saved = tern.office.get(tern.ship)
+    booked = [0, 1].count(at => saved.json_at("posts.{at}.relief") != "null")
+    expect booked == 2 or (booked == 0 and reply.end is not :status(200))
+    expect office.post(path, "").int_at("booked.size") == 2
+  })
+}
+
+test "whatever fails during a sign-off, the post has one holder and nobody is lost" {
+  set_time_limit(120s)
+  with_server(() => {
+    tern = fleet()
+    expect tern.book("mate", replacement(tern.office, "ann"), "rotterdam", "rotterdam").status()
+      == 200
+    set_clock(2, 9)
+    expect tern.record("calls/rotterdam/arrival") == "ok"
+      and tern.record("posts/mate/sign-on") == "ok"
+    set_clock(2, 16)
+    reply = simulate(() => tern.master.client.post("{tern.ship}/posts/mate/sign-off", ""))
+
+    found = (
+      tern.post_field("1.holder.seafarer.name"),
+      tern.office.get(tern.ship).int_at("people_aboard"),
+    )
+    expect found == ("ann", 3) or (found == ("mia", 4) and reply.end is not :status(200))
+  })
+}
+
+// A customer here is one ship's captain and the replacements for it. Each route is sent once, so
+// that the next two tests have a working request to start from.
+fn set_up_ship(name: Str) -> Customer {
+  office = log_in("office")
+  (master, one, two) =
+    (sailor(office, name), sailor(office, "{name}-one"), sailor(office, "{name}-two"))
+  for each in [master, one, two] {
+    expect each.client.put("/seafarers/{each.id}/readiness", `{"from":"2027-03-01"}`).status()
+      == 200
+  }
+
+  crew = ["mate", "cook"].map(post => enroll(office, "{name}-{post}").text_at("id"))
+  body = ship_json(master.id, crew[0], crew[1]).replace("Tern", name)
+  ship = "/ships/{office.post("/ships", body).text_at("id")}"
+  tern = Fleet { office, master, mate: master, cook: master, ship }
+  expect tern.revise([rotterdam, suez, colombo, singapore]).status() == 200
+  expect tern.record("calls/rotterdam/arrival") == "ok"
+
+  expect tern.book("mate", two.id, "rotterdam", "rotterdam").status() == 200
+  expect tern.record("posts/mate/sign-on") == "ok"
+  expect office.post("{ship}/posts/mate/call-off", "").status() == 200
+  expect two.client.put("/seafarers/{two.id}/readiness", `{"from":"2027-03-05"}`).status() == 200
+  expect tern.book("master", two.id, "suez", "colombo").status() == 200
+
+  expect tern.book("cook", one.id, "rotterdam", "rotterdam").status() == 200
+  expect tern.record("posts/cook/sign-on") == "ok"
+  move_clock(2h)
+  expect tern.record("posts/cook/sign-off") == "ok"
+  expect tern.record("calls/rotterdam/departure") == "ok"
+  Customer {
+    people: [master.client, one.client, two.client],
+    staff: [office],
+    staff_only: [
+      "GET POST /seafarers",
+      "PATCH /seafarers/:id",
+      "/seafarers/:id/invitation",
+      "GET POST /ships",
+      "DELETE /ships/:id",
+      "/ships/:id/beds",
+      "/ships/:id/contracts/:seafarer",
+      "/ships/:id/plan",
+      "/ships/:id/posts/:post/relief",
+      "/ships/:id/posts/:post/call-off",
+    ],
+  }
+}
+
+test "no route lets a captain at another ship, or do a crewing officer's work" {
+  set_time_limit(5m)
+
+  access_test.run(with_server, set_up_ship, [
+    :shared_input("POST /join", "invitation"),  // It's meant to work for whoever holds it.
+
+    // These name possible replacements, and those who are ashore belong to no one ship.
+    :shared_reply("GET /ships/:id/posts/:post/alternatives"),
+    :shared_reply("GET /ships/:id/report"),
+    :shared_reply("PUT /ships/:id/voyage"),
+  ])
+}
+
+test "no sequence of requests breaks a rule, or gets a 500" (seed: request_search.Seed) {
+  set_time_limit(5m)
+  request_search.run(with_server, seed, set_up_ship)
 }

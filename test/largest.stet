@@ -1,0 +1,133 @@
+// Takes the largest ship that the limits allow through the built server, and logs how long each
+// request takes. It has 100 posts, 100 protected pairs and 100 calls, and every seafarer has 100
+// certificates and 1,000 ports. ASHORE sets how many wait ashore.
+import exec
+import json
+import settings
+import time
+import web
+
+fn start() -> exec.Child {
+  program = settings.program("PROGRAM") else panic("PROGRAM isn't set")
+  options = exec.Start {
+    output: :pipe,
+    error: :discard,
+    overrides: exec.any_environment(),
+    settings: [
+      exec.EnvVar { name: "OFFICER_NAME", value: "office" },
+      exec.EnvVar { name: "OFFICER_PASSWORD", value: "a long password" },
+    ],
+  }
+
+  :started(server) = exec.start(program, options) else panic("the server didn't start")
+  if Exec.stream(server, :output)?.next() is none { panic("the server didn't start") }
+  server
+}
+
+fn send(api: web.Client, method: Str, path: Url, body: Str = "") -> json.Doc {
+  json.parse(api.request(path, web.Request { method, body: :bytes("application/json", body) }).body)
+}
+
+fn timed<E>(label: Literal, request: fn() -> json.Doc fails E) -> json.Doc {
+  began = Clock.monotonic()
+  reply = request()
+  Log.line("{label}: {(Clock.monotonic() - began).ms()} ms")
+  reply
+}
+
+fn expect_size(reply: json.Doc, field: Str, size: Int) {
+  found = reply.at(field).items().count()
+  if found != size { panic("{field} has {found} items, and not {size}") }
+}
+
+fn codes(prefix: Str, count: Size) -> List<Text> { List.filled_by(count, i => "{prefix}{i}") }
+
+fn enroll(api: web.Client, count: Size) -> List<Text> {
+  certificates = Map.of(codes("kind", 100), kind => (copy kind, "9000-01-01"))
+  ports = codes("port", 1000)
+  codes("sailor", count).map(login => {
+    body = json.object()
+      .put("login", login)
+      .put("name", login)
+      .put("tour_days", 180)
+      .put("certificates", certificates)
+      .put("ports", ports)
+      .finish()
+    id = Text(send(api, "POST", "/seafarers", body).at("id").text())
+    _ = send(api, "PUT", "/seafarers/{id}/readiness", `{"from":"2000-01-01"}`)
+    id
+  })
+}
+
+fn ship_json(holders: [Text], contracts_end: time.Date) -> Text {
+  posts = List.filled_by(
+    100,
+    i => json.object()
+      .put("post", "post{i}")
+      .put("certificates", codes("kind", 100))
+      .put("handover_hours", 6)
+      .put("holder", holders[i])
+      .put("contract_ends", contracts_end)
+      .finish(),
+  )
+  pairs = List.filled_by(100, i => ("post{i}", "post{(i + 1) % 100}"))
+  """
+    \{"name": "Largest", "beds": 101, "captain_post": "post0",
+      "protected_pairs": {json.encode(pairs)}, "posts": [{posts.join(",")}]}
+    """
+}
+
+// A call a day. Another `prefix` makes them all new calls.
+fn voyage_json(prefix: Str, port_prefix: Str, begins: Moment, count: Size) -> Text {
+  calls = List.filled_by(
+    count,
+    i => json.object()
+      .put("id", "{prefix}{i}")
+      .put("port", "{port_prefix}{i}")
+      .put("arrives", begins + 24h * i)
+      .put("departs", begins + 24h * i + 12h)
+      .finish(),
+  )
+  "\{\"calls\": [{calls.join(",")}]}"
+}
+
+fn main() {
+  url = settings.url("URL") else panic("URL isn't set")
+  ashore = Size((Env.get("ASHORE") else "300").to_int() else panic("ASHORE isn't a number"))
+  var api = web.Client { site: web.site(url) }, server = start()
+  login = send(api, "POST", "/login", `{"name":"office","password":"a long password"}`)
+  api.auth = web.bearer_from_secret(Text(login.at("token").text()), url)
+
+  ids = enroll(api, 100 + ashore)
+  begins = time.date(Clock.now()).start_of_day() + 48h
+  body = ship_json(ids, time.date(begins + 24h * 99))
+  ship = Text(timed("enter the ship", () => send(api, "POST", "/ships", body)).at("id").text())
+  (voyage, plan): (Url, Url) = ("/ships/{ship}/voyage", "/ships/{ship}/plan")
+
+  var report =
+    timed("enter the voyage", () => send(api, "PUT", voyage, voyage_json("a", "port", begins, 100)))
+  expect_size(report, "unbooked", 100)
+
+  // With one spare bed, every call is needed.
+  expect_size(timed("plan", () => send(api, "POST", plan)), "booked", 100)
+  report = timed(
+    "revise, breaking none",
+    () => send(api, "PUT", voyage, voyage_json("a", "port", begins + 1h, 100)),
+  )
+  expect_size(report, "broken", 0)
+  report = timed(
+    "revise, to where nobody may go",
+    () => send(api, "PUT", voyage, voyage_json("a", "elsewhere", begins, 100)),
+  )
+  expect_size(report, "broken", 100)
+
+  // With half as many calls as posts, half of the searches are hopeless.
+  _ = send(api, "PUT", voyage, voyage_json("b", "port", begins, 50))
+  expect_size(timed("plan, with too few calls", () => send(api, "POST", plan)), "booked", 50)
+
+  // It's all really on the disk.
+  _ = exec.stop(server, :kill, 0s)
+  server = start()
+  expect_size(timed("report", () => send(api, "GET", "/ships/{ship}/report")), "broken", 50)
+  if exec.stop(server, :term, 10s) is not :exited(0) { panic("the server didn't stop cleanly") }
+}
