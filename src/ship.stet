@@ -7,7 +7,10 @@ import ./post { BrokenRelief, Contract, Post, Relief, Successor }
 import ./refusal { Refusal }
 import ./relief_rules { is_workable }
 import ./seafarer { Seafarers }
-import ./ship_rules { are_all_different_people, are_all_timely, has_enough_beds, keeps_pairs_apart }
+import ./ship_rules {
+  are_all_different_people, are_all_timely, has_enough_beds, has_same_holders, has_same_posts,
+  is_doubled, is_free_for, keeps_pairs_apart, loses_no_relief,
+}
 import ./voyage { Calls }
 
 pub const max_posts = 100
@@ -38,8 +41,21 @@ pub type Ship {
   claim keeps_pairs_apart(@posts, @pairs)
   // **Handovers and contracts.** Every booked relief has time for both.
   claim are_all_timely(@posts, @calls)
+  // **Always a holder.** No post is added or lost, and only a sign-off changes who holds one.
+  claim every method { has_same_posts(old @posts, @posts) }
+  claim every method except [sign_off] { has_same_holders(old @posts, @posts) }
+  // **Nothing breaks silently.** A relief stays on record until it's made or given up.
+  claim every method except [cancel, sign_off, call_off] { loses_no_relief(old @posts, @posts) }
 
 pub Ship is store.Row
+
+// The claim about beds counts bookings. This says that those who are really aboard have beds too.
+pub proof fn those_aboard_have_beds(ship: Ship) {
+  claim ship.posts.size + ship.posts.count(post => post.successor is not none) <= ship.beds
+
+  prove ship.posts.count(post => post.successor is not none)
+    <= ship.posts.count(post => is_doubled(post, 0))
+}
 
 pub fn Ship.new(
   name: Name,
@@ -84,6 +100,10 @@ pub fn Ship.people_aboard(self) -> List<Text> {
 }
 
 pub fn Ship.free_beds(self, call: Int) -> Int {
+  claim if call >= 0 {
+    result == @beds - @posts.size - @posts.count(post => is_doubled(post, call))
+  }
+
   @beds - @posts.size - @posts.count(post => post.needs_spare_bed(call))
 }
 
@@ -105,6 +125,17 @@ pub fn Ship.has_bed_for(self, at: Size, call: Size) -> Bool {
 
 // Returns why the rest of the ship has no room for this relief, in place of the post's present one.
 fn Ship.clash(self, at: Size, relief: Relief) -> Refusal? {
+  require at < @posts.size
+  claim if result is none { is_free_for(@posts, at, relief.replacement) }
+  claim if result is none { not @partner_leaves_at(at, relief.leaves) }
+  claim if result is none {
+    every call in 0..=relief.leaves {
+      if relief.overlaps_at(call) and not is_doubled(@posts[at], call) {
+        @posts.size + @posts.count(post => is_doubled(post, call)) < @beds
+      }
+    }
+  }
+
   for other, post in @posts {
     is_coming = other != at and post.incoming() == relief.replacement
     if is_coming or post.holder.seafarer == relief.replacement { return :already_assigned }
@@ -124,6 +155,12 @@ spec fn Ship.can_make(self, at: Int, relief: Relief, seafarers: Seafarers) -> Bo
     and seafarers.row(@posts[at].holder.seafarer) is some(holder)
     and seafarers.row(relief.replacement) is some(replacement)
     and is_workable(relief, @posts[at], @calls, holder, replacement)
+}
+
+spec fn Ship.can_make_all(self, seafarers: Seafarers) -> Bool {
+  every at in 0..@posts.size {
+    if @posts[at].relief is some(relief) { @can_make(at, relief, seafarers) }
+  }
 }
 
 pub fn Ship.has_unworkable_relief(self, seafarers: Seafarers) -> Bool {
@@ -148,6 +185,11 @@ pub fn Ship.book(
 ) {
   require at < @posts.size
   claim if fails { identical(self, old self) }
+  claim identical(self, Ship { ..old self, posts: @posts })
+  claim every other in 0..@posts.size {
+    other == at or identical(@posts[other], (old @posts)[other])
+  }
+
   claim if succeeds {
     @posts[at].relief is some(relief)
       and relief.replacement == replacement_id
@@ -186,13 +228,25 @@ pub fn Ship.cancel(edit self, at: Size) {
 // Returns the positions of the posts that had a relief. `reason` is what's reported for one whose
 // call has gone.
 fn Ship.release_reliefs(edit self, reason: Refusal = :call_dropped) -> List<Size> {
+  claim identical(self, Ship { ..old self, posts: @posts })
+  claim every at in 0..@posts.size {
+    @posts[at].relief is none and @posts[at].successor == (old @posts)[at].successor
+  }
+
+  proof those_aboard_have_beds(self)
   booked = @by_urgency().filter(at => @posts[at].relief is not none)
   @posts = @posts.map(post => post.released(@calls, reason))
   booked
 }
 
 fn Ship.restore_reliefs(edit self, released: [Size], seafarers: Seafarers, now: Moment) {
+  claim if (old self).can_make_all(seafarers) { @can_make_all(seafarers) }
+
   for at in released {
+    invariant has_same_posts(old @posts, @posts) and has_same_holders(old @posts, @posts)
+    invariant loses_no_relief(old @posts, @posts)
+    invariant if (old self).can_make_all(seafarers) { @can_make_all(seafarers) }
+
     broken = @posts[at].broken else panic("a released relief is kept as broken")
     leaves = @calls.find_where(call => call.is_same_as(broken.leaves)) else continue
     var joins: Size? = none
@@ -229,12 +283,16 @@ pub fn Ship.wanting_relief(self, due_by: Date) -> List<Size> {
 
 // Breaks the reliefs that no longer work, after a change to a seafarer's record.
 pub fn Ship.recheck(edit self, seafarers: Seafarers, now: Moment) {
+  claim @can_make_all(seafarers)
+
   released = @release_reliefs()
   @restore_reliefs(released, seafarers, now)
 }
 
 // Replaces all of the calls that the ship has yet to leave.
 pub fn Ship.revise(edit self, calls: Calls, seafarers: Seafarers, now: Moment) {
+  claim if succeeds { @can_make_all(seafarers) }
+
   if @is_in_port and not (calls.first() is some(first) and first.is_same_as(@calls[0])) {
     fail Refusal.still_in_port
   }
@@ -245,6 +303,8 @@ pub fn Ship.revise(edit self, calls: Calls, seafarers: Seafarers, now: Moment) {
 }
 
 pub fn Ship.set_beds(edit self, beds: Beds, seafarers: Seafarers, now: Moment) {
+  claim if succeeds { @can_make_all(seafarers) }
+
   if beds < @posts.size + @posts.count(post => post.successor is not none) { fail Refusal.no_bed }
   released = @release_reliefs()
   @beds = beds
@@ -252,6 +312,8 @@ pub fn Ship.set_beds(edit self, beds: Beds, seafarers: Seafarers, now: Moment) {
 }
 
 pub fn Ship.set_contract_limit(edit self, id: Str, ends: Date, seafarers: Seafarers, now: Moment) {
+  claim if succeeds { @can_make_all(seafarers) }
+
   at = @posts.find_where(
     post => post.holder.seafarer == id or post.successor?.contract.seafarer == id
   ) else fail Refusal.not_aboard
@@ -272,6 +334,8 @@ pub fn Ship.arrive(edit self, call_id: Str) {
 }
 
 pub fn Ship.depart(edit self, call_id: Str, seafarers: Seafarers, now: Moment) {
+  claim if succeeds { @can_make_all(seafarers) }
+
   if not @is_in_port or @calls[0].id != call_id { fail Refusal.not_in_port }
   released = @release_reliefs(:missed)
   for edit post in @posts { post.was_relieved_here = false }

@@ -21,7 +21,14 @@ pub spec fn are_all_different_people(posts: [Post]) -> Bool {
   }
 }
 
-spec fn newcomer(post: Post) -> Text? {
+// Whether that seafarer has no part in the ship, other than coming for the post at that position.
+pub spec fn is_free_for(posts: [Post], at: Int, id: Str) -> Bool {
+  every i in 0..posts.size {
+    posts[i].holder.seafarer != id and (i == at or newcomer(posts[i]) != id)
+  }
+}
+
+pub spec fn newcomer(post: Post) -> Text? {
   if post.successor is some(successor) { return successor.contract.seafarer }
   post.relief?.replacement
 }
@@ -59,3 +66,21 @@ pub spec fn are_all_timely(posts: [Post], calls: [Call]) -> Bool {
     if post.relief is some(relief) { is_timely(relief, post, calls) }
   }
 }
+
+pub spec fn has_same_holders(before: [Post], after: [Post]) -> Bool {
+  before.size == after.size
+    and every i in 0..before.size { before[i].holder.seafarer == after[i].holder.seafarer }
+}
+
+pub spec fn has_same_posts(before: [Post], after: [Post]) -> Bool {
+  before.size == after.size and every i in 0..before.size { before[i].code == after[i].code }
+}
+
+// Each post that had a relief, booked or broken, still has one or the other.
+pub spec fn loses_no_relief(before: [Post], after: [Post]) -> Bool {
+  before.size == after.size and every i in 0..before.size {
+    if is_on_record(before[i]) { is_on_record(after[i]) }
+  }
+}
+
+spec fn is_on_record(post: Post) -> Bool { post.relief is not none or post.broken is not none }
