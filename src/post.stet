@@ -37,7 +37,11 @@ pub data Post {
   was_relieved_here: Bool = false,  // A holder went home from the port that the ship is still in.
 }
 
-pub fn Post.handover(self) -> Duration { 1h * @handover_hours }
+pub fn Post.handover(self) -> Duration {
+  claim result.seconds() == @handover_hours * 3600
+
+  1h * @handover_hours
+}
 
 // Whoever is aboard to take the post over, or is booked to.
 pub fn Post.incoming(self) -> Text? {

@@ -5,11 +5,11 @@ import server/store
 import ./names { Name }
 import ./post { BrokenRelief, Contract, Post, Relief, Successor }
 import ./refusal { Refusal }
-import ./relief_rules { is_workable }
+import ./relief_rules { is_timely, is_workable }
 import ./seafarer { Seafarers }
 import ./ship_rules {
   are_all_different_people, are_all_timely, has_enough_beds, has_same_holders, has_same_posts,
-  is_doubled, is_free_for, keeps_pairs_apart, loses_no_relief,
+  is_doubled, is_free_for, keeps_pairs_apart, loses_no_relief, newcomer, remembers_sign_offs,
 }
 import ./voyage { Calls }
 
@@ -44,6 +44,8 @@ pub type Ship {
   // **Always a holder.** No post is added or lost, and only a sign-off changes who holds one.
   claim every method { has_same_posts(old @posts, @posts) }
   claim every method except [sign_off] { has_same_holders(old @posts, @posts) }
+  // That a holder has gone home from this port is only forgotten when the ship leaves it.
+  claim every method except [depart] { remembers_sign_offs(old @posts, @posts) }
   // **Nothing breaks silently.** A relief stays on record until it's made or given up.
   claim every method except [cancel, sign_off, call_off] { loses_no_relief(old @posts, @posts) }
 
@@ -126,6 +128,7 @@ pub fn Ship.has_bed_for(self, at: Size, call: Size) -> Bool {
 // Returns why the rest of the ship has no room for this relief, in place of the post's present one.
 fn Ship.clash(self, at: Size, relief: Relief) -> Refusal? {
   require at < @posts.size
+  claim if is_timely(relief, @posts[at], @calls) and @has_room_for(at, relief) { result is none }
   claim if result is none { is_free_for(@posts, at, relief.replacement) }
   claim if result is none { not @partner_leaves_at(at, relief.leaves) }
   claim if result is none {
@@ -136,13 +139,20 @@ fn Ship.clash(self, at: Size, relief: Relief) -> Refusal? {
     }
   }
 
+  spec fits = is_timely(relief, @posts[at], @calls) and @has_room_for(at, relief)
+  spec changed = @posts.with_item_at(at, Post { ..@posts[at], relief })
+  prove if fits { newcomer(changed[at]) == relief.replacement }
   for other, post in @posts {
+    prove changed[other].holder == post.holder and (other == at or identical(changed[other], post))
     is_coming = other != at and post.incoming() == relief.replacement
     if is_coming or post.holder.seafarer == relief.replacement { return :already_assigned }
   }
 
+  prove if fits { not @partner_leaves_at(at, relief.leaves) }
   if @partner_leaves_at(at, relief.leaves) { return :protected_pair }
   for call in (relief.joins else 0)..=relief.leaves {
+    proof count_with(@posts, at, changed[at], post => is_doubled(post, call))
+    prove if fits { @has_bed_for(at, call) }
     if not @has_bed_for(at, call) { return :no_bed }
   }
 
@@ -155,6 +165,15 @@ spec fn Ship.can_make(self, at: Int, relief: Relief, seafarers: Seafarers) -> Bo
     and seafarers.row(@posts[at].holder.seafarer) is some(holder)
     and seafarers.row(relief.replacement) is some(replacement)
     and is_workable(relief, @posts[at], @calls, holder, replacement)
+}
+
+// Whether the ship would keep its claims about people, beds and pairs, if it had this relief.
+spec fn Ship.has_room_for(self, at: Size, relief: Relief) -> Bool {
+  if at >= @posts.size { return false }
+  posts = @posts.with_item_at(at, Post { ..@posts[at], relief })
+  are_all_different_people(posts)
+    and has_enough_beds(posts, @calls.size, @beds)
+    and keeps_pairs_apart(posts, @pairs)
 }
 
 spec fn Ship.can_make_all(self, seafarers: Seafarers) -> Bool {
@@ -196,6 +215,13 @@ pub fn Ship.book(
       and relief.joins == joins
       and relief.leaves == leaves
       and @can_make(at, relief, seafarers)
+  }
+
+  // **No needless refusal.** A relief that would break no rule is booked.
+  claim if seafarers.row(replacement_id) is some(person) and (joins else 0) < @calls.size {
+    asked =
+      relief_rules.soonest((old @posts)[at], @calls, replacement_id, person, joins, leaves, now)
+    if (old self).can_make(at, asked, seafarers) and (old self).has_room_for(at, asked) { succeeds }
   }
 
   if joins is some(call) and call >= @calls.size { fail Refusal.no_such_call }
@@ -240,11 +266,13 @@ fn Ship.release_reliefs(edit self, reason: Refusal = :call_dropped) -> List<Size
 }
 
 fn Ship.restore_reliefs(edit self, released: [Size], seafarers: Seafarers, now: Moment) {
+  claim identical(self, Ship { ..old self, posts: @posts })
   claim if (old self).can_make_all(seafarers) { @can_make_all(seafarers) }
 
   for at in released {
+    invariant identical(self, Ship { ..old self, posts: @posts })
     invariant has_same_posts(old @posts, @posts) and has_same_holders(old @posts, @posts)
-    invariant loses_no_relief(old @posts, @posts)
+    invariant loses_no_relief(old @posts, @posts) and remembers_sign_offs(old @posts, @posts)
     invariant if (old self).can_make_all(seafarers) { @can_make_all(seafarers) }
 
     broken = @posts[at].broken else panic("a released relief is kept as broken")
@@ -291,7 +319,8 @@ pub fn Ship.recheck(edit self, seafarers: Seafarers, now: Moment) {
 
 // Replaces all of the calls that the ship has yet to leave.
 pub fn Ship.revise(edit self, calls: Calls, seafarers: Seafarers, now: Moment) {
-  claim if succeeds { @can_make_all(seafarers) }
+  claim if succeeds { @calls == calls and @can_make_all(seafarers) }
+  claim if not old @is_in_port { succeeds }
 
   if @is_in_port and not (calls.first() is some(first) and first.is_same_as(@calls[0])) {
     fail Refusal.still_in_port
@@ -349,6 +378,12 @@ pub fn Ship.depart(edit self, call_id: Str, seafarers: Seafarers, now: Moment) {
 pub fn Ship.sign_on(edit self, at: Size, seafarers: Seafarers, now: Moment) {
   require at < @posts.size
   claim if fails { identical(self, old self) }
+  claim if succeeds {
+    @is_in_port
+      and @posts[at].successor is some(successor)
+      and successor.since == now
+      and (old @posts[at]).relief?.replacement == successor.contract.seafarer
+  }
 
   post = @posts[at]
   if post.successor is not none { fail Refusal.handover_under_way }
@@ -385,6 +420,10 @@ pub fn Ship.sign_off(edit self, at: Size, seafarers: Seafarers, now: Moment) {
       and successor.since + @posts[at].handover() <= now
       and @posts[at].holder == successor.contract
       and @posts[at].was_relieved_here
+  }
+
+  claim every other in 0..@posts.size {
+    other == at or identical(@posts[other], (old @posts)[other])
   }
 
   post = @posts[at]

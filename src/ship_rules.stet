@@ -84,3 +84,9 @@ pub spec fn loses_no_relief(before: [Post], after: [Post]) -> Bool {
 }
 
 spec fn is_on_record(post: Post) -> Bool { post.relief is not none or post.broken is not none }
+
+pub spec fn remembers_sign_offs(before: [Post], after: [Post]) -> Bool {
+  before.size == after.size and every i in 0..before.size {
+    if before[i].was_relieved_here { after[i].was_relieved_here }
+  }
+}
