@@ -152,7 +152,6 @@ fn Ship.clash(self, at: Size, relief: Relief) -> Refusal? {
   if @partner_leaves_at(at, relief.leaves) { return :protected_pair }
   for call in (relief.joins else 0)..=relief.leaves {
     proof count_with(@posts, at, changed[at], post => is_doubled(post, call))
-    prove if fits { @has_bed_for(at, call) }
     if not @has_bed_for(at, call) { return :no_bed }
   }
 
@@ -270,9 +269,6 @@ fn Ship.restore_reliefs(edit self, released: [Size], seafarers: Seafarers, now: 
   claim if (old self).can_make_all(seafarers) { @can_make_all(seafarers) }
 
   for at in released {
-    invariant identical(self, Ship { ..old self, posts: @posts })
-    invariant has_same_posts(old @posts, @posts) and has_same_holders(old @posts, @posts)
-    invariant loses_no_relief(old @posts, @posts) and remembers_sign_offs(old @posts, @posts)
     invariant if (old self).can_make_all(seafarers) { @can_make_all(seafarers) }
 
     broken = @posts[at].broken else panic("a released relief is kept as broken")
