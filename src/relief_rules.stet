@@ -140,7 +140,12 @@ pub fn soonest(
 ) -> Relief {
   require if joins is some(at) { at < calls.size } else { true }
   claim result.replacement == replacement_id and result.joins == joins and result.leaves == leaves
-  claim if joins is not none { result.starts >= now }
+  claim if joins is some(at) {
+    ready = replacement.readiness?.from.start_of_day() else now
+    result.starts == max(calls[at].arrives, max(ready, now))
+  }
+
+  claim if joins is none and post.successor is some(successor) { result.starts == successor.since }
 
   starts = match joins {
     some(at) => soonest_start(calls[at], replacement, now)

@@ -317,6 +317,9 @@ pub fn Ship.recheck(edit self, seafarers: Seafarers, now: Moment) {
 pub fn Ship.revise(edit self, calls: Calls, seafarers: Seafarers, now: Moment) {
   claim if succeeds { @calls == calls and @can_make_all(seafarers) }
   claim if not old @is_in_port { succeeds }
+  claim if old @is_in_port {
+    @is_in_port and @calls[0].id == (old @calls)[0].id and @calls[0].port == (old @calls)[0].port
+  }
 
   if @is_in_port and not (calls.first() is some(first) and first.is_same_as(@calls[0])) {
     fail Refusal.still_in_port
