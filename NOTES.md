@@ -19,3 +19,42 @@
    ready, certified and permitted in that port.
 6. A relief that stops being workable is reported as broken, and never dropped silently.
 7. Only a crewing officer books reliefs, and only they or the ship's own captain revise a voyage.
+
+## Other rules
+- One server is for one company. Every crewing officer sees everything, and can't be removed. A
+  captain sees the names of the replacements in their ship's alternatives.
+- An invitation works once, for a week. The officer who hands it over could use it themselves.
+- Dates are days in UTC, and include the day itself. Ports, posts, calls and certificates are named
+  by codes of lower-case letters, digits, - and _.
+- A replacement's contract ends `tour_days` after the day that they sign on. Their certificates
+  have to last until then.
+- A holder whose certificates end before their contract is shown with `is_certified: false`. It's
+  for the officer to shorten the contract.
+- A post has one relief at a time. Someone who's aboard can't be booked until they've gone home,
+  and going home clears any readiness that has already begun.
+- A relief takes a spare bed for the whole of the calls at which it begins and ends. So two
+  handovers in one port need two beds, and a ship with no spare bed can't relieve anyone.
+- An overlap may pass several ports. The service proposes the shortest that works, except to keep a
+  protected pair apart.
+- The ship is where the captain last recorded it, and nobody signs on or off by the clock alone.
+  But a handover can't be booked to start in the past.
+- A revision replaces every call that the ship hasn't left, and the last one saved wins. A call
+  whose id or port changes is a new call.
+- A change of voyage, papers, readiness, contract or beds is never refused for a booking's sake,
+  and nor is a departure. The reliefs that no longer work break, and stay broken until an officer
+  books again or cancels. A replacement who isn't aboard yet is then free for other posts.
+- If the report can't be made after a revision is saved, the revision stands.
+- A sign-on is refused if it's too late for the relief as booked. The captain can delay the
+  departure, or the officer can book a later call to leave at.
+- If a relief breaks with the replacement aboard, the holder stays responsible and both keep their
+  beds, which may break other reliefs. It can be booked again or called off, but not canceled.
+- When reliefs compete, handovers under way come first, and then the contracts that end first.
+- A post is due if its contract ends by `due_by`, or its relief has broken. That day is the voyage's
+  last by default, or today if that's later, so pass a later one to look past the known calls.
+- Alternatives are the last three calls at which someone can join, with up to three people each.
+  Whoever was booked comes first, and then whoever has been ready longest. Each alternative works
+  by itself, and two posts' may clash.
+- A plan never moves a relief that's booked already. A post is `undecided` if the search for room
+  gave up, and it may still be possible by hand.
+- A ship has at most 100 posts, 100 protected pairs and 100 calls ahead, and its posts and pairs are
+  fixed once it's entered. A seafarer has at most 100 certificates and 1,000 ports.

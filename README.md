@@ -1,2 +1,98 @@
 # Crew Reliefs at Port
-An HTTP service that books seafarers' replacements at a ship's port calls. SPEC.md describes it.
+An HTTP service that books seafarers' replacements at a ship's port calls. It pairs each departure
+with a replacement and an overlap for the handover. When the captain revises the voyage, it reports
+the reliefs that broke, and the last workable alternatives. NOTES.md has the finer rules.
+
+## Running it
+    stet build
+    OFFICER_NAME=office OFFICER_PASSWORD='a long password' tmp/main
+
+That adds a crewing officer, if the name is new, and listens on 127.0.0.1:8080 (`HOST`, `PORT`).
+The data is kept in data/ (`DATA`). With curl and jq:
+
+```sh
+api() { curl -s -X "$1" "127.0.0.1:8080$2" -H "Authorization: Bearer $token" --json "${3:-}"; }
+token=$(curl -s 127.0.0.1:8080/login -d name=office -d 'password=a long password' | jq -r .token)
+
+enroll() {
+  api POST /seafarers '{"login": "'$1'", "name": "'$1'", "tour_days": 120,
+    "certificates": {"master": "2042-01-01"}, "ports": ["rotterdam", "suez", "colombo"]}' | jq -r .id
+}
+max=$(enroll max) ann=$(enroll ann)
+api PUT /seafarers/$ann/readiness '{"from": "2040-03-01"}' > /dev/null
+
+ship=$(api POST /ships '{"name": "Tern", "beds": 2, "captain_post": "master", "protected_pairs": [],
+  "posts": [{"post": "master", "certificates": ["master"], "handover_hours": 24,
+             "holder": "'$max'", "contract_ends": "2040-03-25"}]}' | jq -r .id)
+
+voyage() {
+  api PUT /ships/$ship/voyage '{"calls": [
+    {"id": "a", "port": "rotterdam", "arrives": "2040-03-02T08:00:00Z", "departs": "2040-03-02T20:00:00Z"},
+    {"id": "b", "port": "suez", "arrives": "2040-03-10T08:00:00Z", "departs": "2040-03-10T20:00:00Z"},
+    {"id": "c", "port": "colombo", "arrives": "'$1'T08:00:00Z", "departs": "'$1'T20:00:00Z"}]}'
+}
+voyage 2040-03-20 > /dev/null
+
+# The handover is longer than any stay in port. This prints ["ann","suez","colombo"].
+api POST "/ships/$ship/plan?due_by=2040-03-31" |
+  jq -c '.booked[].relief | [.replacement.name, .joins.port, .leaves.port]'
+
+# Colombo slips past the contract limit. This prints ["past_contract_limit","rotterdam","suez"].
+voyage 2040-03-27 | jq -c '.broken[] | [.broken.reason, (.alternatives[0] | .joins.port, .leaves.port)]'
+```
+
+## Routes
+A crewing officer may use every route. The *captain* is whoever holds the ship's `captain_post` now,
+and *self* is the seafarer in the path. Bodies are JSON, and `?` marks an optional field. A refusal
+is `{"error", "message"}`, and src/refusal.stet lists the codes that come with a 409.
+
+| Route | Who else | Body, and what it does |
+|-|-|-|
+| `POST /join` | anyone | `invitation`, `password`. Sets a seafarer's password |
+| `POST /login`, `POST /logout` | anyone | `name`, `password`. Logging in returns a bearer `token` |
+| `POST /seafarers` | | `login`, `name`, `tour_days`, `certificates`, `ports`. Returns `id` and `invitation` |
+| `POST /seafarers/:id/invitation` | | Ends their password, and returns a new `invitation` |
+| `PATCH /seafarers/:id` | | `name?`, `tour_days?`, `certificates?`, `ports?` |
+| `PUT`, `DELETE /seafarers/:id/readiness` | self | `from`, `until?`. The days on which they can join |
+| `GET /seafarers/:id`, `GET /seafarers/:id/posts` | self | Their record, and their post and reliefs |
+| `GET /seafarers`, `GET /ships` | | A page, by `?limit=` and `?from=`, which is the last page's `next` |
+| `POST /ships`, `DELETE /ships/:id` | | As above. A protected pair is two posts, as in `["master", "mate"]` |
+| `GET /ships/:id` | captain | Its posts, reliefs and calls |
+| `PUT /ships/:id/beds` | | `beds` |
+| `PUT /ships/:id/contracts/:seafarer` | | `contract_ends` |
+| `PUT /ships/:id/voyage` | captain | `calls`, each with `allows_crew_change?` too. Returns the report |
+| `GET /ships/:id/report?due_by=` | captain | The `broken` and `unbooked` posts, each with `alternatives` or `if_extended` |
+| `GET /ships/:id/posts/:post/alternatives` | captain | The same for one post |
+| `POST /ships/:id/plan?due_by=` | | Books those who are due. Returns `booked`, `unbooked` and `undecided` |
+| `PUT`, `DELETE /ships/:id/posts/:post/relief` | | `replacement`, `joins?`, `leaves`, by their ids. Books, moves or cancels one |
+| `POST /ships/:id/calls/:call/arrival`, `…/departure` | captain | Records where the ship is |
+| `POST /ships/:id/posts/:post/sign-on` | captain | The replacement is aboard, and the handover starts |
+| `POST /ships/:id/posts/:post/sign-off` | captain | The holder goes home, and the replacement takes over |
+| `POST /ships/:id/posts/:post/call-off` | | The replacement goes ashore again, and the holder stays |
+
+## What's proved
+These are claims in src/ship.stet, in the terms of src/ship_rules.stet and src/relief_rules.stet.
+- Each post has one holder, who only changes at a sign-off. Nobody is in two posts of one ship.
+- The people aboard, and those booked to be, never outnumber the beds at any call.
+- Two officers of a protected pair are never booked to leave at the same call, even if one has
+  already left there.
+- A holder only signs off in a port that they may use, to a replacement who has been aboard for the
+  whole handover.
+- Every booked relief has time for its handover, within the holder's contract limit. When it's
+  booked, and after each revision, both people may use their ports, and the replacement is ready and
+  certified.
+- A ship accepts any relief that would break none of those rules.
+- A post that has a relief keeps one on record, booked or broken, until it's made or given up.
+
+## What's checked on every save
+Nobody is on two ships. A change to a seafarer's record leaves no unworkable relief booked. Only a
+crewing officer changes papers or books someone, and only they or the captain change a voyage.
+
+## What's only tested
+That a revision keeps each relief that still works, at the same calls. That the alternatives are the
+last ones, and that a plan leaves out no post that it could have booked: both are compared with
+trying everything, on small random ships. What replies show and to whom, and that races, crashes and
+a full disk lose nothing that was acknowledged.
+
+test/largest.stet runs the largest ship. With 5,000 seafarers ashore, its slowest request took
+about 3 seconds.
