@@ -7,6 +7,7 @@ import server/scenarios {
   Reply, TestClient, anonymous, as_user, checkpoint, kill, move_clock, start,
 }
 import ./samples { moment }
+import ./voyage { Call }
 
 with scenarios
 
@@ -24,7 +25,7 @@ fn log_in(name: Str) -> TestClient {
 const papers = """
   "tour_days": 90,
   "certificates": \{"deck": "2030-01-01"},
-  "ports": ["rotterdam", "suez", "colombo", "singapore"]
+  "ports": ["rotterdam", "suez", "colombo", "singapore", "hamburg", "antwerp"]
   """
 
 fn enroll(office: TestClient, name: Str) -> Reply {
@@ -568,6 +569,156 @@ test "a ship with no reliefs booked can be removed, which frees its crew" {
     expect tern.office.post("/ships", ship_json(tern.master.id, tern.mate.id, tern.cook.id))
         .status()
       == 201
+  })
+}
+
+fn port_call(id: Str, port: Str, arrives: Moment, departs: Moment) -> Call {
+  Call { id, port, arrives, departs }
+}
+
+const at_suez = port_call("suez", "suez", moment(10, 8), moment(10, 20))
+const rtm_1 = port_call("rtm-1", "rotterdam", moment(20, 6), moment(20, 12))
+const rtm_2 = port_call("rtm-2", "rotterdam", moment(20, 13), moment(20, 22))
+const rtm_2_later = port_call("rtm-2", "rotterdam", moment(22, 13), moment(22, 22))
+const hamburg = port_call("hamburg", "hamburg", moment(27, 6), moment(27, 22))
+
+fn Fleet.enter(self, calls: [Call]) -> Reply {
+  reply = @office.put("{@ship}/voyage", "\{\"calls\": {json.encode(calls)}}")
+  expect reply.status() == 200
+  reply
+}
+
+// A ship that works two terminals in Rotterdam, with the ids of Ann and Bo, who are ready to join.
+fn two_terminals() -> (Fleet, Text, Text) {
+  office = log_in("office")
+  (master, mate) = (sailor(office, "max"), sailor(office, "mia"))
+  body = """
+    \{"name": "Tern", "beds": 3, "captain_post": "master", "protected_pairs": [["master", "mate"]],
+      "posts": [
+        {post_json("master", 4, master.id, "2027-03-24")},
+        {post_json("mate", 4, mate.id, "2027-03-25")}]}
+    """
+  ship = "/ships/{office.post("/ships", body).text_at("id")}"
+  tern = Fleet { office, master, mate, cook: mate, ship }
+  _ = tern.enter([at_suez, rtm_1, rtm_2, hamburg])
+  (tern, replacement(office, "ann"), replacement(office, "bo"))
+}
+
+// A relief in a reply, as "replacement joins leaves".
+fn relief_at(reply: Reply, path: Str) -> Text {
+  ["replacement.name", "joins.id", "leaves.id"]
+    .map(field => reply.text_at("{path}.{field}"))
+    .join(" ")
+}
+
+test "a plan doesn't send a protected pair home from two terminals of one port" {
+  with_server(() => {
+    (tern, _, _) = two_terminals()
+    planned = tern.office.post("{tern.ship}/plan", "")
+    expect relief_at(planned, "booked.0.relief") == "ann rtm-2 rtm-2"
+    expect relief_at(planned, "booked.1.relief") == "bo suez suez"
+  })
+}
+
+test "a protected pair can't be booked to leave in one visit, and isn't offered it" {
+  with_server(() => {
+    (tern, ann, bo) = two_terminals()
+    expect tern.book("master", ann, "rtm-2", "rtm-2").status() == 200
+    for joins in ["rtm-1", "suez"] {
+      refused = tern.book("mate", bo, joins, "rtm-1")
+      expect refused.status() == 409 and refused.text_at("error") == "protected_pair"
+    }
+
+    offered = tern.office.get("{tern.ship}/posts/mate/alternatives")
+    expect offered.int_at("alternatives.size") == 1
+    expect relief_at(offered, "alternatives.0") == "bo suez suez"
+  })
+}
+
+test "a gap of 24 hours ends a visit" {
+  with_server(() => {
+    (tern, ann, bo) = two_terminals()
+    back = port_call("rtm-2", "rotterdam", moment(21, 12), moment(21, 22))
+    _ = tern.enter([at_suez, rtm_1, Call { ..back, arrives: back.arrives - 1m }, hamburg])
+    expect tern.book("master", ann, "rtm-2", "rtm-2").status() == 200
+    expect tern.book("mate", bo, "rtm-1", "rtm-1").text_at("error") == "protected_pair"
+    _ = tern.enter([at_suez, rtm_1, back, hamburg])
+    expect tern.book("mate", bo, "rtm-1", "rtm-1").status() == 200
+  })
+}
+
+// The second terminal is two days after the first, with a call that allows no crew change between.
+fn waiting_at(port: Str) -> List<Call> {
+  waiting = Call {
+    ..port_call("wait", port, moment(21, 6), moment(22, 6)),
+    allows_crew_change: false,
+  }
+
+  [at_suez, rtm_1, waiting, rtm_2_later, hamburg]
+}
+
+test "a visit runs through a call with no crew change, and ends at another port" {
+  with_server(() => {
+    (tern, ann, bo) = two_terminals()
+    _ = tern.enter(waiting_at("rotterdam"))
+    expect tern.book("master", ann, "rtm-2", "rtm-2").status() == 200
+    expect tern.book("mate", bo, "rtm-1", "rtm-1").text_at("error") == "protected_pair"
+    _ = tern.enter(waiting_at("antwerp"))
+    expect tern.book("mate", bo, "rtm-1", "rtm-1").status() == 200
+  })
+}
+
+test "a revision that brings a pair into one visit breaks the less urgent relief" {
+  with_server(() => {
+    (tern, ann, bo) = two_terminals()
+    _ = tern.enter(waiting_at("antwerp"))
+    expect tern.book("master", ann, "rtm-2", "rtm-2").status() == 200
+    expect tern.book("mate", bo, "rtm-1", "rtm-1").status() == 200
+    report = tern.enter([at_suez, rtm_1, rtm_2, hamburg])
+    expect tern.post_field("0.relief.leaves.id") == "rtm-2"
+    expect report.int_at("broken.size") == 1 and report.text_at("broken.0.post") == "mate"
+    expect report.text_at("broken.0.broken.reason") == "protected_pair"
+    expect report.int_at("broken.0.alternatives.size") == 1
+    expect relief_at(report, "broken.0.alternatives.0") == "bo suez suez"
+  })
+}
+
+test "an officer who has signed off counts for the whole visit, even at a call that's added later" {
+  with_server(() => {
+    (tern, ann, bo) = two_terminals()
+    _ = tern.enter([rtm_1, hamburg])
+    expect tern.book("master", ann, "rtm-1", "rtm-1").status() == 200
+    set_clock(20, 6)
+    expect tern.record("calls/rtm-1/arrival") == "ok"
+      and tern.record("posts/master/sign-on") == "ok"
+    move_clock(4h)
+    expect tern.record("posts/master/sign-off") == "ok"
+    expect tern.office.post("{tern.ship}/calls/rtm-1/departure", "").status() == 200
+    kill()
+    start([])
+
+    _ = tern.enter([rtm_2, hamburg])
+    expect tern.book("mate", bo, "rtm-2", "rtm-2").text_at("error") == "protected_pair"
+    _ = tern.enter([rtm_2_later, hamburg])
+    expect tern.book("mate", bo, "rtm-2", "rtm-2").status() == 200
+    expect tern.enter([rtm_2, hamburg]).text_at("broken.0.broken.reason") == "protected_pair"
+  })
+}
+
+// The data folder of a release that kept pairs apart by the call. Its ship is like that of
+// `two_terminals`, with the master's relief booked at rtm-2 and the mate's at rtm-1.
+const saved_by_call: [(Str, [u8])] = embed "../test/saved_by_call/"
+
+test "old data opens, and a pair that it has booked in one visit has one relief broken" {
+  // A scene can't check the real password hash that's saved there, so it adds an officer.
+  settings = ["OFFICER_NAME=clerk", "OFFICER_PASSWORD=clerk password"]
+  scenarios.run(main, settings: settings, files: saved_by_call, () => {
+    office = log_in("clerk")
+    ship = office.get("/ships/{office.get("/ships").text_at("ships.0.id")}")
+    expect relief_at(ship, "posts.0.relief") == "ann rtm-2 rtm-2"
+    expect ship.json_at("posts.1.relief") == "null"
+    expect relief_at(ship, "posts.1.broken") == "bo rtm-1 rtm-1"
+    expect ship.text_at("posts.1.broken.reason") == "protected_pair"
   })
 }
 
