@@ -12,6 +12,7 @@ import ./ship { Pair, Ship }
 import ./voyage { Call }
 
 const port_codes: List<Code> = ["aden", "busan", "cork"]
+const call_ports: List<Code> = ["aden", "aden", "busan", "aden", "cork"]
 const post_codes: List<Code> = ["master", "mate", "cook"]
 const ashore: List<Text> = ["ann", "bo", "cy"]
 
@@ -34,15 +35,16 @@ fn random_seafarer(edit rng: Rng) -> Seafarer {
 }
 
 // Up to five calls after the one that the ship is in. Each keeps its port from one voyage to the
-// next, but may be left out or moved.
+// next, but may be left out or moved. So calls at one port are sometimes one visit, and sometimes
+// not.
 fn random_calls(edit rng: Rng, ship: Ship, now: Moment) -> List<Call> {
   var calls = copy ship.calls.first_items(if ship.is_in_port { 1 } else { 0 })
   var free_from = max(now, calls.first()?.departs else now)
   for number in 0..5 {
     if rng.below(5) == 0 or calls.any(call => call.id == "c{number}") { continue }
-    arrives = free_from + 1h * pick(edit rng, [10, 30, 50])
+    arrives = free_from + 1h * pick(edit rng, [10, 10, 23, 24, 30, 50])
     free_from = arrives + 1h * pick(edit rng, [6, 12, 30])
-    port = port_codes[number % 3]
+    port = call_ports[number]
     allows_crew_change = rng.below(8) > 0
     calls.push(Call { id: "c{number}", port, arrives, departs: free_from, allows_crew_change })
   }
@@ -162,6 +164,65 @@ test "whatever happens, those aboard have beds, and a pair never goes home toget
   })
 }
 
+// All that has happened to a ship, of which the ship itself only keeps a little. A call's number is
+// its position in `left` followed by the ship's calls.
+type Logbook {
+  left: List<Call> = [],
+  sign_offs: List<(Size, Int)> = [],  // Each is a post's position and a call's number.
+}
+
+fn Logbook.record(edit self, before: Ship, after: Ship) {
+  if before.is_in_port and not after.is_in_port { @left.push(before.calls[0]) }
+  for at, post in after.posts {
+    if post.holder.seafarer != before.posts[at].holder.seafarer {
+      @sign_offs.push((at, @left.size))
+    }
+  }
+}
+
+// Numbers the visits, and returns the one that each call is in.
+fn Logbook.visits(self, ship: Ship) -> List<Int> {
+  calls = @left + ship.calls
+  var visits = List<Int>(), visit = 0
+  for number, call in calls {
+    if number > 0 {
+      earlier = calls[number - 1]
+      if call.port != earlier.port or call.arrives - earlier.departs >= 24h { visit += 1 }
+    }
+
+    visits.push(visit)
+  }
+
+  visits
+}
+
+// The visits in which that post's holders have gone home, or are booked to.
+fn Logbook.leavings(self, ship: Ship, at: Size) -> Set<Int> {
+  visits = @visits(ship)
+  var found = Set.of(@sign_offs.filter(each => each.0 == at).map(each => visits[each.1]))
+  if ship.posts[at].relief is some(relief) { _ = found.add(visits[@left.size + relief.leaves]) }
+  found
+}
+
+test "a pair never leaves in one visit, and nothing else is closed to them" (seed: u64) {
+  var log = Logbook {}
+  sail(seed, 60, (before, after) => {
+    ship = after.ship
+    log.record(before.ship, ship)
+    leavings = List.filled_by(ship.posts.size, at => log.leavings(ship, at))
+    for pair in ship.pairs {
+      expect not leavings[pair.first].has_any(leavings[pair.second])
+    }
+
+    for call, visit in log.visits(ship)[log.left.size..] {
+      for at in 0..ship.posts.size {
+        is_closed = ship.partners(at).any(partner => leavings[partner].has(visit))
+        expect ship.partner_leaves_at(at, call) == is_closed
+      }
+    }
+  })
+}
+
 test "a relief is only broken if it couldn't be booked again as it was" (seed: u64) {
   sail(seed, 25, (before, after) => {
     ship = after.ship
@@ -266,4 +327,23 @@ test "the random voyages reach sign-offs, and handovers that have lost their por
   }
 
   expect sign_offs >= 20 and stranded >= 20
+}
+
+test "the random voyages reach visits that go on after a sign-off's call has been left" {
+  var reached = 0
+  for seed in 0..100 {
+    var log = Logbook {}, is_reached = false
+    sail(u64(seed), 60, (before, after) => {
+      log.record(before.ship, after.ship)
+      visits = log.visits(after.ship)
+      next = visits.get(log.left.size) else return
+      if log.sign_offs.any(each => each.1 < log.left.size and visits[each.1] == next) {
+        is_reached = true
+      }
+    })
+
+    if is_reached { reached += 1 }
+  }
+
+  expect reached >= 5
 }
