@@ -1,18 +1,15 @@
 # Notes
 
 ## Open questions
-- **Is "the same port" one call, or the port on any visit?** It's taken as one call. A ship that
-  comes back to Rotterdam may land one officer of a pair on each visit.
-- **Is a protected pair two people, or two posts?** It's taken as two posts, such as master and
-  chief officer, so that the protection passes to their replacements.
-- **What if no port is workable within a contract limit?** Nothing is booked past the limit. The
-  report shows the soonest relief after it, which the crewing officer can book once they have
-  extended the contract.
+- **What if a revision joins two visits in which a pair has already signed off?** It can, by moving
+  the arrival of the call that the ship is in to within 24 hours of the last. It's accepted, since
+  refusing it would bring nobody back, and nothing is reported.
 
 ## What must always hold
 1. Every post has exactly one responsible holder, and nobody is in two posts at once.
 2. There are never more people aboard than beds, even during handovers.
-3. Two officers of a protected pair are never booked to leave at the same port call.
+3. Two officers of a protected pair are never booked to leave, and never sign off, in one visit to
+   a port. A pair is two posts, so the protection passes to their replacements.
 4. Nobody goes home until the ship is in a port that they may use, and their replacement is aboard
    and has had the whole handover.
 5. No booked relief keeps someone past their contract limit, or brings a replacement who isn't
@@ -34,6 +31,10 @@
   and going home clears any readiness that has already begun.
 - A relief takes a spare bed for the whole of the calls at which it begins and ends. So two
   handovers in one port need two beds, and a ship with no spare bed can't relieve anyone.
+- An officer who has signed off counts for the rest of the visit, even at a call that's entered
+  after the ship has left theirs. A call that it has left keeps the times that it last had.
+- A ship that was saved before visits were counted opens as if it had been revised, so a pair's less
+  urgent relief may be broken. Sign-offs at calls that it had already left aren't known.
 - An overlap may pass several ports. The service proposes the shortest that works, except to keep a
   protected pair apart.
 - The ship is where the captain last recorded it, and nobody signs on or off by the clock alone.
@@ -48,7 +49,8 @@
   departure, or the officer can book a later call to leave at.
 - If a relief breaks with the replacement aboard, the holder stays responsible and both keep their
   beds, which may break other reliefs. It can be booked again or called off, but not canceled.
-- When reliefs compete, handovers under way come first, and then the contracts that end first.
+- When reliefs compete for a bed, or a pair's come into one visit, handovers under way come first,
+  and then the contracts that end first.
 - A post is due if its contract ends by `due_by`, or its relief has broken. That day is the voyage's
   last by default, or today if that's later, so pass a later one to look past the known calls.
 - Alternatives are the last three calls at which someone can join, with up to three people each.

@@ -3,6 +3,11 @@ An HTTP service that books seafarers' replacements at a ship's port calls. It pa
 with a replacement and an overlap for the handover. When the captain revises the voyage, it reports
 the reliefs that broke, and the last workable alternatives. NOTES.md has the finer rules.
 
+The two officers of a protected pair never leave in one *visit* to a port. Two calls that follow
+each other are in one visit if they have the same port, and the second arrives less than 24 hours
+after the first departs. A visit is a whole run of such calls, whether or not they allow crew
+changes. Beds, handovers, signing on and signing off go by the call.
+
 ## Running it
     stet build
     OFFICER_NAME=office OFFICER_PASSWORD='a long password' tmp/main
@@ -74,8 +79,9 @@ is `{"error", "message"}`, and src/refusal.stet lists the codes that come with a
 These are claims in src/ship.stet, in the terms of src/ship_rules.stet and src/relief_rules.stet.
 - Each post has one holder, who only changes at a sign-off. Nobody is in two posts of one ship.
 - The people aboard, and those booked to be, never outnumber the beds at any call.
-- Two officers of a protected pair are never booked to leave at the same call, even if one has
-  already left there.
+- Two officers of a protected pair are never booked to leave in one visit. Once one has signed off,
+  the other is neither booked to leave nor signs off in that visit, even after the ship has left the
+  call. That goes by the voyage as it stands, and NOTES.md says what a later revision can do.
 - A holder only signs off in a port that they may use, to a replacement who has been aboard for the
   whole handover.
 - Every booked relief has time for its handover, within the holder's contract limit. When it's
@@ -83,16 +89,18 @@ These are claims in src/ship.stet, in the terms of src/ship_rules.stet and src/r
   certified.
 - A ship accepts any relief that would break none of those rules.
 - A post that has a relief keeps one on record, booked or broken, until it's made or given up.
+- A ship that was saved before visits were counted is upgraded to one that keeps the rules on
+  posts, beds and pairs, with the same holders and every relief still on record.
 
 ## What's checked on every save
 Nobody is on two ships. A change to a seafarer's record leaves no unworkable relief booked. Only a
 crewing officer changes papers or books someone, and only they or the captain change a voyage.
 
 ## What's only tested
-That a revision keeps each relief that still works, at the same calls. That the alternatives are the
-last ones, and that a plan leaves out no post that it could have booked: both are compared with
-trying everything, on small random ships. What replies show and to whom, and that races, crashes and
-a full disk lose nothing that was acknowledged.
+That a revision or an upgrade keeps each relief that still works, at the same calls, and which of a
+pair's it breaks. That the alternatives are the last ones, and that a plan leaves out no post that
+it could have booked: both are compared with trying everything, on small random ships. What replies
+show and to whom, and that races, crashes and a full disk lose nothing that was acknowledged.
 
 test/largest.stet runs the largest ship. With 5,000 seafarers ashore, its slowest request took
 about 3 seconds.

@@ -5,13 +5,19 @@ import ./post { Post, Relief }
 import ./relief_rules
 import ./seafarer { Seafarer }
 import ./ship { Ship }
+import ./voyage { visit_of }
 
 pub data Candidate { id: Text, seafarer: read Seafarer }
 
 // `candidate` is a position in `Search.pool`.
 pub data Option { candidate: Size, joins: Size?, leaves: Size }
 
-pub type Search { pub readonly ship: read Ship, pub readonly pool: List<Candidate>, now: Moment }
+pub type Search {
+  pub readonly ship: read Ship,
+  pub readonly pool: List<Candidate>,
+  pub readonly visits: List<Size>,  // The one that each call is in.
+  now: Moment,
+}
 
 // `people` has the ship's own people, and everyone who's free to join it.
 pub fn Search.new(ship: Ship, people: [(Text, Seafarer)], now: Moment) -> Search {
@@ -19,7 +25,8 @@ pub fn Search.new(ship: Ship, people: [(Text, Seafarer)], now: Moment) -> Search
 
   // Whoever has been ready longest comes first. They can also start a handover soonest.
   pool.sort_by(candidate => candidate.seafarer.readiness?.from else last_date)
-  Search { ship, pool, now }
+  visits = List.filled_by(ship.calls.size, call => visit_of(ship.calls, call))
+  Search { ship, pool, visits, now }
 }
 
 const last_date = Date { year: 9999, month: 12, day: 31 }
@@ -27,8 +34,8 @@ const last_date = Date { year: 9999, month: 12, day: 31 }
 // How many options to look for.
 data Breadth {
   joining_calls: Int,
-  candidates: Int,     // for each joining call
-  leaving_calls: Int,  // for each of those candidates
+  candidates: Int,      // for each joining call
+  leaving_visits: Int,  // for each of those candidates
   ignores_beds: Bool = false,
 }
 
@@ -43,7 +50,7 @@ pub fn Search.last_workable(self, at: Size) -> List<Relief> {
     @ways_to_join(at, post, @qualified_booked_first(at), Breadth {
       joining_calls: 3,
       candidates: 3,
-      leaving_calls: 1,
+      leaving_visits: 1,
     })
   }
 
@@ -57,7 +64,7 @@ pub fn Search.soonest_if_extended(self, at: Size) -> Relief? {
   options = if post.successor is not none {
     @ways_to_leave(at, post)
   } else {
-    breadth = Breadth { joining_calls: @ship.calls.size, candidates: 1, leaving_calls: 1 }
+    breadth = Breadth { joining_calls: @ship.calls.size, candidates: 1, leaving_visits: 1 }
     @ways_to_join(at, post, @qualified(at), breadth)
   }
 
@@ -66,7 +73,7 @@ pub fn Search.soonest_if_extended(self, at: Size) -> Relief? {
 }
 
 // The options for one of several posts that are planned together, best first. There are enough
-// that the others can't take them all: each of them takes one person, and each partner one call.
+// that the others can't take them all: each of them takes one person, and each partner one visit.
 // Beds are left to the caller, since its plan may free some.
 pub fn Search.options_among(self, at: Size, posts: [Size]) -> List<Option> {
   post = @ship.posts[at]
@@ -74,7 +81,7 @@ pub fn Search.options_among(self, at: Size, posts: [Size]) -> List<Option> {
   breadth = Breadth {
     joining_calls: @ship.calls.size,
     candidates: posts.size + 1,
-    leaving_calls: @ship.partners(at).count(partner => posts.has(partner)) + 1,
+    leaving_visits: @ship.partners(at).count(partner => posts.has(partner)) + 1,
     ignores_beds: true,
   }
 
@@ -121,7 +128,7 @@ fn Search.leaving_calls(self, at: Size, post: Post) -> List<Size> {
   var found = List<Size>()
   for leaves, call in @ship.calls {
     is_suitable = relief_rules.leaving_obstacle(call, holder) is none
-    if is_suitable and not @ship.partner_leaves_at(at, leaves) { found.push(leaves) }
+    if is_suitable and not @ship.partner_leaves_in_visit(at, leaves) { found.push(leaves) }
   }
 
   found
@@ -179,7 +186,7 @@ fn Search.ways_to_join(
     var candidates_found = 0
     for each in qualified {
       if candidates_found == breadth.candidates { break }
-      workable = @workable_exits(post, each, joins, exits, breadth.leaving_calls)
+      workable = @workable_exits(post, each, joins, exits, breadth.leaving_visits)
       for leaves in workable {
         options.push(Option { candidate: each.candidate, joins, leaves })
       }
@@ -194,6 +201,7 @@ fn Search.ways_to_join(
 }
 
 // The first few of `exits` at which the holder could leave, if this candidate joined at that call.
+// Each is in another visit, since a later call of the same one would only take a bed for longer.
 fn Search.workable_exits(
   self,
   post: Post,
@@ -210,6 +218,7 @@ fn Search.workable_exits(
 
   var found = List<Size>()
   for leaves in exits {
+    if found.last() is some(earlier) and @visits[earlier] == @visits[leaves] { continue }
     match relief_rules.timing_obstacle(post, starts, @ship.calls[leaves], last_day) {
       none => found.push(leaves)
       some(:handover_too_short) => {}

@@ -49,6 +49,7 @@ pub fn plan(
   var result = Plan {}
   var board = Board {
     options,
+    visits: search.visits,
     partners: List.filled_by(ship.posts.size, at => ship.partners(at)),
     free_beds: List.filled_by(ship.calls.size, call => ship.free_beds(call) + freed_beds),
     chosen: List.filled(ship.posts.size, none),
@@ -77,10 +78,12 @@ pub fn plan(
   result
 }
 
-// The choices so far, which never clash. Each list but `free_beds` has an item for each post.
+// The choices so far, which never clash. Each list but `visits` and `free_beds` has an item for
+// each post.
 type Board {
   options: read List<List<Option>>,
   partners: List<List<Size>>,
+  visits: List<Size>,    // of each call
   free_beds: List<Int>,  // at each call
   chosen: List<Option?>,
   is_pinned: List<Bool>,  // It was placed earlier in this attempt, so it isn't moved again.
@@ -149,7 +152,8 @@ fn Board.rivals(self, at: Size, option: Option) -> List<Size>? {
   }
 
   for partner in @partners[at] {
-    if @chosen[partner]?.leaves == option.leaves { return [partner] }
+    theirs = @chosen[partner] else continue
+    if @visits[theirs.leaves] == @visits[option.leaves] { return [partner] }
   }
 
   for call in (option.joins else 0)..=option.leaves {

@@ -1,6 +1,8 @@
 import ./names { Code }
-import ./samples { able_seafarer, march, moment, ports, sample_post, World }
+import ./samples { able_seafarer, call, march, moment, ports, sample_post, World }
+import ./seafarer { Readiness }
 import ./ship { Pair }
+import ./voyage { Call }
 
 fn World.plan(self, steps: Int = usual_steps) -> Plan {
   plan(@ship, @people(), @ship.horizon(@now), @now, steps)
@@ -37,6 +39,25 @@ test "when a protected pair's replacements can only join together, one hands ove
   var world = World(posts, ["ann", "bo"], 2, [Pair { first: 0, second: 1 }])
   for id in ["ann", "bo"] { world.permit(id, ["suez"]) }
   expect world.pairings() == ["master ann suez suez", "mate bo suez colombo"]
+}
+
+test "a pair's second handover is stretched past every call of the first one's visit" {
+  posts = [sample_post("master", 6, 24), sample_post("mate", 6, 25)]
+  var world = World(posts, ["ann", "bo"], 2, [Pair { first: 0, second: 1 }])
+  terminals = [10, 11, 12].map(day => Call { ..call("suez", day), id: "suez-{day}" })
+  world.ship.revise(
+    terminals + [call("colombo", 20), call("singapore", 27)],
+    world.seafarers,
+    world.now,
+  )
+  for id in ["ann", "bo"] {
+    expect world.seafarers.update(id, one => one.readiness = Readiness {
+      from: march(1),
+      until: march(10),
+    })
+  }
+
+  expect world.pairings() == ["master ann suez-10 suez-10", "mate bo suez-10 colombo"]
 }
 
 test "the most urgent post gets the only replacement, and a search that gives up says so" {

@@ -34,7 +34,10 @@ pub data Post {
   successor: Successor? = none,
   relief: Relief? = none,
   broken: BrokenRelief? = none,     // It stays until the relief is booked again or canceled.
-  was_relieved_here: Bool = false,  // A holder went home from the port that the ship is still in.
+  was_relieved_here: Bool = false,  // A holder went home from the call that the ship is still at.
+
+  // A holder went home at the last call that the ship left, or earlier in the same visit.
+  was_relieved_last_visit: Bool = false,
 }
 
 pub fn Post.handover(self) -> Duration {
@@ -57,8 +60,10 @@ pub fn Post.needs_spare_bed(self, call: Int) -> Bool {
   if @relief is some(relief) { relief.overlaps_at(call) } else { @successor is not none }
 }
 
-pub fn Post.loses_holder_at(self, call: Int) -> Bool {
-  @relief?.leaves == call or (call == 0 and @was_relieved_here)
+// Whether a holder has gone home in the visit that the ship's first call is in. `continues_visit`
+// says whether that's still the visit of the last call that it left.
+pub fn Post.was_relieved_this_visit(self, continues_visit: Bool) -> Bool {
+  @was_relieved_here or (continues_visit and @was_relieved_last_visit)
 }
 
 // Turns the post's relief, if it has one, into a report that it's broken.

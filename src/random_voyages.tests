@@ -217,7 +217,7 @@ test "a pair never leaves in one visit, and nothing else is closed to them" (see
     for call, visit in log.visits(ship)[log.left.size..] {
       for at in 0..ship.posts.size {
         is_closed = ship.partners(at).any(partner => leavings[partner].has(visit))
-        expect ship.partner_leaves_at(at, call) == is_closed
+        expect ship.partner_leaves_in_visit(at, call) == is_closed
       }
     }
   })

@@ -21,7 +21,7 @@ pub table Refusal                 | message: Literal {
   replacement_past_contract_limit | "The replacement's contract would end before they took over."
   handover_under_way              | "A replacement is already aboard for that post."
   replacement_not_aboard          | "The replacement isn't aboard."
-  protected_pair                  | "The other officer of a protected pair leaves at that call."
+  protected_pair                  | "The other officer of a protected pair leaves in that visit to the port."
   no_such_post                    | "The ship has no such post."
   no_such_seafarer                | "There's no such seafarer."
   not_aboard                      | "That seafarer isn't aboard this ship."

@@ -8,10 +8,11 @@ import ./refusal { Refusal }
 import ./relief_rules { is_timely, is_workable }
 import ./seafarer { Seafarers }
 import ./ship_rules {
-  are_all_different_people, are_all_timely, has_enough_beds, has_same_holders, has_same_posts,
-  is_doubled, is_free_for, keeps_pairs_apart, loses_no_relief, newcomer, remembers_sign_offs,
+  are_all_different_people, are_all_timely, are_pairs_apart_here, differ_only_in_reliefs,
+  has_enough_beds, has_same_holders, has_same_posts, has_signed_off, is_doubled, is_free_for,
+  keeps_pairs_apart, leaves_in_visit, loses_no_relief, newcomer, remembers_sign_offs,
 }
-import ./voyage { Calls }
+import ./voyage { Call, Calls, visit_of }
 
 pub const max_posts = 100
 
@@ -28,6 +29,7 @@ pub type Ship {
   pub readonly pairs: List<Pair>,
   pub readonly calls: Calls = [],
   pub readonly is_in_port: Bool = false,  // It's at the first of `calls`.
+  pub readonly last_call: Call? = none,   // The last that it left, whose visit may not be over.
 }
   claim @captain_post < @posts.size
   claim if @is_in_port { @calls.size > 0 }
@@ -37,19 +39,69 @@ pub type Ship {
   // **Enough beds.** The people aboard never outnumber the beds, even during handovers.
   // allow(slow-guard): there are at most 100 posts and 100 calls.
   claim has_enough_beds(@posts, @calls.size, @beds)
-  // **Protected pairs.** Two officers of a pair never leave at the same call.
-  claim keeps_pairs_apart(@posts, @pairs)
+  // **Protected pairs.** Two officers of a pair are never booked to leave in one visit to a port,
+  // and nor is one of them if the other has gone home in it.
+  claim keeps_pairs_apart(@posts, @pairs, @calls, @last_call)
   // **Handovers and contracts.** Every booked relief has time for both.
   claim are_all_timely(@posts, @calls)
   // **Always a holder.** No post is added or lost, and only a sign-off changes who holds one.
   claim every method { has_same_posts(old @posts, @posts) }
   claim every method except [sign_off] { has_same_holders(old @posts, @posts) }
-  // That a holder has gone home from this port is only forgotten when the ship leaves it.
-  claim every method except [depart] { remembers_sign_offs(old @posts, @posts) }
+  // Who has gone home from which visit is remembered. `depart` says how it's carried on.
+  claim every method except [depart] {
+    remembers_sign_offs(old @posts, @posts) and @last_call == old @last_call
+  }
   // **Nothing breaks silently.** A relief stays on record until it's made or given up.
   claim every method except [cancel, sign_off, call_off] { loses_no_relief(old @posts, @posts) }
 
-pub Ship is store.Row
+pub Ship is store.Row {
+  version = 2
+  fn upgrade(take old: ShipV1) -> Ship { old.by_visit() }
+}
+
+// A ship as it was saved when a pair only had to leave at different calls.
+type ShipV1 {
+  name: Name,
+  beds: Beds,
+  posts: List<Post>,
+  captain_post: Size,
+  pairs: List<Pair>,
+  calls: Calls = [],
+  is_in_port: Bool = false,
+}
+  claim @captain_post < @posts.size
+  claim if @is_in_port { @calls.size > 0 }
+  // allow(slow-guard): there are at most `max_posts` of them.
+  claim are_all_different_people(@posts)
+  // allow(slow-guard): there are at most 100 posts and 100 calls.
+  claim has_enough_beds(@posts, @calls.size, @beds)
+  claim are_pairs_apart_here(@posts, @pairs)
+  claim are_all_timely(@posts, @calls)
+
+pub ShipV1 is store.Row
+
+// Gives each relief its room again, most urgent first, as a revision does. A handover that breaks
+// keeps its bed, so more than the pair's relief may break.
+fn ShipV1.by_visit(self) -> Ship {
+  claim never panics
+  claim differ_only_in_reliefs(@posts, result.posts) and loses_no_relief(@posts, result.posts)
+
+  ShipV1 { name, beds, posts, captain_post, pairs, calls, is_in_port } = self
+  var ship = Ship { name, beds, posts, captain_post, pairs: [], calls, is_in_port }
+  released = ship.release_reliefs(:protected_pair)
+  ship.pairs = pairs
+  for at in released {
+    invariant identical(ship.calls, calls) and differ_only_in_reliefs(posts, ship.posts)
+    invariant loses_no_relief(posts, ship.posts)
+
+    relief = posts[at].relief else continue
+    ship.reserve(at, relief) catch reason {
+      ship.posts[at].broken = posts[at].released(calls, reason).broken
+    }
+  }
+
+  ship
+}
 
 // The claim about beds counts bookings. This says that those who are really aboard have beds too.
 pub proof fn those_aboard_have_beds(ship: Ship) {
@@ -116,8 +168,25 @@ pub fn Ship.partners(self, at: Size) -> List<Size> {
   })
 }
 
-pub fn Ship.partner_leaves_at(self, at: Size, call: Size) -> Bool {
-  @partners(at).any(partner => @posts[partner].loses_holder_at(call))
+// Whether the first of the calls is in the same visit as the last that the ship left.
+fn Ship.continues_visit(self) -> Bool {
+  @last_call is some(left) and @calls.first() is some(next) and next.continues(left)
+}
+
+// Whether a holder of that post has gone home in the visit that this call is in, or is booked to.
+fn Ship.loses_holder_in_visit(self, at: Size, call: Size) -> Bool {
+  require at < @posts.size and call < @calls.size
+  claim result == leaves_in_visit(@posts[at], call, @calls, @last_call)
+
+  (post, visit) = (@posts[at], visit_of(@calls, call))
+  (post.relief is some(relief) and visit_of(@calls, relief.leaves) == visit)
+    or (visit == 0 and post.was_relieved_this_visit(@continues_visit()))
+}
+
+pub fn Ship.partner_leaves_in_visit(self, at: Size, call: Size) -> Bool {
+  require call < @calls.size
+
+  @partners(at).any(partner => @loses_holder_in_visit(partner, call))
 }
 
 // Whether a replacement for that post would have a bed at that call, counting one that it holds.
@@ -127,10 +196,10 @@ pub fn Ship.has_bed_for(self, at: Size, call: Size) -> Bool {
 
 // Returns why the rest of the ship has no room for this relief, in place of the post's present one.
 fn Ship.clash(self, at: Size, relief: Relief) -> Refusal? {
-  require at < @posts.size
+  require at < @posts.size and relief.leaves < @calls.size
   claim if is_timely(relief, @posts[at], @calls) and @has_room_for(at, relief) { result is none }
   claim if result is none { is_free_for(@posts, at, relief.replacement) }
-  claim if result is none { not @partner_leaves_at(at, relief.leaves) }
+  claim if result is none { not @partner_leaves_in_visit(at, relief.leaves) }
   claim if result is none {
     every call in 0..=relief.leaves {
       if relief.overlaps_at(call) and not is_doubled(@posts[at], call) {
@@ -148,8 +217,8 @@ fn Ship.clash(self, at: Size, relief: Relief) -> Refusal? {
     if is_coming or post.holder.seafarer == relief.replacement { return :already_assigned }
   }
 
-  prove if fits { not @partner_leaves_at(at, relief.leaves) }
-  if @partner_leaves_at(at, relief.leaves) { return :protected_pair }
+  prove if fits { not @partner_leaves_in_visit(at, relief.leaves) }
+  if @partner_leaves_in_visit(at, relief.leaves) { return :protected_pair }
   for call in (relief.joins else 0)..=relief.leaves {
     proof count_with(@posts, at, changed[at], post => is_doubled(post, call))
     if not @has_bed_for(at, call) { return :no_bed }
@@ -172,7 +241,7 @@ spec fn Ship.has_room_for(self, at: Size, relief: Relief) -> Bool {
   posts = @posts.with_item_at(at, Post { ..@posts[at], relief })
   are_all_different_people(posts)
     and has_enough_beds(posts, @calls.size, @beds)
-    and keeps_pairs_apart(posts, @pairs)
+    and keeps_pairs_apart(posts, @pairs, @calls, @last_call)
 }
 
 spec fn Ship.can_make_all(self, seafarers: Seafarers) -> Bool {
@@ -232,6 +301,14 @@ pub fn Ship.book(
     fail reason
   }
 
+  @reserve(at, relief)
+}
+
+// Gives a timely relief its room on the ship, or fails with why there's none.
+fn Ship.reserve(edit self, at: Size, relief: Relief) {
+  require at < @posts.size
+  proved require is_timely(relief, @posts[at], @calls)
+
   if @clash(at, relief) is some(reason) { fail reason }
   @posts[at].relief = relief
   @posts[at].broken = none
@@ -254,9 +331,7 @@ pub fn Ship.cancel(edit self, at: Size) {
 // call has gone.
 fn Ship.release_reliefs(edit self, reason: Refusal = :call_dropped) -> List<Size> {
   claim identical(self, Ship { ..old self, posts: @posts })
-  claim every at in 0..@posts.size {
-    @posts[at].relief is none and @posts[at].successor == (old @posts)[at].successor
-  }
+  claim differ_only_in_reliefs(old @posts, @posts) and @posts.all(post => post.relief is none)
 
   proof those_aboard_have_beds(self)
   booked = @by_urgency().filter(at => @posts[at].relief is not none)
@@ -364,10 +439,26 @@ pub fn Ship.arrive(edit self, call_id: Str) {
 pub fn Ship.depart(edit self, call_id: Str, seafarers: Seafarers, now: Moment) {
   claim if succeeds { @can_make_all(seafarers) }
 
+  // **A sign-off outlasts its call.** Just those of this visit are kept, for any call that goes on
+  // with it, even one that's entered later.
+  claim if fails { identical(self, old self) }
+  claim if succeeds {
+    @last_call == (old @calls)[0] and every at in 0..@posts.size {
+      @posts[at].was_relieved_last_visit
+        == has_signed_off((old @posts)[at], old @calls, old @last_call)
+    }
+  }
+
   if not @is_in_port or @calls[0].id != call_id { fail Refusal.not_in_port }
   released = @release_reliefs(:missed)
-  for edit post in @posts { post.was_relieved_here = false }
+  continues_visit = @continues_visit()
+  for edit post in @posts {
+    post.was_relieved_last_visit = post.was_relieved_this_visit(continues_visit)
+    post.was_relieved_here = false
+  }
+
   @is_in_port = false
+  @last_call = @calls[0]
   @calls = copy @calls[1..]
   @restore_reliefs(released, seafarers, now)
 }
@@ -419,6 +510,16 @@ pub fn Ship.sign_off(edit self, at: Size, seafarers: Seafarers, now: Moment) {
       and successor.since + @posts[at].handover() <= now
       and @posts[at].holder == successor.contract
       and @posts[at].was_relieved_here
+  }
+
+  // **A pair never goes home together.** No partner has signed off in this visit.
+  claim if succeeds {
+    every pair in @pairs {
+      if pair.first == at or pair.second == at {
+        partner = if pair.first == at { pair.second } else { pair.first }
+        not has_signed_off(@posts[partner], @calls, @last_call)
+      }
+    }
   }
 
   claim every other in 0..@posts.size {

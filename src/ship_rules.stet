@@ -47,18 +47,54 @@ pub spec fn is_doubled(post: Post, call: Int) -> Bool {
   has_joined and call <= relief.leaves
 }
 
-pub spec fn keeps_pairs_apart(posts: [Post], pairs: [Pair]) -> Bool {
-  every pair in pairs {
-    is_pair_of(posts.size, pair) and not leave_together(posts[pair.first], posts[pair.second])
+// Two calls that follow each other are in one visit if they have the same port, and the second
+// arrives less than 24 hours after the first departs.
+spec fn is_same_stay(first: Call, second: Call) -> Bool {
+  first.port == second.port and second.arrives - first.departs < 24h
+}
+
+// A visit is a whole run of such calls. `one` and `other` are positions, in either order.
+pub spec fn is_one_visit(calls: [Call], one: Int, other: Int) -> Bool {
+  every at in 1..calls.size {
+    if min(one, other) < at <= max(one, other) { is_same_stay(calls[at - 1], calls[at]) }
   }
 }
 
-// Someone who has already gone home from the present call still counts as leaving at it.
-spec fn leave_together(one: Post, other: Post) -> Bool {
-  both_here = (one.was_relieved_here or one.relief?.leaves == 0)
-    and (other.was_relieved_here or other.relief?.leaves == 0)
-  both_here
-    or (one.relief is some(mine) and other.relief is some(theirs) and mine.leaves == theirs.leaves)
+// Whether a holder of the post has already gone home in the visit that the first call is in.
+// `last_call` is the one that the ship left before `calls`.
+pub spec fn has_signed_off(post: Post, calls: [Call], last_call: Call?) -> Bool {
+  goes_on = last_call is some(left) and calls.size > 0 and is_same_stay(left, calls[0])
+  post.was_relieved_here or (goes_on and post.was_relieved_last_visit)
+}
+
+// Whether a holder of the post has gone home in the visit that this call is in, or is booked to.
+pub spec fn leaves_in_visit(post: Post, call: Int, calls: [Call], last_call: Call?) -> Bool {
+  (post.relief is some(relief) and is_one_visit(calls, relief.leaves, call))
+    or (has_signed_off(post, calls, last_call) and is_one_visit(calls, 0, call))
+}
+
+pub spec fn keeps_pairs_apart(
+  posts: [Post],
+  pairs: [Pair],
+  calls: [Call],
+  last_call: Call?,
+) -> Bool {
+  are_pairs_apart_here(posts, pairs) and every pair in pairs {
+    not is_booked_with(posts[pair.first], posts[pair.second], calls, last_call)
+      and not is_booked_with(posts[pair.second], posts[pair.first], calls, last_call)
+  }
+}
+
+// Each pair is two of the posts, which haven't both lost a holder at the present call.
+pub spec fn are_pairs_apart_here(posts: [Post], pairs: [Pair]) -> Bool {
+  every pair in pairs {
+    is_pair_of(posts.size, pair)
+      and not (posts[pair.first].was_relieved_here and posts[pair.second].was_relieved_here)
+  }
+}
+
+spec fn is_booked_with(one: Post, other: Post, calls: [Call], last_call: Call?) -> Bool {
+  one.relief is some(relief) and leaves_in_visit(other, relief.leaves, calls, last_call)
 }
 
 pub spec fn are_all_timely(posts: [Post], calls: [Call]) -> Bool {
@@ -76,6 +112,12 @@ pub spec fn has_same_posts(before: [Post], after: [Post]) -> Bool {
   before.size == after.size and every i in 0..before.size { before[i].code == after[i].code }
 }
 
+pub spec fn differ_only_in_reliefs(before: [Post], after: [Post]) -> Bool {
+  before.size == after.size and every i in 0..before.size {
+    identical(after[i], Post { ..before[i], relief: after[i].relief, broken: after[i].broken })
+  }
+}
+
 // Each post that had a relief, booked or broken, still has one or the other.
 pub spec fn loses_no_relief(before: [Post], after: [Post]) -> Bool {
   before.size == after.size and every i in 0..before.size {
@@ -87,6 +129,7 @@ spec fn is_on_record(post: Post) -> Bool { post.relief is not none or post.broke
 
 pub spec fn remembers_sign_offs(before: [Post], after: [Post]) -> Bool {
   before.size == after.size and every i in 0..before.size {
-    if before[i].was_relieved_here { after[i].was_relieved_here }
+    (after[i].was_relieved_here or not before[i].was_relieved_here)
+      and after[i].was_relieved_last_visit == before[i].was_relieved_last_visit
   }
 }

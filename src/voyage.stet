@@ -1,6 +1,7 @@
 // A ship's port calls.
 import json { Json }
 import ./names { Code }
+import ./ship_rules { is_one_visit }
 
 // The captain chooses the id, and keeps it through revisions. It's how a relief follows its call.
 pub data Call is Json {
@@ -13,6 +14,22 @@ pub data Call is Json {
 
 // Another port under the same id is another call, since nobody has arranged to travel there.
 pub fn Call.is_same_as(self, other: Call) -> Bool { @id == other.id and @port == other.port }
+
+// Whether this call is in the same visit to a port as the one just before it.
+pub fn Call.continues(self, earlier: Call) -> Bool {
+  @port == earlier.port and @arrives - earlier.departs < 24h
+}
+
+// The visit that the call at that position is in, as the position of its first call.
+pub fn visit_of(calls: [Call], call: Size) -> Size {
+  require call < calls.size
+  claim result <= call and is_one_visit(calls, result, call)
+  claim result == 0 or not is_one_visit(calls, result - 1, result)
+
+  var first = call
+  while first > 0 and calls[first].continues(calls[first - 1]) { first -= 1 }
+  first
+}
 
 // The calls that a ship has yet to leave.
 pub type Calls = List<Call>

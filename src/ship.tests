@@ -1,0 +1,84 @@
+import ./samples { call, moment, sample_post, World }
+
+// A ship whose second and third calls are one visit, and that has no pairs yet. The mate's contract
+// ends first, and the master's next.
+fn two_terminals() -> World {
+  posts = [sample_post("master", 4, 25), sample_post("mate", 4, 24), sample_post("cook", 4, 28)]
+  var world = World(posts, ["ann", "bo", "cy"], 2)
+  calls = [
+    call("suez", 10),
+    Call { ..call("rotterdam", 20), id: "rtm-1" },
+    Call { ..call("rotterdam", 21), id: "rtm-2" },
+    call("colombo", 27),
+  ]
+  world.ship.revise(calls, world.seafarers, world.now)
+  world
+}
+
+fn World.sail_to_rotterdam(edit self) {
+  @now = moment(20, 8)
+  @ship.arrive("suez")
+  @ship.depart("suez", @seafarers, @now)
+  @ship.arrive("rtm-1")
+}
+
+// The ship as it opens, if an old release saved it with the master and the mate as a pair.
+fn World.upgraded(self) -> Ship {
+  Ship { name, beds, posts, captain_post, calls, is_in_port, .. } = @ship
+  pairs = [Pair { first: 0, second: 1 }]
+  ShipV1 { name, beds, posts, captain_post, pairs, calls, is_in_port }.by_visit()
+}
+
+fn breaks(ship: Ship) -> List<Refusal?> { ship.posts.map(post => post.broken?.reason) }
+
+test "an old ship keeps the reliefs of a pair that leaves in different visits" {
+  var world = two_terminals()
+  world.ship.book(0, "ann", 2, 2, world.seafarers, world.now)
+  world.ship.book(1, "bo", 0, 0, world.seafarers, world.now)
+  world.ship.book(2, "cy", 1, 2, world.seafarers, world.now)
+  expect world.upgraded().posts == world.ship.posts
+}
+
+test "in an old ship, the pair's less urgent relief breaks, even if it's the first post's" {
+  var world = two_terminals()
+  world.ship.book(0, "ann", 1, 1, world.seafarers, world.now)
+  world.ship.book(1, "bo", 2, 2, world.seafarers, world.now)
+  expect breaks(world.upgraded()) == [:protected_pair, none, none]
+
+  // A handover that's under way comes first, and a sign-off can't be undone.
+  world.sail_to_rotterdam()
+  world.ship.sign_on(0, world.seafarers, world.now)
+  expect breaks(world.upgraded()) == [none, :protected_pair, none]
+  world.ship.sign_off(0, world.seafarers, world.now + 4h)
+  expect breaks(world.upgraded()) == [none, :protected_pair, none]
+}
+
+test "in an old ship, a handover that breaks keeps its bed, as it does in a revision" {
+  var world = two_terminals()
+  world.sail_to_rotterdam()
+  world.ship.book(0, "ann", 0, 0, world.seafarers, world.now)
+  world.ship.book(1, "bo", 0, 1, world.seafarers, world.now)
+  for at in [0, 1] { world.ship.sign_on(at, world.seafarers, world.now) }
+  world.ship.book(2, "cy", 1, 2, world.seafarers, world.now)
+  expect breaks(world.upgraded()) == [:protected_pair, none, :no_bed]
+}
+
+test "a revision that joins the visits of two sign-offs is accepted, since they can't be undone" {
+  var world = two_terminals()
+  world.sail_to_rotterdam()
+  world.ship.pairs = [Pair { first: 0, second: 1 }]
+  soon = copy world.ship.calls[1]
+  later = Call { ..call("rotterdam", 23), id: "rtm-2" }
+  world.ship.revise([world.ship.calls[0], later], world.seafarers, world.now)
+  for (at, id) in [(0, "ann"), (1, "bo")] {
+    here = copy world.ship.calls[0]
+    world.ship.arrive(here.id)
+    world.ship.book(at, id, 0, 0, world.seafarers, here.arrives)
+    world.ship.sign_on(at, world.seafarers, here.arrives)
+    world.ship.sign_off(at, world.seafarers, here.departs)
+    if at == 0 { world.ship.depart(here.id, world.seafarers, here.departs) }
+  }
+
+  world.ship.revise([Call { ..later, arrives: soon.arrives }], world.seafarers, later.departs)
+  expect world.ship.partner_leaves_in_visit(0, 0) and world.ship.partner_leaves_in_visit(1, 0)
+}
