@@ -483,6 +483,26 @@ test "with no alternative, the report shows the extension that would get the hol
   })
 }
 
+test "the extension that's shown is the shortest, even if the replacement has to join earlier" {
+  with_server(() => {
+    (hours, relief) = each((72, "ann suez colombo"), (4, "ann colombo colombo"))
+    office = log_in("office")
+    master = enroll(office, "max").text_at("id")
+    expect office.patch("/seafarers/{master}", `{"ports":["colombo"]}`).status() == 200
+    _ = replacement(office, "ann")
+    body = """
+      \{"name": "Tern", "beds": 2, "captain_post": "master", "protected_pairs": [],
+        "posts": [{post_json("master", hours, master, "2027-03-18")}]}
+      """
+    ship = "/ships/{office.post("/ships", body).text_at("id")}"
+    long_stay = voyage([suez, colombo]).replace("20T20", "24T20")
+    report = office.put("{ship}/voyage", long_stay)
+    expect report.int_at("unbooked.0.alternatives.size") == 0
+    expect report.text_at("unbooked.0.if_extended.holder_leaves_on") == "2027-03-20"
+    expect relief_at(report, "unbooked.0.if_extended") == relief
+  })
+}
+
 test "a holder whose certificate ends before their contract is pointed out" {
   with_server(() => {
     tern = fleet()
