@@ -1,7 +1,7 @@
 // Sails small random ships through random changes. At each step, the searches are compared with
 // trying everything, and what happened aboard is compared with the rules in NOTES.md.
 import random { Rng }
-import time
+import time { Date }
 import ./alternatives { Search }
 import ./names { Code }
 import ./planner
@@ -265,6 +265,14 @@ fn last_calls(reliefs: [Relief], count: Size) -> List<Size> {
   copy calls.last_items(count)
 }
 
+// The order of the reliefs that an extension would allow: the earliest day to go home, the earliest
+// call to leave at, the latest call to join at, and then whoever has been ready longest.
+fn World.rank(self, post: Post, relief: Relief) -> (Date, Size, Int, Date) {
+  free_at = max(@ship.calls[relief.leaves].arrives, relief.starts + post.handover())
+  ready = @seafarers.get(relief.replacement)?.readiness else panic("everyone here is ready")
+  (time.date(free_at), relief.leaves, -(relief.joins else 0), ready.from)
+}
+
 test "an extension gets the holder home on the day that it says, and none does sooner" (seed: u64) {
   sail(seed, 8, (_, after) => {
     var world = copy after
@@ -277,6 +285,8 @@ test "an extension gets the holder home on the day that it says, and none does s
       all = world.bookable(extended, at)
       soonest = Search(world.ship, people, world.now).soonest_if_extended(at)
       expect soonest?.leaves == all.map(relief => relief.leaves).min()
+      expect soonest.map(relief => world.rank(post, relief))
+        == all.map(relief => world.rank(post, relief)).min()
       if soonest is some(relief) { expect all.has(relief) }
     }
   })
