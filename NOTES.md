@@ -16,6 +16,7 @@
    ready, certified and permitted in that port.
 6. A relief that stops being workable is reported as broken, and never dropped silently.
 7. Only a crewing officer books reliefs, and only they or the ship's own captain revise a voyage.
+8. No extension would get the holder home on an earlier day than the one that the report shows.
 
 ## Other rules
 - One server is for one company. Every crewing officer sees everything, and can't be removed. A
@@ -56,6 +57,10 @@
 - Alternatives are the last three calls at which someone can join, with up to three people each.
   Whoever was booked comes first, and then whoever has been ready longest. Each alternative works
   by itself, and two posts' may clash.
+- Nothing is booked past a contract limit until an officer extends it. A post with no alternative
+  shows `if_extended`, the relief with the earliest `holder_leaves_on` that an extension would allow.
+  Among equals it's the earliest call to leave at, then the latest to join at, and then whoever has
+  been ready longest. It takes the other posts' bookings as they stand, even one that's overdue.
 - A plan never moves a relief that's booked already. A post is `undecided` if the search for room
   gave up, and it may still be possible by hand.
 - A ship has at most 100 posts, 100 protected pairs and 100 calls ahead, and its posts and pairs are

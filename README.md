@@ -98,9 +98,10 @@ crewing officer changes papers or books someone, and only they or the captain ch
 
 ## What's only tested
 That a revision or an upgrade keeps each relief that still works, at the same calls, and which of a
-pair's it breaks. That the alternatives are the last ones, and that a plan leaves out no post that
-it could have booked: both are compared with trying everything, on small random ships. What replies
-show and to whom, and that races, crashes and a full disk lose nothing that was acknowledged.
+pair's it breaks. That the alternatives are the last ones, that `if_extended` is the shortest
+extension, and that a plan leaves out no post that it could have booked: those three are compared
+with trying everything, on small random ships. What replies show and to whom, and that races,
+crashes and a full disk lose nothing that was acknowledged.
 
 test/largest.stet runs the largest ship. With 5,000 seafarers ashore, its slowest request took
 about 3 seconds.

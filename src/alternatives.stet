@@ -57,7 +57,8 @@ pub fn Search.last_workable(self, at: Size) -> List<Relief> {
   options.map(option => @relief(at, option))
 }
 
-// The relief that would send the holder home soonest, if their contract were extended for it.
+// The relief that would send the holder home on the earliest day, if their contract were extended
+// for it. Among equals, it leaves at the earliest call, and then joins at the latest.
 pub fn Search.soonest_if_extended(self, at: Size) -> Relief? {
   var post = copy @ship.posts[at]
   post.holder.ends = last_date
@@ -68,8 +69,12 @@ pub fn Search.soonest_if_extended(self, at: Size) -> Relief? {
     @ways_to_join(at, post, @qualified(at), breadth)
   }
 
-  soonest = try options.min_by(option => option.leaves)
-  @relief(at, soonest)
+  // At each joining call, nobody hands over sooner than whoever has been ready longest.
+  reliefs = options.map(option => @relief(at, option))
+  reliefs.min_by(relief => {
+    day = relief_rules.leaving_date(post, relief.starts, @ship.calls[relief.leaves])
+    (day, relief.leaves, -(relief.joins else 0))
+  })
 }
 
 // The options for one of several posts that are planned together, best first. There are enough
