@@ -60,6 +60,16 @@ test "a pair's second handover is stretched past every call of the first one's v
   expect world.pairings() == ["master ann suez-10 suez-10", "mate bo suez-10 colombo"]
 }
 
+test "a plan looks past those whose tours are too short to keep a pair apart" {
+  posts = [sample_post("master", 6, 24), sample_post("mate", 6, 25)]
+  var world = World(posts, [], 2, [Pair { first: 0, second: 1 }])
+  for (id, tour_days) in [("ann", 9), ("bo", 9), ("cy", 9), ("di", 90)] {
+    world.seafarers.put(id, Seafarer { ..able_seafarer(), tour_days, ports: ports(["suez"]) })
+  }
+
+  expect world.pairings() == ["master ann suez suez", "mate di suez colombo"]
+}
+
 test "the most urgent post gets the only replacement, and a search that gives up says so" {
   world = World([sample_post("mate", 6, 26), sample_post("cook", 6, 25)], ["ann"])
   expect world.pairings() == ["cook ann colombo colombo"]
