@@ -6,7 +6,7 @@ import ./alternatives { Search }
 import ./names { Code }
 import ./planner
 import ./post { Post, Relief }
-import ./samples { march, moment, ports, sample_post, World }
+import ./samples { able_seafarer, march, moment, ports, sample_post, World }
 import ./seafarer { Readiness, Seafarer, Seafarers }
 import ./ship { Pair, Ship }
 import ./voyage { Call }
@@ -119,7 +119,7 @@ fn World.sail_on(edit self, edit rng: Rng) {
 // Every relief that `Ship.book` accepts for the post, found by trying them all.
 fn World.bookable(self, ship: Ship, at: Size) -> List<Relief> {
   var found = List<Relief>(), trial = copy ship
-  for id in everyone() {
+  for id in @seafarers.all().keys() {
     for leaves in 0..ship.calls.size {
       for choice in 0..=leaves + 1 {
         joins: Size? = if choice <= leaves { choice } else { none }
@@ -303,23 +303,53 @@ fn World.can_book_all(self, ship: Ship, posts: [Size]) -> Bool {
   false
 }
 
-test "a plan leaves a post out only if it can't be booked beside the more urgent ones" (seed: u64) {
-  sail(seed, 6, (_, world) => {
-    plan = planner.plan(world.ship, world.people(), march(99), world.now)
-    var booked = copy world.ship
-    plan.book(edit booked, world.seafarers, world.now)
-    expect plan.undecided.is_empty()
+fn World.check_plan(self) {
+  plan = planner.plan(@ship, @people(), march(99), @now)
+  var booked = copy @ship
+  plan.book(edit booked, @seafarers, @now)
+  expect plan.undecided.is_empty()
 
-    var placed = List<Size>()
-    for at in world.ship.wanting_relief(march(99)) {
-      expect (booked.posts[at].relief is none) == plan.unbooked.has(at)
-      if plan.unbooked.has(at) {
-        expect not world.can_book_all(world.ship, placed + [at])
-      } else {
-        placed.push(at)
-      }
+  var placed = List<Size>()
+  for at in @ship.wanting_relief(march(99)) {
+    expect (booked.posts[at].relief is none) == plan.unbooked.has(at)
+    if plan.unbooked.has(at) {
+      expect not @can_book_all(@ship, placed + [at])
+    } else {
+      placed.push(at)
     }
-  })
+  }
+}
+
+test "a plan leaves a post out only if it can't be booked beside the more urgent ones" (seed: u64) {
+  sail(seed, 6, (_, world) => world.check_plan())
+}
+
+// There are more people than the planner keeps, and they can all join in one port only. So one of
+// the pair may need someone whose tour lasts until another visit.
+test "a plan finds a pair's reliefs among many people with short tours" (seed: u64) {
+  var rng = random.new(seed)
+  posts = ["master", "mate"].map(code => sample_post(code, pick(edit rng, [2, 6, 20]), 20))
+  var world = World(posts, [], 2, [Pair { first: 0, second: 1 }])
+  world.ship.revise(random_calls(edit rng, world.ship, world.now), world.seafarers, world.now)
+  for post in posts {
+    world.seafarers.put(post.holder.seafarer, Seafarer {
+      ..able_seafarer(),
+      ports: ports(port_codes),
+    })
+  }
+
+  for port in port_codes {
+    for number in 0..7 {
+      world.seafarers.put("ashore-{number}", Seafarer {
+        ..able_seafarer(),
+        tour_days: pick(edit rng, [1, 1, 1, 1, 2, 30]),
+        ports: ports([port]),
+        readiness: Readiness { from: march(pick(edit rng, [1, 1, 1, 4, 7])) },
+      })
+    }
+
+    world.check_plan()
+  }
 }
 
 test "the random voyages reach sign-offs, and handovers that have lost their port" {
