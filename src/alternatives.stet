@@ -186,41 +186,65 @@ fn Search.ways_to_join(
         and relief_rules.timing_obstacle(post, promptest, calls[leaves], Int.max_value()) is none
     })
 
-    if exits.is_empty() { continue }
-
-    var candidates_found = 0
-    for each in qualified {
-      if candidates_found == breadth.candidates { break }
-      workable = @workable_exits(post, each, joins, exits, breadth.leaving_visits)
-      for leaves in workable {
-        options.push(Option { candidate: each.candidate, joins, leaves })
-      }
-
-      if not workable.is_empty() { candidates_found += 1 }
-    }
-
-    if candidates_found > 0 { calls_found += 1 }
+    found = @ways_to_join_at(post, qualified, joins, exits, breadth)
+    if not found.is_empty() { calls_found += 1 }
+    options.append(found)
   }
 
   options
 }
 
-// The first few of `exits` at which the holder could leave, if this candidate joined at that call.
-// Each is in another visit, since a later call of the same one would only take a bed for longer.
+// The options of the first few candidates for one joining call. Those whose tours end too soon for
+// the later exits don't crowd out someone who could wait for them.
+fn Search.ways_to_join_at(
+  self,
+  post: Post,
+  qualified: [Qualified],
+  joins: Size,
+  exits: [Size],
+  breadth: Breadth,
+) -> List<Option> {
+  last_visit = @visits[exits.last() else return []]
+
+  // How many of those who were kept can wait for each visit, or have no need to.
+  var can_wait = List.filled(last_visit + 1, 0), options = List<Option>()
+  var too_soon = Int.min_value()  // A contract that ends by this day number adds nothing.
+  for each in qualified {
+    if can_wait[last_visit] == breadth.candidates { break }
+    seafarer = @pool[each.candidate].seafarer
+    starts = relief_rules.soonest_start(@ship.calls[joins], seafarer, @now)
+    last_day = relief_rules.last_day_of_contract(post, starts, seafarer)
+    if last_day <= too_soon or last_day > each.certified_until { continue }
+    if relief_rules.joining_obstacle(@ship.calls[joins], starts, seafarer) is not none { continue }
+
+    workable = @workable_exits(post, starts, last_day, exits, breadth.leaving_visits)
+    latest = workable.last() else continue
+    reach = if workable.size == breadth.leaving_visits { last_visit } else { @visits[latest] }
+    if can_wait[reach] >= breadth.candidates {
+      too_soon = last_day
+      continue
+    }
+
+    for visit in @visits[joins]..=reach { can_wait[visit] += 1 }
+    for leaves in workable {
+      options.push(Option { candidate: each.candidate, joins, leaves })
+    }
+  }
+
+  options
+}
+
+// The first few of `exits` at which the holder could leave, given when the handover starts and the
+// replacement's contract ends. Each is in another visit, since a later call of the same one would
+// only take a bed for longer.
 fn Search.workable_exits(
   self,
   post: Post,
-  qualified: Qualified,
-  joins: Size,
+  starts: Moment,
+  last_day: Int,
   exits: [Size],
   wanted: Int,
 ) -> List<Size> {
-  (seafarer, joining) = (@pool[qualified.candidate].seafarer, @ship.calls[joins])
-  starts = relief_rules.soonest_start(joining, seafarer, @now)
-  last_day = relief_rules.last_day_of_contract(post, starts, seafarer)
-  if last_day > qualified.certified_until { return [] }
-  if relief_rules.joining_obstacle(joining, starts, seafarer) is not none { return [] }
-
   var found = List<Size>()
   for leaves in exits {
     if found.last() is some(earlier) and @visits[earlier] == @visits[leaves] { continue }
