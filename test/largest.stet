@@ -77,13 +77,19 @@ fn ship_json(holders: [Text], contracts_end: time.Date) -> Text {
     """
 }
 
-// A call a day. Another `prefix` makes them all new calls.
-fn voyage_json(prefix: Str, port_prefix: Str, begins: Moment, count: Size) -> Text {
+// A call a day. Another `prefix` makes them all new calls. A visit has `terminals` of them.
+fn voyage_json(
+  prefix: Str,
+  port_prefix: Str,
+  begins: Moment,
+  count: Size,
+  terminals: Int = 1,
+) -> Text {
   calls = List.filled_by(
     count,
     i => json.object()
       .put("id", "{prefix}{i}")
-      .put("port", "{port_prefix}{i}")
+      .put("port", "{port_prefix}{i / terminals}")
       .put("arrives", begins + 24h * i)
       .put("departs", begins + 24h * i + 12h)
       .finish(),
@@ -120,6 +126,10 @@ fn main() {
     () => send(api, "PUT", voyage, voyage_json("a", "elsewhere", begins, 100)),
   )
   expect_size(report, "broken", 100)
+
+  // With one visit in all, only every other post can be relieved.
+  _ = send(api, "PUT", voyage, voyage_json("c", "port", begins, 100, terminals: 100))
+  expect_size(timed("plan, in one visit", () => send(api, "POST", plan)), "booked", 50)
 
   // With half as many calls as posts, half of the searches are hopeless.
   _ = send(api, "PUT", voyage, voyage_json("b", "port", begins, 50))
