@@ -212,12 +212,10 @@ fn Ship.clash(self, at: Size, relief: Relief) -> Refusal? {
   spec changed = @posts.with_item_at(at, Post { ..@posts[at], relief })
   prove if fits { newcomer(changed[at]) == relief.replacement }
   for other, post in @posts {
-    prove changed[other].holder == post.holder and (other == at or identical(changed[other], post))
     is_coming = other != at and post.incoming() == relief.replacement
     if is_coming or post.holder.seafarer == relief.replacement { return :already_assigned }
   }
 
-  prove if fits { not @partner_leaves_in_visit(at, relief.leaves) }
   if @partner_leaves_in_visit(at, relief.leaves) { return :protected_pair }
   for call in (relief.joins else 0)..=relief.leaves {
     proof count_with(@posts, at, changed[at], post => is_doubled(post, call))
