@@ -31,7 +31,7 @@
 - A post has one relief at a time. Someone who's aboard can't be booked until they've gone home,
   and going home clears any readiness that has already begun.
 - A relief takes a spare bed for the whole of the calls at which it begins and ends. So two
-  handovers in one port need two beds, and a ship with no spare bed can't relieve anyone.
+  handovers at one call need two beds, and a ship with no spare bed can't relieve anyone.
 - An officer who has signed off counts for the rest of the visit, even at a call that's entered
   after the ship has left theirs. A call that it has left keeps the times that it last had.
 - A ship that was saved before visits were counted opens as if it had been revised, so a pair's less

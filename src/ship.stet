@@ -442,8 +442,8 @@ pub fn Ship.depart(edit self, call_id: Str, seafarers: Seafarers, now: Moment) {
   claim if fails { identical(self, old self) }
   claim if succeeds {
     @last_call == (old @calls)[0] and every at in 0..@posts.size {
-      @posts[at].was_relieved_last_visit
-        == has_signed_off((old @posts)[at], old @calls, old @last_call)
+      signed_off = has_signed_off((old @posts)[at], old @calls, old @last_call)
+      @posts[at].was_relieved_last_visit == signed_off and not @posts[at].was_relieved_here
     }
   }
 
