@@ -6,7 +6,7 @@ import server/request_search
 import server/scenarios {
   Reply, TestClient, anonymous, as_user, checkpoint, kill, move_clock, start,
 }
-import ./samples { moment }
+import ./samples { call, moment }
 import ./voyage { Call }
 
 with scenarios
@@ -444,6 +444,43 @@ test "a holder who loses their port keeps their bed, until they're booked to lea
     }
 
     expect tern.book("cook", bo, "singapore", "singapore").status() == 200
+  })
+}
+
+// The mate's replacement has signed on in Rotterdam, for a handover that lasts until Colombo.
+fn Fleet.start_handover(self, id: Str) {
+  expect @book("mate", id, "rotterdam", "colombo").status() == 200
+  set_clock(2, 9)
+  expect @record("calls/rotterdam/arrival") == "ok" and @record("posts/mate/sign-on") == "ok"
+}
+
+test "a handover is only called off in a port where the replacement can go ashore" {
+  with_server(() => {
+    tern = fleet()
+    (office, ann) = (tern.office, replacement(tern.office, "ann"))
+    call_off = "{tern.ship}/posts/mate/call-off"
+    expect office.post(call_off, "").text_at("error") == "replacement_not_aboard"
+    tern.start_handover(ann)
+    expect tern.record("calls/rotterdam/departure") == "ok"
+    expect office.post(call_off, "").text_at("error") == "not_in_port"
+
+    expect tern.record("calls/suez/arrival") == "ok"
+    _ = tern.enter([Call { ..call("suez", 10), allows_crew_change: false }, call("colombo", 20)])
+    expect office.post(call_off, "").text_at("error") == "no_crew_change"
+
+    _ = tern.enter([call("suez", 10), call("colombo", 20)])
+    expect office.patch("/seafarers/{ann}", `{"ports":["colombo"]}`).status() == 200
+    expect office.post(call_off, "").text_at("error") == "replacement_not_permitted"
+    expect office.get(tern.ship).int_at("people_aboard") == 4
+
+    // The holder stays, so their ports don't matter.
+    expect office.patch("/seafarers/{ann}", `{"ports":["suez"]}`).status() == 200
+    expect office.patch("/seafarers/{tern.mate.id}", `{"ports":["colombo"]}`).status() == 200
+    called_off = office.post(call_off, "")
+    expect called_off.text_at("posts.1.holder.seafarer.name") == "mia"
+    for field in ["successor", "relief", "broken"] {
+      expect called_off.json_at("posts.1.{field}") == "null"
+    }
   })
 }
 

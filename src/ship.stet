@@ -9,8 +9,9 @@ import ./relief_rules { is_timely, is_workable }
 import ./seafarer { Seafarers }
 import ./ship_rules {
   are_all_different_people, are_all_timely, are_pairs_apart_here, differ_only_in_reliefs,
-  has_enough_beds, has_same_holders, has_same_posts, has_signed_off, is_doubled, is_free_for,
-  keeps_pairs_apart, leaves_in_visit, loses_no_relief, newcomer, remembers_sign_offs,
+  has_enough_beds, has_same_holders, has_same_posts, has_same_successors, has_signed_off,
+  is_doubled, is_free_for, keeps_pairs_apart, leaves_in_visit, loses_no_relief, newcomer,
+  remembers_sign_offs,
 }
 import ./voyage { Call, Calls, visit_of }
 
@@ -47,6 +48,10 @@ pub type Ship {
   // **Always a holder.** No post is added or lost, and only a sign-off changes who holds one.
   claim every method { has_same_posts(old @posts, @posts) }
   claim every method except [sign_off] { has_same_holders(old @posts, @posts) }
+  // **Nobody slips on or off.** Only these three bring a replacement aboard, or end their handover.
+  claim every method except [sign_on, sign_off, call_off] {
+    has_same_successors(old @posts, @posts)
+  }
   // Who has gone home from which visit is remembered. `depart` says how it's carried on.
   claim every method except [depart] {
     remembers_sign_offs(old @posts, @posts) and @last_call == old @last_call
@@ -492,6 +497,14 @@ pub fn Ship.sign_on(edit self, at: Size, seafarers: Seafarers, now: Moment) {
   @posts[at] = joined
 }
 
+// Whether the ship is in a port that this seafarer may use, at a call that allows a crew change.
+spec fn Ship.can_put_ashore(self, id: Str, seafarers: Seafarers) -> Bool {
+  @is_in_port
+    and @calls[0].allows_crew_change
+    and seafarers.row(id) is some(seafarer)
+    and seafarer.ports.has(@calls[0].port)
+}
+
 // The holder goes home, and the post passes to their replacement in the same step.
 pub fn Ship.sign_off(edit self, at: Size, seafarers: Seafarers, now: Moment) {
   require at < @posts.size
@@ -500,10 +513,7 @@ pub fn Ship.sign_off(edit self, at: Size, seafarers: Seafarers, now: Moment) {
   // **Nobody leaves early.** The ship is in a port that the holder may use, and whoever takes over
   // has been aboard for the whole handover.
   claim if succeeds {
-    @is_in_port
-      and @calls[0].allows_crew_change
-      and seafarers.row((old @posts[at]).holder.seafarer) is some(leaver)
-      and leaver.ports.has(@calls[0].port)
+    @can_put_ashore((old @posts[at]).holder.seafarer, seafarers)
       and (old @posts[at]).successor is some(successor)
       and successor.since + @posts[at].handover() <= now
       and @posts[at].holder == successor.contract
@@ -541,6 +551,16 @@ pub fn Ship.sign_off(edit self, at: Size, seafarers: Seafarers, now: Moment) {
 // Gives up a handover that's under way. The replacement goes ashore, and the holder stays.
 pub fn Ship.call_off(edit self, at: Size, seafarers: Seafarers) {
   require at < @posts.size
+  claim if fails { identical(self, old self) }
+
+  // **Nobody is put ashore just anywhere.** It's accepted exactly where the replacement may leave.
+  claim succeeds
+    == ((old @posts[at]).successor is some(successor)
+      and (old self).can_put_ashore(successor.contract.seafarer, seafarers))
+  claim if succeeds {
+    alone = Post { ..old @posts[at], successor: none, relief: none, broken: none }
+    identical(@posts, (old @posts).with_item_at(at, alone))
+  }
 
   post = @posts[at]
   successor = post.successor else fail Refusal.replacement_not_aboard

@@ -108,6 +108,13 @@ pub spec fn has_same_holders(before: [Post], after: [Post]) -> Bool {
     and every i in 0..before.size { before[i].holder.seafarer == after[i].holder.seafarer }
 }
 
+pub spec fn has_same_successors(before: [Post], after: [Post]) -> Bool {
+  before.size == after.size and every i in 0..before.size {
+    before[i].successor?.contract.seafarer == after[i].successor?.contract.seafarer
+      and before[i].successor?.since == after[i].successor?.since
+  }
+}
+
 pub spec fn has_same_posts(before: [Post], after: [Post]) -> Bool {
   before.size == after.size and every i in 0..before.size { before[i].code == after[i].code }
 }
