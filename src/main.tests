@@ -484,6 +484,34 @@ test "a handover is only called off in a port where the replacement can go ashor
   })
 }
 
+test "going home clears readiness that has begun, and keeps dates for a later tour" {
+  with_server(() => {
+    tern = fleet()
+    (office, ann) = (tern.office, replacement(tern.office, "ann"))
+    tern.start_handover(ann)
+    expect tern.book("mate", ann, none, "rotterdam").status() == 200
+    set_clock(2, 16)
+
+    (from, is_kept) = each(("2027-03-02", false), ("2027-03-03", true))
+    way = each("sign-off", "call-off", "removal")
+    leaver = if way == "call-off" { ann } else { tern.mate.id }
+    if way == "removal" {
+      expect office.post("{tern.ship}/posts/mate/call-off", "").status() == 200
+    }
+
+    readiness = json.object().put("from", from).finish()
+    expect office.put("/seafarers/{leaver}/readiness", readiness).status() == 200
+    match way {
+      "sign-off" => expect tern.record("posts/mate/sign-off") == "ok"
+      "call-off" => expect office.post("{tern.ship}/posts/mate/call-off", "").status() == 200
+      else => expect office.delete(tern.ship).status() == 204
+    }
+
+    left = office.get("/seafarers/{leaver}").json_at("readiness")
+    expect if is_kept { left.contains(from) } else { left == "null" }
+  })
+}
+
 test "a revision reports the broken relief, with the last alternatives that can be booked" {
   with_server(() => {
     tern = fleet()

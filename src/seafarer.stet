@@ -39,6 +39,15 @@ pub fn Seafarer.is_certified(self, kinds: [Code], last_day: Int) -> Bool {
 
 // Readiness that began before now is used up, or they could be booked straight onto another ship.
 pub fn Seafarer.go_home(edit self, today: Date) {
+  // They aren't ready on that day or any before it.
+  claim every day: Date {
+    if day <= today { not @is_ready_on(day) }
+  }
+
+  // Dates that they've given for a later tour are kept, and so are their papers.
+  claim if (old @readiness) is some(ready) and today < ready.from { @readiness == ready }
+  claim identical(self, old self) or identical(self, Seafarer { ..old self, readiness: none })
+
   if @readiness is some(ready) and ready.from <= today { @readiness = none }
 }
 
