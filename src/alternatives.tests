@@ -1,4 +1,4 @@
-import ./samples { able_seafarer, march, moment, ports, sample_post, World }
+import ./samples { able_seafarer, call, march, moment, ports, sample_post, World }
 
 // Each relief as "replacement joins leaves".
 fn described(ship: Ship, reliefs: [Relief]) -> List<Text> {
@@ -26,6 +26,21 @@ test "the alternatives go around the reliefs that are booked, and offer a post's
   expect last_workable(world, 1) == ["ann rotterdam rotterdam", "bo rotterdam rotterdam"]
   expect last_workable(world, 0)[..3]
     == ["cy colombo colombo", "ann colombo colombo", "bo colombo colombo"]
+}
+
+test "the three who are offered are whoever was booked, and then those who've been ready longest" {
+  var world = World([sample_post("mate", 6, 5)], [])
+  for (id, from) in [("ann", -3), ("bo", -9), ("cy", 1), ("di", -20), ("ed", -5)] {
+    world.make_ready(id, from)
+  }
+
+  expect last_workable(world, 0) == ["di", "bo", "ed"].map(id => "{id} rotterdam rotterdam")
+
+  // They come first even after their relief has broken.
+  world.ship.book(0, "cy", 0, 0, world.seafarers, world.now)
+  expect last_workable(world, 0) == ["cy", "di", "bo"].map(id => "{id} rotterdam rotterdam")
+  world.ship.revise([call("suez", 3)], world.seafarers, world.now)
+  expect last_workable(world, 0) == ["cy", "di", "bo"].map(id => "{id} suez suez")
 }
 
 test "someone who can't get home within their contract is shown the soonest way after it" {

@@ -27,6 +27,15 @@ test "only those who are due are relieved, as late as their contracts and the be
     == ["cook ann colombo colombo", "mate bo suez suez"]
 }
 
+test "a plan takes whoever was booked, or else whoever has been ready longest" {
+  var world = World([sample_post("mate", 6, 25)], [])
+  for (id, from) in [("ann", -3), ("bo", -9), ("cy", 1)] { world.make_ready(id, from) }
+  expect world.pairings() == ["mate bo colombo colombo"]
+  world.ship.book(0, "cy", 2, 2, world.seafarers, world.now)
+  world.ship.revise([call("suez", 10), call("singapore", 27)], world.seafarers, world.now)
+  expect world.pairings() == ["mate cy suez suez"]
+}
+
 test "an earlier choice gives up its replacement to a post that has no other" {
   var world = World([sample_post("cook", 6, 24), sample_post("mate", 6, 25)], ["ann", "bo"], 2)
   world.permit("mate", ["rotterdam"])

@@ -259,6 +259,36 @@ test "the alternatives are the last of all that could be booked" (seed: u64) {
   })
 }
 
+test "alternatives go by the latest call, then who was booked, then readiness" (seed: u64) {
+  sail(seed, 8, (_, after) => {
+    // With more people than can be offered, someone has to be left out.
+    var world = copy after, rng = random.new(seed)
+    for id in ["di", "ed", "flo"] { world.seafarers.put(id, random_seafarer(edit rng)) }
+    people = world.people()
+    search = Search(world.ship, people, world.now)
+    for at, post in world.ship.posts {
+      if post.successor is not none { continue }
+      all = world.bookable(world.ship, at)
+      var expected = List<(Size?, Bool, Date)>()
+      for joins in reverse last_calls(all, 3) {
+        able = Set.of(all.filter(each => each.joins == joins).map(each => each.replacement))
+        places = able.keys().map(id => world.place_in_line(post, joins, id))
+        expected.extend(places.sorted_by(place => (place.1, place.2)).first_items(3))
+      }
+
+      offered = search.last_workable(at)
+      expect offered.map(each => world.place_in_line(post, each.joins, each.replacement))
+        == expected
+    }
+  })
+}
+
+// The call, whether they're new to the post, and since when they've been ready.
+fn World.place_in_line(self, post: Post, joins: Size?, id: Str) -> (Size?, Bool, Date) {
+  ready = @seafarers.get(id)?.readiness else panic("everyone here is ready")
+  (joins, post.relief?.replacement != id and post.broken?.replacement != id, ready.from)
+}
+
 // The last few calls at which these reliefs begin, or end if they've begun.
 fn last_calls(reliefs: [Relief], count: Size) -> List<Size> {
   calls = Set.of(reliefs.map(relief => relief.joins else relief.leaves)).keys().sorted()

@@ -59,4 +59,9 @@ pub fn World.new(
   World { ship, seafarers, now }
 }
 
+// Puts an able seafarer ashore, who's ready from that day.
+pub fn World.make_ready(edit self, id: Str, from: Int) {
+  @seafarers.put(id, Seafarer { ..able_seafarer(), readiness: Readiness { from: march(from) } })
+}
+
 pub fn World.people(self) -> List<(Text, Seafarer)> { @seafarers.all().to_list() }
