@@ -9,9 +9,9 @@ import ./relief_rules { is_timely, is_workable }
 import ./seafarer { Seafarers }
 import ./ship_rules {
   are_all_different_people, are_all_timely, are_pairs_apart_here, differ_only_in_reliefs,
-  has_enough_beds, has_same_holders, has_same_posts, has_same_successors, has_signed_off,
-  is_doubled, is_free_for, keeps_pairs_apart, leaves_in_visit, loses_no_relief, newcomer,
-  remembers_sign_offs,
+  has_enough_beds, has_same_contracts, has_same_holders, has_same_posts, has_same_successors,
+  has_signed_off, is_doubled, is_free_for, keeps_pairs_apart, leaves_in_visit, loses_no_relief,
+  newcomer, remembers_sign_offs,
 }
 import ./voyage { Call, Calls, visit_of }
 
@@ -51,6 +51,10 @@ pub type Ship {
   // **Nobody slips on or off.** Only these three bring a replacement aboard, or end their handover.
   claim every method except [sign_on, sign_off, call_off] {
     has_same_successors(old @posts, @posts)
+  }
+  // A contract's limit only moves when it's set.
+  claim every method except [set_contract_limit, sign_on, sign_off, call_off] {
+    has_same_contracts(old @posts, @posts)
   }
   // Who has gone home from which visit is remembered. `depart` says how it's carried on.
   claim every method except [depart] {
@@ -418,7 +422,18 @@ pub fn Ship.set_beds(edit self, beds: Beds, seafarers: Seafarers, now: Moment) {
 }
 
 pub fn Ship.set_contract_limit(edit self, id: Str, ends: Date, seafarers: Seafarers, now: Moment) {
+  claim if fails { identical(self, old self) }
   claim if succeeds { @can_make_all(seafarers) }
+  claim succeeds == (old self).people_aboard().has(id)
+
+  // That seafarer's limit is set, and nobody else's moves.
+  claim if succeeds {
+    every at in 0..@posts.size {
+      (was, post) = ((old @posts)[at], @posts[at])
+      post.holder == with_limit(was.holder, id, ends)
+        and post.successor?.contract == was.successor.map(it => with_limit(it.contract, id, ends))
+    }
+  }
 
   at = @posts.find_where(
     post => post.holder.seafarer == id or post.successor?.contract.seafarer == id
@@ -431,6 +446,10 @@ pub fn Ship.set_contract_limit(edit self, id: Str, ends: Date, seafarers: Seafar
   }
 
   @restore_reliefs(released, seafarers, now)
+}
+
+spec fn with_limit(contract: Contract, id: Str, ends: Date) -> Contract {
+  if contract.seafarer == id { Contract { ..contract, ends } } else { contract }
 }
 
 // The ship is where its captain says that it is, and not where the clock would put it.
@@ -476,6 +495,27 @@ pub fn Ship.sign_on(edit self, at: Size, seafarers: Seafarers, now: Moment) {
       and @posts[at].successor is some(successor)
       and successor.since == now
       and (old @posts[at]).relief?.replacement == successor.contract.seafarer
+  }
+
+  // **A new contract is one tour long,** counted from the day that they really sign on.
+  claim if succeeds {
+    @posts[at].successor is some(successor)
+      and seafarers.row(successor.contract.seafarer) is some(joiner)
+      and successor.contract.ends.day_number() == time.date(now).day_number() + joiner.tour_days
+  }
+
+  // They join where they were booked to, and the rest of the relief stands and still works.
+  claim if succeeds {
+    (old @posts[at]).relief is some(was)
+      and was.joins == 0
+      and @posts[at].relief is some(relief)
+      and relief.leaves == was.leaves
+      and @can_make(at, relief, seafarers)
+      and @posts[at].holder == (old @posts[at]).holder
+  }
+
+  claim every other in 0..@posts.size {
+    other == at or identical(@posts[other], (old @posts)[other])
   }
 
   post = @posts[at]
