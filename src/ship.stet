@@ -56,6 +56,14 @@ pub type Ship {
   claim every method except [set_contract_limit, sign_on, sign_off, call_off] {
     has_same_contracts(old @posts, @posts)
   }
+  // The name, the captain's post and the pairs are fixed, and the rest only changes where it's
+  // asked.
+  claim every method {
+    @name == old @name and @captain_post == old @captain_post and @pairs == old @pairs
+  }
+  claim every method except [set_beds] { @beds == old @beds }
+  claim every method except [revise, depart] { @calls == old @calls }
+  claim every method except [arrive, depart] { @is_in_port == old @is_in_port }
   // Who has gone home from which visit is remembered. `depart` says how it's carried on.
   claim every method except [depart] {
     remembers_sign_offs(old @posts, @posts) and @last_call == old @last_call
@@ -324,6 +332,15 @@ fn Ship.reserve(edit self, at: Size, relief: Relief) {
 // Cancels the post's relief, or dismisses the report that it broke.
 pub fn Ship.cancel(edit self, at: Size) {
   require at < @posts.size
+  claim if fails { identical(self, old self) }
+  claim succeeds == ((old @posts[at]).successor is none)
+  claim if succeeds {
+    identical(@posts, (old @posts).with_item_at(at, Post {
+      ..old @posts[at],
+      relief: none,
+      broken: none,
+    }))
+  }
 
   // The holder would then keep a bed that other reliefs may be counting on.
   if @posts[at].successor is not none { fail Refusal.handover_under_way }
@@ -398,7 +415,12 @@ pub fn Ship.recheck(edit self, seafarers: Seafarers, now: Moment) {
 // Replaces all of the calls that the ship has yet to leave.
 pub fn Ship.revise(edit self, calls: Calls, seafarers: Seafarers, now: Moment) {
   claim if succeeds { @calls == calls and @can_make_all(seafarers) }
-  claim if not old @is_in_port { succeeds }
+  claim if fails { identical(self, old self) }
+  claim succeeds
+    == (not old @is_in_port
+      or (calls.size > 0
+        and calls[0].id == (old @calls)[0].id
+        and calls[0].port == (old @calls)[0].port))
   claim if old @is_in_port {
     @is_in_port and @calls[0].id == (old @calls)[0].id and @calls[0].port == (old @calls)[0].port
   }
@@ -413,7 +435,9 @@ pub fn Ship.revise(edit self, calls: Calls, seafarers: Seafarers, now: Moment) {
 }
 
 pub fn Ship.set_beds(edit self, beds: Beds, seafarers: Seafarers, now: Moment) {
-  claim if succeeds { @can_make_all(seafarers) }
+  claim if fails { identical(self, old self) }
+  claim if succeeds { @beds == beds and @can_make_all(seafarers) }
+  claim succeeds == (beds >= @posts.size + (old @posts).count(post => post.successor is not none))
 
   if beds < @posts.size + @posts.count(post => post.successor is not none) { fail Refusal.no_bed }
   released = @release_reliefs()
@@ -454,12 +478,19 @@ spec fn with_limit(contract: Contract, id: Str, ends: Date) -> Contract {
 
 // The ship is where its captain says that it is, and not where the clock would put it.
 pub fn Ship.arrive(edit self, call_id: Str) {
+  claim succeeds == (@calls.size > 0 and @calls[0].id == call_id)
+  claim identical(self, Ship { ..old self, is_in_port: succeeds or old @is_in_port })
+
   if not (@calls.first() is some(next) and next.id == call_id) { fail Refusal.not_next_call }
   @is_in_port = true
 }
 
 pub fn Ship.depart(edit self, call_id: Str, seafarers: Seafarers, now: Moment) {
   claim if succeeds { @can_make_all(seafarers) }
+
+  // **The ship sails,** whatever is booked, and just the call that it was at leaves the voyage.
+  claim succeeds == (old @is_in_port and (old @calls)[0].id == call_id)
+  claim if succeeds { not @is_in_port and @calls == (old @calls)[1..] }
 
   // **A sign-off outlasts its call.** Just those of this visit are kept, for any call that goes on
   // with it, even one that's entered later.
@@ -502,6 +533,11 @@ pub fn Ship.sign_on(edit self, at: Size, seafarers: Seafarers, now: Moment) {
     @posts[at].successor is some(successor)
       and seafarers.row(successor.contract.seafarer) is some(joiner)
       and successor.contract.ends.day_number() == time.date(now).day_number() + joiner.tour_days
+  }
+
+  // It's accepted if the relief would still work with the handover starting now.
+  claim if @is_in_port and (old @posts[at]).relief is some(was) and was.joins == 0 {
+    if (old self).can_make(at, Relief { ..was, starts: now }, seafarers) { succeeds }
   }
 
   // They join where they were booked to, and the rest of the relief stands and still works.
@@ -558,6 +594,18 @@ pub fn Ship.sign_off(edit self, at: Size, seafarers: Seafarers, now: Moment) {
       and successor.since + @posts[at].handover() <= now
       and @posts[at].holder == successor.contract
       and @posts[at].was_relieved_here
+  }
+
+  // **Nobody is kept aboard.** It's accepted at the call that's booked, once the handover is over.
+  claim if (old @posts[at]).successor is some(successor) and (old @posts[at]).relief?.leaves == 0 {
+    is_over = successor.since + @posts[at].handover() <= now
+    succeeds == (is_over and @can_put_ashore((old @posts[at]).holder.seafarer, seafarers))
+  }
+
+  claim if succeeds {
+    (old @posts[at]).relief?.leaves == 0
+      and @posts[at].successor is none
+      and @posts[at].relief is none
   }
 
   // **A pair never goes home together.** No partner has signed off in this visit.
