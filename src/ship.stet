@@ -1,17 +1,23 @@
 // A ship and its posts. Only this module can change one, and each change has to keep the claims
 // below the type.
+part ship_lemmas
+
 import time { Date }
 import server/store
 import ./names { Name }
 import ./post { BrokenRelief, Contract, Post, Relief, Successor }
 import ./refusal { Refusal }
 import ./relief_rules { is_timely, is_workable }
+import ./revision_rules {
+  Booking, booking_in, booking_of, carries_reliefs_over, is_more_urgent, is_settled,
+  with_reliefs_before, at_same_calls,
+}
 import ./seafarer { Seafarers }
 import ./ship_rules {
   are_all_different_people, are_all_timely, are_pairs_apart_here, differ_only_in_reliefs,
-  has_enough_beds, has_same_contracts, has_same_holders, has_same_posts, has_same_successors,
-  has_signed_off, is_doubled, is_free_for, keeps_pairs_apart, leaves_in_visit, loses_no_relief,
-  newcomer, remembers_sign_offs,
+  has_enough_beds, has_room_in, has_same_contracts, has_same_holders, has_same_posts,
+  has_same_successors, has_signed_off, is_doubled, is_free_for, keeps_pairs_apart, leaves_in_visit,
+  loses_no_relief, newcomer, remembers_sign_offs,
 }
 import ./voyage { Call, Calls, visit_of }
 
@@ -226,7 +232,7 @@ fn Ship.clash(self, at: Size, relief: Relief) -> Refusal? {
   }
 
   spec fits = is_timely(relief, @posts[at], @calls) and @has_room_for(at, relief)
-  spec changed = @posts.with_item_at(at, Post { ..@posts[at], relief })
+  spec changed = @posts.with_item_at(at, Post { ..@posts[at], relief, broken: none })
   prove if fits { newcomer(changed[at]) == relief.replacement }
   for other, post in @posts {
     is_coming = other != at and post.incoming() == relief.replacement
@@ -243,20 +249,15 @@ fn Ship.clash(self, at: Size, relief: Relief) -> Refusal? {
 }
 
 // Whether this relief of the post at that position suits the voyage and both people.
-spec fn Ship.can_make(self, at: Int, relief: Relief, seafarers: Seafarers) -> Bool {
+pub spec fn Ship.can_make(self, at: Int, relief: Relief, seafarers: Seafarers) -> Bool {
   0 <= at < @posts.size
     and seafarers.row(@posts[at].holder.seafarer) is some(holder)
     and seafarers.row(relief.replacement) is some(replacement)
     and is_workable(relief, @posts[at], @calls, holder, replacement)
 }
 
-// Whether the ship would keep its claims about people, beds and pairs, if it had this relief.
 spec fn Ship.has_room_for(self, at: Size, relief: Relief) -> Bool {
-  if at >= @posts.size { return false }
-  posts = @posts.with_item_at(at, Post { ..@posts[at], relief })
-  are_all_different_people(posts)
-    and has_enough_beds(posts, @calls.size, @beds)
-    and keeps_pairs_apart(posts, @pairs, @calls, @last_call)
+  has_room_in(self, @posts, at, relief)
 }
 
 spec fn Ship.can_make_all(self, seafarers: Seafarers) -> Bool {
@@ -300,11 +301,14 @@ pub fn Ship.book(
       and @can_make(at, relief, seafarers)
   }
 
-  // **No needless refusal.** A relief that would break no rule is booked.
+  // **No needless refusal.** A relief is booked exactly if it would break no rule.
   claim if seafarers.row(replacement_id) is some(person) and (joins else 0) < @calls.size {
     asked =
       relief_rules.soonest((old @posts)[at], @calls, replacement_id, person, joins, leaves, now)
-    if (old self).can_make(at, asked, seafarers) and (old self).has_room_for(at, asked) { succeeds }
+    succeeds == ((old self).can_make(at, asked, seafarers) and (old self).has_room_for(at, asked))
+      and if succeeds {
+        identical(@posts[at], Post { ..(old @posts)[at], relief: asked, broken: none })
+      }
   }
 
   if joins is some(call) and call >= @calls.size { fail Refusal.no_such_call }
@@ -356,6 +360,15 @@ pub fn Ship.cancel(edit self, at: Size) {
 fn Ship.release_reliefs(edit self, reason: Refusal = :call_dropped) -> List<Size> {
   claim identical(self, Ship { ..old self, posts: @posts })
   claim differ_only_in_reliefs(old @posts, @posts) and @posts.all(post => post.relief is none)
+  claim every at in 0..@posts.size {
+    was = (old @posts)[at]
+    result.has(at) == (was.relief is not none)
+      and if was.relief is some(relief) {
+        @posts[at].broken is some(broken) and booking_of(relief, @calls) == booking_in(broken)
+      } else {
+        @posts[at].broken == was.broken
+      }
+  }
 
   proof those_aboard_have_beds(self)
   booked = @by_urgency().filter(at => @posts[at].relief is not none)
@@ -363,22 +376,102 @@ fn Ship.release_reliefs(edit self, reason: Refusal = :call_dropped) -> List<Size
   booked
 }
 
+// It takes them most urgent first, by the contracts as they are after the change.
 fn Ship.restore_reliefs(edit self, released: [Size], seafarers: Seafarers, now: Moment) {
+  proved require @posts.all(post => post.relief is none)
   claim identical(self, Ship { ..old self, posts: @posts })
-  claim if (old self).can_make_all(seafarers) { @can_make_all(seafarers) }
+  claim @can_make_all(seafarers)
+  claim every at in 0..@posts.size {
+    @has_restored(old @posts, at, released.has(at), seafarers, now)
+  }
 
-  for at in released {
-    invariant if (old self).can_make_all(seafarers) { @can_make_all(seafarers) }
-
-    broken = @posts[at].broken else panic("a released relief is kept as broken")
-    leaves = @calls.find_where(call => call.is_same_as(broken.leaves)) else continue
-    var joins: Size? = none
-    if broken.joins is some(joining) {
-      joins = @calls.find_where(call => call.is_same_as(joining)) else continue
+  order = @by_urgency()
+  for done, at in order {
+    invariant identical(self, Ship { ..old self, posts: @posts })
+    invariant differ_only_in_reliefs(old @posts, @posts)
+    invariant @can_make_all(seafarers)
+    invariant every other in 0..@posts.size {
+      @has_restored(
+        old @posts,
+        other,
+        order[..done].has(other) and released.has(other),
+        seafarers,
+        now,
+      )
     }
 
-    @book(at, broken.replacement, joins, leaves, seafarers, now) catch reason {
-      @posts[at].broken = BrokenRelief { ..broken, reason }
+    spec before = self
+    prove every other in 0..@posts.size {
+      order[..done].has(other) == is_more_urgent(@posts, other, at)
+    }
+
+    if released.has(at) { @restore(at, seafarers, now) }
+    prove every other in 0..@posts.size {
+      if order[..done].has(other)
+          and (old @posts)[other].broken is some(broken)
+          and released.has(other) {
+        is_settled(self, other, booking_in(broken), seafarers, now)
+      }
+    } by {
+      if order[..done].has(other)
+          and (old @posts)[other].broken is some(broken)
+          and released.has(other) {
+        stays_settled(before, self, other, at, booking_in(broken), seafarers, now)
+      }
+    }
+  }
+}
+
+// A relief that was released is settled, and any other post is as it was.
+spec fn Ship.has_restored(
+  self,
+  before: [Post],
+  at: Int,
+  is_released: Bool,
+  seafarers: Seafarers,
+  now: Moment,
+) -> Bool {
+  was = before.get(at) else return false
+  if not is_released { return @posts.get(at) is some(post) and identical(post, was) }
+  was.broken is some(broken) and is_settled(self, at, booking_in(broken), seafarers, now)
+}
+
+// Books one released relief again, or records why it can't be.
+fn Ship.restore(edit self, at: Size, seafarers: Seafarers, now: Moment) {
+  require at < @posts.size
+  proved require every other in 0..@posts.size {
+    is_more_urgent(@posts, other, at) or @posts[other].relief is none
+  }
+
+  claim identical(self, Ship { ..old self, posts: @posts })
+  claim differ_only_in_reliefs(old @posts, @posts)
+  claim every other in 0..@posts.size {
+    other == at or identical(@posts[other], (old @posts)[other])
+  }
+
+  claim if @posts[at].relief is some(relief) { @can_make(at, relief, seafarers) }
+  claim (old @posts[at]).broken is some(was)
+    and is_settled(self, at, booking_in(was), seafarers, now)
+
+  broken = @posts[at].broken else panic("a released relief is kept as broken")
+  leaves = @calls.find_where(call => call.is_same_as(broken.leaves)) else return
+  var joins: Size? = none
+  if broken.joins is some(joining) {
+    joins = @calls.find_where(call => call.is_same_as(joining)) else return
+  }
+
+  spec before = self
+  spec asked = at_same_calls(self, @posts[at], booking_in(broken), seafarers, now)
+  @book(at, broken.replacement, joins, leaves, seafarers, now) catch reason {
+    @posts[at].broken = BrokenRelief { ..broken, reason }
+  }
+
+  prove if asked is some(relief) {
+    has_room_in(self, with_reliefs_before(@posts, at), at, relief)
+      == before.has_room_for(at, relief)
+  } by {
+    if asked is some(relief) {
+      room_ignores_reports(self, with_reliefs_before(@posts, at), before.posts, at, relief)
     }
   }
 }
@@ -386,6 +479,12 @@ fn Ship.restore_reliefs(edit self, released: [Size], seafarers: Seafarers, now: 
 // The posts' positions, in the order in which they get a bed or a replacement that several want:
 // handovers that are under way, and then the contracts that end first.
 pub fn Ship.by_urgency(self) -> List<Size> {
+  claim every at in 0..@posts.size { result.has(at) }
+  claim every at in result { at < @posts.size }
+  claim every i in 0..result.size {
+    every j in i + 1..result.size { is_more_urgent(@posts, result[i], result[j]) }
+  }
+
   positions = List.filled_by(@posts.size, at => Size(at))
   positions.sorted_by(at => (@posts[at].successor is none, @posts[at].holder.ends))
 }
@@ -407,6 +506,7 @@ pub fn Ship.wanting_relief(self, due_by: Date) -> List<Size> {
 // Breaks the reliefs that no longer work, after a change to a seafarer's record.
 pub fn Ship.recheck(edit self, seafarers: Seafarers, now: Moment) {
   claim @can_make_all(seafarers)
+  claim carries_reliefs_over(old self, self, seafarers, now)
 
   released = @release_reliefs()
   @restore_reliefs(released, seafarers, now)
@@ -415,6 +515,7 @@ pub fn Ship.recheck(edit self, seafarers: Seafarers, now: Moment) {
 // Replaces all of the calls that the ship has yet to leave.
 pub fn Ship.revise(edit self, calls: Calls, seafarers: Seafarers, now: Moment) {
   claim if succeeds { @calls == calls and @can_make_all(seafarers) }
+  claim if succeeds { carries_reliefs_over(old self, self, seafarers, now) }
   claim if fails { identical(self, old self) }
   claim succeeds
     == (not old @is_in_port
@@ -437,6 +538,7 @@ pub fn Ship.revise(edit self, calls: Calls, seafarers: Seafarers, now: Moment) {
 pub fn Ship.set_beds(edit self, beds: Beds, seafarers: Seafarers, now: Moment) {
   claim if fails { identical(self, old self) }
   claim if succeeds { @beds == beds and @can_make_all(seafarers) }
+  claim if succeeds { carries_reliefs_over(old self, self, seafarers, now) }
   claim succeeds == (beds >= @posts.size + (old @posts).count(post => post.successor is not none))
 
   if beds < @posts.size + @posts.count(post => post.successor is not none) { fail Refusal.no_bed }
@@ -448,6 +550,7 @@ pub fn Ship.set_beds(edit self, beds: Beds, seafarers: Seafarers, now: Moment) {
 pub fn Ship.set_contract_limit(edit self, id: Str, ends: Date, seafarers: Seafarers, now: Moment) {
   claim if fails { identical(self, old self) }
   claim if succeeds { @can_make_all(seafarers) }
+  claim if succeeds { carries_reliefs_over(old self, self, seafarers, now) }
   claim succeeds == (old self).people_aboard().has(id)
 
   // That seafarer's limit is set, and nobody else's moves.
@@ -487,6 +590,7 @@ pub fn Ship.arrive(edit self, call_id: Str) {
 
 pub fn Ship.depart(edit self, call_id: Str, seafarers: Seafarers, now: Moment) {
   claim if succeeds { @can_make_all(seafarers) }
+  claim if succeeds { carries_reliefs_over(old self, self, seafarers, now) }
 
   // **The ship sails,** whatever is booked, and just the call that it was at leaves the voyage.
   claim succeeds == (old @is_in_port and (old @calls)[0].id == call_id)

@@ -82,3 +82,26 @@ test "a revision that joins the visits of two sign-offs is accepted, since they 
   world.ship.revise([Call { ..later, arrives: soon.arrives }], world.seafarers, later.departs)
   expect world.ship.partner_leaves_in_visit(0, 0) and world.ship.partner_leaves_in_visit(1, 0)
 }
+
+test "when a revision brings a pair into one visit, the more urgent relief is the one that's kept" {
+  (mate_ends, is_mate_aboard, broken) = each(
+    (24, false, 0),
+    (25, false, 1),  // In a tie, the first post's is kept.
+    (26, false, 1),
+    (26, true, 0),
+  )
+
+  posts = [sample_post("master", 4, 25), sample_post("mate", 4, mate_ends)]
+  var world = World(posts, ["ann", "bo"], 2, [Pair { first: 0, second: 1 }])
+  (suez, rtm_1) = (call("suez", 10), Call { ..call("rotterdam", 20), id: "rtm-1" })
+  rtm_2 = Call { ..call("rotterdam", 21), id: "rtm-2" }
+  apart = Call { ..call("rotterdam", 23), id: "rtm-2" }
+  world.ship.revise([suez, rtm_1, apart], world.seafarers, world.now)
+  world.ship.book(0, "ann", 1, 1, world.seafarers, world.now)
+  world.ship.book(1, "bo", 0, 2, world.seafarers, world.now)
+  world.ship.arrive("suez")
+  if is_mate_aboard { world.ship.sign_on(1, world.seafarers, suez.arrives) }
+  world.ship.revise([suez, rtm_1, rtm_2], world.seafarers, suez.arrives)
+  expect breaks(world.ship)[broken] == :protected_pair
+  expect world.ship.posts[1 - broken].relief is not none
+}

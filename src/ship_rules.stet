@@ -1,8 +1,8 @@
 // What has to be true of a ship's posts taken together. These are only used in claims, and are
 // written apart from the code that enforces them.
-import ./post { Post }
+import ./post { Post, Relief }
 import ./relief_rules { is_timely }
-import ./ship { Pair }
+import ./ship { Pair, Ship }
 import ./voyage { Call }
 
 pub spec fn is_pair_of(post_count: Int, pair: Pair) -> Bool {
@@ -95,6 +95,16 @@ pub spec fn are_pairs_apart_here(posts: [Post], pairs: [Pair]) -> Bool {
 
 spec fn is_booked_with(one: Post, other: Post, calls: [Call], last_call: Call?) -> Bool {
   one.relief is some(relief) and leaves_in_visit(other, relief.leaves, calls, last_call)
+}
+
+// Whether the ship would keep its claims about people, beds and pairs, if it had these posts, and
+// the one at that position had this relief.
+pub spec fn has_room_in(ship: Ship, posts: [Post], at: Int, relief: Relief) -> Bool {
+  post = posts.get(at) else return false
+  changed = posts.with_item_at(at, Post { ..post, relief, broken: none })
+  are_all_different_people(changed)
+    and has_enough_beds(changed, ship.calls.size, ship.beds)
+    and keeps_pairs_apart(changed, ship.pairs, ship.calls, ship.last_call)
 }
 
 pub spec fn are_all_timely(posts: [Post], calls: [Call]) -> Bool {

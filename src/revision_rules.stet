@@ -1,0 +1,90 @@
+// What becomes of a ship's reliefs when the facts change: its voyage, its beds, a contract or a
+// seafarer's record. These are only used in claims, and are written apart from the code.
+import ./post { BrokenRelief, Post, Relief }
+import ./seafarer { Seafarers }
+import ./ship { Ship }
+import ./ship_rules { has_room_in }
+import ./voyage { Call }
+
+// Each relief that was booked is kept or reported, as `is_settled` says, and no other is booked.
+pub spec fn carries_reliefs_over(was: Ship, ship: Ship, seafarers: Seafarers, now: Moment) -> Bool {
+  was.posts.size == ship.posts.size and every at in 0..ship.posts.size {
+    if was.posts[at].relief is some(relief) {
+      booking_of(relief, was.calls) is some(booking)
+        and is_settled(ship, at, booking, seafarers, now)
+    } else {
+      ship.posts[at].relief is none and ship.posts[at].broken == was.posts[at].broken
+    }
+  }
+}
+
+// What was arranged for a relief, apart from any one voyage.
+pub data Booking { replacement: Text, joins: Call?, leaves: Call }
+
+pub spec fn booking_of(relief: Relief, calls: [Call]) -> Booking? {
+  leaves = try calls.get(relief.leaves)
+  joins = relief.joins else return Booking { replacement: relief.replacement, joins: none, leaves }
+  Booking { replacement: relief.replacement, joins: try calls.get(joins), leaves }
+}
+
+pub spec fn booking_in(broken: BrokenRelief) -> Booking {
+  Booking { replacement: broken.replacement, joins: broken.joins, leaves: broken.leaves }
+}
+
+// The booking stands exactly if its calls are still there, it still suits both people, and the more
+// urgent reliefs leave room for it. Otherwise it's on record as broken, just as it was booked.
+pub spec fn is_settled(
+  ship: Ship,
+  at: Int,
+  booking: Booking,
+  seafarers: Seafarers,
+  now: Moment,
+) -> Bool {
+  post = ship.posts.get(at) else return false
+  if at_same_calls(ship, post, booking, seafarers, now) is some(relief)
+      and ship.can_make(at, relief, seafarers)
+      and has_room_in(ship, with_reliefs_before(ship.posts, at), at, relief) {
+    post.relief == relief and post.broken is none
+  } else {
+    post.relief is none and post.broken is some(broken) and booking_in(broken) == booking
+  }
+}
+
+// The booking as a relief in the ship's present voyage, whose handover starts as soon as it can.
+pub spec fn at_same_calls(
+  ship: Ship,
+  post: Post,
+  booking: Booking,
+  seafarers: Seafarers,
+  now: Moment,
+) -> Relief? {
+  replacement = booking.replacement
+  leaves = try position_of(ship, booking.leaves)
+  joining = booking.joins
+    else return Relief { replacement, joins: none, leaves, starts: post.successor?.since else now }
+
+  joins = try position_of(ship, joining)
+  ready = seafarers.row(replacement)?.readiness?.from.start_of_day() else now
+  Relief { replacement, joins, leaves, starts: max(ship.calls[joins].arrives, max(ready, now)) }
+}
+
+spec fn position_of(ship: Ship, call: Call) -> Size? {
+  ship.calls.find_where(each => each.id == call.id and each.port == call.port)
+}
+
+// The posts, with only the reliefs that are more urgent than that post's.
+pub spec fn with_reliefs_before(posts: [Post], at: Int) -> [Post] {
+  range_list(0, posts.size).map(other => {
+    relief = if is_more_urgent(posts, other, at) { posts[other].relief } else { none }
+    Post { ..posts[other], relief, broken: none }
+  })
+}
+
+// Handovers under way come first, then the contracts that end first, and then the first post.
+pub spec fn is_more_urgent(posts: [Post], one: Int, other: Int) -> Bool {
+  first = posts.get(one) else return false
+  second = posts.get(other) else return false
+  if (first.successor is none) != (second.successor is none) { return second.successor is none }
+  if first.holder.ends != second.holder.ends { return first.holder.ends < second.holder.ends }
+  one < other
+}
