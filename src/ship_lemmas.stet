@@ -1,5 +1,80 @@
-// The lemmas that the proofs in ship.stet use.
+// What follows from the claims in ship.stet, and the lemmas that their proofs use.
 part of ship
+
+// **No needless break.** Whatever the order of urgency, a change breaks nothing if the ship could
+// have kept all of its reliefs. `ideal` is that ship, which has to keep the claims on its type.
+pub proof fn nothing_breaks_if_all_fit(
+  was: Ship,
+  ship: Ship,
+  ideal: Ship,
+  seafarers: Seafarers,
+  now: Moment,
+) {
+  require carries_reliefs_over(was, ship, seafarers, now)
+  require identical(ideal, Ship { ..ship, posts: ideal.posts })
+  require differ_only_in_reliefs(ship.posts, ideal.posts) and ideal.can_make_all(seafarers)
+  require every at in 0..ship.posts.size {
+    if was.posts[at].relief is some(relief) {
+      booking_of(relief, was.calls) is some(booking)
+        and at_same_calls(ship, ship.posts[at], booking, seafarers, now) is some(moved)
+        and ideal.posts[at].relief == moved
+    } else {
+      ideal.posts[at].relief is none
+    }
+  }
+
+  claim every at in 0..ship.posts.size { ship.posts[at].relief == ideal.posts[at].relief }
+
+  prove every at in 0..ship.posts.size {
+    ship.posts[at].relief is none or ship.posts[at].relief == ideal.posts[at].relief
+  }
+
+  // Handovers come first, since one that broke would keep its bed from the others.
+  prove every at in 0..ship.posts.size {
+    if ship.posts[at].successor is not none { ship.posts[at].relief == ideal.posts[at].relief }
+  } by {
+    if ship.posts[at].successor is not none and ideal.posts[at].relief is some(relief) {
+      has_room_among_fewer(ship, ideal, at, relief)
+    }
+  }
+
+  prove every at in 0..ship.posts.size { ship.posts[at].relief == ideal.posts[at].relief } by {
+    if ideal.posts[at].relief is some(relief) { has_room_among_fewer(ship, ideal, at, relief) }
+  }
+}
+
+// A relief that has room beside all of the others has room beside just the more urgent ones.
+proof fn has_room_among_fewer(ship: Ship, ideal: Ship, at: Int, relief: Relief) {
+  require identical(ideal, Ship { ..ship, posts: ideal.posts })
+  require differ_only_in_reliefs(ship.posts, ideal.posts)
+  require 0 <= at < ship.posts.size and ideal.posts[at].relief == relief
+  require every i in 0..ship.posts.size {
+    (post, is_handover) = (ship.posts[i], ship.posts[at].successor is not none)
+    post.relief == ideal.posts[i].relief
+      or (post.relief is none and (is_handover or post.successor is none))
+  }
+
+  claim has_room_in(ship, with_reliefs_before(ship.posts, at), at, relief)
+
+  spec fewer = with_reliefs_before(ship.posts, at)
+  spec changed = fewer.with_item_at(at, Post { ..fewer[at], relief, broken: none })
+  prove every i in 0..changed.size {
+    newcomer(changed[i]) is none or newcomer(changed[i]) == newcomer(ideal.posts[i])
+  }
+
+  prove are_all_different_people(changed)
+  prove keeps_pairs_apart(changed, ship.pairs, ship.calls, ship.last_call)
+  those_aboard_have_beds(ideal)
+  prove every call in 0..=ship.calls.size {
+    if ship.posts[at].successor is none {
+      changed.count(post => is_doubled(post, call))
+        <= ideal.posts.count(post => is_doubled(post, call))
+    } else {
+      changed.count(post => is_doubled(post, call))
+        <= ideal.posts.count(post => post.successor is not none)
+    }
+  }
+}
 
 // A broken relief takes no room.
 proof fn room_ignores_reports(
