@@ -4,6 +4,7 @@ import random { Rng }
 import time { Date }
 import ./alternatives { Search }
 import ./names { Code }
+import ./permissions
 import ./planner
 import ./post { Post, Relief }
 import ./samples { able_seafarer, march, moment, ports, sample_post, World }
@@ -218,6 +219,34 @@ test "a pair never leaves in one visit, and nothing else is closed to them" (see
       for at in 0..ship.posts.size {
         is_closed = ship.partners(at).any(partner => leavings[partner].has(visit))
         expect ship.partner_leaves_in_visit(at, call) == is_closed
+      }
+    }
+  })
+}
+
+test "the rules on a save never refuse what a captain or the ship's people may do" (seed: u64) {
+  var rng = random.new(seed)
+  sail(seed, 40, (_, World { ship: was, seafarers, now }) => {
+    call_id = was.calls.first()?.id else "none"
+    for step in 0..10 {
+      var ship = copy was
+      {
+        match step {
+          0 => ship.recheck(seafarers, now)
+          1 => ship.revise(random_calls(edit rng, was, now), seafarers, now)
+          2 => ship.arrive(call_id)
+          3 => ship.depart(call_id, seafarers, now)
+          4..=6 => ship.sign_on(step - 4, seafarers, now)
+          else => ship.sign_off(step - 7, seafarers, now)
+        }
+      } catch _ {
+        continue
+      }
+
+      expect permissions.keeps_particulars(was, ship) and permissions.keeps_bookings(was, ship)
+      expect permissions.keeps_contracts(was, ship, seafarers, now)
+      if step == 0 {
+        expect was.people().all(id => permissions.may_change(id, was, ship))
       }
     }
   })

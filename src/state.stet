@@ -1,6 +1,7 @@
 // The stored data, and the rules that every change to it has to pass.
 import server/saved_state { Tx }
 import server/store
+import ./permissions
 import ./seafarer { Seafarer, Seafarers }
 import ./ship { Ship }
 
@@ -59,8 +60,10 @@ pub State is saved_state.Stored {
 
     is_officer = tx.role >= officer_role
 
-    papers_by_officer = is_officer
-      or seafarers.all_changes(before.seafarers, (_, was, now) => has_same_papers(was, now))
+    papers_by_officer = is_officer or seafarers.all_changes(before.seafarers, (_, was, now) => {
+      was is some(earlier) and now is some(later) and permissions.keeps_papers(earlier, later)
+    })
+
     tx.guard_rule("only a crewing officer changes a seafarer's papers", papers_by_officer)
 
     own_readiness = seafarers.all_changes(before.seafarers, (id, was, now) => {
@@ -72,11 +75,29 @@ pub State is saved_state.Stored {
 
     tx.guard_rule("only a seafarer or a crewing officer gives their readiness", own_readiness)
 
-    by_captain = is_officer or ships.all_changes(before.ships, (_, was, now) => {
-      was is some(earlier) and now is some(later) and may_change(tx.user_id, earlier, later)
+    particulars = is_officer
+      or all_ship_edits(before, after, (was, now) => permissions.keeps_particulars(was, now))
+    tx.guard_rule(
+      "only a crewing officer enters a ship, removes it or changes its beds",
+      particulars,
+    )
+
+    contracts = is_officer or all_ship_edits(before, after, (was, now) => {
+      permissions.keeps_contracts(was, now, seafarers, tx.now)
     })
 
-    tx.guard_rule("only a crewing officer books, and only they or the captain revise", by_captain)
+    tx.guard_rule("only a crewing officer changes a contract or calls off a handover", contracts)
+
+    bookings = is_officer
+      or all_ship_edits(before, after, (was, now) => permissions.keeps_bookings(was, now))
+    tx.guard_rule("only a crewing officer books, moves or cancels a relief", bookings)
+
+    voyage = is_officer
+      or all_ship_edits(before, after, (was, now) => permissions.may_change(tx.user_id, was, now))
+    tx.guard_rule(
+      "only a crewing officer or the captain revises a voyage or records its events",
+      voyage,
+    )
 
     // A relief depends on three rows, so this looks from both sides.
     still_workable = ships.all_changes(before.ships, (_, _, now) => {
@@ -93,17 +114,10 @@ pub State is saved_state.Stored {
   }
 }
 
-fn has_same_papers(was: Seafarer?, now: Seafarer?) -> Bool {
-  was is some(earlier)
-    and now is some(later)
-    and Seafarer { ..earlier, readiness: later.readiness } == later
-}
-
-// What someone who isn't a crewing officer may do to a ship. A seafarer's new dates of readiness
-// can break a relief, so its people may do that much.
-fn may_change(user_id: Str, was: Ship, now: Ship) -> Bool {
-  earlier_people = Set.of(was.people())
-  books_nobody = earlier_people.has_all(Set.of(now.people()))
-  keeps_voyage = now.calls == was.calls and now.is_in_port == was.is_in_port
-  books_nobody and (was.captain() == user_id or (earlier_people.has(user_id) and keeps_voyage))
+// Whether each ship that changed was there before and still is, and changed in a way that's
+// allowed.
+fn all_ship_edits(before: State, after: State, is_allowed: fn(Ship, Ship) -> Bool) -> Bool {
+  after.ships.all_changes(before.ships, (_, was, now) => {
+    was is some(earlier) and now is some(later) and is_allowed(earlier, later)
+  })
 }

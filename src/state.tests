@@ -3,21 +3,46 @@
 import ./samples { march, moment, ports, sample_post, World }
 import ./seafarer { Readiness }
 
-// Returns whether the rules let that user make this edit. The master is the captain, Ann is booked
-// to relieve the mate at Suez, and Bo is ashore.
+// The ship is in Rotterdam, and the master is its captain. Ann is booked to relieve the mate at
+// Suez, Cy has come aboard to relieve the cook here, and Di is booked to join here for the bosun.
+// Ed was to relieve the purser, but that has broken. Bo is ashore.
+fn in_rotterdam() -> World {
+  posts = ["master", "mate", "cook", "bosun", "purser"].map(code => sample_post(code, 6, 25))
+  var world = World(posts, ["ann", "bo", "cy", "di", "ed"], 3)
+  for (at, id, joins, leaves) in [
+    (1, "ann", 1, 1),
+    (2, "cy", 0, 0),
+    (3, "di", 0, 1),
+    (4, "ed", 2, 2),
+  ] {
+    world.ship.book(at, id, joins, leaves, world.seafarers, world.now)
+  }
+
+  world.ship.set_contract_limit("purser", march(15), world.seafarers, world.now)
+  world.ship.arrive("rotterdam")
+  world.ship.sign_on(2, world.seafarers, moment(2, 8))
+  world
+}
+
+const now = moment(2, 15)
+const users: List<Text> = ["office", "master", "mate", "ann", "bo"]
+
+// Returns whether the rules let that user make this edit.
 fn is_allowed(user_id: Str, make_edit: fn(edit State, edit Ship)) -> Bool {
-  var world = World([sample_post("master", 6, 25), sample_post("mate", 6, 25)], ["ann", "bo"])
-  world.ship.book(1, "ann", 1, 1, world.seafarers, world.now)
+  var world = in_rotterdam()
   var before = State { seafarers: world.seafarers }
   before.ships.put("tern", world.ship)
 
   var after = copy before
   make_edit(edit after, edit world.ship)
-  after.ships.put("tern", world.ship)
-  var tx =
-    saved_state.fake_tx(user_id, world.now, if user_id == "office" { officer_role } else { 0 })
+  if after.ships.has("tern") { after.ships.put("tern", world.ship) }
+  var tx = saved_state.fake_tx(user_id, now, if user_id == "office" { officer_role } else { 0 })
   saved_state.run_rules(before, after, edit tx)
   tx.broken_rule is none
+}
+
+fn who_may(make_edit: fn(edit State, edit Ship)) -> List<Text> {
+  users.filter(user => is_allowed(user, (state, ship) => make_edit(edit state, edit ship)))
 }
 
 fn State.edit_record(edit self, id: Str, change: fn(edit Seafarer)) {
@@ -37,12 +62,70 @@ test "only a seafarer or a crewing officer gives their readiness" {
   expect allowed == (user == "office" or user == "bo")
 }
 
-test "only a crewing officer books, and only they or the captain revise" {
-  user = each("office", "master", "mate", "ann", "bo")
-  books = is_allowed(user, (state, ship) => ship.book(0, "bo", 0, 0, state.seafarers, moment(1, 9)))
-  revises = is_allowed(user, (state, ship) => ship.revise([], state.seafarers, moment(1, 9)))
-  expect books == (user == "office")
-  expect revises == (user == "office" or user == "master")
+test "only a crewing officer books, moves or cancels a relief" {
+  expect who_may((state, ship) => ship.book(0, "bo", 2, 2, state.seafarers, now)) == ["office"]
+  expect who_may((state, ship) => ship.book(1, "bo", 1, 1, state.seafarers, now)) == ["office"]
+  expect who_may((state, ship) => ship.book(1, "ann", 0, 1, state.seafarers, now)) == ["office"]
+  expect who_may((state, ship) => ship.book(1, "ann", 1, 2, state.seafarers, now)) == ["office"]
+  expect who_may((state, ship) => ship.book(2, "cy", none, 1, state.seafarers, now)) == ["office"]
+  expect who_may((_, ship) => ship.cancel(1)) == ["office"]
+  expect who_may((state, ship) => ship.call_off(2, state.seafarers)) == ["office"]
+}
+
+test "only a crewing officer dismisses a broken relief, or books it again" {
+  expect who_may((_, ship) => ship.cancel(4)) == ["office"]
+  expect who_may((state, ship) => ship.book(4, "ed", 1, 1, state.seafarers, now)) == ["office"]
+}
+
+test "a move can't be passed off as a break" {
+  (id, joins, leaves) = each(("bo", 1, 1), ("ann", 0, 1), ("ann", 1, 2))
+  allowed = who_may((state, ship) => {
+    ship.book(1, id, joins, leaves, state.seafarers, now)
+    ship.revise([ship.calls[0]], state.seafarers, now)
+  })
+
+  expect allowed == ["office"]
+}
+
+test "only a crewing officer changes the beds or a contract limit, or removes a ship" {
+  expect who_may((state, ship) => ship.set_beds(9, state.seafarers, now)) == ["office"]
+  expect who_may((state, _) => _ = state.ships.remove("tern")) == ["office"]
+  for id in ["master", "cy"] {
+    expect who_may((state, ship) => ship.set_contract_limit(id, march(26), state.seafarers, now))
+      == ["office"]
+  }
+}
+
+test "a contract limit can't be changed along with a sign-on or a sign-off" {
+  id = each("cy", "di")
+  allowed = who_may((state, ship) => {
+    if id == "di" {
+      ship.sign_on(3, state.seafarers, now)
+    } else {
+      ship.sign_off(2, state.seafarers, now)
+    }
+
+    ship.set_contract_limit(id, march(200), state.seafarers, now)
+  })
+
+  expect allowed == ["office"]
+}
+
+test "the captain can't backdate a sign-on" {
+  expect who_may((state, ship) => ship.sign_on(3, state.seafarers, now - 1h)) == ["office"]
+}
+
+test "only a crewing officer or the captain revises the voyage, or records what happens" {
+  both: List<Text> = ["office", "master"]
+  expect who_may((state, ship) => ship.revise([ship.calls[0]], state.seafarers, now)) == both
+  expect who_may((state, ship) => ship.depart("rotterdam", state.seafarers, now)) == both
+  expect who_may((state, ship) => ship.sign_on(3, state.seafarers, now)) == both
+  expect who_may((state, ship) => ship.sign_off(2, state.seafarers, now)) == both
+}
+
+test "a ship's own people may have its reliefs checked again, which can break one" {
+  expect who_may((state, ship) => ship.recheck(state.seafarers, moment(10, 21)))
+    == ["office", "master", "mate", "ann"]
 }
 
 test "a record can't change under a booked relief without breaking it" {
@@ -50,6 +133,6 @@ test "a record can't change under a booked relief without breaking it" {
   expect not is_allowed("office", (state, _) => state.edit_record(id, one => one.ports = ports([])))
   expect is_allowed("office", (state, ship) => {
     state.edit_record(id, one => one.ports = ports([]))
-    ship.recheck(state.seafarers, moment(1, 9))
+    ship.recheck(state.seafarers, now)
   })
 }

@@ -1,0 +1,81 @@
+// What someone who isn't a crewing officer may do to the stored rows. `State.rules` asks this on
+// every save, whatever the route. It only compares rows, and calls none of the code that changes
+// them.
+import time
+import ./post { Post, Relief }
+import ./seafarer { Seafarer, Seafarers }
+import ./ship { Ship }
+import ./voyage { Call }
+
+pub fn keeps_papers(was: Seafarer, now: Seafarer) -> Bool {
+  Seafarer { ..was, readiness: now.readiness } == now
+}
+
+// The ship's name, beds, posts and pairs are as they were entered.
+pub fn keeps_particulars(was: Ship, now: Ship) -> Bool {
+  (was.name == now.name and was.beds == now.beds)
+    and (was.captain_post == now.captain_post and was.pairs == now.pairs)
+    and all_posts(was, now, (earlier, later) => {
+      earlier.code == later.code
+        and earlier.certificates == later.certificates
+        and earlier.handover_hours == later.handover_hours
+    })
+}
+
+// Each contract is as it was, or has begun with a sign-on, or has ended with a sign-off.
+pub fn keeps_contracts(was: Ship, now: Ship, seafarers: Seafarers, saved_at: Moment) -> Bool {
+  all_posts(was, now, (earlier, later) => {
+    if is_sign_off(earlier, later) { return true }
+    if later.holder != earlier.holder { return false }
+    if later.successor == earlier.successor { return true }
+    earlier.successor is none
+      and later.successor is some(joined)
+      and earlier.relief?.replacement == joined.contract.seafarer
+      and seafarers.get(joined.contract.seafarer) is some(joiner)
+      and joined.since == saved_at
+      and joined.contract.ends.day_number() == time.date(saved_at).day_number() + joiner.tour_days
+  })
+}
+
+// No relief is booked, moved or canceled, and no report of a broken one is dismissed. Each stays
+// with its replacement and its calls, whether it still stands or has broken, until it's made.
+pub fn keeps_bookings(was: Ship, now: Ship) -> Bool {
+  all_posts(was, now, (earlier, later) => {
+    booked = earlier.relief else return later.relief is none and later.broken == earlier.broken
+    (joins, leaves) = (booked.joins.map(at => was.calls[at]), was.calls[booked.leaves])
+    if later.relief is some(relief) {
+      // Once the replacement is aboard, there's no call for them to join at.
+      joins_as_booked = relief.joins is none
+        or (relief.joins is some(at) and joins is some(call) and now.calls[at].is_same_as(call))
+      relief.replacement == booked.replacement
+        and joins_as_booked
+        and now.calls[relief.leaves].is_same_as(leaves)
+    } else if later.broken is some(broken) {
+      broken.replacement == booked.replacement and broken.joins == joins and broken.leaves == leaves
+    } else {
+      is_sign_off(earlier, later)
+    }
+  })
+}
+
+// The captain says where the ship is and who's aboard. A seafarer's new dates of readiness can
+// break a relief, so the ship's other people may do that much.
+pub fn may_change(user_id: Str, was: Ship, now: Ship) -> Bool {
+  was.captain() == user_id or (was.people().has(user_id) and only_reliefs_differ(was, now))
+}
+
+fn only_reliefs_differ(was: Ship, now: Ship) -> Bool {
+  (was.calls == now.calls and was.is_in_port == now.is_in_port and was.last_call == now.last_call)
+    and all_posts(was, now, (earlier, later) => {
+      Post { ..earlier, relief: later.relief, broken: later.broken } == later
+    })
+}
+
+fn is_sign_off(earlier: Post, later: Post) -> Bool {
+  earlier.successor?.contract == later.holder and later.successor is none
+}
+
+fn all_posts(was: Ship, now: Ship, is_allowed: fn(Post, Post) -> Bool) -> Bool {
+  was.posts.size == now.posts.size
+    and every at in 0..was.posts.size { is_allowed(was.posts[at], now.posts[at]) }
+}
