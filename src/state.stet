@@ -1,4 +1,5 @@
 // The stored data, and the rules that every change to it has to pass.
+import time
 import server/saved_state { Tx }
 import server/store
 import ./permissions
@@ -66,11 +67,12 @@ pub State is saved_state.Stored {
 
     tx.guard_rule("only a crewing officer changes a seafarer's papers", papers_by_officer)
 
-    own_readiness = seafarers.all_changes(before.seafarers, (id, was, now) => {
-      is_signed_off = now?.readiness is none
-        and before.ship_of(id) is some((_, ship))
-        and ship.captain() == tx.user_id
-      is_officer or id == tx.user_id or was?.readiness == now?.readiness or is_signed_off
+    own_readiness = is_officer or seafarers.all_changes(before.seafarers, (id, was, now) => {
+      is_used_up = was?.readiness is some(ready)
+        and ready.from <= time.date(tx.now)
+        and now?.readiness is none
+        and sends_home(before, after, tx.user_id, id)
+      id == tx.user_id or was?.readiness == now?.readiness or is_used_up
     })
 
     tx.guard_rule("only a seafarer or a crewing officer gives their readiness", own_readiness)
@@ -120,4 +122,12 @@ fn all_ship_edits(before: State, after: State, is_allowed: fn(Ship, Ship) -> Boo
   after.ships.all_changes(before.ships, (_, was, now) => {
     was is some(earlier) and now is some(later) and is_allowed(earlier, later)
   })
+}
+
+// Whether that user was the captain of the ship that this seafarer has just left.
+fn sends_home(before: State, after: State, user_id: Str, id: Str) -> Bool {
+  before.ship_of(id) is some((_, ship))
+    and ship.captain() == user_id
+    and ship.posts.any(post => post.holder.seafarer == id)
+    and after.ship_of(id) is none
 }

@@ -29,7 +29,10 @@ const users: List<Text> = ["office", "master", "mate", "ann", "bo"]
 
 // Returns whether the rules let that user make this edit.
 fn is_allowed(user_id: Str, make_edit: fn(edit State, edit Ship)) -> Bool {
-  var world = in_rotterdam()
+  is_allowed_in(in_rotterdam(), user_id, make_edit)
+}
+
+fn is_allowed_in(take world: World, user_id: Str, make_edit: fn(edit State, edit Ship)) -> Bool {
   var before = State { seafarers: world.seafarers }
   before.ships.put("tern", world.ship)
 
@@ -60,6 +63,30 @@ test "only a seafarer or a crewing officer gives their readiness" {
   readiness = each(some(Readiness { from: march(5) }), none)
   allowed = is_allowed(user, (state, _) => state.edit_record("bo", bo => bo.readiness = readiness))
   expect allowed == (user == "office" or user == "bo")
+}
+
+test "a captain only clears the readiness of someone who goes home" {
+  (id, signs_off) = (each("cook", "mate", "ann", "cy"), each(true, false))
+  readiness = each(none, some(Readiness { from: march(1), until: march(99) }))
+  allowed = is_allowed("master", (state, ship) => {
+    if signs_off { ship.sign_off(2, state.seafarers, now) }
+    state.edit_record(id, one => one.readiness = readiness)
+    ship.recheck(state.seafarers, now)
+  })
+
+  expect allowed == (id == "cook" and signs_off and readiness is none)
+}
+
+test "a captain can't clear the dates that someone who goes home has given for a later tour" {
+  var world = in_rotterdam()
+  (from, expected) = each((2, true), (3, false))
+  world.make_ready("cook", from)
+  allowed = is_allowed_in(world, "master", (state, ship) => {
+    ship.sign_off(2, state.seafarers, now)
+    state.edit_record("cook", cook => cook.readiness = none)
+  })
+
+  expect allowed == expected
 }
 
 test "only a crewing officer books, moves or cancels a relief" {
