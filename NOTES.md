@@ -4,6 +4,9 @@
 - **What if a revision joins two visits in which a pair has already signed off?** It can, by moving
   the arrival of the call that the ship is in to within 24 hours of the last. It's accepted, since
   refusing it would bring nobody back, and nothing is reported.
+- **May a captain sign someone on outside their dates of readiness?** It can come up if the ship is
+  early, or stays for days. It's refused with `not_ready`, as rule 5 suggests, even though they may
+  be standing on the quay.
 
 ## What must always hold
 1. Every post has exactly one responsible holder, and nobody is in two posts at once.
@@ -47,7 +50,8 @@
   books again or cancels. A replacement who isn't aboard yet is then free for other posts.
 - If the report can't be made after a revision is saved, the revision stands.
 - A sign-on is refused if it's too late for the relief as booked. The captain can delay the
-  departure, or the officer can book a later call to leave at.
+  departure, or the officer can book a later call to leave at. It's also refused on a day outside
+  the replacement's readiness, until they or an officer change those dates.
 - If a relief breaks with the replacement aboard, the holder stays responsible and both keep their
   beds, which may break other reliefs. It can be booked again or called off, but not canceled.
 - When reliefs compete for a bed, or a pair's come into one visit, handovers under way come first,

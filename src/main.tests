@@ -422,6 +422,22 @@ test "a handover is timed from when the replacement really comes aboard" {
   })
 }
 
+test "a replacement only signs on within their dates of readiness, however long the ship stays" {
+  with_server(() => {
+    tern = fleet()
+    ann = replacement(tern.office, "ann")
+    _ = tern.enter([Call { ..call("suez", 10), departs: moment(12, 20) }])
+    dates = `{"from":"2027-03-11","until":"2027-03-11"}`
+    expect tern.office.put("/seafarers/{ann}/readiness", dates).status() == 200
+    expect tern.book("mate", ann, "suez", "suez").status() == 200
+
+    (day, outcome) = each((10, "not_ready"), (11, "ok"), (12, "not_ready"))
+    set_clock(day, 9)
+    expect tern.record("calls/suez/arrival") == "ok"
+    expect tern.record("posts/mate/sign-on") == outcome
+  })
+}
+
 test "a holder who loses their port keeps their bed, until they're booked to leave elsewhere" {
   with_server(() => {
     tern = fleet()

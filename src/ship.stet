@@ -621,7 +621,8 @@ pub fn Ship.depart(edit self, call_id: Str, seafarers: Seafarers, now: Moment) {
 }
 
 // The replacement has arrived. Their contract and the handover start now, and the holder stays
-// responsible. It's refused if they've come too late for the relief as it's booked.
+// responsible. It's refused if they've come too late for the relief as it's booked, or on a day
+// when they aren't ready.
 pub fn Ship.sign_on(edit self, at: Size, seafarers: Seafarers, now: Moment) {
   require at < @posts.size
   claim if fails { identical(self, old self) }
@@ -637,6 +638,13 @@ pub fn Ship.sign_on(edit self, at: Size, seafarers: Seafarers, now: Moment) {
     @posts[at].successor is some(successor)
       and seafarers.row(successor.contract.seafarer) is some(joiner)
       and successor.contract.ends.day_number() == time.date(now).day_number() + joiner.tour_days
+  }
+
+  // **Nobody joins on a day that they didn't give,** even if the ship is early or late.
+  claim if succeeds {
+    @posts[at].successor is some(successor)
+      and seafarers.row(successor.contract.seafarer)?.readiness is some(ready)
+      and ready.from <= time.date(now) <= (ready.until else time.date(now))
   }
 
   // It's accepted if the relief would still work with the handover starting now.
@@ -674,6 +682,7 @@ pub fn Ship.sign_on(edit self, at: Size, seafarers: Seafarers, now: Moment) {
     fail reason
   }
 
+  if not replacement.is_ready_on(time.date(now)) { fail Refusal.not_ready }
   @posts[at] = joined
 }
 
