@@ -920,7 +920,31 @@ test "no route lets a captain at another ship, or do a crewing officer's work" {
   ])
 }
 
+// The search can't replay the wait for a handover, or enter a ship whose crew already has one. So
+// it starts with the mate and the cook free to sign off at Suez, and with a crew that has no ship.
+fn set_up_search(name: Str) -> Customer {
+  customer = set_up_ship(name)
+  office = log_in("office")
+  listed = office.get("/ships")
+  at = if listed.text_at("ships.0.name") == name { 0 } else { 1 }
+  ship = "/ships/{listed.text_at("ships.{at}.id")}"
+  ids = ["three", "four", "five", "six", "seven"].map(each => replacement(office, "{name}-{each}"))
+
+  expect office.put("{ship}/beds", `{"beds":6}`).status() == 200
+  expect office.post("{ship}/calls/suez/arrival", "").status() == 200
+  for (post, id) in [("mate", ids[0]), ("cook", ids[1])] {
+    booking = json.object().put("replacement", id).put("joins", "suez").put("leaves", "suez")
+    expect office.put("{ship}/posts/{post}/relief", booking.finish()).status() == 200
+    expect office.post("{ship}/posts/{post}/sign-on", "").status() == 200
+  }
+
+  move_clock(6h)
+  other = office.post("/ships", ship_json(ids[2], ids[3], ids[4])).text_at("id")
+  expect office.delete("/ships/{other}").status() == 204
+  customer
+}
+
 test "no sequence of requests breaks a rule, or gets a 500" (seed: request_search.Seed) {
   set_time_limit(5m)
-  request_search.run(with_server, seed, set_up_ship)
+  request_search.run(with_server, seed, set_up_search)
 }
