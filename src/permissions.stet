@@ -50,10 +50,12 @@ pub fn keeps_bookings(was: Ship, now: Ship) -> Bool {
       relief.replacement == booked.replacement
         and joins_as_booked
         and now.calls[relief.leaves].is_same_as(leaves)
-    } else if later.broken is some(broken) {
-      broken.replacement == booked.replacement and broken.joins == joins and broken.leaves == leaves
     } else {
-      is_sign_off(earlier, later)
+      is_reported = later.broken is some(broken)
+        and broken.replacement == booked.replacement
+        and broken.joins == joins
+        and broken.leaves == leaves
+      is_reported or is_sign_off(earlier, later)
     }
   })
 }

@@ -7,7 +7,7 @@ import ./names { Code }
 import ./planner
 import ./refusal { Refusal }
 import ./report { Due }
-import ./ship_changes { change_ship }
+import ./ship_changes { change_ship_as_officer }
 import ./ship_view { PostView }
 import ./state { database }
 
@@ -30,7 +30,7 @@ fn plan(officer: Staff<Text>, request: Request, id: Str, due: Due) -> Response {
     planner.plan(ship, state.people_for(ship), due_by, asked_at)
   })
 
-  database.write(request, caller, (state, tx) => {
+  database.write(request, officer, (state, tx) => {
     ship = ship_changes.apply(edit state, caller, id, tx.now, (ship, seafarers, now) => {
       found.book(edit ship, seafarers, now) catch _ { fail Refusal.plan_outdated }
     })
@@ -47,7 +47,7 @@ fn plan(officer: Staff<Text>, request: Request, id: Str, due: Due) -> Response {
 data Booking is Json { replacement: Text, joins: Code? = none, leaves: Code }
 
 fn book(officer: Staff<Text>, request: Request, id: Str, post: Str, booking: Booking) -> Response {
-  change_ship(http.caller_of_staff(officer), request, id, (ship, seafarers, now) => {
+  change_ship_as_officer(officer, request, id, (ship, seafarers, now) => {
     at = ship.post_position(post)
     joins = if booking.joins is some(call) { some(ship.call_position(call)) } else { none }
     ship.book(at, booking.replacement, joins, ship.call_position(booking.leaves), seafarers, now)
@@ -55,13 +55,13 @@ fn book(officer: Staff<Text>, request: Request, id: Str, post: Str, booking: Boo
 }
 
 fn cancel(officer: Staff<Text>, request: Request, id: Str, post: Str) -> Response {
-  change_ship(http.caller_of_staff(officer), request, id, (ship, _, _) => {
+  change_ship_as_officer(officer, request, id, (ship, _, _) => {
     ship.cancel(ship.post_position(post))
   })
 }
 
 fn call_off(officer: Staff<Text>, request: Request, id: Str, post: Str) -> Response {
-  change_ship(http.caller_of_staff(officer), request, id, (ship, seafarers, _) => {
+  change_ship_as_officer(officer, request, id, (ship, seafarers, _) => {
     ship.call_off(ship.post_position(post), seafarers)
   })
 }

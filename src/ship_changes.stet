@@ -1,6 +1,6 @@
 // The path that a route takes to change a ship.
 import time
-import server/http { Request, Response, SignedIn }
+import server/http { Request, Response, SignedIn, Staff }
 import ./access
 import ./refusal { Refusal }
 import ./seafarer { Seafarers }
@@ -17,6 +17,19 @@ pub fn change_ship(
 ) -> Response {
   database.write(request, caller, (state, tx) => {
     ship = apply(edit state, caller, id, tx.now, change)
+    http.json_of(200, ship_view.of_ship(state, id, ship))
+  })
+}
+
+// The same for a route that's only for crewing officers. It's how the proofs of `State.rules` know.
+pub fn change_ship_as_officer(
+  officer: Staff<Text>,
+  request: Request,
+  id: Str,
+  change: pure fn(edit Ship, Seafarers, Moment) fails Refusal,
+) -> Response {
+  database.write(request, officer, (state, tx) => {
+    ship = apply(edit state, http.caller_of_staff(officer), id, tx.now, change)
     http.json_of(200, ship_view.of_ship(state, id, ship))
   })
 }

@@ -10,7 +10,7 @@ import ./paging { PageWanted }
 import ./post { Contract, HandoverHours, Post }
 import ./refusal { Refusal }
 import ./ship { Beds, max_posts, Pair, Ship }
-import ./ship_changes { change_ship }
+import ./ship_changes { change_ship_as_officer }
 import ./ship_view { ShipView }
 import ./state { database, State }
 
@@ -111,7 +111,7 @@ fn remove(officer: Staff<Text>, request: Request, id: Str) -> Response {
 data NewBeds is Json { beds: Beds }
 
 fn set_beds(officer: Staff<Text>, request: Request, id: Str, new: NewBeds) -> Response {
-  change_ship(http.caller_of_staff(officer), request, id, (ship, seafarers, now) => {
+  change_ship_as_officer(officer, request, id, (ship, seafarers, now) => {
     ship.set_beds(new.beds, seafarers, now)
   })
 }
@@ -125,7 +125,7 @@ fn set_contract_limit(
   seafarer: Str,
   new: NewLimit,
 ) -> Response {
-  change_ship(http.caller_of_staff(officer), request, id, (ship, seafarers, now) => {
+  change_ship_as_officer(officer, request, id, (ship, seafarers, now) => {
     ship.set_contract_limit(seafarer, new.contract_ends, seafarers, now)
   })
 }

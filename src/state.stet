@@ -65,7 +65,9 @@ pub State is saved_state.Stored {
       was is some(earlier) and now is some(later) and permissions.keeps_papers(earlier, later)
     })
 
-    tx.guard_rule("only a crewing officer changes a seafarer's papers", papers_by_officer)
+    kept_papers_by_officer =
+      tx.keeps_rule("only a crewing officer changes a seafarer's papers", papers_by_officer)
+    proved require kept_papers_by_officer
 
     own_readiness = is_officer or seafarers.all_changes(before.seafarers, (id, was, now) => {
       is_used_up = was?.readiness is some(ready)
@@ -79,20 +81,25 @@ pub State is saved_state.Stored {
 
     particulars = is_officer
       or all_ship_edits(before, after, (was, now) => permissions.keeps_particulars(was, now))
-    tx.guard_rule(
+    kept_particulars = tx.keeps_rule(
       "only a crewing officer enters a ship, removes it or changes its beds",
       particulars,
     )
+    proved require kept_particulars
 
     contracts = is_officer or all_ship_edits(before, after, (was, now) => {
       permissions.keeps_contracts(was, now, seafarers, tx.now)
     })
 
-    tx.guard_rule("only a crewing officer changes a contract or calls off a handover", contracts)
+    kept_contracts =
+      tx.keeps_rule("only a crewing officer changes a contract or calls off a handover", contracts)
+    proved require kept_contracts
 
     bookings = is_officer
       or all_ship_edits(before, after, (was, now) => permissions.keeps_bookings(was, now))
-    tx.guard_rule("only a crewing officer books, moves or cancels a relief", bookings)
+    kept_bookings =
+      tx.keeps_rule("only a crewing officer books, moves or cancels a relief", bookings)
+    proved require kept_bookings
 
     voyage = is_officer
       or all_ship_edits(before, after, (was, now) => permissions.may_change(tx.user_id, was, now))
