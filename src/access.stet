@@ -1,6 +1,7 @@
 // Who may do what. A route that's only for crewing officers takes a `Staff` caller instead.
 import error
 import server/http { SignedIn }
+import server/saved_state { Tx }
 import ./seafarer { Seafarer }
 import ./ship { Ship }
 import ./state { officer_role, State }
@@ -9,7 +10,16 @@ import ./state { officer_role, State }
 pub fn seafarer(state: State, caller: SignedIn<Text>, id: Str) -> Seafarer {
   claim if succeeds { caller.id == id or caller.role >= officer_role }
 
-  if caller.id != id and caller.role < officer_role { fail error.not_found() }
+  seafarer_for(state, caller.id, caller.role, id)
+}
+
+// The same inside a change, for the user that `State.rules` will see.
+pub fn seafarer_to_change(state: State, tx: Tx, id: Str) -> Seafarer {
+  seafarer_for(state, tx.user_id, tx.role, id)
+}
+
+fn seafarer_for(state: State, user_id: Str, role: Int, id: Str) -> Seafarer {
+  if user_id != id and role < officer_role { fail error.not_found() }
   error.found(state.seafarers.get(id))
 }
 
@@ -17,7 +27,16 @@ pub fn seafarer(state: State, caller: SignedIn<Text>, id: Str) -> Seafarer {
 pub fn ship(state: State, caller: SignedIn<Text>, id: Str) -> Ship {
   claim if succeeds { caller.id == result.captain() or caller.role >= officer_role }
 
+  ship_for(state, caller.id, caller.role, id)
+}
+
+// The same inside a change, for the user that `State.rules` will see.
+pub fn ship_to_change(state: State, tx: Tx, id: Str) -> Ship {
+  ship_for(state, tx.user_id, tx.role, id)
+}
+
+fn ship_for(state: State, user_id: Str, role: Int, id: Str) -> Ship {
   found = error.found(state.ships.get(id))
-  if caller.id != found.captain() and caller.role < officer_role { fail error.not_found() }
+  if user_id != found.captain() and role < officer_role { fail error.not_found() }
   found
 }

@@ -31,7 +31,7 @@ fn plan(officer: Staff<Text>, request: Request, id: Str, due: Due) -> Response {
   })
 
   database.write(request, officer, (state, tx) => {
-    ship = ship_changes.apply(edit state, caller, id, tx.now, (ship, seafarers, now) => {
+    ship = ship_changes.apply(edit state, tx, id, (ship, seafarers, now) => {
       found.book(edit ship, seafarers, now) catch _ { fail Refusal.plan_outdated }
     })
 

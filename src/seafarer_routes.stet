@@ -178,7 +178,7 @@ fn set_readiness(
   readiness: Readiness?,
 ) -> Response {
   database.write(request, caller, (state, tx) => {
-    changed = Seafarer { ..access.seafarer(state, caller, id), readiness }
+    changed = Seafarer { ..access.seafarer_to_change(state, tx, id), readiness }
     save(edit state, id, changed, tx.now)
   })
 }

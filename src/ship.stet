@@ -5,6 +5,7 @@ part ship_lemmas
 import time { Date }
 import server/store
 import ./names { Name }
+import ./permissions
 import ./post { BrokenRelief, Contract, Post, Relief, Successor }
 import ./refusal { Refusal }
 import ./relief_rules { is_timely, is_workable }
@@ -507,6 +508,7 @@ pub fn Ship.wanting_relief(self, due_by: Date) -> List<Size> {
 pub fn Ship.recheck(edit self, seafarers: Seafarers, now: Moment) {
   claim @can_make_all(seafarers)
   claim carries_reliefs_over(old self, self, seafarers, now)
+  claim differ_only_in_reliefs(old @posts, @posts)
 
   released = @release_reliefs()
   @restore_reliefs(released, seafarers, now)
@@ -515,6 +517,7 @@ pub fn Ship.recheck(edit self, seafarers: Seafarers, now: Moment) {
 // Replaces all of the calls that the ship has yet to leave.
 pub fn Ship.revise(edit self, calls: Calls, seafarers: Seafarers, now: Moment) {
   claim if succeeds { @calls == calls and @can_make_all(seafarers) }
+  claim if succeeds { permissions.keeps_bookings(old self, self) }
   claim if succeeds { carries_reliefs_over(old self, self, seafarers, now) }
   claim if fails { identical(self, old self) }
   claim succeeds

@@ -1,6 +1,7 @@
 // The path that a route takes to change a ship.
 import time
 import server/http { Request, Response, SignedIn, Staff }
+import server/saved_state { Tx }
 import ./access
 import ./refusal { Refusal }
 import ./seafarer { Seafarers }
@@ -16,7 +17,7 @@ pub fn change_ship(
   change: pure fn(edit Ship, Seafarers, Moment) fails Refusal,
 ) -> Response {
   database.write(request, caller, (state, tx) => {
-    ship = apply(edit state, caller, id, tx.now, change)
+    ship = apply(edit state, tx, id, change)
     http.json_of(200, ship_view.of_ship(state, id, ship))
   })
 }
@@ -29,7 +30,7 @@ pub fn change_ship_as_officer(
   change: pure fn(edit Ship, Seafarers, Moment) fails Refusal,
 ) -> Response {
   database.write(request, officer, (state, tx) => {
-    ship = apply(edit state, http.caller_of_staff(officer), id, tx.now, change)
+    ship = apply(edit state, tx, id, change)
     http.json_of(200, ship_view.of_ship(state, id, ship))
   })
 }
@@ -37,20 +38,19 @@ pub fn change_ship_as_officer(
 // The same, inside a change that has a response of its own.
 pub fn apply(
   edit state: State,
-  caller: SignedIn<Text>,
+  tx: Tx,
   id: Str,
-  now: Moment,
   change: pure fn(edit Ship, Seafarers, Moment) fails Refusal,
 ) -> Ship {
-  var ship = access.ship(state, caller, id)
+  var ship = access.ship_to_change(state, tx, id)
   was_aboard = ship.people_aboard()
-  change(edit ship, state.seafarers, now) catch refusal { fail refusal.error() }
+  change(edit ship, state.seafarers, tx.now) catch refusal { fail refusal.error() }
   if state.ships.has_conflict(id, ship) { fail Refusal.already_assigned.error() }
   state.ships.put(id, ship)
 
   is_aboard = Set.of(ship.people_aboard())
   for person in was_aboard {
-    if not is_aboard.has(person) { send_home(edit state, person, now) }
+    if not is_aboard.has(person) { send_home(edit state, person, tx.now) }
   }
 
   ship

@@ -17,8 +17,24 @@ pub data ShipIndexes {
 pub ShipIndexes is store.Indexes<Text, Ship> {
   // The key is unique, so no change can put someone on two ships.
   fn add_keys(edit self, _id: Text, ship: Ship) {
-    for id in ship.people() { @seafarer.add_unique(id) }
+    claim every id: Text {
+      @seafarer.has(id) == ((old @seafarer).has(id) or ship.people().has(id))
+    }
+
+    spec var done = 0
+    for id in ship.people() {
+      invariant every other: Text {
+        @seafarer.has(other) == ((old @seafarer).has(other) or ship.people()[..done].has(other))
+      }
+
+      @seafarer.add_unique(id)
+      spec done += 1
+    }
+
+    spec added = @seafarer
     for post in ship.posts {
+      invariant identical(@seafarer, added)
+
       if post.broken is some(broken) { @released.add(broken.replacement) }
     }
   }
@@ -103,10 +119,11 @@ pub State is saved_state.Stored {
 
     voyage = is_officer
       or all_ship_edits(before, after, (was, now) => permissions.may_change(tx.user_id, was, now))
-    tx.guard_rule(
+    kept_voyage = tx.keeps_rule(
       "only a crewing officer or the captain revises a voyage or records its events",
       voyage,
     )
+    proved require kept_voyage
 
     // A relief depends on three rows, so this looks from both sides.
     still_workable = ships.all_changes(before.ships, (_, _, now) => {
