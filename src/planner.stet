@@ -25,6 +25,11 @@ pub const usual_steps = 200_000
 
 // Fails if the ship has changed since, so that some of the plan no longer suits it.
 pub fn Plan.book(self, edit ship: Ship, seafarers: Seafarers, now: Moment) {
+  // A relief that's booked already is never moved.
+  claim ship.posts.size == (old ship).posts.size and every at in 0..ship.posts.size {
+    if (old ship).posts[at].relief is some(booked) { ship.posts[at].relief == booked }
+  }
+
   for Pairing { at, holder, relief } in @pairings {
     is_unchanged = ship.posts[at].relief is none and ship.posts[at].holder.seafarer == holder
     if not is_unchanged { fail Refusal.plan_outdated }

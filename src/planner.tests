@@ -111,3 +111,16 @@ test "a handover that's under way is stretched if its partner can only leave at 
   world.ship.revise(calls, world.seafarers, world.now)
   expect world.pairings() == ["master ann aboard colombo-2", "mate bo suez suez"]
 }
+
+test "a plan is out of date once its post has been booked by hand, or has a new holder" {
+  var world = World([sample_post("mate", 6, 25)], ["ann", "bo"])
+  found = world.plan()
+  world.ship.book(0, "bo", 0, 0, world.seafarers, world.now)
+  if each(false, true) {
+    world.ship.arrive("rotterdam")
+    world.ship.sign_on(0, world.seafarers, moment(2, 8))
+    world.ship.sign_off(0, world.seafarers, moment(2, 14))
+  }
+
+  expect found.book(edit world.ship, world.seafarers, world.now) fails :plan_outdated
+}

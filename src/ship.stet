@@ -161,6 +161,10 @@ pub fn Ship.captain(self) -> Str { @posts[@captain_post].holder.seafarer }
 
 // Everyone who's aboard or booked to join.
 pub fn Ship.people(self) -> List<Text> {
+  claim every id: Text {
+    result.has(id) == any post in @posts { post.holder.seafarer == id or newcomer(post) == id }
+  }
+
   @posts.map(post => post.holder.seafarer) + @posts.filter_map(post => post.incoming())
 }
 
@@ -173,6 +177,12 @@ pub fn Ship.call_position(self, id: Str) -> Size {
 }
 
 pub fn Ship.people_aboard(self) -> List<Text> {
+  claim every id: Text {
+    result.has(id) == any post in @posts {
+      post.holder.seafarer == id or post.successor?.contract.seafarer == id
+    }
+  }
+
   @posts.map(post => post.holder.seafarer)
     + @posts.filter_map(post => post.successor?.contract.seafarer)
 }
@@ -268,6 +278,8 @@ spec fn Ship.can_make_all(self, seafarers: Seafarers) -> Bool {
 }
 
 pub fn Ship.has_unworkable_relief(self, seafarers: Seafarers) -> Bool {
+  claim result == not @can_make_all(seafarers)
+
   @posts.any(post => {
     relief = post.relief else return false
     holder = seafarers.get(post.holder.seafarer) else return true
@@ -497,6 +509,16 @@ pub fn Ship.horizon(self, now: Moment) -> Date {
 
 // The posts that have no relief booked and need one, most urgent first.
 pub fn Ship.wanting_relief(self, due_by: Date) -> List<Size> {
+  // **Nobody is overlooked.** Reports and plans start from this list.
+  claim every at in 0..@posts.size {
+    post = @posts[at]
+    result.has(at)
+      == (post.relief is none
+        and (post.broken is not none or post.successor is not none or post.holder.ends <= due_by))
+  }
+
+  claim every i in 1..result.size { is_more_urgent(@posts, result[i - 1], result[i]) }
+
   @by_urgency().filter(at => {
     post = @posts[at]
     is_due = post.holder.ends <= due_by or post.broken is not none or post.successor is not none
