@@ -40,3 +40,33 @@ fn ship_for(state: State, user_id: Str, role: Int, id: Str) -> Ship {
   if user_id != found.captain() and role < officer_role { fail error.not_found() }
   found
 }
+
+// **A refusal gives nothing away.** Someone who may not see a record or a ship gets the same answer
+// as for one that doesn't exist. Nothing calls these two, which are only here to be proved.
+pub fn hides_record(edit state: State, caller: SignedIn<Text>, id: Str) -> ProofOnly<Bool>
+    fails nothing {
+  claim result
+
+  if caller.id == id or caller.role >= officer_role { return proof_only(true) }
+  present = refusal(() => seafarer(state, caller, id))
+  state.seafarers.remove(id)
+  absent = refusal(() => seafarer(state, caller, id))
+  proof_only(present is not none and identical(present, absent))
+}
+
+pub fn hides_ship(edit state: State, caller: SignedIn<Text>, id: Str) -> ProofOnly<Bool>
+    fails nothing {
+  claim result
+
+  is_captain = state.ships.get(id) is some(found) and found.captain() == caller.id
+  if is_captain or caller.role >= officer_role { return proof_only(true) }
+  present = refusal(() => ship(state, caller, id))
+  state.ships.remove(id)
+  absent = refusal(() => ship(state, caller, id))
+  proof_only(present is not none and identical(present, absent))
+}
+
+fn refusal<T>(look_up: fn() -> T fails error.Error) -> error.Error? {
+  _ = look_up() catch failure { return failure }
+  none
+}

@@ -6,6 +6,7 @@ import server/request_search
 import server/scenarios {
   Reply, TestClient, anonymous, as_user, checkpoint, kill, move_clock, start,
 }
+import server/two_worlds
 import ./samples { call, moment }
 import ./voyage { Call }
 
@@ -820,6 +821,40 @@ test "old data opens, and a pair that it has booked in one visit has one relief 
     expect ship.json_at("posts.1.relief") == "null"
     expect relief_at(ship, "posts.1.broken") == "bo rtm-1 rtm-1"
     expect ship.text_at("posts.1.broken.reason") == "protected_pair"
+  })
+}
+
+test "no reply tells a seafarer about someone else's record" {
+  set_time_limit(5m)
+  two_worlds.run(with_server, worlds => {
+    tern = fleet()
+    (ann, bo) = (sailor(tern.office, "ann"), sailor(tern.office, "bo"))
+    _ = worlds.secretly(
+      owner: ann.client,
+      outsiders: [bo.client, tern.cook.client, anonymous()],
+      () => {
+        expect tern.office.patch("/seafarers/{ann.id}", `{"tour_days":45}`).status() == 200
+        ann.client.put("/seafarers/{ann.id}/readiness", `{"from":"2027-03-05"}`)
+      },
+    )
+  })
+}
+
+test "no reply tells a seafarer about a relief that they have no part in" {
+  set_time_limit(5m)
+  two_worlds.run(with_server, worlds => {
+    tern = fleet()
+    (ann, bo) = (replacement(tern.office, "ann"), sailor(tern.office, "bo"))
+    _ = worlds.secretly(
+      owner: tern.master.client,
+      outsiders: [bo.client, tern.cook.client, anonymous()],
+      () => tern.book("mate", ann, "rotterdam", "rotterdam"),
+    )
+
+    expect tern.record("calls/rotterdam/arrival") == "ok"
+    for outsider in [bo.client, tern.cook.client] {
+      for step in ["sign-on", "sign-off"] { _ = outsider.post("{tern.ship}/posts/mate/{step}", "") }
+    }
   })
 }
 
