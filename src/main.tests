@@ -103,6 +103,9 @@ test "only a crewing officer changes papers, and those that aren't sent stay" {
     expect office.patch(path, `{"ports":["suez"]}`).status() == 200
     expect ann.client.get(path).json_at("ports") == `["suez"]`
     expect ann.client.get(path).int_at("tour_days") == 90
+    changed = office.patch(path, `{"name":"Ann Lee","tour_days":30}`)
+    expect changed.text_at("name") == "Ann Lee" and changed.int_at("tour_days") == 30
+    expect changed.json_at("ports") == `["suez"]`
   })
 }
 
@@ -191,6 +194,25 @@ test "a ship is entered with a different holder for each post, and a bed for eac
   })
 }
 
+test "a ship is saved with its captain's post, and every pair and certificate that was entered" {
+  with_server(() => {
+    office = log_in("office")
+    (max, mia, cal) = (sailor(office, "max"), sailor(office, "mia"), sailor(office, "cal"))
+    body = ship_json(max.id, mia.id, cal.id)
+      .replace(`"captain_post": "master"`, `"captain_post": "mate"`)
+      .replace(`[["master", "mate"]]`, `[["master", "mate"], ["cook", "mate"]]`)
+      .replace(`["deck"]`, `["deck","tanker"]`)
+    ship = "/ships/{office.post("/ships", body).text_at("id")}"
+    expect max.client.get(ship).status() == 404
+    saved = mia.client.get(ship)
+    expect saved.text_at("captain_post") == "mate" and saved.int_at("beds") == 4
+    expect saved.json_at("protected_pairs") == `[["master","mate"],["cook","mate"]]`
+    expect saved.json_at("posts.2.certificates") == `["deck","tanker"]`
+    expect saved.int_at("posts.2.handover_hours") == 2
+    expect saved.text_at("posts.2.holder.contract_ends") == "2027-09-01"
+  })
+}
+
 test "the captain revises the voyage, whose calls have to be in order" {
   with_server(() => {
     Fleet { master, mate, ship, .. } = fleet()
@@ -198,6 +220,8 @@ test "the captain revises the voyage, whose calls have to be in order" {
     expect mate.client.put(path, voyage([suez])).status() == 404
     expect master.client.put(path, voyage([suez, rotterdam])).status() == 400
     expect master.client.put(path, voyage([suez, ("suez", 11)])).status() == 400
+    expect master.client.put(path, voyage([suez, colombo]).replace("10T20", "20T09")).status()
+      == 400
     expect master.client.put(path, voyage([suez]).replace("T20", "T08")).status() == 400
     expect master.client.put(path, voyage([suez, colombo])).status() == 200
     expect master.client.get(ship).text_at("calls.0.port") == "suez"
@@ -235,6 +259,7 @@ test "a relief is booked with its handover, and holds its replacement until it's
     ann = replacement(tern.office, "ann")
     expect tern.book("master", ann, "suez", "suez").text_at("error") == "handover_too_short"
     booked = tern.book("master", ann, "suez", "colombo")
+    expect booked.text_at("posts.0.relief.handover_starts") == "2027-03-10T08:00:00.000Z"
     expect booked.text_at("posts.0.relief.handover_ends") == "2027-03-11T08:00:00.000Z"
     expect booked.text_at("posts.0.relief.holder_leaves_on") == "2027-03-20"
 
@@ -671,6 +696,21 @@ test "a ship with no reliefs booked can be removed, which frees its crew" {
     expect tern.office.post("/ships", ship_json(tern.master.id, tern.mate.id, tern.cook.id))
         .status()
       == 201
+  })
+}
+
+test "a handover that has broken is still shown to its replacement, and still holds the ship" {
+  with_server(() => {
+    tern = fleet()
+    ann = replacement(tern.office, "ann")
+    tern.start_handover(ann)
+
+    // Another port under the same id is another call.
+    _ = tern.enter([call("rotterdam", 2), Call { ..call("suez", 20), id: "colombo" }])
+    own = tern.office.get("/seafarers/{ann}/posts")
+    expect own.text_at("posts.0.post.broken.reason") == "call_dropped"
+    expect own.text_at("posts.0.post.successor.contract_ends") == "2027-05-31"
+    expect tern.office.delete(tern.ship).text_at("error") == "has_reliefs"
   })
 }
 
