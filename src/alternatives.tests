@@ -1,4 +1,5 @@
 import ./samples { able_seafarer, call, march, moment, ports, sample_post, World }
+import ./voyage { Call }
 
 // Each relief as "replacement joins leaves".
 fn described(ship: Ship, reliefs: [Relief]) -> List<Text> {
@@ -62,6 +63,10 @@ test "with the replacement aboard, the alternatives are the last calls at which 
   world.ship.arrive("rotterdam")
   world.ship.sign_on(0, world.seafarers, moment(2, 9))
   expect last_workable(world, 0) == ["ann aboard colombo", "ann aboard suez"]
+
+  later = [12, 14, 16, 18].map(day => Call { ..call("suez", day), id: "suez-{day}" })
+  world.ship.revise([call("rotterdam", 2)] + later, world.seafarers, world.now)
+  expect last_workable(world, 0) == [18, 16, 14].map(day => "ann aboard suez-{day}")
 }
 
 test "a handover that's under way can't be stretched into a bed that's booked for another" {

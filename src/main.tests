@@ -563,6 +563,7 @@ test "a revision reports the broken relief, with the last alternatives that can 
     expect report.int_at("broken.size") == 1
     expect report.text_at("broken.0.broken.reason") == "past_contract_limit"
     expect report.int_at("broken.0.alternatives.size") == 1
+    expect report.json_at("broken.0.if_extended") == "null"
     expect report.text_at("broken.0.alternatives.0.joins.id") == "rotterdam"
     expect report.text_at("broken.0.alternatives.0.leaves.id") == "suez"
     expect report.int_at("unbooked.size") == 1 and report.text_at("unbooked.0.post") == "mate"
@@ -572,6 +573,54 @@ test "a revision reports the broken relief, with the last alternatives that can 
     expect tern.office.get("{tern.ship}/report").body == report.body
     expect tern.book("master", ann, "rotterdam", "suez").status() == 200
     expect tern.office.get("{tern.ship}/report").int_at("broken.size") == 0
+  })
+}
+
+test "a revision reports every relief that it breaks, most urgent first" {
+  with_server(() => {
+    tern = fleet()
+    for (post, joins, leaves) in [
+      ("cook", "rotterdam", "rotterdam"),
+      ("master", "suez", "colombo"),
+      ("mate", "singapore", "singapore"),
+    ] {
+      expect tern.book(post, replacement(tern.office, "new-{post}"), joins, leaves).status() == 200
+    }
+
+    report = tern.revise([])
+    expect report.int_at("broken.size") == 3
+    expect [0, 1, 2].map(at => report.text_at("broken.{at}.post")).join(" ") == "master mate cook"
+  })
+}
+
+test "a contract is due if it ends by the voyage's last day, or by today if that's later" {
+  with_server(() => {
+    tern = fleet()
+    expect tern.enter([Call { ..call("suez", 10), departs: moment(24, 23) }])
+        .int_at("unbooked.size")
+      == 0
+    expect tern.enter([Call { ..call("suez", 10), departs: moment(25, 0) }]).int_at("unbooked.size")
+      == 1
+    set_clock(28, 0)
+    expect log_in("office").get("{tern.ship}/report").int_at("unbooked.size") == 2
+  })
+}
+
+test "nobody who's aboard another ship, or booked for one, is offered or planned" {
+  with_server(() => {
+    tern = fleet()
+    ids = ["ann", "bo", "cy", "di"].map(name => replacement(tern.office, name))
+    id = tern.office.post("/ships", ship_json(ids[0], ids[1], ids[2])).text_at("id")
+    other = Fleet { ..tern, ship: "/ships/{id}" }
+    _ = other.enter([at_suez])
+    expect other.book("cook", ids[3], "suez", "suez").status() == 200
+    expect tern.office.get("{tern.ship}/posts/master/alternatives").int_at("alternatives.size") == 0
+    expect tern.office.post("{tern.ship}/plan", "").json_at("unbooked") == `["master"]`
+
+    // A relief that breaks sets its replacement free.
+    _ = other.enter([])
+    expect relief_at(tern.office.post("{tern.ship}/plan", ""), "booked.0.relief")
+      == "di suez colombo"
   })
 }
 
@@ -636,6 +685,7 @@ test "a plan books everyone who's due, and leaves alone what's booked" {
 
     again = tern.office.post("{tern.ship}/plan?due_by=2027-09-01", "")
     expect again.int_at("booked.size") == 0 and again.json_at("unbooked") == `["cook"]`
+    expect again.json_at("undecided") == "[]"
     _ = replacement(tern.office, "cy")
     expect tern.office.post("{tern.ship}/plan?due_by=2027-09-01", "")
         .text_at("booked.0.relief.leaves.id")

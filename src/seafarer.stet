@@ -53,6 +53,13 @@ pub fn Seafarer.go_home(edit self, today: Date) {
 
 // The last day number on which they hold all of these, or none if they lack one.
 pub fn Seafarer.certified_until(self, kinds: [Code]) -> Int? {
+  claim (result is none) == kinds.any(kind => not @certificates.has(kind))
+  claim every day: Date {
+    if result is some(last) {
+      (day.day_number() <= last) == @is_certified(kinds, day.day_number())
+    }
+  }
+
   var last_day = Int.max_value()
   for kind in kinds {
     expires = try @certificates.get(kind)
