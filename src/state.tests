@@ -2,6 +2,7 @@
 // would notice if a rule were weakened or removed.
 import ./samples { march, moment, ports, sample_post, World }
 import ./seafarer { Readiness }
+import ./ship { Pair }
 
 // The ship is in Rotterdam, and the master is its captain. Ann is booked to relieve the mate at
 // Suez, Cy has come aboard to relieve the cook here, and Di is booked to join here for the bosun.
@@ -150,6 +151,32 @@ test "only a crewing officer or the captain revises the voyage, or records what 
   expect who_may((state, ship) => ship.sign_off(2, state.seafarers, now)) == both
 }
 
+test "only a crewing officer or the captain records an arrival" {
+  var world = in_rotterdam()
+  world.ship.depart("rotterdam", world.seafarers, now)
+  expect users.filter(user => is_allowed_in(copy world, user, (_, ship) => ship.arrive("suez")))
+    == ["office", "master"]
+}
+
+test "the captain can't swap the ship for one with other particulars" {
+  var world = World([sample_post("master", 6, 25), sample_post("mate", 6, 25)], [])
+  var name = "Tern", posts = copy world.ship.posts, captain_post: Size = 0, pairs = List<Pair>()
+  change = each("none", "name", "captain", "pairs", "posts", "code", "certificates", "handover")
+  match change {
+    "name" => name = "Gull"
+    "captain" => captain_post = 1
+    "pairs" => pairs.push(Pair { first: 0, second: 1 })
+    "posts" => posts.truncate(1)
+    "code" => posts[1].code = "bosun"
+    "certificates" => posts[1].certificates = []
+    "handover" => posts[1].handover_hours = 1
+    else => {}
+  }
+
+  swapped = Ship(name, world.ship.beds, posts, captain_post, pairs)
+  expect is_allowed_in(world, "master", (_, ship) => ship = swapped) == (change == "none")
+}
+
 test "a ship's own people may have its reliefs checked again, which can break one" {
   expect who_may((state, ship) => ship.recheck(state.seafarers, moment(10, 21)))
     == ["office", "master", "mate", "ann"]
@@ -162,4 +189,11 @@ test "a record can't change under a booked relief without breaking it" {
     state.edit_record(id, one => one.ports = ports([]))
     ship.recheck(state.seafarers, now)
   })
+}
+
+test "a relief can't be booked against a record that isn't the saved one" {
+  var world = in_rotterdam()
+  claimed = copy world.seafarers
+  world.make_ready("bo", 25)
+  expect not is_allowed_in(world, "office", (_, ship) => ship.book(0, "bo", 2, 2, claimed, now))
 }
