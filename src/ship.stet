@@ -400,8 +400,6 @@ fn Ship.restore_reliefs(edit self, released: [Size], seafarers: Seafarers, now: 
 
   order = @by_urgency()
   for done, at in order {
-    invariant identical(self, Ship { ..old self, posts: @posts })
-    invariant differ_only_in_reliefs(old @posts, @posts)
     invariant @can_make_all(seafarers)
     invariant every other in 0..@posts.size {
       @has_restored(
@@ -419,19 +417,7 @@ fn Ship.restore_reliefs(edit self, released: [Size], seafarers: Seafarers, now: 
     }
 
     if released.has(at) { @restore(at, seafarers, now) }
-    prove every other in 0..@posts.size {
-      if order[..done].has(other)
-          and (old @posts)[other].broken is some(broken)
-          and released.has(other) {
-        is_settled(self, other, booking_in(broken), seafarers, now)
-      }
-    } by {
-      if order[..done].has(other)
-          and (old @posts)[other].broken is some(broken)
-          and released.has(other) {
-        stays_settled(before, self, other, at, booking_in(broken), seafarers, now)
-      }
-    }
+    proof more_urgent_stay_settled(before, self, at, seafarers, now)
   }
 }
 

@@ -38,6 +38,7 @@ pub proof fn nothing_breaks_if_all_fit(
     }
   }
 
+  // With those all kept, the others have at least the room that they have in `ideal`.
   prove every at in 0..ship.posts.size { ship.posts[at].relief == ideal.posts[at].relief } by {
     if ideal.posts[at].relief is some(relief) { has_room_among_fewer(ship, ideal, at, relief) }
   }
@@ -89,13 +90,11 @@ proof fn room_ignores_reports(
   claim has_room_in(ship, some_posts, at, relief) == has_room_in(ship, others, at, relief)
 }
 
-// What becomes of a less urgent relief makes no difference to one that's settled.
-proof fn stays_settled(
+// What becomes of one post's relief makes no difference to those that are more urgent.
+proof fn more_urgent_stay_settled(
   before: Ship,
   after: Ship,
-  at: Int,
   later: Int,
-  booking: Booking,
   seafarers: Seafarers,
   now: Moment,
 ) {
@@ -105,9 +104,18 @@ proof fn stays_settled(
     i == later or identical(before.posts[i], after.posts[i])
   }
 
-  require is_more_urgent(before.posts, at, later)
-  require is_settled(before, at, booking, seafarers, now)
-  claim is_settled(after, at, booking, seafarers, now)
+  claim every at in 0..before.posts.size {
+    every booking: Booking {
+      if is_more_urgent(before.posts, at, later)
+          and is_settled(before, at, booking, seafarers, now) {
+        is_settled(after, at, booking, seafarers, now)
+      }
+    }
+  }
 
-  prove identical(with_reliefs_before(before.posts, at), with_reliefs_before(after.posts, at))
+  prove every at in 0..before.posts.size {
+    if is_more_urgent(before.posts, at, later) {
+      identical(with_reliefs_before(before.posts, at), with_reliefs_before(after.posts, at))
+    }
+  }
 }

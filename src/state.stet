@@ -31,10 +31,7 @@ pub ShipIndexes is store.Indexes<Text, Ship> {
       spec done += 1
     }
 
-    spec added = @seafarer
     for post in ship.posts {
-      invariant identical(@seafarer, added)
-
       if post.broken is some(broken) { @released.add(broken.replacement) }
     }
   }
