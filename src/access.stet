@@ -15,6 +15,8 @@ pub fn seafarer(state: State, caller: SignedIn<Text>, id: Str) -> Seafarer {
 
 // The same inside a change, for the user that `State.rules` will see.
 pub fn seafarer_to_change(state: State, tx: Tx, id: Str) -> Seafarer {
+  claim if succeeds { tx.user_id == id or tx.role >= officer_role }
+
   seafarer_for(state, tx.user_id, tx.role, id)
 }
 
@@ -32,6 +34,8 @@ pub fn ship(state: State, caller: SignedIn<Text>, id: Str) -> Ship {
 
 // The same inside a change, for the user that `State.rules` will see.
 pub fn ship_to_change(state: State, tx: Tx, id: Str) -> Ship {
+  claim if succeeds { tx.user_id == result.captain() or tx.role >= officer_role }
+
   ship_for(state, tx.user_id, tx.role, id)
 }
 
