@@ -14,11 +14,14 @@
 3. Two officers of a protected pair are never booked to leave, and never sign off, in one visit to
    a port. A pair is two posts, so the protection passes to their replacements.
 4. Nobody goes home until the ship is in a port that they may use, and their replacement is aboard
-   and has had the whole handover.
+   and has had the whole handover. A handover is only called off in a port that the replacement may
+   use, at a call that allows a crew change.
 5. No booked relief keeps someone past their contract limit, or brings a replacement who isn't
    ready, certified and permitted in that port.
-6. A relief that stops being workable is reported as broken, and never dropped silently.
-7. Only a crewing officer books reliefs, and only they or the ship's own captain revise a voyage.
+6. A relief that still works is kept through every change. One that stops being workable is reported
+   as broken, and never dropped silently.
+7. Only a crewing officer books, moves or cancels reliefs, or changes papers, beds or contract
+   limits. Only they or the ship's own captain revise a voyage, or record what happens on it.
 8. No extension would get the holder home on an earlier day than the one that the report shows.
 
 ## Other rules
@@ -33,6 +36,8 @@
   for the officer to shorten the contract.
 - A post has one relief at a time. Someone who's aboard can't be booked until they've gone home,
   and going home clears any readiness that has already begun.
+- Removing a ship counts as its whole crew going home, wherever it is. It's refused while a relief
+  is booked or a replacement is aboard.
 - A relief takes a spare bed for the whole of the calls at which it begins and ends. So two
   handovers at one call need two beds, and a ship with no spare bed can't relieve anyone.
 - An officer who has signed off counts for the rest of the visit, even at a call that's entered
@@ -55,7 +60,7 @@
 - If a relief breaks with the replacement aboard, the holder stays responsible and both keep their
   beds, which may break other reliefs. It can be booked again or called off, but not canceled.
 - When reliefs compete for a bed, or a pair's come into one visit, handovers under way come first,
-  and then the contracts that end first.
+  then the contracts that end first, and then the post that was entered first.
 - A post is due if its contract ends by `due_by`, or its relief has broken. That day is the voyage's
   last by default, or today if that's later, so pass a later one to look past the known calls.
 - Alternatives are the last three calls at which someone can join, with up to three people each.

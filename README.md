@@ -76,32 +76,64 @@ is `{"error", "message"}`, and src/refusal.stet lists the codes that come with a
 | `POST /ships/:id/posts/:post/call-off` | | The replacement goes ashore again, and the holder stays |
 
 ## What's proved
-These are claims in src/ship.stet, in the terms of src/ship_rules.stet and src/relief_rules.stet.
+These are claims in src/ship.stet, in the terms of src/ship_rules.stet, src/relief_rules.stet and
+src/revision_rules.stet.
 - Each post has one holder, who only changes at a sign-off. Nobody is in two posts of one ship.
 - The people aboard, and those booked to be, never outnumber the beds at any call.
 - Two officers of a protected pair are never booked to leave in one visit. Once one has signed off,
   the other is neither booked to leave nor signs off in that visit, even after the ship has left the
   call. That goes by the voyage as it stands, and NOTES.md says what a later revision can do.
+- A replacement only signs on at the call that's booked, on a day when they're ready. Their contract
+  ends one tour after that day, and a contract's limit only moves when it's set.
 - A holder only signs off in a port that they may use, to a replacement who has been aboard for the
-  whole handover.
+  whole handover. A handover is only called off in a port that the replacement may use. Both need a
+  call that allows a crew change.
 - Every booked relief has time for its handover, within the holder's contract limit. When it's
   booked, and after each revision, both people may use their ports, and the replacement is ready and
   certified.
-- A ship accepts any relief that would break none of those rules.
+- A ship accepts any relief or call-off that would break none of those rules, and any such sign-off
+  at the call that's booked. It accepts a sign-on there if the relief would work, starting then.
+- After a revision, a departure, or a change of beds, contract or record, a relief stands with the
+  same replacement at the same calls, exactly if it still works and the more urgent ones leave room
+  for it. Otherwise it's on record as broken, as it was booked. So nothing breaks if the ship could
+  have kept them all.
 - A post that has a relief keeps one on record, booked or broken, until it's made or given up.
+- A departure takes just that call off the voyage, and is never refused for a booking's sake.
+- The list of posts that reports and plans start from has every post that's broken or due, most
+  urgent first. A plan never moves a relief that's booked.
 - A ship that was saved before visits were counted is upgraded to one that keeps the rules on
   posts, beds and pairs, with the same holders and every relief still on record.
 
+These are proved for every route, in src/state.stet and src/permissions.stet, and are checked on
+every save too.
+- Only a crewing officer changes papers, enters or removes a ship, changes its beds or a contract
+  limit, or books, moves, cancels or calls off a relief.
+- Only they or the ship's captain revise its voyage, or record an arrival, a departure, a sign-on or
+  a sign-off.
+
+It's also proved that going home clears just the readiness that has begun (src/seafarer.stet), and
+that looking up a record or a ship that you may not see gets the same refusal as one that doesn't
+exist (src/access.stet).
+
+The proofs stop at the stored rows. They don't say that a route passes on what was asked, or that a
+reply shows what was saved. They trust the store, and say nothing of a request that panics.
+
 ## What's checked on every save
-Nobody is on two ships. A change to a seafarer's record leaves no unworkable relief booked. Only a
-crewing officer changes papers or books someone, and only they or the captain change a voyage.
+Nobody is on two ships. No save leaves an unworkable relief booked, even if it only changes a
+seafarer's record. Only a seafarer or a crewing officer changes their readiness, apart from what a
+sign-off uses up.
 
 ## What's only tested
-That a revision or an upgrade keeps each relief that still works, at the same calls, and which of a
-pair's it breaks. That the alternatives are the last ones, that `if_extended` is the shortest
-extension, and that a plan leaves out no post that it could have booked: those three are compared
-with trying everything, on small random ships. What replies show and to whom, and that races,
-crashes and a full disk lose nothing that was acknowledged.
+- That the alternatives are the last ones and who's offered first, that `if_extended` is the
+  shortest extension, and that a plan leaves out no post that it could have booked. Those are
+  compared with trying everything, on small random ships.
+- Which reason a refusal or a broken relief gives, and which reliefs an upgrade keeps.
+- That a sign-off, a call-off and removing a ship each count as going home.
+- That a ship and a seafarer's papers are saved as they were entered.
+- What replies show and to whom, and that none tells a seafarer who isn't a captain about someone
+  else's record, or a relief that they have no part in.
+- That races, crashes and a full disk lose nothing that was acknowledged, and that generated
+  sequences of requests, sign-offs among them, break no rule.
 
 test/largest.stet runs the largest ship. With 5,000 seafarers ashore, its slowest request took
 about 3 seconds.
