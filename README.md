@@ -136,4 +136,4 @@ sign-off uses up.
   sequences of requests, sign-offs among them, break no rule.
 
 test/largest.stet runs the largest ship. With 5,000 seafarers ashore, its slowest request took
-about 3 seconds.
+about 4 seconds.
