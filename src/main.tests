@@ -897,6 +897,31 @@ test "an officer who has signed off counts for the whole visit, even at a call t
   })
 }
 
+test "a revision can't put a call that's over back before the last one that the ship left" {
+  with_server(() => {
+    (tern, ann, bo) = two_terminals()
+    expect tern.book("master", ann, "rtm-1", "rtm-1").status() == 200
+    set_clock(20, 6)
+    for step in ["calls/suez/arrival", "calls/suez/departure", "calls/rtm-1/arrival"] {
+      expect tern.record(step) == "ok"
+    }
+
+    expect tern.record("posts/master/sign-on") == "ok"
+    move_clock(4h)
+    expect tern.record("posts/master/sign-off") == "ok"
+    expect tern.office.post("{tern.ship}/calls/rtm-1/departure", "").status() == 200
+
+    whole = "\{\"calls\": {json.encode([at_suez, rtm_1, rtm_2, hamburg])}}"
+    resent = tern.office.put("{tern.ship}/voyage", whole)
+    expect tern.book("mate", bo, "rtm-2", "rtm-2").status() == 409
+    expect resent.text_at("error") == "call_is_over"
+
+    // The last call may come back, as when its departure was recorded by mistake.
+    _ = tern.enter([rtm_1, rtm_2, hamburg])
+    expect tern.book("mate", bo, "rtm-2", "rtm-2").text_at("error") == "protected_pair"
+  })
+}
+
 // The data folder of a release that kept pairs apart by the call. Its ship is like that of
 // `two_terminals`, with the master's relief booked at rtm-2 and the mate's at rtm-1.
 const saved_by_call: [(Str, [u8])] = embed "../test/saved_by_call/"
