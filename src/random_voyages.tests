@@ -224,6 +224,32 @@ test "a pair never leaves in one visit, and nothing else is closed to them" (see
   })
 }
 
+test "no voyage that's sent again from an earlier call opens a visit to a pair" (seed: u64) {
+  var log = Logbook {}
+  sail(seed, 60, (before, World { ship, seafarers, now }) => {
+    log.record(before.ship, ship)
+    left = List.filled_by(log.left.size, number => Call { ..log.left[number], id: "left-{number}" })
+    for from in 0..left.size {
+      var resent = copy ship
+      resent.revise(left[from..] + ship.calls, seafarers, now) catch _ { continue }
+      for call in 0..ship.calls.size {
+        for at in 0..ship.posts.size {
+          expect resent.partner_leaves_in_visit(at, left.size - from + call)
+            or not log.has_partner_gone(ship, at, call)
+        }
+      }
+    }
+  })
+}
+
+// Whether a partner of that post has gone home in the visit that the ship's call is in.
+fn Logbook.has_partner_gone(self, ship: Ship, at: Size, call: Size) -> Bool {
+  visits = @visits(ship)
+  @sign_offs.any(((post, number)) => {
+    ship.partners(at).has(post) and visits[number] == visits[@left.size + call]
+  })
+}
+
 test "the rules on a save never refuse what a captain or the ship's people may do" (seed: u64) {
   var rng = random.new(seed)
   sail(seed, 40, (_, World { ship: was, seafarers, now }) => {
