@@ -49,7 +49,8 @@
 - The ship is where the captain last recorded it, and nobody signs on or off by the clock alone.
   But a handover can't be booked to start in the past.
 - A revision replaces every call that the ship hasn't left, and the last one saved wins. A call
-  whose id or port changes is a new call.
+  whose id or port changes is a new call. A revision is refused with `call_is_over` if it starts
+  with a call that's in the past, and that ended before the last one that the ship left began.
 - A change of voyage, papers, readiness, contract or beds is never refused for a booking's sake,
   and nor is a departure. The reliefs that no longer work break, and stay broken until an officer
   books again or cancels. A replacement who isn't aboard yet is then free for other posts.

@@ -922,6 +922,15 @@ test "a revision can't put a call that's over back before the last one that the 
   })
 }
 
+test "a ship that left a call ahead of its times can be given calls before those times" {
+  with_server(() => {
+    tern = fleet()
+    _ = tern.enter([call("colombo", 20)])
+    for step in ["arrival", "departure"] { expect tern.record("calls/colombo/{step}") == "ok" }
+    expect tern.revise([suez]).status() == 200
+  })
+}
+
 // The data folder of a release that kept pairs apart by the call. Its ship is like that of
 // `two_terminals`, with the master's relief booked at rtm-2 and the mate's at rtm-1.
 const saved_by_call: [(Str, [u8])] = embed "../test/saved_by_call/"

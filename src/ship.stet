@@ -529,16 +529,26 @@ pub fn Ship.revise(edit self, calls: Calls, seafarers: Seafarers, now: Moment) {
   claim if succeeds { carries_reliefs_over(old self, self, seafarers, now) }
   claim if fails { identical(self, old self) }
   claim succeeds
-    == (not old @is_in_port
-      or (calls.size > 0
-        and calls[0].id == (old @calls)[0].id
-        and calls[0].port == (old @calls)[0].port))
+    == ((not old @is_in_port
+        or (calls.size > 0
+          and calls[0].id == (old @calls)[0].id
+          and calls[0].port == (old @calls)[0].port))
+      and if @last_call is some(left) and calls.size > 0 {
+        left.arrives <= calls[0].departs or now <= calls[0].departs
+      })
+
   claim if old @is_in_port {
     @is_in_port and @calls[0].id == (old @calls)[0].id and @calls[0].port == (old @calls)[0].port
   }
 
   if @is_in_port and not (calls.first() is some(first) and first.is_same_as(@calls[0])) {
     fail Refusal.still_in_port
+  }
+
+  // A call from further back would come between the last one and the rest of its visit. One that
+  // isn't over yet is allowed, since the ship may have made the last one far ahead of its times.
+  if @last_call is some(left) and calls.first() is some(next) {
+    if next.departs < min(left.arrives, now) { fail Refusal.call_is_over }
   }
 
   released = @release_reliefs()
