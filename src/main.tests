@@ -448,6 +448,33 @@ test "a handover is timed from when the replacement really comes aboard" {
   })
 }
 
+test "while the ship stays in port past its time, a relief that begins there still works" {
+  with_server(() => {
+    tern = fleet()
+    (cook, ann) = (tern.cook, replacement(tern.office, "ann"))
+    expect tern.book("master", ann, "rotterdam", "suez").status() == 200
+    set_clock(2, 9)
+    expect tern.record("calls/rotterdam/arrival") == "ok"
+
+    set_clock(2, 21)
+    reply = match each("the cook's dates", "booked again", "planned again") {
+      "the cook's dates" =>
+        cook.client.put("/seafarers/{cook.id}/readiness", `{"from":"2028-01-01"}`)
+      "booked again" => tern.book("master", ann, "rotterdam", "suez")
+      else => {
+        expect tern.office.patch("/seafarers/{ann}", `{"ports":["rotterdam"]}`).status() == 200
+        expect tern.office.delete("{tern.ship}/posts/master/relief").status() == 200
+        tern.office.post("{tern.ship}/plan", "")
+      }
+    }
+
+    expect reply.status() == 200
+    kill()
+    start([])
+    expect tern.record("posts/master/sign-on") == "ok"
+  })
+}
+
 test "a replacement only signs on within their dates of readiness, however long the ship stays" {
   with_server(() => {
     tern = fleet()
