@@ -293,6 +293,29 @@ test "a relief is only broken if it couldn't be booked again as it was" (seed: u
   })
 }
 
+test "a change that alters no fact never stops a replacement from signing on" (seed: u64) {
+  var rng = random.new(seed)
+  sail(seed, 40, (_, World { ship: was, seafarers, now: earlier }) => {
+    now = earlier + 1h * rng.below(36)
+    for at, post in was.posts {
+      var untouched = copy was
+      untouched.sign_on(at, seafarers, now) catch _ { continue }
+      for step in 0..4 {
+        var ship = copy was
+        match step {
+          0 => ship.recheck(seafarers, now)
+          1 => ship.revise(was.calls, seafarers, now)
+          2 => ship.set_beds(was.beds, seafarers, now)
+          else => ship.set_contract_limit(post.holder.seafarer, post.holder.ends, seafarers, now)
+        }
+
+        expect ship.posts[at].broken is none
+        ship.sign_on(at, seafarers, now)
+      }
+    }
+  })
+}
+
 test "the alternatives are the last of all that could be booked" (seed: u64) {
   sail(seed, 12, (_, world) => {
     people = world.people()

@@ -673,6 +673,13 @@ pub fn Ship.sign_on(edit self, at: Size, seafarers: Seafarers, now: Moment) {
     if (old self).can_make(at, Relief { ..was, starts: now }, seafarers) { succeeds }
   }
 
+  // And a late one only then, so no change breaks a relief for being late that could still be made.
+  claim if succeeds and (old @posts[at]).relief is some(was) and was.starts <= now {
+    if (old self).can_make(at, was, seafarers) {
+      (old self).can_make(at, Relief { ..was, starts: now }, seafarers)
+    }
+  }
+
   // They join where they were booked to, and the rest of the relief stands and still works.
   claim if succeeds {
     (old @posts[at]).relief is some(was)
