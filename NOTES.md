@@ -47,7 +47,8 @@
 - An overlap may pass several ports. The service proposes the shortest that works, except to keep a
   protected pair apart.
 - The ship is where the captain last recorded it, and nobody signs on or off by the clock alone.
-  But a handover can't be booked to start in the past.
+  But a handover can't be booked to start in the past, or at a call that's due to be over, unless
+  the ship is still in it. Then the replacement must have been ready by the day it was due to sail.
 - A revision replaces every call that the ship hasn't left, and the last one saved wins. A call
   whose id or port changes is a new call. A revision is refused with `call_is_over` if it starts
   with a call that's in the past, and that ended before the last one that the ship left began.

@@ -115,6 +115,7 @@ fn Search.ways_to_leave(self, at: Size, post: Post) -> List<Option> {
   successor = post.successor else return []
   candidate = @position(successor.contract.seafarer)
   holder = @pool[@position(post.holder.seafarer)].seafarer
+  replacement = @pool[candidate].seafarer
   var full_at = 0
   while full_at < @ship.calls.size and @ship.has_bed_for(at, full_at) { full_at += 1 }
 
@@ -123,7 +124,8 @@ fn Search.ways_to_leave(self, at: Size, post: Post) -> List<Option> {
     .map(leaves => Option { candidate, joins: none, leaves })
     .filter(option => {
       relief = @relief(at, option)
-      relief_rules.obstacle(relief, post, @ship.calls, holder, @pool[candidate].seafarer) is none
+      relief_rules.obstacle(relief, post, @ship.calls, @ship.is_in_port, holder, replacement)
+        is none
     })
 }
 
@@ -205,6 +207,7 @@ fn Search.ways_to_join_at(
   breadth: Breadth,
 ) -> List<Option> {
   last_visit = @visits[exits.last() else return []]
+  (joining, is_here) = (@ship.calls[joins], @ship.is_in_port and joins == 0)
 
   // How many of those who were kept can wait for each visit, or have no need to.
   var can_wait = List.filled(last_visit + 1, 0), options = List<Option>()
@@ -212,10 +215,10 @@ fn Search.ways_to_join_at(
   for each in qualified {
     if can_wait[last_visit] == breadth.candidates { break }
     seafarer = @pool[each.candidate].seafarer
-    starts = relief_rules.soonest_start(@ship.calls[joins], seafarer, @now)
+    starts = relief_rules.soonest_start(joining, seafarer, @now)
     last_day = relief_rules.last_day_of_contract(post, starts, seafarer)
     if last_day <= too_soon or last_day > each.certified_until { continue }
-    if relief_rules.joining_obstacle(@ship.calls[joins], starts, seafarer) is not none { continue }
+    if relief_rules.joining_obstacle(joining, is_here, starts, seafarer) is not none { continue }
 
     workable = @workable_exits(post, starts, last_day, exits, breadth.leaving_visits)
     latest = workable.last() else continue

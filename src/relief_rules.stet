@@ -6,19 +6,20 @@ import ./refusal { Refusal }
 import ./seafarer { Seafarer }
 import ./voyage { Call }
 
-// The relief fits the voyage, the handover and the holder's contract.
-pub spec fn is_timely(relief: Relief, post: Post, calls: [Call]) -> Bool {
+// The relief fits the voyage, the handover and the holder's contract. `is_in_port` says whether the
+// ship is at the first call, which then isn't over, even if it was due to be.
+pub spec fn is_timely(relief: Relief, post: Post, calls: [Call], is_in_port: Bool) -> Bool {
   if relief.leaves >= calls.size { return false }
   leaving = calls[relief.leaves]
   handed_over = relief.starts + post.handover()
-  is_aboard_in_time(relief, post, calls)
+  is_aboard_in_time(relief, post, calls, is_in_port)
     and leaving.allows_crew_change
     and handed_over <= leaving.departs
     and day_of(leaving.arrives) <= post.holder.ends.day_number()
     and day_of(handed_over) <= post.holder.ends.day_number()
 }
 
-spec fn is_aboard_in_time(relief: Relief, post: Post, calls: [Call]) -> Bool {
+spec fn is_aboard_in_time(relief: Relief, post: Post, calls: [Call], is_in_port: Bool) -> Bool {
   if post.successor is some(successor) {
     return relief.joins is none
       and relief.replacement == successor.contract.seafarer
@@ -28,7 +29,8 @@ spec fn is_aboard_in_time(relief: Relief, post: Post, calls: [Call]) -> Bool {
   relief.joins is some(at)
     and at <= relief.leaves < calls.size
     and calls[at].allows_crew_change
-    and calls[at].arrives <= relief.starts <= calls[at].departs
+    and calls[at].arrives <= relief.starts
+    and (relief.starts <= calls[at].departs or (is_in_port and at == 0))
 }
 
 // The relief is timely, and suits both people.
@@ -36,10 +38,11 @@ pub spec fn is_workable(
   relief: Relief,
   post: Post,
   calls: [Call],
+  is_in_port: Bool,
   holder: Seafarer,
   replacement: Seafarer,
 ) -> Bool {
-  if not is_timely(relief, post, calls) { return false }
+  if not is_timely(relief, post, calls, is_in_port) { return false }
   first_day = day_of(relief.starts)
   last_day = if post.successor is some(successor) {
     Int(successor.contract.ends.day_number())
@@ -50,7 +53,7 @@ pub spec fn is_workable(
   can_join = if relief.joins is some(at) {
     replacement.ports.has(calls[at].port)
       and replacement.readiness is some(ready)
-      and ready.from.day_number() <= first_day
+      and ready.from.day_number() <= min(first_day, day_of(calls[at].departs))
       and (if ready.until is some(until) { first_day <= until.day_number() } else { true })
   } else {
     true
@@ -72,10 +75,11 @@ pub fn obstacle(
   relief: Relief,
   post: Post,
   calls: [Call],
+  is_in_port: Bool,
   holder: Seafarer,
   replacement: Seafarer,
 ) -> Refusal? {
-  claim (result is none) == is_workable(relief, post, calls, holder, replacement)
+  claim (result is none) == is_workable(relief, post, calls, is_in_port, holder, replacement)
 
   leaving = calls.get(relief.leaves) else return :no_such_call
   if post.successor is some(successor) {
@@ -85,7 +89,10 @@ pub fn obstacle(
   } else {
     joins = relief.joins else return :replacement_not_aboard
     if joins > relief.leaves { return :leaves_before_joining }
-    if joining_obstacle(calls[joins], relief.starts, replacement) is some(reason) { return reason }
+    is_here = is_in_port and joins == 0
+    if joining_obstacle(calls[joins], is_here, relief.starts, replacement) is some(reason) {
+      return reason
+    }
   }
 
   last_day = last_day_of_contract(post, relief.starts, replacement)
@@ -103,11 +110,19 @@ pub fn timing_obstacle(post: Post, starts: Moment, leaving: Call, last_day: Int)
   none
 }
 
-pub fn joining_obstacle(call: Call, starts: Moment, replacement: Seafarer) -> Refusal? {
+// `is_here` says whether the ship is at that call now. Nobody counts on it to stay past its time,
+// so the replacement has to be ready by then too.
+pub fn joining_obstacle(
+  call: Call,
+  is_here: Bool,
+  starts: Moment,
+  replacement: Seafarer,
+) -> Refusal? {
   if not call.allows_crew_change { return :no_crew_change }
   if not replacement.ports.has(call.port) { return :replacement_not_permitted }
   if not replacement.is_ready_on(time.date(min(starts, call.departs))) { return :not_ready }
-  if not (call.arrives <= starts <= call.departs) { return :call_is_over }
+  if starts < call.arrives or (starts > call.departs and not is_here) { return :call_is_over }
+  if not replacement.is_ready_on(time.date(starts)) { return :not_ready }
   none
 }
 

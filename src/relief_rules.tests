@@ -6,6 +6,7 @@ import ./seafarer { Readiness }
 data Case {
   post: Post = sample_post("mate", 12, 25),
   calls: List<Call> = sample_calls(),
+  is_in_port: Bool = false,
   holder: Seafarer = able_seafarer(),
   replacement: Seafarer = able_seafarer(),
   joins: Size? = 1,
@@ -16,9 +17,9 @@ data Case {
 fn verdict(change: fn(edit Case)) -> Refusal? {
   var case = Case {}
   change(edit case)
-  Case { post, calls, holder, replacement, joins, leaves, now } = case
+  Case { post, calls, is_in_port, holder, replacement, joins, leaves, now } = case
   relief = soonest(post, calls, "ann", replacement, joins, leaves, now)
-  obstacle(relief, post, calls, holder, replacement)
+  obstacle(relief, post, calls, is_in_port, holder, replacement)
 }
 
 test "a handover that doesn't fit the stay in port lasts until the next port" {
@@ -43,6 +44,24 @@ test "time that has passed can't be used for a handover" {
     case.now = moment(10, 21)
     case.leaves = 2
   }) == :call_is_over
+}
+
+test "the call that the ship is in isn't over, for someone who's ready both by its end and now" {
+  (joins, from, until, expected) = each(
+    (0, 1, 11, none),
+    (0, 1, 10, some(Refusal.not_ready)),
+    (0, 3, 99, some(Refusal.not_ready)),
+    (0, 12, 99, some(Refusal.not_ready)),
+    (1, 1, 99, some(Refusal.call_is_over)),
+  )
+
+  expect expected == verdict(case => {
+    case.is_in_port = true
+    case.now = moment(11, 9)
+    case.replacement.readiness = Readiness { from: march(from), until: march(until) }
+    case.joins = joins
+    case.leaves = 2
+  })
 }
 
 test "the holder leaves by the last day of their contract" {

@@ -51,7 +51,7 @@ pub type Ship {
   // and nor is one of them if the other has gone home in it.
   claim keeps_pairs_apart(@posts, @pairs, @calls, @last_call)
   // **Handovers and contracts.** Every booked relief has time for both.
-  claim are_all_timely(@posts, @calls)
+  claim are_all_timely(@posts, @calls, @is_in_port)
   // **Always a holder.** No post is added or lost, and only a sign-off changes who holds one.
   claim every method { has_same_posts(old @posts, @posts) }
   claim every method except [sign_off] { has_same_holders(old @posts, @posts) }
@@ -100,7 +100,7 @@ type ShipV1 {
   // allow(slow-guard): there are at most 100 posts and 100 calls.
   claim has_enough_beds(@posts, @calls.size, @beds)
   claim are_pairs_apart_here(@posts, @pairs)
-  claim are_all_timely(@posts, @calls)
+  claim are_all_timely(@posts, @calls, is_in_port: false)
 
 pub ShipV1 is store.Row
 
@@ -231,7 +231,10 @@ pub fn Ship.has_bed_for(self, at: Size, call: Size) -> Bool {
 // Returns why the rest of the ship has no room for this relief, in place of the post's present one.
 fn Ship.clash(self, at: Size, relief: Relief) -> Refusal? {
   require at < @posts.size and relief.leaves < @calls.size
-  claim if is_timely(relief, @posts[at], @calls) and @has_room_for(at, relief) { result is none }
+  claim if is_timely(relief, @posts[at], @calls, @is_in_port) and @has_room_for(at, relief) {
+    result is none
+  }
+
   claim if result is none { is_free_for(@posts, at, relief.replacement) }
   claim if result is none { not @partner_leaves_in_visit(at, relief.leaves) }
   claim if result is none {
@@ -242,7 +245,7 @@ fn Ship.clash(self, at: Size, relief: Relief) -> Refusal? {
     }
   }
 
-  spec fits = is_timely(relief, @posts[at], @calls) and @has_room_for(at, relief)
+  spec fits = is_timely(relief, @posts[at], @calls, @is_in_port) and @has_room_for(at, relief)
   spec changed = @posts.with_item_at(at, Post { ..@posts[at], relief, broken: none })
   prove if fits { newcomer(changed[at]) == relief.replacement }
   for other, post in @posts {
@@ -264,7 +267,7 @@ pub spec fn Ship.can_make(self, at: Int, relief: Relief, seafarers: Seafarers) -
   0 <= at < @posts.size
     and seafarers.row(@posts[at].holder.seafarer) is some(holder)
     and seafarers.row(relief.replacement) is some(replacement)
-    and is_workable(relief, @posts[at], @calls, holder, replacement)
+    and is_workable(relief, @posts[at], @calls, @is_in_port, holder, replacement)
 }
 
 spec fn Ship.has_room_for(self, at: Size, relief: Relief) -> Bool {
@@ -284,7 +287,7 @@ pub fn Ship.has_unworkable_relief(self, seafarers: Seafarers) -> Bool {
     relief = post.relief else return false
     holder = seafarers.get(post.holder.seafarer) else return true
     replacement = seafarers.get(relief.replacement) else return true
-    relief_rules.obstacle(relief, post, @calls, holder, replacement) is not none
+    relief_rules.obstacle(relief, post, @calls, @is_in_port, holder, replacement) is not none
   })
 }
 
@@ -329,7 +332,7 @@ pub fn Ship.book(
   holder = seafarers.get(post.holder.seafarer) else panic("a ship's people are all enrolled")
   replacement = seafarers.get(replacement_id) else fail Refusal.no_such_seafarer
   relief = relief_rules.soonest(post, @calls, replacement_id, replacement, joins, leaves, now)
-  if relief_rules.obstacle(relief, post, @calls, holder, replacement) is some(reason) {
+  if relief_rules.obstacle(relief, post, @calls, @is_in_port, holder, replacement) is some(reason) {
     fail reason
   }
 
@@ -339,7 +342,7 @@ pub fn Ship.book(
 // Gives a timely relief its room on the ship, or fails with why there's none.
 fn Ship.reserve(edit self, at: Size, relief: Relief) {
   require at < @posts.size
-  proved require is_timely(relief, @posts[at], @calls)
+  proved require is_timely(relief, @posts[at], @calls, @is_in_port)
 
   if @clash(at, relief) is some(reason) { fail reason }
   @posts[at].relief = relief
@@ -673,7 +676,7 @@ pub fn Ship.sign_on(edit self, at: Size, seafarers: Seafarers, now: Moment) {
     if (old self).can_make(at, Relief { ..was, starts: now }, seafarers) { succeeds }
   }
 
-  // And a late one only then, so no change breaks a relief for being late that could still be made.
+  // A late one is accepted only then, so a sign-on and a change agree on which reliefs still work.
   claim if succeeds and (old @posts[at]).relief is some(was) and was.starts <= now {
     if (old self).can_make(at, was, seafarers) {
       (old self).can_make(at, Relief { ..was, starts: now }, seafarers)
@@ -706,7 +709,8 @@ pub fn Ship.sign_on(edit self, at: Size, seafarers: Seafarers, now: Moment) {
   successor = Successor { contract: Contract { seafarer: booked.replacement, ends }, since: now }
   relief = Relief { ..booked, joins: none, starts: now }
   joined = Post { ..post, successor, relief }
-  if relief_rules.obstacle(relief, joined, @calls, holder, replacement) is some(reason) {
+  if relief_rules.obstacle(relief, joined, @calls, @is_in_port, holder, replacement)
+      is some(reason) {
     fail reason
   }
 

@@ -107,9 +107,9 @@ pub spec fn has_room_in(ship: Ship, posts: [Post], at: Int, relief: Relief) -> B
     and keeps_pairs_apart(changed, ship.pairs, ship.calls, ship.last_call)
 }
 
-pub spec fn are_all_timely(posts: [Post], calls: [Call]) -> Bool {
+pub spec fn are_all_timely(posts: [Post], calls: [Call], is_in_port: Bool) -> Bool {
   every post in posts {
-    if post.relief is some(relief) { is_timely(relief, post, calls) }
+    if post.relief is some(relief) { is_timely(relief, post, calls, is_in_port) }
   }
 }
 
