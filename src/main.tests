@@ -738,6 +738,28 @@ test "a plan that races a revision never leaves a relief at a call that has gone
   })
 }
 
+test "a plan that races a revision books the calls that it chose, or none" {
+  with_server(() => {
+    tern = fleet()
+    _ = replacement(tern.office, "ann")
+    longer = [rotterdam, ("antwerp", 4), ("hamburg", 6), suez, colombo, singapore]
+    (planned, revised) = simulate(
+      only: [],
+      () => tasks.all(() => tern.office.post("{tern.ship}/plan", ""), () => tern.revise(longer)),
+    )
+
+    // On either voyage, the master's last chance is Colombo.
+    expect revised.status() == 200
+    saved = tern.office.get(tern.ship)
+    if planned.status() == 200 {
+      expect relief_at(saved, "posts.0.relief") == "ann suez colombo"
+    } else {
+      expect planned.text_at("error") == "plan_outdated"
+      expect saved.json_at("posts.0.relief") == "null"
+    }
+  })
+}
+
 test "both people in a relief can see it, and can see that it has broken" {
   with_server(() => {
     tern = fleet()
