@@ -432,6 +432,21 @@ test "a plan leaves a post out only if it can't be booked beside the more urgent
   sail(seed, 6, (_, world) => world.check_plan())
 }
 
+test "a plan that any change to the ship overtakes is refused, or is as good as new" (seed: u64) {
+  sail(seed, 20, (before, after) => {
+    World { ship, seafarers, now } = after
+    (people, due_by) = (after.people(), time.date(now + 24h * 6))
+    var overtaken = copy ship, afresh = copy ship
+    planner.plan(before.ship, people, due_by, now).book(edit overtaken, seafarers, now) catch _ {
+      expect ship != before.ship
+      return
+    }
+
+    planner.plan(ship, people, due_by, now).book(edit afresh, seafarers, now)
+    expect overtaken == afresh
+  })
+}
+
 // There are more people than the planner keeps, and they can all join in one port only. So one of
 // the pair may need someone whose tour lasts until another visit.
 test "a plan finds a pair's reliefs among many people with short tours" (seed: u64) {
