@@ -10,10 +10,11 @@ import ./refusal { Refusal }
 import ./seafarer { Seafarer, Seafarers }
 import ./ship { Ship }
 
-// `at` is the position of a post, and `holder` is who held it when the plan was made.
-pub data Pairing { at: Size, holder: Text, relief: Relief }
+// `at` is the position of a post.
+pub data Pairing { at: Size, relief: Relief }
 
 pub data Plan {
+  made_for: Ship,
   pairings: List<Pairing> = [],
   unbooked: List<Size> = [],   // Posts for which there's no room beside the more urgent ones.
   undecided: List<Size> = [],  // Posts for which the search ran out of steps.
@@ -23,16 +24,17 @@ pub data Plan {
 // time.
 pub const usual_steps = 200_000
 
-// Fails if the ship has changed since, so that some of the plan no longer suits it.
+// Fails if the ship has changed since, or a relief no longer suits its people.
 pub fn Plan.book(self, edit ship: Ship, seafarers: Seafarers, now: Moment) {
   // A relief that's booked already is never moved.
   claim ship.posts.size == (old ship).posts.size and every at in 0..ship.posts.size {
     if (old ship).posts[at].relief is some(booked) { ship.posts[at].relief == booked }
   }
 
-  for Pairing { at, holder, relief } in @pairings {
-    is_unchanged = ship.posts[at].relief is none and ship.posts[at].holder.seafarer == holder
-    if not is_unchanged { fail Refusal.plan_outdated }
+  // Even a change that leaves every relief workable may have put other calls in their positions.
+  if ship != @made_for { fail Refusal.plan_outdated }
+  for Pairing { at, relief } in @pairings {
+    if ship.posts[at].relief is not none { panic("a plan has one relief for a post that had none") }
     ship.book(at, relief.replacement, relief.joins, relief.leaves, seafarers, now)
   }
 }
@@ -51,7 +53,7 @@ pub fn plan(
   var options = List.filled(ship.posts.size, List<Option>())
   for at in posts { options[at] = search.options_among(at, posts) }
 
-  var result = Plan {}
+  var result = Plan { made_for: ship }
   var board = Board {
     options,
     visits: search.visits,
@@ -76,8 +78,7 @@ pub fn plan(
 
   for at in posts {
     option = board.chosen[at] else continue
-    holder = ship.posts[at].holder.seafarer
-    result.pairings.push(Pairing { at, holder, relief: search.relief(at, option) })
+    result.pairings.push(Pairing { at, relief: search.relief(at, option) })
   }
 
   result

@@ -13,7 +13,7 @@ fn World.pairings(self) -> List<Text> {
   @plan().pairings.map(pairing => {
     Relief { replacement, joins, leaves, .. } = pairing.relief
     joining = joins.map(at => @ship.calls[at].id) else "aboard"
-    "{pairing.holder} {replacement} {joining} {@ship.calls[leaves].id}"
+    "{@ship.posts[pairing.at].code} {replacement} {joining} {@ship.calls[leaves].id}"
   })
 }
 
