@@ -760,6 +760,31 @@ test "a plan that races a revision books the calls that it chose, or none" {
   })
 }
 
+// Another ship like the first, on the same voyage, whose crew aren't ready to join any other.
+fn Fleet.sister(self) -> Fleet {
+  ids = ["di", "ed", "flo"].map(name => enroll(@office, name).text_at("id"))
+  ship = "/ships/{@office.post("/ships", ship_json(ids[0], ids[1], ids[2])).text_at("id")}"
+  expect @office.put("{ship}/voyage", voyage([rotterdam, suez, colombo, singapore])).status() == 200
+  Fleet { ..self, ship }
+}
+
+test "when two ships' plans choose one replacement, the loser is told to ask again" {
+  with_server(() => {
+    tern = fleet()
+    ships = [tern.ship, tern.sister().ship]
+    for name in ["ann", "bo"] { _ = replacement(tern.office, name) }
+    replies = simulate(only: [], () => {
+      tasks.map_index(2, i => tern.office.post("{ships[i]}/plan", ""))
+    })
+
+    for i, reply in replies {
+      if reply.status() == 200 { continue }
+      expect reply.text_at("error") == "plan_outdated"
+      expect tern.office.post("{ships[i]}/plan", "").int_at("booked.size") == 1
+    }
+  })
+}
+
 test "both people in a relief can see it, and can see that it has broken" {
   with_server(() => {
     tern = fleet()
