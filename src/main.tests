@@ -785,6 +785,31 @@ test "when two ships' plans choose one replacement, the loser is told to ask aga
   })
 }
 
+test "however its replacement is lost meanwhile, a plan is only ever refused as outdated" {
+  with_server(() => {
+    tern = fleet()
+    (office, other) = (tern.office, tern.sister())
+    (ann, crew) =
+      (replacement(office, "ann"), ["bo", "cy"].map(name => enroll(office, name).text_at("id")))
+    way = each("readiness", "papers", "this ship", "another ship", "a new ship")
+    (planned, _) = simulate(
+      only: [],
+      () => tasks.all(
+        () => office.post("{tern.ship}/plan", ""),
+        () => match way {
+          "readiness" => office.delete("/seafarers/{ann}/readiness")
+          "papers" => office.patch("/seafarers/{ann}", `{"certificates":{}}`)
+          "this ship" => tern.book("cook", ann, "rotterdam", "rotterdam")
+          "another ship" => other.book("cook", ann, "suez", "suez")
+          else => office.post("/ships", ship_json(ann, crew[0], crew[1]))
+        },
+      ),
+    )
+
+    expect planned.status() == 200 or planned.text_at("error") == "plan_outdated"
+  })
+}
+
 test "both people in a relief can see it, and can see that it has broken" {
   with_server(() => {
     tern = fleet()
