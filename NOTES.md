@@ -74,6 +74,7 @@
   been ready longest. It takes the other posts' bookings as they stand, even one that's overdue.
 - A plan never moves a relief that's booked already. A post is `undecided` if the search for room
   gave up, and it may still be possible by hand.
-- A plan is refused with `plan_outdated` if the ship changes while it's being made.
+- A plan is refused with `plan_outdated` if the ship changes while it's being made, or if one of
+  its replacements can no longer come.
 - A ship has at most 100 posts, 100 protected pairs and 100 calls ahead, and its posts and pairs are
   fixed once it's entered. A seafarer has at most 100 certificates and 1,000 ports.

@@ -31,6 +31,11 @@ fn plan(officer: Staff<Text>, request: Request, id: Str, due: Due) -> Response {
   })
 
   database.write(request, officer, (state, tx) => {
+    is_taken = found.pairings.any(pairing => {
+      state.ship_of(pairing.relief.replacement) is some((ship_id, _)) and ship_id != id
+    })
+
+    if is_taken { fail Refusal.plan_outdated.error() }
     ship = ship_changes.apply(edit state, tx, id, (ship, seafarers, now) => {
       found.book(edit ship, seafarers, now) catch _ { fail Refusal.plan_outdated }
     })
