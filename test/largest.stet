@@ -1,6 +1,7 @@
 // Takes the largest ship that the limits allow through the built server, and logs how long each
 // request takes. It has 100 posts, 100 protected pairs and 100 calls, and every seafarer has 100
-// certificates and 1,000 ports. ASHORE sets how many wait ashore.
+// certificates and 1,000 ports. ASHORE sets how many wait ashore. A request fails if it takes more
+// than the client's 10 seconds.
 import exec
 import json
 import settings
@@ -33,6 +34,19 @@ fn timed<E>(label: Literal, request: fn() -> json.Doc fails E) -> json.Doc {
   reply = request()
   Log.line("{label}: {(Clock.monotonic() - began).ms()} ms")
   reply
+}
+
+// Asks for the report when nobody can relieve any post, so that everyone ashore has to be tried.
+fn expect_no_alternatives(label: Literal, api: web.Client, report: Url) {
+  reply = timed(label, () => send(api, "GET", report))
+  expect_size(reply, "unbooked", 100)
+  for post in reply.at("unbooked").items() {
+    if post.at("alternatives").items().count() > 0 { panic("a post has an alternative") }
+  }
+}
+
+fn change_papers(api: web.Client, ids: [Text], body: Str) {
+  for id in ids { _ = send(api, "PATCH", "/seafarers/{id}", body) }
 }
 
 fn expect_size(reply: json.Doc, field: Str, size: Int) {
@@ -113,6 +127,11 @@ fn main() {
   var report =
     timed("enter the voyage", () => send(api, "PUT", voyage, voyage_json("a", "port", begins, 100)))
   expect_size(report, "unbooked", 100)
+
+  (waiting, report_url): ([Text], Url) = (ids[100..], "/ships/{ship}/report")
+  change_papers(api, waiting, json.object().put("ports", codes("elsewhere", 1000)).finish())
+  expect_no_alternatives("report, when nobody may join", api, report_url)
+  change_papers(api, waiting, json.object().put("ports", codes("port", 1000)).finish())
 
   // With one spare bed, every call is needed.
   expect_size(timed("plan", () => send(api, "POST", plan)), "booked", 100)
