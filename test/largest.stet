@@ -45,8 +45,28 @@ fn expect_no_alternatives(label: Literal, api: web.Client, report: Url) {
   }
 }
 
-fn change_papers(api: web.Client, ids: [Text], body: Str) {
+fn set_papers(api: web.Client, ids: [Text], ports: [Text], tour_days: Int = 180) {
+  body = json.object().put("ports", ports).put("tour_days", tour_days).finish()
   for id in ids { _ = send(api, "PATCH", "/seafarers/{id}", body) }
+}
+
+fn set_readiness(api: web.Client, ids: [Text], body: Str) {
+  for id in ids { _ = send(api, "PUT", "/seafarers/{id}/readiness", body) }
+}
+
+// Makes everyone ashore unsuitable in each way that depends on the call, and then undoes that.
+fn try_hopeless_reports(api: web.Client, report: Url, holders: [Text], ashore: [Text]) {
+  set_readiness(api, ashore, `{"from":"2000-01-01","until":"2000-01-01"}`)
+  expect_no_alternatives("report, when nobody is ready", api, report)
+  set_readiness(api, ashore, `{"from":"2000-01-01"}`)
+
+  set_papers(api, ashore, codes("elsewhere", 1000))
+  expect_no_alternatives("report, when nobody may join", api, report)
+
+  set_papers(api, holders, ["port99"])
+  set_papers(api, ashore, codes("port", 90), tour_days: 5)
+  expect_no_alternatives("report, when every tour is too short", api, report)
+  set_papers(api, holders + ashore, codes("port", 1000))
 }
 
 fn expect_size(reply: json.Doc, field: Str, size: Int) {
@@ -128,10 +148,7 @@ fn main() {
     timed("enter the voyage", () => send(api, "PUT", voyage, voyage_json("a", "port", begins, 100)))
   expect_size(report, "unbooked", 100)
 
-  (waiting, report_url): ([Text], Url) = (ids[100..], "/ships/{ship}/report")
-  change_papers(api, waiting, json.object().put("ports", codes("elsewhere", 1000)).finish())
-  expect_no_alternatives("report, when nobody may join", api, report_url)
-  change_papers(api, waiting, json.object().put("ports", codes("port", 1000)).finish())
+  try_hopeless_reports(api, "/ships/{ship}/report", ids[..100], ids[100..])
 
   // With one spare bed, every call is needed.
   expect_size(timed("plan", () => send(api, "POST", plan)), "booked", 100)
