@@ -135,5 +135,5 @@ sign-off uses up.
 - That races, crashes and a full disk lose nothing that was acknowledged, and that generated
   sequences of requests, sign-offs among them, break no rule.
 
-test/largest.stet runs the largest ship. With 5,000 seafarers ashore, its slowest request took
-about 4 seconds.
+test/largest.stet runs the largest ship, and slow/largest.sh does so with 5,000 seafarers ashore.
+Its slowest request took about 7 seconds.

@@ -7,7 +7,8 @@ import ./seafarer { Seafarer }
 import ./ship { Ship }
 import ./voyage { visit_of }
 
-pub data Candidate { id: Text, seafarer: read Seafarer }
+// `can_join` has an item for each call. It's the same for every post, so it's only worked out once.
+pub data Candidate { id: Text, seafarer: read Seafarer, can_join: List<Bool> }
 
 // `candidate` is a position in `Search.pool`.
 pub data Option { candidate: Size, joins: Size?, leaves: Size }
@@ -21,7 +22,15 @@ pub type Search {
 
 // `people` has the ship's own people, and everyone who's free to join it.
 pub fn Search.new(ship: Ship, people: [(Text, Seafarer)], now: Moment) -> Search {
-  var pool = people.map(((id, seafarer)) => Candidate { id, seafarer })
+  var pool = people.map(((id, seafarer)) => {
+    can_join = List.filled_by(ship.calls.size, joins => {
+      (call, is_here) = (ship.calls[joins], ship.is_in_port and joins == 0)
+      starts = relief_rules.soonest_start(call, seafarer, now)
+      relief_rules.joining_obstacle(call, is_here, starts, seafarer) is none
+    })
+
+    Candidate { id, seafarer, can_join }
+  })
 
   // Whoever has been ready longest comes first. They can also start a handover soonest.
   pool.sort_by(candidate => candidate.seafarer.readiness?.from else last_date)
@@ -42,12 +51,12 @@ data Breadth {
 // The last three calls at which a replacement can join, latest first, with up to three people for
 // each. The holder leaves as soon as they can after that. If the replacement is aboard already,
 // it's the last three calls at which the holder can leave.
-pub fn Search.last_workable(self, at: Size) -> List<Relief> {
+pub fn Search.last_workable(self, at: Size, qualified: [Qualified]) -> List<Relief> {
   post = @ship.posts[at]
   options = if post.successor is not none {
     @ways_to_leave(at, post).last_items(3).reversed()
   } else {
-    @ways_to_join(at, post, @qualified_booked_first(at), Breadth {
+    @ways_to_join(at, post, @booked_first(at, qualified), Breadth {
       joining_calls: 3,
       candidates: 3,
       leaving_visits: 1,
@@ -59,14 +68,14 @@ pub fn Search.last_workable(self, at: Size) -> List<Relief> {
 
 // The relief that would send the holder home on the earliest day, if their contract were extended
 // for it. Among equals, it leaves at the earliest call, and then joins at the latest.
-pub fn Search.soonest_if_extended(self, at: Size) -> Relief? {
+pub fn Search.soonest_if_extended(self, at: Size, qualified: [Qualified]) -> Relief? {
   var post = copy @ship.posts[at]
   post.holder.ends = last_date
   options = if post.successor is not none {
     @ways_to_leave(at, post)
   } else {
     breadth = Breadth { joining_calls: @ship.calls.size, candidates: 1, leaving_visits: 1 }
-    @ways_to_join(at, post, @qualified(at), breadth)
+    @ways_to_join(at, post, qualified, breadth)
   }
 
   // At each joining call, nobody hands over sooner than whoever has been ready longest.
@@ -90,11 +99,11 @@ pub fn Search.options_among(self, at: Size, posts: [Size]) -> List<Option> {
     ignores_beds: true,
   }
 
-  @ways_to_join(at, post, @qualified_booked_first(at), breadth)
+  @ways_to_join(at, post, @booked_first(at, @qualified(at)), breadth)
 }
 
 pub fn Search.relief(self, at: Size, option: Option) -> Relief {
-  Candidate { id, seafarer } = @pool[option.candidate]
+  Candidate { id, seafarer, .. } = @pool[option.candidate]
   relief_rules.soonest(
     @ship.posts[at],
     @ship.calls,
@@ -142,14 +151,15 @@ fn Search.leaving_calls(self, at: Size, post: Post) -> List<Size> {
 }
 
 // `certified_until` is the day number on which the first of the post's certificates ends.
-data Qualified { candidate: Size, certified_until: Int }
+pub data Qualified { candidate: Size, certified_until: Int }
 
-fn Search.qualified(self, at: Size) -> List<Qualified> {
+// Who could come for that post. It reads everyone's certificates, so a post's searches share it.
+pub fn Search.qualified(self, at: Size) -> List<Qualified> {
   post = @ship.posts[at]
   taken = Set.of(@ship.people().filter(id => post.incoming() != id))
   var found = List<Qualified>()
-  for candidate, Candidate { id, seafarer } in @pool {
-    if taken.has(id) { continue }
+  for candidate, Candidate { id, seafarer, can_join } in @pool {
+    if taken.has(id) or not can_join.has(true) { continue }
     certified_until = seafarer.certified_until(post.certificates) else continue
     found.push(Qualified { candidate, certified_until })
   }
@@ -158,10 +168,10 @@ fn Search.qualified(self, at: Size) -> List<Qualified> {
 }
 
 // Whoever was booked for the post has made their arrangements, so they're offered first.
-fn Search.qualified_booked_first(self, at: Size) -> List<Qualified> {
+fn Search.booked_first(self, at: Size, qualified: [Qualified]) -> List<Qualified> {
   post = @ship.posts[at]
   booked = post.relief?.replacement else post.broken?.replacement
-  @qualified(at).sorted_by(each => booked != @pool[each.candidate].id)
+  qualified.sorted_by(each => booked != @pool[each.candidate].id)
 }
 
 // Latest joining call first, and then the shortest overlap.
@@ -207,18 +217,19 @@ fn Search.ways_to_join_at(
   breadth: Breadth,
 ) -> List<Option> {
   last_visit = @visits[exits.last() else return []]
-  (joining, is_here) = (@ship.calls[joins], @ship.is_in_port and joins == 0)
 
   // How many of those who were kept can wait for each visit, or have no need to.
   var can_wait = List.filled(last_visit + 1, 0), options = List<Option>()
-  var too_soon = Int.min_value()  // A contract that ends by this day number adds nothing.
+
+  // A contract that ends by this day number adds nothing.
+  var too_soon: Int = time.date(@ship.calls[exits[0]].arrives).day_number() - 1
   for each in qualified {
     if can_wait[last_visit] == breadth.candidates { break }
-    seafarer = @pool[each.candidate].seafarer
-    starts = relief_rules.soonest_start(joining, seafarer, @now)
+    Candidate { seafarer, can_join, .. } = @pool[each.candidate]
+    if not can_join[joins] { continue }
+    starts = relief_rules.soonest_start(@ship.calls[joins], seafarer, @now)
     last_day = relief_rules.last_day_of_contract(post, starts, seafarer)
     if last_day <= too_soon or last_day > each.certified_until { continue }
-    if relief_rules.joining_obstacle(joining, is_here, starts, seafarer) is not none { continue }
 
     workable = @workable_exits(post, starts, last_day, exits, breadth.leaving_visits)
     latest = workable.last() else continue

@@ -11,7 +11,8 @@ fn described(ship: Ship, reliefs: [Relief]) -> List<Text> {
 
 fn last_workable(world: World, at: Size) -> List<Text> {
   people = world.people()
-  described(world.ship, Search(world.ship, people, world.now).last_workable(at))
+  search = Search(world.ship, people, world.now)
+  described(world.ship, search.last_workable(at, search.qualified(at)))
 }
 
 test "the alternatives are the last calls within the contract, each with the shortest overlap" {
@@ -53,7 +54,8 @@ test "someone who can't get home within their contract is shown the soonest way 
 
   expect last_workable(world, 0) == []
   people = world.people()
-  soonest = Search(world.ship, people, world.now).soonest_if_extended(0) else panic("there's a way")
+  search = Search(world.ship, people, world.now)
+  soonest = search.soonest_if_extended(0, search.qualified(0)) else panic("there's a way")
   expect described(world.ship, [soonest]) == ["ann colombo colombo"]
 }
 

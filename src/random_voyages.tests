@@ -321,7 +321,8 @@ test "the alternatives are the last of all that could be booked" (seed: u64) {
     people = world.people()
     search = Search(world.ship, people, world.now)
     for at, post in world.ship.posts {
-      (offered, all) = (search.last_workable(at), world.bookable(world.ship, at))
+      (offered, all) =
+        (search.last_workable(at, search.qualified(at)), world.bookable(world.ship, at))
       expect offered.all(relief => all.has(relief))
       expect last_calls(offered, 99) == last_calls(all, 3)
       if post.successor is not none { continue }
@@ -354,7 +355,7 @@ test "alternatives go by the latest call, then who was booked, then readiness" (
         expected.extend(places.sorted_by(place => (place.1, place.2)).first_items(3))
       }
 
-      offered = search.last_workable(at)
+      offered = search.last_workable(at, search.qualified(at))
       expect offered.map(each => world.place_in_line(post, each.joins, each.replacement))
         == expected
     }
@@ -391,7 +392,8 @@ test "an extension gets the holder home on the day that it says, and none does s
       var extended = copy world.ship
       extended.set_contract_limit(post.holder.seafarer, march(999), world.seafarers, world.now)
       all = world.bookable(extended, at)
-      soonest = Search(world.ship, people, world.now).soonest_if_extended(at)
+      search = Search(world.ship, people, world.now)
+      soonest = search.soonest_if_extended(at, search.qualified(at))
       expect soonest?.leaves == all.map(relief => relief.leaves).min()
       expect soonest.map(relief => world.rank(post, relief))
         == all.map(relief => world.rank(post, relief)).min()

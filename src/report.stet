@@ -41,8 +41,14 @@ pub fn of_post(state: State, ship: Ship, at: Size, now: Moment) -> PostReport {
 
 fn post_report(state: State, search: Search, at: Size) -> PostReport {
   post = search.ship.posts[at]
-  alternatives = search.last_workable(at)
-  if_extended = if alternatives.is_empty() { search.soonest_if_extended(at) } else { none }
+  qualified = search.qualified(at)
+  alternatives = search.last_workable(at, qualified)
+  if_extended = if alternatives.is_empty() {
+    search.soonest_if_extended(at, qualified)
+  } else {
+    none
+  }
+
   PostReport {
     post: post.code,
     holder: ship_view.of_contract(state, post, post.holder),
