@@ -1,9 +1,23 @@
 # Notes
 
 ## Open questions
+- **Should a visit go by when the ship really left and arrived?** It goes by the voyage's times. So
+  a pair can both sign off in one port, at calls that are really an hour apart, if the ship overstays
+  the first or reaches the second early, and the captain hasn't revised those times. The recorded
+  times would stop that, but a departure that's recorded late could then break a good relief.
 - **What if a revision joins two visits in which a pair has already signed off?** It can, by moving
   the arrival of the call that the ship is in to within 24 hours of the last. It's accepted, since
   refusing it would bring nobody back, and nothing is reported.
+- **Should time alone break a relief, or show it as overdue?** It's only judged again when the ship
+  or one of its people is changed. Until then the report is silent about a replacement who hasn't
+  come, even once the holder is past their limit. And any change will do: if the ship is late at
+  sea, the cook's new dates can break the mate's relief before the captain has revised the voyage.
+  A handover that's under way is never too late, so its `holder_leaves_on` may have passed.
+- **Should the report list a holder who isn't certified?** It only does if their post is due.
+- **Should a crewing officer be removable?** One who leaves the company keeps full access, and an
+  officer's password can't be changed.
+- **Should removing a ship be refused at sea?** It's accepted, so that a wrong entry can be undone,
+  and the crew are then free to be booked elsewhere.
 - **May a captain sign someone on outside their dates of readiness?** It can come up if the ship is
   early, or stays for days. It's refused with `not_ready`, as rule 5 suggests, even though they may
   be standing on the quay.
@@ -27,6 +41,8 @@
 ## Other rules
 - One server is for one company. Every crewing officer sees everything, and can't be removed. A
   captain sees the names of the replacements in their ship's alternatives.
+- Both people in a relief see the whole post, even once the relief has broken. That includes the
+  other's name, contract limit and `is_certified`, and the reason that it broke.
 - An invitation works once, for a week. The officer who hands it over could use it themselves.
 - Dates are days in UTC, and include the day itself. Ports, posts, calls and certificates are named
   by codes of lower-case letters, digits, - and _.

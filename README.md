@@ -82,7 +82,8 @@ src/revision_rules.stet.
 - The people aboard, and those booked to be, never outnumber the beds at any call.
 - Two officers of a protected pair are never booked to leave in one visit. Once one has signed off,
   the other is neither booked to leave nor signs off in that visit, even after the ship has left the
-  call. That goes by the voyage as it stands, and NOTES.md says what a later revision can do.
+  call. That goes by the voyage's times as they stand, and not by when the ship really moved.
+  NOTES.md says what that lets through.
 - A replacement only signs on at the call that's booked, on a day when they're ready. Their contract
   ends one tour after that day, and a contract's limit only moves when it's set.
 - A holder only signs off in a port that they may use, to a replacement who has been aboard for the
@@ -90,9 +91,11 @@ src/revision_rules.stet.
   call that allows a crew change.
 - Every booked relief has time for its handover, within the holder's contract limit. When it's
   booked, and after each revision, both people may use their ports, and the replacement is ready and
-  certified.
+  certified. That goes by the times that were booked. Nothing says that people keep to them, so a
+  holder can still be aboard past their limit.
 - A ship accepts any relief or call-off that would break none of those rules, and any such sign-off
-  at the call that's booked. It accepts a sign-on there if the relief would work, starting then.
+  at the call that's booked. It accepts a sign-on there if the relief would work, starting then,
+  and a late one only if it would.
 - After a revision, a departure, or a change of beds, contract or record, a relief stands with the
   same replacement at the same calls, exactly if it still works and the more urgent ones leave room
   for it. Otherwise it's on record as broken, as it was booked. So nothing breaks if the ship could
@@ -128,10 +131,12 @@ sign-off uses up.
   shortest extension, and that a plan leaves out no post that it could have booked. Those are
   compared with trying everything, on small random ships.
 - Which reason a refusal or a broken relief gives, and which reliefs an upgrade keeps.
+- That a plan that's overtaken by another change is refused, and that sending calls that are over
+  again doesn't let a pair leave in one visit.
 - That a sign-off, a call-off and removing a ship each count as going home.
 - That a ship and a seafarer's papers are saved as they were entered.
-- What replies show and to whom, and that none tells a seafarer who isn't a captain about someone
-  else's record, or a relief that they have no part in.
+- What replies show and to whom, and that none tells a seafarer who isn't a captain about a relief
+  that they have no part in, or about the record of someone whose post they have no part in.
 - That races, crashes and a full disk lose nothing that was acknowledged, and that generated
   sequences of requests, sign-offs among them, break no rule.
 
