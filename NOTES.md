@@ -2,9 +2,10 @@
 
 ## Open questions
 - **Should a visit go by when the ship really left and arrived?** It goes by the voyage's times. So
-  a pair can both sign off in one port, at calls that are really an hour apart, if the ship overstays
-  the first or reaches the second early, and the captain hasn't revised those times. The recorded
-  times would stop that, but a departure that's recorded late could then break a good relief.
+  a pair can both sign off in one port, at calls that are really an hour apart, if the ship
+  overstays the first or reaches the second early, and the captain hasn't revised those times. The
+  recorded times would stop that, but a departure that's recorded late could then break a good
+  relief.
 - **What if a revision joins two visits in which a pair has already signed off?** It can, by moving
   the arrival of the call that the ship is in to within 24 hours of the last. It's accepted, since
   refusing it would bring nobody back, and nothing is reported.
@@ -85,9 +86,10 @@
   Whoever was booked comes first, and then whoever has been ready longest. Each alternative works
   by itself, and two posts' may clash.
 - Nothing is booked past a contract limit until an officer extends it. A post with no alternative
-  shows `if_extended`, the relief with the earliest `holder_leaves_on` that an extension would allow.
-  Among equals it's the earliest call to leave at, then the latest to join at, and then whoever has
-  been ready longest. It takes the other posts' bookings as they stand, even one that's overdue.
+  shows `if_extended`, the relief with the earliest `holder_leaves_on` that an extension would
+  allow. Among equals it's the earliest call to leave at, then the latest to join at, and then
+  whoever has been ready longest. It takes the other posts' bookings as they stand, even one that's
+  overdue.
 - A plan never moves a relief that's booked already. A post is `undecided` if the search for room
   gave up, and it may still be possible by hand.
 - A plan is refused with `plan_outdated` if the ship changes while it's being made, or if one of
