@@ -1030,6 +1030,122 @@ test "a ship that left a call ahead of its times can be given calls before those
   })
 }
 
+const at_rotterdam = port_call("rotterdam", "rotterdam", moment(20, 6), moment(20, 22))
+
+// A ship with no protected pair, whose master has to go home from Suez, with the ids of Ann and Bo,
+// who are ready from the 1st and the 2nd.
+fn bound_for_suez() -> (Fleet, Text, Text) {
+  office = log_in("office")
+  (master, mate) = (sailor(office, "max"), sailor(office, "mia"))
+  body = """
+    \{"name": "Tern", "beds": 3, "captain_post": "master", "protected_pairs": [],
+      "posts": [
+        {post_json("master", 4, master.id, "2027-03-12")},
+        {post_json("mate", 48, mate.id, "2027-03-25")}]}
+    """
+  ship = "/ships/{office.post("/ships", body).text_at("id")}"
+  tern = Fleet { office, master, mate, cook: mate, ship }
+  _ = tern.enter([at_suez, at_rotterdam, hamburg])
+  (ann, bo) = (replacement(office, "ann"), replacement(office, "bo"))
+  expect office.put("/seafarers/{bo}/readiness", `{"from":"2027-03-02"}`).status() == 200
+  (tern, ann, bo)
+}
+
+// The same ship, with the id of Ann, who's booked to relieve the master at Suez.
+fn booked_for_suez() -> (Fleet, Text) {
+  (tern, ann, _) = bound_for_suez()
+  expect tern.book("master", ann, "suez", "suez").status() == 200
+  (tern, ann)
+}
+
+fn Fleet.set_limit(self, id: Str, ends: Str) -> Reply {
+  @office.put("{@ship}/contracts/{id}", json.object().put("contract_ends", ends).finish())
+}
+
+test "a late ship keeps its relief through other changes, until the captain revises the voyage" {
+  with_server(() => {
+    (tern, ann) = booked_for_suez()
+    (office, mia, other) = (tern.office, tern.mate, tern.sister())
+    set_clock(10, 17)
+    reply = match each("readiness", "contract", "beds", "papers") {
+      "readiness" => mia.client.put("/seafarers/{mia.id}/readiness", `{"from":"2028-01-01"}`)
+      "contract" => tern.set_limit(tern.master.id, "2027-03-13")
+      "beds" => office.put("{tern.ship}/beds", `{"beds":4}`)
+      else => office.patch("/seafarers/{ann}", `{"name":"Ann Lee"}`)
+    }
+
+    expect reply.status() == 200
+    expect office.get(tern.ship).json_at("posts.0.broken") == "null"
+    expect tern.post_field("0.relief.handover_starts") == "2027-03-10T08:00:00.000Z"
+    expect other.book("cook", ann, "colombo", "colombo").text_at("error") == "already_assigned"
+
+    _ = tern.enter([call("suez", 11), at_rotterdam, hamburg])
+    expect tern.post_field("0.relief.handover_starts") == "2027-03-11T08:00:00.000Z"
+  })
+}
+
+test "a departure that's recorded late keeps a relief at the next call" {
+  with_server(() => {
+    (tern, ann, _) = bound_for_suez()
+    expect tern.set_limit(tern.master.id, "2027-03-25").status() == 200
+    expect tern.book("master", ann, "rotterdam", "rotterdam").status() == 200
+    expect tern.record("calls/suez/arrival") == "ok"
+    set_clock(21, 8)
+    expect tern.record("calls/suez/departure") == "ok"
+    expect tern.office.get(tern.ship).json_at("posts.0.broken") == "null"
+
+    later = port_call("rotterdam", "rotterdam", moment(23, 6), moment(23, 22))
+    _ = tern.enter([later, hamburg])
+    expect tern.post_field("0.relief.handover_starts") == "2027-03-23T06:00:00.000Z"
+  })
+}
+
+test "an extension doesn't free the bed of a late relief, so it's no better than the report said" {
+  with_server(() => {
+    (tern, ann, bo) = bound_for_suez()
+    expect tern.book("mate", bo, "suez", "rotterdam").status() == 200
+    set_clock(11, 9)
+    report = "{tern.ship}/report"
+    expect tern.office.get(report).text_at("unbooked.0.if_extended.holder_leaves_on")
+      == "2027-03-27"
+
+    extended = tern.set_limit(tern.master.id, "2027-03-20")
+    expect tern.office.get(report).int_at("unbooked.0.alternatives.size") == 0
+    expect relief_at(extended, "posts.1.relief") == "bo suez rotterdam"
+    expect tern.book("master", ann, "rotterdam", "rotterdam").text_at("error") == "no_bed"
+  })
+}
+
+test "a late relief goes by the clock in a revision, and when it no longer works as booked" {
+  with_server(() => {
+    (tern, ann) = booked_for_suez()
+    set_clock(10, 17)
+    (reply, reason) = match each("voyage", "readiness", "beds", "departure") {
+      "voyage" => (tern.enter([at_suez, at_rotterdam, hamburg]), "handover_too_short")
+      "readiness" => (tern.office.delete("/seafarers/{ann}/readiness"), "not_ready")
+      "beds" => (tern.office.put("{tern.ship}/beds", `{"beds":2}`), "handover_too_short")
+      else => {
+        expect tern.record("calls/suez/arrival") == "ok"
+        expect tern.record("posts/master/sign-on") == "handover_too_short"
+        (tern.office.post("{tern.ship}/calls/suez/departure", ""), "missed")
+      }
+    }
+
+    expect reply.status() == 200
+    expect tern.post_field("0.broken.reason") == reason
+  })
+}
+
+test "a late relief that no longer works as booked is kept if it can start later" {
+  with_server(() => {
+    (tern, ann) = booked_for_suez()
+    _ = tern.enter([Call { ..at_suez, departs: moment(12, 20) }, at_rotterdam, hamburg])
+    set_clock(10, 17)
+    expect tern.office.put("/seafarers/{ann}/readiness", `{"from":"2027-03-11"}`).status() == 200
+    expect tern.post_field("0.relief.handover_starts") == "2027-03-11T00:00:00.000Z"
+  })
+}
+
 // The data folder of a release that kept pairs apart by the call. Its ship is like that of
 // `two_terminals`, with the master's relief booked at rtm-2 and the mate's at rtm-1.
 const saved_by_call: [(Str, [u8])] = embed "../test/saved_by_call/"
