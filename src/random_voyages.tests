@@ -316,6 +316,43 @@ test "a change that alters no fact never stops a replacement from signing on" (s
   })
 }
 
+fn World.later(self, wait: Duration) -> World {
+  World { ship: @ship, seafarers: copy @seafarers, now: @now + wait }
+}
+
+// Makes one change that isn't a revision, which may be refused. What it is doesn't depend on `now`.
+fn World.change_facts(edit self, seed: u64) {
+  var rng = random.new(seed)
+  id = pick(edit rng, everyone())
+  match rng.below(4) {
+    0 => {
+      @seafarers.put(id, random_seafarer(edit rng))
+      @ship.recheck(@seafarers, @now)
+    }
+    1 => @ship.set_contract_limit(id, march(1 + rng.below(40)), @seafarers, @now)
+    2 => @ship.set_beds(3 + rng.below(3), @seafarers, @now)
+    else => @ship.depart(@ship.calls.first()?.id else return, @seafarers, @now)
+  }
+}
+
+test "a change that would leave a relief alone now does so however late it comes" (seed: u64) {
+  var rng = random.new(seed)
+  sail(seed, 40, (_, world) => {
+    longest_wait = pick(edit rng, [24, 240, 24_000])
+    var prompt = copy world, late = world.later(1h * rng.below(longest_wait))
+    change = u64(rng.below(1_000_000))
+    prompt.change_facts(change) catch _ { return }
+    late.change_facts(change)
+    for at, post in prompt.ship.posts {
+      if post.relief is some(relief) and relief.starts == world.ship.posts[at].relief?.starts {
+        expect late.ship.posts[at].relief == relief
+      }
+    }
+
+    expect permissions.keeps_bookings(world.ship, late.ship)
+  })
+}
+
 test "the alternatives are the last of all that could be booked" (seed: u64) {
   sail(seed, 12, (_, world) => {
     people = world.people()
@@ -383,23 +420,27 @@ fn World.rank(self, post: Post, relief: Relief) -> (Date, Size, Int, Date) {
 }
 
 test "an extension gets the holder home on the day that it says, and none does sooner" (seed: u64) {
-  sail(seed, 8, (_, after) => {
-    var world = copy after
-    world.ship.recheck(world.seafarers, world.now)
-    people = world.people()
-    for at, post in world.ship.posts {
-      if post.relief is not none { continue }
-      var extended = copy world.ship
-      extended.set_contract_limit(post.holder.seafarer, march(999), world.seafarers, world.now)
-      all = world.bookable(extended, at)
-      search = Search(world.ship, people, world.now)
-      soonest = search.soonest_if_extended(at, search.qualified(at))
-      expect soonest?.leaves == all.map(relief => relief.leaves).min()
-      expect soonest.map(relief => world.rank(post, relief))
-        == all.map(relief => world.rank(post, relief)).min()
-      if soonest is some(relief) { expect all.has(relief) }
-    }
+  var rng = random.new(seed)
+  sail(seed, 8, (_, world) => {
+    world.check_extensions()
+    world.later(1h * rng.below(120)).check_extensions()
   })
+}
+
+fn World.check_extensions(self) {
+  people = @people()
+  for at, post in @ship.posts {
+    if post.relief is not none { continue }
+    var extended = copy @ship
+    extended.set_contract_limit(post.holder.seafarer, march(999), @seafarers, @now)
+    all = @bookable(extended, at)
+    search = Search(@ship, people, @now)
+    soonest = search.soonest_if_extended(at, search.qualified(at))
+    expect soonest?.leaves == all.map(relief => relief.leaves).min()
+    expect soonest.map(relief => @rank(post, relief))
+      == all.map(relief => @rank(post, relief)).min()
+    if soonest is some(relief) { expect all.has(relief) }
+  }
 }
 
 fn World.can_book_all(self, ship: Ship, posts: [Size]) -> Bool {
