@@ -9,10 +9,9 @@
 - **What if a revision joins two visits in which a pair has already signed off?** It can, by moving
   the arrival of the call that the ship is in to within 24 hours of the last. It's accepted, since
   refusing it would bring nobody back, and nothing is reported.
-- **Should time alone break a relief, or show it as overdue?** It's only judged again when the ship
-  or one of its people is changed. Until then the report is silent about a replacement who hasn't
-  come, even once the holder is past their limit. And any change will do: if the ship is late at
-  sea, the cook's new dates can break the mate's relief before the captain has revised the voyage.
+- **Should time alone show a relief as overdue?** It's only judged by the clock when the voyage is
+  revised. Until then the report is silent about a replacement who hasn't
+  come, even once the holder is past their limit.
   A handover that's under way is never too late, so its `holder_leaves_on` may have passed.
 - **Should the report list a holder who isn't certified?** It only does if their post is due.
 - **Should a crewing officer be removable?** One who leaves the company keeps full access, and an
@@ -38,6 +37,8 @@
 7. Only a crewing officer books, moves or cancels reliefs, or changes papers, beds or contract
    limits. Only they or the ship's own captain revise a voyage, or record what happens on it.
 8. No extension would get the holder home on an earlier day than the one that the report shows.
+9. A change that isn't a revision never breaks a relief just because time has passed, and never
+   moves it to other calls.
 
 ## Other rules
 - One server is for one company. Every crewing officer sees everything, and can't be removed. A
@@ -72,6 +73,11 @@
 - A change of voyage, papers, readiness, contract or beds is never refused for a booking's sake,
   and nor is a departure. The reliefs that no longer work break, and stay broken until an officer
   books again or cancels. A replacement who isn't aboard yet is then free for other posts.
+- In any of those but a revision, a relief whose `handover_starts` has passed keeps that time, its
+  replacement and its bed, if it would still work starting then. If it wouldn't, it's judged from
+  the present moment, so it starts later or breaks with the reason that a new booking would get.
+  Revisions, new bookings and sign-ons always go by the clock, and a relief that the ship sails
+  without is `missed`.
 - If the report can't be made after a revision is saved, the revision stands.
 - A sign-on is refused if it's too late for the relief as booked. The captain can delay the
   departure, or the officer can book a later call to leave at. It's also refused on a day outside
@@ -88,8 +94,7 @@
 - Nothing is booked past a contract limit until an officer extends it. A post with no alternative
   shows `if_extended`, the relief with the earliest `holder_leaves_on` that an extension would
   allow. Among equals it's the earliest call to leave at, then the latest to join at, and then
-  whoever has been ready longest. It takes the other posts' bookings as they stand, even one that's
-  overdue.
+  whoever has been ready longest. It takes the other posts' bookings as they stand.
 - A plan never moves a relief that's booked already. A post is `undecided` if the search for room
   gave up, and it may still be possible by hand.
 - A plan is refused with `plan_outdated` if the ship changes while it's being made, or if one of

@@ -100,6 +100,8 @@ src/revision_rules.stet.
   same replacement at the same calls, exactly if it still works and the more urgent ones leave room
   for it. Otherwise it's on record as broken, as it was booked. So nothing breaks if the ship could
   have kept them all.
+- In each of those but a revision, a relief whose start has passed still counts as working if it
+  would work starting then, and it keeps that start. So only a revision breaks one for being late.
 - A post that has a relief keeps one on record, booked or broken, until it's made or given up.
 - A departure takes just that call off the voyage, and is never refused for a booking's sake.
 - The list of posts that reports and plans start from has every post that's broken or due, most

@@ -7,10 +7,16 @@ import ./ship_rules { has_room_in }
 import ./voyage { Call }
 
 // Each relief that was booked is kept or reported, as `is_settled` says, and no other is booked.
-pub spec fn carries_reliefs_over(was: Ship, ship: Ship, seafarers: Seafarers, now: Moment) -> Bool {
+pub spec fn carries_reliefs_over(
+  was: Ship,
+  ship: Ship,
+  seafarers: Seafarers,
+  now: Moment,
+  is_revision: Bool,
+) -> Bool {
   was.posts.size == ship.posts.size and every at in 0..ship.posts.size {
     if was.posts[at].relief is some(relief) {
-      booking_of(relief, was.calls) is some(booking)
+      booking_of(relief, was.calls, is_revision) is some(booking)
         and is_settled(ship, at, booking, seafarers, now)
     } else {
       ship.posts[at].relief is none and ship.posts[at].broken == was.posts[at].broken
@@ -18,17 +24,20 @@ pub spec fn carries_reliefs_over(was: Ship, ship: Ship, seafarers: Seafarers, no
   }
 }
 
-// What was arranged for a relief, apart from any one voyage.
-pub data Booking { replacement: Text, joins: Call?, leaves: Call }
+// What was arranged for a relief, apart from any one voyage. `starts` is none in a revision, which
+// sets the times afresh.
+pub data Booking { replacement: Text, joins: Call?, leaves: Call, starts: Moment? }
 
-pub spec fn booking_of(relief: Relief, calls: [Call]) -> Booking? {
+pub spec fn booking_of(relief: Relief, calls: [Call], is_revision: Bool) -> Booking? {
   leaves = try calls.get(relief.leaves)
-  joins = relief.joins else return Booking { replacement: relief.replacement, joins: none, leaves }
-  Booking { replacement: relief.replacement, joins: try calls.get(joins), leaves }
+  starts = if is_revision { none } else { some(relief.starts) }
+  booking = Booking { replacement: relief.replacement, joins: none, leaves, starts }
+  joins = relief.joins else return booking
+  Booking { ..booking, joins: try calls.get(joins) }
 }
 
-pub spec fn booking_in(broken: BrokenRelief) -> Booking {
-  Booking { replacement: broken.replacement, joins: broken.joins, leaves: broken.leaves }
+pub spec fn booking_in(broken: BrokenRelief, starts: Moment?) -> Booking {
+  Booking { replacement: broken.replacement, joins: broken.joins, leaves: broken.leaves, starts }
 }
 
 // The booking stands exactly if its calls are still there, it still suits both people, and the more
@@ -41,17 +50,34 @@ pub spec fn is_settled(
   now: Moment,
 ) -> Bool {
   post = ship.posts.get(at) else return false
-  if at_same_calls(ship, post, booking, seafarers, now) is some(relief)
+  if carried_over(ship, at, booking, seafarers, now) is some(relief)
       and ship.can_make(at, relief, seafarers)
       and has_room_in(ship, with_reliefs_before(ship.posts, at), at, relief) {
     post.relief == relief and post.broken is none
   } else {
-    post.relief is none and post.broken is some(broken) and booking_in(broken) == booking
+    post.relief is none
+      and post.broken is some(broken)
+      and booking_in(broken, booking.starts) == booking
   }
 }
 
-// The booking as a relief in the ship's present voyage, whose handover starts as soon as it can.
-pub spec fn at_same_calls(
+// The booking as a relief in the ship's present voyage. It keeps a start that has passed if it
+// would still work starting then.
+pub spec fn carried_over(
+  ship: Ship,
+  at: Int,
+  booking: Booking,
+  seafarers: Seafarers,
+  now: Moment,
+) -> Relief? {
+  soonest = try at_same_calls(ship, try ship.posts.get(at), booking, seafarers, now)
+  starts = booking.starts else return soonest
+  as_booked = Relief { ..soonest, starts }
+  if starts < now and ship.can_make(at, as_booked, seafarers) { as_booked } else { soonest }
+}
+
+// The same, with a handover that starts as soon as it can.
+spec fn at_same_calls(
   ship: Ship,
   post: Post,
   booking: Booking,

@@ -11,7 +11,7 @@ import ./refusal { Refusal }
 import ./relief_rules { is_timely, is_workable }
 import ./revision_rules {
   Booking, booking_in, booking_of, carries_reliefs_over, is_more_urgent, is_settled,
-  with_reliefs_before, at_same_calls,
+  with_reliefs_before, carried_over,
 }
 import ./seafarer { Seafarers }
 import ./ship_rules {
@@ -328,10 +328,18 @@ pub fn Ship.book(
   }
 
   if joins is some(call) and call >= @calls.size { fail Refusal.no_such_call }
+  replacement = seafarers.get(replacement_id) else fail Refusal.no_such_seafarer
+  relief = relief_rules.soonest(@posts[at], @calls, replacement_id, replacement, joins, leaves, now)
+  @book_exactly(at, relief, seafarers)
+}
+
+// Books this very relief, even if its start has passed.
+fn Ship.book_exactly(edit self, at: Size, relief: Relief, seafarers: Seafarers) {
+  require at < @posts.size
+
   post = @posts[at]
   holder = seafarers.get(post.holder.seafarer) else panic("a ship's people are all enrolled")
-  replacement = seafarers.get(replacement_id) else fail Refusal.no_such_seafarer
-  relief = relief_rules.soonest(post, @calls, replacement_id, replacement, joins, leaves, now)
+  replacement = seafarers.get(relief.replacement) else fail Refusal.no_such_seafarer
   if relief_rules.obstacle(relief, post, @calls, @is_in_port, holder, replacement) is some(reason) {
     fail reason
   }
@@ -380,7 +388,8 @@ fn Ship.release_reliefs(edit self, reason: Refusal = :call_dropped) -> List<Size
     was = (old @posts)[at]
     result.has(at) == (was.relief is not none)
       and if was.relief is some(relief) {
-        @posts[at].broken is some(broken) and booking_of(relief, @calls) == booking_in(broken)
+        @posts[at].broken is some(broken)
+          and booking_of(relief, @calls, is_revision: false) == booking_in(broken, relief.starts)
       } else {
         @posts[at].broken == was.broken
       }
@@ -392,13 +401,24 @@ fn Ship.release_reliefs(edit self, reason: Refusal = :call_dropped) -> List<Size
   booked
 }
 
-// It takes them most urgent first, by the contracts as they are after the change.
-fn Ship.restore_reliefs(edit self, released: [Size], seafarers: Seafarers, now: Moment) {
+// When each post's handover is booked to start.
+fn Ship.booked_starts(self) -> List<Moment?> { @posts.map(post => post.relief?.starts) }
+
+// It takes them most urgent first, by the contracts as they are after the change. `starts` has the
+// time that each post's relief may keep if it has passed, since the ship may just be late.
+fn Ship.restore_reliefs(
+  edit self,
+  released: [Size],
+  starts: [Moment?],
+  seafarers: Seafarers,
+  now: Moment,
+) {
+  require starts.size == @posts.size
   proved require @posts.all(post => post.relief is none)
   claim identical(self, Ship { ..old self, posts: @posts })
   claim @can_make_all(seafarers)
   claim every at in 0..@posts.size {
-    @has_restored(old @posts, at, released.has(at), seafarers, now)
+    @has_restored(old @posts, at, released.has(at), starts[at], seafarers, now)
   }
 
   order = @by_urgency()
@@ -409,6 +429,7 @@ fn Ship.restore_reliefs(edit self, released: [Size], seafarers: Seafarers, now: 
         old @posts,
         other,
         order[..done].has(other) and released.has(other),
+        starts[other],
         seafarers,
         now,
       )
@@ -419,7 +440,7 @@ fn Ship.restore_reliefs(edit self, released: [Size], seafarers: Seafarers, now: 
       order[..done].has(other) == is_more_urgent(@posts, other, at)
     }
 
-    if released.has(at) { @restore(at, seafarers, now) }
+    if released.has(at) { @restore(at, starts[at], seafarers, now) }
     proof more_urgent_stay_settled(before, self, at, seafarers, now)
   }
 }
@@ -430,16 +451,18 @@ spec fn Ship.has_restored(
   before: [Post],
   at: Int,
   is_released: Bool,
+  starts: Moment?,
   seafarers: Seafarers,
   now: Moment,
 ) -> Bool {
   was = before.get(at) else return false
   if not is_released { return @posts.get(at) is some(post) and identical(post, was) }
-  was.broken is some(broken) and is_settled(self, at, booking_in(broken), seafarers, now)
+  was.broken is some(broken) and is_settled(self, at, booking_in(broken, starts), seafarers, now)
 }
 
-// Books one released relief again, or records why it can't be.
-fn Ship.restore(edit self, at: Size, seafarers: Seafarers, now: Moment) {
+// Books one released relief again, or records why it can't be. If `booked_start` has passed, it
+// tries that before it goes by the clock.
+fn Ship.restore(edit self, at: Size, booked_start: Moment?, seafarers: Seafarers, now: Moment) {
   require at < @posts.size
   proved require every other in 0..@posts.size {
     is_more_urgent(@posts, other, at) or @posts[other].relief is none
@@ -453,7 +476,7 @@ fn Ship.restore(edit self, at: Size, seafarers: Seafarers, now: Moment) {
 
   claim if @posts[at].relief is some(relief) { @can_make(at, relief, seafarers) }
   claim (old @posts[at]).broken is some(was)
-    and is_settled(self, at, booking_in(was), seafarers, now)
+    and is_settled(self, at, booking_in(was, booked_start), seafarers, now)
 
   broken = @posts[at].broken else panic("a released relief is kept as broken")
   leaves = @calls.find_where(call => call.is_same_as(broken.leaves)) else return
@@ -463,9 +486,16 @@ fn Ship.restore(edit self, at: Size, seafarers: Seafarers, now: Moment) {
   }
 
   spec before = self
-  spec asked = at_same_calls(self, @posts[at], booking_in(broken), seafarers, now)
-  @book(at, broken.replacement, joins, leaves, seafarers, now) catch reason {
-    @posts[at].broken = BrokenRelief { ..broken, reason }
+  spec asked = carried_over(self, at, booking_in(broken, booked_start), seafarers, now)
+  if booked_start is some(starts) and starts < now {
+    as_booked = Relief { replacement: broken.replacement, joins, leaves, starts }
+    @book_exactly(at, as_booked, seafarers) catch _ {}
+  }
+
+  if @posts[at].relief is none {
+    @book(at, broken.replacement, joins, leaves, seafarers, now) catch reason {
+      @posts[at].broken = BrokenRelief { ..broken, reason }
+    }
   }
 
   prove if asked is some(relief) {
@@ -518,18 +548,22 @@ pub fn Ship.wanting_relief(self, due_by: Date) -> List<Size> {
 // Breaks the reliefs that no longer work, after a change to a seafarer's record.
 pub fn Ship.recheck(edit self, seafarers: Seafarers, now: Moment) {
   claim @can_make_all(seafarers)
-  claim carries_reliefs_over(old self, self, seafarers, now)
+  claim carries_reliefs_over(old self, self, seafarers, now, is_revision: false)
   claim differ_only_in_reliefs(old @posts, @posts)
 
+  starts = @booked_starts()
   released = @release_reliefs()
-  @restore_reliefs(released, seafarers, now)
+  @restore_reliefs(released, starts, seafarers, now)
 }
 
 // Replaces all of the calls that the ship has yet to leave.
 pub fn Ship.revise(edit self, calls: Calls, seafarers: Seafarers, now: Moment) {
   claim if succeeds { @calls == calls and @can_make_all(seafarers) }
   claim if succeeds { permissions.keeps_bookings(old self, self) }
-  claim if succeeds { carries_reliefs_over(old self, self, seafarers, now) }
+  claim if succeeds {
+    carries_reliefs_over(old self, self, seafarers, now, is_revision: true)
+  }
+
   claim if fails { identical(self, old self) }
   claim succeeds
     == ((not old @is_in_port
@@ -556,25 +590,34 @@ pub fn Ship.revise(edit self, calls: Calls, seafarers: Seafarers, now: Moment) {
 
   released = @release_reliefs()
   @calls = calls
-  @restore_reliefs(released, seafarers, now)
+
+  // The captain has just given the real times, so no relief keeps a start that has passed.
+  @restore_reliefs(released, List.filled(@posts.size, none), seafarers, now)
 }
 
 pub fn Ship.set_beds(edit self, beds: Beds, seafarers: Seafarers, now: Moment) {
   claim if fails { identical(self, old self) }
   claim if succeeds { @beds == beds and @can_make_all(seafarers) }
-  claim if succeeds { carries_reliefs_over(old self, self, seafarers, now) }
+  claim if succeeds {
+    carries_reliefs_over(old self, self, seafarers, now, is_revision: false)
+  }
+
   claim succeeds == (beds >= @posts.size + (old @posts).count(post => post.successor is not none))
 
   if beds < @posts.size + @posts.count(post => post.successor is not none) { fail Refusal.no_bed }
+  starts = @booked_starts()
   released = @release_reliefs()
   @beds = beds
-  @restore_reliefs(released, seafarers, now)
+  @restore_reliefs(released, starts, seafarers, now)
 }
 
 pub fn Ship.set_contract_limit(edit self, id: Str, ends: Date, seafarers: Seafarers, now: Moment) {
   claim if fails { identical(self, old self) }
   claim if succeeds { @can_make_all(seafarers) }
-  claim if succeeds { carries_reliefs_over(old self, self, seafarers, now) }
+  claim if succeeds {
+    carries_reliefs_over(old self, self, seafarers, now, is_revision: false)
+  }
+
   claim succeeds == (old self).people_aboard().has(id)
 
   // That seafarer's limit is set, and nobody else's moves.
@@ -589,6 +632,7 @@ pub fn Ship.set_contract_limit(edit self, id: Str, ends: Date, seafarers: Seafar
   at = @posts.find_where(
     post => post.holder.seafarer == id or post.successor?.contract.seafarer == id
   ) else fail Refusal.not_aboard
+  starts = @booked_starts()
   released = @release_reliefs()
   if @posts[at].holder.seafarer == id {
     @posts[at].holder.ends = ends
@@ -596,7 +640,7 @@ pub fn Ship.set_contract_limit(edit self, id: Str, ends: Date, seafarers: Seafar
     successor.contract.ends = ends
   }
 
-  @restore_reliefs(released, seafarers, now)
+  @restore_reliefs(released, starts, seafarers, now)
 }
 
 spec fn with_limit(contract: Contract, id: Str, ends: Date) -> Contract {
@@ -614,7 +658,9 @@ pub fn Ship.arrive(edit self, call_id: Str) {
 
 pub fn Ship.depart(edit self, call_id: Str, seafarers: Seafarers, now: Moment) {
   claim if succeeds { @can_make_all(seafarers) }
-  claim if succeeds { carries_reliefs_over(old self, self, seafarers, now) }
+  claim if succeeds {
+    carries_reliefs_over(old self, self, seafarers, now, is_revision: false)
+  }
 
   // **The ship sails,** whatever is booked, and just the call that it was at leaves the voyage.
   claim succeeds == (old @is_in_port and (old @calls)[0].id == call_id)
@@ -631,6 +677,7 @@ pub fn Ship.depart(edit self, call_id: Str, seafarers: Seafarers, now: Moment) {
   }
 
   if not @is_in_port or @calls[0].id != call_id { fail Refusal.not_in_port }
+  starts = @booked_starts()
   released = @release_reliefs(:missed)
   continues_visit = @continues_visit()
   for edit post in @posts {
@@ -641,7 +688,7 @@ pub fn Ship.depart(edit self, call_id: Str, seafarers: Seafarers, now: Moment) {
   @is_in_port = false
   @last_call = @calls[0]
   @calls = copy @calls[1..]
-  @restore_reliefs(released, seafarers, now)
+  @restore_reliefs(released, starts, seafarers, now)
 }
 
 // The replacement has arrived. Their contract and the handover start now, and the holder stays

@@ -9,14 +9,15 @@ pub proof fn nothing_breaks_if_all_fit(
   ideal: Ship,
   seafarers: Seafarers,
   now: Moment,
+  is_revision: Bool,
 ) {
-  require carries_reliefs_over(was, ship, seafarers, now)
+  require carries_reliefs_over(was, ship, seafarers, now, is_revision)
   require identical(ideal, Ship { ..ship, posts: ideal.posts })
   require differ_only_in_reliefs(ship.posts, ideal.posts) and ideal.can_make_all(seafarers)
   require every at in 0..ship.posts.size {
     if was.posts[at].relief is some(relief) {
-      booking_of(relief, was.calls) is some(booking)
-        and at_same_calls(ship, ship.posts[at], booking, seafarers, now) is some(moved)
+      booking_of(relief, was.calls, is_revision) is some(booking)
+        and carried_over(ship, at, booking, seafarers, now) is some(moved)
         and ideal.posts[at].relief == moved
     } else {
       ideal.posts[at].relief is none

@@ -178,7 +178,9 @@ test "the captain can't swap the ship for one with other particulars" {
 }
 
 test "a ship's own people may have its reliefs checked again, which can break one" {
-  expect who_may((state, ship) => ship.recheck(state.seafarers, moment(10, 21)))
+  var changed = in_rotterdam()
+  changed.make_ready("ann", 11)
+  expect who_may((_, ship) => ship.recheck(changed.seafarers, now))
     == ["office", "master", "mate", "ann"]
 }
 
