@@ -384,9 +384,9 @@ test "a change of readiness, papers, contract or beds breaks a relief too, and s
   })
 }
 
-fn set_clock(day: Int, hour: Int) {
-  move_clock(moment(day, hour) - Moment.from_ms(checkpoint().at))
-}
+fn set_clock_to(at: Moment) { move_clock(at - Moment.from_ms(checkpoint().at)) }
+
+fn set_clock(day: Int, hour: Int) { set_clock_to(moment(day, hour)) }
 
 // Sends one of the captain's records, and returns "ok" or why it was refused.
 fn Fleet.record(self, path: Str) -> Text {
@@ -1093,9 +1093,10 @@ test "a departure that's recorded late keeps a relief at the next call" {
     set_clock(21, 8)
     expect tern.record("calls/suez/departure") == "ok"
     expect tern.office.get(tern.ship).json_at("posts.0.broken") == "null"
+    expect tern.overdue() == only("master", "call_is_over")
 
     later = port_call("rotterdam", "rotterdam", moment(23, 6), moment(23, 22))
-    _ = tern.enter([later, hamburg])
+    expect tern.enter([later, hamburg]).json_at("overdue") == "[]"
     expect tern.post_field("0.relief.handover_starts") == "2027-03-23T06:00:00.000Z"
   })
 }
@@ -1105,6 +1106,7 @@ test "an extension doesn't free the bed of a late relief, so it's no better than
     (tern, ann, bo) = bound_for_suez()
     expect tern.book("mate", bo, "suez", "rotterdam").status() == 200
     set_clock(11, 9)
+    expect tern.overdue() == only("mate", "call_is_over")
     report = "{tern.ship}/report"
     expect tern.office.get(report).text_at("unbooked.0.if_extended.holder_leaves_on")
       == "2027-03-27"
@@ -1143,6 +1145,66 @@ test "a late relief that no longer works as booked is kept if it can start later
     set_clock(10, 17)
     expect tern.office.put("/seafarers/{ann}/readiness", `{"from":"2027-03-11"}`).status() == 200
     expect tern.post_field("0.relief.handover_starts") == "2027-03-11T00:00:00.000Z"
+  })
+}
+
+// A report's `overdue` list that has just that post.
+fn only(post: Str, reason: Str) -> Text {
+  "[{json.object().put("post", post).put("reason", reason).finish()}]"
+}
+
+fn Fleet.overdue(self) -> Text { @office.get("{@ship}/report").json_at("overdue") }
+
+test "a relief that isn't made in time is reported as overdue, and stays booked" {
+  with_server(() => {
+    (tern, _) = booked_for_suez()
+    booked = tern.office.get(tern.ship).json_at("posts.0")
+    for (at, overdue) in [
+      (moment(10, 15) + 59m, "[]"),
+      (moment(10, 16) + 1m, only("master", "handover_too_short")),
+      (moment(10, 21), only("master", "call_is_over")),
+      (moment(13, 0), only("master", "past_contract_limit")),
+    ] {
+      set_clock_to(at)
+      for query in ["", "?due_by=2027-03-01"] {
+        report = tern.master.client.get("{tern.ship}/report{query}")
+        expect report.json_at("overdue") == overdue
+        expect report.json_at("broken") == "[]"
+        expect not report.json_at("unbooked").contains(`"master"`)
+      }
+
+      expect tern.office.post("{tern.ship}/plan", "").status() == 200
+      expect tern.office.get(tern.ship).json_at("posts.0") == booked
+    }
+  })
+}
+
+test "a handover that's under way is only overdue once the holder is past their limit" {
+  with_server(() => {
+    (tern, _) = booked_for_suez()
+    set_clock(10, 8)
+    for step in ["calls/suez/arrival", "posts/master/sign-on"] { expect tern.record(step) == "ok" }
+    set_clock_to(moment(12, 23) + 59m)
+    expect tern.overdue() == "[]"
+
+    set_clock(13, 0)
+    expect tern.overdue() == only("master", "past_contract_limit")
+    expect tern.enter([at_suez, hamburg]).json_at("overdue")
+      == only("master", "past_contract_limit")
+    expect tern.set_limit(tern.master.id, "2027-03-14").status() == 200
+    expect tern.overdue() == "[]"
+  })
+}
+
+test "overdue posts come most urgent first" {
+  with_server(() => {
+    (tern, ann, bo) = bound_for_suez()
+    expect tern.set_limit(tern.master.id, "2027-03-27").status() == 200
+    expect tern.book("master", ann, "hamburg", "hamburg").status() == 200
+    expect tern.book("mate", bo, "suez", "rotterdam").status() == 200
+    set_clock(27, 23)
+    report = tern.office.get("{tern.ship}/report")
+    expect [0, 1].map(at => report.text_at("overdue.{at}.post")).join(" ") == "mate master"
   })
 }
 
