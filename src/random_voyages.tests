@@ -1,5 +1,6 @@
 // Sails small random ships through random changes. At each step, the searches are compared with
 // trying everything, and what happened aboard is compared with the rules in NOTES.md.
+import json
 import random { Rng }
 import time { Date }
 import ./alternatives { Search }
@@ -7,9 +8,11 @@ import ./names { Code }
 import ./permissions
 import ./planner
 import ./post { Post, Relief }
+import ./report
 import ./samples { able_seafarer, march, moment, ports, sample_post, World }
 import ./seafarer { Readiness, Seafarer, Seafarers }
 import ./ship { Pair, Ship }
+import ./state { State }
 import ./voyage { Call }
 
 const port_codes: List<Code> = ["aden", "busan", "cork"]
@@ -350,6 +353,51 @@ test "a change that would leave a relief alone now does so however late it comes
     }
 
     expect permissions.keeps_bookings(world.ship, late.ship)
+  })
+}
+
+// The report, as the JSON that's sent.
+fn World.report_json(self, due_by: Date? = none) -> Text {
+  state = State { seafarers: copy @seafarers }
+  json.encode(report.of_ship(state, @ship, report.Due { due_by }, @now))
+}
+
+test "a holder who's past their contract limit is always in the default report" (seed: u64) {
+  var rng = random.new(seed)
+  sail(seed, 40, (_, after) => {
+    world = after.later(1h * rng.below(360))
+    sent = world.report_json()
+    for post in world.ship.posts {
+      if post.holder.ends < time.date(world.now) {
+        expect sent.contains("\"post\":\"{post.code}\"")
+      }
+    }
+  })
+}
+
+// It finds out by really booking the relief again, on a copy of the ship.
+fn World.why_overdue(self, at: Size) -> Text? {
+  post = @ship.posts[at]
+  relief = try post.relief
+  if time.date(@now) > post.holder.ends { return "past_contract_limit" }
+  var trial = copy @ship
+  trial.book(at, relief.replacement, relief.joins, relief.leaves, @seafarers, @now) catch refusal {
+    return refusal.name
+  }
+
+  none
+}
+
+test "a relief is overdue just if it's past the limit, or couldn't be booked again" (seed: u64) {
+  var rng = random.new(seed)
+  sail(seed, 40, (_, after) => {
+    world = after.later(1h * rng.below(120))
+    expected = world.ship.by_urgency().filter_map(at => {
+      reason = try world.why_overdue(at)
+      json.object().put("post", world.ship.posts[at].code).put("reason", reason).finish()
+    })
+
+    expect world.report_json(march(rng.below(20))).contains("\"overdue\":[{expected.join(",")}]")
   })
 }
 
