@@ -9,10 +9,6 @@
 - **What if a revision joins two visits in which a pair has already signed off?** It can, by moving
   the arrival of the call that the ship is in to within 24 hours of the last. It's accepted, since
   refusing it would bring nobody back, and nothing is reported.
-- **Should time alone show a relief as overdue?** It's only judged by the clock when the voyage is
-  revised. Until then the report is silent about a replacement who hasn't
-  come, even once the holder is past their limit.
-  A handover that's under way is never too late, so its `holder_leaves_on` may have passed.
 - **Should the report list a holder who isn't certified?** It only does if their post is due.
 - **Should a crewing officer be removable?** One who leaves the company keeps full access, and an
   officer's password can't be changed.
@@ -39,6 +35,7 @@
 8. No extension would get the holder home on an earlier day than the one that the report shows.
 9. A change that isn't a revision never breaks a relief just because time has passed, and never
    moves it to other calls.
+10. A holder who's past their contract limit is always in the ship's default report.
 
 ## Other rules
 - One server is for one company. Every crewing officer sees everything, and can't be removed. A
@@ -88,6 +85,11 @@
   then the contracts that end first, and then the post that was entered first.
 - A post is due if its contract ends by `due_by`, or its relief has broken. That day is the voyage's
   last by default, or today if that's later, so pass a later one to look past the known calls.
+- Every report has `overdue`, most urgent first, whatever `due_by` is. A post with a booked relief
+  is in it with `past_contract_limit` if today is after the holder's limit, or else with the refusal
+  that booking the same relief again now would get. The relief stays booked.
+- A handover that's under way is only overdue once the holder is past their limit, so its
+  `holder_leaves_on` may have passed before that.
 - Alternatives are the last three calls at which someone can join, with up to three people each.
   Whoever was booked comes first, and then whoever has been ready longest. Each alternative works
   by itself, and two posts' may clash.

@@ -66,8 +66,8 @@ is `{"error", "message"}`, and src/refusal.stet lists the codes that come with a
 | `PUT /ships/:id/beds` | | `beds` |
 | `PUT /ships/:id/contracts/:seafarer` | | `contract_ends` |
 | `PUT /ships/:id/voyage` | captain | `calls`, each with `allows_crew_change?` too. Returns the report |
-| `GET /ships/:id/report?due_by=` | captain | The `broken` and `unbooked` posts, each with `alternatives` or `if_extended` |
-| `GET /ships/:id/posts/:post/alternatives` | captain | The same for one post |
+| `GET /ships/:id/report?due_by=` | captain | The `broken` and `unbooked` posts, each with `alternatives` or `if_extended`, and the `overdue` ones, each with a `reason` |
+| `GET /ships/:id/posts/:post/alternatives` | captain | One post's `alternatives` or `if_extended` |
 | `POST /ships/:id/plan?due_by=` | | Books those who are due. Returns `booked`, `unbooked` and `undecided` |
 | `PUT`, `DELETE /ships/:id/posts/:post/relief` | | `replacement`, `joins?`, `leaves`, by their ids. Books, moves or cancels one |
 | `POST /ships/:id/calls/:call/arrival`, `…/departure` | captain | Records where the ship is |
@@ -106,8 +106,12 @@ src/revision_rules.stet.
 - A departure takes just that call off the voyage, and is never refused for a booking's sake.
 - The list of posts that reports and plans start from has every post that's broken or due, most
   urgent first. A plan never moves a relief that's booked.
+- A booked relief counts as overdue exactly if its holder is past their limit, or the ship would
+  refuse to book it again now.
 - A ship that was saved before visits were counted is upgraded to one that keeps the rules on
   posts, beds and pairs, with the same holders and every relief still on record.
+
+A holder who's past their contract limit is always in the default report (src/report.stet).
 
 These are proved for every route, in src/state.stet and src/permissions.stet, and are checked on
 every save too.
@@ -132,7 +136,9 @@ sign-off uses up.
 - That the alternatives are the last ones and who's offered first, that `if_extended` is the
   shortest extension, and that a plan leaves out no post that it could have booked. Those are
   compared with trying everything, on small random ships.
-- Which reason a refusal or a broken relief gives, and which reliefs an upgrade keeps.
+- Which reason a refusal, a broken relief or an overdue one gives, and which reliefs an upgrade
+  keeps.
+- That a report lists just the reliefs that count as overdue, most urgent first.
 - That a plan that's overtaken by another change is refused, and that sending calls that are over
   again doesn't let a pair leave in one visit.
 - That a sign-off, a call-off and removing a ship each count as going home.

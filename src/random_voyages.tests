@@ -376,7 +376,7 @@ test "a holder who's past their contract limit is always in the default report" 
 }
 
 // It finds out by really booking the relief again, on a copy of the ship.
-fn World.why_overdue(self, at: Size) -> Text? {
+fn World.overdue_code(self, at: Size) -> Text? {
   post = @ship.posts[at]
   relief = try post.relief
   if time.date(@now) > post.holder.ends { return "past_contract_limit" }
@@ -393,7 +393,7 @@ test "a relief is overdue just if it's past the limit, or couldn't be booked aga
   sail(seed, 40, (_, after) => {
     world = after.later(1h * rng.below(120))
     expected = world.ship.by_urgency().filter_map(at => {
-      reason = try world.why_overdue(at)
+      reason = try world.overdue_code(at)
       json.object().put("post", world.ship.posts[at].code).put("reason", reason).finish()
     })
 

@@ -20,10 +20,24 @@ pub data PostReport {
 
 pub PostReport is Json { writes_null = true }
 
-// `unbooked` has the other posts whose holder is due to leave, with no relief.
-pub data Report is Json { broken: List<PostReport>, unbooked: List<PostReport> }
+pub data Overdue is Json { post: Text, reason: Text }
+
+pub data Report is Json {
+  broken: List<PostReport>,
+  unbooked: List<PostReport>,  // The other posts whose holder is due to leave, with no relief.
+  overdue: List<Overdue>,      // Those whose relief is still booked, but hasn't been made in time.
+}
 
 pub fn of_ship(state: State, ship: Ship, due: Due, now: Moment) -> Report {
+  // **Nobody overstays unnoticed.** A holder who's past their limit is in the default report.
+  claim every post in ship.posts {
+    if due.due_by is none and post.holder.ends < time.date(now) {
+      result.broken.any(each => each.post == post.code)
+        or result.unbooked.any(each => each.post == post.code)
+        or result.overdue.any(each => each.post == post.code)
+    }
+  }
+
   wanting = ship.wanting_relief(due.due_by else ship.horizon(now))
   people = if wanting.is_empty() { List() } else { state.people_for(ship) }
   search = Search(ship, people, now)
@@ -31,6 +45,10 @@ pub fn of_ship(state: State, ship: Ship, due: Due, now: Moment) -> Report {
   Report {
     broken: reports.filter(report => report.broken is not none),
     unbooked: reports.filter(report => report.broken is none),
+    overdue: ship.by_urgency().filter_map(at => {
+      reason = try ship.why_overdue(at, state.seafarers, now)
+      Overdue { post: ship.posts[at].code, reason: reason.name }
+    }),
   }
 }
 

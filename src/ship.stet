@@ -545,6 +545,33 @@ pub fn Ship.wanting_relief(self, due_by: Date) -> List<Size> {
   })
 }
 
+// Why the post's booked relief is overdue, or none if it's in time or there isn't one.
+pub fn Ship.why_overdue(self, at: Size, seafarers: Seafarers, now: Moment) -> Refusal? {
+  require at < @posts.size
+  claim if @posts[at].relief is none { result is none }
+  claim if @posts[at].relief is not none and @posts[at].holder.ends < time.date(now) {
+    result == :past_contract_limit
+  }
+
+  // Within the limit, it's overdue exactly if `book` would refuse the same relief now.
+  claim if @posts[at].relief is some(was) and seafarers.row(was.replacement) is some(person) {
+    post = @posts[at]
+    again = relief_rules.soonest(post, @calls, was.replacement, person, was.joins, was.leaves, now)
+    is_bookable = @can_make(at, again, seafarers) and @has_room_for(at, again)
+    (result is none) == (is_bookable and time.date(now) <= post.holder.ends)
+  }
+
+  post = @posts[at]
+  Relief { replacement: id, joins, leaves, .. } = try post.relief
+  if post.holder.ends < time.date(now) { return :past_contract_limit }
+
+  // It already has its room on the ship, whenever it starts.
+  holder = seafarers.get(post.holder.seafarer) else panic("a ship's people are all enrolled")
+  replacement = seafarers.get(id) else panic("a ship's people are all enrolled")
+  again = relief_rules.soonest(post, @calls, id, replacement, joins, leaves, now)
+  relief_rules.obstacle(again, post, @calls, @is_in_port, holder, replacement)
+}
+
 // Breaks the reliefs that no longer work, after a change to a seafarer's record.
 pub fn Ship.recheck(edit self, seafarers: Seafarers, now: Moment) {
   claim @can_make_all(seafarers)

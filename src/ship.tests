@@ -105,3 +105,10 @@ test "when a revision brings a pair into one visit, the more urgent relief is th
   expect breaks(world.ship)[broken] == :protected_pair
   expect world.ship.posts[1 - broken].relief is not none
 }
+
+test "a relief isn't overdue until just after the last moment at which its handover could start" {
+  var world = World([sample_post("master", 4, 12)], ["ann"])
+  world.ship.book(0, "ann", 1, 1, world.seafarers, world.now)
+  expect world.ship.why_overdue(0, world.seafarers, moment(10, 16)) is none
+  expect world.ship.why_overdue(0, world.seafarers, moment(10, 16) + 1ms) == :handover_too_short
+}
