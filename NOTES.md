@@ -9,7 +9,6 @@
 - **What if a revision joins two visits in which a pair has already signed off?** It can, by moving
   the arrival of the call that the ship is in to within 24 hours of the last. It's accepted, since
   refusing it would bring nobody back, and nothing is reported.
-- **Should the report list a holder who isn't certified?** It only does if their post is due.
 - **Should a crewing officer be removable?** One who leaves the company keeps full access, and an
   officer's password can't be changed.
 - **Should removing a ship be refused at sea?** It's accepted, so that a wrong entry can be undone,
@@ -47,8 +46,9 @@
   by codes of lower-case letters, digits, - and _.
 - A replacement's contract ends `tour_days` after the day that they sign on. Their certificates
   have to last until then.
-- A holder whose certificates end before their contract is shown with `is_certified: false`. It's
-  for the officer to shorten the contract.
+- A holder whose certificates end before their contract is shown with `is_certified: false`. Every
+  report lists those posts as `uncertified`, in the order that they were entered, whatever `due_by`
+  is. That doesn't make a post due, so it's for the officer to shorten the contract.
 - A post has one relief at a time. Someone who's aboard can't be booked until they've gone home,
   and going home clears any readiness that has already begun.
 - Removing a ship counts as its whole crew going home, wherever it is. It's refused while a relief

@@ -66,7 +66,7 @@ is `{"error", "message"}`, and src/refusal.stet lists the codes that come with a
 | `PUT /ships/:id/beds` | | `beds` |
 | `PUT /ships/:id/contracts/:seafarer` | | `contract_ends` |
 | `PUT /ships/:id/voyage` | captain | `calls`, each with `allows_crew_change?` too. Returns the report |
-| `GET /ships/:id/report?due_by=` | captain | The `broken` and `unbooked` posts, each with `alternatives` or `if_extended`, and the `overdue` ones, each with a `reason` |
+| `GET /ships/:id/report?due_by=` | captain | The `broken` and `unbooked` posts, each with `alternatives` or `if_extended`, the `overdue` ones, each with a `reason`, and the `uncertified` |
 | `GET /ships/:id/posts/:post/alternatives` | captain | One post's `alternatives` or `if_extended` |
 | `POST /ships/:id/plan?due_by=` | | Books those who are due. Returns `booked`, `unbooked` and `undecided` |
 | `PUT`, `DELETE /ships/:id/posts/:post/relief` | | `replacement`, `joins?`, `leaves`, by their ids. Books, moves or cancels one |
@@ -138,7 +138,8 @@ sign-off uses up.
   compared with trying everything, on small random ships.
 - Which reason a refusal, a broken relief or an overdue one gives, and which reliefs an upgrade
   keeps.
-- That a report lists just the reliefs that count as overdue, most urgent first.
+- That a report lists just the reliefs that count as overdue, most urgent first, and just the
+  holders who aren't certified.
 - That a plan that's overtaken by another change is refused, and that sending calls that are over
   again doesn't let a pair leave in one visit.
 - That a sign-off, a call-off and removing a ship each count as going home.

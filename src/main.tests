@@ -1208,6 +1208,40 @@ test "overdue posts come most urgent first" {
   })
 }
 
+fn Fleet.certify(self, id: Str, until: Str) {
+  body = json.object().object("certificates", json.object().put("deck", until)).finish()
+  expect @office.patch("/seafarers/{id}", body).status() == 200
+}
+
+test "the report lists a holder who isn't certified, which doesn't make their post due" {
+  with_server(() => {
+    (tern, _) = booked_for_suez()
+    path = "{tern.ship}/report"
+    expect tern.set_limit(tern.mate.id, "2027-06-25").status() == 200
+    tern.certify(tern.mate.id, "2027-06-24")
+    for report in [
+      tern.office.get(path),
+      tern.master.client.get("{path}?due_by=2027-03-01"),
+      tern.enter([at_suez, at_rotterdam, hamburg]),
+    ] {
+      expect report.json_at("uncertified") == `["mate"]` and report.json_at("unbooked") == "[]"
+    }
+
+    expect tern.office.post("{tern.ship}/plan", "").json_at("booked") == "[]"
+    tern.certify(tern.mate.id, "2027-06-25")
+    expect tern.office.get(path).json_at("uncertified") == "[]"
+  })
+}
+
+test "uncertified posts come in the order that they were entered, booked or not" {
+  with_server(() => {
+    (tern, _) = booked_for_suez()
+    expect tern.set_limit(tern.master.id, "2027-03-27").status() == 200
+    for each in [tern.mate, tern.master] { tern.certify(each.id, "2027-03-01") }
+    expect tern.office.get("{tern.ship}/report").json_at("uncertified") == `["master","mate"]`
+  })
+}
+
 // The data folder of a release that kept pairs apart by the call. Its ship is like that of
 // `two_terminals`, with the master's relief booked at rtm-2 and the mate's at rtm-1.
 const saved_by_call: [(Str, [u8])] = embed "../test/saved_by_call/"

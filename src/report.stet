@@ -26,6 +26,7 @@ pub data Report is Json {
   broken: List<PostReport>,
   unbooked: List<PostReport>,  // The other posts whose holder is due to leave, with no relief.
   overdue: List<Overdue>,      // Those whose relief is still booked, but hasn't been made in time.
+  uncertified: List<Text>,     // Those whose holder isn't certified, whether or not they're due.
 }
 
 pub fn of_ship(state: State, ship: Ship, due: Due, now: Moment) -> Report {
@@ -49,6 +50,9 @@ pub fn of_ship(state: State, ship: Ship, due: Due, now: Moment) -> Report {
       reason = try ship.why_overdue(at, state.seafarers, now)
       Overdue { post: ship.posts[at].code, reason: reason.name }
     }),
+    uncertified: ship.posts
+      .filter(post => not ship_view.of_contract(state, post, post.holder).is_certified)
+      .map(post => Text(post.code)),
   }
 }
 
