@@ -9,8 +9,9 @@
 - **What if a revision joins two visits in which a pair has already signed off?** It can, by moving
   the arrival of the call that the ship is in to within 24 hours of the last. It's accepted, since
   refusing it would bring nobody back, and nothing is reported.
-- **Should a crewing officer be removable?** One who leaves the company keeps full access, and an
-  officer's password can't be changed.
+- **Should removing an officer end the invitations that they handed over?** It doesn't, so that
+  seafarers can still join. But an officer who kept an unused one could, within its week, log in as
+  that seafarer, even a captain. Inviting the seafarer again shuts them out.
 - **Should removing a ship be refused at sea?** It's accepted, so that a wrong entry can be undone,
   and the crew are then free to be booked elsewhere.
 - **May a captain sign someone on outside their dates of readiness?** It can come up if the ship is
@@ -35,10 +36,13 @@
 9. A change that isn't a revision never breaks a relief just because time has passed, and never
    moves it to other calls.
 10. A holder who's past their contract limit is always in the ship's default report.
+11. Only whoever starts the service removes a crewing officer, and never the last one.
 
 ## Other rules
-- One server is for one company. Every crewing officer sees everything, and can't be removed. A
-  captain sees the names of the replacements in their ship's alternatives.
+- One server is for one company. Every crewing officer sees everything. A captain sees the names of
+  the replacements in their ship's alternatives.
+- `REMOVE_OFFICER` ignores case, as logging in does. A removed officer's name can be given to a new
+  seafarer, who gets none of their access. If a removal can't be saved, the service doesn't start.
 - Both people in a relief see the whole post, even once the relief has broken. That includes the
   other's name, contract limit and `is_certified`, and the reason that it broke.
 - An invitation works once, for a week. The officer who hands it over could use it themselves.

@@ -46,6 +46,15 @@ api POST "/ships/$ship/plan?due_by=2040-03-31" |
 voyage 2040-03-27 | jq -c '.broken[] | [.broken.reason, (.alternatives[0] | .joins.port, .leaves.port)]'
 ```
 
+### Removing an officer
+    REMOVE_OFFICER=office OFFICER_NAME=second OFFICER_PASSWORD='another password' tmp/main
+
+`REMOVE_OFFICER` removes that officer before any request is served. Their tokens and password get
+401 from then on, their bookings stay, and `OFFICER_NAME` never brings the name back. Adding comes
+first, so one start can replace an officer, or a password that has leaked, by a new name, as above.
+If the name isn't an officer's, or is the last officer's, nobody is removed, and the service logs a
+warning and starts. Invite again any seafarer whose invitation the officer may have kept.
+
 ## Routes
 A crewing officer may use every route. The *captain* is whoever holds the ship's `captain_post` now,
 and *self* is the seafarer in the path. Bodies are JSON, and `?` marks an optional field. A refusal
@@ -143,6 +152,7 @@ sign-off uses up.
 - That a plan that's overtaken by another change is refused, and that sending calls that are over
   again doesn't let a pair leave in one visit.
 - That a sign-off, a call-off and removing a ship each count as going home.
+- That a removed officer is shut out for good, and that the last one is never removed.
 - That a ship and a seafarer's papers are saved as they were entered.
 - What replies show and to whom, and that none tells a seafarer who isn't a captain about a relief
   that they have no part in, or about the record of someone whose post they have no part in.

@@ -10,6 +10,7 @@ import server/http
 import server/members
 import server/saved_state
 import ./accounts
+import ./officers
 import ./relief_routes
 import ./seafarer_routes
 import ./ship_routes
@@ -38,7 +39,7 @@ fn main() {
   // Check the settings first, since opening the data may upgrade it, and that can't be undone.
   http_config.validate(host)
   with saved_state.Store = database.open() {
-    members.add_admin_from_env("OFFICER_NAME", "OFFICER_PASSWORD", database, role: officer_role)
+    officers.update_from_env()
     cores.each(config.core_count(port), _ => {
       http.serve(
         host,

@@ -4,7 +4,7 @@ import tasks
 import server/access_test { Customer }
 import server/request_search
 import server/scenarios {
-  Reply, TestClient, anonymous, as_user, checkpoint, kill, move_clock, start,
+  Reply, TestClient, anonymous, as_user, checkpoint, kill, move_clock, power_loss, start,
 }
 import server/two_worlds
 import ./samples { call, moment }
@@ -1242,6 +1242,73 @@ test "uncertified posts come in the order that they were entered, booked or not"
   })
 }
 
+fn login_status(name: Str) -> Int {
+  anonymous().post("/login", "name={name}&password={name}+password", :form).status()
+}
+
+// Restarts the server with settings that add one officer and remove another.
+fn restart(added: Str, removed: Str) {
+  start(["OFFICER_NAME={added}", "OFFICER_PASSWORD={added} password", "REMOVE_OFFICER={removed}"])
+}
+
+test "one start replaces an officer, whose bookings stay and whose name can't be added again" {
+  with_server(() => {
+    (tern, _) = booked_for_suez()
+    restart(added: "second", removed: each("office", "OFFICE"))
+    expect tern.office.get(tern.ship).status() == 401 and login_status("office") == 401
+    expect relief_at(log_in("second").get(tern.ship), "posts.0.relief") == "ann suez suez"
+
+    for name in ["office", "Office"] {
+      power_loss()
+      restart(added: name, removed: "")
+      expect tern.office.get(tern.ship).status() == 401 and login_status(name) == 401
+    }
+  })
+}
+
+test "the last officer, a seafarer or a stranger isn't removed, and the service warns and starts" {
+  with_server(() => {
+    tern = fleet()
+    for (added, removed, warning) in [
+      ("office", "office", "is the last officer"),
+      ("max", "office", "is the last officer"),  // A seafarer's login can't be added.
+      ("second", "max", "isn't an officer"),
+      ("second", "nobody", "isn't an officer"),
+      ("second", " not/a name ", "isn't an officer"),
+    ] {
+      since = checkpoint()
+      restart(added, removed)
+      expect tern.office.get("/ships").status() == 200
+      expect login_status("max") == 200 and tern.master.client.get(tern.ship).status() == 200
+      expect since.was_logged(warning)
+    }
+  })
+}
+
+test "an officer who has been removed doesn't count as another" {
+  with_server(() => {
+    restart(added: "second", removed: "office")
+    restart(added: "office", removed: "second")
+    expect login_status("second") == 200
+  })
+}
+
+test "whatever fails during a start, an officer is replaced, or else stays with a warning" {
+  set_time_limit(120s)
+  with_server(() => {
+    (office, since) = (log_in("office"), checkpoint())
+    simulate(() => restart(added: "second", removed: "office"))
+    status = office.get("/ships").status()
+
+    // If a bad disk keeps the new officer from being added, the old one is the last.
+    if login_status("second") == 200 {
+      expect status == 401
+    } else {
+      expect status == 200 and since.was_logged("is the last officer")
+    }
+  })
+}
+
 // The data folder of a release that kept pairs apart by the call. Its ship is like that of
 // `two_terminals`, with the master's relief booked at rtm-2 and the mate's at rtm-1.
 const saved_by_call: [(Str, [u8])] = embed "../test/saved_by_call/"
@@ -1256,6 +1323,17 @@ test "old data opens, and a pair that it has booked in one visit has one relief 
     expect ship.json_at("posts.1.relief") == "null"
     expect relief_at(ship, "posts.1.broken") == "bo rtm-1 rtm-1"
     expect ship.text_at("posts.1.broken.reason") == "protected_pair"
+  })
+}
+
+test "an officer whom an old release added can be removed, and can't be added again" {
+  settings = ["OFFICER_NAME=clerk", "OFFICER_PASSWORD=clerk password"]
+  scenarios.run(main, settings: settings, files: saved_by_call, () => {
+    since = checkpoint()
+    restart(added: "clerk", removed: "office")
+    expect since.was_logged("REMOVE_OFFICER: removed")
+    restart(added: "office", removed: "")
+    expect login_status("office") == 401
   })
 }
 
