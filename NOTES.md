@@ -1,22 +1,9 @@
 # Notes
 
 ## Open questions
-- **Should a visit go by when the ship really left and arrived?** It goes by the voyage's times. So
-  a pair can both sign off in one port, at calls that are really an hour apart, if the ship
-  overstays the first or reaches the second early, and the captain hasn't revised those times. The
-  recorded times would stop that, but a departure that's recorded late could then break a good
-  relief.
-- **What if a revision joins two visits in which a pair has already signed off?** It can, by moving
-  the arrival of the call that the ship is in to within 24 hours of the last. It's accepted, since
-  refusing it would bring nobody back, and nothing is reported.
 - **Should removing an officer end the invitations that they handed over?** It doesn't, so that
   seafarers can still join. But an officer who kept an unused one could, within its week, log in as
   that seafarer, even a captain. Inviting the seafarer again shuts them out.
-- **Should removing a ship be refused at sea?** It's accepted, so that a wrong entry can be undone,
-  and the crew are then free to be booked elsewhere.
-- **May a captain sign someone on outside their dates of readiness?** It can come up if the ship is
-  early, or stays for days. It's refused with `not_ready`, as rule 5 suggests, even though they may
-  be standing on the quay.
 
 ## What must always hold
 1. Every post has exactly one responsible holder, and nobody is in two posts at once.
@@ -55,10 +42,13 @@
   is. That doesn't make a post due, so it's for the officer to shorten the contract.
 - A post has one relief at a time. Someone who's aboard can't be booked until they've gone home,
   and going home clears any readiness that has already begun.
-- Removing a ship counts as its whole crew going home, wherever it is. It's refused while a relief
-  is booked or a replacement is aboard.
+- A ship can be removed at sea. That counts as its whole crew going home, wherever it is. It's
+  refused while a relief is booked or a replacement is aboard.
 - A relief takes a spare bed for the whole of the calls at which it begins and ends. So two
   handovers at one call need two beds, and a ship with no spare bed can't relieve anyone.
+- Visits go by the voyage's times, which the captain has to keep true. If they don't revise an
+  overstay or an early arrival, a pair can sign off at calls that were really in one visit.
+- A revision that joins the visits of two sign-offs already made is accepted, and isn't reported.
 - An officer who has signed off counts for the rest of the visit, even at a call that's entered
   after the ship has left theirs. A call that it has left keeps the times that it last had.
 - A ship that was saved before visits were counted opens as if it had been revised, so a pair's less
@@ -81,8 +71,9 @@
   without is `missed`.
 - If the report can't be made after a revision is saved, the revision stands.
 - A sign-on is refused if it's too late for the relief as booked. The captain can delay the
-  departure, or the officer can book a later call to leave at. It's also refused on a day outside
-  the replacement's readiness, until they or an officer change those dates.
+  departure, or the officer can book a later call to leave at. It's also refused, with
+  `not_ready`, on a day outside the replacement's readiness, until they or an officer change those
+  dates.
 - If a relief breaks with the replacement aboard, the holder stays responsible and both keep their
   beds, which may break other reliefs. It can be booked again or called off, but not canceled.
 - When reliefs compete for a bed, or a pair's come into one visit, handovers under way come first,
