@@ -5,18 +5,20 @@
 import exec
 import json
 import settings
+import tasks
 import time
 import web
 
-fn start() -> exec.Child {
+fn start(added: Setting = "office", removed: Setting = "") -> exec.Child {
   program = settings.program("PROGRAM") else panic("PROGRAM isn't set")
   options = exec.Start {
     output: :pipe,
     error: :discard,
     overrides: exec.any_environment(),
     settings: [
-      exec.EnvVar { name: "OFFICER_NAME", value: "office" },
+      exec.EnvVar { name: "OFFICER_NAME", value: added },
       exec.EnvVar { name: "OFFICER_PASSWORD", value: "a long password" },
+      exec.EnvVar { name: "REMOVE_OFFICER", value: removed },
     ],
   }
 
@@ -131,6 +133,29 @@ fn voyage_json(
   "\{\"calls\": [{calls.join(",")}]}"
 }
 
+// Has every replacement join at the first call, and lets that call's time pass.
+fn try_late_ship(api: web.Client, ship: Str, holders: [Text], ashore: [Text], begins: Moment) {
+  (voyage, beds): (Url, Url) = ("/ships/{ship}/voyage", "/ships/{ship}/beds")
+  _ = send(api, "PUT", voyage, voyage_json("d", "port", begins, 100))
+  _ = send(api, "PUT", beds, `{"beds":200}`)
+  for i in 0..100 {
+    body =
+      json.object().put("replacement", ashore[i]).put("joins", "d0").put("leaves", "d{90 + i % 2}")
+    _ = send(api, "PUT", "/ships/{ship}/posts/post{i}/relief", body.finish())
+    _ = send(api, "PATCH", "/seafarers/{holders[i]}", `{"certificates":{}}`)
+  }
+
+  _ = send(api, "PUT", voyage, voyage_json("d", "port", Clock.now() - 12h + 10s, 100))
+  _ = tasks.sleep(11s)
+  _ = timed(
+    "change the beds, when every relief is late",
+    () => send(api, "PUT", beds, `{"beds":201}`),
+  )
+  report =
+    timed("report, when every relief is overdue", () => send(api, "GET", "/ships/{ship}/report"))
+  for list in ["overdue", "uncertified"] { expect_size(report, list, 100) }
+}
+
 fn main() {
   url = settings.url("URL") else panic("URL isn't set")
   ashore = Size((Env.get("ASHORE") else "300").to_int() else panic("ASHORE isn't a number"))
@@ -175,5 +200,11 @@ fn main() {
   _ = exec.stop(server, :kill, 0s)
   server = start()
   expect_size(timed("report", () => send(api, "GET", "/ships/{ship}/report")), "broken", 50)
+
+  try_late_ship(api, ship, ids[..100], ids[100..], begins)
+
+  _ = exec.stop(server, :kill, 0s)
+  server = start(added: "second", removed: "office")
+  if api.send("/ships", web.Request {}).status() != 401 { panic("the officer wasn't removed") }
   if exec.stop(server, :term, 10s) is not :exited(0) { panic("the server didn't stop cleanly") }
 }
