@@ -110,7 +110,8 @@ src/revision_rules.stet.
   for it. Otherwise it's on record as broken, as it was booked. So nothing breaks if the ship could
   have kept them all.
 - In each of those but a revision, a relief whose start has passed still counts as working if it
-  would work starting then, and it keeps that start. So only a revision breaks one for being late.
+  would work starting then, and it keeps that start. So only a revision breaks one just because
+  time has passed.
 - A post that has a relief keeps one on record, booked or broken, until it's made or given up.
 - A departure takes just that call off the voyage, and is never refused for a booking's sake.
 - The list of posts that reports and plans start from has every post that's broken or due, most
@@ -133,8 +134,9 @@ It's also proved that going home clears just the readiness that has begun (src/s
 that looking up a record or a ship that you may not see gets the same refusal as one that doesn't
 exist (src/access.stet).
 
-The proofs stop at the stored rows. They don't say that a route passes on what was asked, or that a
-reply shows what was saved. They trust the store, and say nothing of a request that panics.
+But for that one on the report, the proofs stop at the stored rows. They don't say that a route
+passes on what was asked, or that a reply shows what was saved. They trust the store, and say
+nothing of a request that panics.
 
 ## What's checked on every save
 Nobody is on two ships. No save leaves an unworkable relief booked, even if it only changes a
@@ -154,7 +156,7 @@ sign-off uses up.
 - That a sign-off, a call-off and removing a ship each count as going home.
 - That a removed officer is shut out for good, and that the last one is never removed.
 - That a ship and a seafarer's papers are saved as they were entered.
-- What replies show and to whom, and that none tells a seafarer who isn't a captain about a relief
+- What else replies show and to whom, and that none tells a seafarer who isn't a captain about a relief
   that they have no part in, or about the record of someone whose post they have no part in.
 - That races, crashes and a full disk lose nothing that was acknowledged, and that generated
   sequences of requests, sign-offs among them, break no rule.
