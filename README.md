@@ -156,8 +156,8 @@ sign-off uses up.
 - That a sign-off, a call-off and removing a ship each count as going home.
 - That a removed officer is shut out for good, and that the last one is never removed.
 - That a ship and a seafarer's papers are saved as they were entered.
-- What else replies show and to whom, and that none tells a seafarer who isn't a captain about a relief
-  that they have no part in, or about the record of someone whose post they have no part in.
+- What else replies show and to whom, and that none tells a seafarer who isn't a captain about a
+  relief that they have no part in, or about the record of someone whose post they have no part in.
 - That races, crashes and a full disk lose nothing that was acknowledged, and that generated
   sequences of requests, sign-offs among them, break no rule.
 

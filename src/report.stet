@@ -46,14 +46,28 @@ pub fn of_ship(state: State, ship: Ship, due: Due, now: Moment) -> Report {
   Report {
     broken: reports.filter(report => report.broken is not none),
     unbooked: reports.filter(report => report.broken is none),
-    overdue: ship.by_urgency().filter_map(at => {
-      reason = try ship.why_overdue(at, state.seafarers, now)
-      Overdue { post: ship.posts[at].code, reason: reason.name }
-    }),
-    uncertified: ship.posts
-      .filter(post => not ship_view.of_contract(state, post, post.holder).is_certified)
-      .map(post => Text(post.code)),
+    overdue: overdue(state, ship, now),
+    uncertified: uncertified(state, ship),
   }
+}
+
+fn overdue(state: State, ship: Ship, now: Moment) -> List<Overdue> {
+  claim every post in ship.posts {
+    if post.relief is not none and post.holder.ends < time.date(now) {
+      result.any(each => each.post == post.code)
+    }
+  }
+
+  ship.by_urgency().filter_map(at => {
+    reason = try ship.why_overdue(at, state.seafarers, now)
+    Overdue { post: ship.posts[at].code, reason: reason.name }
+  })
+}
+
+fn uncertified(state: State, ship: Ship) -> List<Text> {
+  ship.posts
+    .filter(post => not ship_view.of_contract(state, post, post.holder).is_certified)
+    .map(post => Text(post.code))
 }
 
 pub fn of_post(state: State, ship: Ship, at: Size, now: Moment) -> PostReport {
