@@ -1,9 +1,11 @@
 # Notes
 
 ## Open questions
-- **Should removing an officer end the invitations that they handed over?** It doesn't, so that
-  seafarers can still join. But an officer who kept an unused one could, within its week, log in as
-  that seafarer, even a captain. Inviting the seafarer again shuts them out.
+- **With `rest_days` 0, may someone sign on on the day that they signed off?** They may not. Their
+  rest ends at 00:00 on the next day, as any other does.
+- **Should a late relief be `overdue` because it's holding up its holder's next tour?** It is, with
+  `has_next_tour`, since booking it again would get that. Once the replacement is aboard it isn't,
+  and only the next ship's report shows the delay.
 
 ## What must always hold
 1. Every post has exactly one responsible holder, and nobody is in two posts at once.
@@ -24,6 +26,11 @@
    moves it to other calls.
 10. A holder who's past their contract limit is always in the ship's default report.
 11. Only whoever starts the service removes a crewing officer, and never the last one.
+12. Nobody is aboard two ships, or booked to join two, or signs on before their rest is over.
+13. No booked relief counts on someone who's aboard another ship, unless their own relief is booked
+    in time for their rest.
+14. A next tour that stops working is reported as broken, and never dropped silently.
+15. A captain or a seafarer only affects another ship by having its next tours judged again.
 
 ## Other rules
 - One server is for one company. Every crewing officer sees everything. A captain sees the names of
@@ -33,6 +40,7 @@
 - Both people in a relief see the whole post, even once the relief has broken. That includes the
   other's name, contract limit and `is_certified`, and the reason that it broke.
 - An invitation works once, for a week. The officer who hands it over could use it themselves.
+  Removing an officer doesn't end the invitations that they handed over.
 - Dates are days in UTC, and include the day itself. Ports, posts, calls and certificates are named
   by codes of lower-case letters, digits, - and _.
 - A replacement's contract ends `tour_days` after the day that they sign on. Their certificates
@@ -40,8 +48,19 @@
 - A holder whose certificates end before their contract is shown with `is_certified: false`. Every
   report lists those posts as `uncertified`, in the order that they were entered, whatever `due_by`
   is. That doesn't make a post due, so it's for the officer to shorten the contract.
-- A post has one relief at a time. Someone who's aboard can't be booked until they've gone home,
-  and going home clears any readiness that has already begun.
+- A post has one relief at a time. Someone who's aboard can only be booked for a next tour.
+- Going home clears any readiness that has already begun, unless they have a next tour. It's kept
+  even if that very sign-off breaks the tour.
+- A next tour that has broken no longer counts as one. So booking it again while they're aboard
+  needs readiness that begins after their `holder_leaves_on`.
+- `has_next_tour` comes after every other refusal, so canceling a handover that's under way gets
+  `handover_under_way`. It counts the rest from the new `holder_leaves_on`, even if that has passed.
+- Someone who can't be booked because they're aboard, or booked for another ship, is never refused
+  for their rest. Any other fault in the relief comes before their `already_assigned`.
+- A ship can't be entered with a holder who's aboard another, or booked to join one.
+- After the ship that changed, next tours are judged in the order that their people were to go
+  home. One that was booked counting from today may then start earlier, as it may after any change
+  of facts on its own ship.
 - A ship can be removed at sea. That counts as its whole crew going home, wherever it is. It's
   refused while a relief is booked or a replacement is aboard.
 - A relief takes a spare bed for the whole of the calls at which it begins and ends. So two
@@ -91,7 +110,8 @@
 - Nothing is booked past a contract limit until an officer extends it. A post with no alternative
   shows `if_extended`, the relief with the earliest `holder_leaves_on` that an extension would
   allow. Among equals it's the earliest call to leave at, then the latest to join at, and then
-  whoever has been ready longest. It takes the other posts' bookings as they stand.
+  whoever has been ready longest. It takes the other posts' bookings as they stand, and leaves the
+  holder rested for any next tour.
 - A plan never moves a relief that's booked already. A post is `undecided` if the search for room
   gave up, and it may still be possible by hand.
 - A plan is refused with `plan_outdated` if the ship changes while it's being made, or if one of
