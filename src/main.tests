@@ -620,6 +620,22 @@ test "a revision reports every relief that it breaks, most urgent first" {
   })
 }
 
+test "the list of ships has each one's broken posts, in the order that they were entered" {
+  with_server(() => {
+    tern = fleet()
+    expect tern.set_limit(tern.cook.id, "2027-03-12").status() == 200
+    for (post, call) in [("cook", "suez"), ("mate", "colombo")] {
+      expect tern.book(post, replacement(tern.office, "new-{post}"), call, call).status() == 200
+    }
+
+    expect tern.office.get("/ships").json_at("ships.0.broken") == "[]"
+    expect tern.revise([]).text_at("broken.0.post") == "cook"
+    expect tern.office.get("/ships").json_at("ships.0.broken") == `["mate","cook"]`
+    expect tern.office.delete("{tern.ship}/posts/mate/relief").status() == 200
+    expect tern.office.get("/ships").json_at("ships.0.broken") == `["cook"]`
+  })
+}
+
 test "a contract is due if it ends by the voyage's last day, or by today if that's later" {
   with_server(() => {
     tern = fleet()

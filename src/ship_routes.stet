@@ -81,14 +81,20 @@ fn create(officer: Staff<Text>, request: Request, new: NewShip) -> Response {
   })
 }
 
-data ListedShip is Json { id: Text, name: Text }
+// `broken` has the codes of the posts whose relief is broken.
+data ListedShip is Json { id: Text, name: Text, broken: List<Code> }
+
+fn listed(id: Str, ship: Ship) -> ListedShip {
+  broken = ship.posts.filter_map(post => post.broken.map(_ => post.code))
+  ListedShip { id, name: ship.name, broken }
+}
+
 data ShipPage { ships: List<ListedShip>, next: Text? }
 ShipPage is Json { writes_null = true }
 
 fn list(_: Staff<Text>, request: Request, wanted: PageWanted) -> ShipPage {
   database.read(request, state => {
-    page = state.ships.all()
-      .page(wanted.from, wanted.limit, (id, ship) => ListedShip { id, name: ship.name })
+    page = state.ships.all().page(wanted.from, wanted.limit, (id, ship) => listed(id, ship))
     ShipPage { ships: page.items, next: page.next }
   })
 }
