@@ -109,6 +109,28 @@ test "only a crewing officer changes papers, and those that aren't sent stay" {
   })
 }
 
+test "a crewing officer gives a seafarer from 0 to 365 days of rest, and none by default" {
+  with_server(() => {
+    office = log_in("office")
+    ann = sailor(office, "ann")
+    path = "/seafarers/{ann.id}"
+    expect ann.client.get(path).int_at("rest_days") == 0
+    expect ann.client.get(path).json_at("signed_off_on") == "null"
+    expect ann.client.patch(path, `{"rest_days":30}`).status() == 403
+    for days in ["-1", "366", "null"] {
+      expect office.patch(path, "\{\"rest_days\": {days}}").status() == 400
+    }
+
+    expect office.patch(path, `{"rest_days":365}`).int_at("rest_days") == 365
+    expect office.patch(path, `{"tour_days":30}`).int_at("rest_days") == 365
+
+    bo = "\{\"login\": \"bo\", \"name\": \"bo\", \"rest_days\": 45, {papers}}"
+    expect office.post("/seafarers", bo.replace("45", "366")).status() == 400
+    id = office.post("/seafarers", bo).text_at("id")
+    expect office.get("/seafarers/{id}").int_at("rest_days") == 45
+  })
+}
+
 // A ship with one spare bed, whose master and mate are a protected pair.
 fn ship_json(master: Str, mate: Str, cook: Str) -> Text {
   """
@@ -578,6 +600,10 @@ test "going home clears readiness that has begun, and keeps dates for a later to
 
     left = office.get("/seafarers/{leaver}").json_at("readiness")
     expect if is_kept { left.contains(from) } else { left == "null" }
+
+    // Only a sign-off starts a rest.
+    expect office.get("/seafarers/{leaver}").json_at("signed_off_on")
+      == if way == "sign-off" { `"2027-03-02"` } else { "null" }
   })
 }
 

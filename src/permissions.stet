@@ -8,7 +8,7 @@ import ./ship { Ship }
 import ./voyage { Call }
 
 pub fn keeps_papers(was: Seafarer, now: Seafarer) -> Bool {
-  Seafarer { ..was, readiness: now.readiness } == now
+  Seafarer { ..was, readiness: now.readiness, signed_off_on: now.signed_off_on } == now
 }
 
 // The ship's name, beds, posts and pairs are as they were entered.

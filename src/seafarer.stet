@@ -5,6 +5,7 @@ import server/store
 import ./names { Code, Name }
 
 pub type TourDays = Int where 1 <= it <= 3650
+pub type RestDays = Int where 0 <= it <= 365
 
 // The last day on which each kind of certificate is valid.
 pub type Certificates = Map<Code, Date> where it.size <= 100, "may have at most 100 certificates"
@@ -22,6 +23,8 @@ pub data Seafarer {
   // Where they may join or leave a ship. It's shared, since a search copies thousands of records.
   ports: Frozen<Ports>,
   readiness: Readiness? = none,
+  rest_days: RestDays = 0,      // This many whole days lie between a sign-off and a sign-on.
+  signed_off_on: Date? = none,  // The day of their last sign-off.
 }
 
 // By the id of their account.

@@ -1,6 +1,7 @@
 // The routes for seafarers' records.
 import error
 import json { Json }
+import time { Date }
 import server/auth
 import server/http { Created, Reply, Request, Response, SignedIn, Staff }
 import server/members
@@ -9,7 +10,7 @@ import server/verbs { Verbs }
 import ./access
 import ./names { Name }
 import ./paging { PageWanted }
-import ./seafarer { Certificates, Ports, Readiness, Seafarer, TourDays }
+import ./seafarer { Certificates, Ports, Readiness, RestDays, Seafarer, TourDays }
 import ./ship_view { PostView }
 import ./state { database, State }
 
@@ -28,6 +29,7 @@ data NewSeafarer is Json {
   login: Text,
   name: Name,
   tour_days: TourDays,
+  rest_days: RestDays = 0,
   certificates: Certificates,
   ports: Ports,
 }
@@ -36,7 +38,7 @@ data Enrolled is Json { id: Text }
 
 // The reply's invitation lets the seafarer choose a password. They can be booked without one.
 fn enroll(officer: Staff<Text>, request: Request, new: NewSeafarer) -> Response {
-  NewSeafarer { login, name, tour_days, certificates, ports } = new
+  NewSeafarer { login, name, tour_days, rest_days, certificates, ports } = new
   invitation = auth.new_token()
   response = database.write(request, officer, (state, tx) => {
     permission = members.as_staff(officer)
@@ -47,6 +49,7 @@ fn enroll(officer: Staff<Text>, request: Request, new: NewSeafarer) -> Response 
     state.seafarers.insert(account.id, Seafarer {
       name,
       tour_days,
+      rest_days,
       certificates,
       ports: Frozen.of(ports),
     })
@@ -76,16 +79,18 @@ data SeafarerView {
   id: Text,
   name: Text,
   tour_days: Int,
+  rest_days: Int,
   certificates: Certificates,
   ports: Ports,
   readiness: Readiness?,
+  signed_off_on: Date?,
 }
 
 SeafarerView is Json { writes_null = true }
 
 fn view(id: Str, seafarer: Seafarer) -> SeafarerView {
-  Seafarer { name, tour_days, certificates, ports, readiness } = seafarer
-  SeafarerView { id, name, tour_days, certificates, ports, readiness }
+  Seafarer { name, tour_days, rest_days, certificates, ports, readiness, signed_off_on } = seafarer
+  SeafarerView { id, name, tour_days, rest_days, certificates, ports, readiness, signed_off_on }
 }
 
 data SeafarerPage { seafarers: List<SeafarerView>, next: Text? }
@@ -132,6 +137,7 @@ fn list_posts(caller: SignedIn<Text>, request: Request, id: Str) -> OwnPosts {
 data PaperChanges {
   name: Name? = none,
   tour_days: TourDays? = none,
+  rest_days: RestDays? = none,
   certificates: Certificates? = none,
   ports: Ports? = none,
 }
@@ -147,11 +153,12 @@ fn change_papers(
   database.write(request, officer, (state, tx) => {
     was = error.found(state.seafarers.get(id))
     changed = Seafarer {
+      ..was,
       name: changes.name else was.name,
       tour_days: changes.tour_days else was.tour_days,
+      rest_days: changes.rest_days else was.rest_days,
       certificates: changes.certificates else was.certificates,
       ports: changes.ports.map(ports => Frozen.of(ports)) else was.ports,
-      readiness: was.readiness,
     }
 
     save(edit state, id, changed, tx.now)

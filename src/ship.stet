@@ -159,6 +159,8 @@ pub fn Ship.new(
 // The captain is whoever is responsible for the captain's post now.
 pub fn Ship.captain(self) -> Str { @posts[@captain_post].holder.seafarer }
 
+pub fn Ship.has_holder(self, id: Str) -> Bool { @posts.any(post => post.holder.seafarer == id) }
+
 // Everyone who's aboard or booked to join.
 pub fn Ship.people(self) -> List<Text> {
   claim every id: Text {

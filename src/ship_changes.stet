@@ -42,21 +42,27 @@ pub fn apply(
   id: Str,
   change: pure fn(edit Ship, Seafarers, Moment) fails Refusal,
 ) -> Ship {
-  var ship = access.ship_to_change(state, tx, id)
-  was_aboard = ship.people_aboard()
+  was = access.ship_to_change(state, tx, id)
+  var ship = copy was
   change(edit ship, state.seafarers, tx.now) catch refusal { fail refusal.error() }
   if state.ships.has_conflict(id, ship) { fail Refusal.already_assigned.error() }
   state.ships.put(id, ship)
 
   is_aboard = Set.of(ship.people_aboard())
-  for person in was_aboard {
-    if not is_aboard.has(person) { send_home(edit state, person, tx.now) }
+  for person in was.people_aboard() {
+    if is_aboard.has(person) { continue }
+    send_home(edit state, person, tx.now, is_sign_off: was.has_holder(person))
   }
 
   ship
 }
 
-pub fn send_home(edit state: State, id: Str, now: Moment) {
-  is_enrolled = state.seafarers.update(id, seafarer => seafarer.go_home(time.date(now)))
+// Only a sign-off starts a rest.
+pub fn send_home(edit state: State, id: Str, now: Moment, is_sign_off: Bool) {
+  is_enrolled = state.seafarers.update(id, seafarer => {
+    seafarer.go_home(time.date(now))
+    if is_sign_off { seafarer.signed_off_on = time.date(now) }
+  })
+
   if not is_enrolled { panic("a ship's people are all enrolled") }
 }

@@ -109,7 +109,10 @@ fn remove(officer: Staff<Text>, request: Request, id: Str) -> Response {
     ship = error.found(state.ships.get(id))
     if ship.posts.any(post => post.incoming() is not none) { fail Refusal.has_reliefs.error() }
     state.ships.remove(id)
-    for person in ship.people_aboard() { ship_changes.send_home(edit state, person, tx.now) }
+    for person in ship.people_aboard() {
+      ship_changes.send_home(edit state, person, tx.now, is_sign_off: false)
+    }
+
     http.empty(204)
   })
 }

@@ -92,6 +92,13 @@ pub State is saved_state.Stored {
 
     tx.guard_rule("only a seafarer or a crewing officer gives their readiness", own_readiness)
 
+    true_sign_offs = seafarers.all_changes(before.seafarers, (id, was, now) => {
+      was?.signed_off_on == now?.signed_off_on
+        or (now?.signed_off_on == time.date(tx.now) and signs_off(before, after, id))
+    })
+
+    tx.guard_rule("only a sign-off changes the day of someone's last one", true_sign_offs)
+
     particulars = is_officer
       or all_ship_edits(before, after, (was, now) => permissions.keeps_particulars(was, now))
     kept_particulars = tx.keeps_rule(
@@ -145,10 +152,18 @@ fn all_ship_edits(before: State, after: State, is_allowed: fn(Ship, Ship) -> Boo
   })
 }
 
+// Whether that seafarer has just left their post, on a ship that's still in service.
+fn signs_off(before: State, after: State, id: Str) -> Bool {
+  before.ship_of(id) is some((ship_id, was))
+    and was.has_holder(id)
+    and after.ships.get(ship_id) is some(ship)
+    and not ship.has_holder(id)
+}
+
 // Whether that user was the captain of the ship that this seafarer has just left.
 fn sends_home(before: State, after: State, user_id: Str, id: Str) -> Bool {
   before.ship_of(id) is some((_, ship))
     and ship.captain() == user_id
-    and ship.posts.any(post => post.holder.seafarer == id)
+    and ship.has_holder(id)
     and after.ship_of(id) is none
 }

@@ -57,6 +57,19 @@ test "only a crewing officer changes papers" {
   user = each("office", "master", "bo")
   expect is_allowed(user, (state, _) => state.edit_record("bo", bo => bo.tour_days = 1))
     == (user == "office")
+  expect is_allowed(user, (state, _) => state.edit_record("bo", bo => bo.rest_days = 1))
+    == (user == "office")
+}
+
+test "only a sign-off changes the day of someone's last one, and only to today" {
+  (user, id) = (each("office", "master"), each("cook", "master", "cy"))
+  (day, signs_off) = (each(1, 2), each(true, false))
+  allowed = is_allowed(user, (state, ship) => {
+    if signs_off { ship.sign_off(2, state.seafarers, now) }
+    state.edit_record(id, one => one.signed_off_on = march(day))
+  })
+
+  expect allowed == (id == "cook" and day == 2 and signs_off)
 }
 
 test "only a seafarer or a crewing officer gives their readiness" {
