@@ -8,7 +8,7 @@ import ./ship { Ship }
 import ./voyage { visit_of }
 
 // `can_join` has an item for each call. It's the same for every post, so it's only worked out once.
-pub data Candidate { id: Text, seafarer: read Seafarer, can_join: List<Bool> }
+pub data Candidate { id: Text, seafarer: read Seafarer, can_join: List<Bool>, available: Moment }
 
 // `candidate` is a position in `Search.pool`.
 pub data Option { candidate: Size, joins: Size?, leaves: Size }
@@ -29,10 +29,10 @@ pub fn Search.new(ship: Ship, people: [(Text, Seafarer)], now: Moment) -> Search
       relief_rules.joining_obstacle(call, is_here, starts, seafarer) is none
     })
 
-    Candidate { id, seafarer, can_join }
+    Candidate { id, seafarer, can_join, available: seafarer.available_from(now) }
   })
 
-  // Whoever has been ready longest comes first. They can also start a handover soonest.
+  // Whoever has been ready longest comes first.
   pool.sort_by(candidate => candidate.seafarer.readiness?.from else last_date)
   visits = List.filled_by(ship.calls.size, call => visit_of(ship.calls, call))
   Search { ship, pool, visits, now }
@@ -71,19 +71,26 @@ pub fn Search.last_workable(self, at: Size, qualified: [Qualified]) -> List<Reli
 pub fn Search.soonest_if_extended(self, at: Size, qualified: [Qualified]) -> Relief? {
   var post = copy @ship.posts[at]
   post.holder.ends = last_date
+  breadth = Breadth { joining_calls: @ship.calls.size, candidates: 1, leaving_visits: 1 }
   options = if post.successor is not none {
     @ways_to_leave(at, post)
   } else {
-    breadth = Breadth { joining_calls: @ship.calls.size, candidates: 1, leaving_visits: 1 }
-    @ways_to_join(at, post, qualified, breadth)
+    @ways_to_join(at, post, @promptest_first(qualified), breadth)
   }
 
-  // At each joining call, nobody hands over sooner than whoever has been ready longest.
-  reliefs = options.map(option => @relief(at, option))
-  reliefs.min_by(relief => {
-    day = relief_rules.leaving_date(post, relief.starts, @ship.calls[relief.leaves])
-    (day, relief.leaves, -(relief.joins else 0))
+  soonest = try options.min_by(option => {
+    (@leaving_date(at, option), option.leaves, -(option.joins else 0))
   })
+
+  joins = soonest.joins else return @relief(at, soonest)
+
+  // Someone who has been ready longer may start later, and still hand over by the same day.
+  post.holder.ends = @leaving_date(at, soonest)
+  @relief(at, @ways_to_join_at(post, qualified, joins, [soonest.leaves], breadth)[0])
+}
+
+fn Search.leaving_date(self, at: Size, option: Option) -> Date {
+  relief_rules.leaving_date(@ship.posts[at], @relief(at, option).starts, @ship.calls[option.leaves])
 }
 
 // The options for one of several posts that are planned together, best first. There are enough
@@ -99,7 +106,17 @@ pub fn Search.options_among(self, at: Size, posts: [Size]) -> List<Option> {
     ignores_beds: true,
   }
 
-  @ways_to_join(at, post, @booked_first(at, @qualified(at)), breadth)
+  qualified = @qualified(at)
+  preferred = @ways_to_join(at, post, @booked_first(at, qualified), breadth)
+  promptest = @promptest_first(qualified)
+  if promptest == qualified { return preferred }
+
+  // Those who are preferred may still be resting when the ship comes in, and so keep a bed for more
+  // calls than someone else would.
+  Set.of(preferred + @ways_to_join(at, post, promptest, breadth)).keys().sorted_by(option => {
+    Option { candidate, joins, leaves } = option
+    (-(joins else 0), not @was_booked(at, candidate), candidate, leaves)
+  })
 }
 
 pub fn Search.relief(self, at: Size, option: Option) -> Relief {
@@ -158,7 +175,7 @@ pub fn Search.qualified(self, at: Size) -> List<Qualified> {
   post = @ship.posts[at]
   taken = Set.of(@ship.people().filter(id => post.incoming() != id))
   var found = List<Qualified>()
-  for candidate, Candidate { id, seafarer, can_join } in @pool {
+  for candidate, Candidate { id, seafarer, can_join, .. } in @pool {
     if taken.has(id) or not can_join.has(true) { continue }
     certified_until = seafarer.certified_until(post.certificates) else continue
     found.push(Qualified { candidate, certified_until })
@@ -169,9 +186,18 @@ pub fn Search.qualified(self, at: Size) -> List<Qualified> {
 
 // Whoever was booked for the post has made their arrangements, so they're offered first.
 fn Search.booked_first(self, at: Size, qualified: [Qualified]) -> List<Qualified> {
+  qualified.sorted_by(each => not @was_booked(at, each.candidate))
+}
+
+fn Search.was_booked(self, at: Size, candidate: Size) -> Bool {
   post = @ship.posts[at]
-  booked = post.relief?.replacement else post.broken?.replacement
-  qualified.sorted_by(each => booked != @pool[each.candidate].id)
+  id = @pool[candidate].id
+  post.relief?.replacement == id or post.broken?.replacement == id
+}
+
+// At every call, nobody could start a handover sooner than those who come before them.
+fn Search.promptest_first(self, qualified: [Qualified]) -> List<Qualified> {
+  qualified.sorted_by(each => @pool[each.candidate].available)
 }
 
 // Latest joining call first, and then the shortest overlap.

@@ -410,11 +410,13 @@ fn set_clock_to(at: Moment) { move_clock(at - Moment.from_ms(checkpoint().at)) }
 
 fn set_clock(day: Int, hour: Int) { set_clock_to(moment(day, hour)) }
 
-// Sends one of the captain's records, and returns "ok" or why it was refused.
-fn Fleet.record(self, path: Str) -> Text {
-  reply = @master.client.post("{@ship}/{path}", "")
+// Returns "ok", or why the request was refused.
+fn verdict(reply: Reply) -> Text {
   if reply.status() == 200 { "ok" } else { reply.text_at("error") }
 }
+
+// Sends one of the captain's records.
+fn Fleet.record(self, path: Str) -> Text { verdict(@master.client.post("{@ship}/{path}", "")) }
 
 test "the master hands over until the next port, and their replacement is then the captain" {
   with_server(() => {
@@ -1284,6 +1286,121 @@ test "uncertified posts come in the order that they were entered, booked or not"
   })
 }
 
+// Days in April and May, as days in March.
+const april = 31
+const may = 61
+
+const at_colombo = port_call("colombo", "colombo", moment(april + 10, 8), moment(april + 12, 20))
+
+// Three ships with one post each, whose masters are Max, Sam and Gus.
+data Rotation { office: TestClient, tern: Fleet, skua: Fleet, gull: Fleet, ann: Sailor }
+
+fn ship_of_one(office: TestClient, name: Str, holder: Str, ends: Str, calls: [Call]) -> Fleet {
+  master = sailor(office, holder)
+  body = """
+    \{"name": "{name}", "beds": 2, "captain_post": "master", "protected_pairs": [],
+      "posts": [{post_json("master", 4, master.id, ends)}]}
+    """
+  ship = "/ships/{office.post("/ships", body).text_at("id")}"
+  entered = Fleet { office, master, mate: master, cook: master, ship }
+  _ = entered.enter(calls)
+  entered
+}
+
+fn set_rest(office: TestClient, id: Str, days: Int) {
+  expect office.patch("/seafarers/{id}", "\{\"rest_days\": {days}}").status() == 200
+}
+
+fn Sailor.give_readiness(self, from: Str) {
+  body = json.object().put("from", from).finish()
+  expect @client.put("/seafarers/{@id}/readiness", body).status() == 200
+}
+
+// Books the master's relief at one call.
+fn Fleet.relieve(self, by: Sailor, call: Str) -> Text {
+  verdict(@book("master", by.id, call, call))
+}
+
+// When the master's relief starts, as in "04-10T08:00", or why it broke.
+fn Fleet.outlook(self) -> Text {
+  ship = @office.get(@ship)
+  if ship.json_at("posts.0.relief") == "null" { return ship.text_at("posts.0.broken.reason") }
+  ship.text_at("posts.0.relief.handover_starts").trim_prefix("2027-").trim_suffix(":00.000Z")
+}
+
+// Max and Sam need 30 days of rest, and Ann is booked to relieve Max on the 10th.
+fn rotation() -> Rotation {
+  office = log_in("office")
+  tern = ship_of_one(office, "Tern", "max", "2027-03-25", [at_suez, call("rotterdam", 20)])
+  skua_calls = [call("antwerp", april + 5), at_colombo, call("singapore", april + 25)]
+  skua = ship_of_one(office, "Skua", "sam", "2027-04-30", skua_calls)
+  gull = ship_of_one(office, "Gull", "gus", "2027-05-31", [call("hamburg", may + 15)])
+  ann = sailor(office, "ann")
+  for each in [tern, skua] { set_rest(office, each.master.id, 30) }
+  tern.master.give_readiness("2027-03-11")
+  skua.master.give_readiness("2027-05-01")
+  ann.give_readiness("2027-03-01")
+  expect tern.relieve(ann, "suez") == "ok"
+  Rotation { office, tern, skua, gull, ann }
+}
+
+fn Fleet.sign_on_at_suez(self) {
+  set_clock(10, 8)
+  for step in ["calls/suez/arrival", "posts/master/sign-on"] { expect @record(step) == "ok" }
+}
+
+fn Fleet.sail_to_colombo(self) {
+  for step in ["antwerp/arrival", "antwerp/departure", "colombo/arrival"] {
+    expect @record("calls/{step}") == "ok"
+  }
+}
+
+// The officer logs in again, since every session may have run out by then.
+fn Fleet.sign_on_at(self, at: Moment) -> Text {
+  set_clock_to(at)
+  verdict(log_in("office").post("{@ship}/posts/master/sign-on", ""))
+}
+
+test "after a sign-off, nobody is booked or signs on until their rest is over" {
+  with_server(() => {
+    Rotation { office, tern, skua, .. } = rotation()
+    max = tern.master
+    max.give_readiness("2027-03-01")
+    tern.sign_on_at_suez()
+    set_clock(10, 13)
+    expect tern.record("posts/master/sign-off") == "ok"
+    expect office.get("/seafarers/{max.id}").json_at("readiness") == "null"
+    expect skua.relieve(max, "antwerp") == "not_ready"
+
+    max.give_readiness("2027-03-11")
+    expect skua.relieve(max, "antwerp") == "not_rested"
+    set_rest(office, max.id, 25)
+    expect skua.relieve(max, "antwerp") == "ok"
+    set_rest(office, max.id, 30)
+    expect skua.outlook() == "not_rested"
+    expect skua.relieve(max, "colombo") == "ok" and skua.outlook() == "04-10T08:00"
+    set_rest(office, max.id, 31)
+    expect skua.outlook() == "04-11T00:00"
+
+    (from, refusal) = each(("2027-03-11", "not_rested"), ("2027-04-11", "not_ready"))
+    max.give_readiness(from)
+    skua.sail_to_colombo()
+    expect skua.sign_on_at(moment(april + 11, 0) - 1m) == refusal
+    expect skua.sign_on_at(moment(april + 11, 0)) == "ok"
+  })
+}
+
+test "a ship can be entered with a holder who's still resting" {
+  with_server(() => {
+    Rotation { office, tern, .. } = rotation()
+    tern.sign_on_at_suez()
+    set_clock(10, 13)
+    expect tern.record("posts/master/sign-off") == "ok"
+    crew = ["bo", "cy"].map(name => enroll(office, name).text_at("id"))
+    expect office.post("/ships", ship_json(tern.master.id, crew[0], crew[1])).status() == 201
+  })
+}
+
 fn login_status(name: Str) -> Int {
   anonymous().post("/login", "name={name}&password={name}+password", :form).status()
 }
@@ -1365,6 +1482,8 @@ test "old data opens, and a pair that it has booked in one visit has one relief 
     expect ship.json_at("posts.1.relief") == "null"
     expect relief_at(ship, "posts.1.broken") == "bo rtm-1 rtm-1"
     expect ship.text_at("posts.1.broken.reason") == "protected_pair"
+    expect office.get("/seafarers").int_at("seafarers.0.rest_days") == 0
+    expect office.get("/seafarers").json_at("seafarers.0.signed_off_on") == "null"
   })
 }
 

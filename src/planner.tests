@@ -79,6 +79,17 @@ test "a plan looks past those whose tours are too short to keep a pair apart" {
   expect world.pairings() == ["master ann suez suez", "mate di suez colombo"]
 }
 
+test "a plan looks past those whose rest would keep the only bed until the next call" {
+  var world = World([sample_post("mate", 6, 20), sample_post("cook", 6, 20)], ["ed"])
+  for id in ["ann", "bo", "cy", "di"] {
+    world.seafarers.put(id, Seafarer { ..able_seafarer(), rest_days: 9, signed_off_on: march(1) })
+  }
+
+  overnight = Call { ..call("suez", 10), departs: moment(11, 2) }
+  world.ship.revise([overnight, call("colombo", 20)], world.seafarers, world.now)
+  expect world.pairings() == ["mate ann colombo colombo", "cook ed suez suez"]
+}
+
 test "the most urgent post gets the only replacement, and a search that gives up says so" {
   world = World([sample_post("mate", 6, 26), sample_post("cook", 6, 25)], ["ann"])
   expect world.pairings() == ["cook ann colombo colombo"]

@@ -148,6 +148,25 @@ fn sail(seed: u64, steps: Int, look: fn(World, World)) {
   }
 }
 
+// Calls `look` with the world after each step, and again with everyone ashore in their rest. That's
+// kept off the voyage itself, which would otherwise seldom get as far as a sign-off.
+fn sail_and_search(seed: u64, steps: Int, look: fn(World)) {
+  var rng = random.new(seed)
+  sail(seed, steps, (_, after) => {
+    look(after)
+    var world = copy after
+    for id in ashore {
+      expect world.seafarers.update(id, seafarer => {
+        seafarer.rest_days = rng.below(8)
+        seafarer.signed_off_on = march(0)
+      })
+    }
+
+    world.ship.recheck(world.seafarers, world.now)
+    look(world)
+  })
+}
+
 test "whatever happens, those aboard have beds, and a pair never goes home together" (seed: u64) {
   var gone_here = Set<Size>()
   sail(seed, 40, (before, after) => {
@@ -390,7 +409,7 @@ fn World.overdue_code(self, at: Size) -> Text? {
 
 test "a relief is overdue just if it's past the limit, or couldn't be booked again" (seed: u64) {
   var rng = random.new(seed)
-  sail(seed, 40, (_, after) => {
+  sail_and_search(seed, 40, after => {
     world = after.later(1h * rng.below(120))
     expected = world.ship.by_urgency().filter_map(at => {
       reason = try world.overdue_code(at)
@@ -402,7 +421,7 @@ test "a relief is overdue just if it's past the limit, or couldn't be booked aga
 }
 
 test "the alternatives are the last of all that could be booked" (seed: u64) {
-  sail(seed, 12, (_, world) => {
+  sail_and_search(seed, 12, world => {
     people = world.people()
     search = Search(world.ship, people, world.now)
     for at, post in world.ship.posts {
@@ -424,7 +443,7 @@ test "the alternatives are the last of all that could be booked" (seed: u64) {
 }
 
 test "alternatives go by the latest call, then who was booked, then readiness" (seed: u64) {
-  sail(seed, 8, (_, after) => {
+  sail_and_search(seed, 8, after => {
     // With more people than can be offered, someone has to be left out.
     var world = copy after, rng = random.new(seed)
     for id in ["di", "ed", "flo"] { world.seafarers.put(id, random_seafarer(edit rng)) }
@@ -469,7 +488,7 @@ fn World.rank(self, post: Post, relief: Relief) -> (Date, Size, Int, Date) {
 
 test "an extension gets the holder home on the day that it says, and none does sooner" (seed: u64) {
   var rng = random.new(seed)
-  sail(seed, 8, (_, world) => {
+  sail_and_search(seed, 8, world => {
     world.check_extensions()
     world.later(1h * rng.below(120)).check_extensions()
   })
@@ -520,7 +539,7 @@ fn World.check_plan(self) {
 }
 
 test "a plan leaves a post out only if it can't be booked beside the more urgent ones" (seed: u64) {
-  sail(seed, 6, (_, world) => world.check_plan())
+  sail_and_search(seed, 6, world => world.check_plan())
 }
 
 test "a plan that any change to the ship overtakes is refused, or is as good as new" (seed: u64) {
@@ -564,6 +583,30 @@ test "a plan finds a pair's reliefs among many people with short tours" (seed: u
 
     world.check_plan()
   }
+}
+
+// Those who have been ready longest are still resting when the ship comes in, and there are more of
+// them than a search keeps.
+test "the searches look past those whose rest would hold up the handover" (seed: u64) {
+  var rng = random.new(seed)
+  posts = ["master", "mate"].map(code => sample_post(code, pick(edit rng, [6, 20, 30]), 20))
+  var world = World(posts, [])
+  stays = [("suez", 5), ("colombo", 9)].map(((port, day)) => {
+    Call { ..samples.call(port, day), departs: moment(day + rng.below(3), 12) }
+  })
+
+  world.ship.revise(stays, world.seafarers, world.now)
+  for number in 0..7 {
+    world.seafarers.put("ashore-{number}", Seafarer {
+      ..able_seafarer(),
+      readiness: Readiness { from: march(-number) },
+      rest_days: 4 + min(number / 2, 1 + rng.below(2)),
+      signed_off_on: march(0),
+    })
+  }
+
+  world.check_plan()
+  world.check_extensions()
 }
 
 test "the random voyages reach sign-offs, and handovers that have lost their port" {

@@ -31,6 +31,7 @@ pub table Refusal                 | message: Literal {
   plan_outdated                   | "The ship or its people changed while the plan was being made. Ask again."
   call_dropped                    | "A call that the relief needed is no longer in the voyage."
   missed                          | "The ship sailed before the relief was made."
+  not_rested                      | "The replacement's rest ashore wouldn't be over."
 }
 
 pub fn Refusal.error(self) -> error.Error {

@@ -54,6 +54,7 @@ pub spec fn is_workable(
     replacement.ports.has(calls[at].port)
       and replacement.readiness is some(ready)
       and ready.from.day_number() <= min(first_day, day_of(calls[at].departs))
+      and has_rested(replacement, min(first_day, day_of(calls[at].departs)))
       and (if ready.until is some(until) { first_day <= until.day_number() } else { true })
   } else {
     true
@@ -66,6 +67,23 @@ pub spec fn is_workable(
     and every kind in post.certificates {
       replacement.certificates.get(kind) is some(expires) and last_day <= expires.day_number()
     }
+}
+
+// Whether enough whole days lie between their last sign-off and the day with that number.
+pub spec fn has_rested(seafarer: Seafarer, day: Int) -> Bool {
+  last = seafarer.signed_off_on else return true
+  day - last.day_number() - 1 >= seafarer.rest_days
+}
+
+// When the ship is due in, the replacement is ready and rested, and it isn't in the past.
+pub spec fn first_chance(joining: Call, replacement: Seafarer, now: Moment) -> Moment {
+  ready = replacement.readiness?.from.start_of_day() else now
+  rested = match replacement.signed_off_on {
+    some(last) => last.start_of_day() + 24h * (1 + replacement.rest_days)
+    none => now
+  }
+
+  max(max(joining.arrives, now), max(ready, rested))
 }
 
 spec fn day_of(moment: Moment) -> Int { time.date(moment).day_number() }
@@ -111,7 +129,7 @@ pub fn timing_obstacle(post: Post, starts: Moment, leaving: Call, last_day: Int)
 }
 
 // `is_here` says whether the ship is at that call now. Nobody counts on it to stay past its time,
-// so the replacement has to be ready by then too.
+// so the replacement has to be ready and rested by then too.
 pub fn joining_obstacle(
   call: Call,
   is_here: Bool,
@@ -120,7 +138,9 @@ pub fn joining_obstacle(
 ) -> Refusal? {
   if not call.allows_crew_change { return :no_crew_change }
   if not replacement.ports.has(call.port) { return :replacement_not_permitted }
-  if not replacement.is_ready_on(time.date(min(starts, call.departs))) { return :not_ready }
+  needed_on = time.date(min(starts, call.departs))
+  if not replacement.is_ready_on(needed_on) { return :not_ready }
+  if not replacement.is_rested_on(needed_on) { return :not_rested }
   if starts < call.arrives or (starts > call.departs and not is_here) { return :call_is_over }
   if not replacement.is_ready_on(time.date(starts)) { return :not_ready }
   none
@@ -155,11 +175,7 @@ pub fn soonest(
 ) -> Relief {
   require if joins is some(at) { at < calls.size } else { true }
   claim result.replacement == replacement_id and result.joins == joins and result.leaves == leaves
-  claim if joins is some(at) {
-    ready = replacement.readiness?.from.start_of_day() else now
-    result.starts == max(calls[at].arrives, max(ready, now))
-  }
-
+  claim if joins is some(at) { result.starts == first_chance(calls[at], replacement, now) }
   claim if joins is none and post.successor is some(successor) { result.starts == successor.since }
 
   starts = match joins {
@@ -171,7 +187,5 @@ pub fn soonest(
 }
 
 pub fn soonest_start(joining: Call, replacement: Seafarer, now: Moment) -> Moment {
-  possible = max(joining.arrives, now)
-  ready = replacement.readiness else return possible
-  max(possible, ready.from.start_of_day())
+  replacement.available_from(max(joining.arrives, now))
 }

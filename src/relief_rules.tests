@@ -98,6 +98,22 @@ test "the replacement has to be ready on the day that they join" {
   }) is none
 }
 
+test "the replacement's rest has to be over by the day that the ship is due to sail" {
+  (signed_off_on, rest_days, ready_from, expected) = each(
+    (4, 5, 1, none),
+    (4, 6, 1, some(Refusal.not_rested)),
+    (9, 0, 1, none),
+    (10, 0, 1, some(Refusal.not_rested)),
+    (4, 6, 11, some(Refusal.not_ready)),
+  )
+
+  expect expected == verdict(case => {
+    case.replacement.signed_off_on = march(signed_off_on)
+    case.replacement.rest_days = rest_days
+    case.replacement.readiness = Readiness { from: march(ready_from) }
+  })
+}
+
 test "the replacement's certificates have to last for their whole contract" {
   expect verdict(case => case.replacement.certificates = Map.of_pairs([("deck", march(100))]))
     is none

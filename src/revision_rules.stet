@@ -1,6 +1,7 @@
 // What becomes of a ship's reliefs when the facts change: its voyage, its beds, a contract or a
 // seafarer's record. These are only used in claims, and are written apart from the code.
 import ./post { BrokenRelief, Post, Relief }
+import ./relief_rules { first_chance }
 import ./seafarer { Seafarers }
 import ./ship { Ship }
 import ./ship_rules { has_room_in }
@@ -90,8 +91,8 @@ spec fn at_same_calls(
     else return Relief { replacement, joins: none, leaves, starts: post.successor?.since else now }
 
   joins = try position_of(ship, joining)
-  ready = seafarers.row(replacement)?.readiness?.from.start_of_day() else now
-  Relief { replacement, joins, leaves, starts: max(ship.calls[joins].arrives, max(ready, now)) }
+  starts = first_chance(ship.calls[joins], try seafarers.row(replacement), now)
+  Relief { replacement, joins, leaves, starts }
 }
 
 spec fn position_of(ship: Ship, call: Call) -> Size? {

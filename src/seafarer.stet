@@ -35,6 +35,18 @@ pub fn Seafarer.is_ready_on(self, day: Date) -> Bool {
   ready.from <= day and not (ready.until is some(last) and last < day)
 }
 
+pub fn Seafarer.is_rested_on(self, day: Date) -> Bool {
+  last = @signed_off_on else return true
+  day.day_number() > last.day_number() + @rest_days
+}
+
+// The first moment, from `earliest` on, at which their readiness has begun and their rest is over.
+pub fn Seafarer.available_from(self, earliest: Moment) -> Moment {
+  ready = max(earliest, @readiness?.from.start_of_day() else earliest)
+  last = @signed_off_on else return ready
+  max(ready, last.start_of_day() + 24h * (@rest_days + 1))
+}
+
 // `last_day` is a day number.
 pub fn Seafarer.is_certified(self, kinds: [Code], last_day: Int) -> Bool {
   kinds.all(kind => @certificates.get(kind) is some(expires) and expires.day_number() >= last_day)

@@ -722,7 +722,7 @@ pub fn Ship.depart(edit self, call_id: Str, seafarers: Seafarers, now: Moment) {
 
 // The replacement has arrived. Their contract and the handover start now, and the holder stays
 // responsible. It's refused if they've come too late for the relief as it's booked, or on a day
-// when they aren't ready.
+// when they aren't ready or rested.
 pub fn Ship.sign_on(edit self, at: Size, seafarers: Seafarers, now: Moment) {
   require at < @posts.size
   claim if fails { identical(self, old self) }
@@ -745,6 +745,13 @@ pub fn Ship.sign_on(edit self, at: Size, seafarers: Seafarers, now: Moment) {
     @posts[at].successor is some(successor)
       and seafarers.row(successor.contract.seafarer)?.readiness is some(ready)
       and ready.from <= time.date(now) <= (ready.until else time.date(now))
+  }
+
+  // **Nobody signs on before their rest is over.**
+  claim if succeeds {
+    @posts[at].successor is some(successor)
+      and seafarers.row(successor.contract.seafarer) is some(joiner)
+      and relief_rules.has_rested(joiner, time.date(now).day_number())
   }
 
   // It's accepted if the relief would still work with the handover starting now.
@@ -791,6 +798,7 @@ pub fn Ship.sign_on(edit self, at: Size, seafarers: Seafarers, now: Moment) {
   }
 
   if not replacement.is_ready_on(time.date(now)) { fail Refusal.not_ready }
+  if not replacement.is_rested_on(time.date(now)) { fail Refusal.not_rested }
   @posts[at] = joined
 }
 
