@@ -24,7 +24,7 @@ test "the alternatives are the last calls within the contract, each with the sho
 
 test "the alternatives go around the reliefs that are booked, and offer a post's own first" {
   var world = World([sample_post("mate", 6, 25), sample_post("cook", 6, 25)], ["ann", "bo", "cy"])
-  world.ship.book(0, "cy", 1, 2, world.seafarers, world.now)
+  world.ship.book(0, "cy", 1, 2, world.roster, world.now)
   expect last_workable(world, 1) == ["ann rotterdam rotterdam", "bo rotterdam rotterdam"]
   expect last_workable(world, 0)[..3]
     == ["cy colombo colombo", "ann colombo colombo", "bo colombo colombo"]
@@ -39,15 +39,15 @@ test "the three who are offered are whoever was booked, and then those who've be
   expect last_workable(world, 0) == ["di", "bo", "ed"].map(id => "{id} rotterdam rotterdam")
 
   // They come first even after their relief has broken.
-  world.ship.book(0, "cy", 0, 0, world.seafarers, world.now)
+  world.ship.book(0, "cy", 0, 0, world.roster, world.now)
   expect last_workable(world, 0) == ["cy", "di", "bo"].map(id => "{id} rotterdam rotterdam")
-  world.ship.revise([call("suez", 3)], world.seafarers, world.now)
+  world.ship.revise([call("suez", 3)], world.roster, world.now)
   expect last_workable(world, 0) == ["cy", "di", "bo"].map(id => "{id} suez suez")
 }
 
 test "someone who can't get home within their contract is shown the soonest way after it" {
   var world = World([sample_post("mate", 6, 9)], ["ann"])
-  world.seafarers.put("mate", Seafarer {
+  world.roster.seafarers.put("mate", Seafarer {
     ..able_seafarer(),
     ports: ports(["colombo", "singapore"]),
   })
@@ -61,21 +61,21 @@ test "someone who can't get home within their contract is shown the soonest way 
 
 test "with the replacement aboard, the alternatives are the last calls at which to leave" {
   var world = World([sample_post("mate", 24, 25)], ["ann"])
-  world.ship.book(0, "ann", 0, 1, world.seafarers, world.now)
+  world.ship.book(0, "ann", 0, 1, world.roster, world.now)
   world.ship.arrive("rotterdam")
-  world.ship.sign_on(0, world.seafarers, moment(2, 9))
+  world.ship.sign_on(0, world.roster, moment(2, 9))
   expect last_workable(world, 0) == ["ann aboard colombo", "ann aboard suez"]
 
   later = [12, 14, 16, 18].map(day => Call { ..call("suez", day), id: "suez-{day}" })
-  world.ship.revise([call("rotterdam", 2)] + later, world.seafarers, world.now)
+  world.ship.revise([call("rotterdam", 2)] + later, world.roster, world.now)
   expect last_workable(world, 0) == [18, 16, 14].map(day => "ann aboard suez-{day}")
 }
 
 test "a handover that's under way can't be stretched into a bed that's booked for another" {
   var world = World([sample_post("mate", 24, 25), sample_post("cook", 6, 25)], ["ann", "bo"])
-  world.ship.book(0, "ann", 0, 1, world.seafarers, world.now)
-  world.ship.book(1, "bo", 2, 2, world.seafarers, world.now)
+  world.ship.book(0, "ann", 0, 1, world.roster, world.now)
+  world.ship.book(1, "bo", 2, 2, world.roster, world.now)
   world.ship.arrive("rotterdam")
-  world.ship.sign_on(0, world.seafarers, moment(2, 9))
+  world.ship.sign_on(0, world.roster, moment(2, 9))
   expect last_workable(world, 0) == ["ann aboard suez"]
 }

@@ -7,7 +7,8 @@ import time { Date }
 import ./alternatives { Option, Search }
 import ./post { Relief }
 import ./refusal { Refusal }
-import ./seafarer { Seafarer, Seafarers }
+import ./roster { Roster }
+import ./seafarer { Seafarer }
 import ./ship { Ship }
 
 // `at` is the position of a post.
@@ -25,7 +26,7 @@ pub data Plan {
 pub const usual_steps = 200_000
 
 // Fails if the ship has changed since, or a relief no longer suits its people.
-pub fn Plan.book(self, edit ship: Ship, seafarers: Seafarers, now: Moment) {
+pub fn Plan.book(self, edit ship: Ship, roster: Roster, now: Moment) {
   // A relief that's booked already is never moved.
   claim ship.posts.size == (old ship).posts.size and every at in 0..ship.posts.size {
     if (old ship).posts[at].relief is some(booked) { ship.posts[at].relief == booked }
@@ -35,7 +36,7 @@ pub fn Plan.book(self, edit ship: Ship, seafarers: Seafarers, now: Moment) {
   if ship != @made_for { fail Refusal.plan_outdated }
   for Pairing { at, relief } in @pairings {
     if ship.posts[at].relief is not none { panic("a plan has one relief for a post that had none") }
-    ship.book(at, relief.replacement, relief.joins, relief.leaves, seafarers, now)
+    ship.book(at, relief.replacement, relief.joins, relief.leaves, roster, now)
   }
 }
 

@@ -18,7 +18,7 @@ fn World.pairings(self) -> List<Text> {
 }
 
 fn World.permit(edit self, id: Str, codes: [Code]) {
-  @seafarers.put(id, Seafarer { ..able_seafarer(), ports: ports(codes) })
+  @roster.seafarers.put(id, Seafarer { ..able_seafarer(), ports: ports(codes) })
 }
 
 test "only those who are due are relieved, as late as their contracts and the beds allow" {
@@ -31,8 +31,8 @@ test "a plan takes whoever was booked, or else whoever has been ready longest" {
   var world = World([sample_post("mate", 6, 25)], [])
   for (id, from) in [("ann", -3), ("bo", -9), ("cy", 1)] { world.make_ready(id, from) }
   expect world.pairings() == ["mate bo colombo colombo"]
-  world.ship.book(0, "cy", 2, 2, world.seafarers, world.now)
-  world.ship.revise([call("suez", 10), call("singapore", 27)], world.seafarers, world.now)
+  world.ship.book(0, "cy", 2, 2, world.roster, world.now)
+  world.ship.revise([call("suez", 10), call("singapore", 27)], world.roster, world.now)
   expect world.pairings() == ["mate cy suez suez"]
 }
 
@@ -56,11 +56,11 @@ test "a pair's second handover is stretched past every call of the first one's v
   terminals = [10, 11, 12].map(day => Call { ..call("suez", day), id: "suez-{day}" })
   world.ship.revise(
     terminals + [call("colombo", 20), call("singapore", 27)],
-    world.seafarers,
+    world.roster,
     world.now,
   )
   for id in ["ann", "bo"] {
-    expect world.seafarers.update(id, one => one.readiness = Readiness {
+    expect world.roster.seafarers.update(id, one => one.readiness = Readiness {
       from: march(1),
       until: march(10),
     })
@@ -73,7 +73,11 @@ test "a plan looks past those whose tours are too short to keep a pair apart" {
   posts = [sample_post("master", 6, 24), sample_post("mate", 6, 25)]
   var world = World(posts, [], 2, [Pair { first: 0, second: 1 }])
   for (id, tour_days) in [("ann", 9), ("bo", 9), ("cy", 9), ("di", 90)] {
-    world.seafarers.put(id, Seafarer { ..able_seafarer(), tour_days, ports: ports(["suez"]) })
+    world.roster.seafarers.put(id, Seafarer {
+      ..able_seafarer(),
+      tour_days,
+      ports: ports(["suez"]),
+    })
   }
 
   expect world.pairings() == ["master ann suez suez", "mate di suez colombo"]
@@ -82,11 +86,15 @@ test "a plan looks past those whose tours are too short to keep a pair apart" {
 test "a plan looks past those whose rest would keep the only bed until the next call" {
   var world = World([sample_post("mate", 6, 20), sample_post("cook", 6, 20)], ["ed"])
   for id in ["ann", "bo", "cy", "di"] {
-    world.seafarers.put(id, Seafarer { ..able_seafarer(), rest_days: 9, signed_off_on: march(1) })
+    world.roster.seafarers.put(id, Seafarer {
+      ..able_seafarer(),
+      rest_days: 9,
+      signed_off_on: march(1),
+    })
   }
 
   overnight = Call { ..call("suez", 10), departs: moment(11, 2) }
-  world.ship.revise([overnight, call("colombo", 20)], world.seafarers, world.now)
+  world.ship.revise([overnight, call("colombo", 20)], world.roster, world.now)
   expect world.pairings() == ["mate ann colombo colombo", "cook ed suez suez"]
 }
 
@@ -99,13 +107,13 @@ test "the most urgent post gets the only replacement, and a search that gives up
 
 test "a handover that has lost its port is ended first, which frees its bed" {
   var world = World([sample_post("mate", 24, 25), sample_post("cook", 6, 24)], ["ann", "bo"])
-  world.ship.book(0, "ann", 0, 1, world.seafarers, world.now)
+  world.ship.book(0, "ann", 0, 1, world.roster, world.now)
   world.ship.arrive("rotterdam")
   world.now = moment(2, 9)
-  world.ship.sign_on(0, world.seafarers, world.now)
+  world.ship.sign_on(0, world.roster, world.now)
   var calls = copy world.ship.calls
   calls[1].id = "suez-2"
-  world.ship.revise(calls, world.seafarers, world.now)
+  world.ship.revise(calls, world.roster, world.now)
   expect world.pairings() == ["mate ann aboard suez-2", "cook bo colombo colombo"]
 }
 
@@ -113,25 +121,25 @@ test "a handover that's under way is stretched if its partner can only leave at 
   posts = [sample_post("master", 24, 25), sample_post("mate", 6, 25)]
   var world = World(posts, ["ann", "bo"], 2, [Pair { first: 0, second: 1 }])
   world.permit("mate", ["suez"])
-  world.ship.book(0, "ann", 0, 2, world.seafarers, world.now)
+  world.ship.book(0, "ann", 0, 2, world.roster, world.now)
   world.ship.arrive("rotterdam")
   world.now = moment(2, 9)
-  world.ship.sign_on(0, world.seafarers, world.now)
+  world.ship.sign_on(0, world.roster, world.now)
   var calls = copy world.ship.calls
   calls[2].id = "colombo-2"
-  world.ship.revise(calls, world.seafarers, world.now)
+  world.ship.revise(calls, world.roster, world.now)
   expect world.pairings() == ["master ann aboard colombo-2", "mate bo suez suez"]
 }
 
 test "a plan is out of date once its post has been booked by hand, or has a new holder" {
   var world = World([sample_post("mate", 6, 25)], ["ann", "bo"])
   found = world.plan()
-  world.ship.book(0, "bo", 0, 0, world.seafarers, world.now)
+  world.ship.book(0, "bo", 0, 0, world.roster, world.now)
   if each(false, true) {
     world.ship.arrive("rotterdam")
-    world.ship.sign_on(0, world.seafarers, moment(2, 8))
-    world.ship.sign_off(0, world.seafarers, moment(2, 14))
+    world.ship.sign_on(0, world.roster, moment(2, 8))
+    world.ship.sign_off(0, world.roster, moment(2, 14))
   }
 
-  expect found.book(edit world.ship, world.seafarers, world.now) fails :plan_outdated
+  expect found.book(edit world.ship, world.roster, world.now) fails :plan_outdated
 }

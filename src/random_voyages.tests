@@ -10,7 +10,7 @@ import ./planner
 import ./post { Post, Relief }
 import ./report
 import ./samples { able_seafarer, march, moment, ports, sample_post, World }
-import ./seafarer { Readiness, Seafarer, Seafarers }
+import ./seafarer { Readiness, Seafarer }
 import ./ship { Pair, Ship }
 import ./state { State }
 import ./voyage { Call }
@@ -64,8 +64,8 @@ fn random_world(edit rng: Rng) -> World {
 
   pairs: List<Pair> = [Pair { first: 0, second: 1 }, Pair { first: 2, second: 1 }]
   var world = World(posts, [], 1 + rng.below(2), copy pairs[..rng.below(3)])
-  for id in everyone() { world.seafarers.put(id, random_seafarer(edit rng)) }
-  world.ship.revise(random_calls(edit rng, world.ship, world.now), world.seafarers, world.now)
+  for id in everyone() { world.roster.seafarers.put(id, random_seafarer(edit rng)) }
+  world.ship.revise(random_calls(edit rng, world.ship, world.now), world.roster, world.now)
   world
 }
 
@@ -75,24 +75,24 @@ fn everyone() -> List<Text> { post_codes.map(code => Text(code)) + ashore }
 fn World.take_step(edit self, edit rng: Rng) {
   (at, id) = (Size(rng.below(3)), pick(edit rng, everyone()))
   match rng.below(12) {
-    0 => @ship.revise(random_calls(edit rng, @ship, @now), @seafarers, @now)
+    0 => @ship.revise(random_calls(edit rng, @ship, @now), @roster, @now)
     1 => {
-      @seafarers.put(id, random_seafarer(edit rng))
-      @ship.recheck(@seafarers, @now)
+      @roster.seafarers.put(id, random_seafarer(edit rng))
+      @ship.recheck(@roster, @now)
     }
-    2 => @ship.set_contract_limit(id, time.date(@now + 24h * rng.below(9)), @seafarers, @now)
-    3 => @ship.set_beds(3 + rng.below(3), @seafarers, @now)
-    4 => if rng.below(2) == 0 { @ship.cancel(at) } else { @ship.call_off(at, @seafarers) }
+    2 => @ship.set_contract_limit(id, time.date(@now + 24h * rng.below(9)), @roster, @now)
+    3 => @ship.set_beds(3 + rng.below(3), @roster, @now)
+    4 => if rng.below(2) == 0 { @ship.cancel(at) } else { @ship.call_off(at, @roster) }
     5 | 6 => {
       relief = rng.choice(@bookable(@ship, at)) else return
-      @ship.book(at, relief.replacement, relief.joins, relief.leaves, @seafarers, @now)
+      @ship.book(at, relief.replacement, relief.joins, relief.leaves, @roster, @now)
     }
     7 | 8 => {
       @now += 1h * rng.below(7)
       if @ship.posts[at].successor is none {
-        @ship.sign_on(at, @seafarers, @now)
+        @ship.sign_on(at, @roster, @now)
       } else {
-        @ship.sign_off(at, @seafarers, @now)
+        @ship.sign_off(at, @roster, @now)
       }
     }
     else => @sail_on(edit rng)
@@ -107,7 +107,7 @@ fn World.sail_on(edit self, edit rng: Rng) {
     @ship.arrive(call.id)
     for at in 0..3 {
       if rng.below(5) > 0 {
-        @ship.sign_on(at, @seafarers, @now) catch _ {}
+        @ship.sign_on(at, @roster, @now) catch _ {}
       }
     }
 
@@ -116,18 +116,18 @@ fn World.sail_on(edit self, edit rng: Rng) {
 
   @now = max(@now, call.departs)
   at = @ship.posts.find_where(post => post.successor is not none and post.relief?.leaves == 0)
-  if at is some(due) and rng.below(5) > 0 { return @ship.sign_off(due, @seafarers, @now) }
-  @ship.depart(call.id, @seafarers, @now)
+  if at is some(due) and rng.below(5) > 0 { return @ship.sign_off(due, @roster, @now) }
+  @ship.depart(call.id, @roster, @now)
 }
 
 // Every relief that `Ship.book` accepts for the post, found by trying them all.
 fn World.bookable(self, ship: Ship, at: Size) -> List<Relief> {
   var found = List<Relief>(), trial = copy ship
-  for id in @seafarers.all().keys() {
+  for id in @roster.seafarers.all().keys() {
     for leaves in 0..ship.calls.size {
       for choice in 0..=leaves + 1 {
         joins: Size? = if choice <= leaves { choice } else { none }
-        trial.book(at, id, joins, leaves, @seafarers, @now) catch _ { continue }
+        trial.book(at, id, joins, leaves, @roster, @now) catch _ { continue }
         found.push(trial.posts[at].relief else panic("it was booked"))
         trial = copy ship
       }
@@ -156,13 +156,13 @@ fn sail_and_search(seed: u64, steps: Int, look: fn(World)) {
     look(after)
     var world = copy after
     for id in ashore {
-      expect world.seafarers.update(id, seafarer => {
+      expect world.roster.seafarers.update(id, seafarer => {
         seafarer.rest_days = rng.below(8)
         seafarer.signed_off_on = march(0)
       })
     }
 
-    world.ship.recheck(world.seafarers, world.now)
+    world.ship.recheck(world.roster, world.now)
     look(world)
   })
 }
@@ -173,7 +173,7 @@ test "whatever happens, those aboard have beds, and a pair never goes home toget
     ship = after.ship
     aboard = ship.people_aboard()
     expect aboard.size <= ship.beds and Set.of(aboard).size == aboard.size
-    expect not ship.has_unworkable_relief(after.seafarers)
+    expect not ship.has_unworkable_relief(after.roster)
 
     if not ship.is_in_port { gone_here = Set() }
     for at, post in ship.posts {
@@ -248,12 +248,12 @@ test "a pair never leaves in one visit, and nothing else is closed to them" (see
 
 test "no voyage that's sent again from an earlier call opens a visit to a pair" (seed: u64) {
   var log = Logbook {}
-  sail(seed, 60, (before, World { ship, seafarers, now }) => {
+  sail(seed, 60, (before, World { ship, roster, now }) => {
     log.record(before.ship, ship)
     left = List.filled_by(log.left.size, number => Call { ..log.left[number], id: "left-{number}" })
     for from in 0..left.size {
       var resent = copy ship
-      resent.revise(left[from..] + ship.calls, seafarers, now) catch _ { continue }
+      resent.revise(left[from..] + ship.calls, roster, now) catch _ { continue }
       for call in 0..ship.calls.size {
         for at in 0..ship.posts.size {
           expect resent.partner_leaves_in_visit(at, left.size - from + call)
@@ -274,25 +274,25 @@ fn Logbook.has_partner_gone(self, ship: Ship, at: Size, call: Size) -> Bool {
 
 test "the rules on a save never refuse what a captain or the ship's people may do" (seed: u64) {
   var rng = random.new(seed)
-  sail(seed, 40, (_, World { ship: was, seafarers, now }) => {
+  sail(seed, 40, (_, World { ship: was, roster, now }) => {
     call_id = was.calls.first()?.id else "none"
     for step in 0..10 {
       var ship = copy was
       {
         match step {
-          0 => ship.recheck(seafarers, now)
-          1 => ship.revise(random_calls(edit rng, was, now), seafarers, now)
+          0 => ship.recheck(roster, now)
+          1 => ship.revise(random_calls(edit rng, was, now), roster, now)
           2 => ship.arrive(call_id)
-          3 => ship.depart(call_id, seafarers, now)
-          4..=6 => ship.sign_on(step - 4, seafarers, now)
-          else => ship.sign_off(step - 7, seafarers, now)
+          3 => ship.depart(call_id, roster, now)
+          4..=6 => ship.sign_on(step - 4, roster, now)
+          else => ship.sign_off(step - 7, roster, now)
         }
       } catch _ {
         continue
       }
 
       expect permissions.keeps_particulars(was, ship) and permissions.keeps_bookings(was, ship)
-      expect permissions.keeps_contracts(was, ship, seafarers, now)
+      expect permissions.keeps_contracts(was, ship, roster.seafarers, now)
       if step == 0 {
         expect was.people().all(id => permissions.may_change(id, was, ship))
       }
@@ -317,29 +317,29 @@ test "a relief is only broken if it couldn't be booked again as it was" (seed: u
 
 test "a change that alters no fact never stops a replacement from signing on" (seed: u64) {
   var rng = random.new(seed)
-  sail(seed, 40, (_, World { ship: was, seafarers, now: earlier }) => {
+  sail(seed, 40, (_, World { ship: was, roster, now: earlier }) => {
     now = earlier + 1h * rng.below(36)
     for at, post in was.posts {
       var untouched = copy was
-      untouched.sign_on(at, seafarers, now) catch _ { continue }
+      untouched.sign_on(at, roster, now) catch _ { continue }
       for step in 0..4 {
         var ship = copy was
         match step {
-          0 => ship.recheck(seafarers, now)
-          1 => ship.revise(was.calls, seafarers, now)
-          2 => ship.set_beds(was.beds, seafarers, now)
-          else => ship.set_contract_limit(post.holder.seafarer, post.holder.ends, seafarers, now)
+          0 => ship.recheck(roster, now)
+          1 => ship.revise(was.calls, roster, now)
+          2 => ship.set_beds(was.beds, roster, now)
+          else => ship.set_contract_limit(post.holder.seafarer, post.holder.ends, roster, now)
         }
 
         expect ship.posts[at].broken is none
-        ship.sign_on(at, seafarers, now)
+        ship.sign_on(at, roster, now)
       }
     }
   })
 }
 
 fn World.later(self, wait: Duration) -> World {
-  World { ship: @ship, seafarers: copy @seafarers, now: @now + wait }
+  World { ship: @ship, roster: copy @roster, now: @now + wait }
 }
 
 // Makes one change that isn't a revision, which may be refused. What it is doesn't depend on `now`.
@@ -348,12 +348,12 @@ fn World.change_facts(edit self, seed: u64) {
   id = pick(edit rng, everyone())
   match rng.below(4) {
     0 => {
-      @seafarers.put(id, random_seafarer(edit rng))
-      @ship.recheck(@seafarers, @now)
+      @roster.seafarers.put(id, random_seafarer(edit rng))
+      @ship.recheck(@roster, @now)
     }
-    1 => @ship.set_contract_limit(id, march(1 + rng.below(40)), @seafarers, @now)
-    2 => @ship.set_beds(3 + rng.below(3), @seafarers, @now)
-    else => @ship.depart(@ship.calls.first()?.id else return, @seafarers, @now)
+    1 => @ship.set_contract_limit(id, march(1 + rng.below(40)), @roster, @now)
+    2 => @ship.set_beds(3 + rng.below(3), @roster, @now)
+    else => @ship.depart(@ship.calls.first()?.id else return, @roster, @now)
   }
 }
 
@@ -377,7 +377,7 @@ test "a change that would leave a relief alone now does so however late it comes
 
 // The report, as the JSON that's sent.
 fn World.report_json(self, due_by: Date? = none) -> Text {
-  state = State { seafarers: copy @seafarers }
+  state = State { seafarers: copy @roster.seafarers }
   json.encode(report.of_ship(state, @ship, report.Due { due_by }, @now))
 }
 
@@ -400,7 +400,7 @@ fn World.overdue_code(self, at: Size) -> Text? {
   relief = try post.relief
   if time.date(@now) > post.holder.ends { return "past_contract_limit" }
   var trial = copy @ship
-  trial.book(at, relief.replacement, relief.joins, relief.leaves, @seafarers, @now) catch refusal {
+  trial.book(at, relief.replacement, relief.joins, relief.leaves, @roster, @now) catch refusal {
     return refusal.name
   }
 
@@ -446,7 +446,7 @@ test "alternatives go by the latest call, then who was booked, then readiness" (
   sail_and_search(seed, 8, after => {
     // With more people than can be offered, someone has to be left out.
     var world = copy after, rng = random.new(seed)
-    for id in ["di", "ed", "flo"] { world.seafarers.put(id, random_seafarer(edit rng)) }
+    for id in ["di", "ed", "flo"] { world.roster.seafarers.put(id, random_seafarer(edit rng)) }
     people = world.people()
     search = Search(world.ship, people, world.now)
     for at, post in world.ship.posts {
@@ -468,7 +468,7 @@ test "alternatives go by the latest call, then who was booked, then readiness" (
 
 // The call, whether they're new to the post, and since when they've been ready.
 fn World.place_in_line(self, post: Post, joins: Size?, id: Str) -> (Size?, Bool, Date) {
-  ready = @seafarers.get(id)?.readiness else panic("everyone here is ready")
+  ready = @roster.seafarers.get(id)?.readiness else panic("everyone here is ready")
   (joins, post.relief?.replacement != id and post.broken?.replacement != id, ready.from)
 }
 
@@ -482,7 +482,7 @@ fn last_calls(reliefs: [Relief], count: Size) -> List<Size> {
 // call to leave at, the latest call to join at, and then whoever has been ready longest.
 fn World.rank(self, post: Post, relief: Relief) -> (Date, Size, Int, Date) {
   free_at = max(@ship.calls[relief.leaves].arrives, relief.starts + post.handover())
-  ready = @seafarers.get(relief.replacement)?.readiness else panic("everyone here is ready")
+  ready = @roster.seafarers.get(relief.replacement)?.readiness else panic("everyone here is ready")
   (time.date(free_at), relief.leaves, -(relief.joins else 0), ready.from)
 }
 
@@ -499,7 +499,7 @@ fn World.check_extensions(self) {
   for at, post in @ship.posts {
     if post.relief is not none { continue }
     var extended = copy @ship
-    extended.set_contract_limit(post.holder.seafarer, march(999), @seafarers, @now)
+    extended.set_contract_limit(post.holder.seafarer, march(999), @roster, @now)
     all = @bookable(extended, at)
     search = Search(@ship, people, @now)
     soonest = search.soonest_if_extended(at, search.qualified(at))
@@ -514,7 +514,7 @@ fn World.can_book_all(self, ship: Ship, posts: [Size]) -> Bool {
   at = posts.first() else return true
   for relief in @bookable(ship, at) {
     var booked = copy ship
-    booked.book(at, relief.replacement, relief.joins, relief.leaves, @seafarers, @now)
+    booked.book(at, relief.replacement, relief.joins, relief.leaves, @roster, @now)
     if @can_book_all(booked, posts[1..]) { return true }
   }
 
@@ -524,7 +524,7 @@ fn World.can_book_all(self, ship: Ship, posts: [Size]) -> Bool {
 fn World.check_plan(self) {
   plan = planner.plan(@ship, @people(), march(99), @now)
   var booked = copy @ship
-  plan.book(edit booked, @seafarers, @now)
+  plan.book(edit booked, @roster, @now)
   expect plan.undecided.is_empty()
 
   var placed = List<Size>()
@@ -544,15 +544,15 @@ test "a plan leaves a post out only if it can't be booked beside the more urgent
 
 test "a plan that any change to the ship overtakes is refused, or is as good as new" (seed: u64) {
   sail(seed, 20, (before, after) => {
-    World { ship, seafarers, now } = after
+    World { ship, roster, now } = after
     (people, due_by) = (after.people(), time.date(now + 24h * 6))
     var overtaken = copy ship, afresh = copy ship
-    planner.plan(before.ship, people, due_by, now).book(edit overtaken, seafarers, now) catch _ {
+    planner.plan(before.ship, people, due_by, now).book(edit overtaken, roster, now) catch _ {
       expect ship != before.ship
       return
     }
 
-    planner.plan(ship, people, due_by, now).book(edit afresh, seafarers, now)
+    planner.plan(ship, people, due_by, now).book(edit afresh, roster, now)
     expect overtaken == afresh
   })
 }
@@ -563,9 +563,9 @@ test "a plan finds a pair's reliefs among many people with short tours" (seed: u
   var rng = random.new(seed)
   posts = ["master", "mate"].map(code => sample_post(code, pick(edit rng, [2, 6, 20]), 20))
   var world = World(posts, [], 2, [Pair { first: 0, second: 1 }])
-  world.ship.revise(random_calls(edit rng, world.ship, world.now), world.seafarers, world.now)
+  world.ship.revise(random_calls(edit rng, world.ship, world.now), world.roster, world.now)
   for post in posts {
-    world.seafarers.put(post.holder.seafarer, Seafarer {
+    world.roster.seafarers.put(post.holder.seafarer, Seafarer {
       ..able_seafarer(),
       ports: ports(port_codes),
     })
@@ -573,7 +573,7 @@ test "a plan finds a pair's reliefs among many people with short tours" (seed: u
 
   for port in port_codes {
     for number in 0..7 {
-      world.seafarers.put("ashore-{number}", Seafarer {
+      world.roster.seafarers.put("ashore-{number}", Seafarer {
         ..able_seafarer(),
         tour_days: pick(edit rng, [1, 1, 1, 1, 2, 30]),
         ports: ports([port]),
@@ -595,9 +595,9 @@ test "the searches look past those whose rest would hold up the handover" (seed:
     Call { ..samples.call(port, day), departs: moment(day + rng.below(3), 12) }
   })
 
-  world.ship.revise(stays, world.seafarers, world.now)
+  world.ship.revise(stays, world.roster, world.now)
   for number in 0..7 {
-    world.seafarers.put("ashore-{number}", Seafarer {
+    world.roster.seafarers.put("ashore-{number}", Seafarer {
       ..able_seafarer(),
       readiness: Readiness { from: march(-number) },
       rest_days: 4 + min(number / 2, 1 + rng.below(2)),

@@ -36,8 +36,8 @@ fn plan(officer: Staff<Text>, request: Request, id: Str, due: Due) -> Response {
     })
 
     if is_taken { fail Refusal.plan_outdated.error() }
-    ship = ship_changes.apply(edit state, tx, id, (ship, seafarers, now) => {
-      found.book(edit ship, seafarers, now) catch _ { fail Refusal.plan_outdated }
+    ship = ship_changes.apply(edit state, tx, id, (ship, roster, now) => {
+      found.book(edit ship, roster, now) catch _ { fail Refusal.plan_outdated }
     })
 
     http.json_of(200, Planned {
@@ -52,10 +52,10 @@ fn plan(officer: Staff<Text>, request: Request, id: Str, due: Due) -> Response {
 data Booking is Json { replacement: Text, joins: Code? = none, leaves: Code }
 
 fn book(officer: Staff<Text>, request: Request, id: Str, post: Str, booking: Booking) -> Response {
-  change_ship_as_officer(officer, request, id, (ship, seafarers, now) => {
+  change_ship_as_officer(officer, request, id, (ship, roster, now) => {
     at = ship.post_position(post)
     joins = if booking.joins is some(call) { some(ship.call_position(call)) } else { none }
-    ship.book(at, booking.replacement, joins, ship.call_position(booking.leaves), seafarers, now)
+    ship.book(at, booking.replacement, joins, ship.call_position(booking.leaves), roster, now)
   })
 }
 
@@ -66,7 +66,7 @@ fn cancel(officer: Staff<Text>, request: Request, id: Str, post: Str) -> Respons
 }
 
 fn call_off(officer: Staff<Text>, request: Request, id: Str, post: Str) -> Response {
-  change_ship_as_officer(officer, request, id, (ship, seafarers, _) => {
-    ship.call_off(ship.post_position(post), seafarers)
+  change_ship_as_officer(officer, request, id, (ship, roster, _) => {
+    ship.call_off(ship.post_position(post), roster)
   })
 }

@@ -59,7 +59,7 @@ fn overdue(state: State, ship: Ship, now: Moment) -> List<Overdue> {
   }
 
   ship.by_urgency().filter_map(at => {
-    reason = try ship.why_overdue(at, state.seafarers, now)
+    reason = try ship.why_overdue(at, state.roster(), now)
     Overdue { post: ship.posts[at].code, reason: reason.name }
   })
 }

@@ -2,7 +2,7 @@
 // seafarer's record. These are only used in claims, and are written apart from the code.
 import ./post { BrokenRelief, Post, Relief }
 import ./relief_rules { first_chance }
-import ./seafarer { Seafarers }
+import ./roster { Roster }
 import ./ship { Ship }
 import ./ship_rules { has_room_in }
 import ./voyage { Call }
@@ -11,14 +11,14 @@ import ./voyage { Call }
 pub spec fn carries_reliefs_over(
   was: Ship,
   ship: Ship,
-  seafarers: Seafarers,
+  roster: Roster,
   now: Moment,
   is_revision: Bool,
 ) -> Bool {
   was.posts.size == ship.posts.size and every at in 0..ship.posts.size {
     if was.posts[at].relief is some(relief) {
       booking_of(relief, was.calls, is_revision) is some(booking)
-        and is_settled(ship, at, booking, seafarers, now)
+        and is_settled(ship, at, booking, roster, now)
     } else {
       ship.posts[at].relief is none and ship.posts[at].broken == was.posts[at].broken
     }
@@ -43,16 +43,10 @@ pub spec fn booking_in(broken: BrokenRelief, starts: Moment?) -> Booking {
 
 // The booking stands exactly if its calls are still there, it still suits both people, and the more
 // urgent reliefs leave room for it. Otherwise it's on record as broken, just as it was booked.
-pub spec fn is_settled(
-  ship: Ship,
-  at: Int,
-  booking: Booking,
-  seafarers: Seafarers,
-  now: Moment,
-) -> Bool {
+pub spec fn is_settled(ship: Ship, at: Int, booking: Booking, roster: Roster, now: Moment) -> Bool {
   post = ship.posts.get(at) else return false
-  if carried_over(ship, at, booking, seafarers, now) is some(relief)
-      and ship.can_make(at, relief, seafarers)
+  if carried_over(ship, at, booking, roster, now) is some(relief)
+      and ship.can_make(at, relief, roster)
       and has_room_in(ship, with_reliefs_before(ship.posts, at), at, relief) {
     post.relief == relief and post.broken is none
   } else {
@@ -68,13 +62,13 @@ pub spec fn carried_over(
   ship: Ship,
   at: Int,
   booking: Booking,
-  seafarers: Seafarers,
+  roster: Roster,
   now: Moment,
 ) -> Relief? {
-  soonest = try at_same_calls(ship, try ship.posts.get(at), booking, seafarers, now)
+  soonest = try at_same_calls(ship, try ship.posts.get(at), booking, roster, now)
   starts = booking.starts else return soonest
   as_booked = Relief { ..soonest, starts }
-  if starts < now and ship.can_make(at, as_booked, seafarers) { as_booked } else { soonest }
+  if starts < now and ship.can_make(at, as_booked, roster) { as_booked } else { soonest }
 }
 
 // The same, with a handover that starts as soon as it can.
@@ -82,7 +76,7 @@ spec fn at_same_calls(
   ship: Ship,
   post: Post,
   booking: Booking,
-  seafarers: Seafarers,
+  roster: Roster,
   now: Moment,
 ) -> Relief? {
   replacement = booking.replacement
@@ -91,7 +85,7 @@ spec fn at_same_calls(
     else return Relief { replacement, joins: none, leaves, starts: post.successor?.since else now }
 
   joins = try position_of(ship, joining)
-  starts = first_chance(ship.calls[joins], try seafarers.row(replacement), now)
+  starts = first_chance(ship.calls[joins], try roster.seafarers.row(replacement), now)
   Relief { replacement, joins, leaves, starts }
 }
 

@@ -3,6 +3,7 @@ import time { Date }
 import server/store
 import ./names { Code }
 import ./post { Contract, Post }
+import ./roster { Roster }
 import ./seafarer { Ports, Readiness, Seafarer, Seafarers }
 import ./ship { Pair, Ship }
 import ./voyage { Call }
@@ -41,7 +42,7 @@ pub fn sample_post(code: Str, handover_hours: Int, last_day: Int) -> Post {
   Post { code, certificates: ["deck"], handover_hours, holder }
 }
 
-pub data World { ship: Ship, seafarers: Seafarers, now: Moment }
+pub data World { ship: Ship, roster: Roster, now: Moment }
 
 // A ship on the sample voyage, and some able seafarers ashore.
 pub fn World.new(
@@ -55,13 +56,17 @@ pub fn World.new(
   for id in ashore { seafarers.put(id, able_seafarer()) }
   var ship = Ship("Tern", posts.size + spare_beds, posts, 0, pairs)
   now = moment(1, 9)
-  ship.revise(sample_calls(), seafarers, now)
-  World { ship, seafarers, now }
+  roster = Roster { seafarers }
+  ship.revise(sample_calls(), roster, now)
+  World { ship, roster, now }
 }
 
 // Puts an able seafarer ashore, who's ready from that day.
 pub fn World.make_ready(edit self, id: Str, from: Int) {
-  @seafarers.put(id, Seafarer { ..able_seafarer(), readiness: Readiness { from: march(from) } })
+  @roster.seafarers.put(id, Seafarer {
+    ..able_seafarer(),
+    readiness: Readiness { from: march(from) },
+  })
 }
 
-pub fn World.people(self) -> List<(Text, Seafarer)> { @seafarers.all().to_list() }
+pub fn World.people(self) -> List<(Text, Seafarer)> { @roster.seafarers.all().to_list() }

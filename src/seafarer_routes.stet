@@ -194,7 +194,7 @@ fn save(edit state: State, id: Str, seafarer: Seafarer, now: Moment) -> Response
   state.seafarers.put(id, seafarer)
   if state.ship_of(id) is some((ship_id, ship)) {
     var rechecked = ship
-    rechecked.recheck(state.seafarers, now)
+    rechecked.recheck(state.roster(), now)
     state.ships.put(ship_id, rechecked)
   }
 

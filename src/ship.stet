@@ -13,7 +13,7 @@ import ./revision_rules {
   Booking, booking_in, booking_of, carries_reliefs_over, is_more_urgent, is_settled,
   with_reliefs_before, carried_over,
 }
-import ./seafarer { Seafarers }
+import ./roster { Roster }
 import ./ship_rules {
   are_all_different_people, are_all_timely, are_pairs_apart_here, differ_only_in_reliefs,
   has_enough_beds, has_room_in, has_same_contracts, has_same_holders, has_same_posts,
@@ -265,10 +265,10 @@ fn Ship.clash(self, at: Size, relief: Relief) -> Refusal? {
 }
 
 // Whether this relief of the post at that position suits the voyage and both people.
-pub spec fn Ship.can_make(self, at: Int, relief: Relief, seafarers: Seafarers) -> Bool {
+pub spec fn Ship.can_make(self, at: Int, relief: Relief, roster: Roster) -> Bool {
   0 <= at < @posts.size
-    and seafarers.row(@posts[at].holder.seafarer) is some(holder)
-    and seafarers.row(relief.replacement) is some(replacement)
+    and roster.seafarers.row(@posts[at].holder.seafarer) is some(holder)
+    and roster.seafarers.row(relief.replacement) is some(replacement)
     and is_workable(relief, @posts[at], @calls, @is_in_port, holder, replacement)
 }
 
@@ -276,19 +276,19 @@ spec fn Ship.has_room_for(self, at: Size, relief: Relief) -> Bool {
   has_room_in(self, @posts, at, relief)
 }
 
-spec fn Ship.can_make_all(self, seafarers: Seafarers) -> Bool {
+spec fn Ship.can_make_all(self, roster: Roster) -> Bool {
   every at in 0..@posts.size {
-    if @posts[at].relief is some(relief) { @can_make(at, relief, seafarers) }
+    if @posts[at].relief is some(relief) { @can_make(at, relief, roster) }
   }
 }
 
-pub fn Ship.has_unworkable_relief(self, seafarers: Seafarers) -> Bool {
-  claim result == not @can_make_all(seafarers)
+pub fn Ship.has_unworkable_relief(self, roster: Roster) -> Bool {
+  claim result == not @can_make_all(roster)
 
   @posts.any(post => {
     relief = post.relief else return false
-    holder = seafarers.get(post.holder.seafarer) else return true
-    replacement = seafarers.get(relief.replacement) else return true
+    holder = roster.seafarers.get(post.holder.seafarer) else return true
+    replacement = roster.seafarers.get(relief.replacement) else return true
     relief_rules.obstacle(relief, post, @calls, @is_in_port, holder, replacement) is not none
   })
 }
@@ -301,7 +301,7 @@ pub fn Ship.book(
   replacement_id: Str,
   joins: Size?,
   leaves: Size,
-  seafarers: Seafarers,
+  roster: Roster,
   now: Moment,
 ) {
   require at < @posts.size
@@ -316,32 +316,32 @@ pub fn Ship.book(
       and relief.replacement == replacement_id
       and relief.joins == joins
       and relief.leaves == leaves
-      and @can_make(at, relief, seafarers)
+      and @can_make(at, relief, roster)
   }
 
   // **No needless refusal.** A relief is booked exactly if it would break no rule.
-  claim if seafarers.row(replacement_id) is some(person) and (joins else 0) < @calls.size {
+  claim if roster.seafarers.row(replacement_id) is some(person) and (joins else 0) < @calls.size {
     asked =
       relief_rules.soonest((old @posts)[at], @calls, replacement_id, person, joins, leaves, now)
-    succeeds == ((old self).can_make(at, asked, seafarers) and (old self).has_room_for(at, asked))
+    succeeds == ((old self).can_make(at, asked, roster) and (old self).has_room_for(at, asked))
       and if succeeds {
         identical(@posts[at], Post { ..(old @posts)[at], relief: asked, broken: none })
       }
   }
 
   if joins is some(call) and call >= @calls.size { fail Refusal.no_such_call }
-  replacement = seafarers.get(replacement_id) else fail Refusal.no_such_seafarer
+  replacement = roster.seafarers.get(replacement_id) else fail Refusal.no_such_seafarer
   relief = relief_rules.soonest(@posts[at], @calls, replacement_id, replacement, joins, leaves, now)
-  @book_exactly(at, relief, seafarers)
+  @book_exactly(at, relief, roster)
 }
 
 // Books this very relief, even if its start has passed.
-fn Ship.book_exactly(edit self, at: Size, relief: Relief, seafarers: Seafarers) {
+fn Ship.book_exactly(edit self, at: Size, relief: Relief, roster: Roster) {
   require at < @posts.size
 
   post = @posts[at]
-  holder = seafarers.get(post.holder.seafarer) else panic("a ship's people are all enrolled")
-  replacement = seafarers.get(relief.replacement) else fail Refusal.no_such_seafarer
+  holder = roster.seafarers.get(post.holder.seafarer) else panic("a ship's people are all enrolled")
+  replacement = roster.seafarers.get(relief.replacement) else fail Refusal.no_such_seafarer
   if relief_rules.obstacle(relief, post, @calls, @is_in_port, holder, replacement) is some(reason) {
     fail reason
   }
@@ -412,27 +412,27 @@ fn Ship.restore_reliefs(
   edit self,
   released: [Size],
   starts: [Moment?],
-  seafarers: Seafarers,
+  roster: Roster,
   now: Moment,
 ) {
   require starts.size == @posts.size
   proved require @posts.all(post => post.relief is none)
   claim identical(self, Ship { ..old self, posts: @posts })
-  claim @can_make_all(seafarers)
+  claim @can_make_all(roster)
   claim every at in 0..@posts.size {
-    @has_restored(old @posts, at, released.has(at), starts[at], seafarers, now)
+    @has_restored(old @posts, at, released.has(at), starts[at], roster, now)
   }
 
   order = @by_urgency()
   for done, at in order {
-    invariant @can_make_all(seafarers)
+    invariant @can_make_all(roster)
     invariant every other in 0..@posts.size {
       @has_restored(
         old @posts,
         other,
         order[..done].has(other) and released.has(other),
         starts[other],
-        seafarers,
+        roster,
         now,
       )
     }
@@ -442,8 +442,8 @@ fn Ship.restore_reliefs(
       order[..done].has(other) == is_more_urgent(@posts, other, at)
     }
 
-    if released.has(at) { @restore(at, starts[at], seafarers, now) }
-    proof more_urgent_stay_settled(before, self, at, seafarers, now)
+    if released.has(at) { @restore(at, starts[at], roster, now) }
+    proof more_urgent_stay_settled(before, self, at, roster, now)
   }
 }
 
@@ -454,17 +454,17 @@ spec fn Ship.has_restored(
   at: Int,
   is_released: Bool,
   starts: Moment?,
-  seafarers: Seafarers,
+  roster: Roster,
   now: Moment,
 ) -> Bool {
   was = before.get(at) else return false
   if not is_released { return @posts.get(at) is some(post) and identical(post, was) }
-  was.broken is some(broken) and is_settled(self, at, booking_in(broken, starts), seafarers, now)
+  was.broken is some(broken) and is_settled(self, at, booking_in(broken, starts), roster, now)
 }
 
 // Books one released relief again, or records why it can't be. If `booked_start` has passed, it
 // tries that before it goes by the clock.
-fn Ship.restore(edit self, at: Size, booked_start: Moment?, seafarers: Seafarers, now: Moment) {
+fn Ship.restore(edit self, at: Size, booked_start: Moment?, roster: Roster, now: Moment) {
   require at < @posts.size
   proved require every other in 0..@posts.size {
     is_more_urgent(@posts, other, at) or @posts[other].relief is none
@@ -476,9 +476,9 @@ fn Ship.restore(edit self, at: Size, booked_start: Moment?, seafarers: Seafarers
     other == at or identical(@posts[other], (old @posts)[other])
   }
 
-  claim if @posts[at].relief is some(relief) { @can_make(at, relief, seafarers) }
+  claim if @posts[at].relief is some(relief) { @can_make(at, relief, roster) }
   claim (old @posts[at]).broken is some(was)
-    and is_settled(self, at, booking_in(was, booked_start), seafarers, now)
+    and is_settled(self, at, booking_in(was, booked_start), roster, now)
 
   broken = @posts[at].broken else panic("a released relief is kept as broken")
   leaves = @calls.find_where(call => call.is_same_as(broken.leaves)) else return
@@ -488,14 +488,14 @@ fn Ship.restore(edit self, at: Size, booked_start: Moment?, seafarers: Seafarers
   }
 
   spec before = self
-  spec asked = carried_over(self, at, booking_in(broken, booked_start), seafarers, now)
+  spec asked = carried_over(self, at, booking_in(broken, booked_start), roster, now)
   if booked_start is some(starts) and starts < now {
     as_booked = Relief { replacement: broken.replacement, joins, leaves, starts }
-    @book_exactly(at, as_booked, seafarers) catch _ {}
+    @book_exactly(at, as_booked, roster) catch _ {}
   }
 
   if @posts[at].relief is none {
-    @book(at, broken.replacement, joins, leaves, seafarers, now) catch reason {
+    @book(at, broken.replacement, joins, leaves, roster, now) catch reason {
       @posts[at].broken = BrokenRelief { ..broken, reason }
     }
   }
@@ -548,7 +548,7 @@ pub fn Ship.wanting_relief(self, due_by: Date) -> List<Size> {
 }
 
 // Why the post's booked relief is overdue, or none if it's in time or there isn't one.
-pub fn Ship.why_overdue(self, at: Size, seafarers: Seafarers, now: Moment) -> Refusal? {
+pub fn Ship.why_overdue(self, at: Size, roster: Roster, now: Moment) -> Refusal? {
   require at < @posts.size
   claim if @posts[at].relief is none { result is none }
   claim if @posts[at].relief is not none and @posts[at].holder.ends < time.date(now) {
@@ -556,10 +556,11 @@ pub fn Ship.why_overdue(self, at: Size, seafarers: Seafarers, now: Moment) -> Re
   }
 
   // Within the limit, it's overdue exactly if `book` would refuse the same relief now.
-  claim if @posts[at].relief is some(was) and seafarers.row(was.replacement) is some(person) {
+  claim if @posts[at].relief is some(was)
+      and roster.seafarers.row(was.replacement) is some(person) {
     post = @posts[at]
     again = relief_rules.soonest(post, @calls, was.replacement, person, was.joins, was.leaves, now)
-    is_bookable = @can_make(at, again, seafarers) and @has_room_for(at, again)
+    is_bookable = @can_make(at, again, roster) and @has_room_for(at, again)
     (result is none) == (is_bookable and time.date(now) <= post.holder.ends)
   }
 
@@ -568,29 +569,29 @@ pub fn Ship.why_overdue(self, at: Size, seafarers: Seafarers, now: Moment) -> Re
   if post.holder.ends < time.date(now) { return :past_contract_limit }
 
   // It already has its room on the ship, whenever it starts.
-  holder = seafarers.get(post.holder.seafarer) else panic("a ship's people are all enrolled")
-  replacement = seafarers.get(id) else panic("a ship's people are all enrolled")
+  holder = roster.seafarers.get(post.holder.seafarer) else panic("a ship's people are all enrolled")
+  replacement = roster.seafarers.get(id) else panic("a ship's people are all enrolled")
   again = relief_rules.soonest(post, @calls, id, replacement, joins, leaves, now)
   relief_rules.obstacle(again, post, @calls, @is_in_port, holder, replacement)
 }
 
 // Breaks the reliefs that no longer work, after a change to a seafarer's record.
-pub fn Ship.recheck(edit self, seafarers: Seafarers, now: Moment) {
-  claim @can_make_all(seafarers)
-  claim carries_reliefs_over(old self, self, seafarers, now, is_revision: false)
+pub fn Ship.recheck(edit self, roster: Roster, now: Moment) {
+  claim @can_make_all(roster)
+  claim carries_reliefs_over(old self, self, roster, now, is_revision: false)
   claim differ_only_in_reliefs(old @posts, @posts)
 
   starts = @booked_starts()
   released = @release_reliefs()
-  @restore_reliefs(released, starts, seafarers, now)
+  @restore_reliefs(released, starts, roster, now)
 }
 
 // Replaces all of the calls that the ship has yet to leave.
-pub fn Ship.revise(edit self, calls: Calls, seafarers: Seafarers, now: Moment) {
-  claim if succeeds { @calls == calls and @can_make_all(seafarers) }
+pub fn Ship.revise(edit self, calls: Calls, roster: Roster, now: Moment) {
+  claim if succeeds { @calls == calls and @can_make_all(roster) }
   claim if succeeds { permissions.keeps_bookings(old self, self) }
   claim if succeeds {
-    carries_reliefs_over(old self, self, seafarers, now, is_revision: true)
+    carries_reliefs_over(old self, self, roster, now, is_revision: true)
   }
 
   claim if fails { identical(self, old self) }
@@ -621,14 +622,14 @@ pub fn Ship.revise(edit self, calls: Calls, seafarers: Seafarers, now: Moment) {
   @calls = calls
 
   // The captain has just given the real times, so no relief keeps a start that has passed.
-  @restore_reliefs(released, List.filled(@posts.size, none), seafarers, now)
+  @restore_reliefs(released, List.filled(@posts.size, none), roster, now)
 }
 
-pub fn Ship.set_beds(edit self, beds: Beds, seafarers: Seafarers, now: Moment) {
+pub fn Ship.set_beds(edit self, beds: Beds, roster: Roster, now: Moment) {
   claim if fails { identical(self, old self) }
-  claim if succeeds { @beds == beds and @can_make_all(seafarers) }
+  claim if succeeds { @beds == beds and @can_make_all(roster) }
   claim if succeeds {
-    carries_reliefs_over(old self, self, seafarers, now, is_revision: false)
+    carries_reliefs_over(old self, self, roster, now, is_revision: false)
   }
 
   claim succeeds == (beds >= @posts.size + (old @posts).count(post => post.successor is not none))
@@ -637,14 +638,14 @@ pub fn Ship.set_beds(edit self, beds: Beds, seafarers: Seafarers, now: Moment) {
   starts = @booked_starts()
   released = @release_reliefs()
   @beds = beds
-  @restore_reliefs(released, starts, seafarers, now)
+  @restore_reliefs(released, starts, roster, now)
 }
 
-pub fn Ship.set_contract_limit(edit self, id: Str, ends: Date, seafarers: Seafarers, now: Moment) {
+pub fn Ship.set_contract_limit(edit self, id: Str, ends: Date, roster: Roster, now: Moment) {
   claim if fails { identical(self, old self) }
-  claim if succeeds { @can_make_all(seafarers) }
+  claim if succeeds { @can_make_all(roster) }
   claim if succeeds {
-    carries_reliefs_over(old self, self, seafarers, now, is_revision: false)
+    carries_reliefs_over(old self, self, roster, now, is_revision: false)
   }
 
   claim succeeds == (old self).people_aboard().has(id)
@@ -669,7 +670,7 @@ pub fn Ship.set_contract_limit(edit self, id: Str, ends: Date, seafarers: Seafar
     successor.contract.ends = ends
   }
 
-  @restore_reliefs(released, starts, seafarers, now)
+  @restore_reliefs(released, starts, roster, now)
 }
 
 spec fn with_limit(contract: Contract, id: Str, ends: Date) -> Contract {
@@ -685,10 +686,10 @@ pub fn Ship.arrive(edit self, call_id: Str) {
   @is_in_port = true
 }
 
-pub fn Ship.depart(edit self, call_id: Str, seafarers: Seafarers, now: Moment) {
-  claim if succeeds { @can_make_all(seafarers) }
+pub fn Ship.depart(edit self, call_id: Str, roster: Roster, now: Moment) {
+  claim if succeeds { @can_make_all(roster) }
   claim if succeeds {
-    carries_reliefs_over(old self, self, seafarers, now, is_revision: false)
+    carries_reliefs_over(old self, self, roster, now, is_revision: false)
   }
 
   // **The ship sails,** whatever is booked, and just the call that it was at leaves the voyage.
@@ -717,13 +718,13 @@ pub fn Ship.depart(edit self, call_id: Str, seafarers: Seafarers, now: Moment) {
   @is_in_port = false
   @last_call = @calls[0]
   @calls = copy @calls[1..]
-  @restore_reliefs(released, starts, seafarers, now)
+  @restore_reliefs(released, starts, roster, now)
 }
 
 // The replacement has arrived. Their contract and the handover start now, and the holder stays
 // responsible. It's refused if they've come too late for the relief as it's booked, or on a day
 // when they aren't ready or rested.
-pub fn Ship.sign_on(edit self, at: Size, seafarers: Seafarers, now: Moment) {
+pub fn Ship.sign_on(edit self, at: Size, roster: Roster, now: Moment) {
   require at < @posts.size
   claim if fails { identical(self, old self) }
   claim if succeeds {
@@ -736,33 +737,33 @@ pub fn Ship.sign_on(edit self, at: Size, seafarers: Seafarers, now: Moment) {
   // **A new contract is one tour long,** counted from the day that they really sign on.
   claim if succeeds {
     @posts[at].successor is some(successor)
-      and seafarers.row(successor.contract.seafarer) is some(joiner)
+      and roster.seafarers.row(successor.contract.seafarer) is some(joiner)
       and successor.contract.ends.day_number() == time.date(now).day_number() + joiner.tour_days
   }
 
   // **Nobody joins on a day that they didn't give,** even if the ship is early or late.
   claim if succeeds {
     @posts[at].successor is some(successor)
-      and seafarers.row(successor.contract.seafarer)?.readiness is some(ready)
+      and roster.seafarers.row(successor.contract.seafarer)?.readiness is some(ready)
       and ready.from <= time.date(now) <= (ready.until else time.date(now))
   }
 
   // **Nobody signs on before their rest is over.**
   claim if succeeds {
     @posts[at].successor is some(successor)
-      and seafarers.row(successor.contract.seafarer) is some(joiner)
+      and roster.seafarers.row(successor.contract.seafarer) is some(joiner)
       and relief_rules.has_rested(joiner, time.date(now).day_number())
   }
 
   // It's accepted if the relief would still work with the handover starting now.
   claim if @is_in_port and (old @posts[at]).relief is some(was) and was.joins == 0 {
-    if (old self).can_make(at, Relief { ..was, starts: now }, seafarers) { succeeds }
+    if (old self).can_make(at, Relief { ..was, starts: now }, roster) { succeeds }
   }
 
   // A late one is accepted only then, so a sign-on and a change agree on which reliefs still work.
   claim if succeeds and (old @posts[at]).relief is some(was) and was.starts <= now {
-    if (old self).can_make(at, was, seafarers) {
-      (old self).can_make(at, Relief { ..was, starts: now }, seafarers)
+    if (old self).can_make(at, was, roster) {
+      (old self).can_make(at, Relief { ..was, starts: now }, roster)
     }
   }
 
@@ -772,7 +773,7 @@ pub fn Ship.sign_on(edit self, at: Size, seafarers: Seafarers, now: Moment) {
       and was.joins == 0
       and @posts[at].relief is some(relief)
       and relief.leaves == was.leaves
-      and @can_make(at, relief, seafarers)
+      and @can_make(at, relief, roster)
       and @posts[at].holder == (old @posts[at]).holder
   }
 
@@ -786,8 +787,9 @@ pub fn Ship.sign_on(edit self, at: Size, seafarers: Seafarers, now: Moment) {
   booked = post.relief else fail Refusal.not_booked_here
   if booked.joins != 0 { fail Refusal.not_booked_here }
 
-  holder = seafarers.get(post.holder.seafarer) else panic("a ship's people are all enrolled")
-  replacement = seafarers.get(booked.replacement) else panic("a ship's people are all enrolled")
+  holder = roster.seafarers.get(post.holder.seafarer) else panic("a ship's people are all enrolled")
+  replacement =
+    roster.seafarers.get(booked.replacement) else panic("a ship's people are all enrolled")
   ends = time.date(now).plus_days(replacement.tour_days) else panic("the calendar has years left")
   successor = Successor { contract: Contract { seafarer: booked.replacement, ends }, since: now }
   relief = Relief { ..booked, joins: none, starts: now }
@@ -803,22 +805,22 @@ pub fn Ship.sign_on(edit self, at: Size, seafarers: Seafarers, now: Moment) {
 }
 
 // Whether the ship is in a port that this seafarer may use, at a call that allows a crew change.
-spec fn Ship.can_put_ashore(self, id: Str, seafarers: Seafarers) -> Bool {
+spec fn Ship.can_put_ashore(self, id: Str, roster: Roster) -> Bool {
   @is_in_port
     and @calls[0].allows_crew_change
-    and seafarers.row(id) is some(seafarer)
+    and roster.seafarers.row(id) is some(seafarer)
     and seafarer.ports.has(@calls[0].port)
 }
 
 // The holder goes home, and the post passes to their replacement in the same step.
-pub fn Ship.sign_off(edit self, at: Size, seafarers: Seafarers, now: Moment) {
+pub fn Ship.sign_off(edit self, at: Size, roster: Roster, now: Moment) {
   require at < @posts.size
   claim if fails { identical(self, old self) }
 
   // **Nobody leaves early.** The ship is in a port that the holder may use, and whoever takes over
   // has been aboard for the whole handover.
   claim if succeeds {
-    @can_put_ashore((old @posts[at]).holder.seafarer, seafarers)
+    @can_put_ashore((old @posts[at]).holder.seafarer, roster)
       and (old @posts[at]).successor is some(successor)
       and successor.since + @posts[at].handover() <= now
       and @posts[at].holder == successor.contract
@@ -828,7 +830,7 @@ pub fn Ship.sign_off(edit self, at: Size, seafarers: Seafarers, now: Moment) {
   // **Nobody is kept aboard.** It's accepted at the call that's booked, once the handover is over.
   claim if (old @posts[at]).successor is some(successor) and (old @posts[at]).relief?.leaves == 0 {
     is_over = successor.since + @posts[at].handover() <= now
-    succeeds == (is_over and @can_put_ashore((old @posts[at]).holder.seafarer, seafarers))
+    succeeds == (is_over and @can_put_ashore((old @posts[at]).holder.seafarer, roster))
   }
 
   claim if succeeds {
@@ -855,7 +857,7 @@ pub fn Ship.sign_off(edit self, at: Size, seafarers: Seafarers, now: Moment) {
   successor = post.successor else fail Refusal.replacement_not_aboard
   if not @is_in_port { fail Refusal.not_in_port }
   if post.relief?.leaves != 0 { fail Refusal.not_booked_here }
-  holder = seafarers.get(post.holder.seafarer) else panic("a ship's people are all enrolled")
+  holder = roster.seafarers.get(post.holder.seafarer) else panic("a ship's people are all enrolled")
   if relief_rules.leaving_obstacle(@calls[0], holder) is some(reason) { fail reason }
   if now < successor.since + post.handover() { fail Refusal.handover_not_over }
   edit relieved = @posts[at]
@@ -866,14 +868,14 @@ pub fn Ship.sign_off(edit self, at: Size, seafarers: Seafarers, now: Moment) {
 }
 
 // Gives up a handover that's under way. The replacement goes ashore, and the holder stays.
-pub fn Ship.call_off(edit self, at: Size, seafarers: Seafarers) {
+pub fn Ship.call_off(edit self, at: Size, roster: Roster) {
   require at < @posts.size
   claim if fails { identical(self, old self) }
 
   // **Nobody is put ashore just anywhere.** It's accepted exactly where the replacement may leave.
   claim succeeds
     == ((old @posts[at]).successor is some(successor)
-      and (old self).can_put_ashore(successor.contract.seafarer, seafarers))
+      and (old self).can_put_ashore(successor.contract.seafarer, roster))
   claim if succeeds {
     alone = Post { ..old @posts[at], successor: none, relief: none, broken: none }
     identical(@posts, (old @posts).with_item_at(at, alone))
@@ -884,7 +886,7 @@ pub fn Ship.call_off(edit self, at: Size, seafarers: Seafarers) {
   if not @is_in_port { fail Refusal.not_in_port }
   if not @calls[0].allows_crew_change { fail Refusal.no_crew_change }
   replacement =
-    seafarers.get(successor.contract.seafarer) else panic("a ship's people are all enrolled")
+    roster.seafarers.get(successor.contract.seafarer) else panic("a ship's people are all enrolled")
   if not replacement.ports.has(@calls[0].port) { fail Refusal.replacement_not_permitted }
   @posts[at].successor = none
   @posts[at].relief = none

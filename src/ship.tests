@@ -11,14 +11,14 @@ fn two_terminals() -> World {
     Call { ..call("rotterdam", 21), id: "rtm-2" },
     call("colombo", 27),
   ]
-  world.ship.revise(calls, world.seafarers, world.now)
+  world.ship.revise(calls, world.roster, world.now)
   world
 }
 
 fn World.sail_to_rotterdam(edit self) {
   @now = moment(20, 8)
   @ship.arrive("suez")
-  @ship.depart("suez", @seafarers, @now)
+  @ship.depart("suez", @roster, @now)
   @ship.arrive("rtm-1")
 }
 
@@ -33,33 +33,33 @@ fn breaks(ship: Ship) -> List<Refusal?> { ship.posts.map(post => post.broken?.re
 
 test "an old ship keeps the reliefs of a pair that leaves in different visits" {
   var world = two_terminals()
-  world.ship.book(0, "ann", 2, 2, world.seafarers, world.now)
-  world.ship.book(1, "bo", 0, 0, world.seafarers, world.now)
-  world.ship.book(2, "cy", 1, 2, world.seafarers, world.now)
+  world.ship.book(0, "ann", 2, 2, world.roster, world.now)
+  world.ship.book(1, "bo", 0, 0, world.roster, world.now)
+  world.ship.book(2, "cy", 1, 2, world.roster, world.now)
   expect world.upgraded().posts == world.ship.posts
 }
 
 test "in an old ship, the pair's less urgent relief breaks, even if it's the first post's" {
   var world = two_terminals()
-  world.ship.book(0, "ann", 1, 1, world.seafarers, world.now)
-  world.ship.book(1, "bo", 2, 2, world.seafarers, world.now)
+  world.ship.book(0, "ann", 1, 1, world.roster, world.now)
+  world.ship.book(1, "bo", 2, 2, world.roster, world.now)
   expect breaks(world.upgraded()) == [:protected_pair, none, none]
 
   // A handover that's under way comes first, and a sign-off can't be undone.
   world.sail_to_rotterdam()
-  world.ship.sign_on(0, world.seafarers, world.now)
+  world.ship.sign_on(0, world.roster, world.now)
   expect breaks(world.upgraded()) == [none, :protected_pair, none]
-  world.ship.sign_off(0, world.seafarers, world.now + 4h)
+  world.ship.sign_off(0, world.roster, world.now + 4h)
   expect breaks(world.upgraded()) == [none, :protected_pair, none]
 }
 
 test "in an old ship, a handover that breaks keeps its bed, as it does in a revision" {
   var world = two_terminals()
   world.sail_to_rotterdam()
-  world.ship.book(0, "ann", 0, 0, world.seafarers, world.now)
-  world.ship.book(1, "bo", 0, 1, world.seafarers, world.now)
-  for at in [0, 1] { world.ship.sign_on(at, world.seafarers, world.now) }
-  world.ship.book(2, "cy", 1, 2, world.seafarers, world.now)
+  world.ship.book(0, "ann", 0, 0, world.roster, world.now)
+  world.ship.book(1, "bo", 0, 1, world.roster, world.now)
+  for at in [0, 1] { world.ship.sign_on(at, world.roster, world.now) }
+  world.ship.book(2, "cy", 1, 2, world.roster, world.now)
   expect breaks(world.upgraded()) == [:protected_pair, none, :no_bed]
 }
 
@@ -69,17 +69,17 @@ test "a revision that joins the visits of two sign-offs is accepted, since they 
   world.ship.pairs = [Pair { first: 0, second: 1 }]
   soon = copy world.ship.calls[1]
   later = Call { ..call("rotterdam", 23), id: "rtm-2" }
-  world.ship.revise([world.ship.calls[0], later], world.seafarers, world.now)
+  world.ship.revise([world.ship.calls[0], later], world.roster, world.now)
   for (at, id) in [(0, "ann"), (1, "bo")] {
     here = copy world.ship.calls[0]
     world.ship.arrive(here.id)
-    world.ship.book(at, id, 0, 0, world.seafarers, here.arrives)
-    world.ship.sign_on(at, world.seafarers, here.arrives)
-    world.ship.sign_off(at, world.seafarers, here.departs)
-    if at == 0 { world.ship.depart(here.id, world.seafarers, here.departs) }
+    world.ship.book(at, id, 0, 0, world.roster, here.arrives)
+    world.ship.sign_on(at, world.roster, here.arrives)
+    world.ship.sign_off(at, world.roster, here.departs)
+    if at == 0 { world.ship.depart(here.id, world.roster, here.departs) }
   }
 
-  world.ship.revise([Call { ..later, arrives: soon.arrives }], world.seafarers, later.departs)
+  world.ship.revise([Call { ..later, arrives: soon.arrives }], world.roster, later.departs)
   expect world.ship.partner_leaves_in_visit(0, 0) and world.ship.partner_leaves_in_visit(1, 0)
 }
 
@@ -96,19 +96,19 @@ test "when a revision brings a pair into one visit, the more urgent relief is th
   (suez, rtm_1) = (call("suez", 10), Call { ..call("rotterdam", 20), id: "rtm-1" })
   rtm_2 = Call { ..call("rotterdam", 21), id: "rtm-2" }
   apart = Call { ..call("rotterdam", 23), id: "rtm-2" }
-  world.ship.revise([suez, rtm_1, apart], world.seafarers, world.now)
-  world.ship.book(0, "ann", 1, 1, world.seafarers, world.now)
-  world.ship.book(1, "bo", 0, 2, world.seafarers, world.now)
+  world.ship.revise([suez, rtm_1, apart], world.roster, world.now)
+  world.ship.book(0, "ann", 1, 1, world.roster, world.now)
+  world.ship.book(1, "bo", 0, 2, world.roster, world.now)
   world.ship.arrive("suez")
-  if is_mate_aboard { world.ship.sign_on(1, world.seafarers, suez.arrives) }
-  world.ship.revise([suez, rtm_1, rtm_2], world.seafarers, suez.arrives)
+  if is_mate_aboard { world.ship.sign_on(1, world.roster, suez.arrives) }
+  world.ship.revise([suez, rtm_1, rtm_2], world.roster, suez.arrives)
   expect breaks(world.ship)[broken] == :protected_pair
   expect world.ship.posts[1 - broken].relief is not none
 }
 
 test "a relief isn't overdue until just after the last moment at which its handover could start" {
   var world = World([sample_post("master", 4, 12)], ["ann"])
-  world.ship.book(0, "ann", 1, 1, world.seafarers, world.now)
-  expect world.ship.why_overdue(0, world.seafarers, moment(10, 16)) is none
-  expect world.ship.why_overdue(0, world.seafarers, moment(10, 16) + 1ms) == :handover_too_short
+  world.ship.book(0, "ann", 1, 1, world.roster, world.now)
+  expect world.ship.why_overdue(0, world.roster, moment(10, 16)) is none
+  expect world.ship.why_overdue(0, world.roster, moment(10, 16) + 1ms) == :handover_too_short
 }

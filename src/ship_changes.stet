@@ -4,7 +4,7 @@ import server/http { Request, Response, SignedIn, Staff }
 import server/saved_state { Tx }
 import ./access
 import ./refusal { Refusal }
-import ./seafarer { Seafarers }
+import ./roster { Roster }
 import ./ship { Ship }
 import ./ship_view
 import ./state { database, State }
@@ -14,7 +14,7 @@ pub fn change_ship(
   caller: SignedIn<Text>,
   request: Request,
   id: Str,
-  change: pure fn(edit Ship, Seafarers, Moment) fails Refusal,
+  change: pure fn(edit Ship, Roster, Moment) fails Refusal,
 ) -> Response {
   database.write(request, caller, (state, tx) => {
     ship = apply(edit state, tx, id, change)
@@ -27,7 +27,7 @@ pub fn change_ship_as_officer(
   officer: Staff<Text>,
   request: Request,
   id: Str,
-  change: pure fn(edit Ship, Seafarers, Moment) fails Refusal,
+  change: pure fn(edit Ship, Roster, Moment) fails Refusal,
 ) -> Response {
   database.write(request, officer, (state, tx) => {
     ship = apply(edit state, tx, id, change)
@@ -40,11 +40,11 @@ pub fn apply(
   edit state: State,
   tx: Tx,
   id: Str,
-  change: pure fn(edit Ship, Seafarers, Moment) fails Refusal,
+  change: pure fn(edit Ship, Roster, Moment) fails Refusal,
 ) -> Ship {
   was = access.ship_to_change(state, tx, id)
   var ship = copy was
-  change(edit ship, state.seafarers, tx.now) catch refusal { fail refusal.error() }
+  change(edit ship, state.roster(), tx.now) catch refusal { fail refusal.error() }
   if state.ships.has_conflict(id, ship) { fail Refusal.already_assigned.error() }
   state.ships.put(id, ship)
 

@@ -7,17 +7,17 @@ pub proof fn nothing_breaks_if_all_fit(
   was: Ship,
   ship: Ship,
   ideal: Ship,
-  seafarers: Seafarers,
+  roster: Roster,
   now: Moment,
   is_revision: Bool,
 ) {
-  require carries_reliefs_over(was, ship, seafarers, now, is_revision)
+  require carries_reliefs_over(was, ship, roster, now, is_revision)
   require identical(ideal, Ship { ..ship, posts: ideal.posts })
-  require differ_only_in_reliefs(ship.posts, ideal.posts) and ideal.can_make_all(seafarers)
+  require differ_only_in_reliefs(ship.posts, ideal.posts) and ideal.can_make_all(roster)
   require every at in 0..ship.posts.size {
     if was.posts[at].relief is some(relief) {
       booking_of(relief, was.calls, is_revision) is some(booking)
-        and carried_over(ship, at, booking, seafarers, now) is some(moved)
+        and carried_over(ship, at, booking, roster, now) is some(moved)
         and ideal.posts[at].relief == moved
     } else {
       ideal.posts[at].relief is none
@@ -96,7 +96,7 @@ proof fn more_urgent_stay_settled(
   before: Ship,
   after: Ship,
   later: Int,
-  seafarers: Seafarers,
+  roster: Roster,
   now: Moment,
 ) {
   require identical(after, Ship { ..before, posts: after.posts })
@@ -107,9 +107,8 @@ proof fn more_urgent_stay_settled(
 
   claim every at in 0..before.posts.size {
     every booking: Booking {
-      if is_more_urgent(before.posts, at, later)
-          and is_settled(before, at, booking, seafarers, now) {
-        is_settled(after, at, booking, seafarers, now)
+      if is_more_urgent(before.posts, at, later) and is_settled(before, at, booking, roster, now) {
+        is_settled(after, at, booking, roster, now)
       }
     }
   }

@@ -120,8 +120,8 @@ fn remove(officer: Staff<Text>, request: Request, id: Str) -> Response {
 data NewBeds is Json { beds: Beds }
 
 fn set_beds(officer: Staff<Text>, request: Request, id: Str, new: NewBeds) -> Response {
-  change_ship_as_officer(officer, request, id, (ship, seafarers, now) => {
-    ship.set_beds(new.beds, seafarers, now)
+  change_ship_as_officer(officer, request, id, (ship, roster, now) => {
+    ship.set_beds(new.beds, roster, now)
   })
 }
 
@@ -134,7 +134,7 @@ fn set_contract_limit(
   seafarer: Str,
   new: NewLimit,
 ) -> Response {
-  change_ship_as_officer(officer, request, id, (ship, seafarers, now) => {
-    ship.set_contract_limit(seafarer, new.contract_ends, seafarers, now)
+  change_ship_as_officer(officer, request, id, (ship, roster, now) => {
+    ship.set_contract_limit(seafarer, new.contract_ends, roster, now)
   })
 }

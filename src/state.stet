@@ -3,6 +3,7 @@ import time
 import server/saved_state { Tx }
 import server/store
 import ./permissions
+import ./roster { Roster }
 import ./seafarer { Seafarer, Seafarers }
 import ./ship { Ship }
 
@@ -48,6 +49,8 @@ pub State is store.Tables
 pub fn State.ship_of(self, seafarer: Str) -> (Text, Ship)? {
   @ships.find(it => it.seafarer, seafarer)
 }
+
+pub fn State.roster(self) -> Roster { Roster { seafarers: copy @seafarers } }
 
 // The ship's own people, and everyone who has given their readiness and is on no ship.
 pub fn State.people_for(self, ship: Ship) -> List<(Text, Seafarer)> {
@@ -131,13 +134,13 @@ pub State is saved_state.Stored {
 
     // A relief depends on three rows, so this looks from both sides.
     still_workable = ships.all_changes(before.ships, (_, _, now) => {
-      not (now is some(ship) and ship.has_unworkable_relief(seafarers))
+      not (now is some(ship) and ship.has_unworkable_relief(after.roster()))
     })
       and seafarers.all_changes(before.seafarers, (id, _, _) => {
         ships
           .all_with_key(it => it.seafarer, id)
           .values()
-          .all(ship => not ship.has_unworkable_relief(seafarers))
+          .all(ship => not ship.has_unworkable_relief(after.roster()))
       })
 
     tx.guard_rule("every booked relief is workable", still_workable)

@@ -16,12 +16,12 @@ fn in_rotterdam() -> World {
     (3, "di", 0, 1),
     (4, "ed", 2, 2),
   ] {
-    world.ship.book(at, id, joins, leaves, world.seafarers, world.now)
+    world.ship.book(at, id, joins, leaves, world.roster, world.now)
   }
 
-  world.ship.set_contract_limit("purser", march(15), world.seafarers, world.now)
+  world.ship.set_contract_limit("purser", march(15), world.roster, world.now)
   world.ship.arrive("rotterdam")
-  world.ship.sign_on(2, world.seafarers, moment(2, 8))
+  world.ship.sign_on(2, world.roster, moment(2, 8))
   world
 }
 
@@ -34,7 +34,7 @@ fn is_allowed(user_id: Str, make_edit: fn(edit State, edit Ship)) -> Bool {
 }
 
 fn is_allowed_in(take world: World, user_id: Str, make_edit: fn(edit State, edit Ship)) -> Bool {
-  var before = State { seafarers: world.seafarers }
+  var before = State { seafarers: world.roster.seafarers }
   before.ships.put("tern", world.ship)
 
   var after = copy before
@@ -65,7 +65,7 @@ test "only a sign-off changes the day of someone's last one, and only to today" 
   (user, id) = (each("office", "master"), each("cook", "master", "cy"))
   (day, signs_off) = (each(1, 2), each(true, false))
   allowed = is_allowed(user, (state, ship) => {
-    if signs_off { ship.sign_off(2, state.seafarers, now) }
+    if signs_off { ship.sign_off(2, state.roster(), now) }
     state.edit_record(id, one => one.signed_off_on = march(day))
   })
 
@@ -83,9 +83,9 @@ test "a captain only clears the readiness of someone who goes home" {
   (id, signs_off) = (each("cook", "mate", "ann", "cy"), each(true, false))
   readiness = each(none, some(Readiness { from: march(1), until: march(99) }))
   allowed = is_allowed("master", (state, ship) => {
-    if signs_off { ship.sign_off(2, state.seafarers, now) }
+    if signs_off { ship.sign_off(2, state.roster(), now) }
     state.edit_record(id, one => one.readiness = readiness)
-    ship.recheck(state.seafarers, now)
+    ship.recheck(state.roster(), now)
   })
 
   expect allowed == (id == "cook" and signs_off and readiness is none)
@@ -96,7 +96,7 @@ test "a captain can't clear the dates that someone who goes home has given for a
   (from, expected) = each((2, true), (3, false))
   world.make_ready("cook", from)
   allowed = is_allowed_in(world, "master", (state, ship) => {
-    ship.sign_off(2, state.seafarers, now)
+    ship.sign_off(2, state.roster(), now)
     state.edit_record("cook", cook => cook.readiness = none)
   })
 
@@ -104,35 +104,35 @@ test "a captain can't clear the dates that someone who goes home has given for a
 }
 
 test "only a crewing officer books, moves or cancels a relief" {
-  expect who_may((state, ship) => ship.book(0, "bo", 2, 2, state.seafarers, now)) == ["office"]
-  expect who_may((state, ship) => ship.book(1, "bo", 1, 1, state.seafarers, now)) == ["office"]
-  expect who_may((state, ship) => ship.book(1, "ann", 0, 1, state.seafarers, now)) == ["office"]
-  expect who_may((state, ship) => ship.book(1, "ann", 1, 2, state.seafarers, now)) == ["office"]
-  expect who_may((state, ship) => ship.book(2, "cy", none, 1, state.seafarers, now)) == ["office"]
+  expect who_may((state, ship) => ship.book(0, "bo", 2, 2, state.roster(), now)) == ["office"]
+  expect who_may((state, ship) => ship.book(1, "bo", 1, 1, state.roster(), now)) == ["office"]
+  expect who_may((state, ship) => ship.book(1, "ann", 0, 1, state.roster(), now)) == ["office"]
+  expect who_may((state, ship) => ship.book(1, "ann", 1, 2, state.roster(), now)) == ["office"]
+  expect who_may((state, ship) => ship.book(2, "cy", none, 1, state.roster(), now)) == ["office"]
   expect who_may((_, ship) => ship.cancel(1)) == ["office"]
-  expect who_may((state, ship) => ship.call_off(2, state.seafarers)) == ["office"]
+  expect who_may((state, ship) => ship.call_off(2, state.roster())) == ["office"]
 }
 
 test "only a crewing officer dismisses a broken relief, or books it again" {
   expect who_may((_, ship) => ship.cancel(4)) == ["office"]
-  expect who_may((state, ship) => ship.book(4, "ed", 1, 1, state.seafarers, now)) == ["office"]
+  expect who_may((state, ship) => ship.book(4, "ed", 1, 1, state.roster(), now)) == ["office"]
 }
 
 test "a move can't be passed off as a break" {
   (id, joins, leaves) = each(("bo", 1, 1), ("ann", 0, 1), ("ann", 1, 2))
   allowed = who_may((state, ship) => {
-    ship.book(1, id, joins, leaves, state.seafarers, now)
-    ship.revise([ship.calls[0]], state.seafarers, now)
+    ship.book(1, id, joins, leaves, state.roster(), now)
+    ship.revise([ship.calls[0]], state.roster(), now)
   })
 
   expect allowed == ["office"]
 }
 
 test "only a crewing officer changes the beds or a contract limit, or removes a ship" {
-  expect who_may((state, ship) => ship.set_beds(9, state.seafarers, now)) == ["office"]
+  expect who_may((state, ship) => ship.set_beds(9, state.roster(), now)) == ["office"]
   expect who_may((state, _) => _ = state.ships.remove("tern")) == ["office"]
   for id in ["master", "cy"] {
-    expect who_may((state, ship) => ship.set_contract_limit(id, march(26), state.seafarers, now))
+    expect who_may((state, ship) => ship.set_contract_limit(id, march(26), state.roster(), now))
       == ["office"]
   }
 }
@@ -141,32 +141,32 @@ test "a contract limit can't be changed along with a sign-on or a sign-off" {
   id = each("cy", "di")
   allowed = who_may((state, ship) => {
     if id == "di" {
-      ship.sign_on(3, state.seafarers, now)
+      ship.sign_on(3, state.roster(), now)
     } else {
-      ship.sign_off(2, state.seafarers, now)
+      ship.sign_off(2, state.roster(), now)
     }
 
-    ship.set_contract_limit(id, march(200), state.seafarers, now)
+    ship.set_contract_limit(id, march(200), state.roster(), now)
   })
 
   expect allowed == ["office"]
 }
 
 test "the captain can't backdate a sign-on" {
-  expect who_may((state, ship) => ship.sign_on(3, state.seafarers, now - 1h)) == ["office"]
+  expect who_may((state, ship) => ship.sign_on(3, state.roster(), now - 1h)) == ["office"]
 }
 
 test "only a crewing officer or the captain revises the voyage, or records what happens" {
   both: List<Text> = ["office", "master"]
-  expect who_may((state, ship) => ship.revise([ship.calls[0]], state.seafarers, now)) == both
-  expect who_may((state, ship) => ship.depart("rotterdam", state.seafarers, now)) == both
-  expect who_may((state, ship) => ship.sign_on(3, state.seafarers, now)) == both
-  expect who_may((state, ship) => ship.sign_off(2, state.seafarers, now)) == both
+  expect who_may((state, ship) => ship.revise([ship.calls[0]], state.roster(), now)) == both
+  expect who_may((state, ship) => ship.depart("rotterdam", state.roster(), now)) == both
+  expect who_may((state, ship) => ship.sign_on(3, state.roster(), now)) == both
+  expect who_may((state, ship) => ship.sign_off(2, state.roster(), now)) == both
 }
 
 test "only a crewing officer or the captain records an arrival" {
   var world = in_rotterdam()
-  world.ship.depart("rotterdam", world.seafarers, now)
+  world.ship.depart("rotterdam", world.roster, now)
   expect users.filter(user => is_allowed_in(copy world, user, (_, ship) => ship.arrive("suez")))
     == ["office", "master"]
 }
@@ -193,7 +193,7 @@ test "the captain can't swap the ship for one with other particulars" {
 test "a ship's own people may have its reliefs checked again, which can break one" {
   var changed = in_rotterdam()
   changed.make_ready("ann", 11)
-  expect who_may((_, ship) => ship.recheck(changed.seafarers, now))
+  expect who_may((_, ship) => ship.recheck(changed.roster, now))
     == ["office", "master", "mate", "ann"]
 }
 
@@ -202,13 +202,13 @@ test "a record can't change under a booked relief without breaking it" {
   expect not is_allowed("office", (state, _) => state.edit_record(id, one => one.ports = ports([])))
   expect is_allowed("office", (state, ship) => {
     state.edit_record(id, one => one.ports = ports([]))
-    ship.recheck(state.seafarers, now)
+    ship.recheck(state.roster(), now)
   })
 }
 
 test "a relief can't be booked against a record that isn't the saved one" {
   var world = in_rotterdam()
-  claimed = copy world.seafarers
+  claimed = copy world.roster
   world.make_ready("bo", 25)
   expect not is_allowed_in(world, "office", (_, ship) => ship.book(0, "bo", 2, 2, claimed, now))
 }

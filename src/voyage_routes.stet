@@ -23,8 +23,8 @@ data Revision is Json { calls: Calls }
 // The search for alternatives comes after the change, so that it can't hold up other writers, or
 // cost the captain the revision by running out of time.
 fn revise(caller: SignedIn<Text>, request: Request, id: Str, revision: Revision) -> Response {
-  saved = change_ship(caller, request, id, (ship, seafarers, now) => {
-    ship.revise(revision.calls, seafarers, now)
+  saved = change_ship(caller, request, id, (ship, roster, now) => {
+    ship.revise(revision.calls, roster, now)
   })
 
   if saved.status != 200 { return saved }
@@ -50,17 +50,17 @@ fn arrive(caller: SignedIn<Text>, request: Request, id: Str, call: Str) -> Respo
 }
 
 fn depart(caller: SignedIn<Text>, request: Request, id: Str, call: Str) -> Response {
-  change_ship(caller, request, id, (ship, seafarers, now) => ship.depart(call, seafarers, now))
+  change_ship(caller, request, id, (ship, roster, now) => ship.depart(call, roster, now))
 }
 
 fn sign_on(caller: SignedIn<Text>, request: Request, id: Str, post: Str) -> Response {
-  change_ship(caller, request, id, (ship, seafarers, now) => {
-    ship.sign_on(ship.post_position(post), seafarers, now)
+  change_ship(caller, request, id, (ship, roster, now) => {
+    ship.sign_on(ship.post_position(post), roster, now)
   })
 }
 
 fn sign_off(caller: SignedIn<Text>, request: Request, id: Str, post: Str) -> Response {
-  change_ship(caller, request, id, (ship, seafarers, now) => {
-    ship.sign_off(ship.post_position(post), seafarers, now)
+  change_ship(caller, request, id, (ship, roster, now) => {
+    ship.sign_off(ship.post_position(post), roster, now)
   })
 }
