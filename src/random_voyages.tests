@@ -82,7 +82,7 @@ fn World.take_step(edit self, edit rng: Rng) {
     }
     2 => @ship.set_contract_limit(id, time.date(@now + 24h * rng.below(9)), @roster, @now)
     3 => @ship.set_beds(3 + rng.below(3), @roster, @now)
-    4 => if rng.below(2) == 0 { @ship.cancel(at) } else { @ship.call_off(at, @roster) }
+    4 => if rng.below(2) == 0 { @ship.cancel(at, @roster) } else { @ship.call_off(at, @roster) }
     5 | 6 => {
       relief = rng.choice(@bookable(@ship, at)) else return
       @ship.book(at, relief.replacement, relief.joins, relief.leaves, @roster, @now)

@@ -32,6 +32,8 @@ pub table Refusal                 | message: Literal {
   call_dropped                    | "A call that the relief needed is no longer in the voyage."
   missed                          | "The ship sailed before the relief was made."
   not_rested                      | "The replacement's rest ashore wouldn't be over."
+  not_relieved                    | "The replacement is aboard another ship, and hasn't been relieved there."
+  has_next_tour                   | "The holder has a next tour, and wouldn't be home and rested for it."
 }
 
 pub fn Refusal.error(self) -> error.Error {

@@ -60,8 +60,8 @@ fn book(officer: Staff<Text>, request: Request, id: Str, post: Str, booking: Boo
 }
 
 fn cancel(officer: Staff<Text>, request: Request, id: Str, post: Str) -> Response {
-  change_ship_as_officer(officer, request, id, (ship, _, _) => {
-    ship.cancel(ship.post_position(post))
+  change_ship_as_officer(officer, request, id, (ship, roster, _) => {
+    ship.cancel(ship.post_position(post), roster)
   })
 }
 

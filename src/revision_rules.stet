@@ -3,6 +3,7 @@
 import ./post { BrokenRelief, Post, Relief }
 import ./relief_rules { first_chance }
 import ./roster { Roster }
+import ./rotation_rules { booked_record }
 import ./ship { Ship }
 import ./ship_rules { has_room_in }
 import ./voyage { Call }
@@ -85,7 +86,7 @@ spec fn at_same_calls(
     else return Relief { replacement, joins: none, leaves, starts: post.successor?.since else now }
 
   joins = try position_of(ship, joining)
-  starts = first_chance(ship.calls[joins], try roster.seafarers.row(replacement), now)
+  starts = first_chance(ship.calls[joins], try booked_record(replacement, roster), now)
   Relief { replacement, joins, leaves, starts }
 }
 

@@ -37,7 +37,11 @@ pub fn Seafarer.is_ready_on(self, day: Date) -> Bool {
 
 pub fn Seafarer.is_rested_on(self, day: Date) -> Bool {
   last = @signed_off_on else return true
-  day.day_number() > last.day_number() + @rest_days
+  @has_rest_between(last, day)
+}
+
+pub fn Seafarer.has_rest_between(self, sign_off: Date, sign_on: Date) -> Bool {
+  sign_on.day_number() > sign_off.day_number() + @rest_days
 }
 
 // The first moment, from `earliest` on, at which their readiness has begun and their rest is over.

@@ -14,6 +14,8 @@ import ./revision_rules {
   with_reliefs_before, carried_over,
 }
 import ./roster { Roster }
+import ./rotation_rules { booked_record, can_come, candidate_record, spares_next_tour }
+import ./seafarer { Seafarer }
 import ./ship_rules {
   are_all_different_people, are_all_timely, are_pairs_apart_here, differ_only_in_reliefs,
   has_enough_beds, has_room_in, has_same_contracts, has_same_holders, has_same_posts,
@@ -266,14 +268,26 @@ fn Ship.clash(self, at: Size, relief: Relief) -> Refusal? {
 
 // Whether this relief of the post at that position suits the voyage and both people.
 pub spec fn Ship.can_make(self, at: Int, relief: Relief, roster: Roster) -> Bool {
+  booked_record(relief.replacement, roster) is some(replacement)
+    and @suits(at, relief, replacement, roster)
+}
+
+spec fn Ship.suits(self, at: Int, relief: Relief, replacement: Seafarer, roster: Roster) -> Bool {
   0 <= at < @posts.size
+    and can_come(relief, roster)
     and roster.seafarers.row(@posts[at].holder.seafarer) is some(holder)
-    and roster.seafarers.row(relief.replacement) is some(replacement)
     and is_workable(relief, @posts[at], @calls, @is_in_port, holder, replacement)
 }
 
 spec fn Ship.has_room_for(self, at: Size, relief: Relief) -> Bool {
   has_room_in(self, @posts, at, relief)
+}
+
+// Whether a new booking of this relief would break no rule.
+spec fn Ship.can_book(self, at: Size, relief: Relief, candidate: Seafarer, roster: Roster) -> Bool {
+  @suits(at, relief, candidate, roster)
+    and @has_room_for(at, relief)
+    and spares_next_tour(relief, @posts[at], @calls, roster)
 }
 
 spec fn Ship.can_make_all(self, roster: Roster) -> Bool {
@@ -282,15 +296,24 @@ spec fn Ship.can_make_all(self, roster: Roster) -> Bool {
   }
 }
 
+// Returns why a relief that was booked can no longer be made, or none if it can.
+pub fn Ship.obstacle(self, at: Size, relief: Relief, roster: Roster) -> Refusal? {
+  require at < @posts.size
+  claim (result is none) == @can_make(at, relief, roster)
+
+  (post, whereabouts) = (@posts[at], roster.locate(relief.replacement))
+  if relief.joins is not none and not whereabouts.is_bookable() { return :not_relieved }
+  holder = roster.seafarers.get(post.holder.seafarer) else return :no_such_seafarer
+  record = roster.seafarers.get(relief.replacement) else return :no_such_seafarer
+  relief_rules.obstacle(relief, post, @calls, @is_in_port, holder, whereabouts.as_booked(record))
+}
+
 pub fn Ship.has_unworkable_relief(self, roster: Roster) -> Bool {
   claim result == not @can_make_all(roster)
 
-  @posts.any(post => {
-    relief = post.relief else return false
-    holder = roster.seafarers.get(post.holder.seafarer) else return true
-    replacement = roster.seafarers.get(relief.replacement) else return true
-    relief_rules.obstacle(relief, post, @calls, @is_in_port, holder, replacement) is not none
-  })
+  any at in 0..@posts.size {
+    @posts[at].relief is some(relief) and @obstacle(at, relief, roster) is not none
+  }
 }
 
 // Books a relief for the post at that position, in place of any that it has. `joins` is none if
@@ -320,32 +343,80 @@ pub fn Ship.book(
   }
 
   // **No needless refusal.** A relief is booked exactly if it would break no rule.
-  claim if roster.seafarers.row(replacement_id) is some(person) and (joins else 0) < @calls.size {
+  claim if candidate_record(replacement_id, old @posts, roster, now) is some(person)
+      and (joins else 0) < @calls.size {
     asked =
       relief_rules.soonest((old @posts)[at], @calls, replacement_id, person, joins, leaves, now)
-    succeeds == ((old self).can_make(at, asked, roster) and (old self).has_room_for(at, asked))
+    succeeds == (old self).can_book(at, asked, person, roster)
       and if succeeds {
         identical(@posts[at], Post { ..(old @posts)[at], relief: asked, broken: none })
       }
   }
 
   if joins is some(call) and call >= @calls.size { fail Refusal.no_such_call }
-  replacement = roster.seafarers.get(replacement_id) else fail Refusal.no_such_seafarer
-  relief = relief_rules.soonest(@posts[at], @calls, replacement_id, replacement, joins, leaves, now)
-  @book_exactly(at, relief, roster)
+  candidate = @candidate(replacement_id, roster, now) else fail Refusal.no_such_seafarer
+  relief = relief_rules.soonest(@posts[at], @calls, replacement_id, candidate, joins, leaves, now)
+  if @booking_obstacle(at, relief, candidate, roster) is some(reason) { fail reason }
+  @reserve(at, relief)
 }
 
-// Books this very relief, even if its start has passed.
-fn Ship.book_exactly(edit self, at: Size, relief: Relief, roster: Roster) {
+fn Ship.candidate(self, id: Str, roster: Roster, now: Moment) -> Seafarer? {
+  claim identical(result, candidate_record(id, @posts, roster, now))
+
+  has_next_tour = @posts.any(post => post.relief?.replacement == id)
+  roster.locate(id).as_candidate(try roster.seafarers.get(id), has_next_tour, now)
+}
+
+// Returns why a new booking of this relief would be refused, or none if it wouldn't.
+fn Ship.booking_obstacle(
+  self,
+  at: Size,
+  relief: Relief,
+  candidate: Seafarer,
+  roster: Roster,
+) -> Refusal? {
   require at < @posts.size
+  claim (result is none) == @can_book(at, relief, candidate, roster)
 
   post = @posts[at]
   holder = roster.seafarers.get(post.holder.seafarer) else panic("a ship's people are all enrolled")
-  replacement = roster.seafarers.get(relief.replacement) else fail Refusal.no_such_seafarer
-  if relief_rules.obstacle(relief, post, @calls, @is_in_port, holder, replacement) is some(reason) {
-    fail reason
+  if relief_rules.obstacle(relief, post, @calls, @is_in_port, holder, candidate) is some(reason) {
+    return reason
   }
 
+  if @clash(at, relief) is some(reason) { return reason }
+  if relief.joins is not none and not roster.locate(relief.replacement).is_bookable() {
+    return :already_assigned
+  }
+
+  :booked_elsewhere(next_starts) = roster.locate(post.holder.seafarer) else return none
+  leaves_on = relief_rules.leaving_date(post, relief.starts, @calls[relief.leaves])
+  if holder.has_rest_between(leaves_on, time.date(next_starts)) { none } else { :has_next_tour }
+}
+
+// Books a relief that was booked before, to start as soon as it now can.
+fn Ship.book_again(
+  edit self,
+  at: Size,
+  id: Str,
+  joins: Size?,
+  leaves: Size,
+  roster: Roster,
+  now: Moment,
+) {
+  require at < @posts.size and (joins else 0) < @calls.size
+
+  record = roster.seafarers.get(id) else fail Refusal.no_such_seafarer
+  replacement = roster.locate(id).as_booked(record)
+  relief = relief_rules.soonest(@posts[at], @calls, id, replacement, joins, leaves, now)
+  @book_exactly(at, relief, roster)
+}
+
+// Books this very relief again, even if its start has passed.
+fn Ship.book_exactly(edit self, at: Size, relief: Relief, roster: Roster) {
+  require at < @posts.size
+
+  if @obstacle(at, relief, roster) is some(reason) { fail reason }
   @reserve(at, relief)
 }
 
@@ -360,10 +431,12 @@ fn Ship.reserve(edit self, at: Size, relief: Relief) {
 }
 
 // Cancels the post's relief, or dismisses the report that it broke.
-pub fn Ship.cancel(edit self, at: Size) {
+pub fn Ship.cancel(edit self, at: Size, roster: Roster) {
   require at < @posts.size
   claim if fails { identical(self, old self) }
-  claim succeeds == ((old @posts[at]).successor is none)
+  claim succeeds
+    == ((old @posts[at]).successor is none
+      and roster.locate(@posts[at].holder.seafarer) is not :booked_elsewhere(_))
   claim if succeeds {
     identical(@posts, (old @posts).with_item_at(at, Post {
       ..old @posts[at],
@@ -374,6 +447,10 @@ pub fn Ship.cancel(edit self, at: Size) {
 
   // The holder would then keep a bed that other reliefs may be counting on.
   if @posts[at].successor is not none { fail Refusal.handover_under_way }
+  if roster.locate(@posts[at].holder.seafarer) is :booked_elsewhere(_) {
+    fail Refusal.has_next_tour
+  }
+
   @posts[at].relief = none
   @posts[at].broken = none
 }
@@ -495,7 +572,7 @@ fn Ship.restore(edit self, at: Size, booked_start: Moment?, roster: Roster, now:
   }
 
   if @posts[at].relief is none {
-    @book(at, broken.replacement, joins, leaves, roster, now) catch reason {
+    @book_again(at, broken.replacement, joins, leaves, roster, now) catch reason {
       @posts[at].broken = BrokenRelief { ..broken, reason }
     }
   }
@@ -557,22 +634,20 @@ pub fn Ship.why_overdue(self, at: Size, roster: Roster, now: Moment) -> Refusal?
 
   // Within the limit, it's overdue exactly if `book` would refuse the same relief now.
   claim if @posts[at].relief is some(was)
-      and roster.seafarers.row(was.replacement) is some(person) {
+      and candidate_record(was.replacement, @posts, roster, now) is some(person) {
     post = @posts[at]
     again = relief_rules.soonest(post, @calls, was.replacement, person, was.joins, was.leaves, now)
-    is_bookable = @can_make(at, again, roster) and @has_room_for(at, again)
-    (result is none) == (is_bookable and time.date(now) <= post.holder.ends)
+    (result is none)
+      == (@can_book(at, again, person, roster) and time.date(now) <= post.holder.ends)
   }
 
   post = @posts[at]
   Relief { replacement: id, joins, leaves, .. } = try post.relief
   if post.holder.ends < time.date(now) { return :past_contract_limit }
 
-  // It already has its room on the ship, whenever it starts.
-  holder = roster.seafarers.get(post.holder.seafarer) else panic("a ship's people are all enrolled")
-  replacement = roster.seafarers.get(id) else panic("a ship's people are all enrolled")
-  again = relief_rules.soonest(post, @calls, id, replacement, joins, leaves, now)
-  relief_rules.obstacle(again, post, @calls, @is_in_port, holder, replacement)
+  candidate = @candidate(id, roster, now) else panic("a ship's people are all enrolled")
+  again = relief_rules.soonest(post, @calls, id, candidate, joins, leaves, now)
+  @booking_obstacle(at, again, candidate, roster)
 }
 
 // Breaks the reliefs that no longer work, after a change to a seafarer's record.
@@ -723,7 +798,7 @@ pub fn Ship.depart(edit self, call_id: Str, roster: Roster, now: Moment) {
 
 // The replacement has arrived. Their contract and the handover start now, and the holder stays
 // responsible. It's refused if they've come too late for the relief as it's booked, or on a day
-// when they aren't ready or rested.
+// when they aren't ready or rested, or if they haven't left their last ship.
 pub fn Ship.sign_on(edit self, at: Size, roster: Roster, now: Moment) {
   require at < @posts.size
   claim if fails { identical(self, old self) }
@@ -748,16 +823,19 @@ pub fn Ship.sign_on(edit self, at: Size, roster: Roster, now: Moment) {
       and ready.from <= time.date(now) <= (ready.until else time.date(now))
   }
 
-  // **Nobody signs on before their rest is over.**
+  // **Nobody signs on before their rest is over,** or while they're aboard another ship.
   claim if succeeds {
     @posts[at].successor is some(successor)
+      and roster.locate(successor.contract.seafarer) is :ashore
       and roster.seafarers.row(successor.contract.seafarer) is some(joiner)
       and relief_rules.has_rested(joiner, time.date(now).day_number())
   }
 
-  // It's accepted if the relief would still work with the handover starting now.
+  // It's accepted if they're ashore, and the relief would still work with the handover starting
+  // now.
   claim if @is_in_port and (old @posts[at]).relief is some(was) and was.joins == 0 {
-    if (old self).can_make(at, Relief { ..was, starts: now }, roster) { succeeds }
+    is_ashore = roster.locate(was.replacement) is :ashore
+    if is_ashore and (old self).can_make(at, Relief { ..was, starts: now }, roster) { succeeds }
   }
 
   // A late one is accepted only then, so a sign-on and a change agree on which reliefs still work.
@@ -786,6 +864,7 @@ pub fn Ship.sign_on(edit self, at: Size, roster: Roster, now: Moment) {
   if not @is_in_port { fail Refusal.not_in_port }
   booked = post.relief else fail Refusal.not_booked_here
   if booked.joins != 0 { fail Refusal.not_booked_here }
+  if roster.locate(booked.replacement) is not :ashore { fail Refusal.not_relieved }
 
   holder = roster.seafarers.get(post.holder.seafarer) else panic("a ship's people are all enrolled")
   replacement =

@@ -1,4 +1,5 @@
-import ./samples { call, moment, sample_post, World }
+import ./roster { Whereabouts }
+import ./samples { call, march, moment, sample_post, World }
 
 // A ship whose second and third calls are one visit, and that has no pairs yet. The mate's contract
 // ends first, and the master's next.
@@ -111,4 +112,84 @@ test "a relief isn't overdue until just after the last moment at which its hando
   world.ship.book(0, "ann", 1, 1, world.roster, world.now)
   expect world.ship.why_overdue(0, world.roster, moment(10, 16)) is none
   expect world.ship.why_overdue(0, world.roster, moment(10, 16) + 1ms) == :handover_too_short
+}
+
+// Max needs 5 days of rest, is ready from the 5th, and is booked to leave another ship on the 4th.
+// This one is in Suez from the 10th to the 12th.
+fn waiting_for_max() -> World {
+  var world = World([sample_post("mate", 4, 25)], ["ann"])
+  suez = Call { ..call("suez", 10), departs: moment(12, 20) }
+  world.ship.revise([suez, call("colombo", 20)], world.roster, world.now)
+  world.make_ready("max", 5)
+  expect world.roster.seafarers.update("max", max => max.rest_days = 5)
+  world.roster.whereabouts["max"] = :leaving(march(4))
+  world
+}
+
+fn World.book_mate(edit self, id: Str, call: Size) -> Refusal? {
+  @ship.book(0, id, call, call, @roster, @now) catch refusal { return refusal }
+  none
+}
+
+test "of those on other ships, only a holder whose relief is booked can be booked" {
+  var world = waiting_for_max()
+  (whereabouts, expected) = each<(Whereabouts, Refusal?)>(
+    (:leaving(march(4)), none),
+    (:leaving(march(5)), :not_ready),
+    (:aboard, :already_assigned),
+    (:booked_elsewhere(moment(99, 8)), :already_assigned),
+  )
+
+  // He was entered on that ship during a rest, which makes no difference.
+  expect world.roster.seafarers.update("max", max => max.signed_off_on = march(9))
+  world.roster.whereabouts["max"] = whereabouts
+  expect world.book_mate("max", 0) == expected
+}
+
+test "a next tour follows the day that its replacement goes home, even past their readiness" {
+  var world = waiting_for_max()
+  expect world.book_mate("max", 0) is none
+  world.roster.whereabouts["max"] = :leaving(march(6))
+  world.ship.recheck(world.roster, world.now)
+  expect world.ship.posts[0].relief?.starts == moment(12, 0)
+  expect world.book_mate("max", 0) is none
+
+  (whereabouts, reason) = each(
+    (Whereabouts.leaving(march(7)), Refusal.not_rested),
+    (Whereabouts.aboard, Refusal.not_relieved),
+  )
+  world.roster.whereabouts["max"] = whereabouts
+  world.ship.recheck(world.roster, world.now)
+  expect breaks(world.ship) == [reason]
+
+  // Once it has broken, his dates have to be for after this tour again.
+  world.roster.whereabouts["max"] = :leaving(march(6))
+  expect world.book_mate("max", 0) == :not_ready
+}
+
+test "only a new booking counts a rest from today, if its replacement is late going home" {
+  var world = waiting_for_max()
+  world.now = moment(6, 9)
+  expect world.book_mate("max", 0) is none
+  expect world.ship.posts[0].relief?.starts == moment(12, 0)
+
+  world.now = moment(7, 0)
+  expect world.book_mate("max", 0) == :not_rested
+  expect world.ship.why_overdue(0, world.roster, world.now) == :not_rested
+  world.ship.revise(world.ship.calls, world.roster, world.now)
+  expect world.ship.posts[0].relief?.starts == moment(10, 8)
+}
+
+test "a holder's relief can't be canceled under their next tour, or moved into their rest" {
+  var world = waiting_for_max()
+  expect world.book_mate("ann", 0) is none
+  expect world.roster.seafarers.update("mate", mate => mate.rest_days = 9)
+  (next_starts, expected) =
+    each<(Moment, Refusal?)>((moment(30, 0), none), (moment(30, 0) - 1m, :has_next_tour))
+  world.roster.whereabouts["mate"] = :booked_elsewhere(next_starts)
+  expect world.ship.cancel(0, world.roster) fails :has_next_tour
+  expect world.book_mate("ann", 1) == expected
+
+  world.roster.whereabouts["max"] = :aboard
+  expect world.book_mate("max", 1) == :already_assigned
 }

@@ -109,12 +109,12 @@ test "only a crewing officer books, moves or cancels a relief" {
   expect who_may((state, ship) => ship.book(1, "ann", 0, 1, state.roster(), now)) == ["office"]
   expect who_may((state, ship) => ship.book(1, "ann", 1, 2, state.roster(), now)) == ["office"]
   expect who_may((state, ship) => ship.book(2, "cy", none, 1, state.roster(), now)) == ["office"]
-  expect who_may((_, ship) => ship.cancel(1)) == ["office"]
+  expect who_may((state, ship) => ship.cancel(1, state.roster())) == ["office"]
   expect who_may((state, ship) => ship.call_off(2, state.roster())) == ["office"]
 }
 
 test "only a crewing officer dismisses a broken relief, or books it again" {
-  expect who_may((_, ship) => ship.cancel(4)) == ["office"]
+  expect who_may((state, ship) => ship.cancel(4, state.roster())) == ["office"]
   expect who_may((state, ship) => ship.book(4, "ed", 1, 1, state.roster(), now)) == ["office"]
 }
 
