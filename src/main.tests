@@ -1401,6 +1401,71 @@ test "a ship can be entered with a holder who's still resting" {
   })
 }
 
+// Max is also booked for Skua, and Sam for Gull.
+fn chain() -> Rotation {
+  ships = rotation()
+  expect ships.skua.relieve(ships.tern.master, "colombo") == "ok"
+  expect ships.gull.relieve(ships.skua.master, "hamburg") == "ok"
+  expect ships.outlook() == as_chained
+  ships
+}
+
+const as_chained = "03-10T08:00 04-10T08:00 05-15T08:00"
+
+fn Rotation.outlook(self) -> Text { [@tern, @skua, @gull].map(each => each.outlook()).join(" ") }
+
+test "a holder whose own relief is booked can be booked for one next tour, after their rest" {
+  with_server(() => {
+    Rotation { office, tern, skua, gull, ann } = rotation()
+    max = tern.master
+    expect skua.relieve(max, "antwerp") == "not_rested"
+    max.give_readiness("2027-03-10")
+    expect skua.relieve(max, "colombo") == "not_ready"
+    max.give_readiness("2027-03-11")
+    expect office.delete("{tern.ship}/posts/master/relief").status() == 200
+    expect skua.relieve(max, "colombo") == "already_assigned"
+    expect tern.relieve(ann, "suez") == "ok"
+
+    expect skua.relieve(max, "colombo") == "ok" and skua.outlook() == "04-10T08:00"
+    own = max.client.get("/seafarers/{max.id}/posts")
+    expect [0, 1].map(at => own.text_at("posts.{at}.ship_name")).join(" ") == "Tern Skua"
+    expect gull.relieve(max, "hamburg") == "already_assigned"
+
+    // Nor can someone who's booked be entered on a new ship.
+    crew = ["bo", "cy"].map(name => enroll(office, name).text_at("id"))
+    expect verdict(office.post("/ships", ship_json(ann.id, crew[0], crew[1]))) == "already_assigned"
+  })
+}
+
+test "a revision moves a next tour or breaks the chain, and only reports on its own ship" {
+  with_server(() => {
+    ships = chain()
+    tern = ships.tern
+    expect tern.revise([("suez", 12), ("rotterdam", 20)]).status() == 200
+    expect ships.outlook() == "03-12T08:00 04-12T00:00 05-15T08:00"
+
+    for day in [13, 10] {
+      expect tern.revise([("suez", day), ("rotterdam", 20)]).json_at("broken") == "[]"
+      expect ships.outlook() == "03-{day}T08:00 not_rested not_relieved"
+      listed = ships.office.get("/ships")
+      expect [0, 1, 2].map(at => listed.json_at("ships.{at}.broken")).join(" ")
+        == `[] ["master"] ["master"]`
+    }
+
+    for other in [ships.skua, ships.gull] {
+      expect tern.master.client.get(other.ship).status() == 404
+    }
+  })
+}
+
+test "a replacement who withdraws breaks every next tour that counted on them" {
+  with_server(() => {
+    ships = chain()
+    expect ships.ann.client.delete("/seafarers/{ships.ann.id}/readiness").status() == 200
+    expect ships.outlook() == "not_ready not_relieved not_relieved"
+  })
+}
+
 fn login_status(name: Str) -> Int {
   anonymous().post("/login", "name={name}&password={name}+password", :form).status()
 }

@@ -60,10 +60,17 @@ pub fn keeps_bookings(was: Ship, now: Ship) -> Bool {
   })
 }
 
-// The captain says where the ship is and who's aboard. A seafarer's new dates of readiness can
-// break a relief, so the ship's other people may do that much.
+// The captain says where the ship is and who's aboard.
 pub fn may_change(user_id: Str, was: Ship, now: Ship) -> Bool {
-  was.captain() == user_id or (was.people().has(user_id) and only_reliefs_differ(was, now))
+  was.captain() == user_id or only_reliefs_differ(was, now)
+}
+
+// A seafarer's new dates of readiness can break a relief, so the ship's own people may do that
+// much. Others may only do it to a next tour whose replacement's way home has changed.
+pub fn may_recheck(user_id: Str, was: Ship, now: Ship, has_new_way_home: fn(Str) -> Bool) -> Bool {
+  was.people().has(user_id) or all_posts(was, now, (earlier, later) => {
+    earlier == later or (earlier.relief is some(relief) and has_new_way_home(relief.replacement))
+  })
 }
 
 fn only_reliefs_differ(was: Ship, now: Ship) -> Bool {

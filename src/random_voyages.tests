@@ -295,6 +295,7 @@ test "the rules on a save never refuse what a captain or the ship's people may d
       expect permissions.keeps_contracts(was, ship, roster.seafarers, now)
       if step == 0 {
         expect was.people().all(id => permissions.may_change(id, was, ship))
+        expect was.people().all(id => permissions.may_recheck(id, was, ship, _ => false))
       }
     }
   })
@@ -378,7 +379,7 @@ test "a change that would leave a relief alone now does so however late it comes
 // The report, as the JSON that's sent.
 fn World.report_json(self, due_by: Date? = none) -> Text {
   state = State { seafarers: copy @roster.seafarers }
-  json.encode(report.of_ship(state, @ship, report.Due { due_by }, @now))
+  json.encode(report.of_ship(state, "tern", @ship, report.Due { due_by }, @now))
 }
 
 test "a holder who's past their contract limit is always in the default report" (seed: u64) {

@@ -31,12 +31,8 @@ fn plan(officer: Staff<Text>, request: Request, id: Str, due: Due) -> Response {
   })
 
   database.write(request, officer, (state, tx) => {
-    is_taken = found.pairings.any(pairing => {
-      state.ship_of(pairing.relief.replacement) is some((ship_id, _)) and ship_id != id
-    })
-
-    if is_taken { fail Refusal.plan_outdated.error() }
-    ship = ship_changes.apply(edit state, tx, id, (ship, roster, now) => {
+    chosen = found.pairings.map(pairing => pairing.relief.replacement)
+    ship = ship_changes.apply(edit state, tx, id, chosen, (ship, roster, now) => {
       found.book(edit ship, roster, now) catch _ { fail Refusal.plan_outdated }
     })
 
@@ -52,7 +48,7 @@ fn plan(officer: Staff<Text>, request: Request, id: Str, due: Due) -> Response {
 data Booking is Json { replacement: Text, joins: Code? = none, leaves: Code }
 
 fn book(officer: Staff<Text>, request: Request, id: Str, post: Str, booking: Booking) -> Response {
-  change_ship_as_officer(officer, request, id, (ship, roster, now) => {
+  change_ship_as_officer(officer, request, id, [booking.replacement], (ship, roster, now) => {
     at = ship.post_position(post)
     joins = if booking.joins is some(call) { some(ship.call_position(call)) } else { none }
     ship.book(at, booking.replacement, joins, ship.call_position(booking.leaves), roster, now)

@@ -3,6 +3,7 @@ import json { Json }
 import time { Date }
 import server/http
 import ./alternatives { Search }
+import ./roster { Roster }
 import ./ship { Ship }
 import ./ship_view { BrokenView, ContractView, ReliefView }
 import ./state { State }
@@ -29,7 +30,7 @@ pub data Report is Json {
   uncertified: List<Text>,     // Those whose holder isn't certified, whether or not they're due.
 }
 
-pub fn of_ship(state: State, ship: Ship, due: Due, now: Moment) -> Report {
+pub fn of_ship(state: State, id: Str, ship: Ship, due: Due, now: Moment) -> Report {
   // **Nobody overstays unnoticed.** A holder who's past their limit is in the default report.
   claim every post in ship.posts {
     if due.due_by is none and post.holder.ends < time.date(now) {
@@ -46,12 +47,12 @@ pub fn of_ship(state: State, ship: Ship, due: Due, now: Moment) -> Report {
   Report {
     broken: reports.filter(report => report.broken is not none),
     unbooked: reports.filter(report => report.broken is none),
-    overdue: overdue(state, ship, now),
+    overdue: overdue(ship, state.roster(id, ship.people()), now),
     uncertified: uncertified(state, ship),
   }
 }
 
-fn overdue(state: State, ship: Ship, now: Moment) -> List<Overdue> {
+fn overdue(ship: Ship, roster: Roster, now: Moment) -> List<Overdue> {
   claim every post in ship.posts {
     if post.relief is not none and post.holder.ends < time.date(now) {
       result.any(each => each.post == post.code)
@@ -59,7 +60,7 @@ fn overdue(state: State, ship: Ship, now: Moment) -> List<Overdue> {
   }
 
   ship.by_urgency().filter_map(at => {
-    reason = try ship.why_overdue(at, state.roster(), now)
+    reason = try ship.why_overdue(at, roster, now)
     Overdue { post: ship.posts[at].code, reason: reason.name }
   })
 }

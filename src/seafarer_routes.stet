@@ -9,6 +9,7 @@ import server/password_reset
 import server/verbs { Verbs }
 import ./access
 import ./names { Name }
+import ./next_tours
 import ./paging { PageWanted }
 import ./seafarer { Certificates, Ports, Readiness, RestDays, Seafarer, TourDays }
 import ./ship_view { PostView }
@@ -110,12 +111,14 @@ fn show(caller: SignedIn<Text>, request: Request, id: Str) -> SeafarerView {
 data OwnPost is Json { ship_id: Text, ship_name: Text, post: PostView }
 data OwnPosts is Json { posts: List<OwnPost> }
 
-// The post that they hold or are booked for, and any whose relief by them has broken.
+// The post that they hold, the one that they're booked for, and any whose relief by them has
+// broken.
 fn list_posts(caller: SignedIn<Text>, request: Request, id: Str) -> OwnPosts {
   database.read(request, state => {
     _ = access.seafarer(state, caller, id)
     var ships = state.ships.all_with_key(it => it.released, id).to_map()
-    if state.ship_of(id) is some((ship_id, ship)) { ships[ship_id] = ship }
+    if state.ships.find(it => it.aboard, id) is some((ship_id, ship)) { ships[ship_id] = ship }
+    if state.ships.find(it => it.joining, id) is some((ship_id, ship)) { ships[ship_id] = ship }
 
     var posts = List<OwnPost>()
     for ship_id, ship in ships {
@@ -192,10 +195,12 @@ fn set_readiness(
 
 fn save(edit state: State, id: Str, seafarer: Seafarer, now: Moment) -> Response {
   state.seafarers.put(id, seafarer)
-  if state.ship_of(id) is some((ship_id, ship)) {
-    var rechecked = ship
-    rechecked.recheck(state.roster(), now)
+  if (state.ship_aboard(id) else state.ship_to_join(id)) is some(ship_id) {
+    was = state.ships.get(ship_id) else panic("the index only has ships that exist")
+    var rechecked = copy was
+    rechecked.recheck(state.roster(ship_id, was.people()), now)
     state.ships.put(ship_id, rechecked)
+    next_tours.follow(edit state, was, now, new_record: id)
   }
 
   http.json_of(200, view(id, seafarer))

@@ -161,7 +161,9 @@ pub fn Ship.new(
 // The captain is whoever is responsible for the captain's post now.
 pub fn Ship.captain(self) -> Str { @posts[@captain_post].holder.seafarer }
 
-pub fn Ship.has_holder(self, id: Str) -> Bool { @posts.any(post => post.holder.seafarer == id) }
+pub fn Ship.post_held_by(self, id: Str) -> Size? {
+  @posts.find_where(post => post.holder.seafarer == id)
+}
 
 // Everyone who's aboard or booked to join.
 pub fn Ship.people(self) -> List<Text> {
@@ -189,6 +191,25 @@ pub fn Ship.people_aboard(self) -> List<Text> {
 
   @posts.map(post => post.holder.seafarer)
     + @posts.filter_map(post => post.successor?.contract.seafarer)
+}
+
+// Those who are booked, and haven't signed on yet.
+pub fn Ship.people_joining(self) -> List<Text> {
+  claim every id: Text {
+    result.has(id) == any post in @posts { post.successor is none and newcomer(post) == id }
+  }
+
+  @posts.filter_map(post => if post.successor is none { post.relief?.replacement } else { none })
+}
+
+pub fn Ship.post_to_join(self, id: Str) -> Size? {
+  @posts.find_where(post => post.successor is none and post.relief?.replacement == id)
+}
+
+// The day that the post's holder is booked to go home.
+pub fn Ship.holder_leaves_on(self, at: Size) -> Date? {
+  relief = try @posts[at].relief
+  relief_rules.leaving_date(@posts[at], relief.starts, @calls[relief.leaves])
 }
 
 pub fn Ship.free_beds(self, call: Int) -> Int {
@@ -659,6 +680,17 @@ pub fn Ship.recheck(edit self, roster: Roster, now: Moment) {
   starts = @booked_starts()
   released = @release_reliefs()
   @restore_reliefs(released, starts, roster, now)
+}
+
+// The same for one relief whose replacement has yet to join. It takes no room from the others.
+pub fn Ship.recheck_post(edit self, at: Size, roster: Roster, now: Moment) {
+  require at < @posts.size and @posts[at].successor is none
+
+  was = @posts[at].relief else return
+  if was.starts < now and @obstacle(at, was, roster) is none { return }
+  @book_again(at, was.replacement, was.joins, was.leaves, roster, now) catch reason {
+    @posts[at] = @posts[at].released(@calls, reason)
+  }
 }
 
 // Replaces all of the calls that the ship has yet to leave.

@@ -3,6 +3,7 @@ import time
 import server/http { Request, Response, SignedIn, Staff }
 import server/saved_state { Tx }
 import ./access
+import ./next_tours
 import ./refusal { Refusal }
 import ./roster { Roster }
 import ./ship { Ship }
@@ -17,7 +18,7 @@ pub fn change_ship(
   change: pure fn(edit Ship, Roster, Moment) fails Refusal,
 ) -> Response {
   database.write(request, caller, (state, tx) => {
-    ship = apply(edit state, tx, id, change)
+    ship = apply(edit state, tx, id, [], change)
     http.json_of(200, ship_view.of_ship(state, id, ship))
   })
 }
@@ -27,40 +28,45 @@ pub fn change_ship_as_officer(
   officer: Staff<Text>,
   request: Request,
   id: Str,
+  newcomers: [Text] = [],
   change: pure fn(edit Ship, Roster, Moment) fails Refusal,
 ) -> Response {
   database.write(request, officer, (state, tx) => {
-    ship = apply(edit state, tx, id, change)
+    ship = apply(edit state, tx, id, newcomers, change)
     http.json_of(200, ship_view.of_ship(state, id, ship))
   })
 }
 
-// The same, inside a change that has a response of its own.
+// The same, inside a change that has a response of its own. `newcomers` is whoever it may book.
 pub fn apply(
   edit state: State,
   tx: Tx,
   id: Str,
+  newcomers: [Text],
   change: pure fn(edit Ship, Roster, Moment) fails Refusal,
 ) -> Ship {
   was = access.ship_to_change(state, tx, id)
   var ship = copy was
-  change(edit ship, state.roster(), tx.now) catch refusal { fail refusal.error() }
-  if state.ships.has_conflict(id, ship) { fail Refusal.already_assigned.error() }
+  roster = state.roster(id, was.people() + newcomers)
+  change(edit ship, roster, tx.now) catch refusal { fail refusal.error() }
   state.ships.put(id, ship)
 
   is_aboard = Set.of(ship.people_aboard())
   for person in was.people_aboard() {
     if is_aboard.has(person) { continue }
-    send_home(edit state, person, tx.now, is_sign_off: was.has_holder(person))
+    send_home(edit state, person, tx.now, is_sign_off: was.post_held_by(person) is not none)
   }
 
-  ship
+  // A chain of next tours can come back to this ship, so it's read again.
+  next_tours.follow(edit state, was, tx.now)
+  state.ships.get(id) else panic("the ship was just saved")
 }
 
-// Only a sign-off starts a rest.
+// Only a sign-off starts a rest. Someone who has a next tour still needs their readiness for it.
 pub fn send_home(edit state: State, id: Str, now: Moment, is_sign_off: Bool) {
+  has_next_tour = state.ship_to_join(id) is not none
   is_enrolled = state.seafarers.update(id, seafarer => {
-    seafarer.go_home(time.date(now))
+    if not has_next_tour { seafarer.go_home(time.date(now)) }
     if is_sign_off { seafarer.signed_off_on = time.date(now) }
   })
 

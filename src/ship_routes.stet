@@ -75,7 +75,8 @@ fn NewShip.to_ship(self, state: State) -> Ship {
 fn create(officer: Staff<Text>, request: Request, new: NewShip) -> Response {
   database.write(request, officer, (state, tx) => {
     (id, ship) = (tx.new_id(), new.to_ship(state))
-    if state.ships.has_conflict(id, ship) { fail Refusal.already_assigned.error() }
+    is_taken = ship.people().any(person => state.whereabouts(person, id) is not :ashore)
+    if is_taken { fail Refusal.already_assigned.error() }
     state.ships.insert(id, ship)
     Created(ship_view.of_ship(state, id, ship)).respond()
   })

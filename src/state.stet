@@ -3,7 +3,7 @@ import time
 import server/saved_state { Tx }
 import server/store
 import ./permissions
-import ./roster { Roster }
+import ./roster { Roster, Whereabouts }
 import ./seafarer { Seafarer, Seafarers }
 import ./ship { Ship }
 
@@ -11,30 +11,36 @@ import ./ship { Ship }
 pub const officer_role = 1
 
 pub data ShipIndexes {
-  seafarer: store.Index<Text>,  // Those who are aboard, or booked to join.
+  aboard: store.Index<Text>,
+  joining: store.Index<Text>,   // Those who are booked to join.
   released: store.Index<Text>,  // The replacements in broken reliefs.
 }
 
 pub ShipIndexes is store.Indexes<Text, Ship> {
-  // The key is unique, so no change can put someone on two ships.
+  // These two keys are unique, so no change can put someone aboard two ships, or book them for two.
   fn add_keys(edit self, _id: Text, ship: Ship) {
     claim every id: Text {
-      @seafarer.has(id) == ((old @seafarer).has(id) or ship.people().has(id))
+      @aboard.has(id) == ((old @aboard).has(id) or ship.people_aboard().has(id))
+        and @joining.has(id) == ((old @joining).has(id) or ship.people_joining().has(id))
     }
 
-    spec var done = 0
-    for id in ship.people() {
-      invariant every other: Text {
-        @seafarer.has(other) == ((old @seafarer).has(other) or ship.people()[..done].has(other))
-      }
-
-      @seafarer.add_unique(id)
-      spec done += 1
-    }
-
+    add_all_unique(edit @aboard, ship.people_aboard())
+    add_all_unique(edit @joining, ship.people_joining())
     for post in ship.posts {
       if post.broken is some(broken) { @released.add(broken.replacement) }
     }
+  }
+}
+
+fn add_all_unique(edit index: store.Index<Text>, ids: [Text]) {
+  claim every id: Text { index.has(id) == ((old index).has(id) or ids.has(id)) }
+
+  for done, id in ids {
+    invariant every other: Text {
+      index.has(other) == ((old index).has(other) or ids[..done].has(other))
+    }
+
+    index.add_unique(id)
   }
 }
 
@@ -45,12 +51,38 @@ pub type State {
 
 pub State is store.Tables
 
-// The ship that a seafarer is aboard or booked to join, with its id.
-pub fn State.ship_of(self, seafarer: Str) -> (Text, Ship)? {
-  @ships.find(it => it.seafarer, seafarer)
+// The id of the ship that a seafarer is aboard.
+pub fn State.ship_aboard(self, id: Str) -> Text? {
+  @ships.all_with_key(it => it.aboard, id).keys().first()
 }
 
-pub fn State.roster(self) -> Roster { Roster { seafarers: copy @seafarers } }
+// The id of the ship that a seafarer is booked to join.
+pub fn State.ship_to_join(self, id: Str) -> Text? {
+  @ships.all_with_key(it => it.joining, id).keys().first()
+}
+
+// Where a seafarer is, as the ship with that id sees it.
+pub fn State.whereabouts(self, id: Str, ship_id: Str) -> Whereabouts {
+  for row in @ships.all_with_key(it => it.joining, id) {
+    if row.key() == ship_id { continue }
+    starts = row.read(ship => ship.posts[try ship.post_to_join(id)].relief?.starts)
+    return :booked_elsewhere(starts else panic("the index only has those who are booked"))
+  }
+
+  for row in @ships.all_with_key(it => it.aboard, id) {
+    if row.key() == ship_id { return :aboard }
+    leaves_on = row.read(ship => ship.holder_leaves_on(try ship.post_held_by(id)))
+    return :leaving(leaves_on else return :aboard)
+  }
+
+  :ashore
+}
+
+// The roster for judging what these people do on the ship with that id.
+pub fn State.roster(self, ship_id: Str, people: [Text]) -> Roster {
+  whereabouts = Map.of(people, id => (copy id, @whereabouts(id, ship_id)))
+  Roster { seafarers: copy @seafarers, whereabouts }
+}
 
 // The ship's own people, and everyone who has given their readiness and is on no ship.
 pub fn State.people_for(self, ship: Ship) -> List<(Text, Seafarer)> {
@@ -59,7 +91,8 @@ pub fn State.people_for(self, ship: Ship) -> List<(Text, Seafarer)> {
   for row in @seafarers.all() {
     id = row.key()
     is_free = row.read(seafarer => seafarer.readiness is not none)
-      and @ships.count_by(it => it.seafarer, id) == 0
+      and @ship_aboard(id) is none
+      and @ship_to_join(id) is none
     if is_free or own.has(id) { found.push((id, row.value())) }
   }
 
@@ -89,7 +122,9 @@ pub State is saved_state.Stored {
       is_used_up = was?.readiness is some(ready)
         and ready.from <= time.date(tx.now)
         and now?.readiness is none
-        and sends_home(before, after, tx.user_id, id)
+        and before.ship_to_join(id) is none
+        and ship_left(before, after, id) is some(ship)
+        and ship.captain() == tx.user_id
       id == tx.user_id or was?.readiness == now?.readiness or is_used_up
     })
 
@@ -97,7 +132,7 @@ pub State is saved_state.Stored {
 
     true_sign_offs = seafarers.all_changes(before.seafarers, (id, was, now) => {
       was?.signed_off_on == now?.signed_off_on
-        or (now?.signed_off_on == time.date(tx.now) and signs_off(before, after, id))
+        or (now?.signed_off_on == time.date(tx.now) and ship_left(before, after, id) is not none)
     })
 
     tx.guard_rule("only a sign-off changes the day of someone's last one", true_sign_offs)
@@ -132,15 +167,29 @@ pub State is saved_state.Stored {
     )
     proved require kept_voyage
 
-    // A relief depends on three rows, so this looks from both sides.
-    still_workable = ships.all_changes(before.ships, (_, _, now) => {
-      not (now is some(ship) and ship.has_unworkable_relief(after.roster()))
+    next_tours_only = is_officer or ships.all_changes(before.ships, (ship_id, was, now) => {
+      was is some(earlier)
+        and now is some(later)
+        and permissions.may_recheck(tx.user_id, earlier, later, id => {
+          before.whereabouts(id, ship_id) != after.whereabouts(id, ship_id)
+        })
+    })
+
+    tx.guard_rule("a change only reaches another ship through a next tour", next_tours_only)
+
+    // A relief depends on its ship, two records and any ship that its replacement is still aboard,
+    // so this looks from each side.
+    still_workable = ships.all_changes(before.ships, (ship_id, _, now) => {
+      ship = now else return true
+      after.can_make_reliefs(ship_id) and ship.people_aboard().all(id => after.can_join(id))
     })
       and seafarers.all_changes(before.seafarers, (id, _, _) => {
-        ships
-          .all_with_key(it => it.seafarer, id)
-          .values()
-          .all(ship => not ship.has_unworkable_relief(after.roster()))
+        after.can_join(id)
+          and if after.ship_aboard(id) is some(ship_id) {
+            after.can_make_reliefs(ship_id)
+          } else {
+            true
+          }
       })
 
     tx.guard_rule("every booked relief is workable", still_workable)
@@ -155,18 +204,26 @@ fn all_ship_edits(before: State, after: State, is_allowed: fn(Ship, Ship) -> Boo
   })
 }
 
-// Whether that seafarer has just left their post, on a ship that's still in service.
-fn signs_off(before: State, after: State, id: Str) -> Bool {
-  before.ship_of(id) is some((ship_id, was))
-    and was.has_holder(id)
-    and after.ships.get(ship_id) is some(ship)
-    and not ship.has_holder(id)
+// Whether every relief that's booked on that ship is workable.
+fn State.can_make_reliefs(self, ship_id: Str) -> Bool {
+  @ships.read(ship_id, ship => ship.has_unworkable_relief(@roster(ship_id, ship.people()))) != true
 }
 
-// Whether that user was the captain of the ship that this seafarer has just left.
-fn sends_home(before: State, after: State, user_id: Str, id: Str) -> Bool {
-  before.ship_of(id) is some((_, ship))
-    and ship.captain() == user_id
-    and ship.has_holder(id)
-    and after.ship_of(id) is none
+// Whether the relief that this seafarer is booked to join for, if there is one, is workable.
+fn State.can_join(self, id: Str) -> Bool {
+  ship_id = @ship_to_join(id) else return true
+  is_workable = @ships.read(ship_id, ship => {
+    ship.post_to_join(id) is some(at)
+      and ship.posts[at].relief is some(relief)
+      and ship.obstacle(at, relief, @roster(ship_id, [id])) is none
+  })
+
+  is_workable == true
+}
+
+// The ship that this seafarer has just signed off, as it was before.
+fn ship_left(before: State, after: State, id: Str) -> Ship? {
+  ship_id = try before.ship_aboard(id)
+  (was, now) = (try before.ships.get(ship_id), try after.ships.get(ship_id))
+  if was.post_held_by(id) is not none and now.post_held_by(id) is none { was } else { none }
 }

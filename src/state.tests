@@ -49,6 +49,9 @@ fn who_may(make_edit: fn(edit State, edit Ship)) -> List<Text> {
   users.filter(user => is_allowed(user, (state, ship) => make_edit(edit state, edit ship)))
 }
 
+// Its people have nothing to do with any other ship.
+fn State.for_tern(self) -> Roster { @roster("tern", []) }
+
 fn State.edit_record(edit self, id: Str, change: fn(edit Seafarer)) {
   expect @seafarers.update(id, seafarer => change(edit seafarer))
 }
@@ -65,7 +68,7 @@ test "only a sign-off changes the day of someone's last one, and only to today" 
   (user, id) = (each("office", "master"), each("cook", "master", "cy"))
   (day, signs_off) = (each(1, 2), each(true, false))
   allowed = is_allowed(user, (state, ship) => {
-    if signs_off { ship.sign_off(2, state.roster(), now) }
+    if signs_off { ship.sign_off(2, state.for_tern(), now) }
     state.edit_record(id, one => one.signed_off_on = march(day))
   })
 
@@ -83,9 +86,9 @@ test "a captain only clears the readiness of someone who goes home" {
   (id, signs_off) = (each("cook", "mate", "ann", "cy"), each(true, false))
   readiness = each(none, some(Readiness { from: march(1), until: march(99) }))
   allowed = is_allowed("master", (state, ship) => {
-    if signs_off { ship.sign_off(2, state.roster(), now) }
+    if signs_off { ship.sign_off(2, state.for_tern(), now) }
     state.edit_record(id, one => one.readiness = readiness)
-    ship.recheck(state.roster(), now)
+    ship.recheck(state.for_tern(), now)
   })
 
   expect allowed == (id == "cook" and signs_off and readiness is none)
@@ -96,7 +99,7 @@ test "a captain can't clear the dates that someone who goes home has given for a
   (from, expected) = each((2, true), (3, false))
   world.make_ready("cook", from)
   allowed = is_allowed_in(world, "master", (state, ship) => {
-    ship.sign_off(2, state.roster(), now)
+    ship.sign_off(2, state.for_tern(), now)
     state.edit_record("cook", cook => cook.readiness = none)
   })
 
@@ -104,35 +107,35 @@ test "a captain can't clear the dates that someone who goes home has given for a
 }
 
 test "only a crewing officer books, moves or cancels a relief" {
-  expect who_may((state, ship) => ship.book(0, "bo", 2, 2, state.roster(), now)) == ["office"]
-  expect who_may((state, ship) => ship.book(1, "bo", 1, 1, state.roster(), now)) == ["office"]
-  expect who_may((state, ship) => ship.book(1, "ann", 0, 1, state.roster(), now)) == ["office"]
-  expect who_may((state, ship) => ship.book(1, "ann", 1, 2, state.roster(), now)) == ["office"]
-  expect who_may((state, ship) => ship.book(2, "cy", none, 1, state.roster(), now)) == ["office"]
-  expect who_may((state, ship) => ship.cancel(1, state.roster())) == ["office"]
-  expect who_may((state, ship) => ship.call_off(2, state.roster())) == ["office"]
+  expect who_may((state, ship) => ship.book(0, "bo", 2, 2, state.for_tern(), now)) == ["office"]
+  expect who_may((state, ship) => ship.book(1, "bo", 1, 1, state.for_tern(), now)) == ["office"]
+  expect who_may((state, ship) => ship.book(1, "ann", 0, 1, state.for_tern(), now)) == ["office"]
+  expect who_may((state, ship) => ship.book(1, "ann", 1, 2, state.for_tern(), now)) == ["office"]
+  expect who_may((state, ship) => ship.book(2, "cy", none, 1, state.for_tern(), now)) == ["office"]
+  expect who_may((state, ship) => ship.cancel(1, state.for_tern())) == ["office"]
+  expect who_may((state, ship) => ship.call_off(2, state.for_tern())) == ["office"]
 }
 
 test "only a crewing officer dismisses a broken relief, or books it again" {
-  expect who_may((state, ship) => ship.cancel(4, state.roster())) == ["office"]
-  expect who_may((state, ship) => ship.book(4, "ed", 1, 1, state.roster(), now)) == ["office"]
+  expect who_may((state, ship) => ship.cancel(4, state.for_tern())) == ["office"]
+  expect who_may((state, ship) => ship.book(4, "ed", 1, 1, state.for_tern(), now)) == ["office"]
 }
 
 test "a move can't be passed off as a break" {
   (id, joins, leaves) = each(("bo", 1, 1), ("ann", 0, 1), ("ann", 1, 2))
   allowed = who_may((state, ship) => {
-    ship.book(1, id, joins, leaves, state.roster(), now)
-    ship.revise([ship.calls[0]], state.roster(), now)
+    ship.book(1, id, joins, leaves, state.for_tern(), now)
+    ship.revise([ship.calls[0]], state.for_tern(), now)
   })
 
   expect allowed == ["office"]
 }
 
 test "only a crewing officer changes the beds or a contract limit, or removes a ship" {
-  expect who_may((state, ship) => ship.set_beds(9, state.roster(), now)) == ["office"]
+  expect who_may((state, ship) => ship.set_beds(9, state.for_tern(), now)) == ["office"]
   expect who_may((state, _) => _ = state.ships.remove("tern")) == ["office"]
   for id in ["master", "cy"] {
-    expect who_may((state, ship) => ship.set_contract_limit(id, march(26), state.roster(), now))
+    expect who_may((state, ship) => ship.set_contract_limit(id, march(26), state.for_tern(), now))
       == ["office"]
   }
 }
@@ -141,27 +144,27 @@ test "a contract limit can't be changed along with a sign-on or a sign-off" {
   id = each("cy", "di")
   allowed = who_may((state, ship) => {
     if id == "di" {
-      ship.sign_on(3, state.roster(), now)
+      ship.sign_on(3, state.for_tern(), now)
     } else {
-      ship.sign_off(2, state.roster(), now)
+      ship.sign_off(2, state.for_tern(), now)
     }
 
-    ship.set_contract_limit(id, march(200), state.roster(), now)
+    ship.set_contract_limit(id, march(200), state.for_tern(), now)
   })
 
   expect allowed == ["office"]
 }
 
 test "the captain can't backdate a sign-on" {
-  expect who_may((state, ship) => ship.sign_on(3, state.roster(), now - 1h)) == ["office"]
+  expect who_may((state, ship) => ship.sign_on(3, state.for_tern(), now - 1h)) == ["office"]
 }
 
 test "only a crewing officer or the captain revises the voyage, or records what happens" {
   both: List<Text> = ["office", "master"]
-  expect who_may((state, ship) => ship.revise([ship.calls[0]], state.roster(), now)) == both
-  expect who_may((state, ship) => ship.depart("rotterdam", state.roster(), now)) == both
-  expect who_may((state, ship) => ship.sign_on(3, state.roster(), now)) == both
-  expect who_may((state, ship) => ship.sign_off(2, state.roster(), now)) == both
+  expect who_may((state, ship) => ship.revise([ship.calls[0]], state.for_tern(), now)) == both
+  expect who_may((state, ship) => ship.depart("rotterdam", state.for_tern(), now)) == both
+  expect who_may((state, ship) => ship.sign_on(3, state.for_tern(), now)) == both
+  expect who_may((state, ship) => ship.sign_off(2, state.for_tern(), now)) == both
 }
 
 test "only a crewing officer or the captain records an arrival" {
@@ -202,7 +205,7 @@ test "a record can't change under a booked relief without breaking it" {
   expect not is_allowed("office", (state, _) => state.edit_record(id, one => one.ports = ports([])))
   expect is_allowed("office", (state, ship) => {
     state.edit_record(id, one => one.ports = ports([]))
-    ship.recheck(state.roster(), now)
+    ship.recheck(state.for_tern(), now)
   })
 }
 

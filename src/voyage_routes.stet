@@ -33,7 +33,9 @@ fn revise(caller: SignedIn<Text>, request: Request, id: Str, revision: Revision)
 
 fn show_report(caller: SignedIn<Text>, request: Request, id: Str, due: Due) -> Report {
   now = Clock.now()
-  database.read(request, state => report.of_ship(state, access.ship(state, caller, id), due, now))
+  database.read(request, state => {
+    report.of_ship(state, id, access.ship(state, caller, id), due, now)
+  })
 }
 
 fn show_alternatives(caller: SignedIn<Text>, request: Request, id: Str, post: Str) -> PostReport {

@@ -1,0 +1,38 @@
+// Carries a change to one ship on to the next tours that count on it.
+import time { Date }
+import ./ship { Ship }
+import ./state { State }
+
+// A holder, with the day that they were to go home before the change.
+data Leaver { id: Text, leaves_on: Date }
+
+fn leaver(ship: Ship, at: Size) -> Leaver? {
+  Leaver { id: ship.posts[at].holder.seafarer, leaves_on: try ship.holder_leaves_on(at) }
+}
+
+// Judges the next tour of each holder whose way home has changed, then that of whoever they were to
+// relieve, and so on. `was` is the ship before its own change, which `state` has already.
+// `new_record` is someone whose record has changed, so that their next tour is judged in any case.
+pub fn follow(edit state: State, was: Ship, now: Moment, new_record: Str? = none) {
+  var waiting = was.by_urgency().filter_map(at => leaver(was, at))
+
+  // Everyone goes home before whoever they relieve. So in this order, each tour is judged once,
+  // after all that it depends on, even if a chain comes back to the same ship.
+  while waiting.find_min_by(each => each.leaves_on) is some(first) {
+    Leaver { id, leaves_on } = waiting.swap_remove(first)
+    ship_id = state.ship_to_join(id) else continue
+    if state.whereabouts(id, ship_id) == :leaving(leaves_on) and new_record != id { continue }
+    relieved = judge_again(edit state, ship_id, id, now)
+    if not waiting.any(each => each.id == relieved.id) { waiting.push(relieved) }
+  }
+}
+
+// Returns whoever that seafarer was to relieve.
+fn judge_again(edit state: State, ship_id: Str, id: Str, now: Moment) -> Leaver {
+  var ship = state.ships.get(ship_id) else panic("the index only has ships that exist")
+  at = ship.post_to_join(id) else panic("the index only has those who are booked")
+  relieved = leaver(ship, at) else panic("the post has a relief")
+  ship.recheck_post(at, state.roster(ship_id, [id]), now)
+  state.ships.put(ship_id, ship)
+  relieved
+}
