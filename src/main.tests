@@ -1325,7 +1325,7 @@ fn Fleet.relieve(self, by: Sailor, call: Str) -> Text {
 fn Fleet.outlook(self) -> Text {
   ship = @office.get(@ship)
   if ship.json_at("posts.0.relief") == "null" { return ship.text_at("posts.0.broken.reason") }
-  ship.text_at("posts.0.relief.handover_starts").trim_prefix("2027-").trim_suffix(":00.000Z")
+  ship.text_at("posts.0.relief.handover_starts").trim_prefix("2027-").first_bytes(11)
 }
 
 // Max and Sam need 30 days of rest, and Ann is booked to relieve Max on the 10th.
@@ -1463,6 +1463,156 @@ test "a replacement who withdraws breaks every next tour that counted on them" {
     ships = chain()
     expect ships.ann.client.delete("/seafarers/{ships.ann.id}/readiness").status() == 200
     expect ships.outlook() == "not_ready not_relieved not_relieved"
+  })
+}
+
+test "an officer can't undo a rotation by accident, but can from its far end" {
+  with_server(() => {
+    ships = chain()
+    Rotation { office, tern, skua, gull, ann } = ships
+    expect verdict(office.delete("{tern.ship}/posts/master/relief")) == "has_next_tour"
+    expect tern.relieve(ann, "rotterdam") == "has_next_tour"
+    expect skua.relieve(tern.master, "singapore") == "has_next_tour"
+    expect ships.outlook() == as_chained
+
+    expect office.delete("{gull.ship}/posts/master/relief").status() == 200
+    expect skua.relieve(tern.master, "singapore") == "ok" and tern.relieve(ann, "rotterdam") == "ok"
+  })
+}
+
+test "a late sign-off moves a next tour, and keeps the readiness for it" {
+  with_server(() => {
+    ships = chain()
+    Rotation { office, tern, skua, .. } = ships
+    tern.sign_on_at_suez()
+    set_clock(11, 9)
+    expect tern.record("posts/master/sign-off") == "ok"
+    kill()
+    start([])
+    max = office.get("/seafarers/{tern.master.id}")
+    expect max.text_at("signed_off_on") == "2027-03-11"
+    expect max.text_at("readiness.from") == "2027-03-11"
+    expect skua.outlook() == "04-11T00:00"
+
+    skua.sail_to_colombo()
+    expect skua.sign_on_at(moment(april + 11, 0) - 1m) == "not_rested"
+    expect skua.sign_on_at(moment(april + 11, 0)) == "ok"
+    expect relief_at(log_in("office").get(ships.gull.ship), "posts.0.relief")
+      == "sam hamburg hamburg"
+  })
+}
+
+test "a next tour is overdue while its replacement is kept aboard, and breaks when they sign off" {
+  with_server(() => {
+    ships = chain()
+    Rotation { office, tern, skua, gull, .. } = ships
+    tern.sign_on_at_suez()
+    set_clock(12, 23)
+    expect skua.overdue() == "[]"
+    set_clock(13, 0)
+    expect skua.overdue() == only("master", "not_rested") and tern.overdue() == "[]"
+    expect office.put("{skua.ship}/beds", `{"beds":3}`).status() == 200
+    expect ships.outlook() == as_chained
+
+    if each(true, false) {
+      expect tern.record("posts/master/sign-off") == "ok"
+      expect skua.outlook() == "not_rested" and gull.outlook() == "not_relieved"
+      expect office.get("/seafarers/{tern.master.id}").text_at("readiness.from") == "2027-03-11"
+    } else {
+      skua.sail_to_colombo()
+      expect skua.record("posts/master/sign-on") == "not_relieved"  // He isn't rested either.
+      expect skua.sign_on_at(moment(april + 10, 8)) == "not_relieved"
+    }
+  })
+}
+
+test "a longer rest moves a next tour, or breaks the chain" {
+  with_server(() => {
+    ships = chain()
+    set_rest(ships.office, ships.tern.master.id, 32)
+    expect ships.outlook() == "03-10T08:00 04-12T00:00 05-15T08:00"
+    set_rest(ships.office, ships.tern.master.id, 33)
+    expect ships.outlook() == "03-10T08:00 not_rested not_relieved"
+  })
+}
+
+test "a late sign-on moves a next tour, a call-off breaks it, and neither is refused" {
+  with_server(() => {
+    ships = chain()
+    tern = ships.tern
+    _ = tern.enter([Call { ..at_suez, departs: moment(14, 20) }])
+    (day, later) = each((12, "04-12T00:00 05-15T08:00"), (13, "not_rested not_relieved"))
+    set_clock(day, 8)
+    expect tern.overdue() == only("master", "has_next_tour")
+    for step in ["calls/suez/arrival", "posts/master/sign-on"] { expect tern.record(step) == "ok" }
+    expect "{ships.skua.outlook()} {ships.gull.outlook()}" == later
+
+    expect ships.office.post("{tern.ship}/posts/master/call-off", "").status() == 200
+    expect ships.skua.outlook() == if day == 12 { "not_relieved" } else { "not_rested" }
+    expect ships.gull.outlook() == "not_relieved"
+  })
+}
+
+test "a chain can come back to the ship that was revised, whose report then shows the break" {
+  with_server(() => {
+    tern = fleet()
+    skua = ship_of_one(tern.office, "Skua", "sam", "2027-04-30", [call("hamburg", 12)])
+    tern.mate.give_readiness("2027-03-11")
+    skua.master.give_readiness("2027-03-13")
+    expect tern.book("mate", replacement(tern.office, "ann"), "suez", "suez").status() == 200
+    expect skua.relieve(tern.mate, "hamburg") == "ok"
+    expect tern.book("cook", skua.master.id, "colombo", "colombo").status() == 200
+
+    report = tern.revise([("suez", 12), ("colombo", 21)])
+    expect report.status() == 200 and skua.outlook() == "not_rested"
+    expect report.int_at("broken.size") == 1 and report.text_at("broken.0.post") == "cook"
+    expect report.text_at("broken.0.broken.reason") == "not_relieved"
+  })
+}
+
+test "two holders can't be booked to relieve each other" {
+  with_server(() => {
+    Rotation { tern, skua, .. } = rotation()
+    expect skua.relieve(tern.master, "colombo") == "ok"
+    expect tern.set_limit(tern.master.id, "2027-06-30").status() == 200
+    _ = tern.enter([at_suez, call("hamburg", may + 15)])
+    expect tern.relieve(skua.master, "hamburg") == "has_next_tour"
+  })
+}
+
+test "a next tour that races a change to the first relief never outlasts what it counts on" {
+  with_server(() => {
+    Rotation { office, tern, skua, gull, .. } = rotation()
+    way = each("cancel", "revision", "another ship")
+    outcome = simulate(
+      only: [],
+      () => tasks.all(
+        () => skua.relieve(tern.master, "colombo"),
+        () => match way {
+          "cancel" => verdict(office.delete("{tern.ship}/posts/master/relief"))
+          "revision" => verdict(tern.revise([("suez", 13)]))
+          else => gull.relieve(tern.master, "hamburg")
+        },
+      ),
+    )
+
+    expect match (way, outcome.0[..]) {
+      ("cancel", "ok") => outcome.1 == "has_next_tour"
+      ("revision", "ok") => outcome.1 == "ok" and skua.outlook() == "not_rested"
+      ("revision", refusal) => refusal == "not_ready" and outcome.1 == "ok"
+      (_, "ok") => outcome.1 == "already_assigned"
+      (_, refusal) => refusal == "already_assigned" and outcome.1 == "ok"
+    }
+  })
+}
+
+test "whatever fails, a revision breaks the whole chain or changes nothing" {
+  set_time_limit(120s)
+  with_server(() => {
+    ships = chain()
+    reply = simulate(() => ships.tern.revise([("suez", 13)]))
+    expect ships.outlook() == "03-13T08:00 not_rested not_relieved"
+      or (ships.outlook() == as_chained and reply.end is not :status(200))
   })
 }
 

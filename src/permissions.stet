@@ -53,11 +53,21 @@ pub fn keeps_bookings(was: Ship, now: Ship) -> Bool {
     } else {
       is_reported = later.broken is some(broken)
         and broken.replacement == booked.replacement
-        and broken.joins == joins
-        and broken.leaves == leaves
+        and is_as_booked(broken.joins, joins, now)
+        and is_as_booked(broken.leaves, leaves, now)
       is_reported or is_sign_off(earlier, later)
     }
   })
+}
+
+// A broken relief shows the call as it was booked. It has the revised times if it outlasted a
+// revision, and was then broken by a chain of next tours that came back to the ship.
+fn is_as_booked(shown: Call?, booked: Call?, ship: Ship) -> Bool {
+  shown == booked
+    or (shown is some(call)
+      and booked is some(was)
+      and call.is_same_as(was)
+      and ship.calls.has(call))
 }
 
 // The captain says where the ship is and who's aboard.

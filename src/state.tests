@@ -1,6 +1,6 @@
 // These tests break each rule in `State.rules` on purpose. The routes never do, so nothing else
 // would notice if a rule were weakened or removed.
-import ./samples { march, moment, ports, sample_post, World }
+import ./samples { call, march, moment, ports, sample_post, World }
 import ./seafarer { Readiness }
 import ./ship { Pair }
 
@@ -40,9 +40,7 @@ fn is_allowed_in(take world: World, user_id: Str, make_edit: fn(edit State, edit
   var after = copy before
   make_edit(edit after, edit world.ship)
   if after.ships.has("tern") { after.ships.put("tern", world.ship) }
-  var tx = saved_state.fake_tx(user_id, now, if user_id == "office" { officer_role } else { 0 })
-  saved_state.run_rules(before, after, edit tx)
-  tx.broken_rule is none
+  passes_rules(user_id, before, after)
 }
 
 fn who_may(make_edit: fn(edit State, edit Ship)) -> List<Text> {
@@ -214,4 +212,66 @@ test "a relief can't be booked against a record that isn't the saved one" {
   claimed = copy world.roster
   world.make_ready("bo", 25)
   expect not is_allowed_in(world, "office", (_, ship) => ship.book(0, "bo", 2, 2, claimed, now))
+}
+
+// The mate is to go on to Skua, to relieve Sam at Colombo. Bo is to relieve Sid there, at Suez.
+fn with_next_tour() -> State {
+  var world = in_rotterdam()
+  for (id, from) in [("mate", 11), ("sam", 1), ("sid", 1)] { world.make_ready(id, from) }
+  var state = State { seafarers: copy world.roster.seafarers }
+  state.ships.put("tern", world.ship)
+  state.ships.put("skua", World(["sam", "sid"].map(id => sample_post(id, 6, 25)), []).ship)
+  state.edit_ship("skua", (ship, roster) => {
+    ship.book(0, "mate", 2, 2, roster, now)
+    ship.book(1, "bo", 1, 1, roster, now)
+  })
+
+  state
+}
+
+fn State.edit_ship(edit self, id: Str, change: fn(edit Ship, Roster)) {
+  var ship = @ships.get(id) else panic("there's such a ship")
+  change(edit ship, @roster(id, ship.people()))
+  @ships.put(id, ship)
+}
+
+fn passes_rules(user_id: Str, before: State, after: State) -> Bool {
+  var tx = saved_state.fake_tx(user_id, now, if user_id == "office" { officer_role } else { 0 })
+  saved_state.run_rules(before, after, edit tx)
+  tx.broken_rule is none
+}
+
+test "a relief can't be lost or delayed under a next tour without breaking it" {
+  (before, user) = (with_next_tour(), each("office", "master"))
+  calls = [call("rotterdam", 2), call(each("suez", "aden"), 20)]
+  var after = copy before
+  after.edit_ship("tern", (ship, roster) => ship.revise(calls, roster, now))
+  expect not passes_rules(user, before, after)
+  after.edit_ship("skua", (ship, roster) => ship.recheck(roster, now))
+  expect passes_rules(user, before, after)
+}
+
+test "a captain who breaks a next tour can do nothing else to its ship" {
+  before = with_next_tour()
+  var after = copy before
+  after.edit_ship("tern", (ship, roster) => ship.revise([ship.calls[0]], roster, now))
+  change = each("arrival", "voyage", "another relief")
+  after.edit_ship("skua", (ship, roster) => {
+    ship.recheck(roster, now)
+    match change {
+      "arrival" => ship.arrive("rotterdam")
+      "voyage" => ship.revise(copy ship.calls[..3], roster, now)
+      else => ship.book(1, "bo", 1, 1, roster, moment(10, 9))
+    }
+  })
+
+  expect passes_rules("office", before, after) and not passes_rules("master", before, after)
+}
+
+test "a captain can't break a next tour whose replacement still goes home on the same day" {
+  before = with_next_tour()
+  var after = copy before, claimed = before.roster("skua", [])
+  claimed.whereabouts["mate"] = :aboard
+  after.edit_ship("skua", (ship, _) => ship.recheck(claimed, now))
+  expect passes_rules("office", before, after) and not passes_rules("master", before, after)
 }
