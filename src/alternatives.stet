@@ -3,12 +3,19 @@
 import time { Date }
 import ./post { Post, Relief }
 import ./relief_rules
+import ./roster { Person, Whereabouts }
 import ./seafarer { Seafarer }
 import ./ship { Ship }
 import ./voyage { visit_of }
 
 // `can_join` has an item for each call. It's the same for every post, so it's only worked out once.
-pub data Candidate { id: Text, seafarer: read Seafarer, can_join: List<Bool>, available: Moment }
+pub data Candidate {
+  id: Text,
+  seafarer: read Seafarer,
+  whereabouts: Whereabouts,
+  can_join: List<Bool>,
+  available: Moment,
+}
 
 // `candidate` is a position in `Search.pool`.
 pub data Option { candidate: Size, joins: Size?, leaves: Size }
@@ -21,15 +28,15 @@ pub type Search {
 }
 
 // `people` has the ship's own people, and everyone who's free to join it.
-pub fn Search.new(ship: Ship, people: [(Text, Seafarer)], now: Moment) -> Search {
-  var pool = people.map(((id, seafarer)) => {
+pub fn Search.new(ship: Ship, people: [Person], now: Moment) -> Search {
+  var pool = people.map((Person { id, seafarer, whereabouts }) => {
     can_join = List.filled_by(ship.calls.size, joins => {
       (call, is_here) = (ship.calls[joins], ship.is_in_port and joins == 0)
       starts = relief_rules.soonest_start(call, seafarer, now)
       relief_rules.joining_obstacle(call, is_here, starts, seafarer) is none
     })
 
-    Candidate { id, seafarer, can_join, available: seafarer.available_from(now) }
+    Candidate { id, seafarer, whereabouts, can_join, available: seafarer.available_from(now) }
   })
 
   // Whoever has been ready longest comes first.
@@ -52,7 +59,7 @@ data Breadth {
 // each. The holder leaves as soon as they can after that. If the replacement is aboard already,
 // it's the last three calls at which the holder can leave.
 pub fn Search.last_workable(self, at: Size, qualified: [Qualified]) -> List<Relief> {
-  post = @ship.posts[at]
+  post = @post_ending_by(at, @ship.posts[at].holder.ends)
   options = if post.successor is not none {
     @ways_to_leave(at, post).last_items(3).reversed()
   } else {
@@ -69,8 +76,7 @@ pub fn Search.last_workable(self, at: Size, qualified: [Qualified]) -> List<Reli
 // The relief that would send the holder home on the earliest day, if their contract were extended
 // for it. Among equals, it leaves at the earliest call, and then joins at the latest.
 pub fn Search.soonest_if_extended(self, at: Size, qualified: [Qualified]) -> Relief? {
-  var post = copy @ship.posts[at]
-  post.holder.ends = last_date
+  var post = @post_ending_by(at, last_date)
   breadth = Breadth { joining_calls: @ship.calls.size, candidates: 1, leaving_visits: 1 }
   options = if post.successor is not none {
     @ways_to_leave(at, post)
@@ -87,6 +93,19 @@ pub fn Search.soonest_if_extended(self, at: Size, qualified: [Qualified]) -> Rel
   // Someone who has been ready longer may start later, and still hand over by the same day.
   post.holder.ends = @leaving_date(at, soonest)
   @relief(at, @ways_to_join_at(post, qualified, joins, [soonest.leaves], breadth)[0])
+}
+
+// The post as if its holder's limit were that day, or the last that leaves them rested for their
+// next tour, if that's sooner.
+fn Search.post_ending_by(self, at: Size, limit: Date) -> Post {
+  var post = copy @ship.posts[at]
+  post.holder.ends = limit
+  holder = @pool[@position(post.holder.seafarer)]
+  if holder.whereabouts is :booked_elsewhere(next_starts) {
+    post.holder.ends = min(limit, time.date(next_starts - 24h * (holder.seafarer.rest_days + 1)))
+  }
+
+  post
 }
 
 fn Search.leaving_date(self, at: Size, option: Option) -> Date {

@@ -1437,6 +1437,44 @@ test "a holder whose own relief is booked can be booked for one next tour, after
   })
 }
 
+fn Fleet.offers(self) -> List<Text> {
+  reply = @office.get("{@ship}/posts/master/alternatives")
+  List.filled_by(reply.int_at("alternatives.size"), at => relief_at(reply, "alternatives.{at}"))
+}
+
+test "alternatives, extensions and plans consider a next tour" {
+  with_server(() => {
+    Rotation { office, skua, .. } = rotation()
+    expect skua.offers() == ["max singapore singapore", "max colombo colombo"]
+    expect skua.set_limit(skua.master.id, "2027-04-09").status() == 200
+    expect relief_at(office.get("{skua.ship}/report"), "unbooked.0.if_extended")
+      == "max colombo colombo"
+    expect skua.set_limit(skua.master.id, "2027-04-30").status() == 200
+    expect relief_at(office.post("{skua.ship}/plan?due_by=2027-04-30", ""), "booked.0.relief")
+      == "max singapore singapore"
+  })
+}
+
+test "a plan that races the loss of its replacement's own relief is refused as outdated" {
+  with_server(() => {
+    Rotation { office, tern, skua, ann, .. } = rotation()
+
+    // Otherwise the plan could book Ann, once her relief is canceled.
+    expect office.patch("/seafarers/{ann.id}", `{"ports":["suez"]}`).status() == 200
+    outcome = simulate(
+      only: [],
+      () => tasks.all(
+        () => office.post("{skua.ship}/plan?due_by=2027-04-30", ""),
+        () => verdict(office.delete("{tern.ship}/posts/master/relief")),
+      ),
+    )
+
+    is_booked = office.get(skua.ship).json_at("posts.0.relief") != "null"
+    expect outcome.1 == if is_booked { "has_next_tour" } else { "ok" }
+    expect verdict(outcome.0) == "ok" or (verdict(outcome.0) == "plan_outdated" and not is_booked)
+  })
+}
+
 test "a revision moves a next tour or breaks the chain, and only reports on its own ship" {
   with_server(() => {
     ships = chain()
@@ -1474,6 +1512,7 @@ test "an officer can't undo a rotation by accident, but can from its far end" {
     expect tern.relieve(ann, "rotterdam") == "has_next_tour"
     expect skua.relieve(tern.master, "singapore") == "has_next_tour"
     expect ships.outlook() == as_chained
+    expect tern.offers() == ["ann suez suez"]
 
     expect office.delete("{gull.ship}/posts/master/relief").status() == 200
     expect skua.relieve(tern.master, "singapore") == "ok" and tern.relieve(ann, "rotterdam") == "ok"

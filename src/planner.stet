@@ -7,8 +7,7 @@ import time { Date }
 import ./alternatives { Option, Search }
 import ./post { Relief }
 import ./refusal { Refusal }
-import ./roster { Roster }
-import ./seafarer { Seafarer }
+import ./roster { Person, Roster }
 import ./ship { Ship }
 
 // `at` is the position of a post.
@@ -42,7 +41,7 @@ pub fn Plan.book(self, edit ship: Ship, roster: Roster, now: Moment) {
 
 pub fn plan(
   ship: Ship,
-  people: [(Text, Seafarer)],
+  people: [Person],
   due_by: Date,
   now: Moment,
   steps: Int = usual_steps,

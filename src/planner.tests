@@ -1,6 +1,6 @@
 import ./names { Code }
 import ./samples { able_seafarer, call, march, moment, ports, sample_post, World }
-import ./seafarer { Readiness }
+import ./seafarer { Readiness, Seafarer }
 import ./ship { Pair }
 import ./voyage { Call }
 

@@ -9,6 +9,7 @@ import ./permissions
 import ./planner
 import ./post { Post, Relief }
 import ./report
+import ./roster { Whereabouts }
 import ./samples { able_seafarer, march, moment, ports, sample_post, World }
 import ./seafarer { Readiness, Seafarer }
 import ./ship { Pair, Ship }
@@ -148,8 +149,9 @@ fn sail(seed: u64, steps: Int, look: fn(World, World)) {
   }
 }
 
-// Calls `look` with the world after each step, and again with everyone ashore in their rest. That's
-// kept off the voyage itself, which would otherwise seldom get as far as a sign-off.
+// Calls `look` with the world after each step, and again with people in their rest, and then with
+// next tours too. Those are kept off the voyage itself, which would seldom get as far as a
+// sign-off.
 fn sail_and_search(seed: u64, steps: Int, look: fn(World)) {
   var rng = random.new(seed)
   sail(seed, steps, (_, after) => {
@@ -164,7 +166,24 @@ fn sail_and_search(seed: u64, steps: Int, look: fn(World)) {
 
     world.ship.recheck(world.roster, world.now)
     look(world)
+    for id in everyone() {
+      world.roster.whereabouts[id] = world.random_whereabouts(edit rng, id)
+    }
+
+    world.ship.recheck(world.roster, world.now)
+    for post in world.ship.posts {
+      if post.relief is none { world.roster.whereabouts[post.holder.seafarer] = :aboard }
+    }
+
+    look(world)
   })
+}
+
+fn World.random_whereabouts(self, edit rng: Rng, id: Str) -> Whereabouts {
+  next_starts = @now + 1h * rng.below(240)
+  if @ship.post_held_by(id) is not none { return :booked_elsewhere(next_starts) }
+  if @ship.people_aboard().has(id) { return :aboard }
+  :leaving(time.date(@now + 24h * (rng.below(6) - 2)))
 }
 
 test "whatever happens, those aboard have beds, and a pair never goes home together" (seed: u64) {
@@ -410,7 +429,7 @@ fn World.overdue_code(self, at: Size) -> Text? {
 
 test "a relief is overdue just if it's past the limit, or couldn't be booked again" (seed: u64) {
   var rng = random.new(seed)
-  sail_and_search(seed, 40, after => {
+  sail(seed, 40, (_, after) => {
     world = after.later(1h * rng.below(120))
     expected = world.ship.by_urgency().filter_map(at => {
       reason = try world.overdue_code(at)

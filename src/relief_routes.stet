@@ -27,7 +27,7 @@ fn plan(officer: Staff<Text>, request: Request, id: Str, due: Due) -> Response {
   found = database.read(request, state => {
     ship = access.ship(state, caller, id)
     due_by = due.due_by else ship.horizon(asked_at)
-    planner.plan(ship, state.people_for(ship), due_by, asked_at)
+    planner.plan(ship, state.people_for(id, ship, asked_at), due_by, asked_at)
   })
 
   database.write(request, officer, (state, tx) => {

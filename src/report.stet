@@ -41,7 +41,7 @@ pub fn of_ship(state: State, id: Str, ship: Ship, due: Due, now: Moment) -> Repo
   }
 
   wanting = ship.wanting_relief(due.due_by else ship.horizon(now))
-  people = if wanting.is_empty() { List() } else { state.people_for(ship) }
+  people = if wanting.is_empty() { List() } else { state.people_for(id, ship, now) }
   search = Search(ship, people, now)
   reports = wanting.map(at => post_report(state, search, at))
   Report {
@@ -71,8 +71,8 @@ fn uncertified(state: State, ship: Ship) -> List<Text> {
     .map(post => Text(post.code))
 }
 
-pub fn of_post(state: State, ship: Ship, at: Size, now: Moment) -> PostReport {
-  people = state.people_for(ship)
+pub fn of_post(state: State, id: Str, ship: Ship, at: Size, now: Moment) -> PostReport {
+  people = state.people_for(id, ship, now)
   post_report(state, Search(ship, people, now), at)
 }
 

@@ -43,3 +43,6 @@ pub fn Whereabouts.as_candidate(
 
   seafarer
 }
+
+// Someone whom a search looks at, with their record as a new booking would see it.
+pub data Person { id: Text, seafarer: Seafarer, whereabouts: Whereabouts }

@@ -3,7 +3,7 @@ import time { Date }
 import server/store
 import ./names { Code }
 import ./post { Contract, Post }
-import ./roster { Roster }
+import ./roster { Person, Roster }
 import ./seafarer { Ports, Readiness, Seafarer, Seafarers }
 import ./ship { Pair, Ship }
 import ./voyage { Call }
@@ -69,4 +69,10 @@ pub fn World.make_ready(edit self, id: Str, from: Int) {
   })
 }
 
-pub fn World.people(self) -> List<(Text, Seafarer)> { @roster.seafarers.all().to_list() }
+pub fn World.people(self) -> List<Person> {
+  @roster.seafarers.all().to_list().map(((id, record)) => {
+    whereabouts = @roster.locate(id)
+    seafarer = whereabouts.as_candidate(record, @ship.people_joining().has(id), @now)
+    Person { id, seafarer, whereabouts }
+  })
+}

@@ -3,7 +3,7 @@ import time
 import server/saved_state { Tx }
 import server/store
 import ./permissions
-import ./roster { Roster, Whereabouts }
+import ./roster { Person, Roster, Whereabouts }
 import ./seafarer { Seafarer, Seafarers }
 import ./ship { Ship }
 
@@ -84,16 +84,17 @@ pub fn State.roster(self, ship_id: Str, people: [Text]) -> Roster {
   Roster { seafarers: copy @seafarers, whereabouts }
 }
 
-// The ship's own people, and everyone who has given their readiness and is on no ship.
-pub fn State.people_for(self, ship: Ship) -> List<(Text, Seafarer)> {
+// The ship's own people, and everyone who has given their readiness and may be booked for it.
+pub fn State.people_for(self, ship_id: Str, ship: Ship, now: Moment) -> List<Person> {
   own = Set.of(ship.people())
-  var found = List<(Text, Seafarer)>()
+  var found = List<Person>()
   for row in @seafarers.all() {
     id = row.key()
-    is_free = row.read(seafarer => seafarer.readiness is not none)
-      and @ship_aboard(id) is none
-      and @ship_to_join(id) is none
-    if is_free or own.has(id) { found.push((id, row.value())) }
+    if not own.has(id) and row.read(seafarer => seafarer.readiness is none) { continue }
+    whereabouts = @whereabouts(id, ship_id)
+    if not own.has(id) and not whereabouts.is_bookable() { continue }
+    seafarer = whereabouts.as_candidate(row.value(), has_next_tour: own.has(id), now)
+    found.push(Person { id, seafarer, whereabouts })
   }
 
   found

@@ -43,7 +43,7 @@ fn show_alternatives(caller: SignedIn<Text>, request: Request, id: Str, post: St
   database.read(request, state => {
     ship = access.ship(state, caller, id)
     at = ship.post_position(post) catch refusal { fail refusal.error() }
-    report.of_post(state, ship, at, now)
+    report.of_post(state, id, ship, at, now)
   })
 }
 
