@@ -9,9 +9,9 @@ import server/password_reset
 import server/verbs { Verbs }
 import ./access
 import ./names { Name }
-import ./next_tours
 import ./paging { PageWanted }
 import ./seafarer { Certificates, Ports, Readiness, RestDays, Seafarer, TourDays }
+import ./ship_changes
 import ./ship_view { PostView }
 import ./state { database, State }
 
@@ -194,14 +194,6 @@ fn set_readiness(
 }
 
 fn save(edit state: State, id: Str, seafarer: Seafarer, now: Moment) -> Response {
-  state.seafarers.put(id, seafarer)
-  if (state.ship_aboard(id) else state.ship_to_join(id)) is some(ship_id) {
-    was = state.ships.get(ship_id) else panic("the index only has ships that exist")
-    var rechecked = copy was
-    rechecked.recheck(state.roster(ship_id, was.people()), now)
-    state.ships.put(ship_id, rechecked)
-    next_tours.follow(edit state, was, now, new_record: id)
-  }
-
+  ship_changes.put_record(edit state, id, seafarer, now)
   http.json_of(200, view(id, seafarer))
 }

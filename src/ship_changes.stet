@@ -6,6 +6,7 @@ import ./access
 import ./next_tours
 import ./refusal { Refusal }
 import ./roster { Roster }
+import ./seafarer { Seafarer }
 import ./ship { Ship }
 import ./ship_view
 import ./state { database, State }
@@ -60,6 +61,19 @@ pub fn apply(
   // A chain of next tours can come back to this ship, so it's read again.
   next_tours.follow(edit state, was, tx.now)
   state.ships.get(id) else panic("the ship was just saved")
+}
+
+// Saves a seafarer's new record, and breaks the reliefs that no longer work. Their own ship comes
+// before any next tour.
+pub fn put_record(edit state: State, id: Str, seafarer: Seafarer, now: Moment) {
+  state.seafarers.put(id, seafarer)
+  if (state.ship_aboard(id) else state.ship_to_join(id)) is some(ship_id) {
+    was = state.ships.get(ship_id) else panic("the index only has ships that exist")
+    var rechecked = copy was
+    rechecked.recheck(state.roster(ship_id, was.people()), now)
+    state.ships.put(ship_id, rechecked)
+    next_tours.follow(edit state, was, now, new_record: id)
+  }
 }
 
 // Only a sign-off starts a rest. Someone who has a next tour still needs their readiness for it.
