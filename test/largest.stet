@@ -113,21 +113,22 @@ fn ship_json(holders: [Text], contracts_end: time.Date) -> Text {
     """
 }
 
-// A call a day. Another `prefix` makes them all new calls. A visit has `terminals` of them.
+// Another `prefix` makes them all new calls. A visit has `terminals` of them.
 fn voyage_json(
   prefix: Str,
   port_prefix: Str,
   begins: Moment,
   count: Size,
   terminals: Int = 1,
+  days_apart: Int = 1,
 ) -> Text {
   calls = List.filled_by(
     count,
     i => json.object()
       .put("id", "{prefix}{i}")
       .put("port", "{port_prefix}{i / terminals}")
-      .put("arrives", begins + 24h * i)
-      .put("departs", begins + 24h * i + 12h)
+      .put("arrives", begins + 24h * days_apart * i)
+      .put("departs", begins + 24h * days_apart * i + 12h)
       .finish(),
   )
   "\{\"calls\": [{calls.join(",")}]}"
@@ -154,6 +155,39 @@ fn try_late_ship(api: web.Client, ship: Str, holders: [Text], ashore: [Text], be
   report =
     timed("report, when every relief is overdue", () => send(api, "GET", "/ships/{ship}/report"))
   for list in ["overdue", "uncertified"] { expect_size(report, list, 100) }
+}
+
+// Puts these people on ships of the largest size, and books each to relieve the next, a day later
+// and on the next ship. `first` is ashore, and relieves the first of them. Then it breaks them all.
+fn try_longest_chain(api: web.Client, first: Str, people: [Text], begins: Moment) {
+  count = people.size / 100
+  ships = List.filled_by(count, number => {
+    holders = List.filled_by(100, post => people[post * count + number])
+    body = ship_json(holders, time.date(begins + 24h * (people.size + 1)))
+    id = Text(send(api, "POST", "/ships", body).at("id").text())
+    calls = voyage_json("e", "port", begins + 24h * number, 100, days_apart: count)
+    _ = send(api, "PUT", "/ships/{id}/voyage", calls)
+    id
+  })
+
+  for link in 0..people.size {
+    (id, at) = (if link == 0 { first } else { people[link - 1] }, link / count)
+    set_readiness(api, [id], json.object().put("from", time.date(begins + 24h * link)).finish())
+    body = json.object().put("replacement", id).put("joins", "e{at}").put("leaves", "e{at}")
+    _ = send(api, "PUT", "/ships/{ships[link % count]}/posts/post{at}/relief", body.finish())
+  }
+
+  _ = timed(
+    "change the beds, under 100 next tours",
+    () => send(api, "PUT", "/ships/{ships[0]}/beds", `{"beds":102}`),
+  )
+  _ = timed("break the whole chain", () => send(api, "DELETE", "/seafarers/{first}/readiness"))
+  for ship in timed("list the ships", () => send(api, "GET", "/ships?limit=200"))
+      .at("ships")
+      .items() {
+    is_all_broken = ship.at("broken").items().count() == 100
+    if ships.has(ship.at("id").text()) and not is_all_broken { panic("a next tour still stands") }
+  }
 }
 
 fn main() {
@@ -202,6 +236,8 @@ fn main() {
   expect_size(timed("report", () => send(api, "GET", "/ships/{ship}/report")), "broken", 50)
 
   try_late_ship(api, ship, ids[..100], ids[100..], begins)
+  _ = send(api, "DELETE", "/ships/{ship}/posts/post0/relief")
+  try_longest_chain(api, ids[100], ids[200..], begins)
 
   _ = exec.stop(server, :kill, 0s)
   server = start(added: "second", removed: "office")
