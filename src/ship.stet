@@ -13,7 +13,7 @@ import ./revision_rules {
   Booking, booking_in, booking_of, carries_reliefs_over, is_more_urgent, is_settled,
   with_reliefs_before, carried_over,
 }
-import ./roster { Roster }
+import ./roster { Roster, Whereabouts }
 import ./rotation_rules { booked_record, can_come, candidate_record, spares_next_tour }
 import ./seafarer { Seafarer }
 import ./ship_rules {
@@ -210,6 +210,12 @@ pub fn Ship.post_to_join(self, id: Str) -> Size? {
 pub fn Ship.holder_leaves_on(self, at: Size) -> Date? {
   relief = try @posts[at].relief
   relief_rules.leaving_date(@posts[at], relief.starts, @calls[relief.leaves])
+}
+
+// Where someone who's aboard is, as the ship of their next tour would see it.
+pub fn Ship.way_home(self, id: Str) -> Whereabouts {
+  at = @post_held_by(id) else return :aboard
+  :leaving(@holder_leaves_on(at) else return :aboard)
 }
 
 pub fn Ship.free_beds(self, call: Int) -> Int {

@@ -70,9 +70,7 @@ pub fn State.whereabouts(self, id: Str, ship_id: Str) -> Whereabouts {
   }
 
   for row in @ships.all_with_key(it => it.aboard, id) {
-    if row.key() == ship_id { return :aboard }
-    leaves_on = row.read(ship => ship.holder_leaves_on(try ship.post_held_by(id)))
-    return :leaving(leaves_on else return :aboard)
+    return if row.key() == ship_id { :aboard } else { row.read(ship => ship.way_home(id)) }
   }
 
   :ashore
