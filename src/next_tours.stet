@@ -15,18 +15,32 @@ fn leaver(ship: Ship, at: Size) -> Leaver? {
 // relieve, and so on. `was` is the ship before its own change, which `state` has already.
 // `new_record` is someone whose record has changed, so that their next tour is judged in any case.
 pub fn follow(edit state: State, was: Ship, now: Moment, new_record: Str? = none) {
+  // **Nothing is dropped, and nothing else is touched,** on any ship.
+  claim identical(state.seafarers, old state.seafarers)
+  claim every id: Text {
+    if (old state.ships).row(id) is some(earlier) {
+      state.ships.row(id) is some(later) and later.is_only_rechecked(earlier)
+    } else {
+      state.ships.row(id) is none
+    }
+  }
+
   for id, ship in judge_again(state, was, now, new_record) { state.ships.put(id, ship) }
 }
 
 // Returns the ships that the change reaches, by their ids. Saving one at every link of a long chain
 // would take more time than a change is given.
 fn judge_again(state: State, was: Ship, now: Moment, new_record: Str?) -> Map<Text, Ship> {
+  claim are_only_rechecked(result, state)
+
   var waiting = was.by_urgency().filter_map(at => leaver(was, at))
   var reached = Map<Text, Ship>(), roster = Roster { seafarers: copy state.seafarers }
 
   // Everyone goes home before whoever they relieve. So in this order, each tour is judged once,
   // after all that it depends on, even if a chain comes back to the same ship.
   while waiting.find_min_by(each => each.leaves_on) is some(first) {
+    invariant are_only_rechecked(reached, state)
+
     Leaver { id, leaves_on } = waiting.swap_remove(first)
     ship_id = state.ship_to_join(id) else continue
     if not roster.whereabouts.has(id) { roster.whereabouts[id] = state.whereabouts(id, ship_id) }
@@ -44,4 +58,10 @@ fn judge_again(state: State, was: Ship, now: Moment, new_record: Str?) -> Map<Te
   }
 
   reached
+}
+
+spec fn are_only_rechecked(ships: Map<Text, Ship>, state: State) -> Bool {
+  every id, ship in ships {
+    state.ships.row(id) is some(was) and ship.is_only_rechecked(was)
+  }
 }

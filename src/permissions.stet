@@ -83,7 +83,7 @@ pub fn may_recheck(user_id: Str, was: Ship, now: Ship, has_new_way_home: fn(Str)
   })
 }
 
-fn only_reliefs_differ(was: Ship, now: Ship) -> Bool {
+pub fn only_reliefs_differ(was: Ship, now: Ship) -> Bool {
   (was.calls == now.calls and was.is_in_port == now.is_in_port and was.last_call == now.last_call)
     and all_posts(was, now, (earlier, later) => {
       Post { ..earlier, relief: later.relief, broken: later.broken } == later

@@ -26,6 +26,19 @@ pub spec fn carries_reliefs_over(
   }
 }
 
+// The post is as it was, or its relief, which hasn't begun, has only moved its start or broken.
+pub spec fn is_rechecked(was: Post, post: Post, calls: [Call]) -> Bool {
+  if was.relief == post.relief and was.broken == post.broken { return true }
+  booked = was.relief else return false
+  was.successor is none
+    and if post.relief is some(relief) {
+      relief == Relief { ..booked, starts: relief.starts }
+    } else {
+      post.broken is some(broken)
+        and booking_of(booked, calls, is_revision: false) == booking_in(broken, booked.starts)
+    }
+}
+
 // What was arranged for a relief, apart from any one voyage. `starts` is none in a revision, which
 // sets the times afresh.
 pub data Booking { replacement: Text, joins: Call?, leaves: Call, starts: Moment? }
@@ -57,8 +70,7 @@ pub spec fn is_settled(ship: Ship, at: Int, booking: Booking, roster: Roster, no
   }
 }
 
-// The booking as a relief in the ship's present voyage. It keeps a start that has passed if it
-// would still work starting then.
+// The booking as a relief in the ship's present voyage.
 pub spec fn carried_over(
   ship: Ship,
   at: Int,
@@ -67,12 +79,24 @@ pub spec fn carried_over(
   now: Moment,
 ) -> Relief? {
   soonest = try at_same_calls(ship, try ship.posts.get(at), booking, roster, now)
-  starts = booking.starts else return soonest
+  with_late_start(ship, at, soonest, booking.starts, roster, now)
+}
+
+// A relief keeps a start that has passed, if it would still work starting then.
+pub spec fn with_late_start(
+  ship: Ship,
+  at: Int,
+  soonest: Relief,
+  booked_start: Moment?,
+  roster: Roster,
+  now: Moment,
+) -> Relief {
+  starts = booked_start else return soonest
   as_booked = Relief { ..soonest, starts }
   if starts < now and ship.can_make(at, as_booked, roster) { as_booked } else { soonest }
 }
 
-// The same, with a handover that starts as soon as it can.
+// The booking, with a handover that starts as soon as it can.
 spec fn at_same_calls(
   ship: Ship,
   post: Post,

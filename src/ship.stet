@@ -10,8 +10,8 @@ import ./post { BrokenRelief, Contract, Post, Relief, Successor }
 import ./refusal { Refusal }
 import ./relief_rules { is_timely, is_workable }
 import ./revision_rules {
-  Booking, booking_in, booking_of, carries_reliefs_over, is_more_urgent, is_settled,
-  with_reliefs_before, carried_over,
+  Booking, booking_in, booking_of, carries_reliefs_over, is_more_urgent, is_rechecked, is_settled,
+  with_late_start, with_reliefs_before, carried_over,
 }
 import ./roster { Roster, Whereabouts }
 import ./rotation_rules { booked_record, can_come, candidate_record, spares_next_tour }
@@ -421,30 +421,48 @@ fn Ship.booking_obstacle(
   if holder.has_rest_between(leaves_on, time.date(next_starts)) { none } else { :has_next_tour }
 }
 
-// Books a relief that was booked before, to start as soon as it now can.
+// Books a relief that was booked before. If `booked_start` has passed, it tries that before it goes
+// by the clock.
 fn Ship.book_again(
   edit self,
   at: Size,
   id: Str,
   joins: Size?,
   leaves: Size,
+  booked_start: Moment?,
   roster: Roster,
   now: Moment,
 ) {
   require at < @posts.size and (joins else 0) < @calls.size
+  claim if fails { identical(self, old self) }
+  claim if booked_record(id, roster) is some(person) {
+    soonest = relief_rules.soonest((old @posts)[at], @calls, id, person, joins, leaves, now)
+    asked = with_late_start(old self, at, soonest, booked_start, roster, now)
+    succeeds == ((old self).can_make(at, asked, roster) and (old self).has_room_for(at, asked))
+      and if succeeds { @has_just_booked(old self, at, asked) }
+  } else {
+    fails
+  }
+
+  if booked_start is some(starts) and starts < now {
+    as_booked = Relief { replacement: id, joins, leaves, starts }
+    if (@obstacle(at, as_booked, roster) else @clash(at, as_booked)) is none {
+      return @reserve(at, as_booked)
+    }
+  }
 
   record = roster.seafarers.get(id) else fail Refusal.no_such_seafarer
   replacement = roster.locate(id).as_booked(record)
   relief = relief_rules.soonest(@posts[at], @calls, id, replacement, joins, leaves, now)
-  @book_exactly(at, relief, roster)
-}
-
-// Books this very relief again, even if its start has passed.
-fn Ship.book_exactly(edit self, at: Size, relief: Relief, roster: Roster) {
-  require at < @posts.size
-
   if @obstacle(at, relief, roster) is some(reason) { fail reason }
   @reserve(at, relief)
+}
+
+// The post at that position has this relief, and nothing else has changed.
+spec fn Ship.has_just_booked(self, was: Ship, at: Int, relief: Relief) -> Bool {
+  post = was.posts.get(at) else return false
+  identical(self, Ship { ..was, posts: @posts })
+    and identical(@posts, was.posts.with_item_at(at, Post { ..post, relief, broken: none }))
 }
 
 // Gives a timely relief its room on the ship, or fails with why there's none.
@@ -592,16 +610,15 @@ fn Ship.restore(edit self, at: Size, booked_start: Moment?, roster: Roster, now:
   }
 
   spec before = self
-  spec asked = carried_over(self, at, booking_in(broken, booked_start), roster, now)
-  if booked_start is some(starts) and starts < now {
-    as_booked = Relief { replacement: broken.replacement, joins, leaves, starts }
-    @book_exactly(at, as_booked, roster) catch _ {}
+  spec booking = booking_in(broken, booked_start)
+  spec asked = carried_over(self, at, booking, roster, now)
+  @book_again(at, broken.replacement, joins, leaves, booked_start, roster, now) catch reason {
+    @posts[at].broken = BrokenRelief { ..broken, reason }
   }
 
-  if @posts[at].relief is none {
-    @book_again(at, broken.replacement, joins, leaves, roster, now) catch reason {
-      @posts[at].broken = BrokenRelief { ..broken, reason }
-    }
+  prove carried_over(self, at, booking, roster, now) == asked
+  prove if asked is some(relief) {
+    @can_make(at, relief, roster) == before.can_make(at, relief, roster)
   }
 
   prove if asked is some(relief) {
@@ -691,12 +708,33 @@ pub fn Ship.recheck(edit self, roster: Roster, now: Moment) {
 // The same for one relief whose replacement has yet to join. It takes no room from the others.
 pub fn Ship.recheck_post(edit self, at: Size, roster: Roster, now: Moment) {
   require at < @posts.size and @posts[at].successor is none
+  claim @is_only_rechecked(old self)
+  claim every other in 0..@posts.size {
+    other == at or identical(@posts[other], (old @posts)[other])
+  }
 
-  was = @posts[at].relief else return
-  if was.starts < now and @obstacle(at, was, roster) is none { return }
-  @book_again(at, was.replacement, was.joins, was.leaves, roster, now) catch reason {
+  // It stands exactly if it still works: as it was booked if that start has passed, or else
+  // starting as soon as it can.
+  claim if (old @posts[at]).relief is some(was)
+      and was.joins is some(joining)
+      and booked_record(was.replacement, roster) is some(person) {
+    soonest = Relief { ..was, starts: relief_rules.first_chance(@calls[joining], person, now) }
+    kept = if was.starts < now and @can_make(at, was, roster) { was } else { soonest }
+    @posts[at].relief == if @can_make(at, kept, roster) { some(kept) } else { none }
+  }
+
+  Relief { replacement, joins, leaves, starts } = @posts[at].relief else return
+  @book_again(at, replacement, joins, leaves, starts, roster, now) catch reason {
     @posts[at] = @posts[at].released(@calls, reason)
   }
+}
+
+// The only changes are to reliefs whose replacement has yet to join. Each has another start, or is
+// on record as broken, just as it was booked.
+pub spec fn Ship.is_only_rechecked(self, was: Ship) -> Bool {
+  identical(self, Ship { ..was, posts: @posts })
+    and differ_only_in_reliefs(was.posts, @posts)
+    and every at in 0..@posts.size { is_rechecked(was.posts[at], @posts[at], @calls) }
 }
 
 // Replaces all of the calls that the ship has yet to leave.
@@ -867,6 +905,11 @@ pub fn Ship.sign_on(edit self, at: Size, roster: Roster, now: Moment) {
       and roster.locate(successor.contract.seafarer) is :ashore
       and roster.seafarers.row(successor.contract.seafarer) is some(joiner)
       and relief_rules.has_rested(joiner, time.date(now).day_number())
+  }
+
+  claim if succeeds { permissions.keeps_bookings(old self, self) }
+  claim if succeeds {
+    permissions.keeps_contracts(old self, self, roster.seafarers, now)
   }
 
   // It's accepted if they're ashore, and the relief would still work with the handover starting

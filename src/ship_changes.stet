@@ -4,10 +4,11 @@ import server/http { Request, Response, SignedIn, Staff }
 import server/saved_state { Tx }
 import ./access
 import ./next_tours
+import ./permissions
 import ./refusal { Refusal }
 import ./roster { Roster }
 import ./seafarer { Seafarer }
-import ./ship { Ship }
+import ./ship { recheck_keeps_bookings, Ship }
 import ./ship_view
 import ./state { database, State }
 
@@ -50,17 +51,45 @@ pub fn apply(
   var ship = copy was
   roster = state.roster(id, was.people() + newcomers)
   change(edit ship, roster, tx.now) catch refusal { fail refusal.error() }
-  state.ships.put(id, ship)
+  put_ship(edit state, id, was, ship, tx.now)
+}
 
-  is_aboard = Set.of(ship.people_aboard())
-  for person in was.people_aboard() {
-    if is_aboard.has(person) { continue }
-    send_home(edit state, person, tx.now, is_sign_off: was.post_held_by(person) is not none)
+// Saves a ship that has changed, with all that follows from that, and returns it as it ends up.
+fn put_ship(edit state: State, id: Str, was: Ship, ship: Ship, now: Moment) -> Ship {
+  claim keeps_all_papers(old state, state)
+  claim state.ships.row(id) is some(saved) and identical(saved, result)
+  claim result.is_only_rechecked(ship)
+  claim if permissions.keeps_bookings(was, ship) { permissions.keeps_bookings(was, result) }
+  claim every other: Text {
+    other == id
+      or if (old state.ships).row(other) is some(earlier) {
+        state.ships.row(other) is some(later)
+          and later.is_only_rechecked(earlier)
+          and permissions.keeps_bookings(earlier, later)
+          and permissions.only_reliefs_differ(earlier, later)
+      } else {
+        state.ships.row(other) is none
+      }
   }
 
+  state.ships.put(id, ship)
+  send_leavers_home(edit state, was, ship, now)
+
   // A chain of next tours can come back to this ship, so it's read again.
-  next_tours.follow(edit state, was, tx.now)
-  state.ships.get(id) else panic("the ship was just saved")
+  next_tours.follow(edit state, was, now)
+  settled = state.ships.get(id) else panic("the ship was just saved")
+  proof recheck_keeps_bookings(was, ship, settled)
+  settled
+}
+
+spec fn keeps_all_papers(before: State, after: State) -> Bool {
+  every id: Text {
+    if before.seafarers.row(id) is some(earlier) {
+      after.seafarers.row(id) is some(later) and permissions.keeps_papers(earlier, later)
+    } else {
+      after.seafarers.row(id) is none
+    }
+  }
 }
 
 // Saves a seafarer's new record, and breaks the reliefs that no longer work. Their own ship comes
@@ -73,6 +102,17 @@ pub fn put_record(edit state: State, id: Str, seafarer: Seafarer, now: Moment) {
     rechecked.recheck(state.roster(ship_id, was.people()), now)
     state.ships.put(ship_id, rechecked)
     next_tours.follow(edit state, was, now, new_record: id)
+  }
+}
+
+fn send_leavers_home(edit state: State, was: Ship, ship: Ship, now: Moment) {
+  claim identical(state.ships, old state.ships)
+  claim keeps_all_papers(old state, state)
+
+  is_aboard = Set.of(ship.people_aboard())
+  for person in was.people_aboard() {
+    if is_aboard.has(person) { continue }
+    send_home(edit state, person, now, is_sign_off: was.post_held_by(person) is not none)
   }
 }
 

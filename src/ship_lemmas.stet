@@ -45,6 +45,26 @@ pub proof fn nothing_breaks_if_all_fit(
   }
 }
 
+// **Nobody is needed in two places.** A ship that can make all of its reliefs only counts on those
+// who are ashore, or are booked to go home in time for their whole rest.
+pub proof fn next_tours_wait_for_rest(ship: Ship, roster: Roster) {
+  require ship.can_make_all(roster)
+  claim every post in ship.posts {
+    if post.relief is some(relief) and post.successor is none {
+      roster.locate(relief.replacement) is :ashore
+        or (roster.locate(relief.replacement) is :leaving(day)
+          and roster.seafarers.row(relief.replacement) is some(person)
+          and day.day_number() + person.rest_days < time.date(relief.starts).day_number())
+    }
+  }
+}
+
+// A change that books, moves and cancels nothing still doesn't if a chain of next tours comes back.
+pub proof fn recheck_keeps_bookings(was: Ship, changed: Ship, rechecked: Ship) {
+  require rechecked.is_only_rechecked(changed)
+  claim if permissions.keeps_bookings(was, changed) { permissions.keeps_bookings(was, rechecked) }
+}
+
 // A relief that has room beside all of the others has room beside just the more urgent ones.
 proof fn has_room_among_fewer(ship: Ship, ideal: Ship, at: Int, relief: Relief) {
   require identical(ideal, Ship { ..ship, posts: ideal.posts })

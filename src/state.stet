@@ -78,6 +78,8 @@ pub fn State.whereabouts(self, id: Str, ship_id: Str) -> Whereabouts {
 
 // The roster for judging what these people do on the ship with that id.
 pub fn State.roster(self, ship_id: Str, people: [Text]) -> Roster {
+  claim identical(result.seafarers, @seafarers)
+
   whereabouts = Map.of(people, id => (copy id, @whereabouts(id, ship_id)))
   Roster { seafarers: copy @seafarers, whereabouts }
 }
