@@ -35,13 +35,7 @@ pub ShipIndexes is store.Indexes<Text, Ship> {
 fn add_all_unique(edit index: store.Index<Text>, ids: [Text]) {
   claim every id: Text { index.has(id) == ((old index).has(id) or ids.has(id)) }
 
-  for done, id in ids {
-    invariant every other: Text {
-      index.has(other) == ((old index).has(other) or ids[..done].has(other))
-    }
-
-    index.add_unique(id)
-  }
+  for id in ids { index.add_unique(id) }
 }
 
 pub type State {
