@@ -8,6 +8,27 @@ each other are in one visit if they have the same port, and the second arrives l
 after the first departs. A visit is a whole run of such calls, whether or not they allow crew
 changes. Beds, handovers, signing on and signing off go by the call.
 
+## Rest and next tours
+A seafarer's `rest_days` whole days lie between a sign-off and their next sign-on. With 30, someone
+who signs off on 10 March can start a handover from 00:00 on 10 April. A relief whose joining call
+departs before then gets `not_rested`, and so does an early sign-on. A call-off or a ship's removal
+starts no rest, and entering a ship ignores it.
+
+A holder whose own relief is booked can be booked for one *next tour*, on another ship. It's an
+ordinary relief there, and alternatives, `if_extended` and plans consider them like anyone else.
+- Their rest counts from their `holder_leaves_on`. New bookings and `overdue` count from today, if
+  that's later.
+- To be booked, they need readiness that begins after `holder_leaves_on`. Once they are, it needn't,
+  and going home doesn't clear it.
+- They can't sign on until they've signed off (`not_relieved`).
+- Whenever the day that they go home moves, the next tour is judged again. It may start at another
+  time in the same call, or break. If their own relief breaks or is called off, it breaks with
+  `not_relieved`. That carries on to the next tour of whoever they were to relieve, and so on, in the
+  same request, and whatever breaks stays broken.
+- A revision only reports on its own ship, so watch each ship's `broken` in `GET /ships`.
+- An officer gets `has_next_tour` for canceling their relief, or for moving it so that they wouldn't
+  be rested in time. To undo or delay a rotation, start at its far end.
+
 ## Running it
     stet build
     OFFICER_NAME=office OFFICER_PASSWORD='a long password' tmp/main
@@ -64,12 +85,12 @@ is `{"error", "message"}`, and src/refusal.stet lists the codes that come with a
 |-|-|-|
 | `POST /join` | anyone | `invitation`, `password`. Sets a seafarer's password |
 | `POST /login`, `POST /logout` | anyone | `name`, `password`. Logging in returns a bearer `token` |
-| `POST /seafarers` | | `login`, `name`, `tour_days`, `certificates`, `ports`. Returns `id` and `invitation` |
+| `POST /seafarers` | | `login`, `name`, `tour_days`, `rest_days?`, `certificates`, `ports`. Returns `id` and `invitation` |
 | `POST /seafarers/:id/invitation` | | Ends their password, and returns a new `invitation` |
-| `PATCH /seafarers/:id` | | `name?`, `tour_days?`, `certificates?`, `ports?` |
+| `PATCH /seafarers/:id` | | `name?`, `tour_days?`, `rest_days?`, `certificates?`, `ports?` |
 | `PUT`, `DELETE /seafarers/:id/readiness` | self | `from`, `until?`. The days on which they can join |
-| `GET /seafarers/:id`, `GET /seafarers/:id/posts` | self | Their record, and their post and reliefs |
-| `GET /seafarers`, `GET /ships` | | A page, by `?limit=` and `?from=`, which is the last page's `next` |
+| `GET /seafarers/:id`, `GET /seafarers/:id/posts` | self | Their record, with `signed_off_on`, and their posts and reliefs on every ship |
+| `GET /seafarers`, `GET /ships` | | A page, by `?limit=` and `?from=`, which is the last page's `next`. Each ship has the codes of its `broken` posts |
 | `POST /ships`, `DELETE /ships/:id` | | As above. A protected pair is two posts, as in `["master", "mate"]` |
 | `GET /ships/:id` | captain | Its posts, reliefs and calls |
 | `PUT /ships/:id/beds` | | `beds` |
@@ -85,26 +106,30 @@ is `{"error", "message"}`, and src/refusal.stet lists the codes that come with a
 | `POST /ships/:id/posts/:post/call-off` | | The replacement goes ashore again, and the holder stays |
 
 ## What's proved
-These are claims in src/ship.stet, in the terms of src/ship_rules.stet, src/relief_rules.stet and
-src/revision_rules.stet.
+These are claims in src/ship.stet, in the terms of src/ship_rules.stet, src/relief_rules.stet,
+src/revision_rules.stet and src/rotation_rules.stet. They're about one ship, given its *roster*:
+people's records, and what they've arranged with other ships. Working that out is only tested.
 - Each post has one holder, who only changes at a sign-off. Nobody is in two posts of one ship.
 - The people aboard, and those booked to be, never outnumber the beds at any call.
 - Two officers of a protected pair are never booked to leave in one visit. Once one has signed off,
   the other is neither booked to leave nor signs off in that visit, even after the ship has left the
   call. That goes by the voyage's times as they stand, and not by when the ship really moved.
   NOTES.md says what that lets through.
-- A replacement only signs on at the call that's booked, on a day when they're ready. Their contract
-  ends one tour after that day, and a contract's limit only moves when it's set.
+- A replacement only signs on at the call that's booked, on a day when they're ready and rested, and
+  aboard no other ship. Their contract ends one tour after that day, and a contract's limit only
+  moves when it's set.
 - A holder only signs off in a port that they may use, to a replacement who has been aboard for the
   whole handover. A handover is only called off in a port that the replacement may use. Both need a
   call that allows a crew change.
 - Every booked relief has time for its handover, within the holder's contract limit. When it's
-  booked, and after each revision, both people may use their ports, and the replacement is ready and
-  certified. That goes by the times that were booked. Nothing says that people keep to them, so a
-  holder can still be aboard past their limit.
+  booked, and after each revision, both people may use their ports, and the replacement is ready,
+  rested and certified. That goes by the times that were booked. Nothing says that people keep to
+  them, so a holder can still be aboard past their limit.
+- Someone on another ship is only booked if their own relief is booked in time for their rest. A
+  relief is never canceled under its holder's next tour, or booked so that it cuts into their rest.
 - A ship accepts any relief or call-off that would break none of those rules, and any such sign-off
-  at the call that's booked. It accepts a sign-on there if the relief would work, starting then,
-  and a late one only if it would.
+  at the call that's booked. It accepts a sign-on there by someone who's ashore if the relief would
+  work, starting then, and a late one only if it would.
 - After a revision, a departure, or a change of beds, contract or record, a relief stands with the
   same replacement at the same calls, exactly if it still works and the more urgent ones leave room
   for it. Otherwise it's on record as broken, as it was booked. So nothing breaks if the ship could
@@ -112,6 +137,7 @@ src/revision_rules.stet.
 - In each of those but a revision, a relief whose start has passed still counts as working if it
   would work starting then, and it keeps that start. So only a revision breaks one just because
   time has passed.
+- A next tour that's judged again stands exactly if it still works, and keeps a late start likewise.
 - A post that has a relief keeps one on record, booked or broken, until it's made or given up.
 - A departure takes just that call off the voyage, and is never refused for a booking's sake.
 - The list of posts that reports and plans start from has every post that's broken or due, most
@@ -123,6 +149,9 @@ src/revision_rules.stet.
 
 A holder who's past their contract limit is always in the default report (src/report.stet).
 
+Carrying a change on to next tours does nothing to any ship but move the start of a relief that
+hasn't begun, or put it on record as broken (src/next_tours.stet).
+
 These are proved for every route, in src/state.stet and src/permissions.stet, and are checked on
 every save too.
 - Only a crewing officer changes papers, enters or removes a ship, changes its beds or a contract
@@ -130,18 +159,22 @@ every save too.
 - Only they or the ship's captain revise its voyage, or record an arrival, a departure, a sign-on or
   a sign-off.
 
-It's also proved that going home clears just the readiness that has begun (src/seafarer.stet), and
-that looking up a record or a ship that you may not see gets the same refusal as one that doesn't
-exist (src/access.stet).
+It's also proved that going home with no next tour clears just the readiness that has begun
+(src/seafarer.stet), and that looking up a record or a ship that you may not see gets the same
+refusal as one that doesn't exist (src/access.stet).
 
 But for that one on the report, the proofs stop at the stored rows. They don't say that a route
 passes on what was asked, or that a reply shows what was saved. They trust the store, and say
 nothing of a request that panics.
 
 ## What's checked on every save
-Nobody is on two ships. No save leaves an unworkable relief booked, even if it only changes a
-seafarer's record. Only a seafarer or a crewing officer changes their readiness, apart from what a
-sign-off uses up.
+- Nobody is aboard two ships, or booked to join two.
+- No save leaves an unworkable relief booked, even if it only changes a seafarer's record, or the
+  ship that a replacement has yet to leave.
+- Only a seafarer or a crewing officer changes their readiness, apart from what a sign-off uses up.
+- Only a sign-off changes `signed_off_on`.
+- On a ship that they have no part in, a captain or a seafarer only affects a next tour whose
+  replacement's way home has changed.
 
 ## What's only tested
 - That the alternatives are the last ones and who's offered first, that `if_extended` is the
@@ -153,7 +186,10 @@ sign-off uses up.
   holders who aren't certified.
 - That a plan that's overtaken by another change is refused, and that sending calls that are over
   again doesn't let a pair leave in one visit.
-- That a sign-off, a call-off and removing a ship each count as going home.
+- That a sign-off, a call-off and removing a ship each count as going home, and that a sign-off
+  starts a rest.
+- That a change judges just the next tours whose way home it changes, even in a chain that comes
+  back to the first ship. That's tried on small random fleets.
 - That a removed officer is shut out for good, and that the last one is never removed.
 - That a ship and a seafarer's papers are saved as they were entered.
 - What else replies show and to whom, and that none tells a seafarer who isn't a captain about a
@@ -161,5 +197,6 @@ sign-off uses up.
 - That races, crashes and a full disk lose nothing that was acknowledged, and that generated
   sequences of requests, sign-offs among them, break no rule.
 
-test/largest.stet runs the largest ship, and slow/largest.sh does so with 5,000 seafarers ashore.
-Its slowest request took about 7 seconds.
+test/largest.stet runs the largest ship and a chain of next tours, and slow/largest.sh does so with
+5,000 seafarers ashore. Its slowest request took about 4 seconds, and breaking a chain of 4,900
+reliefs took about 0.1.
