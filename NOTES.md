@@ -6,6 +6,9 @@
 - **Should a late relief be `overdue` because it's holding up its holder's next tour?** It is, with
   `has_next_tour`, since booking it again would get that. Once the replacement is aboard it isn't,
   and only the next ship's report shows the delay.
+- **Should a relief keep its start if an earlier one would break it?** It doesn't. Going home sooner
+  moves the handover up, as earlier readiness always has, and so the new contract ends sooner too.
+  If the tour only just covered the overlap, it breaks with `replacement_past_contract_limit`.
 
 ## What must always hold
 1. Every post has exactly one responsible holder, and nobody is in two posts at once.

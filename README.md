@@ -23,8 +23,8 @@ ordinary relief there, and alternatives, `if_extended` and plans consider them l
 - They can't sign on until they've signed off (`not_relieved`).
 - Whenever the day that they go home moves, the next tour is judged again. It may start at another
   time in the same call, or break. If their own relief breaks or is called off, it breaks with
-  `not_relieved`. That carries on to the next tour of whoever they were to relieve, and so on, in the
-  same request, and whatever breaks stays broken.
+  `not_relieved`. That carries on to the next tour of whoever they were to relieve, and so on, in
+  the same request, and whatever breaks stays broken.
 - A revision only reports on its own ship, so watch each ship's `broken` in `GET /ships`.
 - An officer gets `has_next_tour` for canceling their relief, or for moving it so that they wouldn't
   be rested in time. To undo or delay a rotation, start at its far end.
