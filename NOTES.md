@@ -1,14 +1,7 @@
 # Notes
 
 ## Open questions
-- **With `rest_days` 0, may someone sign on on the day that they signed off?** They may not. Their
-  rest ends at 00:00 on the next day, as any other does.
-- **Should a late relief be `overdue` because it's holding up its holder's next tour?** It is, with
-  `has_next_tour`, since booking it again would get that. Once the replacement is aboard it isn't,
-  and only the next ship's report shows the delay.
-- **Should a relief keep its start if an earlier one would break it?** It doesn't. Going home sooner
-  moves the handover up, as earlier readiness always has, and so the new contract ends sooner too.
-  If the tour only just covered the overlap, it breaks with `replacement_past_contract_limit`.
+None.
 
 ## What must always hold
 1. Every post has exactly one responsible holder, and nobody is in two posts at once.
@@ -52,6 +45,10 @@
   report lists those posts as `uncertified`, in the order that they were entered, whatever `due_by`
   is. That doesn't make a post due, so it's for the officer to shorten the contract.
 - A post has one relief at a time. Someone who's aboard can only be booked for a next tour.
+- With `rest_days` 0, nobody signs on on the day that they signed off. Their rest ends at 00:00 on
+  the next day, as any other does.
+- Going home sooner moves a next tour's start up, and so its contract ends sooner too. If the tour
+  only just covered the overlap, the relief breaks with `replacement_past_contract_limit`.
 - Going home clears any readiness that has already begun, unless they have a next tour. It's kept
   even if that very sign-off breaks the tour.
 - A next tour that has broken no longer counts as one. So booking it again while they're aboard
@@ -105,6 +102,8 @@
 - Every report has `overdue`, most urgent first, whatever `due_by` is. A post with a booked relief
   is in it with `past_contract_limit` if today is after the holder's limit, or else with the refusal
   that booking the same relief again now would get. The relief stays booked.
+- A late relief that's holding up its holder's next tour is `overdue`, with `has_next_tour`. Once
+  the replacement is aboard it isn't, and only the next ship's report shows the delay.
 - A handover that's under way is only overdue once the holder is past their limit, so its
   `holder_leaves_on` may have passed before that.
 - Alternatives are the last three calls at which someone can join, with up to three people each.
