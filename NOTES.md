@@ -1,7 +1,9 @@
 # Notes
 
 ## Open questions
-None.
+- **Should a longer handover be refused if it would spoil the holder's next tour?** It isn't. Like a
+  change of beds or contract, it's accepted, and the tour starts later or is reported as broken.
+  Moving the relief to the same day would get `has_next_tour`.
 
 ## What must always hold
 1. Every post has exactly one responsible holder, and nobody is in two posts at once.
@@ -15,8 +17,9 @@ None.
    ready, certified and permitted in that port.
 6. A relief that still works is kept through every change. One that stops being workable is reported
    as broken, and never dropped silently.
-7. Only a crewing officer books, moves or cancels reliefs, or changes papers, beds or contract
-   limits. Only they or the ship's own captain revise a voyage, or record what happens on it.
+7. Only a crewing officer books, moves or cancels reliefs, or changes papers, beds, contract limits
+   or the length of a handover. Only they or the ship's own captain revise a voyage, or record what
+   happens on it.
 8. No extension would get the holder home on an earlier day than the one that the report shows.
 9. A change that isn't a revision never breaks a relief just because time has passed, and never
    moves it to other calls.
@@ -27,6 +30,7 @@ None.
     in time for their rest.
 14. A next tour that stops working is reported as broken, and never dropped silently.
 15. A captain or a seafarer only affects another ship by having its next tours judged again.
+16. Changing the length of one post's handover changes no other post's, and nobody's contract.
 
 ## Other rules
 - One server is for one company. Every crewing officer sees everything. A captain sees the names of
@@ -80,9 +84,13 @@ None.
 - A revision replaces every call that the ship hasn't left, and the last one saved wins. A call
   whose id or port changes is a new call. A revision is refused with `call_is_over` if it starts
   with a call that's in the past, and that ended before the last one that the ship left began.
-- A change of voyage, papers, readiness, contract or beds is never refused for a booking's sake,
-  and nor is a departure. The reliefs that no longer work break, and stay broken until an officer
-  books again or cancels. A replacement who isn't aboard yet is then free for other posts.
+- A handover's length stays with the post when the holder changes. A new one applies at once, even
+  to a relief that's booked, or to a handover that's under way, which counts it from the sign-on.
+  If that moves `holder_leaves_on`, even to a day that has passed, any next tour is judged again.
+- A change of voyage, papers, readiness, contract, beds or a handover's length is never refused for
+  a booking's sake, even a next tour's, and nor is a departure. The reliefs that no longer work
+  break, and stay broken until an officer books again or cancels. A replacement who isn't aboard yet
+  is then free for other posts.
 - In any of those but a revision, a relief whose `handover_starts` has passed keeps that time, its
   replacement and its bed, if it would still work starting then. If it wouldn't, it's judged from
   the present moment, so it starts later or breaks with the reason that a new booking would get.
@@ -119,4 +127,5 @@ None.
 - A plan is refused with `plan_outdated` if the ship changes while it's being made, or if one of
   its replacements can no longer come.
 - A ship has at most 100 posts, 100 protected pairs and 100 calls ahead, and its posts and pairs are
-  fixed once it's entered. A seafarer has at most 100 certificates and 1,000 ports.
+  fixed once it's entered, but for the handovers' lengths. A seafarer has at most 100 certificates
+  and 1,000 ports.
