@@ -94,6 +94,7 @@ is `{"error", "message"}`, and src/refusal.stet lists the codes that come with a
 | `POST /ships`, `DELETE /ships/:id` | | As above. A protected pair is two posts, as in `["master", "mate"]` |
 | `GET /ships/:id` | captain | Its posts, reliefs and calls |
 | `PUT /ships/:id/beds` | | `beds` |
+| `PUT /ships/:id/posts/:post/handover` | | `handover_hours`, from 1 to 8,760. It applies at once, even to a relief that's booked or under way, which breaks if it no longer works |
 | `PUT /ships/:id/contracts/:seafarer` | | `contract_ends` |
 | `PUT /ships/:id/voyage` | captain | `calls`, each with `allows_crew_change?` too. Returns the report |
 | `GET /ships/:id/report?due_by=` | captain | The `broken` and `unbooked` posts, each with `alternatives` or `if_extended`, the `overdue` ones, each with a `reason`, and the `uncertified` |

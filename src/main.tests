@@ -1,5 +1,6 @@
 // These tests run the real server on a simulated network, disk and clock.
 import json
+import sim
 import tasks
 import server/access_test { Customer }
 import server/request_search
@@ -1655,6 +1656,140 @@ test "whatever fails, a revision breaks the whole chain or changes nothing" {
   })
 }
 
+// A ship whose master and cook each have a handover of 4 hours, and Ann, who could only be master.
+fn wanting_a_master() -> (Fleet, Sailor) {
+  office = log_in("office")
+  (master, cook, ann) = (sailor(office, "max"), sailor(office, "cy"), sailor(office, "ann"))
+  galley = `{"certificates":{"galley":"2030-01-01"}}`
+  expect office.patch("/seafarers/{cook.id}", galley).status() == 200
+  body = """
+    \{"name": "Tern", "beds": 3, "captain_post": "master", "protected_pairs": [],
+      "posts": [
+        {post_json("master", 4, master.id, "2027-03-25")},
+        {post_json("cook", 4, cook.id, "2027-03-25").replace(`"deck"`, `"galley"`)}]}
+    """
+  ship = "/ships/{office.post("/ships", body).text_at("id")}"
+  tern = Fleet { office, master, mate: cook, cook, ship }
+  _ = tern.enter([at_suez, call("rotterdam", 20)])
+  ann.give_readiness("2027-03-01")
+  (tern, ann)
+}
+
+fn Fleet.set_handover(self, post: Str, hours: Int) -> Reply {
+  @office.put("{@ship}/posts/{post}/handover", json.object().put("handover_hours", hours).finish())
+}
+
+// The master's and the cook's.
+fn handover_hours(ship: Reply) -> (Int, Int) {
+  (ship.int_at("posts.0.handover_hours"), ship.int_at("posts.1.handover_hours"))
+}
+
+test "a handover's new length is for that post alone, can be given again and outlasts a restart" {
+  with_server(() => {
+    (tern, _) = wanting_a_master()
+    was = tern.office.get(tern.ship)
+    changed = tern.set_handover("master", 6)
+    expect changed.status() == 200 and handover_hours(changed) == (6, 4)
+    expect changed.body.replace(`"handover_hours":6`, `"handover_hours":4`) == was.body
+    expect tern.set_handover("master", 6).body == changed.body
+    kill()
+    start([])
+    expect tern.office.get(tern.ship).body == changed.body
+  })
+}
+
+test "a relief that's booked takes its handover's new length" {
+  with_server(() => {
+    (tern, ann) = wanting_a_master()
+    expect tern.relieve(ann, "suez") == "ok"
+    for (hours, ends) in [(6, "2027-03-10T14:00:00.000Z"), (2, "2027-03-10T10:00:00.000Z")] {
+      changed = tern.set_handover("master", hours)
+      expect relief_at(changed, "posts.0.relief") == "ann suez suez"
+      expect changed.text_at("posts.0.relief.handover_starts") == "2027-03-10T08:00:00.000Z"
+      expect changed.text_at("posts.0.relief.handover_ends") == ends
+      expect ann.client.get("/seafarers/{ann.id}/posts").json_at("posts.0.post")
+        == changed.json_at("posts.0")
+    }
+  })
+}
+
+test "bookings, alternatives and plans go by a handover's new length" {
+  with_server(() => {
+    (tern, ann) = wanting_a_master()
+    expect tern.offers() == ["ann rotterdam rotterdam", "ann suez suez"]
+    expect tern.set_handover("master", 24).status() == 200
+    expect tern.relieve(ann, "suez") == "handover_too_short"
+    expect tern.offers() == ["ann suez rotterdam"]
+    planned = tern.office.post("{tern.ship}/plan?due_by=2027-03-25", "")
+    expect planned.int_at("booked.size") == 1 and planned.text_at("booked.0.post") == "master"
+    expect relief_at(planned, "booked.0.relief") == "ann suez rotterdam"
+  })
+}
+
+test "a handover that's under way counts its new length from the sign-on, and the post keeps it" {
+  sim.set_max_delay(0ms)  // Otherwise she signs on a few milliseconds after 08:00.
+  with_server(() => {
+    (tern, ann) = wanting_a_master()
+    expect tern.relieve(ann, "suez") == "ok"
+    expect tern.record("calls/suez/arrival") == "ok"
+    set_clock(10, 8)
+    expect tern.record("posts/master/sign-on") == "ok"
+    expect tern.post_field("0.relief.handover_starts") == "2027-03-10T08:00:00.000Z"
+    set_clock(10, 9)
+    (hours, ends) = each((6, moment(10, 14)), (2, moment(10, 10)))
+    expect tern.set_handover("master", hours).status() == 200
+    set_clock_to(ends - 1m)
+    expect tern.record("posts/master/sign-off") == "handover_not_over"
+    set_clock_to(ends)
+    expect tern.record("posts/master/sign-off") == "ok"
+    expect tern.post_field("0.holder.seafarer.name") == "ann"
+    expect handover_hours(tern.office.get(tern.ship)) == (hours, 4)
+  })
+}
+
+test "a broken relief stays broken at a new length that would fit, until it's booked again" {
+  with_server(() => {
+    (tern, ann) = wanting_a_master()
+    expect tern.relieve(ann, "suez") == "ok"
+    sooner = voyage([suez, ("rotterdam", 20)]).replace("10T20", "10T11")
+    expect tern.master.client.put("{tern.ship}/voyage", sooner).status() == 200
+    expect tern.outlook() == "handover_too_short"
+    expect tern.set_handover("master", 2).status() == 200
+    expect tern.outlook() == "handover_too_short"
+    expect tern.offers() == ["ann rotterdam rotterdam", "ann suez suez"]
+    expect tern.relieve(ann, "suez") == "ok" and tern.outlook() == "03-10T08:00"
+  })
+}
+
+test "only a crewing officer gives a handover a new length, of 1 to 8,760 whole hours" {
+  with_server(() => {
+    (tern, ann) = wanting_a_master()
+    (office, path) = (tern.office, "{tern.ship}/posts/master/handover")
+    was = office.get(tern.ship)
+    for each in [tern.master, ann] {
+      expect each.client.put(path, `{"handover_hours":6}`).status() == 403
+    }
+
+    bad_beds = office.put("{tern.ship}/beds", `{"beds":0}`)
+    for body in [
+      `{"handover_hours":0}`,
+      `{"handover_hours":8761}`,
+      `{"handover_hours":2.5}`,
+      `{}`,
+    ] {
+      refused = office.put(path, body)
+      expect refused.status() == 400 and verdict(refused) == verdict(bad_beds)
+    }
+
+    expect tern.set_handover("bosun", 6).status() == 404
+    expect Fleet { ..tern, ship: "/ships/nothing" }.set_handover("master", 6).status() == 404
+    expect office.get(tern.ship).body == was.body
+    for hours in [1, 8760] {
+      expect handover_hours(tern.set_handover("master", hours)) == (hours, 4)
+    }
+  })
+}
+
 fn login_status(name: Str) -> Int {
   anonymous().post("/login", "name={name}&password={name}+password", :form).status()
 }
@@ -1846,6 +1981,7 @@ fn set_up_ship(name: Str) -> Customer {
   expect office.post("{ship}/posts/mate/call-off", "").status() == 200
   expect two.client.put("/seafarers/{two.id}/readiness", `{"from":"2027-03-05"}`).status() == 200
   expect tern.book("master", two.id, "suez", "colombo").status() == 200
+  expect tern.set_handover("master", 30).status() == 200
 
   expect tern.book("cook", one.id, "rotterdam", "rotterdam").status() == 200
   expect tern.record("posts/cook/sign-on") == "ok"
@@ -1862,6 +1998,7 @@ fn set_up_ship(name: Str) -> Customer {
       "GET POST /ships",
       "DELETE /ships/:id",
       "/ships/:id/beds",
+      "/ships/:id/posts/:post/handover",
       "/ships/:id/contracts/:seafarer",
       "/ships/:id/plan",
       "/ships/:id/posts/:post/relief",

@@ -11,7 +11,7 @@ pub fn keeps_papers(was: Seafarer, now: Seafarer) -> Bool {
   Seafarer { ..was, readiness: now.readiness, signed_off_on: now.signed_off_on } == now
 }
 
-// The ship's name, beds, posts and pairs are as they were entered.
+// The ship's name, beds, posts and pairs are as they were, and so is each handover's length.
 pub fn keeps_particulars(was: Ship, now: Ship) -> Bool {
   (was.name == now.name and was.beds == now.beds)
     and (was.captain_post == now.captain_post and was.pairs == now.pairs)

@@ -1,5 +1,6 @@
-// What becomes of a ship's reliefs when the facts change: its voyage, its beds, a contract or a
-// seafarer's record. These are only used in claims, and are written apart from the code.
+// What becomes of a ship's reliefs when the facts change: its voyage, its beds, a handover's
+// length, a contract or a seafarer's record. These are only used in claims, and are written apart
+// from the code.
 import ./post { BrokenRelief, Post, Relief }
 import ./relief_rules { first_chance }
 import ./roster { Roster }

@@ -6,7 +6,7 @@ import time { Date }
 import server/store
 import ./names { Name }
 import ./permissions
-import ./post { BrokenRelief, Contract, Post, Relief, Successor }
+import ./post { BrokenRelief, Contract, HandoverHours, Post, Relief, Successor }
 import ./refusal { Refusal }
 import ./relief_rules { is_timely, is_workable }
 import ./revision_rules {
@@ -18,9 +18,9 @@ import ./rotation_rules { booked_record, can_come, candidate_record, spares_next
 import ./seafarer { Seafarer }
 import ./ship_rules {
   are_all_different_people, are_all_timely, are_pairs_apart_here, differ_only_in_reliefs,
-  has_enough_beds, has_room_in, has_same_contracts, has_same_holders, has_same_posts,
-  has_same_successors, has_signed_off, is_doubled, is_free_for, keeps_pairs_apart, leaves_in_visit,
-  loses_no_relief, newcomer, remembers_sign_offs,
+  has_enough_beds, has_room_in, has_same_contracts, has_same_handover_hours, has_same_holders,
+  has_same_posts, has_same_successors, has_signed_off, is_doubled, is_free_for, keeps_pairs_apart,
+  leaves_in_visit, loses_no_relief, newcomer, remembers_sign_offs,
 }
 import ./voyage { Call, Calls, visit_of }
 
@@ -71,6 +71,7 @@ pub type Ship {
     @name == old @name and @captain_post == old @captain_post and @pairs == old @pairs
   }
   claim every method except [set_beds] { @beds == old @beds }
+  claim every method except [set_handover] { has_same_handover_hours(old @posts, @posts) }
   claim every method except [revise, depart] { @calls == old @calls }
   claim every method except [arrive, depart] { @is_in_port == old @is_in_port }
   // Who has gone home from which visit is remembered. `depart` says how it's carried on.
@@ -789,6 +790,24 @@ pub fn Ship.set_beds(edit self, beds: Beds, roster: Roster, now: Moment) {
   starts = @booked_starts()
   released = @release_reliefs()
   @beds = beds
+  @restore_reliefs(released, starts, roster, now)
+}
+
+// Sets the length of a post's handover, even one that's booked or under way.
+pub fn Ship.set_handover(edit self, at: Size, hours: HandoverHours, roster: Roster, now: Moment) {
+  require at < @posts.size
+  claim @can_make_all(roster)
+  claim carries_reliefs_over(old self, self, roster, now, is_revision: false)
+
+  // That post's length is set, and no other's changes.
+  claim every other in 0..@posts.size {
+    @posts[other].handover_hours
+      == if other == at { hours } else { (old @posts)[other].handover_hours }
+  }
+
+  starts = @booked_starts()
+  released = @release_reliefs()
+  @posts[at].handover_hours = hours
   @restore_reliefs(released, starts, roster, now)
 }
 

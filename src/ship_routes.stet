@@ -20,6 +20,7 @@ pub fn add_routes(edit router: http.Router<Text>) {
   router.read("GET /ships/:id", show)
   router.write("DELETE /ships/:id", remove)
   router.write("PUT /ships/:id/beds", set_beds)
+  router.write("PUT /ships/:id/posts/:post/handover", set_handover)
   router.write("PUT /ships/:id/contracts/:seafarer", set_contract_limit)
 }
 
@@ -123,6 +124,20 @@ data NewBeds is Json { beds: Beds }
 fn set_beds(officer: Staff<Text>, request: Request, id: Str, new: NewBeds) -> Response {
   change_ship_as_officer(officer, request, id, (ship, roster, now) => {
     ship.set_beds(new.beds, roster, now)
+  })
+}
+
+data NewHandover is Json { handover_hours: HandoverHours }
+
+fn set_handover(
+  officer: Staff<Text>,
+  request: Request,
+  id: Str,
+  post: Str,
+  new: NewHandover,
+) -> Response {
+  change_ship_as_officer(officer, request, id, (ship, roster, now) => {
+    ship.set_handover(ship.post_position(post), new.handover_hours, roster, now)
   })
 }
 

@@ -133,10 +133,13 @@ pub spec fn has_same_contracts(before: [Post], after: [Post]) -> Bool {
 
 pub spec fn has_same_posts(before: [Post], after: [Post]) -> Bool {
   before.size == after.size and every i in 0..before.size {
-    before[i].code == after[i].code
-      and before[i].certificates == after[i].certificates
-      and before[i].handover_hours == after[i].handover_hours
+    before[i].code == after[i].code and before[i].certificates == after[i].certificates
   }
+}
+
+pub spec fn has_same_handover_hours(before: [Post], after: [Post]) -> Bool {
+  before.size == after.size
+    and every i in 0..before.size { before[i].handover_hours == after[i].handover_hours }
 }
 
 pub spec fn differ_only_in_reliefs(before: [Post], after: [Post]) -> Bool {
