@@ -1112,10 +1112,11 @@ test "a late ship keeps its relief through other changes, until the captain revi
     (tern, ann) = booked_for_suez()
     (office, mia, other) = (tern.office, tern.mate, tern.sister())
     set_clock(10, 17)
-    reply = match each("readiness", "contract", "beds", "papers") {
+    reply = match each("readiness", "contract", "beds", "handover", "papers") {
       "readiness" => mia.client.put("/seafarers/{mia.id}/readiness", `{"from":"2028-01-01"}`)
       "contract" => tern.set_limit(tern.master.id, "2027-03-13")
       "beds" => office.put("{tern.ship}/beds", `{"beds":4}`)
+      "handover" => tern.set_handover("master", 6)
       else => office.patch("/seafarers/{ann}", `{"name":"Ann Lee"}`)
     }
 
@@ -1786,6 +1787,89 @@ test "only a crewing officer gives a handover a new length, of 1 to 8,760 whole 
     expect office.get(tern.ship).body == was.body
     for hours in [1, 8760] {
       expect handover_hours(tern.set_handover("master", hours)) == (hours, 4)
+    }
+  })
+}
+
+test "a longer handover breaks a relief if it would outlast the call, or the holder's contract" {
+  with_server(() => {
+    (tern, ann) = wanting_a_master()
+    (departs, longest, reason) =
+      each((moment(10, 20), 12, "handover_too_short"), (moment(12, 20), 15, "past_contract_limit"))
+    _ = tern.enter([Call { ..at_suez, departs }])
+    expect tern.set_limit(tern.master.id, "2027-03-10").status() == 200
+    expect tern.relieve(ann, "suez") == "ok"
+    expect tern.set_handover("master", longest).status() == 200 and tern.outlook() == "03-10T08:00"
+    expect tern.set_handover("master", longest + 1).text_at("posts.0.broken.reason") == reason
+    expect tern.office.get("{tern.ship}/report").text_at("broken.0.broken.reason") == reason
+  })
+}
+
+test "a handover that's under way and is made too long breaks, and keeps its bed" {
+  with_server(() => {
+    tern = fleet()
+    (ann, bo) = (replacement(tern.office, "ann"), replacement(tern.office, "bo"))
+    tern.start_handover(ann)
+    expect tern.book("mate", ann, none, "rotterdam").status() == 200
+    expect tern.book("cook", bo, "colombo", "colombo").status() == 200
+
+    set_clock(2, 16)
+    changed = tern.set_handover("mate", 24)
+    expect changed.text_at("posts.1.broken.reason") == "handover_too_short"
+    expect changed.text_at("posts.1.successor.contract_ends") == "2027-05-31"
+    expect changed.text_at("posts.2.broken.reason") == "no_bed"
+    expect tern.record("posts/mate/sign-off") == "not_booked_here"
+    expect tern.book("mate", ann, none, "suez").status() == 200
+  })
+}
+
+test "a handover's new length moves a next tour either way, or breaks the chain for good" {
+  with_server(() => {
+    ships = chain()
+
+    // With a long stay in Suez, it's the handover that says when Max goes home.
+    _ = ships.tern.enter([Call { ..at_suez, departs: moment(14, 20) }])
+    (too_long, broken) = each(
+      (72, "03-10T08:00 not_rested not_relieved"),
+      (120, "handover_too_short not_relieved not_relieved"),
+    )
+    for (hours, outlook) in [
+      (48, "03-10T08:00 04-12T00:00 05-15T08:00"),
+      (4, as_chained),
+      (too_long, broken),
+      (4, broken),
+    ] {
+      expect ships.tern.set_handover("master", hours).status() == 200
+      expect ships.outlook() == outlook
+    }
+  })
+}
+
+test "a booking or a plan that races a longer handover never leaves too little time for it" {
+  with_server(() => {
+    (tern, ann) = wanting_a_master()
+    is_plan = each(true, false)
+    (booked, changed) = simulate(
+      only: [],
+      () => tasks.all(
+        () => if is_plan {
+          verdict(tern.office.post("{tern.ship}/plan?due_by=2027-03-25", ""))
+        } else {
+          tern.relieve(ann, "suez")
+        },
+        () => tern.set_handover("master", 24),
+      ),
+    )
+
+    saved = tern.office.get(tern.ship)
+    expect handover_hours(saved) == (24, 4)
+    if changed.json_at("posts.0.broken") != "null" {
+      expect booked == "ok" and tern.outlook() == "handover_too_short"
+    } else if booked == "ok" {
+      expect is_plan and relief_at(saved, "posts.0.relief") == "ann suez rotterdam"
+    } else {
+      expect booked == if is_plan { "plan_outdated" } else { "handover_too_short" }
+      expect saved.json_at("posts.0.relief") == "null"
     }
   })
 }

@@ -138,6 +138,11 @@ test "only a crewing officer changes the beds or a contract limit, or removes a 
   }
 }
 
+test "only a crewing officer changes the length of a handover, whatever the post has booked" {
+  at = each(0..5)
+  expect who_may((state, ship) => ship.set_handover(at, 2, state.for_tern(), now)) == ["office"]
+}
+
 test "a contract limit can't be changed along with a sign-on or a sign-off" {
   id = each("cy", "di")
   allowed = who_may((state, ship) => {
