@@ -111,7 +111,7 @@ fn Fleet.bookable(self, id: Str, at: Size) -> List<Booking> {
 fn Fleet.take_step(edit self, edit rng: Rng, builds: Bool) {
   (id, at) = (ship_ids[rng.below(3)], Size(rng.below(2)))
   (was, person) = (@ship(id), people[rng.below(people.size)])
-  match rng.below(if builds { 3 } else { 12 }) {
+  match rng.below(if builds { 3 } else { 13 }) {
     0..=2 => {
       // Whoever has just been given a way home says when they can come back.
       for each in people {
@@ -144,6 +144,10 @@ fn Fleet.take_step(edit self, edit rng: Rng, builds: Bool) {
         ship.call_off(at, roster)
       }
     })
+    8 => {
+      hours = 1 + rng.below(30)
+      @change("office", id, (ship, roster, now) => ship.set_handover(at, hours, roster, now))
+    }
     else => @sail_on(edit rng)
   }
 }

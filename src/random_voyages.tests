@@ -82,7 +82,11 @@ fn World.take_step(edit self, edit rng: Rng) {
       @ship.recheck(@roster, @now)
     }
     2 => @ship.set_contract_limit(id, time.date(@now + 24h * rng.below(9)), @roster, @now)
-    3 => @ship.set_beds(3 + rng.below(3), @roster, @now)
+    3 => if rng.below(2) == 0 {
+      @ship.set_beds(3 + rng.below(3), @roster, @now)
+    } else {
+      @ship.set_handover(at, pick(edit rng, [2, 6, 20, 60]), @roster, @now)
+    }
     4 => if rng.below(2) == 0 { @ship.cancel(at, @roster) } else { @ship.call_off(at, @roster) }
     5 | 6 => {
       relief = rng.choice(@bookable(@ship, at)) else return
@@ -342,12 +346,13 @@ test "a change that alters no fact never stops a replacement from signing on" (s
     for at, post in was.posts {
       var untouched = copy was
       untouched.sign_on(at, roster, now) catch _ { continue }
-      for step in 0..4 {
+      for step in 0..5 {
         var ship = copy was
         match step {
           0 => ship.recheck(roster, now)
           1 => ship.revise(was.calls, roster, now)
           2 => ship.set_beds(was.beds, roster, now)
+          3 => ship.set_handover(at, post.handover_hours, roster, now)
           else => ship.set_contract_limit(post.holder.seafarer, post.holder.ends, roster, now)
         }
 
@@ -366,13 +371,14 @@ fn World.later(self, wait: Duration) -> World {
 fn World.change_facts(edit self, seed: u64) {
   var rng = random.new(seed)
   id = pick(edit rng, everyone())
-  match rng.below(4) {
+  match rng.below(5) {
     0 => {
       @roster.seafarers.put(id, random_seafarer(edit rng))
       @ship.recheck(@roster, @now)
     }
     1 => @ship.set_contract_limit(id, march(1 + rng.below(40)), @roster, @now)
     2 => @ship.set_beds(3 + rng.below(3), @roster, @now)
+    3 => @ship.set_handover(rng.below(3), 1 + rng.below(30), @roster, @now)
     else => @ship.depart(@ship.calls.first()?.id else return, @roster, @now)
   }
 }
