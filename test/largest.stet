@@ -152,6 +152,10 @@ fn try_late_ship(api: web.Client, ship: Str, holders: [Text], ashore: [Text], be
     "change the beds, when every relief is late",
     () => send(api, "PUT", beds, `{"beds":201}`),
   )
+  _ = timed(
+    "change a handover, when every relief is late",
+    () => send(api, "PUT", "/ships/{ship}/posts/post99/handover", `{"handover_hours":2000}`),
+  )
   report =
     timed("report, when every relief is overdue", () => send(api, "GET", "/ships/{ship}/report"))
   for list in ["overdue", "uncertified"] { expect_size(report, list, 100) }
@@ -180,6 +184,11 @@ fn try_longest_chain(api: web.Client, first: Str, people: [Text], begins: Moment
   _ = timed(
     "change the beds, under 100 next tours",
     () => send(api, "PUT", "/ships/{ships[0]}/beds", `{"beds":102}`),
+  )
+  handover: Url = "/ships/{ships[0]}/posts/post0/handover"
+  _ = timed(
+    "change a handover, under 100 next tours",
+    () => send(api, "PUT", handover, `{"handover_hours":12}`),
   )
   _ = timed("break the whole chain", () => send(api, "DELETE", "/seafarers/{first}/readiness"))
   for ship in timed("list the ships", () => send(api, "GET", "/ships?limit=200"))
