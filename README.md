@@ -27,7 +27,8 @@ ordinary relief there, and alternatives, `if_extended` and plans consider them l
   the same request, and whatever breaks stays broken.
 - A revision only reports on its own ship, so watch each ship's `broken` in `GET /ships`.
 - An officer gets `has_next_tour` for canceling their relief, or for moving it so that they wouldn't
-  be rested in time. To undo or delay a rotation, start at its far end.
+  be rested in time. To undo or delay a rotation, start at its far end. A longer handover isn't
+  refused for that, so it can move or break their next tour.
 
 ## Running it
     stet build
@@ -131,10 +132,12 @@ people's records, and what they've arranged with other ships. Working that out i
 - A ship accepts any relief or call-off that would break none of those rules, and any such sign-off
   at the call that's booked. It accepts a sign-on there by someone who's ashore if the relief would
   work, starting then, and a late one only if it would.
-- After a revision, a departure, or a change of beds, contract or record, a relief stands with the
-  same replacement at the same calls, exactly if it still works and the more urgent ones leave room
-  for it. Otherwise it's on record as broken, as it was booked. So nothing breaks if the ship could
-  have kept them all.
+- A handover's length only changes when it's set, so it outlasts the holder. Setting one changes no
+  other post's, and nobody's contract.
+- After a revision, a departure, or a change of beds, handover length, contract or record, a relief
+  stands with the same replacement at the same calls, exactly if it still works and the more urgent
+  ones leave room for it. Otherwise it's on record as broken, as it was booked. So nothing breaks if
+  the ship could have kept them all. One that was broken already stays so.
 - In each of those but a revision, a relief whose start has passed still counts as working if it
   would work starting then, and it keeps that start. So only a revision breaks one just because
   time has passed.
@@ -155,8 +158,8 @@ hasn't begun, or put it on record as broken (src/next_tours.stet).
 
 These are proved for every route, in src/state.stet and src/permissions.stet, and are checked on
 every save too.
-- Only a crewing officer changes papers, enters or removes a ship, changes its beds or a contract
-  limit, or books, moves, cancels or calls off a relief.
+- Only a crewing officer changes papers, enters or removes a ship, changes its beds, a handover's
+  length or a contract limit, or books, moves, cancels or calls off a relief.
 - Only they or the ship's captain revise its voyage, or record an arrival, a departure, a sign-on or
   a sign-off.
 
