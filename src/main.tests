@@ -1849,15 +1849,15 @@ test "a booking or a plan that races a longer handover never leaves too little t
   with_server(() => {
     (tern, ann) = wanting_a_master()
     is_plan = each(true, false)
-    (booked, changed) = simulate(
+    (changed, booked) = simulate(
       only: [],
       () => tasks.all(
+        () => tern.set_handover("master", 24),
         () => if is_plan {
           verdict(tern.office.post("{tern.ship}/plan?due_by=2027-03-25", ""))
         } else {
           tern.relieve(ann, "suez")
         },
-        () => tern.set_handover("master", 24),
       ),
     )
 
