@@ -109,8 +109,8 @@ is `{"error", "message"}`, and src/refusal.stet lists the codes that come with a
 
 ## What's proved
 These are claims in src/ship.stet, in the terms of src/ship_rules.stet, src/relief_rules.stet,
-src/revision_rules.stet and src/rotation_rules.stet. They're about one ship, given its *roster*:
-people's records, and what they've arranged with other ships. Working that out is only tested.
+src/revision_rules.stet and src/rotation_rules.stet. Each is about one ship, given people's records
+and what they've arranged with other ships. Gathering those facts is only tested.
 - Each post has one holder, who only changes at a sign-off. Nobody is in two posts of one ship.
 - The people aboard, and those booked to be, never outnumber the beds at any call.
 - Two officers of a protected pair are never booked to leave in one visit. Once one has signed off,
@@ -126,26 +126,29 @@ people's records, and what they've arranged with other ships. Working that out i
 - Every booked relief has time for its handover, within the holder's contract limit. When it's
   booked, and after each revision, both people may use their ports, and the replacement is ready,
   rested and certified. That goes by the times that were booked. Nothing says that people keep to
-  them, so a holder can still be aboard past their limit.
+  them, so a holder can still be aboard past their limit. Once the replacement is aboard, nothing
+  says that the day that's booked for going home is still to come (see REVIEWS.md).
 - Someone on another ship is only booked if their own relief is booked in time for their rest. A
-  relief is never canceled under its holder's next tour, or booked so that it cuts into their rest.
-- A ship accepts any relief or call-off that would break none of those rules, and any such sign-off
-  at the call that's booked. It accepts a sign-on there by someone who's ashore if the relief would
-  work, starting then, and a late one only if it would.
+  holder who has a next tour can't have their relief canceled, or moved into their rest.
+- A booking or a call-off is only refused if it would break a rule, and so is a sign-off at the call
+  that's booked.
+- Someone who's ashore can sign on at the call that's booked if the relief would work starting then.
+  If they're late and it wouldn't, they're refused.
 - A handover's length only changes when it's set, so it outlasts the holder. Setting one changes no
   other post's, and nobody's contract.
 - After a revision, a departure, or a change of beds, handover length, contract or record, a relief
-  stands with the same replacement at the same calls, exactly if it still works and the more urgent
-  ones leave room for it. Otherwise it's on record as broken, as it was booked. So nothing breaks if
-  the ship could have kept them all. One that was broken already stays so.
-- In each of those but a revision, a relief whose start has passed still counts as working if it
-  would work starting then, and it keeps that start. So only a revision breaks one just because
-  time has passed.
-- A next tour that's judged again stands exactly if it still works, and keeps a late start likewise.
+  keeps its replacement and its calls if it works starting as soon as it can, and the more urgent
+  ones leave room for it. Otherwise it's on record as broken. One that was broken already stays so.
+- Nothing breaks if the ship could keep all of its reliefs in that way. But that's judged before the
+  change reaches other ships. If a chain of next tours comes back, a relief may have broken that
+  would have worked in the end (see REVIEWS.md).
+- Only a revision breaks a relief just because time has passed. In the other changes, a start that
+  has passed is kept if the relief would work starting then.
+- A next tour that's judged again stands or breaks by the same test of whether it works.
 - A post that has a relief keeps one on record, booked or broken, until it's made or given up.
 - A departure takes just that call off the voyage, and is never refused for a booking's sake.
-- The list of posts that reports and plans start from has every post that's broken or due, most
-  urgent first. A plan never moves a relief that's booked.
+- The list that reports and plans start from has every post that's broken, or is due and has no
+  relief, most urgent first. That a plan never moves a booked relief is checked on every call.
 - A booked relief counts as overdue exactly if its holder is past their limit, or the ship would
   refuse to book it again now.
 - A ship that was saved before visits were counted is upgraded to one that keeps the rules on
@@ -163,13 +166,15 @@ every save too.
 - Only they or the ship's captain revise its voyage, or record an arrival, a departure, a sign-on or
   a sign-off.
 
-It's also proved that going home with no next tour clears just the readiness that has begun
-(src/seafarer.stet), and that looking up a record or a ship that you may not see gets the same
-refusal as one that doesn't exist (src/access.stet).
+Those two don't say who can make a relief break. That's only checked on every save, as below.
 
-But for that one on the report, the proofs stop at the stored rows. They don't say that a route
-passes on what was asked, or that a reply shows what was saved. They trust the store, and say
-nothing of a request that panics.
+It's also proved that when going home clears readiness, it keeps any that has yet to begin
+(src/seafarer.stet). Looking up a record or a ship that you may not see gets the same refusal as
+one that doesn't exist (src/access.stet).
+
+The proofs don't say that a route passes on what was asked, or that a reply shows what was saved,
+except that the report has every holder who's past their limit. They trust the store and logging
+in, and say nothing of a request that panics.
 
 ## What's checked on every save
 - Nobody is aboard two ships, or booked to join two.
@@ -190,8 +195,8 @@ nothing of a request that panics.
   holders who aren't certified.
 - That a plan that's overtaken by another change is refused, and that sending calls that are over
   again doesn't let a pair leave in one visit.
-- That a sign-off, a call-off and removing a ship each count as going home, and that a sign-off
-  starts a rest.
+- That a sign-off, a call-off and removing a ship each count as going home, that someone with a next
+  tour keeps their readiness, and that a sign-off starts a rest.
 - That a change judges just the next tours whose way home it changes, even in a chain that comes
   back to the first ship. That's tried on small random fleets.
 - That a removed officer is shut out for good, and that the last one is never removed.
