@@ -1874,6 +1874,88 @@ test "a booking or a plan that races a longer handover never leaves too little t
   })
 }
 
+// Tern alone, with Max as her master until that day, and Ann, who's ready from the 1st.
+fn tern_and_ann(ends: Str, calls: [Call]) -> (Fleet, Sailor) {
+  office = log_in("office")
+  (tern, ann) = (ship_of_one(office, "Tern", "max", ends, calls), sailor(office, "ann"))
+  ann.give_readiness("2027-03-01")
+  (tern, ann)
+}
+
+const after_suez: List<Call> = [call("rotterdam", 20), call("hamburg", 24)]
+
+// Ann has signed on at Suez, and the ship has sailed without Max signing off.
+fn missed_at_suez(ends: Str) -> (Fleet, Sailor) {
+  (tern, ann) = tern_and_ann(ends, [at_suez] + after_suez)
+  expect tern.relieve(ann, "suez") == "ok"
+  tern.sign_on_at_suez()
+  expect tern.record("calls/suez/departure") == "ok" and tern.outlook() == "missed"
+  (tern, ann)
+}
+
+test "a holder isn't offered, planned or booked to leave at a call that's over" {
+  with_server(() => {
+    (tern, ann) = missed_at_suez("2027-03-25")
+    set_clock(23, 9)
+    report = tern.office.get("{tern.ship}/report")
+    expect report.int_at("broken.0.alternatives.size") == 1
+    expect report.text_at("broken.0.alternatives.0.leaves.id") == "hamburg"
+    expect tern.office.post("{tern.ship}/plan", "").text_at("booked.0.relief.holder_leaves_on")
+      == "2027-03-24"
+    expect verdict(tern.book("master", ann.id, none, "rotterdam")) == "call_is_over"
+
+    expect tern.record("calls/rotterdam/arrival") == "ok"
+    expect verdict(tern.book("master", ann.id, none, "rotterdam")) == "ok"
+  })
+}
+
+test "an extension passes by a call that's over, unless the ship is in it" {
+  with_server(() => {
+    (tern, _) = missed_at_suez(each("2027-03-21", "2027-03-19"))
+    set_clock(23, 9)
+    report = tern.office.get("{tern.ship}/report")
+    expect report.int_at("broken.0.alternatives.size") == 0
+    expect report.text_at("broken.0.if_extended.leaves.id") == "hamburg"
+
+    expect tern.set_limit(tern.master.id, "2027-03-19").status() == 200
+    expect tern.record("calls/rotterdam/arrival") == "ok"
+    expect tern.office.get("{tern.ship}/report").text_at("broken.0.if_extended.holder_leaves_on")
+      == "2027-03-20"
+  })
+}
+
+test "a handover whose last call is over is overdue, and only a revision breaks it" {
+  sim.set_max_delay(0ms)  // Otherwise the report is made a few milliseconds after 20:00.
+  with_server(() => {
+    (tern, ann) = missed_at_suez("2027-03-25")
+    expect verdict(tern.book("master", ann.id, none, "rotterdam")) == "ok"
+    set_clock(20, 20)
+    expect tern.overdue() == "[]"
+    move_clock(1m)
+    expect tern.overdue() == only("master", "call_is_over")
+    expect tern.office.put("{tern.ship}/beds", `{"beds":3}`).text_at("posts.0.relief.leaves.id")
+      == "rotterdam"
+
+    if each(true, false) {
+      expect tern.record("calls/rotterdam/arrival") == "ok" and tern.overdue() == "[]"
+      expect tern.enter(after_suez).json_at("broken") == "[]"
+      expect tern.record("posts/master/sign-off") == "ok"
+    } else {
+      expect tern.enter(after_suez).text_at("broken.0.broken.reason") == "call_is_over"
+    }
+  })
+}
+
+test "a call that's over is closed to the holder while the ship is still in an earlier one" {
+  with_server(() => {
+    (tern, ann) = tern_and_ann("2027-03-25", [at_suez] + after_suez)
+    expect tern.record("calls/suez/arrival") == "ok"
+    set_clock(23, 9)
+    expect verdict(tern.book("master", ann.id, "suez", "rotterdam")) == "call_is_over"
+    expect verdict(tern.book("master", ann.id, "suez", "hamburg")) == "ok"
+  })
+}
+
 fn login_status(name: Str) -> Int {
   anonymous().post("/login", "name={name}&password={name}+password", :form).status()
 }
