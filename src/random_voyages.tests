@@ -420,6 +420,35 @@ test "a holder who's past their contract limit is always in the default report" 
   })
 }
 
+// Whether the holder would leave at a call that's due to be over, and that the ship isn't in.
+fn World.leaves_in_the_past(self, relief: Relief) -> Bool {
+  @ship.calls[relief.leaves].departs < @now and not (@ship.is_in_port and relief.leaves == 0)
+}
+
+test "going home in the past is never booked or proposed, and is always reported" (seed: u64) {
+  var rng = random.new(seed)
+  sail(seed, 25, (_, after) => {
+    world = after.later(1h * rng.below(120))
+    World { ship, roster, now } = world
+    people = world.people()
+    search = Search(ship, people, now)
+    var revised = copy ship
+    revised.revise(ship.calls, roster, now)
+    var reliefs = revised.posts.filter_map(post => post.relief)
+      + planner.plan(ship, people, march(99), now).pairings.map(pairing => pairing.relief)
+    for at, post in ship.posts {
+      qualified = search.qualified(at)
+      reliefs += world.bookable(ship, at) + search.last_workable(at, qualified)
+      if search.soonest_if_extended(at, qualified) is some(relief) { reliefs.push(relief) }
+      if post.relief is some(relief) and world.leaves_in_the_past(relief) {
+        expect ship.why_overdue(at, roster, now) is not none
+      }
+    }
+
+    expect not reliefs.any(relief => world.leaves_in_the_past(relief))
+  })
+}
+
 // It finds out by really booking the relief again, on a copy of the ship.
 fn World.overdue_code(self, at: Size) -> Text? {
   post = @ship.posts[at]
@@ -447,25 +476,30 @@ test "a relief is overdue just if it's past the limit, or couldn't be booked aga
 }
 
 test "the alternatives are the last of all that could be booked" (seed: u64) {
+  var rng = random.new(seed)
   sail_and_search(seed, 12, world => {
-    people = world.people()
-    search = Search(world.ship, people, world.now)
-    for at, post in world.ship.posts {
-      (offered, all) =
-        (search.last_workable(at, search.qualified(at)), world.bookable(world.ship, at))
-      expect offered.all(relief => all.has(relief))
-      expect last_calls(offered, 99) == last_calls(all, 3)
-      if post.successor is not none { continue }
-      for relief in offered {
-        alike = all.filter(each => each.joins == relief.joins)
-        expect offered.count(each => each.joins == relief.joins)
-          == min(Set.of(alike.map(each => each.replacement)).size, 3)
-        expect alike.all(
-          each => each.replacement != relief.replacement or each.leaves >= relief.leaves
-        )
-      }
-    }
+    world.check_alternatives()
+    world.later(1h * rng.below(120)).check_alternatives()
   })
+}
+
+fn World.check_alternatives(self) {
+  people = @people()
+  search = Search(@ship, people, @now)
+  for at, post in @ship.posts {
+    (offered, all) = (search.last_workable(at, search.qualified(at)), @bookable(@ship, at))
+    expect offered.all(relief => all.has(relief))
+    expect last_calls(offered, 99) == last_calls(all, 3)
+    if post.successor is not none { continue }
+    for relief in offered {
+      alike = all.filter(each => each.joins == relief.joins)
+      expect offered.count(each => each.joins == relief.joins)
+        == min(Set.of(alike.map(each => each.replacement)).size, 3)
+      expect alike.all(
+        each => each.replacement != relief.replacement or each.leaves >= relief.leaves
+      )
+    }
+  }
 }
 
 test "alternatives go by the latest call, then who was booked, then readiness" (seed: u64) {

@@ -69,6 +69,11 @@ pub spec fn is_workable(
     }
 }
 
+// The ship is in the call at that position, or isn't due to have left it yet.
+pub spec fn can_still_leave_at(at: Int, calls: [Call], is_in_port: Bool, now: Moment) -> Bool {
+  calls.get(at) is some(call) and (now <= call.departs or (is_in_port and at == 0))
+}
+
 // Whether enough whole days lie between their last sign-off and the day with that number.
 pub spec fn has_rested(seafarer: Seafarer, day: Int) -> Bool {
   last = seafarer.signed_off_on else return true

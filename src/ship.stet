@@ -8,7 +8,7 @@ import ./names { Name }
 import ./permissions
 import ./post { BrokenRelief, Contract, HandoverHours, Post, Relief, Successor }
 import ./refusal { Refusal }
-import ./relief_rules { is_timely, is_workable }
+import ./relief_rules { can_still_leave_at, is_timely, is_workable }
 import ./revision_rules {
   Booking, booking_in, booking_of, carries_reliefs_over, is_more_urgent, is_rechecked, is_settled,
   with_late_start, with_reliefs_before, carried_over,
@@ -369,6 +369,9 @@ pub fn Ship.book(
       and relief.leaves == leaves
       and @can_make(at, relief, roster)
   }
+
+  // **Nobody is booked to go home in the past,** even if their replacement is aboard.
+  claim if succeeds { can_still_leave_at(leaves, @calls, @is_in_port, now) }
 
   // **No needless refusal.** A relief is booked exactly if it would break no rule.
   claim if candidate_record(replacement_id, old @posts, roster, now) is some(person)
@@ -744,6 +747,13 @@ pub fn Ship.revise(edit self, calls: Calls, roster: Roster, now: Moment) {
   claim if succeeds { permissions.keeps_bookings(old self, self) }
   claim if succeeds {
     carries_reliefs_over(old self, self, roster, now, is_revision: true)
+  }
+
+  // Nobody stays booked to go home in the past.
+  claim if succeeds {
+    every post in @posts {
+      if post.relief is some(relief) { can_still_leave_at(relief.leaves, @calls, @is_in_port, now) }
+    }
   }
 
   claim if fails { identical(self, old self) }
