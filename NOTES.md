@@ -31,6 +31,7 @@
 14. A next tour that stops working is reported as broken, and never dropped silently.
 15. A captain or a seafarer only affects another ship by having its next tours judged again.
 16. Changing the length of one post's handover changes no other post's, and nobody's contract.
+17. Nobody is newly booked to go home at a call that's over, unless the ship is in it.
 
 ## Other rules
 - One server is for one company. Every crewing officer sees everything. A captain sees the names of
@@ -81,6 +82,10 @@
 - The ship is where the captain last recorded it, and nobody signs on or off by the clock alone.
   But a handover can't be booked to start in the past, or at a call that's due to be over, unless
   the ship is still in it. Then the replacement must have been ready by the day it was due to sail.
+- Nor can a holder be booked to leave at a call whose departure time has passed, unless the ship is
+  in it, and no search proposes one. That gets `call_is_over`, after any fault in the people or the
+  ports, and before any in the handover's length or a contract. A relief that's booked there already
+  is `overdue`, even with its handover under way. A revision breaks it, and other changes keep it.
 - A revision replaces every call that the ship hasn't left, and the last one saved wins. A call
   whose id or port changes is a new call. A revision is refused with `call_is_over` if it starts
   with a call that's in the past, and that ended before the last one that the ship left began.
@@ -112,8 +117,7 @@
   that booking the same relief again now would get. The relief stays booked.
 - A late relief that's holding up its holder's next tour is `overdue`, with `has_next_tour`. Once
   the replacement is aboard it isn't, and only the next ship's report shows the delay.
-- A handover that's under way is only overdue once the holder is past their limit, so its
-  `holder_leaves_on` may have passed before that.
+- A handover that's under way isn't overdue just because its `holder_leaves_on` has passed.
 - Alternatives are the last three calls at which someone can join, with up to three people each.
   Whoever was booked comes first, and then whoever has been ready longest. Each alternative works
   by itself, and two posts' may clash.

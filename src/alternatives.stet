@@ -174,11 +174,13 @@ fn Search.ways_to_leave(self, at: Size, post: Post) -> List<Option> {
     })
 }
 
-// The calls that suit the holder and any protected pair, whoever the replacement is.
+// The calls that aren't over, and suit the holder and any protected pair, whoever the replacement
+// is.
 fn Search.leaving_calls(self, at: Size, post: Post) -> List<Size> {
   holder = @pool[@position(post.holder.seafarer)].seafarer
   var found = List<Size>()
   for leaves, call in @ship.calls {
+    if call.is_over(@now, is_here: @ship.is_in_port and leaves == 0) { continue }
     is_suitable = relief_rules.leaving_obstacle(call, holder) is none
     if is_suitable and not @ship.partner_leaves_in_visit(at, leaves) { found.push(leaves) }
   }

@@ -1225,7 +1225,7 @@ test "a relief that isn't made in time is reported as overdue, and stays booked"
   })
 }
 
-test "a handover that's under way is only overdue once the holder is past their limit" {
+test "a handover in the port that the ship is in is overdue once the holder is past their limit" {
   with_server(() => {
     (tern, _) = booked_for_suez()
     set_clock(10, 8)
@@ -1925,11 +1925,11 @@ test "an extension passes by a call that's over, unless the ship is in it" {
 }
 
 test "a handover whose last call is over is overdue, and only a revision breaks it" {
-  sim.set_max_delay(0ms)  // Otherwise the report is made a few milliseconds after 20:00.
+  sim.set_max_delay(0ms)
   with_server(() => {
     (tern, ann) = missed_at_suez("2027-03-25")
     expect verdict(tern.book("master", ann.id, none, "rotterdam")) == "ok"
-    set_clock(20, 20)
+    set_clock_to(moment(20, 20) - 1ms)  // A scene's clock can only be set to the millisecond.
     expect tern.overdue() == "[]"
     move_clock(1m)
     expect tern.overdue() == only("master", "call_is_over")

@@ -93,7 +93,8 @@ pub spec fn first_chance(joining: Call, replacement: Seafarer, now: Moment) -> M
 
 spec fn day_of(moment: Moment) -> Int { time.date(moment).day_number() }
 
-// Returns the first reason why the relief can't be made, or none if it can.
+// Returns the first reason why the relief can't be made, or none if it can. Without `asked_at`,
+// it's judged by its own times, even if they've passed.
 pub fn obstacle(
   relief: Relief,
   post: Post,
@@ -101,8 +102,11 @@ pub fn obstacle(
   is_in_port: Bool,
   holder: Seafarer,
   replacement: Seafarer,
+  asked_at: Moment? = none,
 ) -> Refusal? {
-  claim (result is none) == is_workable(relief, post, calls, is_in_port, holder, replacement)
+  claim (result is none)
+    == (is_workable(relief, post, calls, is_in_port, holder, replacement)
+      and if asked_at is some(now) { can_still_leave_at(relief.leaves, calls, is_in_port, now) })
 
   leaving = calls.get(relief.leaves) else return :no_such_call
   if post.successor is some(successor) {
@@ -121,6 +125,10 @@ pub fn obstacle(
   last_day = last_day_of_contract(post, relief.starts, replacement)
   if not replacement.is_certified(post.certificates, last_day) { return :not_certified }
   if leaving_obstacle(leaving, holder) is some(reason) { return reason }
+  if asked_at is some(now) and leaving.is_over(now, is_here: is_in_port and relief.leaves == 0) {
+    return :call_is_over
+  }
+
   timing_obstacle(post, relief.starts, leaving, last_day)
 }
 
@@ -146,7 +154,7 @@ pub fn joining_obstacle(
   needed_on = time.date(min(starts, call.departs))
   if not replacement.is_ready_on(needed_on) { return :not_ready }
   if not replacement.is_rested_on(needed_on) { return :not_rested }
-  if starts < call.arrives or (starts > call.departs and not is_here) { return :call_is_over }
+  if starts < call.arrives or call.is_over(starts, is_here) { return :call_is_over }
   if not replacement.is_ready_on(time.date(starts)) { return :not_ready }
   none
 }

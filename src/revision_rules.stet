@@ -2,7 +2,7 @@
 // length, a contract or a seafarer's record. These are only used in claims, and are written apart
 // from the code.
 import ./post { BrokenRelief, Post, Relief }
-import ./relief_rules { first_chance }
+import ./relief_rules { can_still_leave_at, first_chance }
 import ./roster { Roster }
 import ./rotation_rules { booked_record }
 import ./ship { Ship }
@@ -83,7 +83,8 @@ pub spec fn carried_over(
   with_late_start(ship, at, soonest, booking.starts, roster, now)
 }
 
-// A relief keeps a start that has passed, if it would still work starting then.
+// A relief keeps a start that has passed, if it would still work starting then. Otherwise it goes
+// by the clock, and is none if the call to leave at is over.
 pub spec fn with_late_start(
   ship: Ship,
   at: Int,
@@ -91,10 +92,13 @@ pub spec fn with_late_start(
   booked_start: Moment?,
   roster: Roster,
   now: Moment,
-) -> Relief {
-  starts = booked_start else return soonest
-  as_booked = Relief { ..soonest, starts }
-  if starts < now and ship.can_make(at, as_booked, roster) { as_booked } else { soonest }
+) -> Relief? {
+  if booked_start is some(starts) {
+    as_booked = Relief { ..soonest, starts }
+    if starts < now and ship.can_make(at, as_booked, roster) { return as_booked }
+  }
+
+  if can_still_leave_at(soonest.leaves, ship.calls, ship.is_in_port, now) { soonest } else { none }
 }
 
 // The booking, with a handover that starts as soon as it can.

@@ -312,8 +312,16 @@ spec fn Ship.has_room_for(self, at: Size, relief: Relief) -> Bool {
 }
 
 // Whether a new booking of this relief would break no rule.
-spec fn Ship.can_book(self, at: Size, relief: Relief, candidate: Seafarer, roster: Roster) -> Bool {
+spec fn Ship.can_book(
+  self,
+  at: Size,
+  relief: Relief,
+  candidate: Seafarer,
+  roster: Roster,
+  now: Moment,
+) -> Bool {
   @suits(at, relief, candidate, roster)
+    and can_still_leave_at(relief.leaves, @calls, @is_in_port, now)
     and @has_room_for(at, relief)
     and spares_next_tour(relief, @posts[at], @calls, roster)
 }
@@ -324,16 +332,26 @@ spec fn Ship.can_make_all(self, roster: Roster) -> Bool {
   }
 }
 
-// Returns why a relief that was booked can no longer be made, or none if it can.
-pub fn Ship.obstacle(self, at: Size, relief: Relief, roster: Roster) -> Refusal? {
+// Returns why a relief that was booked can no longer be made, or none if it can. Without
+// `asked_at`, it's judged by its own times, even if they've passed.
+pub fn Ship.obstacle(
+  self,
+  at: Size,
+  relief: Relief,
+  roster: Roster,
+  asked_at: Moment? = none,
+) -> Refusal? {
   require at < @posts.size
-  claim (result is none) == @can_make(at, relief, roster)
+  claim (result is none)
+    == (@can_make(at, relief, roster)
+      and if asked_at is some(now) { can_still_leave_at(relief.leaves, @calls, @is_in_port, now) })
 
   (post, whereabouts) = (@posts[at], roster.locate(relief.replacement))
   if relief.joins is not none and not whereabouts.is_bookable() { return :not_relieved }
   holder = roster.seafarers.get(post.holder.seafarer) else return :no_such_seafarer
   record = roster.seafarers.get(relief.replacement) else return :no_such_seafarer
-  relief_rules.obstacle(relief, post, @calls, @is_in_port, holder, whereabouts.as_booked(record))
+  replacement = whereabouts.as_booked(record)
+  relief_rules.obstacle(relief, post, @calls, @is_in_port, holder, replacement, asked_at)
 }
 
 pub fn Ship.has_unworkable_relief(self, roster: Roster) -> Bool {
@@ -378,7 +396,7 @@ pub fn Ship.book(
       and (joins else 0) < @calls.size {
     asked =
       relief_rules.soonest((old @posts)[at], @calls, replacement_id, person, joins, leaves, now)
-    succeeds == (old self).can_book(at, asked, person, roster)
+    succeeds == (old self).can_book(at, asked, person, roster, now)
       and if succeeds {
         identical(@posts[at], Post { ..(old @posts)[at], relief: asked, broken: none })
       }
@@ -387,7 +405,7 @@ pub fn Ship.book(
   if joins is some(call) and call >= @calls.size { fail Refusal.no_such_call }
   candidate = @candidate(replacement_id, roster, now) else fail Refusal.no_such_seafarer
   relief = relief_rules.soonest(@posts[at], @calls, replacement_id, candidate, joins, leaves, now)
-  if @booking_obstacle(at, relief, candidate, roster) is some(reason) { fail reason }
+  if @booking_obstacle(at, relief, candidate, roster, now) is some(reason) { fail reason }
   @reserve(at, relief)
 }
 
@@ -405,17 +423,20 @@ fn Ship.booking_obstacle(
   relief: Relief,
   candidate: Seafarer,
   roster: Roster,
+  now: Moment,
 ) -> Refusal? {
   require at < @posts.size
-  claim (result is none) == @can_book(at, relief, candidate, roster)
+  claim (result is none) == @can_book(at, relief, candidate, roster, now)
 
   post = @posts[at]
   holder = roster.seafarers.get(post.holder.seafarer) else panic("a ship's people are all enrolled")
-  if relief_rules.obstacle(relief, post, @calls, @is_in_port, holder, candidate) is some(reason) {
+  if relief_rules.obstacle(relief, post, @calls, @is_in_port, holder, candidate, now)
+      is some(reason) {
     return reason
   }
 
   if @clash(at, relief) is some(reason) { return reason }
+  prove @has_room_for(at, relief)
   if relief.joins is not none and not roster.locate(relief.replacement).is_bookable() {
     return :already_assigned
   }
@@ -441,9 +462,12 @@ fn Ship.book_again(
   claim if fails { identical(self, old self) }
   claim if booked_record(id, roster) is some(person) {
     soonest = relief_rules.soonest((old @posts)[at], @calls, id, person, joins, leaves, now)
-    asked = with_late_start(old self, at, soonest, booked_start, roster, now)
-    succeeds == ((old self).can_make(at, asked, roster) and (old self).has_room_for(at, asked))
-      and if succeeds { @has_just_booked(old self, at, asked) }
+    if with_late_start(old self, at, soonest, booked_start, roster, now) is some(asked) {
+      succeeds == ((old self).can_make(at, asked, roster) and (old self).has_room_for(at, asked))
+        and if succeeds { @has_just_booked(old self, at, asked) }
+    } else {
+      fails
+    }
   } else {
     fails
   }
@@ -458,7 +482,7 @@ fn Ship.book_again(
   record = roster.seafarers.get(id) else fail Refusal.no_such_seafarer
   replacement = roster.locate(id).as_booked(record)
   relief = relief_rules.soonest(@posts[at], @calls, id, replacement, joins, leaves, now)
-  if @obstacle(at, relief, roster) is some(reason) { fail reason }
+  if @obstacle(at, relief, roster, now) is some(reason) { fail reason }
   @reserve(at, relief)
 }
 
@@ -686,7 +710,7 @@ pub fn Ship.why_overdue(self, at: Size, roster: Roster, now: Moment) -> Refusal?
     post = @posts[at]
     again = relief_rules.soonest(post, @calls, was.replacement, person, was.joins, was.leaves, now)
     (result is none)
-      == (@can_book(at, again, person, roster) and time.date(now) <= post.holder.ends)
+      == (@can_book(at, again, person, roster, now) and time.date(now) <= post.holder.ends)
   }
 
   post = @posts[at]
@@ -695,7 +719,7 @@ pub fn Ship.why_overdue(self, at: Size, roster: Roster, now: Moment) -> Refusal?
 
   candidate = @candidate(id, roster, now) else panic("a ship's people are all enrolled")
   again = relief_rules.soonest(post, @calls, id, candidate, joins, leaves, now)
-  @booking_obstacle(at, again, candidate, roster)
+  @booking_obstacle(at, again, candidate, roster, now)
 }
 
 // Breaks the reliefs that no longer work, after a change to a seafarer's record.

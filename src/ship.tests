@@ -114,6 +114,15 @@ test "a relief isn't overdue until just after the last moment at which its hando
   expect world.ship.why_overdue(0, world.roster, moment(10, 16) + 1ms) == :handover_too_short
 }
 
+test "the call that a holder is to leave at isn't over until just after its departure time" {
+  var world = World([sample_post("master", 4, 25)], ["ann"])
+  world.ship.book(0, "ann", 0, 1, world.roster, world.now)
+  world.ship.arrive("rotterdam")
+  world.ship.sign_on(0, world.roster, moment(2, 8))
+  expect world.ship.why_overdue(0, world.roster, moment(10, 20)) is none
+  expect world.ship.why_overdue(0, world.roster, moment(10, 20) + 1us) == :call_is_over
+}
+
 // Max needs 5 days of rest, is ready from the 5th, and is booked to leave another ship on the 4th.
 // This one is in Suez from the 10th to the 12th.
 fn waiting_for_max() -> World {

@@ -15,6 +15,9 @@ pub data Call is Json {
 // Another port under the same id is another call, since nobody has arranged to travel there.
 pub fn Call.is_same_as(self, other: Call) -> Bool { @id == other.id and @port == other.port }
 
+// `is_here` says whether the ship is at this call, which then isn't over, even if it was due to be.
+pub fn Call.is_over(self, now: Moment, is_here: Bool) -> Bool { now > @departs and not is_here }
+
 // Whether this call is in the same visit to a port as the one just before it.
 pub fn Call.continues(self, earlier: Call) -> Bool {
   @port == earlier.port and @arrives - earlier.departs < 24h
