@@ -1956,6 +1956,58 @@ test "a call that's over is closed to the holder while the ship is still in an e
   })
 }
 
+// Ann's contract and certificate end on the 22nd. She has signed on at Suez, and the ship has
+// sailed for Rotterdam, where Max is to leave on the 20th.
+fn on_a_short_tour() -> (Fleet, Sailor) {
+  (tern, ann) = tern_and_ann("2027-04-30", [at_suez, call("rotterdam", 20)])
+  expect tern.office.patch("/seafarers/{ann.id}", `{"tour_days":12}`).status() == 200
+  tern.certify(ann.id, "2027-03-22")
+  expect verdict(tern.book("master", ann.id, "suez", "rotterdam")) == "ok"
+  tern.sign_on_at_suez()
+  expect tern.record("calls/suez/departure") == "ok"
+  (tern, ann)
+}
+
+test "a replacement takes over on the last day of her contract, even if the ship is late" {
+  with_server(() => {
+    (tern, _) = on_a_short_tour()
+    set_clock_to(moment(23, 0) - 1m)
+    expect tern.record("calls/rotterdam/arrival") == "ok" and tern.overdue() == "[]"
+    expect tern.record("posts/master/sign-off") == "ok"
+  })
+}
+
+test "a replacement past her contract limit is overdue, and can't take over until it's extended" {
+  with_server(() => {
+    (tern, ann) = on_a_short_tour()
+    reason = "replacement_past_contract_limit"
+    set_clock(23, 0)
+    expect tern.overdue() == only("master", reason)
+    expect tern.record("posts/master/sign-off") == "not_in_port"
+    expect tern.record("calls/rotterdam/arrival") == "ok"
+    expect tern.overdue() == only("master", reason)
+    expect tern.record("posts/master/sign-off") == reason
+    expect tern.post_field("0.holder.seafarer.name") == "max"
+
+    if each(true, false) {
+      expect verdict(tern.office.post("{tern.ship}/posts/master/call-off", "")) == "ok"
+    } else {
+      tern.certify(ann.id, "2030-01-01")
+      expect tern.set_limit(ann.id, "2027-06-30").status() == 200 and tern.overdue() == "[]"
+      expect tern.record("posts/master/sign-off") == "ok"
+    }
+  })
+}
+
+test "if both are past their contract limits, the holder's is the reason that's reported" {
+  with_server(() => {
+    (tern, _) = on_a_short_tour()
+    expect tern.set_limit(tern.master.id, "2027-03-22").status() == 200
+    set_clock(23, 0)
+    expect tern.overdue() == only("master", "past_contract_limit")
+  })
+}
+
 fn login_status(name: Str) -> Int {
   anonymous().post("/login", "name={name}&password={name}+password", :form).status()
 }
