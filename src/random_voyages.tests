@@ -407,15 +407,30 @@ fn World.report_json(self, due_by: Date? = none) -> Text {
   json.encode(report.of_ship(state, "tern", @ship, report.Due { due_by }, @now))
 }
 
-test "a holder who's past their contract limit is always in the default report" (seed: u64) {
+test "anyone aboard who's past their contract limit has their post in the default report" (
+  seed: u64,
+) {
   var rng = random.new(seed)
   sail(seed, 40, (_, after) => {
     world = after.later(1h * rng.below(360))
     sent = world.report_json()
     for post in world.ship.posts {
-      if post.holder.ends < time.date(world.now) {
-        expect sent.contains("\"post\":\"{post.code}\"")
-      }
+      first_limit = min(post.holder.ends, post.successor?.contract.ends else post.holder.ends)
+      if first_limit < time.date(world.now) { expect sent.contains("\"post\":\"{post.code}\"") }
+    }
+  })
+}
+
+test "however late a sign-off is, whoever takes over is under contract and certified" (seed: u64) {
+  var rng = random.new(seed)
+  sail(seed, 40, (_, after) => {
+    for at in 0..after.ship.posts.size {
+      var world = after.later(24h * rng.below(50))
+      world.ship.sign_off(at, world.roster, world.now) catch _ { continue }
+      (holder, today) = (world.ship.posts[at].holder, time.date(world.now))
+      expect today <= holder.ends
+      expect world.roster.seafarers.get(holder.seafarer)?.certificates.get("deck") is some(expires)
+        and today <= expires
     }
   })
 }

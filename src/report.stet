@@ -5,6 +5,7 @@ import server/http
 import ./alternatives { Search }
 import ./roster { Roster }
 import ./ship { Ship }
+import ./ship_rules { has_overstayer }
 import ./ship_view { BrokenView, ContractView, ReliefView }
 import ./state { State }
 
@@ -31,9 +32,9 @@ pub data Report is Json {
 }
 
 pub fn of_ship(state: State, id: Str, ship: Ship, due: Due, now: Moment) -> Report {
-  // **Nobody overstays unnoticed.** A holder who's past their limit is in the default report.
+  // **Nobody overstays unnoticed.** Anyone aboard who's past their limit has their post in the default report.
   claim every post in ship.posts {
-    if due.due_by is none and post.holder.ends < time.date(now) {
+    if due.due_by is none and has_overstayer(post, time.date(now)) {
       result.broken.any(each => each.post == post.code)
         or result.unbooked.any(each => each.post == post.code)
         or result.overdue.any(each => each.post == post.code)
@@ -54,7 +55,7 @@ pub fn of_ship(state: State, id: Str, ship: Ship, due: Due, now: Moment) -> Repo
 
 fn overdue(ship: Ship, roster: Roster, now: Moment) -> List<Overdue> {
   claim every post in ship.posts {
-    if post.relief is not none and post.holder.ends < time.date(now) {
+    if post.relief is not none and has_overstayer(post, time.date(now)) {
       result.any(each => each.post == post.code)
     }
   }

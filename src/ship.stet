@@ -1040,6 +1040,9 @@ pub fn Ship.sign_off(edit self, at: Size, roster: Roster, now: Moment) {
       and @posts[at].was_relieved_here
   }
 
+  // **Nobody takes over past their own limit,** however late the ship is.
+  claim if succeeds { time.date(now) <= @posts[at].holder.ends }
+
   // **Nobody is kept aboard.** It's accepted at the call that's booked, once the handover is over.
   claim if (old @posts[at]).successor is some(successor) and (old @posts[at]).relief?.leaves == 0 {
     is_over = successor.since + @posts[at].handover() <= now

@@ -1,5 +1,6 @@
 // What has to be true of a ship's posts taken together. These are only used in claims, and are
 // written apart from the code that enforces them.
+import time { Date }
 import ./post { Post, Relief }
 import ./relief_rules { is_timely }
 import ./ship { Pair, Ship }
@@ -31,6 +32,11 @@ pub spec fn is_free_for(posts: [Post], at: Int, id: Str) -> Bool {
 pub spec fn newcomer(post: Post) -> Text? {
   if post.successor is some(successor) { return successor.contract.seafarer }
   post.relief?.replacement
+}
+
+// Whether the post's holder, or a replacement who's aboard for it, is past their contract limit.
+pub spec fn has_overstayer(post: Post, today: Date) -> Bool {
+  post.holder.ends < today or (post.successor is some(successor) and successor.contract.ends < today)
 }
 
 // There's a bed for everyone at each call, and after the last.
