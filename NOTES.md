@@ -23,7 +23,8 @@
 8. No extension would get the holder home on an earlier day than the one that the report shows.
 9. A change that isn't a revision never breaks a relief just because time has passed, and never
    moves it to other calls.
-10. A holder who's past their contract limit is always in the ship's default report.
+10. Anyone aboard past their contract limit has their post in the ship's default report, and nobody
+    takes over a post past their own limit.
 11. Only whoever starts the service removes a crewing officer, and never the last one.
 12. Nobody is aboard two ships, or booked to join two, or signs on before their rest is over.
 13. No booked relief counts on someone who's aboard another ship, unless their own relief is booked
@@ -113,8 +114,11 @@
 - A post is due if its contract ends by `due_by`, or its relief has broken. That day is the voyage's
   last by default, or today if that's later, so pass a later one to look past the known calls.
 - Every report has `overdue`, most urgent first, whatever `due_by` is. A post with a booked relief
-  is in it with `past_contract_limit` if today is after the holder's limit, or else with the refusal
-  that booking the same relief again now would get. The relief stays booked.
+  is in it with `past_contract_limit` if today is after the holder's limit, or else with
+  `replacement_past_contract_limit` if it's after that of a replacement who's aboard, or else with
+  the refusal that booking the same relief again now would get. The relief stays booked.
+- A sign-off gets `replacement_past_contract_limit` from the day after the replacement's contract
+  ends, after any other refusal, until an officer extends it. The handover can still be called off.
 - A late relief that's holding up its holder's next tour is `overdue`, with `has_next_tour`. Once
   the replacement is aboard it isn't, and only the next ship's report shows the delay.
 - A handover that's under way isn't overdue just because its `holder_leaves_on` has passed.

@@ -469,6 +469,10 @@ fn World.overdue_code(self, at: Size) -> Text? {
   post = @ship.posts[at]
   relief = try post.relief
   if time.date(@now) > post.holder.ends { return "past_contract_limit" }
+  if post.successor is some(aboard) and time.date(@now) > aboard.contract.ends {
+    return "replacement_past_contract_limit"
+  }
+
   var trial = copy @ship
   trial.book(at, relief.replacement, relief.joins, relief.leaves, @roster, @now) catch refusal {
     return refusal.name
@@ -477,7 +481,7 @@ fn World.overdue_code(self, at: Size) -> Text? {
   none
 }
 
-test "a relief is overdue just if it's past the limit, or couldn't be booked again" (seed: u64) {
+test "a relief is overdue just if it's past a limit, or couldn't be booked again" (seed: u64) {
   var rng = random.new(seed)
   sail(seed, 40, (_, after) => {
     world = after.later(1h * rng.below(120))

@@ -32,7 +32,8 @@ pub data Report is Json {
 }
 
 pub fn of_ship(state: State, id: Str, ship: Ship, due: Due, now: Moment) -> Report {
-  // **Nobody overstays unnoticed.** Anyone aboard who's past their limit has their post in the default report.
+  // **Nobody overstays unnoticed.** Anyone aboard who's past their limit has their post in the
+  // default report.
   claim every post in ship.posts {
     if due.due_by is none and has_overstayer(post, time.date(now)) {
       result.broken.any(each => each.post == post.code)

@@ -18,9 +18,9 @@ import ./rotation_rules { booked_record, can_come, candidate_record, spares_next
 import ./seafarer { Seafarer }
 import ./ship_rules {
   are_all_different_people, are_all_timely, are_pairs_apart_here, differ_only_in_reliefs,
-  has_enough_beds, has_room_in, has_same_contracts, has_same_handover_hours, has_same_holders,
-  has_same_posts, has_same_successors, has_signed_off, is_doubled, is_free_for, keeps_pairs_apart,
-  leaves_in_visit, loses_no_relief, newcomer, remembers_sign_offs,
+  has_enough_beds, has_overstayer, has_room_in, has_same_contracts, has_same_handover_hours,
+  has_same_holders, has_same_posts, has_same_successors, has_signed_off, is_doubled, is_free_for,
+  keeps_pairs_apart, leaves_in_visit, loses_no_relief, newcomer, remembers_sign_offs,
 }
 import ./voyage { Call, Calls, visit_of }
 
@@ -700,22 +700,29 @@ pub fn Ship.wanting_relief(self, due_by: Date) -> List<Size> {
 pub fn Ship.why_overdue(self, at: Size, roster: Roster, now: Moment) -> Refusal? {
   require at < @posts.size
   claim if @posts[at].relief is none { result is none }
-  claim if @posts[at].relief is not none and @posts[at].holder.ends < time.date(now) {
-    result == :past_contract_limit
+  claim if @posts[at].relief is not none and has_overstayer(@posts[at], time.date(now)) {
+    if @posts[at].holder.ends < time.date(now) {
+      result == :past_contract_limit
+    } else {
+      result == :replacement_past_contract_limit
+    }
   }
 
-  // Within the limit, it's overdue exactly if `book` would refuse the same relief now.
+  // Within the limits, it's overdue exactly if `book` would refuse the same relief now.
   claim if @posts[at].relief is some(was)
       and candidate_record(was.replacement, @posts, roster, now) is some(person) {
     post = @posts[at]
     again = relief_rules.soonest(post, @calls, was.replacement, person, was.joins, was.leaves, now)
     (result is none)
-      == (@can_book(at, again, person, roster, now) and time.date(now) <= post.holder.ends)
+      == (@can_book(at, again, person, roster, now) and not has_overstayer(post, time.date(now)))
   }
 
   post = @posts[at]
   Relief { replacement: id, joins, leaves, .. } = try post.relief
   if post.holder.ends < time.date(now) { return :past_contract_limit }
+  if post.successor is some(successor) and successor.contract.ends < time.date(now) {
+    return :replacement_past_contract_limit
+  }
 
   candidate = @candidate(id, roster, now) else panic("a ship's people are all enrolled")
   again = relief_rules.soonest(post, @calls, id, candidate, joins, leaves, now)
@@ -1043,10 +1050,14 @@ pub fn Ship.sign_off(edit self, at: Size, roster: Roster, now: Moment) {
   // **Nobody takes over past their own limit,** however late the ship is.
   claim if succeeds { time.date(now) <= @posts[at].holder.ends }
 
-  // **Nobody is kept aboard.** It's accepted at the call that's booked, once the handover is over.
+  // **Nobody is kept aboard.** It's accepted at the call that's booked, once the handover is over,
+  // if the replacement's contract isn't.
   claim if (old @posts[at]).successor is some(successor) and (old @posts[at]).relief?.leaves == 0 {
     is_over = successor.since + @posts[at].handover() <= now
-    succeeds == (is_over and @can_put_ashore((old @posts[at]).holder.seafarer, roster))
+    succeeds
+      == (is_over
+        and time.date(now) <= successor.contract.ends
+        and @can_put_ashore((old @posts[at]).holder.seafarer, roster))
   }
 
   claim if succeeds {
@@ -1076,6 +1087,7 @@ pub fn Ship.sign_off(edit self, at: Size, roster: Roster, now: Moment) {
   holder = roster.seafarers.get(post.holder.seafarer) else panic("a ship's people are all enrolled")
   if relief_rules.leaving_obstacle(@calls[0], holder) is some(reason) { fail reason }
   if now < successor.since + post.handover() { fail Refusal.handover_not_over }
+  if successor.contract.ends < time.date(now) { fail Refusal.replacement_past_contract_limit }
   edit relieved = @posts[at]
   relieved.holder = successor.contract
   relieved.successor = none

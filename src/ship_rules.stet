@@ -36,7 +36,8 @@ pub spec fn newcomer(post: Post) -> Text? {
 
 // Whether the post's holder, or a replacement who's aboard for it, is past their contract limit.
 pub spec fn has_overstayer(post: Post, today: Date) -> Bool {
-  post.holder.ends < today or (post.successor is some(successor) and successor.contract.ends < today)
+  post.holder.ends < today
+    or (post.successor is some(successor) and successor.contract.ends < today)
 }
 
 // There's a bed for everyone at each call, and after the last.
