@@ -2008,6 +2008,48 @@ test "if both are past their contract limits, the holder's is the reason that's 
   })
 }
 
+// The master's `is_certified`, in each reply that shows it.
+fn Fleet.shown_as_certified(self) -> List<Text> {
+  [
+    @office.get(@ship).json_at("posts.0.holder.is_certified"),
+    @office.put("{@ship}/beds", `{"beds":2}`).json_at("posts.0.holder.is_certified"),
+    @office.get("/seafarers/{@master.id}/posts").json_at("posts.0.post.holder.is_certified"),
+    @office.get("{@ship}/report?due_by=2027-03-22").json_at("unbooked.0.holder.is_certified"),
+    @office.get("{@ship}/posts/master/alternatives").json_at("holder.is_certified"),
+  ]
+}
+
+test "a holder who has overstayed isn't certified from the day after their certificate ends" {
+  with_server(() => {
+    (tern, _) = tern_and_ann("2027-03-22", [])
+    for (at, until, is_certified) in [
+      (moment(23, 0) - 1m, "2027-03-22", true),
+      (moment(23, 0), "2027-03-22", false),
+      (moment(23, 1), "2030-01-01", true),
+    ] {
+      tern.certify(tern.master.id, until)
+      set_clock_to(at)
+      for query in ["", "?due_by=2027-03-01"] {
+        expect tern.office.get("{tern.ship}/report{query}").json_at("uncertified")
+          == if is_certified { "[]" } else { `["master"]` }
+      }
+
+      expect tern.shown_as_certified().all(shown => shown == "{is_certified}")
+    }
+  })
+}
+
+test "a replacement who's aboard isn't certified once her certificate has ended" {
+  with_server(() => {
+    (tern, _) = on_a_short_tour()
+    for (day, shown) in [(22, "true"), (23, "false")] {
+      set_clock(day, 0)
+      expect tern.office.get(tern.ship).json_at("posts.0.successor.is_certified") == shown
+      expect tern.office.get("{tern.ship}/report").json_at("uncertified") == "[]"
+    }
+  })
+}
+
 fn login_status(name: Str) -> Int {
   anonymous().post("/login", "name={name}&password={name}+password", :form).status()
 }
