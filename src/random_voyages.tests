@@ -421,6 +421,24 @@ test "anyone aboard who's past their contract limit has their post in the defaul
   })
 }
 
+test "the uncertified are just those whose certificate ends before their contract or today" (
+  seed: u64,
+) {
+  var rng = random.new(seed)
+  sail(seed, 20, (_, after) => {
+    world = after.later(24h * rng.below(110))
+    expected = world.ship.posts.filter(post => {
+      holder = world.roster.seafarers.get(post.holder.seafarer) else panic("all are enrolled")
+      holder.certificates.any(
+        (_, expires) => expires < post.holder.ends or expires < time.date(world.now)
+      )
+    })
+
+    expect world.report_json(march(rng.below(20)))
+      .contains("\"uncertified\":{json.encode(expected.map(post => post.code))}")
+  })
+}
+
 test "however late a sign-off is, whoever takes over is under contract and certified" (seed: u64) {
   var rng = random.new(seed)
   sail(seed, 40, (_, after) => {

@@ -3,6 +3,7 @@ import json { Json }
 import time { Date }
 import server/http
 import ./alternatives { Search }
+import ./post { Post }
 import ./roster { Roster }
 import ./ship { Ship }
 import ./ship_rules { has_overstayer }
@@ -42,6 +43,13 @@ pub fn of_ship(state: State, id: Str, ship: Ship, due: Due, now: Moment) -> Repo
     }
   }
 
+  // **No lapsed certificate goes unnoticed,** whatever the holder's contract says.
+  claim every post in ship.posts {
+    if not has_papers_on(state, post, post.holder.seafarer, time.date(now)) {
+      result.uncertified.has(post.code)
+    }
+  }
+
   wanting = ship.wanting_relief(due.due_by else ship.horizon(now))
   people = if wanting.is_empty() { List() } else { state.people_for(id, ship, now) }
   search = Search(ship, people, now)
@@ -51,6 +59,14 @@ pub fn of_ship(state: State, id: Str, ship: Ship, due: Due, now: Moment) -> Repo
     unbooked: reports.filter(report => report.broken is none),
     overdue: overdue(ship, state.roster(id, ship.people()), now),
     uncertified: uncertified(state, ship),
+  }
+}
+
+// Whether that seafarer has every certificate that the post needs, and none has ended before that day.
+spec fn has_papers_on(state: State, post: Post, id: Str, day: Date) -> Bool {
+  seafarer = state.seafarers.row(id) else return false
+  every kind in post.certificates {
+    seafarer.certificates.get(kind) is some(expires) and day <= expires
   }
 }
 
