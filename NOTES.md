@@ -47,9 +47,10 @@
   by codes of lower-case letters, digits, - and _.
 - A replacement's contract ends `tour_days` after the day that they sign on. Their certificates
   have to last until then.
-- A holder whose certificates end before their contract is shown with `is_certified: false`. Every
-  report lists those posts as `uncertified`, in the order that they were entered, whatever `due_by`
-  is. That doesn't make a post due, so it's for the officer to shorten the contract.
+- A holder, or a replacement who's aboard, has `is_certified: false` if a certificate for the post
+  ends before their contract does, or before today. Every report lists such holders' posts as
+  `uncertified`, in the order that they were entered, whatever `due_by` is. That doesn't make a post
+  due, so it's for the officer to shorten the contract.
 - A post has one relief at a time. Someone who's aboard can only be booked for a next tour.
 - With `rest_days` 0, nobody signs on on the day that they signed off. Their rest ends at 00:00 on
   the next day, as any other does.

@@ -195,7 +195,7 @@ fn Fleet.times_aboard(self, id: Str) -> Int {
 fn Fleet.leaves_on(self, id: Str) -> Date? {
   for ship in @state.ships.all().values() {
     post = ship.posts.first_where(post => post.holder.seafarer == id) else continue
-    return ship_view.of_post(@state, ship, post).relief?.holder_leaves_on
+    return ship_view.of_post(@state, ship, post, @now).relief?.holder_leaves_on
   }
 
   none

@@ -37,7 +37,9 @@ fn plan(officer: Staff<Text>, request: Request, id: Str, due: Due) -> Response {
     })
 
     http.json_of(200, Planned {
-      booked: found.pairings.map(pairing => ship_view.of_post(state, ship, ship.posts[pairing.at])),
+      booked: found.pairings.map(
+        pairing => ship_view.of_post(state, ship, ship.posts[pairing.at], tx.now)
+      ),
       unbooked: found.unbooked.map(at => Text(ship.posts[at].code)),
       undecided: found.undecided.map(at => Text(ship.posts[at].code)),
     })

@@ -53,16 +53,17 @@ pub fn of_ship(state: State, id: Str, ship: Ship, due: Due, now: Moment) -> Repo
   wanting = ship.wanting_relief(due.due_by else ship.horizon(now))
   people = if wanting.is_empty() { List() } else { state.people_for(id, ship, now) }
   search = Search(ship, people, now)
-  reports = wanting.map(at => post_report(state, search, at))
+  reports = wanting.map(at => post_report(state, search, at, now))
   Report {
     broken: reports.filter(report => report.broken is not none),
     unbooked: reports.filter(report => report.broken is none),
     overdue: overdue(ship, state.roster(id, ship.people()), now),
-    uncertified: uncertified(state, ship),
+    uncertified: uncertified(state, ship, now),
   }
 }
 
-// Whether that seafarer has every certificate that the post needs, and none has ended before that day.
+// Whether that seafarer has every certificate that the post needs, and none has ended before that
+// day.
 spec fn has_papers_on(state: State, post: Post, id: Str, day: Date) -> Bool {
   seafarer = state.seafarers.row(id) else return false
   every kind in post.certificates {
@@ -83,18 +84,24 @@ fn overdue(ship: Ship, roster: Roster, now: Moment) -> List<Overdue> {
   })
 }
 
-fn uncertified(state: State, ship: Ship) -> List<Text> {
+fn uncertified(state: State, ship: Ship, now: Moment) -> List<Text> {
+  claim every post in ship.posts {
+    if not has_papers_on(state, post, post.holder.seafarer, time.date(now)) {
+      result.has(post.code)
+    }
+  }
+
   ship.posts
-    .filter(post => not ship_view.of_contract(state, post, post.holder).is_certified)
+    .filter(post => not ship_view.of_contract(state, post, post.holder, now).is_certified)
     .map(post => Text(post.code))
 }
 
 pub fn of_post(state: State, id: Str, ship: Ship, at: Size, now: Moment) -> PostReport {
   people = state.people_for(id, ship, now)
-  post_report(state, Search(ship, people, now), at)
+  post_report(state, Search(ship, people, now), at, now)
 }
 
-fn post_report(state: State, search: Search, at: Size) -> PostReport {
+fn post_report(state: State, search: Search, at: Size, now: Moment) -> PostReport {
   post = search.ship.posts[at]
   qualified = search.qualified(at)
   alternatives = search.last_workable(at, qualified)
@@ -106,7 +113,7 @@ fn post_report(state: State, search: Search, at: Size) -> PostReport {
 
   PostReport {
     post: post.code,
-    holder: ship_view.of_contract(state, post, post.holder),
+    holder: ship_view.of_contract(state, post, post.holder, now),
     broken: post.broken.map(broken => ship_view.of_broken(state, broken)),
     alternatives: alternatives.map(relief => ship_view.of_relief(state, search.ship, post, relief)),
     if_extended: if_extended.map(relief => ship_view.of_relief(state, search.ship, post, relief)),

@@ -114,6 +114,7 @@ data OwnPosts is Json { posts: List<OwnPost> }
 // The post that they hold, the one that they're booked for, and any whose relief by them has
 // broken.
 fn list_posts(caller: SignedIn<Text>, request: Request, id: Str) -> OwnPosts {
+  now = Clock.now()
   database.read(request, state => {
     _ = access.seafarer(state, caller, id)
     var ships = state.ships.all_with_key(it => it.released, id).to_map()
@@ -127,7 +128,7 @@ fn list_posts(caller: SignedIn<Text>, request: Request, id: Str) -> OwnPosts {
         posts.push(OwnPost {
           ship_id,
           ship_name: ship.name,
-          post: ship_view.of_post(state, ship, post),
+          post: ship_view.of_post(state, ship, post, now),
         })
       }
     }

@@ -21,7 +21,7 @@ pub fn change_ship(
 ) -> Response {
   database.write(request, caller, (state, tx) => {
     ship = apply(edit state, tx, id, [], change)
-    http.json_of(200, ship_view.of_ship(state, id, ship))
+    http.json_of(200, ship_view.of_ship(state, id, ship, tx.now))
   })
 }
 
@@ -35,7 +35,7 @@ pub fn change_ship_as_officer(
 ) -> Response {
   database.write(request, officer, (state, tx) => {
     ship = apply(edit state, tx, id, newcomers, change)
-    http.json_of(200, ship_view.of_ship(state, id, ship))
+    http.json_of(200, ship_view.of_ship(state, id, ship, tx.now))
   })
 }
 

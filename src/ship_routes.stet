@@ -79,7 +79,7 @@ fn create(officer: Staff<Text>, request: Request, new: NewShip) -> Response {
     is_taken = ship.people().any(person => state.whereabouts(person, id) is not :ashore)
     if is_taken { fail Refusal.already_assigned.error() }
     state.ships.insert(id, ship)
-    Created(ship_view.of_ship(state, id, ship)).respond()
+    Created(ship_view.of_ship(state, id, ship, tx.now)).respond()
   })
 }
 
@@ -102,7 +102,8 @@ fn list(_: Staff<Text>, request: Request, wanted: PageWanted) -> ShipPage {
 }
 
 fn show(caller: SignedIn<Text>, request: Request, id: Str) -> ShipView {
-  database.read(request, state => ship_view.of_ship(state, id, access.ship(state, caller, id)))
+  now = Clock.now()
+  database.read(request, state => ship_view.of_ship(state, id, access.ship(state, caller, id), now))
 }
 
 // For a ship that's out of service, or was entered wrongly. Its crew are then free to join another.

@@ -14,12 +14,14 @@ pub fn person(state: State, id: Str) -> PersonView {
   PersonView { id, name: name else panic("a ship's people are all enrolled") }
 }
 
-// `is_certified` says whether the post's certificates last until the contract ends.
+// `is_certified` says whether the post's certificates last until the contract ends, or until today
+// if that's later.
 pub data ContractView is Json { seafarer: PersonView, contract_ends: Date, is_certified: Bool }
 
-pub fn of_contract(state: State, post: Post, contract: Contract) -> ContractView {
+pub fn of_contract(state: State, post: Post, contract: Contract, now: Moment) -> ContractView {
+  last_day = max(contract.ends, time.date(now))
   is_certified = state.seafarers.read(contract.seafarer, seafarer => {
-    seafarer.is_certified(post.certificates, contract.ends.day_number())
+    seafarer.is_certified(post.certificates, last_day.day_number())
   })
 
   ContractView {
@@ -84,13 +86,13 @@ pub data PostView {
 
 pub PostView is Json { writes_null = true }
 
-pub fn of_post(state: State, ship: Ship, post: Post) -> PostView {
+pub fn of_post(state: State, ship: Ship, post: Post, now: Moment) -> PostView {
   PostView {
     post: post.code,
     certificates: post.certificates.map(code => Text(code)),
     handover_hours: post.handover_hours,
-    holder: of_contract(state, post, post.holder),
-    successor: post.successor.map(successor => of_contract(state, post, successor.contract)),
+    holder: of_contract(state, post, post.holder, now),
+    successor: post.successor.map(successor => of_contract(state, post, successor.contract, now)),
     relief: post.relief.map(relief => of_relief(state, ship, post, relief)),
     broken: post.broken.map(broken => of_broken(state, broken)),
   }
@@ -110,7 +112,7 @@ pub data ShipView {
 
 pub ShipView is Json { writes_null = true }
 
-pub fn of_ship(state: State, id: Str, ship: Ship) -> ShipView {
+pub fn of_ship(state: State, id: Str, ship: Ship, now: Moment) -> ShipView {
   ShipView {
     id,
     name: ship.name,
@@ -120,7 +122,7 @@ pub fn of_ship(state: State, id: Str, ship: Ship) -> ShipView {
     protected_pairs: ship.pairs.map(
       pair => (Text(ship.posts[pair.first].code), Text(ship.posts[pair.second].code))
     ),
-    posts: ship.posts.map(post => of_post(state, ship, post)),
+    posts: ship.posts.map(post => of_post(state, ship, post, now)),
     calls: ship.calls,
     is_in_port: ship.is_in_port,
   }
