@@ -1960,7 +1960,7 @@ test "a call that's over is closed to the holder while the ship is still in an e
 // sailed for Rotterdam, where Max is to leave on the 20th.
 fn on_a_short_tour() -> (Fleet, Sailor) {
   (tern, ann) = tern_and_ann("2027-04-30", [at_suez, call("rotterdam", 20)])
-  expect tern.office.patch("/seafarers/{ann.id}", `{"tour_days":12}`).status() == 200
+  set_tour(tern.office, ann.id, 12)
   tern.certify(ann.id, "2027-03-22")
   expect verdict(tern.book("master", ann.id, "suez", "rotterdam")) == "ok"
   tern.sign_on_at_suez()
@@ -2047,6 +2047,119 @@ test "a replacement who's aboard isn't certified once her certificate has ended"
       expect tern.office.get(tern.ship).json_at("posts.0.successor.is_certified") == shown
       expect tern.office.get("{tern.ship}/report").json_at("uncertified") == "[]"
     }
+  })
+}
+
+fn set_tour(office: TestClient, id: Str, days: Int) {
+  expect office.patch("/seafarers/{id}", "\{\"tour_days\": {days}}").status() == 200
+}
+
+const long_stay_in_colombo: List<Call> = [
+  Call { ..at_colombo, departs: moment(april + 15, 20) },
+  call("singapore", april + 23),
+]
+
+// Max was due home on the 10th, and is still aboard on the 13th. So his next tour on Skua, which
+// has a cook too, is booked from 13 April, and it only just lasts until Sam leaves for Gull.
+fn tight_chain() -> Rotation {
+  (tern, ann) = tern_and_ann("2027-03-25", [Call { ..at_suez, departs: moment(14, 20) }])
+  (office, max) = (tern.office, tern.master)
+  (sam, cook) = (sailor(office, "sam"), sailor(office, "cy"))
+  body = """
+    \{"name": "Skua", "beds": 3, "captain_post": "master", "protected_pairs": [],
+      "posts": [
+        {post_json("master", 4, sam.id, "2027-04-30")},
+        {post_json("cook", 4, cook.id, "2027-09-01")}]}
+    """
+  ship = "/ships/{office.post("/ships", body).text_at("id")}"
+  skua = Fleet { office, master: sam, mate: cook, cook, ship }
+  _ = skua.enter(long_stay_in_colombo)
+  gull = ship_of_one(office, "Gull", "gus", "2027-05-31", [call("hamburg", may + 15)])
+  set_rest(office, max.id, 30)
+  set_tour(office, max.id, 10)
+  max.give_readiness("2027-03-11")
+  sam.give_readiness("2027-04-29")
+  expect tern.relieve(ann, "suez") == "ok"
+  tern.sign_on_at_suez()
+
+  set_clock(13, 9)
+  expect verdict(skua.book("master", max.id, "colombo", "singapore")) == "ok"
+  expect gull.relieve(sam, "hamburg") == "ok" and skua.outlook() == "04-13T00:00"
+  Rotation { office, tern, skua, gull, ann }
+}
+
+test "a next tour that would fail with an earlier start keeps its own, and so does the chain" {
+  with_server(() => {
+    Rotation { office, tern, skua, gull, .. } = tight_chain()
+    booked = [skua, gull].map(each => office.get(each.ship).json_at("posts"))
+    match each("the cook's dates", "beds", "voyage") {
+      "the cook's dates" => skua.cook.give_readiness("2027-12-01")
+      "beds" => expect office.put("{skua.ship}/beds", `{"beds":4}`).status() == 200
+      else => _ = skua.enter(long_stay_in_colombo)
+    }
+
+    expect skua.outlook() == "04-13T00:00" and skua.overdue() == "[]"
+    expect [skua, gull].map(each => office.get(each.ship).json_at("posts")) == booked
+    set_tour(office, tern.master.id, 120)
+    expect skua.outlook() == "04-10T08:00"
+  })
+}
+
+test "going home sooner doesn't break a next tour that would fail with an earlier start" {
+  with_server(() => {
+    Rotation { office, tern, skua, .. } = rotation()
+    _ = skua.enter([at_colombo, call("singapore", april + 22)])
+    set_tour(office, tern.master.id, 10)
+    tern.master.give_readiness("2027-03-13")
+    expect tern.revise([("suez", 12)]).status() == 200
+    expect verdict(skua.book("master", tern.master.id, "colombo", "singapore")) == "ok"
+
+    tern.master.give_readiness("2027-03-01")
+    expect tern.revise([suez]).status() == 200
+    expect skua.outlook() == "04-12T00:00" and skua.overdue() == "[]"
+  })
+}
+
+// Ann has a tour of 10 days, and is ready from the 8th, the last day of a long stay in Suez. She's
+// booked to join there, for Max to leave on the 17th.
+fn ready_just_in_time() -> (Fleet, Sailor) {
+  (tern, ann) = tern_and_ann("2027-03-25", [suez_until(8), call("rotterdam", 17)])
+  set_tour(tern.office, ann.id, 10)
+  ann.give_readiness("2027-03-08")
+  expect verdict(tern.book("master", ann.id, "suez", "rotterdam")) == "ok"
+  expect tern.outlook() == "03-08T00:00"
+  (tern, ann)
+}
+
+fn suez_until(day: Int) -> Call { port_call("suez", "suez", moment(5, 8), moment(day, 20)) }
+
+test "becoming ready sooner only moves a relief's start up if it would work then" {
+  with_server(() => {
+    (tern, ann) = ready_just_in_time()
+    ann.give_readiness("2027-03-01")
+    expect tern.outlook() == "03-08T00:00" and tern.overdue() == "[]"
+
+    // A new booking starts as soon as it can, and nothing else.
+    reason = "replacement_past_contract_limit"
+    expect verdict(tern.book("master", ann.id, "suez", "rotterdam")) == reason
+
+    ann.give_readiness("2027-03-07")
+    expect tern.outlook() == "03-07T00:00"
+    _ = tern.enter([suez_until(8), call("rotterdam", 18)])
+    expect tern.outlook() == reason
+  })
+}
+
+test "a relief doesn't keep a start that's no longer within its call, even with the ship in port" {
+  with_server(() => {
+    (tern, ann) = ready_just_in_time()
+    ann.give_readiness("2027-03-01")
+    if each(true, false) { expect tern.record("calls/suez/arrival") == "ok" }
+    (departs, outlook) =
+      each((moment(8, 0), "03-08T00:00"), (moment(8, 0) - 1m, "replacement_past_contract_limit"))
+
+    _ = tern.enter([Call { ..suez_until(8), departs }, call("rotterdam", 17)])
+    expect tern.outlook() == outlook
   })
 }
 
