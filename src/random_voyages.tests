@@ -363,6 +363,49 @@ test "a change that alters no fact never stops a replacement from signing on" (s
   })
 }
 
+// Gives the post's replacement a tour that only just covers the overlap, and returns the voyage
+// with the ship due sooner at their call. They're ready for that.
+fn World.tempt_to_start_early(edit self, at: Size, booked: Relief, joins: Size) -> List<Call> {
+  leaves_on = @ship.holder_leaves_on(at) else panic("the post has a relief")
+  expect @roster.seafarers.update(booked.replacement, seafarer => {
+    seafarer.tour_days = max(1, leaves_on.day_number() - time.date(booked.starts).day_number())
+    seafarer.readiness = Readiness { from: march(1) }
+  })
+
+  var calls: List<Call> = copy @ship.calls
+  calls[joins].arrives = if joins == 0 { moment(1, 0) } else { calls[joins - 1].departs + 1h }
+  calls
+}
+
+test "an earlier start never breaks a relief, or makes it overdue" (seed: u64) {
+  sail(seed, 25, (_, after) => {
+    for at, post in after.ship.posts {
+      booked = post.relief else continue
+      joins = booked.joins else continue
+      if booked.starts < after.now { continue }
+      var world = copy after
+      calls = world.tempt_to_start_early(at, booked, joins)
+      World { ship: was, roster, now } = world
+      var ship = copy was
+      for step in 0..6 {
+        match step {
+          0 => ship.recheck_post(at, roster, now)
+          1 => ship.revise(calls, roster, now)
+          2 => ship.recheck(roster, now)
+          3 => ship.set_beds(was.beds, roster, now)
+          4 => ship.set_handover(at, post.handover_hours, roster, now)
+          else => ship.set_contract_limit(post.holder.seafarer, post.holder.ends, roster, now)
+        }
+
+        // The revision may join two visits, or break a late handover, which then keeps its bed.
+        if step == 1 and ship.posts[at].broken?.reason is some(:protected_pair | :no_bed) { break }
+        expect ship.posts[at].relief is some(kept) and kept.starts <= booked.starts
+        expect ship.why_overdue(at, roster, now) is none
+      }
+    }
+  })
+}
+
 fn World.later(self, wait: Duration) -> World {
   World { ship: @ship, roster: copy @roster, now: @now + wait }
 }

@@ -71,6 +71,20 @@ pub spec fn is_settled(ship: Ship, at: Int, booking: Booking, roster: Roster, no
   }
 }
 
+// The relief that the post had in `was` is still to begin, and `ship` could keep it just as it was
+// booked: it suits both people, starts within its call, and the more urgent ones leave room for it.
+pub spec fn works_as_booked(was: Ship, ship: Ship, at: Int, roster: Roster, now: Moment) -> Bool {
+  booked = was.posts.get(at)?.relief else return false
+  booking = booking_of(booked, was.calls, is_revision: false) else return false
+  joining = booking.joins else return false
+  joins = position_of(ship, joining) else return false
+  leaves = position_of(ship, booking.leaves) else return false
+  relief = Relief { ..booked, joins, leaves }
+  now <= relief.starts <= ship.calls[joins].departs
+    and ship.can_make(at, relief, roster)
+    and has_room_in(ship, with_reliefs_before(ship.posts, at), at, relief)
+}
+
 // The booking as a relief in the ship's present voyage.
 pub spec fn carried_over(
   ship: Ship,

@@ -11,7 +11,7 @@ import ./refusal { Refusal }
 import ./relief_rules { can_still_leave_at, is_timely, is_workable }
 import ./revision_rules {
   Booking, booking_in, booking_of, carries_reliefs_over, is_more_urgent, is_rechecked, is_settled,
-  with_late_start, with_reliefs_before, carried_over,
+  with_late_start, with_reliefs_before, works_as_booked, carried_over,
 }
 import ./roster { Roster, Whereabouts }
 import ./rotation_rules { booked_record, can_come, candidate_record, spares_next_tour }
@@ -746,6 +746,13 @@ pub fn Ship.recheck_post(edit self, at: Size, roster: Roster, now: Moment) {
   claim @is_only_rechecked(old self)
   claim every other in 0..@posts.size {
     other == at or identical(@posts[other], (old @posts)[other])
+  }
+
+  // It isn't broken if it still works as it was booked.
+  claim if (old @posts[at]).relief is some(was) and was.joins is some(joining) {
+    if was.starts <= @calls[joining].departs and @can_make(at, was, roster) {
+      @posts[at].relief is not none
+    }
   }
 
   // It stands exactly if it still works: as it was booked if that start has passed, or else

@@ -45,6 +45,20 @@ pub proof fn nothing_breaks_if_all_fit(
   }
 }
 
+// **What works as booked is kept.** No change breaks such a relief by giving it another start.
+pub proof fn keeps_what_works_as_booked(
+  was: Ship,
+  ship: Ship,
+  at: Int,
+  roster: Roster,
+  now: Moment,
+  is_revision: Bool,
+) {
+  require carries_reliefs_over(was, ship, roster, now, is_revision)
+  require works_as_booked(was, ship, at, roster, now)
+  claim ship.posts[at].relief is not none
+}
+
 // **Nobody is needed in two places.** A ship that can make all of its reliefs only counts on those
 // who are ashore, or are booked to go home in time for their whole rest.
 pub proof fn next_tours_wait_for_rest(ship: Ship, roster: Roster) {
