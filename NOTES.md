@@ -33,6 +33,7 @@
 15. A captain or a seafarer only affects another ship by having its next tours judged again.
 16. Changing the length of one post's handover changes no other post's, and nobody's contract.
 17. Nobody is newly booked to go home at a call that's over, unless the ship is in it.
+18. No change breaks a relief by moving its start earlier, if it still works as booked.
 
 ## Other rules
 - One server is for one company. Every crewing officer sees everything. A captain sees the names of
@@ -54,8 +55,6 @@
 - A post has one relief at a time. Someone who's aboard can only be booked for a next tour.
 - With `rest_days` 0, nobody signs on on the day that they signed off. Their rest ends at 00:00 on
   the next day, as any other does.
-- Going home sooner moves a next tour's start up, and so its contract ends sooner too. If the tour
-  only just covered the overlap, the relief breaks with `replacement_past_contract_limit`.
 - Going home clears any readiness that has already begun, unless they have a next tour. It's kept
   even if that very sign-off breaks the tour.
 - A next tour that has broken no longer counts as one. So booking it again while they're aboard
@@ -98,6 +97,10 @@
   a booking's sake, even a next tour's, and nor is a departure. The reliefs that no longer work
   break, and stay broken until an officer books again or cancels. A replacement who isn't aboard yet
   is then free for other posts.
+- After any of those, a relief starts as soon as it can. But an earlier start ends the replacement's
+  contract earlier too. If the relief would fail with it, it keeps its booked start, if that's within
+  its call and still works. If it then has no room, it breaks with `no_bed` or `protected_pair`. A
+  new booking always starts as soon as it can, so booking that relief again may be refused.
 - In any of those but a revision, a relief whose `handover_starts` has passed keeps that time, its
   replacement and its bed, if it would still work starting then. If it wouldn't, it's judged from
   the present moment, so it starts later or breaks with the reason that a new booking would get.
@@ -117,7 +120,8 @@
 - Every report has `overdue`, most urgent first, whatever `due_by` is. A post with a booked relief
   is in it with `past_contract_limit` if today is after the holder's limit, or else with
   `replacement_past_contract_limit` if it's after that of a replacement who's aboard, or else with
-  the refusal that booking the same relief again now would get. The relief stays booked.
+  the refusal that booking the same relief again now would get, starting no earlier than it's
+  booked to. The relief stays booked.
 - A sign-off gets `replacement_past_contract_limit` from the day after the replacement's contract
   ends, after any other refusal, until an officer extends it. The handover can still be called off.
 - A late relief that's holding up its holder's next tour is `overdue`, with `has_next_tour`. Once

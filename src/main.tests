@@ -2150,6 +2150,15 @@ test "becoming ready sooner only moves a relief's start up if it would work then
   })
 }
 
+test "a relief that keeps its start and then loses its bed breaks for the bed" {
+  with_server(() => {
+    (tern, ann) = ready_just_in_time()
+    ann.give_readiness("2027-03-01")
+    expect tern.office.put("{tern.ship}/beds", `{"beds":1}`).status() == 200
+    expect tern.outlook() == "no_bed"
+  })
+}
+
 test "a relief doesn't keep a start that's no longer within its call, even with the ship in port" {
   with_server(() => {
     (tern, ann) = ready_just_in_time()

@@ -426,7 +426,7 @@ fn World.change_facts(edit self, seed: u64) {
   }
 }
 
-test "a change that would leave a relief alone now does so however late it comes" (seed: u64) {
+test "a change that would leave a relief alone now keeps it however late it comes" (seed: u64) {
   var rng = random.new(seed)
   sail(seed, 40, (_, world) => {
     longest_wait = pick(edit rng, [24, 240, 24_000])
@@ -436,7 +436,10 @@ test "a change that would leave a relief alone now does so however late it comes
     late.change_facts(change)
     for at, post in prompt.ship.posts {
       if post.relief is some(relief) and relief.starts == world.ship.posts[at].relief?.starts {
-        expect late.ship.posts[at].relief == relief
+        // One that's held back from an earlier start moves up to the present, once that would work.
+        sooner = Relief { ..relief, starts: late.now }
+        moves_up = late.now < relief.starts and late.ship.obstacle(at, sooner, late.roster) is none
+        expect late.ship.posts[at].relief == if moves_up { sooner } else { relief }
       }
     }
 
@@ -525,7 +528,8 @@ test "going home in the past is never booked or proposed, and is always reported
   })
 }
 
-// It finds out by really booking the relief again, on a copy of the ship.
+// It finds out by really booking the relief again, on a copy of the ship. If its start is still to
+// come, it waits until then.
 fn World.overdue_code(self, at: Size) -> Text? {
   post = @ship.posts[at]
   relief = try post.relief
@@ -535,7 +539,8 @@ fn World.overdue_code(self, at: Size) -> Text? {
   }
 
   var trial = copy @ship
-  trial.book(at, relief.replacement, relief.joins, relief.leaves, @roster, @now) catch refusal {
+  asked_at = max(@now, relief.starts)
+  trial.book(at, relief.replacement, relief.joins, relief.leaves, @roster, asked_at) catch refusal {
     return refusal.name
   }
 

@@ -19,7 +19,7 @@ pub spec fn carries_reliefs_over(
 ) -> Bool {
   was.posts.size == ship.posts.size and every at in 0..ship.posts.size {
     if was.posts[at].relief is some(relief) {
-      booking_of(relief, was.calls, is_revision) is some(booking)
+      booking_to_keep(relief, was.calls, now, is_revision) is some(booking)
         and is_settled(ship, at, booking, roster, now)
     } else {
       ship.posts[at].relief is none and ship.posts[at].broken == was.posts[at].broken
@@ -35,21 +35,29 @@ pub spec fn is_rechecked(was: Post, post: Post, calls: [Call]) -> Bool {
     and if post.relief is some(relief) {
       relief == Relief { ..booked, starts: relief.starts }
     } else {
-      post.broken is some(broken)
-        and booking_of(booked, calls, is_revision: false) == booking_in(broken, booked.starts)
+      post.broken is some(broken) and booking_of(booked, calls) == booking_in(broken, booked.starts)
     }
 }
 
-// What was arranged for a relief, apart from any one voyage. `starts` is none in a revision, which
-// sets the times afresh.
+// What was arranged for a relief, apart from any one voyage. `starts` is none if it can't be kept.
 pub data Booking { replacement: Text, joins: Call?, leaves: Call, starts: Moment? }
 
-pub spec fn booking_of(relief: Relief, calls: [Call], is_revision: Bool) -> Booking? {
+pub spec fn booking_of(relief: Relief, calls: [Call]) -> Booking? {
   leaves = try calls.get(relief.leaves)
-  starts = if is_revision { none } else { some(relief.starts) }
-  booking = Booking { replacement: relief.replacement, joins: none, leaves, starts }
+  booking = Booking { replacement: relief.replacement, joins: none, leaves, starts: relief.starts }
   joins = relief.joins else return booking
   Booking { ..booking, joins: try calls.get(joins) }
+}
+
+// A revision goes by the clock, so it keeps no start that has passed.
+pub spec fn booking_to_keep(
+  relief: Relief,
+  calls: [Call],
+  now: Moment,
+  is_revision: Bool,
+) -> Booking? {
+  booking = try booking_of(relief, calls)
+  if is_revision and relief.starts < now { Booking { ..booking, starts: none } } else { booking }
 }
 
 pub spec fn booking_in(broken: BrokenRelief, starts: Moment?) -> Booking {
@@ -74,15 +82,19 @@ pub spec fn is_settled(ship: Ship, at: Int, booking: Booking, roster: Roster, no
 // The relief that the post had in `was` is still to begin, and `ship` could keep it just as it was
 // booked: it suits both people, starts within its call, and the more urgent ones leave room for it.
 pub spec fn works_as_booked(was: Ship, ship: Ship, at: Int, roster: Roster, now: Moment) -> Bool {
-  booked = was.posts.get(at)?.relief else return false
-  booking = booking_of(booked, was.calls, is_revision: false) else return false
-  joining = booking.joins else return false
-  joins = position_of(ship, joining) else return false
-  leaves = position_of(ship, booking.leaves) else return false
-  relief = Relief { ..booked, joins, leaves }
+  relief = carried_as_booked(was, ship, at) else return false
+  joins = relief.joins else return false
   now <= relief.starts <= ship.calls[joins].departs
     and ship.can_make(at, relief, roster)
     and has_room_in(ship, with_reliefs_before(ship.posts, at), at, relief)
+}
+
+// That relief in the ship's present voyage, with the start that it had.
+pub spec fn carried_as_booked(was: Ship, ship: Ship, at: Int) -> Relief? {
+  booked = try was.posts.get(at)?.relief
+  booking = try booking_of(booked, was.calls)
+  joins = try position_of(ship, try booking.joins)
+  Relief { ..booked, joins, leaves: try position_of(ship, booking.leaves) }
 }
 
 // The booking as a relief in the ship's present voyage.
@@ -94,12 +106,13 @@ pub spec fn carried_over(
   now: Moment,
 ) -> Relief? {
   soonest = try at_same_calls(ship, try ship.posts.get(at), booking, roster, now)
-  with_late_start(ship, at, soonest, booking.starts, roster, now)
+  retimed(ship, at, soonest, booking.starts, roster, now)
 }
 
-// A relief keeps a start that has passed, if it would still work starting then. Otherwise it goes
-// by the clock, and is none if the call to leave at is over.
-pub spec fn with_late_start(
+// A relief starts as soon as it can, and is none if the call to leave at is over. But it keeps a
+// booked start that still works, if that has passed, or is within its call and the soonest would
+// fail.
+pub spec fn retimed(
   ship: Ship,
   at: Int,
   soonest: Relief,
@@ -109,7 +122,11 @@ pub spec fn with_late_start(
 ) -> Relief? {
   if booked_start is some(starts) {
     as_booked = Relief { ..soonest, starts }
-    if starts < now and ship.can_make(at, as_booked, roster) { return as_booked }
+    is_too_soon = soonest.joins is some(joins)
+      and ship.calls.get(joins) is some(joining)
+      and starts <= joining.departs
+      and not ship.can_make(at, soonest, roster)
+    if (starts < now or is_too_soon) and ship.can_make(at, as_booked, roster) { return as_booked }
   }
 
   if can_still_leave_at(soonest.leaves, ship.calls, ship.is_in_port, now) { soonest } else { none }

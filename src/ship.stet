@@ -10,8 +10,9 @@ import ./post { BrokenRelief, Contract, HandoverHours, Post, Relief, Successor }
 import ./refusal { Refusal }
 import ./relief_rules { can_still_leave_at, is_timely, is_workable }
 import ./revision_rules {
-  Booking, booking_in, booking_of, carries_reliefs_over, is_more_urgent, is_rechecked, is_settled,
-  with_late_start, with_reliefs_before, works_as_booked, carried_over,
+  Booking, booking_in, booking_of, booking_to_keep, carries_reliefs_over, is_more_urgent,
+  is_rechecked, is_settled, retimed, with_reliefs_before, works_as_booked, carried_as_booked,
+  carried_over,
 }
 import ./roster { Roster, Whereabouts }
 import ./rotation_rules { booked_record, can_come, candidate_record, spares_next_tour }
@@ -447,7 +448,7 @@ fn Ship.booking_obstacle(
 }
 
 // Books a relief that was booked before. If `booked_start` has passed, it tries that before it goes
-// by the clock.
+// by the clock, and otherwise it tries that if an earlier start would fail.
 fn Ship.book_again(
   edit self,
   at: Size,
@@ -462,7 +463,7 @@ fn Ship.book_again(
   claim if fails { identical(self, old self) }
   claim if booked_record(id, roster) is some(person) {
     soonest = relief_rules.soonest((old @posts)[at], @calls, id, person, joins, leaves, now)
-    if with_late_start(old self, at, soonest, booked_start, roster, now) is some(asked) {
+    if retimed(old self, at, soonest, booked_start, roster, now) is some(asked) {
       succeeds == ((old self).can_make(at, asked, roster) and (old self).has_room_for(at, asked))
         and if succeeds { @has_just_booked(old self, at, asked) }
     } else {
@@ -482,8 +483,17 @@ fn Ship.book_again(
   record = roster.seafarers.get(id) else fail Refusal.no_such_seafarer
   replacement = roster.locate(id).as_booked(record)
   relief = relief_rules.soonest(@posts[at], @calls, id, replacement, joins, leaves, now)
-  if @obstacle(at, relief, roster, now) is some(reason) { fail reason }
-  @reserve(at, relief)
+  reason = @obstacle(at, relief, roster, now) else return @reserve(at, relief)
+
+  // An earlier start ends the replacement's contract earlier too, which may be too soon.
+  if booked_start is some(starts)
+      and joins is some(call)
+      and now <= starts <= @calls[call].departs {
+    as_booked = Relief { ..relief, starts }
+    if @obstacle(at, as_booked, roster) is none { return @reserve(at, as_booked) }
+  }
+
+  fail reason
 }
 
 // The post at that position has this relief, and nothing else has changed.
@@ -541,7 +551,7 @@ fn Ship.release_reliefs(edit self, reason: Refusal = :call_dropped) -> List<Size
     result.has(at) == (was.relief is not none)
       and if was.relief is some(relief) {
         @posts[at].broken is some(broken)
-          and booking_of(relief, @calls, is_revision: false) == booking_in(broken, relief.starts)
+          and booking_of(relief, @calls) == booking_in(broken, relief.starts)
       } else {
         @posts[at].broken == was.broken
       }
@@ -557,7 +567,7 @@ fn Ship.release_reliefs(edit self, reason: Refusal = :call_dropped) -> List<Size
 fn Ship.booked_starts(self) -> List<Moment?> { @posts.map(post => post.relief?.starts) }
 
 // It takes them most urgent first, by the contracts as they are after the change. `starts` has the
-// time that each post's relief may keep if it has passed, since the ship may just be late.
+// time that each post's relief may keep, if the ship is just late or an earlier start would fail.
 fn Ship.restore_reliefs(
   edit self,
   released: [Size],
@@ -612,8 +622,7 @@ spec fn Ship.has_restored(
   was.broken is some(broken) and is_settled(self, at, booking_in(broken, starts), roster, now)
 }
 
-// Books one released relief again, or records why it can't be. If `booked_start` has passed, it
-// tries that before it goes by the clock.
+// Books one released relief again, or records why it can't be.
 fn Ship.restore(edit self, at: Size, booked_start: Moment?, roster: Roster, now: Moment) {
   require at < @posts.size
   proved require every other in 0..@posts.size {
@@ -708,24 +717,28 @@ pub fn Ship.why_overdue(self, at: Size, roster: Roster, now: Moment) -> Refusal?
     }
   }
 
-  // Within the limits, it's overdue exactly if `book` would refuse the same relief now.
+  // Within the limits, it's overdue exactly if the same relief couldn't be booked now, starting no
+  // earlier than it's booked to.
   claim if @posts[at].relief is some(was)
       and candidate_record(was.replacement, @posts, roster, now) is some(person) {
     post = @posts[at]
-    again = relief_rules.soonest(post, @calls, was.replacement, person, was.joins, was.leaves, now)
+    soonest =
+      relief_rules.soonest(post, @calls, was.replacement, person, was.joins, was.leaves, now)
+    again = if soonest.starts < was.starts { was } else { soonest }
     (result is none)
       == (@can_book(at, again, person, roster, now) and not has_overstayer(post, time.date(now)))
   }
 
   post = @posts[at]
-  Relief { replacement: id, joins, leaves, .. } = try post.relief
+  Relief { replacement: id, joins, leaves, starts } = try post.relief
   if post.holder.ends < time.date(now) { return :past_contract_limit }
   if post.successor is some(successor) and successor.contract.ends < time.date(now) {
     return :replacement_past_contract_limit
   }
 
   candidate = @candidate(id, roster, now) else panic("a ship's people are all enrolled")
-  again = relief_rules.soonest(post, @calls, id, candidate, joins, leaves, now)
+  var again = relief_rules.soonest(post, @calls, id, candidate, joins, leaves, now)
+  again.starts = max(again.starts, starts)
   @booking_obstacle(at, again, candidate, roster, now)
 }
 
@@ -755,17 +768,29 @@ pub fn Ship.recheck_post(edit self, at: Size, roster: Roster, now: Moment) {
     }
   }
 
-  // It stands exactly if it still works: as it was booked if that start has passed, or else
-  // starting as soon as it can.
+  // It stands exactly if it still works: as it was booked if that start has passed or an earlier
+  // one would fail, or else starting as soon as it can.
   claim if (old @posts[at]).relief is some(was)
       and was.joins is some(joining)
       and booked_record(was.replacement, roster) is some(person) {
     soonest = Relief { ..was, starts: relief_rules.first_chance(@calls[joining], person, now) }
-    kept = if was.starts < now and @can_make(at, was, roster) { was } else { soonest }
+    is_too_soon = was.starts <= @calls[joining].departs and not @can_make(at, soonest, roster)
+    kept = if (was.starts < now or is_too_soon) and @can_make(at, was, roster) {
+      was
+    } else {
+      soonest
+    }
+
     @posts[at].relief == if @can_make(at, kept, roster) { some(kept) } else { none }
   }
 
   Relief { replacement, joins, leaves, starts } = @posts[at].relief else return
+  spec booked = Relief { replacement, joins, leaves, starts }
+  prove @has_room_for(at, booked)
+  prove every other: Moment { @has_room_for(at, Relief { ..booked, starts: other }) } by {
+    room_ignores_start(self, @posts, at, booked, other)
+  }
+
   @book_again(at, replacement, joins, leaves, starts, roster, now) catch reason {
     @posts[at] = @posts[at].released(@calls, reason)
   }
@@ -818,11 +843,12 @@ pub fn Ship.revise(edit self, calls: Calls, roster: Roster, now: Moment) {
     if next.departs < min(left.arrives, now) { fail Refusal.call_is_over }
   }
 
+  // The captain has just given the real times, so no relief keeps a start that has passed.
+  starts =
+    @booked_starts().map(each => if each is some(start) and now <= start { each } else { none })
   released = @release_reliefs()
   @calls = calls
-
-  // The captain has just given the real times, so no relief keeps a start that has passed.
-  @restore_reliefs(released, List.filled(@posts.size, none), roster, now)
+  @restore_reliefs(released, starts, roster, now)
 }
 
 pub fn Ship.set_beds(edit self, beds: Beds, roster: Roster, now: Moment) {

@@ -16,7 +16,7 @@ pub proof fn nothing_breaks_if_all_fit(
   require differ_only_in_reliefs(ship.posts, ideal.posts) and ideal.can_make_all(roster)
   require every at in 0..ship.posts.size {
     if was.posts[at].relief is some(relief) {
-      booking_of(relief, was.calls, is_revision) is some(booking)
+      booking_to_keep(relief, was.calls, now, is_revision) is some(booking)
         and carried_over(ship, at, booking, roster, now) is some(moved)
         and ideal.posts[at].relief == moved
     } else {
@@ -57,6 +57,13 @@ pub proof fn keeps_what_works_as_booked(
   require carries_reliefs_over(was, ship, roster, now, is_revision)
   require works_as_booked(was, ship, at, roster, now)
   claim ship.posts[at].relief is not none
+
+  if carried_as_booked(was, ship, at) is some(relief) {
+    if relief.joins is some(joins) and booked_record(relief.replacement, roster) is some(person) {
+      spec soonest = relief_rules.first_chance(ship.calls[joins], person, now)
+      room_ignores_start(ship, with_reliefs_before(ship.posts, at), at, relief, soonest)
+    }
+  }
 }
 
 // **Nobody is needed in two places.** A ship that can make all of its reliefs only counts on those
@@ -110,6 +117,12 @@ proof fn has_room_among_fewer(ship: Ship, ideal: Ship, at: Int, relief: Relief) 
         <= ideal.posts.count(post => post.successor is not none)
     }
   }
+}
+
+// Room goes by the calls, and not by when the handover starts.
+proof fn room_ignores_start(ship: Ship, posts: [Post], at: Int, relief: Relief, starts: Moment) {
+  claim has_room_in(ship, posts, at, Relief { ..relief, starts })
+    == has_room_in(ship, posts, at, relief)
 }
 
 // A broken relief takes no room.
