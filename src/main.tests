@@ -2172,6 +2172,17 @@ test "a relief doesn't keep a start that's no longer within its call, even with 
   })
 }
 
+test "a plan takes `due_by` from its query, and refuses one in its body" {
+  with_server(() => {
+    (tern, _) = tern_and_ann("2027-03-15", [at_suez, call("rotterdam", 20)])
+    (office, path) = (tern.office, "{tern.ship}/plan")
+    expect office.post(path, `{"due_by": "2027-03-01"}`).status() == 400
+    expect office.get(tern.ship).json_at("posts.0.relief") == "null"
+    expect office.post("{path}?due_by=2027-03-01", "").json_at("booked") == "[]"
+    expect relief_at(office.post(path, each("", `{}`)), "booked.0.relief") == "ann suez suez"
+  })
+}
+
 fn login_status(name: Str) -> Int {
   anonymous().post("/login", "name={name}&password={name}+password", :form).status()
 }
