@@ -5,7 +5,7 @@ import tasks
 import server/access_test { Customer }
 import server/request_search
 import server/scenarios {
-  Reply, TestClient, anonymous, as_user, checkpoint, kill, move_clock, power_loss, start,
+  BodyType, Reply, TestClient, anonymous, as_user, checkpoint, kill, move_clock, power_loss, start,
 }
 import server/two_worlds
 import ./samples { call, moment }
@@ -2180,6 +2180,29 @@ test "a plan takes `due_by` from its query, and refuses one in its body" {
     expect office.get(tern.ship).json_at("posts.0.relief") == "null"
     expect office.post("{path}?due_by=2027-03-01", "").json_at("booked") == "[]"
     expect relief_at(office.post(path, each("", `{}`)), "booked.0.relief") == "ann suez suez"
+  })
+}
+
+test "a plan books nothing if its body is anything but empty or an empty object" (sent: json.Tree) {
+  with_server(() => {
+    (tern, _) = tern_and_ann("2027-03-15", [at_suez])
+    drawn = json.encode_deep(sent)
+    for body in [
+      drawn,
+      "\{\"due_by\": {drawn}}",
+      "{drawn}\{}",
+      "null",
+      "[]",
+      " ",
+      "due_by=2027-03-01",
+    ] {
+      if body == `{}` { continue }
+      for body_type in [BodyType.json, BodyType.form, BodyType.text] {
+        expect tern.office.post("{tern.ship}/plan", body, body_type).status() == 400
+      }
+    }
+
+    expect tern.office.get(tern.ship).json_at("posts.0.relief") == "null"
   })
 }
 
