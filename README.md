@@ -100,7 +100,7 @@ is `{"error", "message"}`, and src/refusal.stet lists the codes that come with a
 | `PUT /ships/:id/voyage` | captain | `calls`, each with `allows_crew_change?` too. Returns the report |
 | `GET /ships/:id/report?due_by=` | captain | The `broken` and `unbooked` posts, each with `alternatives` or `if_extended`, the `overdue` ones, each with a `reason`, and the `uncertified` |
 | `GET /ships/:id/posts/:post/alternatives` | captain | One post's `alternatives` or `if_extended` |
-| `POST /ships/:id/plan?due_by=` | | Books those who are due. Returns `booked`, `unbooked` and `undecided` |
+| `POST /ships/:id/plan?due_by=` | | Books those who are due. Any body but an empty one or `{}` gets 400. Returns `booked`, `unbooked` and `undecided` |
 | `PUT`, `DELETE /ships/:id/posts/:post/relief` | | `replacement`, `joins?`, `leaves`, by their ids. Books, moves or cancels one |
 | `POST /ships/:id/calls/:call/arrival`, `…/departure` | captain | Records where the ship is |
 | `POST /ships/:id/posts/:post/sign-on` | captain | The replacement is aboard, and the handover starts |

@@ -2179,24 +2179,17 @@ test "a plan takes `due_by` from its query, and refuses one in its body" {
     expect office.post(path, `{"due_by": "2027-03-01"}`).status() == 400
     expect office.get(tern.ship).json_at("posts.0.relief") == "null"
     expect office.post("{path}?due_by=2027-03-01", "").json_at("booked") == "[]"
-    expect relief_at(office.post(path, each("", `{}`)), "booked.0.relief") == "ann suez suez"
+    planned =
+      office.post(path, each("", `{}`, "\{ }\n"), each(BodyType.json, BodyType.form, BodyType.text))
+    expect relief_at(planned, "booked.0.relief") == "ann suez suez"
   })
 }
 
-test "a plan books nothing if its body is anything but empty or an empty object" (sent: json.Tree) {
+test "a plan books nothing if its body isn't empty or an empty object" (name: Text, value: Text?) {
   with_server(() => {
     (tern, _) = tern_and_ann("2027-03-15", [at_suez])
-    drawn = json.encode_deep(sent)
-    for body in [
-      drawn,
-      "\{\"due_by\": {drawn}}",
-      "{drawn}\{}",
-      "null",
-      "[]",
-      " ",
-      "due_by=2027-03-01",
-    ] {
-      if body == `{}` { continue }
+    drawn = json.encode(Map.of_pairs([(name, value)]))
+    for body in [drawn, json.encode(value), "[]", " ", `{}{}`, `{`, "due_by=2027-03-01"] {
       for body_type in [BodyType.json, BodyType.form, BodyType.text] {
         expect tern.office.post("{tern.ship}/plan", body, body_type).status() == 400
       }

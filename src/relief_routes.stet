@@ -20,9 +20,21 @@ pub fn add_routes(edit router: http.Router<Text>) {
 
 data Planned is Json { booked: List<PostView>, unbooked: List<Text>, undecided: List<Text> }
 
+data NoFields is Json {}
+
 // The search comes before the change, so that it doesn't hold up other writers. The change checks
 // each relief again, and books all of them or none.
-fn plan(officer: Staff<Text>, request: Request, id: Str, due: Due) -> Response {
+fn plan(
+  officer: Staff<Text>,
+  request: Request,
+  id: Str,
+  due: Due,
+  body: http.Body,
+  fields: http.Later<NoFields>,
+) -> Response {
+  // Otherwise a `due_by` in the body would be ignored, and the plan would book too much.
+  if not body.bytes.is_empty() { _ = fields.read() }
+
   (caller, asked_at) = (http.caller_of_staff(officer), Clock.now())
   found = database.read(request, state => {
     ship = access.ship(state, caller, id)
