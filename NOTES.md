@@ -1,9 +1,7 @@
 # Notes
 
 ## Open questions
-- **Should a longer handover be refused if it would spoil the holder's next tour?** It isn't. Like a
-  change of beds or contract, it's accepted, and the tour starts later or is reported as broken.
-  Moving the relief to the same day would get `has_next_tour`.
+None.
 
 ## What must always hold
 1. Every post has exactly one responsible holder, and nobody is in two posts at once.
@@ -16,7 +14,8 @@
 5. No booked relief keeps someone past their contract limit, or brings a replacement who isn't
    ready, certified and permitted in that port.
 6. A relief that still works is kept through every change. One that stops being workable is reported
-   as broken, and never dropped silently.
+   as broken, and never dropped silently. The ship that changed is settled first, even if a chain of
+   next tours comes back to it, so a relief there may break that would have worked in the end.
 7. Only a crewing officer books, moves or cancels reliefs, or changes papers, beds, contract limits
    or the length of a handover. Only they or the ship's own captain revise a voyage, or record what
    happens on it.
@@ -65,8 +64,8 @@
   for their rest. Any other fault in the relief comes before their `already_assigned`.
 - A ship can't be entered with a holder who's aboard another, or booked to join one.
 - After the ship that changed, next tours are judged in the order that their people were to go
-  home. One that was booked counting from today may then start earlier, as it may after any change
-  of facts on its own ship.
+  home. One that was booked counting from today may then start earlier, if it works then, as it may
+  after any change of facts on its own ship.
 - A ship can be removed at sea. That counts as its whole crew going home, wherever it is. It's
   refused while a relief is booked or a replacement is aboard.
 - A relief takes a spare bed for the whole of the calls at which it begins and ends. So two
@@ -93,6 +92,7 @@
 - A handover's length stays with the post when the holder changes. A new one applies at once, even
   to a relief that's booked, or to a handover that's under way, which counts it from the sign-on.
   If that moves `holder_leaves_on`, even to a day that has passed, any next tour is judged again.
+- A longer handover is accepted even if it spoils a next tour, and setting it back mends nothing.
 - A change of voyage, papers, readiness, contract, beds or a handover's length is never refused for
   a booking's sake, even a next tour's, and nor is a departure. The reliefs that no longer work
   break, and stay broken until an officer books again or cancels. A replacement who isn't aboard yet
@@ -107,6 +107,7 @@
   Revisions, new bookings and sign-ons always go by the clock, and a relief that the ship sails
   without is `missed`.
 - If the report can't be made after a revision is saved, the revision stands.
+- An arrival or a sign-off can't be undone.
 - A sign-on is refused if it's too late for the relief as booked. The captain can delay the
   departure, or the officer can book a later call to leave at. It's also refused, with
   `not_ready`, on a day outside the replacement's readiness, until they or an officer change those
@@ -126,7 +127,8 @@
   ends, after any other refusal, until an officer extends it. The handover can still be called off.
 - A late relief that's holding up its holder's next tour is `overdue`, with `has_next_tour`. Once
   the replacement is aboard it isn't, and only the next ship's report shows the delay.
-- A handover that's under way isn't overdue just because its `holder_leaves_on` has passed.
+- While the ship is in a port, `holder_leaves_on` there may be a day that has passed, in
+  `if_extended` too. That alone doesn't make a handover that's under way overdue.
 - Alternatives are the last three calls at which someone can join, with up to three people each.
   Whoever was booked comes first, and then whoever has been ready longest. Each alternative works
   by itself, and two posts' may clash.
@@ -134,11 +136,12 @@
   shows `if_extended`, the relief with the earliest `holder_leaves_on` that an extension would
   allow. Among equals it's the earliest call to leave at, then the latest to join at, and then
   whoever has been ready longest. It takes the other posts' bookings as they stand, and leaves the
-  holder rested for any next tour.
+  holder rested for any next tour. It doesn't look at the holder's certificates.
 - A plan never moves a relief that's booked already. A post is `undecided` if the search for room
-  gave up, and it may still be possible by hand.
+  gave up. It may still be possible by hand, or there may be no room for it.
 - A plan is refused with `plan_outdated` if the ship changes while it's being made, or if one of
   its replacements can no longer come.
+- Unknown names in a query are ignored. So is a body, on a route that takes none, except a plan.
 - A ship has at most 100 posts, 100 protected pairs and 100 calls ahead, and its posts and pairs are
   fixed once it's entered, but for the handovers' lengths. A seafarer has at most 100 certificates
   and 1,000 ports.

@@ -107,6 +107,10 @@ is `{"error", "message"}`, and src/refusal.stet lists the codes that come with a
 | `POST /ships/:id/posts/:post/sign-off` | captain | The holder goes home, and the replacement takes over |
 | `POST /ships/:id/posts/:post/call-off` | | The replacement goes ashore again, and the holder stays |
 
+**An arrival or a sign-off can't be undone,** so check before you record one. The service doesn't
+compare it with the day that the call is due. A sign-off passes the post on at once, and the
+holder's rest counts from that day.
+
 ## What's proved
 These are claims in src/ship.stet, in the terms of src/ship_rules.stet, src/relief_rules.stet,
 src/revision_rules.stet and src/rotation_rules.stet. Each is about one ship, given people's records

@@ -1,4 +1,5 @@
 # Reviews
+The bugs below have been fixed, and the owner has settled the questions. NOTES.md has the rules.
 
 ## 7 January 2027, at 480d204
 One bug was found, and there are six questions for the owner. Days are in March and times are UTC.
