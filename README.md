@@ -126,12 +126,13 @@ and what they've arranged with other ships. Gathering those facts is only tested
   moves when it's set.
 - A holder only signs off in a port that they may use, to a replacement who has been aboard for the
   whole handover. A handover is only called off in a port that the replacement may use. Both need a
-  call that allows a crew change.
+  call that allows a crew change. Nobody takes over a post past their own contract limit.
 - Every booked relief has time for its handover, within the holder's contract limit. When it's
   booked, and after each revision, both people may use their ports, and the replacement is ready,
   rested and certified. That goes by the times that were booked. Nothing says that people keep to
-  them, so a holder can still be aboard past their limit. Once the replacement is aboard, nothing
-  says that the day that's booked for going home is still to come (see REVIEWS.md).
+  them, so someone can still be aboard past their limit.
+- Nobody is booked to go home at a call whose departure time has passed, unless the ship is in it,
+  and no revision leaves them booked there.
 - Someone on another ship is only booked if their own relief is booked in time for their rest. A
   holder who has a next tour can't have their relief canceled, or moved into their rest.
 - A booking or a call-off is only refused if it would break a rule, and so is a sign-off at the call
@@ -141,11 +142,13 @@ and what they've arranged with other ships. Gathering those facts is only tested
 - A handover's length only changes when it's set, so it outlasts the holder. Setting one changes no
   other post's, and nobody's contract.
 - After a revision, a departure, or a change of beds, handover length, contract or record, a relief
-  keeps its replacement and its calls if it works starting as soon as it can, and the more urgent
-  ones leave room for it. Otherwise it's on record as broken. One that was broken already stays so.
+  keeps its replacement and its calls if it works, and the more urgent ones leave room for it.
+  Otherwise it's on record as broken. One that was broken already stays so.
+- It then starts as soon as it can. If that would fail, it keeps a booked start that's still to
+  come, is within its call and works. So no change breaks such a relief by moving its start earlier.
 - Nothing breaks if the ship could keep all of its reliefs in that way. But that's judged before the
   change reaches other ships. If a chain of next tours comes back, a relief may have broken that
-  would have worked in the end (see REVIEWS.md).
+  would have worked in the end.
 - Only a revision breaks a relief just because time has passed. In the other changes, a start that
   has passed is kept if the relief would work starting then.
 - A next tour that's judged again stands or breaks by the same test of whether it works.
@@ -153,12 +156,14 @@ and what they've arranged with other ships. Gathering those facts is only tested
 - A departure takes just that call off the voyage, and is never refused for a booking's sake.
 - The list that reports and plans start from has every post that's broken, or is due and has no
   relief, most urgent first. That a plan never moves a booked relief is checked on every call.
-- A booked relief counts as overdue exactly if its holder is past their limit, or the ship would
-  refuse to book it again now.
+- A booked relief counts as overdue exactly if its holder, or a replacement who's aboard, is past
+  their limit, or it couldn't be booked now, starting no earlier than it's booked to.
 - A ship that was saved before visits were counted is upgraded to one that keeps the rules on
   posts, beds and pairs, with the same holders and every relief still on record.
 
-A holder who's past their contract limit is always in the default report (src/report.stet).
+Anyone aboard past their contract limit has their post in the default report. A holder who lacks one
+of the post's certificates, or whose certificate has run out, is in every report's `uncertified`
+(src/report.stet).
 
 Carrying a change on to next tours does nothing to any ship but move the start of a relief that
 hasn't begun, or put it on record as broken (src/next_tours.stet).
@@ -177,8 +182,8 @@ It's also proved that when going home clears readiness, it keeps any that has ye
 one that doesn't exist (src/access.stet).
 
 The proofs don't say that a route passes on what was asked, or that a reply shows what was saved,
-except that the report has every holder who's past their limit. They trust the store and logging
-in, and say nothing of a request that panics.
+except for those two things about the report. They trust the store and logging in, and say nothing
+of a request that panics.
 
 ## What's checked on every save
 - Nobody is aboard two ships, or booked to join two.
@@ -192,11 +197,12 @@ in, and say nothing of a request that panics.
 ## What's only tested
 - That the alternatives are the last ones and who's offered first, that `if_extended` is the
   shortest extension, and that a plan leaves out no post that it could have booked. Those are
-  compared with trying everything, on small random ships.
+  compared with trying everything, on small random ships. So is that they pass by a call that's over.
 - Which reason a refusal, a broken relief or an overdue one gives, and which reliefs an upgrade
   keeps.
 - That a report lists just the reliefs that count as overdue, most urgent first, and just the
   holders who aren't certified.
+- That whoever takes over a post is certified on that day, and that a plan with a body is refused.
 - That a plan that's overtaken by another change is refused, and that sending calls that are over
   again doesn't let a pair leave in one visit.
 - That a sign-off, a call-off and removing a ship each count as going home, that someone with a next
