@@ -197,7 +197,7 @@ of a request that panics.
 ## What's only tested
 - That the alternatives are the last ones and who's offered first, that `if_extended` is the
   shortest extension, and that a plan leaves out no post that it could have booked. Those are
-  compared with trying everything, on small random ships. So is that they pass by a call that's over.
+  compared with trying everything, on small random ships, even once calls are over.
 - Which reason a refusal, a broken relief or an overdue one gives, and which reliefs an upgrade
   keeps.
 - That a report lists just the reliefs that count as overdue, most urgent first, and just the

@@ -102,6 +102,8 @@ pub fn of_post(state: State, id: Str, ship: Ship, at: Size, now: Moment) -> Post
 }
 
 fn post_report(state: State, search: Search, at: Size, now: Moment) -> PostReport {
+  claim result.post == search.ship.posts[at].code
+
   post = search.ship.posts[at]
   qualified = search.qualified(at)
   alternatives = search.last_workable(at, qualified)
