@@ -98,9 +98,10 @@ None.
   break, and stay broken until an officer books again or cancels. A replacement who isn't aboard yet
   is then free for other posts.
 - After any of those, a relief starts as soon as it can. But an earlier start ends the replacement's
-  contract earlier too. If the relief would fail with it, it keeps its booked start, if that's within
-  its call and still works. If it then has no room, it breaks with `no_bed` or `protected_pair`. A
-  new booking always starts as soon as it can, so booking that relief again may be refused.
+  contract earlier too. If the relief would fail with it, it keeps its booked start, if that's
+  within its call and still works. If it then has no room, it breaks with `no_bed` or
+  `protected_pair`. A new booking always starts as soon as it can, so booking that relief again may
+  be refused.
 - In any of those but a revision, a relief whose `handover_starts` has passed keeps that time, its
   replacement and its bed, if it would still work starting then. If it wouldn't, it's judged from
   the present moment, so it starts later or breaks with the reason that a new booking would get.

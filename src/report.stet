@@ -54,9 +54,26 @@ pub fn of_ship(state: State, id: Str, ship: Ship, due: Due, now: Moment) -> Repo
   people = if wanting.is_empty() { List() } else { state.people_for(id, ship, now) }
   search = Search(ship, people, now)
   reports = wanting.map(at => post_report(state, search, at, now))
+  broken = reports.filter(report => report.broken is not none)
+  unbooked = reports.filter(report => report.broken is none)
+
+  // Each post that wants a relief is in one of the two lists.
+  prove every at in wanting {
+    code = ship.posts[at].code
+    broken.any(each => each.post == code) or unbooked.any(each => each.post == code)
+  }
+
+  // Anyone who has overstayed with no relief makes their post one of those.
+  prove every at in 0..ship.posts.size {
+    post = ship.posts[at]
+    if due.due_by is none and post.relief is none and has_overstayer(post, time.date(now)) {
+      wanting.has(at)
+    }
+  }
+
   Report {
-    broken: reports.filter(report => report.broken is not none),
-    unbooked: reports.filter(report => report.broken is none),
+    broken,
+    unbooked,
     overdue: overdue(ship, state.roster(id, ship.people()), now),
     uncertified: uncertified(state, ship, now),
   }

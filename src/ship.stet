@@ -787,9 +787,7 @@ pub fn Ship.recheck_post(edit self, at: Size, roster: Roster, now: Moment) {
   Relief { replacement, joins, leaves, starts } = @posts[at].relief else return
   spec booked = Relief { replacement, joins, leaves, starts }
   prove @has_room_for(at, booked)
-  prove every other: Moment { @has_room_for(at, Relief { ..booked, starts: other }) } by {
-    room_ignores_start(self, @posts, at, booked, other)
-  }
+  prove every other: Moment { @has_room_for(at, Relief { ..booked, starts: other }) }
 
   @book_again(at, replacement, joins, leaves, starts, roster, now) catch reason {
     @posts[at] = @posts[at].released(@calls, reason)
