@@ -142,7 +142,8 @@ None.
   gave up. It may still be possible by hand, or there may be no room for it.
 - A plan is refused with `plan_outdated` if the ship changes while it's being made, or if one of
   its replacements can no longer come.
-- Unknown names in a query are ignored. So is a body, on a route that takes none, except a plan.
+- Unknown names in a query are ignored. Only a plan refuses a stray body. The other routes that take
+  none ignore it, so a time that's sent with a sign-on or a sign-off doesn't count.
 - A ship has at most 100 posts, 100 protected pairs and 100 calls ahead, and its posts and pairs are
   fixed once it's entered, but for the handovers' lengths. A seafarer has at most 100 certificates
   and 1,000 ports.
