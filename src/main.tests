@@ -1,5 +1,5 @@
 // These tests run the real server on a simulated network, disk and clock.
-import json
+import json { Json }
 import sim
 import tasks
 import server/access_test { Customer }
@@ -62,10 +62,51 @@ test "a login can't be enrolled twice, and trying doesn't spoil the invitation" 
 
 data Sailor { id: Text, client: TestClient }
 
+// Enrolls someone who never chooses a password, so their client isn't signed in.
+fn enrolled(office: TestClient, name: Str) -> Sailor {
+  Sailor { id: enroll(office, name).text_at("id"), client: anonymous() }
+}
+
+// Enrolls someone, who joins and logs in.
 fn sailor(office: TestClient, name: Str) -> Sailor {
-  enrolled = enroll(office, name)
-  expect join(name, enrolled.text_at("invitation")).status() == 204
-  Sailor { id: enrolled.text_at("id"), client: log_in(name) }
+  reply = enroll(office, name)
+  expect join(name, reply.text_at("invitation")).status() == 204
+  Sailor { id: reply.text_at("id"), client: log_in(name) }
+}
+
+const nobody = Sailor { id: "nobody", client: TestClient {} }
+
+// Sends their dates of readiness as that caller, who may be refused.
+fn Sailor.send_readiness(self, by: TestClient, from: Str, until: Str? = none) -> Reply {
+  var body = json.object().put("from", from)
+  if until is some(last) { body = body.put("until", last) }
+  by.put("/seafarers/{@id}/readiness", body.finish())
+}
+
+// They give their dates themselves, unless it's `by` someone else.
+fn Sailor.give_readiness(self, from: Str, until: Str? = none, by: TestClient? = none) {
+  expect @send_readiness(by else @client, from, until).status() == 200
+}
+
+// Changes those of their papers that are named.
+fn set_papers(
+  office: TestClient,
+  whose: Sailor,
+  tour_days: Int? = none,
+  rest_days: Int? = none,
+  certified_until: Str? = none,
+  ports: List<Text>? = none,
+) {
+  certificates = certified_until.map(day => Map.of_pairs([(Text("deck"), Text(day))]))
+  body = json.encode(PaperChanges { tour_days, rest_days, certificates, ports })
+  expect office.patch("/seafarers/{whose.id}", body).status() == 200
+}
+
+data PaperChanges is Json {
+  tour_days: Int?,
+  rest_days: Int?,
+  certificates: Map<Text, Text>?,
+  ports: List<Text>?,
 }
 
 test "a new invitation replaces a forgotten password" {
@@ -83,13 +124,12 @@ test "a seafarer gives their own readiness, and nobody else's" {
   with_server(() => {
     office = log_in("office")
     (ann, bo) = (sailor(office, "ann"), sailor(office, "bo"))
-    path = "/seafarers/{ann.id}/readiness"
-    expect ann.client.put(path, `{"from":"2027-03-05"}`).status() == 200
-    expect ann.client.put(path, `{"from":"2027-03-05","until":"2027-03-04"}`).status() == 400
-    expect bo.client.put(path, `{"from":"2027-04-01"}`).status() == 404
+    ann.give_readiness("2027-03-05")
+    expect ann.send_readiness(ann.client, "2027-03-05", until: "2027-03-04").status() == 400
+    expect ann.send_readiness(bo.client, "2027-04-01").status() == 404
     expect bo.client.get("/seafarers/{ann.id}").status() == 404
     expect office.get("/seafarers").text_at("seafarers.0.readiness.from") == "2027-03-05"
-    expect ann.client.delete(path).json_at("readiness") == "null"
+    expect ann.client.delete("/seafarers/{ann.id}/readiness").json_at("readiness") == "null"
   })
 }
 
@@ -133,7 +173,7 @@ test "a crewing officer gives a seafarer from 0 to 365 days of rest, and none by
 }
 
 // A ship with one spare bed, whose master and mate are a protected pair.
-fn ship_json(master: Str, mate: Str, cook: Str) -> Text {
+fn ship_json(master: Sailor, mate: Sailor, cook: Sailor) -> Text {
   """
     \{"name": "Tern", "beds": 4, "captain_post": "master", "protected_pairs": [["master", "mate"]],
       "posts": [
@@ -143,12 +183,12 @@ fn ship_json(master: Str, mate: Str, cook: Str) -> Text {
     """
 }
 
-fn post_json(post: Str, hours: Int, holder: Str, ends: Str) -> Text {
+fn post_json(post: Str, hours: Int, holder: Sailor, ends: Str) -> Text {
   json.object()
     .put("post", post)
     .put("certificates", ["deck"])
     .put("handover_hours", hours)
-    .put("holder", holder)
+    .put("holder", holder.id)
     .put("contract_ends", ends)
     .finish()
 }
@@ -178,7 +218,7 @@ data Fleet { office: TestClient, master: Sailor, mate: Sailor, cook: Sailor, shi
 fn fleet() -> Fleet {
   office = log_in("office")
   (master, mate, cook) = (sailor(office, "max"), sailor(office, "mia"), sailor(office, "cal"))
-  id = office.post("/ships", ship_json(master.id, mate.id, cook.id)).text_at("id")
+  id = office.post("/ships", ship_json(master, mate, cook)).text_at("id")
   expect office.put("/ships/{id}/voyage", voyage([rotterdam, suez, colombo, singapore])).status()
     == 200
   Fleet { office, master, mate, cook, ship: "/ships/{id}" }
@@ -199,12 +239,12 @@ test "a ship is shown to its captain and to crewing officers" {
 test "a ship is entered with a different holder for each post, and a bed for each" {
   with_server(() => {
     Fleet { office, cook, .. } = fleet()
-    ids = ["ann", "bo", "cy"].map(name => enroll(office, name).text_at("id"))
-    good = ship_json(ids[0], ids[1], ids[2])
+    people = ["ann", "bo", "cy"].map(name => enrolled(office, name))
+    good = ship_json(people[0], people[1], people[2])
     for (body, code) in [
-      (ship_json(ids[0], ids[1], ids[1]), "already_assigned"),
-      (ship_json(ids[0], ids[1], cook.id), "already_assigned"),
-      (ship_json(ids[0], ids[1], "nobody"), "bad_request"),
+      (ship_json(people[0], people[1], people[1]), "already_assigned"),
+      (ship_json(people[0], people[1], cook), "already_assigned"),
+      (ship_json(people[0], people[1], nobody), "bad_request"),
       (good.replace(`"beds": 4`, `"beds": 2`), "no_bed"),
       (good.replace(`"cook"`, `"mate"`), "bad_request"),
       (good.replace(`["master", "mate"]`, `["mate", "mate"]`), "bad_request"),
@@ -221,7 +261,7 @@ test "a ship is saved with its captain's post, and every pair and certificate th
   with_server(() => {
     office = log_in("office")
     (max, mia, cal) = (sailor(office, "max"), sailor(office, "mia"), sailor(office, "cal"))
-    body = ship_json(max.id, mia.id, cal.id)
+    body = ship_json(max, mia, cal)
       .replace(`"captain_post": "master"`, `"captain_post": "mate"`)
       .replace(`[["master", "mate"]]`, `[["master", "mate"], ["cook", "mate"]]`)
       .replace(`["deck"]`, `["deck","tanker"]`)
@@ -263,15 +303,15 @@ test "the ship arrives at each call in turn, and can't be revised out of the por
   })
 }
 
-// Enrolls someone who's ready from the first of March, and returns their id.
-fn replacement(office: TestClient, name: Str) -> Text {
-  id = enroll(office, name).text_at("id")
-  expect office.put("/seafarers/{id}/readiness", `{"from":"2027-03-01"}`).status() == 200
-  id
+// Enrolls someone who's ready from the first of March.
+fn replacement(office: TestClient, name: Str) -> Sailor {
+  person = enrolled(office, name)
+  person.give_readiness("2027-03-01", by: office)
+  person
 }
 
-fn Fleet.book(self, post: Str, id: Str, joins: Str?, leaves: Str) -> Reply {
-  var body = json.object().put("replacement", id).put("leaves", leaves)
+fn Fleet.book(self, post: Str, by: Sailor, joins: Str?, leaves: Str) -> Reply {
+  var body = json.object().put("replacement", by.id).put("leaves", leaves)
   if joins is some(call) { body = body.put("joins", call) }
   @office.put("{@ship}/posts/{post}/relief", body.finish())
 }
@@ -292,7 +332,7 @@ test "a relief is booked with its handover, and holds its replacement until it's
     expect tern.book("cook", ann, "rotterdam", "rotterdam").status() == 200
     expect tern.book("bosun", ann, "suez", "suez").status() == 404
     expect tern.book("cook", ann, "suez", "atlantis").text_at("error") == "no_such_call"
-    expect tern.book("cook", "nobody", "suez", "suez").text_at("error") == "no_such_seafarer"
+    expect tern.book("cook", nobody, "suez", "suez").text_at("error") == "no_such_seafarer"
   })
 }
 
@@ -322,13 +362,13 @@ test "when two bookings race for the last bed, only one gets it" {
 test "when two ships race for one replacement, only one gets them" {
   with_server(() => {
     tern = fleet()
-    ids = ["ann", "bo", "cy", "di"].map(name => replacement(tern.office, name))
-    other = tern.office.post("/ships", ship_json(ids[0], ids[1], ids[2])).text_at("id")
+    people = ["ann", "bo", "cy", "di"].map(name => replacement(tern.office, name))
+    other = tern.office.post("/ships", ship_json(people[0], people[1], people[2])).text_at("id")
     ships = [tern, Fleet { ..tern, ship: "/ships/{other}" }]
     expect tern.office.put("/ships/{other}/voyage", voyage([suez])).status() == 200
-    expect tern.book("cook", ids[0], "suez", "suez").text_at("error") == "already_assigned"
+    expect tern.book("cook", people[0], "suez", "suez").text_at("error") == "already_assigned"
     statuses = simulate(only: [], () => {
-      tasks.map_index(2, i => ships[i].book("cook", ids[3], "suez", "suez").status())
+      tasks.map_index(2, i => ships[i].book("cook", people[3], "suez", "suez").status())
     })
 
     expect statuses.sorted() == [200, 409]
@@ -378,8 +418,7 @@ test "a change of readiness, papers, contract or beds breaks a relief too, and s
   with_server(() => {
     tern = fleet()
     (office, ship, ann) = (tern.office, tern.ship, sailor(tern.office, "ann"))
-    readiness = "/seafarers/{ann.id}/readiness"
-    expect ann.client.put(readiness, `{"from":"2027-03-01"}`).status() == 200
+    ann.give_readiness("2027-03-01")
     reason = each(
       "not_ready",
       "not_certified",
@@ -388,14 +427,13 @@ test "a change of readiness, papers, contract or beds breaks a relief too, and s
       "no_bed",
       "missed",
     )
-    expect tern.book("mate", ann.id, "rotterdam", "rotterdam").status() == 200
+    expect tern.book("mate", ann, "rotterdam", "rotterdam").status() == 200
     expect office.post("{ship}/calls/rotterdam/arrival", "").status() == 200
     reply = match reason {
-      "not_ready" => ann.client.put(readiness, `{"from":"2027-03-03"}`)
+      "not_ready" => ann.send_readiness(ann.client, "2027-03-03")
       "not_certified" => office.patch("/seafarers/{ann.id}", `{"certificates":{}}`)
       "holder_not_permitted" => office.patch("/seafarers/{tern.mate.id}", `{"ports":["suez"]}`)
-      "past_contract_limit" =>
-        office.put("{ship}/contracts/{tern.mate.id}", `{"contract_ends":"2027-03-01"}`)
+      "past_contract_limit" => tern.set_limit(tern.mate, "2027-03-01")
       "no_bed" => office.put("{ship}/beds", `{"beds":3}`)
       else => office.post("{ship}/calls/rotterdam/departure", "")
     }
@@ -423,12 +461,9 @@ test "the master hands over until the next port, and their replacement is then t
   with_server(() => {
     tern = fleet()
     ann = sailor(tern.office, "ann")
-    for each in [ann, tern.master] {
-      expect each.client.put("/seafarers/{each.id}/readiness", `{"from":"2027-03-01"}`).status()
-        == 200
-    }
+    for each in [ann, tern.master] { each.give_readiness("2027-03-01") }
 
-    expect tern.book("master", ann.id, "rotterdam", "suez").status() == 200
+    expect tern.book("master", ann, "rotterdam", "suez").status() == 200
     expect tern.record("posts/master/sign-on") == "not_in_port"
     set_clock(2, 9)
     expect tern.record("calls/rotterdam/arrival") == "ok"
@@ -483,11 +518,10 @@ test "while the ship stays in port past its time, a relief that begins there sti
 
     set_clock(2, 21)
     reply = match each("the cook's dates", "booked again", "planned again") {
-      "the cook's dates" =>
-        cook.client.put("/seafarers/{cook.id}/readiness", `{"from":"2028-01-01"}`)
+      "the cook's dates" => cook.send_readiness(cook.client, "2028-01-01")
       "booked again" => tern.book("master", ann, "rotterdam", "suez")
       else => {
-        expect tern.office.patch("/seafarers/{ann}", `{"ports":["rotterdam"]}`).status() == 200
+        set_papers(tern.office, ann, ports: ["rotterdam"])
         expect tern.office.delete("{tern.ship}/posts/master/relief").status() == 200
         tern.office.post("{tern.ship}/plan", "")
       }
@@ -505,8 +539,7 @@ test "a replacement only signs on within their dates of readiness, however long 
     tern = fleet()
     ann = replacement(tern.office, "ann")
     _ = tern.enter([Call { ..call("suez", 10), departs: moment(12, 20) }])
-    dates = `{"from":"2027-03-11","until":"2027-03-11"}`
-    expect tern.office.put("/seafarers/{ann}/readiness", dates).status() == 200
+    ann.give_readiness("2027-03-11", until: "2027-03-11", by: tern.office)
     expect tern.book("mate", ann, "suez", "suez").status() == 200
 
     (day, outcome) = each((10, "not_ready"), (11, "ok"), (12, "not_ready"))
@@ -542,8 +575,8 @@ test "a holder who loses their port keeps their bed, until they're booked to lea
 }
 
 // The mate's replacement has signed on in Rotterdam, for a handover that lasts until Colombo.
-fn Fleet.start_handover(self, id: Str) {
-  expect @book("mate", id, "rotterdam", "colombo").status() == 200
+fn Fleet.start_handover(self, by: Sailor) {
+  expect @book("mate", by, "rotterdam", "colombo").status() == 200
   set_clock(2, 9)
   expect @record("calls/rotterdam/arrival") == "ok" and @record("posts/mate/sign-on") == "ok"
 }
@@ -563,13 +596,13 @@ test "a handover is only called off in a port where the replacement can go ashor
     expect office.post(call_off, "").text_at("error") == "no_crew_change"
 
     _ = tern.enter([call("suez", 10), call("colombo", 20)])
-    expect office.patch("/seafarers/{ann}", `{"ports":["colombo"]}`).status() == 200
+    set_papers(office, ann, ports: ["colombo"])
     expect office.post(call_off, "").text_at("error") == "replacement_not_permitted"
     expect office.get(tern.ship).int_at("people_aboard") == 4
 
     // The holder stays, so their ports don't matter.
-    expect office.patch("/seafarers/{ann}", `{"ports":["suez"]}`).status() == 200
-    expect office.patch("/seafarers/{tern.mate.id}", `{"ports":["colombo"]}`).status() == 200
+    set_papers(office, ann, ports: ["suez"])
+    set_papers(office, tern.mate, ports: ["colombo"])
     called_off = office.post(call_off, "")
     expect called_off.text_at("posts.1.holder.seafarer.name") == "mia"
     for field in ["successor", "relief", "broken"] {
@@ -588,24 +621,23 @@ test "going home clears readiness that has begun, and keeps dates for a later to
 
     (from, is_kept) = each(("2027-03-02", false), ("2027-03-03", true))
     way = each("sign-off", "call-off", "removal")
-    leaver = if way == "call-off" { ann } else { tern.mate.id }
+    leaver = if way == "call-off" { ann } else { tern.mate }
     if way == "removal" {
       expect office.post("{tern.ship}/posts/mate/call-off", "").status() == 200
     }
 
-    readiness = json.object().put("from", from).finish()
-    expect office.put("/seafarers/{leaver}/readiness", readiness).status() == 200
+    leaver.give_readiness(from, by: office)
     match way {
       "sign-off" => expect tern.record("posts/mate/sign-off") == "ok"
       "call-off" => expect office.post("{tern.ship}/posts/mate/call-off", "").status() == 200
       else => expect office.delete(tern.ship).status() == 204
     }
 
-    left = office.get("/seafarers/{leaver}").json_at("readiness")
+    left = office.get("/seafarers/{leaver.id}").json_at("readiness")
     expect if is_kept { left.contains(from) } else { left == "null" }
 
     // Only a sign-off starts a rest.
-    expect office.get("/seafarers/{leaver}").json_at("signed_off_on")
+    expect office.get("/seafarers/{leaver.id}").json_at("signed_off_on")
       == if way == "sign-off" { `"2027-03-02"` } else { "null" }
   })
 }
@@ -652,7 +684,7 @@ test "a revision reports every relief that it breaks, most urgent first" {
 test "the list of ships has each one's broken posts, in the order that they were entered" {
   with_server(() => {
     tern = fleet()
-    expect tern.set_limit(tern.cook.id, "2027-03-12").status() == 200
+    expect tern.set_limit(tern.cook, "2027-03-12").status() == 200
     for (post, call) in [("cook", "suez"), ("mate", "colombo")] {
       expect tern.book(post, replacement(tern.office, "new-{post}"), call, call).status() == 200
     }
@@ -681,11 +713,11 @@ test "a contract is due if it ends by the voyage's last day, or by today if that
 test "nobody who's aboard another ship, or booked for one, is offered or planned" {
   with_server(() => {
     tern = fleet()
-    ids = ["ann", "bo", "cy", "di"].map(name => replacement(tern.office, name))
-    id = tern.office.post("/ships", ship_json(ids[0], ids[1], ids[2])).text_at("id")
+    people = ["ann", "bo", "cy", "di"].map(name => replacement(tern.office, name))
+    id = tern.office.post("/ships", ship_json(people[0], people[1], people[2])).text_at("id")
     other = Fleet { ..tern, ship: "/ships/{id}" }
     _ = other.enter([at_suez])
-    expect other.book("cook", ids[3], "suez", "suez").status() == 200
+    expect other.book("cook", people[3], "suez", "suez").status() == 200
     expect tern.office.get("{tern.ship}/posts/master/alternatives").int_at("alternatives.size") == 0
     expect tern.office.post("{tern.ship}/plan", "").json_at("unbooked") == `["master"]`
 
@@ -703,8 +735,7 @@ test "with no alternative, the report shows the extension that would get the hol
     report = tern.revise([colombo, singapore])
     expect report.int_at("unbooked.0.alternatives.size") == 0
     expect report.text_at("unbooked.0.if_extended.holder_leaves_on") == "2027-03-27"
-    limit = `{"contract_ends":"2027-03-27"}`
-    expect tern.office.put("{tern.ship}/contracts/{tern.master.id}", limit).status() == 200
+    expect tern.set_limit(tern.master, "2027-03-27").status() == 200
     expect tern.book("master", ann, "colombo", "singapore").status() == 200
     expect tern.office.get("{tern.ship}/posts/master/alternatives").int_at("alternatives.size") == 1
     expect tern.office.get("{tern.ship}/posts/cook/alternatives").int_at("alternatives.size") == 0
@@ -715,8 +746,8 @@ test "the extension that's shown is the shortest, even if the replacement has to
   with_server(() => {
     (hours, relief) = each((72, "ann suez colombo"), (4, "ann colombo colombo"))
     office = log_in("office")
-    master = enroll(office, "max").text_at("id")
-    expect office.patch("/seafarers/{master}", `{"ports":["colombo"]}`).status() == 200
+    master = enrolled(office, "max")
+    set_papers(office, master, ports: ["colombo"])
     _ = replacement(office, "ann")
     body = """
       \{"name": "Tern", "beds": 2, "captain_post": "master", "protected_pairs": [],
@@ -735,8 +766,7 @@ test "a holder whose certificate ends before their contract is pointed out" {
   with_server(() => {
     tern = fleet()
     expect tern.office.get(tern.ship).json_at("posts.2.holder.is_certified") == "true"
-    shorter = `{"certificates":{"deck":"2027-08-31"}}`
-    expect tern.office.patch("/seafarers/{tern.cook.id}", shorter).status() == 200
+    set_papers(tern.office, tern.cook, certified_until: "2027-08-31")
     expect tern.office.get(tern.ship).json_at("posts.2.holder.is_certified") == "false"
   })
 }
@@ -807,8 +837,8 @@ test "a plan that races a revision books the calls that it chose, or none" {
 
 // Another ship like the first, on the same voyage, whose crew aren't ready to join any other.
 fn Fleet.sister(self) -> Fleet {
-  ids = ["di", "ed", "flo"].map(name => enroll(@office, name).text_at("id"))
-  ship = "/ships/{@office.post("/ships", ship_json(ids[0], ids[1], ids[2])).text_at("id")}"
+  people = ["di", "ed", "flo"].map(name => enrolled(@office, name))
+  ship = "/ships/{@office.post("/ships", ship_json(people[0], people[1], people[2])).text_at("id")}"
   expect @office.put("{ship}/voyage", voyage([rotterdam, suez, colombo, singapore])).status() == 200
   Fleet { ..self, ship }
 }
@@ -834,16 +864,15 @@ test "however its replacement is lost meanwhile, a plan is only ever refused as 
   with_server(() => {
     tern = fleet()
     (office, other) = (tern.office, tern.sister())
-    (ann, crew) =
-      (replacement(office, "ann"), ["bo", "cy"].map(name => enroll(office, name).text_at("id")))
+    (ann, crew) = (replacement(office, "ann"), ["bo", "cy"].map(name => enrolled(office, name)))
     way = each("readiness", "papers", "this ship", "another ship", "a new ship")
     (planned, _) = simulate(
       only: [],
       () => tasks.all(
         () => office.post("{tern.ship}/plan", ""),
         () => match way {
-          "readiness" => office.delete("/seafarers/{ann}/readiness")
-          "papers" => office.patch("/seafarers/{ann}", `{"certificates":{}}`)
+          "readiness" => office.delete("/seafarers/{ann.id}/readiness")
+          "papers" => office.patch("/seafarers/{ann.id}", `{"certificates":{}}`)
           "this ship" => tern.book("cook", ann, "rotterdam", "rotterdam")
           "another ship" => other.book("cook", ann, "suez", "suez")
           else => office.post("/ships", ship_json(ann, crew[0], crew[1]))
@@ -859,8 +888,8 @@ test "both people in a relief can see it, and can see that it has broken" {
   with_server(() => {
     tern = fleet()
     ann = sailor(tern.office, "ann")
-    expect ann.client.put("/seafarers/{ann.id}/readiness", `{"from":"2027-03-01"}`).status() == 200
-    expect tern.book("mate", ann.id, "suez", "suez").status() == 200
+    ann.give_readiness("2027-03-01")
+    expect tern.book("mate", ann, "suez", "suez").status() == 200
     expect tern.cook.client.get("/seafarers/{ann.id}/posts").status() == 404
     for person in [ann, tern.mate] {
       expect person.client.get("/seafarers/{person.id}/posts")
@@ -887,9 +916,7 @@ test "a ship with no reliefs booked can be removed, which frees its crew" {
     expect tern.office.delete(tern.ship).text_at("error") == "has_reliefs"
     expect tern.office.delete("{tern.ship}/posts/mate/relief").status() == 200
     expect tern.office.delete(tern.ship).status() == 204
-    expect tern.office.post("/ships", ship_json(tern.master.id, tern.mate.id, tern.cook.id))
-        .status()
-      == 201
+    expect tern.office.post("/ships", ship_json(tern.master, tern.mate, tern.cook)).status() == 201
   })
 }
 
@@ -901,7 +928,7 @@ test "a handover that has broken is still shown to its replacement, and still ho
 
     // Another port under the same id is another call.
     _ = tern.enter([call("rotterdam", 2), Call { ..call("suez", 20), id: "colombo" }])
-    own = tern.office.get("/seafarers/{ann}/posts")
+    own = tern.office.get("/seafarers/{ann.id}/posts")
     expect own.text_at("posts.0.post.broken.reason") == "call_dropped"
     expect own.text_at("posts.0.post.successor.contract_ends") == "2027-05-31"
     expect tern.office.delete(tern.ship).text_at("error") == "has_reliefs"
@@ -924,15 +951,15 @@ fn Fleet.enter(self, calls: [Call]) -> Reply {
   reply
 }
 
-// A ship that works two terminals in Rotterdam, with the ids of Ann and Bo, who are ready to join.
-fn two_terminals() -> (Fleet, Text, Text) {
+// A ship that works two terminals in Rotterdam, with Ann and Bo, who are ready to join.
+fn two_terminals() -> (Fleet, Sailor, Sailor) {
   office = log_in("office")
   (master, mate) = (sailor(office, "max"), sailor(office, "mia"))
   body = """
     \{"name": "Tern", "beds": 3, "captain_post": "master", "protected_pairs": [["master", "mate"]],
       "posts": [
-        {post_json("master", 4, master.id, "2027-03-24")},
-        {post_json("mate", 4, mate.id, "2027-03-25")}]}
+        {post_json("master", 4, master, "2027-03-24")},
+        {post_json("mate", 4, mate, "2027-03-25")}]}
     """
   ship = "/ships/{office.post("/ships", body).text_at("id")}"
   tern = Fleet { office, master, mate, cook: mate, ship }
@@ -1077,34 +1104,34 @@ test "a ship that left a call ahead of its times can be given calls before those
 
 const at_rotterdam = port_call("rotterdam", "rotterdam", moment(20, 6), moment(20, 22))
 
-// A ship with no protected pair, whose master has to go home from Suez, with the ids of Ann and Bo,
+// A ship with no protected pair, whose master has to go home from Suez, with Ann and Bo,
 // who are ready from the 1st and the 2nd.
-fn bound_for_suez() -> (Fleet, Text, Text) {
+fn bound_for_suez() -> (Fleet, Sailor, Sailor) {
   office = log_in("office")
   (master, mate) = (sailor(office, "max"), sailor(office, "mia"))
   body = """
     \{"name": "Tern", "beds": 3, "captain_post": "master", "protected_pairs": [],
       "posts": [
-        {post_json("master", 4, master.id, "2027-03-12")},
-        {post_json("mate", 48, mate.id, "2027-03-25")}]}
+        {post_json("master", 4, master, "2027-03-12")},
+        {post_json("mate", 48, mate, "2027-03-25")}]}
     """
   ship = "/ships/{office.post("/ships", body).text_at("id")}"
   tern = Fleet { office, master, mate, cook: mate, ship }
   _ = tern.enter([at_suez, at_rotterdam, hamburg])
   (ann, bo) = (replacement(office, "ann"), replacement(office, "bo"))
-  expect office.put("/seafarers/{bo}/readiness", `{"from":"2027-03-02"}`).status() == 200
+  bo.give_readiness("2027-03-02", by: office)
   (tern, ann, bo)
 }
 
-// The same ship, with the id of Ann, who's booked to relieve the master at Suez.
-fn booked_for_suez() -> (Fleet, Text) {
+// The same ship, with Ann, who's booked to relieve the master at Suez.
+fn booked_for_suez() -> (Fleet, Sailor) {
   (tern, ann, _) = bound_for_suez()
   expect tern.book("master", ann, "suez", "suez").status() == 200
   (tern, ann)
 }
 
-fn Fleet.set_limit(self, id: Str, ends: Str) -> Reply {
-  @office.put("{@ship}/contracts/{id}", json.object().put("contract_ends", ends).finish())
+fn Fleet.set_limit(self, whose: Sailor, ends: Str) -> Reply {
+  @office.put("{@ship}/contracts/{whose.id}", json.object().put("contract_ends", ends).finish())
 }
 
 test "a late ship keeps its relief through other changes, until the captain revises the voyage" {
@@ -1113,11 +1140,11 @@ test "a late ship keeps its relief through other changes, until the captain revi
     (office, mia, other) = (tern.office, tern.mate, tern.sister())
     set_clock(10, 17)
     reply = match each("readiness", "contract", "beds", "handover", "papers") {
-      "readiness" => mia.client.put("/seafarers/{mia.id}/readiness", `{"from":"2028-01-01"}`)
-      "contract" => tern.set_limit(tern.master.id, "2027-03-13")
+      "readiness" => mia.send_readiness(mia.client, "2028-01-01")
+      "contract" => tern.set_limit(tern.master, "2027-03-13")
       "beds" => office.put("{tern.ship}/beds", `{"beds":4}`)
       "handover" => tern.set_handover("master", 6)
-      else => office.patch("/seafarers/{ann}", `{"name":"Ann Lee"}`)
+      else => office.patch("/seafarers/{ann.id}", `{"name":"Ann Lee"}`)
     }
 
     expect reply.status() == 200
@@ -1133,7 +1160,7 @@ test "a late ship keeps its relief through other changes, until the captain revi
 test "a departure that's recorded late keeps a relief at the next call" {
   with_server(() => {
     (tern, ann, _) = bound_for_suez()
-    expect tern.set_limit(tern.master.id, "2027-03-25").status() == 200
+    expect tern.set_limit(tern.master, "2027-03-25").status() == 200
     expect tern.book("master", ann, "rotterdam", "rotterdam").status() == 200
     expect tern.record("calls/suez/arrival") == "ok"
     set_clock(21, 8)
@@ -1157,7 +1184,7 @@ test "an extension doesn't free the bed of a late relief, so it's no better than
     expect tern.office.get(report).text_at("unbooked.0.if_extended.holder_leaves_on")
       == "2027-03-27"
 
-    extended = tern.set_limit(tern.master.id, "2027-03-20")
+    extended = tern.set_limit(tern.master, "2027-03-20")
     expect tern.office.get(report).int_at("unbooked.0.alternatives.size") == 0
     expect relief_at(extended, "posts.1.relief") == "bo suez rotterdam"
     expect tern.book("master", ann, "rotterdam", "rotterdam").text_at("error") == "no_bed"
@@ -1170,7 +1197,7 @@ test "a late relief goes by the clock in a revision, and when it no longer works
     set_clock(10, 17)
     (reply, reason) = match each("voyage", "readiness", "beds", "departure") {
       "voyage" => (tern.enter([at_suez, at_rotterdam, hamburg]), "handover_too_short")
-      "readiness" => (tern.office.delete("/seafarers/{ann}/readiness"), "not_ready")
+      "readiness" => (tern.office.delete("/seafarers/{ann.id}/readiness"), "not_ready")
       "beds" => (tern.office.put("{tern.ship}/beds", `{"beds":2}`), "handover_too_short")
       else => {
         expect tern.record("calls/suez/arrival") == "ok"
@@ -1189,7 +1216,7 @@ test "a late relief that no longer works as booked is kept if it can start later
     (tern, ann) = booked_for_suez()
     _ = tern.enter([Call { ..at_suez, departs: moment(12, 20) }, at_rotterdam, hamburg])
     set_clock(10, 17)
-    expect tern.office.put("/seafarers/{ann}/readiness", `{"from":"2027-03-11"}`).status() == 200
+    ann.give_readiness("2027-03-11", by: tern.office)
     expect tern.post_field("0.relief.handover_starts") == "2027-03-11T00:00:00.000Z"
   })
 }
@@ -1237,7 +1264,7 @@ test "a handover in the port that the ship is in is overdue once the holder is p
     expect tern.overdue() == only("master", "past_contract_limit")
     expect tern.enter([at_suez, hamburg]).json_at("overdue")
       == only("master", "past_contract_limit")
-    expect tern.set_limit(tern.master.id, "2027-03-14").status() == 200
+    expect tern.set_limit(tern.master, "2027-03-14").status() == 200
     expect tern.overdue() == "[]"
   })
 }
@@ -1245,7 +1272,7 @@ test "a handover in the port that the ship is in is overdue once the holder is p
 test "overdue posts come most urgent first" {
   with_server(() => {
     (tern, ann, bo) = bound_for_suez()
-    expect tern.set_limit(tern.master.id, "2027-03-27").status() == 200
+    expect tern.set_limit(tern.master, "2027-03-27").status() == 200
     expect tern.book("master", ann, "hamburg", "hamburg").status() == 200
     expect tern.book("mate", bo, "suez", "rotterdam").status() == 200
     set_clock(27, 23)
@@ -1254,17 +1281,12 @@ test "overdue posts come most urgent first" {
   })
 }
 
-fn Fleet.certify(self, id: Str, until: Str) {
-  body = json.object().object("certificates", json.object().put("deck", until)).finish()
-  expect @office.patch("/seafarers/{id}", body).status() == 200
-}
-
 test "the report lists a holder who isn't certified, which doesn't make their post due" {
   with_server(() => {
     (tern, _) = booked_for_suez()
     path = "{tern.ship}/report"
-    expect tern.set_limit(tern.mate.id, "2027-06-25").status() == 200
-    tern.certify(tern.mate.id, "2027-06-24")
+    expect tern.set_limit(tern.mate, "2027-06-25").status() == 200
+    set_papers(tern.office, tern.mate, certified_until: "2027-06-24")
     for report in [
       tern.office.get(path),
       tern.master.client.get("{path}?due_by=2027-03-01"),
@@ -1274,7 +1296,7 @@ test "the report lists a holder who isn't certified, which doesn't make their po
     }
 
     expect tern.office.post("{tern.ship}/plan", "").json_at("booked") == "[]"
-    tern.certify(tern.mate.id, "2027-06-25")
+    set_papers(tern.office, tern.mate, certified_until: "2027-06-25")
     expect tern.office.get(path).json_at("uncertified") == "[]"
   })
 }
@@ -1282,8 +1304,11 @@ test "the report lists a holder who isn't certified, which doesn't make their po
 test "uncertified posts come in the order that they were entered, booked or not" {
   with_server(() => {
     (tern, _) = booked_for_suez()
-    expect tern.set_limit(tern.master.id, "2027-03-27").status() == 200
-    for each in [tern.mate, tern.master] { tern.certify(each.id, "2027-03-01") }
+    expect tern.set_limit(tern.master, "2027-03-27").status() == 200
+    for each in [tern.mate, tern.master] {
+      set_papers(tern.office, each, certified_until: "2027-03-01")
+    }
+
     expect tern.office.get("{tern.ship}/report").json_at("uncertified") == `["master","mate"]`
   })
 }
@@ -1301,7 +1326,7 @@ fn ship_of_one(office: TestClient, name: Str, holder: Str, ends: Str, calls: [Ca
   master = sailor(office, holder)
   body = """
     \{"name": "{name}", "beds": 2, "captain_post": "master", "protected_pairs": [],
-      "posts": [{post_json("master", 4, master.id, ends)}]}
+      "posts": [{post_json("master", 4, master, ends)}]}
     """
   ship = "/ships/{office.post("/ships", body).text_at("id")}"
   entered = Fleet { office, master, mate: master, cook: master, ship }
@@ -1309,19 +1334,8 @@ fn ship_of_one(office: TestClient, name: Str, holder: Str, ends: Str, calls: [Ca
   entered
 }
 
-fn set_rest(office: TestClient, id: Str, days: Int) {
-  expect office.patch("/seafarers/{id}", "\{\"rest_days\": {days}}").status() == 200
-}
-
-fn Sailor.give_readiness(self, from: Str) {
-  body = json.object().put("from", from).finish()
-  expect @client.put("/seafarers/{@id}/readiness", body).status() == 200
-}
-
 // Books the master's relief at one call.
-fn Fleet.relieve(self, by: Sailor, call: Str) -> Text {
-  verdict(@book("master", by.id, call, call))
-}
+fn Fleet.relieve(self, by: Sailor, call: Str) -> Text { verdict(@book("master", by, call, call)) }
 
 // When the master's relief starts, as in "04-10T08:00", or why it broke.
 fn Fleet.outlook(self) -> Text {
@@ -1338,7 +1352,7 @@ fn rotation() -> Rotation {
   skua = ship_of_one(office, "Skua", "sam", "2027-04-30", skua_calls)
   gull = ship_of_one(office, "Gull", "gus", "2027-05-31", [call("hamburg", may + 15)])
   ann = sailor(office, "ann")
-  for each in [tern, skua] { set_rest(office, each.master.id, 30) }
+  for each in [tern, skua] { set_papers(office, each.master, rest_days: 30) }
   tern.master.give_readiness("2027-03-11")
   skua.master.give_readiness("2027-05-01")
   ann.give_readiness("2027-03-01")
@@ -1376,12 +1390,12 @@ test "after a sign-off, nobody is booked or signs on until their rest is over" {
 
     max.give_readiness("2027-03-11")
     expect skua.relieve(max, "antwerp") == "not_rested"
-    set_rest(office, max.id, 25)
+    set_papers(office, max, rest_days: 25)
     expect skua.relieve(max, "antwerp") == "ok"
-    set_rest(office, max.id, 30)
+    set_papers(office, max, rest_days: 30)
     expect skua.outlook() == "not_rested"
     expect skua.relieve(max, "colombo") == "ok" and skua.outlook() == "04-10T08:00"
-    set_rest(office, max.id, 31)
+    set_papers(office, max, rest_days: 31)
     expect skua.outlook() == "04-11T00:00"
 
     (from, refusal) = each(("2027-03-11", "not_rested"), ("2027-04-11", "not_ready"))
@@ -1398,8 +1412,8 @@ test "a ship can be entered with a holder who's still resting" {
     tern.sign_on_at_suez()
     set_clock(10, 13)
     expect tern.record("posts/master/sign-off") == "ok"
-    crew = ["bo", "cy"].map(name => enroll(office, name).text_at("id"))
-    expect office.post("/ships", ship_json(tern.master.id, crew[0], crew[1])).status() == 201
+    crew = ["bo", "cy"].map(name => enrolled(office, name))
+    expect office.post("/ships", ship_json(tern.master, crew[0], crew[1])).status() == 201
   })
 }
 
@@ -1434,8 +1448,8 @@ test "a holder whose own relief is booked can be booked for one next tour, after
     expect gull.relieve(max, "hamburg") == "already_assigned"
 
     // Nor can someone who's booked be entered on a new ship.
-    crew = ["bo", "cy"].map(name => enroll(office, name).text_at("id"))
-    expect verdict(office.post("/ships", ship_json(ann.id, crew[0], crew[1]))) == "already_assigned"
+    crew = ["bo", "cy"].map(name => enrolled(office, name))
+    expect verdict(office.post("/ships", ship_json(ann, crew[0], crew[1]))) == "already_assigned"
   })
 }
 
@@ -1448,10 +1462,10 @@ test "alternatives, extensions and plans consider a next tour" {
   with_server(() => {
     Rotation { office, skua, .. } = rotation()
     expect skua.offers() == ["max singapore singapore", "max colombo colombo"]
-    expect skua.set_limit(skua.master.id, "2027-04-09").status() == 200
+    expect skua.set_limit(skua.master, "2027-04-09").status() == 200
     expect relief_at(office.get("{skua.ship}/report"), "unbooked.0.if_extended")
       == "max colombo colombo"
-    expect skua.set_limit(skua.master.id, "2027-04-30").status() == 200
+    expect skua.set_limit(skua.master, "2027-04-30").status() == 200
     expect relief_at(office.post("{skua.ship}/plan?due_by=2027-04-30", ""), "booked.0.relief")
       == "max singapore singapore"
   })
@@ -1462,7 +1476,7 @@ test "a plan that races the loss of its replacement's own relief is refused as o
     Rotation { office, tern, skua, ann, .. } = rotation()
 
     // Otherwise the plan could book Ann, once her relief is canceled.
-    expect office.patch("/seafarers/{ann.id}", `{"ports":["suez"]}`).status() == 200
+    set_papers(office, ann, ports: ["suez"])
     outcome = simulate(
       only: [],
       () => tasks.all(
@@ -1570,9 +1584,9 @@ test "a next tour is overdue while its replacement is kept aboard, and breaks wh
 test "a longer rest moves a next tour, or breaks the chain" {
   with_server(() => {
     ships = chain()
-    set_rest(ships.office, ships.tern.master.id, 32)
+    set_papers(ships.office, ships.tern.master, rest_days: 32)
     expect ships.outlook() == "03-10T08:00 04-12T00:00 05-15T08:00"
-    set_rest(ships.office, ships.tern.master.id, 33)
+    set_papers(ships.office, ships.tern.master, rest_days: 33)
     expect ships.outlook() == "03-10T08:00 not_rested not_relieved"
   })
 }
@@ -1602,7 +1616,7 @@ test "a chain can come back to the ship that was revised, whose report then show
     skua.master.give_readiness("2027-03-13")
     expect tern.book("mate", replacement(tern.office, "ann"), "suez", "suez").status() == 200
     expect skua.relieve(tern.mate, "hamburg") == "ok"
-    expect tern.book("cook", skua.master.id, "colombo", "colombo").status() == 200
+    expect tern.book("cook", skua.master, "colombo", "colombo").status() == 200
 
     report = tern.revise([("suez", 12), ("colombo", 21)])
     expect report.status() == 200 and skua.outlook() == "not_rested"
@@ -1615,7 +1629,7 @@ test "two holders can't be booked to relieve each other" {
   with_server(() => {
     Rotation { tern, skua, .. } = rotation()
     expect skua.relieve(tern.master, "colombo") == "ok"
-    expect tern.set_limit(tern.master.id, "2027-06-30").status() == 200
+    expect tern.set_limit(tern.master, "2027-06-30").status() == 200
     _ = tern.enter([at_suez, call("hamburg", may + 15)])
     expect tern.relieve(skua.master, "hamburg") == "has_next_tour"
   })
@@ -1666,8 +1680,8 @@ fn wanting_a_master() -> (Fleet, Sailor) {
   body = """
     \{"name": "Tern", "beds": 3, "captain_post": "master", "protected_pairs": [],
       "posts": [
-        {post_json("master", 4, master.id, "2027-03-25")},
-        {post_json("cook", 4, cook.id, "2027-03-25").replace(`"deck"`, `"galley"`)}]}
+        {post_json("master", 4, master, "2027-03-25")},
+        {post_json("cook", 4, cook, "2027-03-25").replace(`"deck"`, `"galley"`)}]}
     """
   ship = "/ships/{office.post("/ships", body).text_at("id")}"
   tern = Fleet { office, master, mate: cook, cook, ship }
@@ -1797,7 +1811,7 @@ test "a longer handover breaks a relief if it would outlast the call, or the hol
     (departs, longest, reason) =
       each((moment(10, 20), 12, "handover_too_short"), (moment(12, 20), 15, "past_contract_limit"))
     _ = tern.enter([Call { ..at_suez, departs }])
-    expect tern.set_limit(tern.master.id, "2027-03-10").status() == 200
+    expect tern.set_limit(tern.master, "2027-03-10").status() == 200
     expect tern.relieve(ann, "suez") == "ok"
     expect tern.set_handover("master", longest).status() == 200 and tern.outlook() == "03-10T08:00"
     expect tern.set_handover("master", longest + 1).text_at("posts.0.broken.reason") == reason
@@ -1902,10 +1916,10 @@ test "a holder isn't offered, planned or booked to leave at a call that's over" 
     expect report.text_at("broken.0.alternatives.0.leaves.id") == "hamburg"
     expect tern.office.post("{tern.ship}/plan", "").text_at("booked.0.relief.holder_leaves_on")
       == "2027-03-24"
-    expect verdict(tern.book("master", ann.id, none, "rotterdam")) == "call_is_over"
+    expect verdict(tern.book("master", ann, none, "rotterdam")) == "call_is_over"
 
     expect tern.record("calls/rotterdam/arrival") == "ok"
-    expect verdict(tern.book("master", ann.id, none, "rotterdam")) == "ok"
+    expect verdict(tern.book("master", ann, none, "rotterdam")) == "ok"
   })
 }
 
@@ -1917,7 +1931,7 @@ test "an extension passes by a call that's over, unless the ship is in it" {
     expect report.int_at("broken.0.alternatives.size") == 0
     expect report.text_at("broken.0.if_extended.leaves.id") == "hamburg"
 
-    expect tern.set_limit(tern.master.id, "2027-03-19").status() == 200
+    expect tern.set_limit(tern.master, "2027-03-19").status() == 200
     expect tern.record("calls/rotterdam/arrival") == "ok"
     expect tern.office.get("{tern.ship}/report").text_at("broken.0.if_extended.holder_leaves_on")
       == "2027-03-20"
@@ -1928,7 +1942,7 @@ test "a handover whose last call is over is overdue, and only a revision breaks 
   sim.set_max_delay(0ms)
   with_server(() => {
     (tern, ann) = missed_at_suez("2027-03-25")
-    expect verdict(tern.book("master", ann.id, none, "rotterdam")) == "ok"
+    expect verdict(tern.book("master", ann, none, "rotterdam")) == "ok"
     set_clock_to(moment(20, 20) - 1ms)  // A scene's clock can only be set to the millisecond.
     expect tern.overdue() == "[]"
     move_clock(1m)
@@ -1951,8 +1965,8 @@ test "a call that's over is closed to the holder while the ship is still in an e
     (tern, ann) = tern_and_ann("2027-03-25", [at_suez] + after_suez)
     expect tern.record("calls/suez/arrival") == "ok"
     set_clock(23, 9)
-    expect verdict(tern.book("master", ann.id, "suez", "rotterdam")) == "call_is_over"
-    expect verdict(tern.book("master", ann.id, "suez", "hamburg")) == "ok"
+    expect verdict(tern.book("master", ann, "suez", "rotterdam")) == "call_is_over"
+    expect verdict(tern.book("master", ann, "suez", "hamburg")) == "ok"
   })
 }
 
@@ -1960,9 +1974,9 @@ test "a call that's over is closed to the holder while the ship is still in an e
 // sailed for Rotterdam, where Max is to leave on the 20th.
 fn on_a_short_tour() -> (Fleet, Sailor) {
   (tern, ann) = tern_and_ann("2027-04-30", [at_suez, call("rotterdam", 20)])
-  set_tour(tern.office, ann.id, 12)
-  tern.certify(ann.id, "2027-03-22")
-  expect verdict(tern.book("master", ann.id, "suez", "rotterdam")) == "ok"
+  set_papers(tern.office, ann, tour_days: 12)
+  set_papers(tern.office, ann, certified_until: "2027-03-22")
+  expect verdict(tern.book("master", ann, "suez", "rotterdam")) == "ok"
   tern.sign_on_at_suez()
   expect tern.record("calls/suez/departure") == "ok"
   (tern, ann)
@@ -1992,8 +2006,8 @@ test "a replacement past her contract limit is overdue, and can't take over unti
     if each(true, false) {
       expect verdict(tern.office.post("{tern.ship}/posts/master/call-off", "")) == "ok"
     } else {
-      tern.certify(ann.id, "2030-01-01")
-      expect tern.set_limit(ann.id, "2027-06-30").status() == 200 and tern.overdue() == "[]"
+      set_papers(tern.office, ann, certified_until: "2030-01-01")
+      expect tern.set_limit(ann, "2027-06-30").status() == 200 and tern.overdue() == "[]"
       expect tern.record("posts/master/sign-off") == "ok"
     }
   })
@@ -2002,7 +2016,7 @@ test "a replacement past her contract limit is overdue, and can't take over unti
 test "if both are past their contract limits, the holder's is the reason that's reported" {
   with_server(() => {
     (tern, _) = on_a_short_tour()
-    expect tern.set_limit(tern.master.id, "2027-03-22").status() == 200
+    expect tern.set_limit(tern.master, "2027-03-22").status() == 200
     set_clock(23, 0)
     expect tern.overdue() == only("master", "past_contract_limit")
   })
@@ -2027,7 +2041,7 @@ test "a holder who has overstayed isn't certified from the day after their certi
       (moment(23, 0), "2027-03-22", false),
       (moment(23, 1), "2030-01-01", true),
     ] {
-      tern.certify(tern.master.id, until)
+      set_papers(tern.office, tern.master, certified_until: until)
       set_clock_to(at)
       for query in ["", "?due_by=2027-03-01"] {
         expect tern.office.get("{tern.ship}/report{query}").json_at("uncertified")
@@ -2050,10 +2064,6 @@ test "a replacement who's aboard isn't certified once her certificate has ended"
   })
 }
 
-fn set_tour(office: TestClient, id: Str, days: Int) {
-  expect office.patch("/seafarers/{id}", "\{\"tour_days\": {days}}").status() == 200
-}
-
 const long_stay_in_colombo: List<Call> = [
   Call { ..at_colombo, departs: moment(april + 15, 20) },
   call("singapore", april + 23),
@@ -2068,22 +2078,22 @@ fn tight_chain() -> Rotation {
   body = """
     \{"name": "Skua", "beds": 3, "captain_post": "master", "protected_pairs": [],
       "posts": [
-        {post_json("master", 4, sam.id, "2027-04-30")},
-        {post_json("cook", 4, cook.id, "2027-09-01")}]}
+        {post_json("master", 4, sam, "2027-04-30")},
+        {post_json("cook", 4, cook, "2027-09-01")}]}
     """
   ship = "/ships/{office.post("/ships", body).text_at("id")}"
   skua = Fleet { office, master: sam, mate: cook, cook, ship }
   _ = skua.enter(long_stay_in_colombo)
   gull = ship_of_one(office, "Gull", "gus", "2027-05-31", [call("hamburg", may + 15)])
-  set_rest(office, max.id, 30)
-  set_tour(office, max.id, 10)
+  set_papers(office, max, rest_days: 30)
+  set_papers(office, max, tour_days: 10)
   max.give_readiness("2027-03-11")
   sam.give_readiness("2027-04-29")
   expect tern.relieve(ann, "suez") == "ok"
   tern.sign_on_at_suez()
 
   set_clock(13, 9)
-  expect verdict(skua.book("master", max.id, "colombo", "singapore")) == "ok"
+  expect verdict(skua.book("master", max, "colombo", "singapore")) == "ok"
   expect gull.relieve(sam, "hamburg") == "ok" and skua.outlook() == "04-13T00:00"
   Rotation { office, tern, skua, gull, ann }
 }
@@ -2100,7 +2110,7 @@ test "a next tour that would fail with an earlier start keeps its own, and so do
 
     expect skua.outlook() == "04-13T00:00" and skua.overdue() == "[]"
     expect [skua, gull].map(each => office.get(each.ship).json_at("posts")) == booked
-    set_tour(office, tern.master.id, 120)
+    set_papers(office, tern.master, tour_days: 120)
     expect skua.outlook() == "04-10T08:00"
   })
 }
@@ -2109,10 +2119,10 @@ test "going home sooner doesn't break a next tour that would fail with an earlie
   with_server(() => {
     Rotation { office, tern, skua, .. } = rotation()
     _ = skua.enter([at_colombo, call("singapore", april + 22)])
-    set_tour(office, tern.master.id, 10)
+    set_papers(office, tern.master, tour_days: 10)
     tern.master.give_readiness("2027-03-13")
     expect tern.revise([("suez", 12)]).status() == 200
-    expect verdict(skua.book("master", tern.master.id, "colombo", "singapore")) == "ok"
+    expect verdict(skua.book("master", tern.master, "colombo", "singapore")) == "ok"
 
     tern.master.give_readiness("2027-03-01")
     expect tern.revise([suez]).status() == 200
@@ -2124,9 +2134,9 @@ test "going home sooner doesn't break a next tour that would fail with an earlie
 // booked to join there, for Max to leave on the 17th.
 fn ready_just_in_time() -> (Fleet, Sailor) {
   (tern, ann) = tern_and_ann("2027-03-25", [suez_until(8), call("rotterdam", 17)])
-  set_tour(tern.office, ann.id, 10)
+  set_papers(tern.office, ann, tour_days: 10)
   ann.give_readiness("2027-03-08")
-  expect verdict(tern.book("master", ann.id, "suez", "rotterdam")) == "ok"
+  expect verdict(tern.book("master", ann, "suez", "rotterdam")) == "ok"
   expect tern.outlook() == "03-08T00:00"
   (tern, ann)
 }
@@ -2141,7 +2151,7 @@ test "becoming ready sooner only moves a relief's start up if it would work then
 
     // A new booking starts as soon as it can, and nothing else.
     reason = "replacement_past_contract_limit"
-    expect verdict(tern.book("master", ann.id, "suez", "rotterdam")) == reason
+    expect verdict(tern.book("master", ann, "suez", "rotterdam")) == reason
 
     ann.give_readiness("2027-03-07")
     expect tern.outlook() == "03-07T00:00"
@@ -2305,8 +2315,8 @@ test "no reply tells a seafarer about someone else's record" {
       owner: ann.client,
       outsiders: [bo.client, tern.cook.client, anonymous()],
       () => {
-        expect tern.office.patch("/seafarers/{ann.id}", `{"tour_days":45}`).status() == 200
-        ann.client.put("/seafarers/{ann.id}/readiness", `{"from":"2027-03-05"}`)
+        set_papers(tern.office, ann, tour_days: 45)
+        ann.send_readiness(ann.client, "2027-03-05")
       },
     )
   })
@@ -2373,26 +2383,23 @@ fn set_up_ship(name: Str) -> Customer {
   office = log_in("office")
   (master, one, two) =
     (sailor(office, name), sailor(office, "{name}-one"), sailor(office, "{name}-two"))
-  for each in [master, one, two] {
-    expect each.client.put("/seafarers/{each.id}/readiness", `{"from":"2027-03-01"}`).status()
-      == 200
-  }
+  for each in [master, one, two] { each.give_readiness("2027-03-01") }
 
-  crew = ["mate", "cook"].map(post => enroll(office, "{name}-{post}").text_at("id"))
-  body = ship_json(master.id, crew[0], crew[1]).replace("Tern", name)
+  crew = ["mate", "cook"].map(post => enrolled(office, "{name}-{post}"))
+  body = ship_json(master, crew[0], crew[1]).replace("Tern", name)
   ship = "/ships/{office.post("/ships", body).text_at("id")}"
   tern = Fleet { office, master, mate: master, cook: master, ship }
   expect tern.revise([rotterdam, suez, colombo, singapore]).status() == 200
   expect tern.record("calls/rotterdam/arrival") == "ok"
 
-  expect tern.book("mate", two.id, "rotterdam", "rotterdam").status() == 200
+  expect tern.book("mate", two, "rotterdam", "rotterdam").status() == 200
   expect tern.record("posts/mate/sign-on") == "ok"
   expect office.post("{ship}/posts/mate/call-off", "").status() == 200
-  expect two.client.put("/seafarers/{two.id}/readiness", `{"from":"2027-03-05"}`).status() == 200
-  expect tern.book("master", two.id, "suez", "colombo").status() == 200
+  two.give_readiness("2027-03-05")
+  expect tern.book("master", two, "suez", "colombo").status() == 200
   expect tern.set_handover("master", 30).status() == 200
 
-  expect tern.book("cook", one.id, "rotterdam", "rotterdam").status() == 200
+  expect tern.book("cook", one, "rotterdam", "rotterdam").status() == 200
   expect tern.record("posts/cook/sign-on") == "ok"
   move_clock(2h)
   expect tern.record("posts/cook/sign-off") == "ok"
@@ -2437,18 +2444,19 @@ fn set_up_search(name: Str) -> Customer {
   listed = office.get("/ships")
   at = if listed.text_at("ships.0.name") == name { 0 } else { 1 }
   ship = "/ships/{listed.text_at("ships.{at}.id")}"
-  ids = ["three", "four", "five", "six", "seven"].map(each => replacement(office, "{name}-{each}"))
+  people =
+    ["three", "four", "five", "six", "seven"].map(each => replacement(office, "{name}-{each}"))
 
   expect office.put("{ship}/beds", `{"beds":6}`).status() == 200
   expect office.post("{ship}/calls/suez/arrival", "").status() == 200
-  for (post, id) in [("mate", ids[0]), ("cook", ids[1])] {
-    booking = json.object().put("replacement", id).put("joins", "suez").put("leaves", "suez")
+  for (post, by) in [("mate", people[0]), ("cook", people[1])] {
+    booking = json.object().put("replacement", by.id).put("joins", "suez").put("leaves", "suez")
     expect office.put("{ship}/posts/{post}/relief", booking.finish()).status() == 200
     expect office.post("{ship}/posts/{post}/sign-on", "").status() == 200
   }
 
   move_clock(6h)
-  other = office.post("/ships", ship_json(ids[2], ids[3], ids[4])).text_at("id")
+  other = office.post("/ships", ship_json(people[2], people[3], people[4])).text_at("id")
   expect office.delete("/ships/{other}").status() == 204
   customer
 }
