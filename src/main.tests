@@ -193,25 +193,12 @@ fn post_json(post: Str, hours: Int, holder: Sailor, ends: Str) -> Text {
     .finish()
 }
 
-// A call's id, which is also its port, and its day in March 2027. It lasts from 08:00 to 20:00.
-type Stop = (Str, Int)
+const rotterdam = call("rotterdam", 2)
+const suez = call("suez", 10)
+const colombo = call("colombo", 20)
+const singapore = call("singapore", 27)
 
-const rotterdam: Stop = ("rotterdam", 2)
-const suez: Stop = ("suez", 10)
-const colombo: Stop = ("colombo", 20)
-const singapore: Stop = ("singapore", 27)
-
-fn voyage(stops: [Stop]) -> Text {
-  calls = stops.map(
-    ((port, day)) => json.object()
-      .put("id", port)
-      .put("port", port)
-      .put("arrives", "2027-03-{day.zero_pad(2)}T08:00:00Z")
-      .put("departs", "2027-03-{day.zero_pad(2)}T20:00:00Z")
-      .finish()
-  )
-  "\{\"calls\": [{calls.join(", ")}]}"
-}
+fn voyage_json(calls: [Call]) -> Text { "\{\"calls\": {json.encode(calls)}}" }
 
 data Fleet { office: TestClient, master: Sailor, mate: Sailor, cook: Sailor, ship: Text }
 
@@ -219,7 +206,8 @@ fn fleet() -> Fleet {
   office = log_in("office")
   (master, mate, cook) = (sailor(office, "max"), sailor(office, "mia"), sailor(office, "cal"))
   id = office.post("/ships", ship_json(master, mate, cook)).text_at("id")
-  expect office.put("/ships/{id}/voyage", voyage([rotterdam, suez, colombo, singapore])).status()
+  expect office.put("/ships/{id}/voyage", voyage_json([rotterdam, suez, colombo, singapore]))
+      .status()
     == 200
   Fleet { office, master, mate, cook, ship: "/ships/{id}" }
 }
@@ -278,27 +266,38 @@ test "a ship is saved with its captain's post, and every pair and certificate th
 
 test "the captain revises the voyage, whose calls have to be in order" {
   with_server(() => {
-    Fleet { master, mate, ship, .. } = fleet()
-    path = "{ship}/voyage"
-    expect mate.client.put(path, voyage([suez])).status() == 404
-    expect master.client.put(path, voyage([suez, rotterdam])).status() == 400
-    expect master.client.put(path, voyage([suez, ("suez", 11)])).status() == 400
-    expect master.client.put(path, voyage([suez, colombo]).replace("10T20", "20T09")).status()
-      == 400
-    expect master.client.put(path, voyage([suez]).replace("T20", "T08")).status() == 400
-    expect master.client.put(path, voyage([suez, colombo])).status() == 200
-    expect master.client.get(ship).text_at("calls.0.port") == "suez"
+    tern = fleet()
+    (captain, path) = (tern.master.client, "{tern.ship}/voyage")
+    expect tern.mate.client.put(path, voyage_json([suez])).status() == 404
+    expect tern.revise([suez, rotterdam]).status() == 400
+    expect tern.revise([suez, call("suez", 11)]).status() == 400
+    expect tern.revise([Call { ..suez, departs: moment(20, 9) }, colombo]).status() == 400
+    expect captain.put(path, voyage_json([suez]).replace("T20", "T08")).status() == 400
+    expect tern.revise([suez, colombo]).status() == 200
+    expect captain.get(tern.ship).text_at("calls.0.port") == "suez"
+  })
+}
+
+test "a call allows a crew change unless it says otherwise, and its times need no milliseconds" {
+  with_server(() => {
+    tern = fleet()
+    body = """
+      \{"calls": [\{"id": "suez", "port": "suez",
+        "arrives": "2027-03-10T08:00:00Z", "departs": "2027-03-10T20:00:00Z"}]}
+      """
+    expect tern.master.client.put("{tern.ship}/voyage", body).status() == 200
+    expect tern.office.get(tern.ship).json_at("calls") == json.encode([suez])
   })
 }
 
 test "the ship arrives at each call in turn, and can't be revised out of the port that it's in" {
   with_server(() => {
-    Fleet { master, ship, .. } = fleet()
-    captain = master.client
+    tern = fleet()
+    (captain, ship) = (tern.master.client, tern.ship)
     expect captain.post("{ship}/calls/suez/arrival", "").text_at("error") == "not_next_call"
     expect captain.post("{ship}/calls/rotterdam/departure", "").text_at("error") == "not_in_port"
     expect captain.post("{ship}/calls/rotterdam/arrival", "").json_at("is_in_port") == "true"
-    expect captain.put("{ship}/voyage", voyage([suez])).text_at("error") == "still_in_port"
+    expect tern.revise([suez]).text_at("error") == "still_in_port"
     expect captain.post("{ship}/calls/rotterdam/departure", "").text_at("calls.0.id") == "suez"
   })
 }
@@ -365,7 +364,7 @@ test "when two ships race for one replacement, only one gets them" {
     people = ["ann", "bo", "cy", "di"].map(name => replacement(tern.office, name))
     other = tern.office.post("/ships", ship_json(people[0], people[1], people[2])).text_at("id")
     ships = [tern, Fleet { ..tern, ship: "/ships/{other}" }]
-    expect tern.office.put("/ships/{other}/voyage", voyage([suez])).status() == 200
+    expect tern.office.put("/ships/{other}/voyage", voyage_json([suez])).status() == 200
     expect tern.book("cook", people[0], "suez", "suez").text_at("error") == "already_assigned"
     statuses = simulate(only: [], () => {
       tasks.map_index(2, i => ships[i].book("cook", people[3], "suez", "suez").status())
@@ -375,8 +374,16 @@ test "when two ships race for one replacement, only one gets them" {
   })
 }
 
-fn Fleet.revise(self, stops: [Stop]) -> Reply {
-  @master.client.put("{@ship}/voyage", voyage(stops))
+// The captain sends the voyage, and gets the report unless it's refused.
+fn Fleet.revise(self, calls: [Call]) -> Reply {
+  @master.client.put("{@ship}/voyage", voyage_json(calls))
+}
+
+// A crewing officer sends it, and it has to be accepted.
+fn Fleet.set_voyage(self, calls: [Call]) -> Reply {
+  reply = @office.put("{@ship}/voyage", voyage_json(calls))
+  expect reply.status() == 200
+  reply
 }
 
 fn Fleet.post_field(self, path: Str) -> Text { @office.get(@ship).text_at("posts.{path}") }
@@ -387,12 +394,12 @@ test "a relief follows its calls through a revision, until one makes it unworkab
     ann = replacement(tern.office, "ann")
     for (stops, reason) in [
       ([suez, singapore], "call_dropped"),
-      ([suez, ("colombo", 26)], "past_contract_limit"),
-      ([("colombo", 5), suez], "leaves_before_joining"),
+      ([suez, call("colombo", 26)], "past_contract_limit"),
+      ([call("colombo", 5), suez], "leaves_before_joining"),
     ] {
       expect tern.revise([suez, colombo]).status() == 200
       expect tern.book("master", ann, "suez", "colombo").json_at("posts.0.broken") == "null"
-      expect tern.revise([rotterdam, suez, ("aden", 14), ("colombo", 22)]).status() == 200
+      expect tern.revise([rotterdam, suez, call("aden", 14), call("colombo", 22)]).status() == 200
       expect tern.post_field("0.relief.holder_leaves_on") == "2027-03-22"
 
       expect tern.revise(stops).status() == 200
@@ -408,7 +415,7 @@ test "when two reliefs come to need one bed, the contract that ends first keeps 
     expect tern.book("cook", replacement(tern.office, "ann"), "suez", "colombo").status() == 200
     expect tern.book("mate", replacement(tern.office, "bo"), "singapore", "singapore").status()
       == 200
-    expect tern.revise([suez, ("singapore", 15), colombo]).status() == 200
+    expect tern.revise([suez, call("singapore", 15), colombo]).status() == 200
     expect tern.post_field("1.relief.holder_leaves_on") == "2027-03-15"
     expect tern.post_field("2.broken.reason") == "no_bed"
   })
@@ -498,8 +505,7 @@ test "a handover is timed from when the replacement really comes aboard" {
     set_clock(2, 15)
     expect tern.record("calls/rotterdam/arrival") == "ok"
     expect tern.record("posts/mate/sign-on") == "handover_too_short"
-    later = voyage([rotterdam, suez]).replace("02T20", "02T23")
-    expect tern.master.client.put("{tern.ship}/voyage", later).status() == 200
+    expect tern.revise([Call { ..rotterdam, departs: moment(2, 23) }, suez]).status() == 200
     expect tern.record("posts/mate/sign-on") == "ok"
     move_clock(6h - 1m)
     expect tern.record("posts/mate/sign-off") == "handover_not_over"
@@ -538,7 +544,7 @@ test "a replacement only signs on within their dates of readiness, however long 
   with_server(() => {
     tern = fleet()
     ann = replacement(tern.office, "ann")
-    _ = tern.enter([Call { ..call("suez", 10), departs: moment(12, 20) }])
+    _ = tern.set_voyage([Call { ..suez, departs: moment(12, 20) }])
     ann.give_readiness("2027-03-11", until: "2027-03-11", by: tern.office)
     expect tern.book("mate", ann, "suez", "suez").status() == 200
 
@@ -592,10 +598,10 @@ test "a handover is only called off in a port where the replacement can go ashor
     expect office.post(call_off, "").text_at("error") == "not_in_port"
 
     expect tern.record("calls/suez/arrival") == "ok"
-    _ = tern.enter([Call { ..call("suez", 10), allows_crew_change: false }, call("colombo", 20)])
+    _ = tern.set_voyage([Call { ..suez, allows_crew_change: false }, colombo])
     expect office.post(call_off, "").text_at("error") == "no_crew_change"
 
-    _ = tern.enter([call("suez", 10), call("colombo", 20)])
+    _ = tern.set_voyage([suez, colombo])
     set_papers(office, ann, ports: ["colombo"])
     expect office.post(call_off, "").text_at("error") == "replacement_not_permitted"
     expect office.get(tern.ship).int_at("people_aboard") == 4
@@ -647,7 +653,7 @@ test "a revision reports the broken relief, with the last alternatives that can 
     tern = fleet()
     ann = replacement(tern.office, "ann")
     expect tern.book("master", ann, "suez", "colombo").status() == 200
-    report = tern.revise([rotterdam, suez, ("colombo", 26), ("singapore", 28)])
+    report = tern.revise([rotterdam, suez, call("colombo", 26), call("singapore", 28)])
     expect report.int_at("broken.size") == 1
     expect report.text_at("broken.0.broken.reason") == "past_contract_limit"
     expect report.int_at("broken.0.alternatives.size") == 1
@@ -700,11 +706,8 @@ test "the list of ships has each one's broken posts, in the order that they were
 test "a contract is due if it ends by the voyage's last day, or by today if that's later" {
   with_server(() => {
     tern = fleet()
-    expect tern.enter([Call { ..call("suez", 10), departs: moment(24, 23) }])
-        .int_at("unbooked.size")
-      == 0
-    expect tern.enter([Call { ..call("suez", 10), departs: moment(25, 0) }]).int_at("unbooked.size")
-      == 1
+    expect tern.set_voyage([Call { ..suez, departs: moment(24, 23) }]).int_at("unbooked.size") == 0
+    expect tern.set_voyage([Call { ..suez, departs: moment(25, 0) }]).int_at("unbooked.size") == 1
     set_clock(28, 0)
     expect log_in("office").get("{tern.ship}/report").int_at("unbooked.size") == 2
   })
@@ -716,13 +719,13 @@ test "nobody who's aboard another ship, or booked for one, is offered or planned
     people = ["ann", "bo", "cy", "di"].map(name => replacement(tern.office, name))
     id = tern.office.post("/ships", ship_json(people[0], people[1], people[2])).text_at("id")
     other = Fleet { ..tern, ship: "/ships/{id}" }
-    _ = other.enter([at_suez])
+    _ = other.set_voyage([suez])
     expect other.book("cook", people[3], "suez", "suez").status() == 200
     expect tern.office.get("{tern.ship}/posts/master/alternatives").int_at("alternatives.size") == 0
     expect tern.office.post("{tern.ship}/plan", "").json_at("unbooked") == `["master"]`
 
     // A relief that breaks sets its replacement free.
-    _ = other.enter([])
+    _ = other.set_voyage([])
     expect relief_at(tern.office.post("{tern.ship}/plan", ""), "booked.0.relief")
       == "di suez colombo"
   })
@@ -754,7 +757,7 @@ test "the extension that's shown is the shortest, even if the replacement has to
         "posts": [{post_json("master", hours, master, "2027-03-18")}]}
       """
     ship = "/ships/{office.post("/ships", body).text_at("id")}"
-    long_stay = voyage([suez, colombo]).replace("20T20", "24T20")
+    long_stay = voyage_json([suez, Call { ..colombo, departs: moment(24, 20) }])
     report = office.put("{ship}/voyage", long_stay)
     expect report.int_at("unbooked.0.alternatives.size") == 0
     expect report.text_at("unbooked.0.if_extended.holder_leaves_on") == "2027-03-20"
@@ -817,7 +820,7 @@ test "a plan that races a revision books the calls that it chose, or none" {
   with_server(() => {
     tern = fleet()
     _ = replacement(tern.office, "ann")
-    longer = [rotterdam, ("antwerp", 4), ("hamburg", 6), suez, colombo, singapore]
+    longer = [rotterdam, call("antwerp", 4), call("hamburg", 6), suez, colombo, singapore]
     (planned, revised) = simulate(
       only: [],
       () => tasks.all(() => tern.office.post("{tern.ship}/plan", ""), () => tern.revise(longer)),
@@ -839,7 +842,8 @@ test "a plan that races a revision books the calls that it chose, or none" {
 fn Fleet.sister(self) -> Fleet {
   people = ["di", "ed", "flo"].map(name => enrolled(@office, name))
   ship = "/ships/{@office.post("/ships", ship_json(people[0], people[1], people[2])).text_at("id")}"
-  expect @office.put("{ship}/voyage", voyage([rotterdam, suez, colombo, singapore])).status() == 200
+  expect @office.put("{ship}/voyage", voyage_json([rotterdam, suez, colombo, singapore])).status()
+    == 200
   Fleet { ..self, ship }
 }
 
@@ -927,7 +931,7 @@ test "a handover that has broken is still shown to its replacement, and still ho
     tern.start_handover(ann)
 
     // Another port under the same id is another call.
-    _ = tern.enter([call("rotterdam", 2), Call { ..call("suez", 20), id: "colombo" }])
+    _ = tern.set_voyage([rotterdam, Call { ..call("suez", 20), id: "colombo" }])
     own = tern.office.get("/seafarers/{ann.id}/posts")
     expect own.text_at("posts.0.post.broken.reason") == "call_dropped"
     expect own.text_at("posts.0.post.successor.contract_ends") == "2027-05-31"
@@ -939,17 +943,10 @@ fn port_call(id: Str, port: Str, arrives: Moment, departs: Moment) -> Call {
   Call { id, port, arrives, departs }
 }
 
-const at_suez = port_call("suez", "suez", moment(10, 8), moment(10, 20))
 const rtm_1 = port_call("rtm-1", "rotterdam", moment(20, 6), moment(20, 12))
 const rtm_2 = port_call("rtm-2", "rotterdam", moment(20, 13), moment(20, 22))
 const rtm_2_later = port_call("rtm-2", "rotterdam", moment(22, 13), moment(22, 22))
 const hamburg = port_call("hamburg", "hamburg", moment(27, 6), moment(27, 22))
-
-fn Fleet.enter(self, calls: [Call]) -> Reply {
-  reply = @office.put("{@ship}/voyage", "\{\"calls\": {json.encode(calls)}}")
-  expect reply.status() == 200
-  reply
-}
 
 // A ship that works two terminals in Rotterdam, with Ann and Bo, who are ready to join.
 fn two_terminals() -> (Fleet, Sailor, Sailor) {
@@ -963,7 +960,7 @@ fn two_terminals() -> (Fleet, Sailor, Sailor) {
     """
   ship = "/ships/{office.post("/ships", body).text_at("id")}"
   tern = Fleet { office, master, mate, cook: mate, ship }
-  _ = tern.enter([at_suez, rtm_1, rtm_2, hamburg])
+  _ = tern.set_voyage([suez, rtm_1, rtm_2, hamburg])
   (tern, replacement(office, "ann"), replacement(office, "bo"))
 }
 
@@ -1002,10 +999,10 @@ test "a gap of 24 hours ends a visit" {
   with_server(() => {
     (tern, ann, bo) = two_terminals()
     back = port_call("rtm-2", "rotterdam", moment(21, 12), moment(21, 22))
-    _ = tern.enter([at_suez, rtm_1, Call { ..back, arrives: back.arrives - 1m }, hamburg])
+    _ = tern.set_voyage([suez, rtm_1, Call { ..back, arrives: back.arrives - 1m }, hamburg])
     expect tern.book("master", ann, "rtm-2", "rtm-2").status() == 200
     expect tern.book("mate", bo, "rtm-1", "rtm-1").text_at("error") == "protected_pair"
-    _ = tern.enter([at_suez, rtm_1, back, hamburg])
+    _ = tern.set_voyage([suez, rtm_1, back, hamburg])
     expect tern.book("mate", bo, "rtm-1", "rtm-1").status() == 200
   })
 }
@@ -1017,16 +1014,16 @@ fn waiting_at(port: Str) -> List<Call> {
     allows_crew_change: false,
   }
 
-  [at_suez, rtm_1, waiting, rtm_2_later, hamburg]
+  [suez, rtm_1, waiting, rtm_2_later, hamburg]
 }
 
 test "a visit runs through a call with no crew change, and ends at another port" {
   with_server(() => {
     (tern, ann, bo) = two_terminals()
-    _ = tern.enter(waiting_at("rotterdam"))
+    _ = tern.set_voyage(waiting_at("rotterdam"))
     expect tern.book("master", ann, "rtm-2", "rtm-2").status() == 200
     expect tern.book("mate", bo, "rtm-1", "rtm-1").text_at("error") == "protected_pair"
-    _ = tern.enter(waiting_at("antwerp"))
+    _ = tern.set_voyage(waiting_at("antwerp"))
     expect tern.book("mate", bo, "rtm-1", "rtm-1").status() == 200
   })
 }
@@ -1034,10 +1031,10 @@ test "a visit runs through a call with no crew change, and ends at another port"
 test "a revision that brings a pair into one visit breaks the less urgent relief" {
   with_server(() => {
     (tern, ann, bo) = two_terminals()
-    _ = tern.enter(waiting_at("antwerp"))
+    _ = tern.set_voyage(waiting_at("antwerp"))
     expect tern.book("master", ann, "rtm-2", "rtm-2").status() == 200
     expect tern.book("mate", bo, "rtm-1", "rtm-1").status() == 200
-    report = tern.enter([at_suez, rtm_1, rtm_2, hamburg])
+    report = tern.set_voyage([suez, rtm_1, rtm_2, hamburg])
     expect tern.post_field("0.relief.leaves.id") == "rtm-2"
     expect report.int_at("broken.size") == 1 and report.text_at("broken.0.post") == "mate"
     expect report.text_at("broken.0.broken.reason") == "protected_pair"
@@ -1049,7 +1046,7 @@ test "a revision that brings a pair into one visit breaks the less urgent relief
 test "an officer who has signed off counts for the whole visit, even at a call that's added later" {
   with_server(() => {
     (tern, ann, bo) = two_terminals()
-    _ = tern.enter([rtm_1, hamburg])
+    _ = tern.set_voyage([rtm_1, hamburg])
     expect tern.book("master", ann, "rtm-1", "rtm-1").status() == 200
     set_clock(20, 6)
     expect tern.record("calls/rtm-1/arrival") == "ok"
@@ -1060,11 +1057,11 @@ test "an officer who has signed off counts for the whole visit, even at a call t
     kill()
     start([])
 
-    _ = tern.enter([rtm_2, hamburg])
+    _ = tern.set_voyage([rtm_2, hamburg])
     expect tern.book("mate", bo, "rtm-2", "rtm-2").text_at("error") == "protected_pair"
-    _ = tern.enter([rtm_2_later, hamburg])
+    _ = tern.set_voyage([rtm_2_later, hamburg])
     expect tern.book("mate", bo, "rtm-2", "rtm-2").status() == 200
-    expect tern.enter([rtm_2, hamburg]).text_at("broken.0.broken.reason") == "protected_pair"
+    expect tern.set_voyage([rtm_2, hamburg]).text_at("broken.0.broken.reason") == "protected_pair"
   })
 }
 
@@ -1082,13 +1079,13 @@ test "a revision can't put a call that's over back before the last one that the 
     expect tern.record("posts/master/sign-off") == "ok"
     expect tern.office.post("{tern.ship}/calls/rtm-1/departure", "").status() == 200
 
-    whole = "\{\"calls\": {json.encode([at_suez, rtm_1, rtm_2, hamburg])}}"
+    whole = voyage_json([suez, rtm_1, rtm_2, hamburg])
     resent = tern.office.put("{tern.ship}/voyage", whole)
     expect tern.book("mate", bo, "rtm-2", "rtm-2").status() == 409
     expect resent.text_at("error") == "call_is_over"
 
     // The last call may come back, as when its departure was recorded by mistake.
-    _ = tern.enter([rtm_1, rtm_2, hamburg])
+    _ = tern.set_voyage([rtm_1, rtm_2, hamburg])
     expect tern.book("mate", bo, "rtm-2", "rtm-2").text_at("error") == "protected_pair"
   })
 }
@@ -1096,7 +1093,7 @@ test "a revision can't put a call that's over back before the last one that the 
 test "a ship that left a call ahead of its times can be given calls before those times" {
   with_server(() => {
     tern = fleet()
-    _ = tern.enter([call("colombo", 20)])
+    _ = tern.set_voyage([colombo])
     for step in ["arrival", "departure"] { expect tern.record("calls/colombo/{step}") == "ok" }
     expect tern.revise([suez]).status() == 200
   })
@@ -1117,7 +1114,7 @@ fn bound_for_suez() -> (Fleet, Sailor, Sailor) {
     """
   ship = "/ships/{office.post("/ships", body).text_at("id")}"
   tern = Fleet { office, master, mate, cook: mate, ship }
-  _ = tern.enter([at_suez, at_rotterdam, hamburg])
+  _ = tern.set_voyage([suez, at_rotterdam, hamburg])
   (ann, bo) = (replacement(office, "ann"), replacement(office, "bo"))
   bo.give_readiness("2027-03-02", by: office)
   (tern, ann, bo)
@@ -1152,7 +1149,7 @@ test "a late ship keeps its relief through other changes, until the captain revi
     expect tern.post_field("0.relief.handover_starts") == "2027-03-10T08:00:00.000Z"
     expect other.book("cook", ann, "colombo", "colombo").text_at("error") == "already_assigned"
 
-    _ = tern.enter([call("suez", 11), at_rotterdam, hamburg])
+    _ = tern.set_voyage([call("suez", 11), at_rotterdam, hamburg])
     expect tern.post_field("0.relief.handover_starts") == "2027-03-11T08:00:00.000Z"
   })
 }
@@ -1169,7 +1166,7 @@ test "a departure that's recorded late keeps a relief at the next call" {
     expect tern.overdue() == only("master", "call_is_over")
 
     later = port_call("rotterdam", "rotterdam", moment(23, 6), moment(23, 22))
-    expect tern.enter([later, hamburg]).json_at("overdue") == "[]"
+    expect tern.set_voyage([later, hamburg]).json_at("overdue") == "[]"
     expect tern.post_field("0.relief.handover_starts") == "2027-03-23T06:00:00.000Z"
   })
 }
@@ -1196,7 +1193,7 @@ test "a late relief goes by the clock in a revision, and when it no longer works
     (tern, ann) = booked_for_suez()
     set_clock(10, 17)
     (reply, reason) = match each("voyage", "readiness", "beds", "departure") {
-      "voyage" => (tern.enter([at_suez, at_rotterdam, hamburg]), "handover_too_short")
+      "voyage" => (tern.set_voyage([suez, at_rotterdam, hamburg]), "handover_too_short")
       "readiness" => (tern.office.delete("/seafarers/{ann.id}/readiness"), "not_ready")
       "beds" => (tern.office.put("{tern.ship}/beds", `{"beds":2}`), "handover_too_short")
       else => {
@@ -1214,7 +1211,7 @@ test "a late relief goes by the clock in a revision, and when it no longer works
 test "a late relief that no longer works as booked is kept if it can start later" {
   with_server(() => {
     (tern, ann) = booked_for_suez()
-    _ = tern.enter([Call { ..at_suez, departs: moment(12, 20) }, at_rotterdam, hamburg])
+    _ = tern.set_voyage([Call { ..suez, departs: moment(12, 20) }, at_rotterdam, hamburg])
     set_clock(10, 17)
     ann.give_readiness("2027-03-11", by: tern.office)
     expect tern.post_field("0.relief.handover_starts") == "2027-03-11T00:00:00.000Z"
@@ -1262,7 +1259,7 @@ test "a handover in the port that the ship is in is overdue once the holder is p
 
     set_clock(13, 0)
     expect tern.overdue() == only("master", "past_contract_limit")
-    expect tern.enter([at_suez, hamburg]).json_at("overdue")
+    expect tern.set_voyage([suez, hamburg]).json_at("overdue")
       == only("master", "past_contract_limit")
     expect tern.set_limit(tern.master, "2027-03-14").status() == 200
     expect tern.overdue() == "[]"
@@ -1290,7 +1287,7 @@ test "the report lists a holder who isn't certified, which doesn't make their po
     for report in [
       tern.office.get(path),
       tern.master.client.get("{path}?due_by=2027-03-01"),
-      tern.enter([at_suez, at_rotterdam, hamburg]),
+      tern.set_voyage([suez, at_rotterdam, hamburg]),
     ] {
       expect report.json_at("uncertified") == `["mate"]` and report.json_at("unbooked") == "[]"
     }
@@ -1330,7 +1327,7 @@ fn ship_of_one(office: TestClient, name: Str, holder: Str, ends: Str, calls: [Ca
     """
   ship = "/ships/{office.post("/ships", body).text_at("id")}"
   entered = Fleet { office, master, mate: master, cook: master, ship }
-  _ = entered.enter(calls)
+  _ = entered.set_voyage(calls)
   entered
 }
 
@@ -1347,7 +1344,7 @@ fn Fleet.outlook(self) -> Text {
 // Max and Sam need 30 days of rest, and Ann is booked to relieve Max on the 10th.
 fn rotation() -> Rotation {
   office = log_in("office")
-  tern = ship_of_one(office, "Tern", "max", "2027-03-25", [at_suez, call("rotterdam", 20)])
+  tern = ship_of_one(office, "Tern", "max", "2027-03-25", [suez, call("rotterdam", 20)])
   skua_calls = [call("antwerp", april + 5), at_colombo, call("singapore", april + 25)]
   skua = ship_of_one(office, "Skua", "sam", "2027-04-30", skua_calls)
   gull = ship_of_one(office, "Gull", "gus", "2027-05-31", [call("hamburg", may + 15)])
@@ -1495,11 +1492,11 @@ test "a revision moves a next tour or breaks the chain, and only reports on its 
   with_server(() => {
     ships = chain()
     tern = ships.tern
-    expect tern.revise([("suez", 12), ("rotterdam", 20)]).status() == 200
+    expect tern.revise([call("suez", 12), call("rotterdam", 20)]).status() == 200
     expect ships.outlook() == "03-12T08:00 04-12T00:00 05-15T08:00"
 
     for day in [13, 10] {
-      expect tern.revise([("suez", day), ("rotterdam", 20)]).json_at("broken") == "[]"
+      expect tern.revise([call("suez", day), call("rotterdam", 20)]).json_at("broken") == "[]"
       expect ships.outlook() == "03-{day}T08:00 not_rested not_relieved"
       listed = ships.office.get("/ships")
       expect [0, 1, 2].map(at => listed.json_at("ships.{at}.broken")).join(" ")
@@ -1595,7 +1592,7 @@ test "a late sign-on moves a next tour, a call-off breaks it, and neither is ref
   with_server(() => {
     ships = chain()
     tern = ships.tern
-    _ = tern.enter([Call { ..at_suez, departs: moment(14, 20) }])
+    _ = tern.set_voyage([Call { ..suez, departs: moment(14, 20) }])
     (day, later) = each((12, "04-12T00:00 05-15T08:00"), (13, "not_rested not_relieved"))
     set_clock(day, 8)
     expect tern.overdue() == only("master", "has_next_tour")
@@ -1618,7 +1615,7 @@ test "a chain can come back to the ship that was revised, whose report then show
     expect skua.relieve(tern.mate, "hamburg") == "ok"
     expect tern.book("cook", skua.master, "colombo", "colombo").status() == 200
 
-    report = tern.revise([("suez", 12), ("colombo", 21)])
+    report = tern.revise([call("suez", 12), call("colombo", 21)])
     expect report.status() == 200 and skua.outlook() == "not_rested"
     expect report.int_at("broken.size") == 1 and report.text_at("broken.0.post") == "cook"
     expect report.text_at("broken.0.broken.reason") == "not_relieved"
@@ -1630,7 +1627,7 @@ test "two holders can't be booked to relieve each other" {
     Rotation { tern, skua, .. } = rotation()
     expect skua.relieve(tern.master, "colombo") == "ok"
     expect tern.set_limit(tern.master, "2027-06-30").status() == 200
-    _ = tern.enter([at_suez, call("hamburg", may + 15)])
+    _ = tern.set_voyage([suez, call("hamburg", may + 15)])
     expect tern.relieve(skua.master, "hamburg") == "has_next_tour"
   })
 }
@@ -1645,7 +1642,7 @@ test "a next tour that races a change to the first relief never outlasts what it
         () => skua.relieve(tern.master, "colombo"),
         () => match way {
           "cancel" => verdict(office.delete("{tern.ship}/posts/master/relief"))
-          "revision" => verdict(tern.revise([("suez", 13)]))
+          "revision" => verdict(tern.revise([call("suez", 13)]))
           else => gull.relieve(tern.master, "hamburg")
         },
       ),
@@ -1665,7 +1662,7 @@ test "whatever fails, a revision breaks the whole chain or changes nothing" {
   set_time_limit(120s)
   with_server(() => {
     ships = chain()
-    reply = simulate(() => ships.tern.revise([("suez", 13)]))
+    reply = simulate(() => ships.tern.revise([call("suez", 13)]))
     expect ships.outlook() == "03-13T08:00 not_rested not_relieved"
       or (ships.outlook() == as_chained and reply.end is not :status(200))
   })
@@ -1685,7 +1682,7 @@ fn wanting_a_master() -> (Fleet, Sailor) {
     """
   ship = "/ships/{office.post("/ships", body).text_at("id")}"
   tern = Fleet { office, master, mate: cook, cook, ship }
-  _ = tern.enter([at_suez, call("rotterdam", 20)])
+  _ = tern.set_voyage([suez, call("rotterdam", 20)])
   ann.give_readiness("2027-03-01")
   (tern, ann)
 }
@@ -1766,8 +1763,8 @@ test "a broken relief stays broken at a new length that would fit, until it's bo
   with_server(() => {
     (tern, ann) = wanting_a_master()
     expect tern.relieve(ann, "suez") == "ok"
-    sooner = voyage([suez, ("rotterdam", 20)]).replace("10T20", "10T11")
-    expect tern.master.client.put("{tern.ship}/voyage", sooner).status() == 200
+    sooner = Call { ..suez, departs: moment(10, 11) }
+    expect tern.revise([sooner, call("rotterdam", 20)]).status() == 200
     expect tern.outlook() == "handover_too_short"
     expect tern.set_handover("master", 2).status() == 200
     expect tern.outlook() == "handover_too_short"
@@ -1810,7 +1807,7 @@ test "a longer handover breaks a relief if it would outlast the call, or the hol
     (tern, ann) = wanting_a_master()
     (departs, longest, reason) =
       each((moment(10, 20), 12, "handover_too_short"), (moment(12, 20), 15, "past_contract_limit"))
-    _ = tern.enter([Call { ..at_suez, departs }])
+    _ = tern.set_voyage([Call { ..suez, departs }])
     expect tern.set_limit(tern.master, "2027-03-10").status() == 200
     expect tern.relieve(ann, "suez") == "ok"
     expect tern.set_handover("master", longest).status() == 200 and tern.outlook() == "03-10T08:00"
@@ -1842,7 +1839,7 @@ test "a handover's new length moves a next tour either way, or breaks the chain 
     ships = chain()
 
     // With a long stay in Suez, it's the handover that says when Max goes home.
-    _ = ships.tern.enter([Call { ..at_suez, departs: moment(14, 20) }])
+    _ = ships.tern.set_voyage([Call { ..suez, departs: moment(14, 20) }])
     (too_long, broken) = each(
       (72, "03-10T08:00 not_rested not_relieved"),
       (120, "handover_too_short not_relieved not_relieved"),
@@ -1900,7 +1897,7 @@ const after_suez: List<Call> = [call("rotterdam", 20), call("hamburg", 24)]
 
 // Ann has signed on at Suez, and the ship has sailed without Max signing off.
 fn missed_at_suez(ends: Str) -> (Fleet, Sailor) {
-  (tern, ann) = tern_and_ann(ends, [at_suez] + after_suez)
+  (tern, ann) = tern_and_ann(ends, [suez] + after_suez)
   expect tern.relieve(ann, "suez") == "ok"
   tern.sign_on_at_suez()
   expect tern.record("calls/suez/departure") == "ok" and tern.outlook() == "missed"
@@ -1952,17 +1949,17 @@ test "a handover whose last call is over is overdue, and only a revision breaks 
 
     if each(true, false) {
       expect tern.record("calls/rotterdam/arrival") == "ok" and tern.overdue() == "[]"
-      expect tern.enter(after_suez).json_at("broken") == "[]"
+      expect tern.set_voyage(after_suez).json_at("broken") == "[]"
       expect tern.record("posts/master/sign-off") == "ok"
     } else {
-      expect tern.enter(after_suez).text_at("broken.0.broken.reason") == "call_is_over"
+      expect tern.set_voyage(after_suez).text_at("broken.0.broken.reason") == "call_is_over"
     }
   })
 }
 
 test "a call that's over is closed to the holder while the ship is still in an earlier one" {
   with_server(() => {
-    (tern, ann) = tern_and_ann("2027-03-25", [at_suez] + after_suez)
+    (tern, ann) = tern_and_ann("2027-03-25", [suez] + after_suez)
     expect tern.record("calls/suez/arrival") == "ok"
     set_clock(23, 9)
     expect verdict(tern.book("master", ann, "suez", "rotterdam")) == "call_is_over"
@@ -1973,7 +1970,7 @@ test "a call that's over is closed to the holder while the ship is still in an e
 // Ann's contract and certificate end on the 22nd. She has signed on at Suez, and the ship has
 // sailed for Rotterdam, where Max is to leave on the 20th.
 fn on_a_short_tour() -> (Fleet, Sailor) {
-  (tern, ann) = tern_and_ann("2027-04-30", [at_suez, call("rotterdam", 20)])
+  (tern, ann) = tern_and_ann("2027-04-30", [suez, call("rotterdam", 20)])
   set_papers(tern.office, ann, tour_days: 12)
   set_papers(tern.office, ann, certified_until: "2027-03-22")
   expect verdict(tern.book("master", ann, "suez", "rotterdam")) == "ok"
@@ -2072,7 +2069,7 @@ const long_stay_in_colombo: List<Call> = [
 // Max was due home on the 10th, and is still aboard on the 13th. So his next tour on Skua, which
 // has a cook too, is booked from 13 April, and it only just lasts until Sam leaves for Gull.
 fn tight_chain() -> Rotation {
-  (tern, ann) = tern_and_ann("2027-03-25", [Call { ..at_suez, departs: moment(14, 20) }])
+  (tern, ann) = tern_and_ann("2027-03-25", [Call { ..suez, departs: moment(14, 20) }])
   (office, max) = (tern.office, tern.master)
   (sam, cook) = (sailor(office, "sam"), sailor(office, "cy"))
   body = """
@@ -2083,7 +2080,7 @@ fn tight_chain() -> Rotation {
     """
   ship = "/ships/{office.post("/ships", body).text_at("id")}"
   skua = Fleet { office, master: sam, mate: cook, cook, ship }
-  _ = skua.enter(long_stay_in_colombo)
+  _ = skua.set_voyage(long_stay_in_colombo)
   gull = ship_of_one(office, "Gull", "gus", "2027-05-31", [call("hamburg", may + 15)])
   set_papers(office, max, rest_days: 30)
   set_papers(office, max, tour_days: 10)
@@ -2105,7 +2102,7 @@ test "a next tour that would fail with an earlier start keeps its own, and so do
     match each("the cook's dates", "beds", "voyage") {
       "the cook's dates" => skua.cook.give_readiness("2027-12-01")
       "beds" => expect office.put("{skua.ship}/beds", `{"beds":4}`).status() == 200
-      else => _ = skua.enter(long_stay_in_colombo)
+      else => _ = skua.set_voyage(long_stay_in_colombo)
     }
 
     expect skua.outlook() == "04-13T00:00" and skua.overdue() == "[]"
@@ -2118,10 +2115,10 @@ test "a next tour that would fail with an earlier start keeps its own, and so do
 test "going home sooner doesn't break a next tour that would fail with an earlier start" {
   with_server(() => {
     Rotation { office, tern, skua, .. } = rotation()
-    _ = skua.enter([at_colombo, call("singapore", april + 22)])
+    _ = skua.set_voyage([at_colombo, call("singapore", april + 22)])
     set_papers(office, tern.master, tour_days: 10)
     tern.master.give_readiness("2027-03-13")
-    expect tern.revise([("suez", 12)]).status() == 200
+    expect tern.revise([call("suez", 12)]).status() == 200
     expect verdict(skua.book("master", tern.master, "colombo", "singapore")) == "ok"
 
     tern.master.give_readiness("2027-03-01")
@@ -2155,7 +2152,7 @@ test "becoming ready sooner only moves a relief's start up if it would work then
 
     ann.give_readiness("2027-03-07")
     expect tern.outlook() == "03-07T00:00"
-    _ = tern.enter([suez_until(8), call("rotterdam", 18)])
+    _ = tern.set_voyage([suez_until(8), call("rotterdam", 18)])
     expect tern.outlook() == reason
   })
 }
@@ -2177,14 +2174,14 @@ test "a relief doesn't keep a start that's no longer within its call, even with 
     (departs, outlook) =
       each((moment(8, 0), "03-08T00:00"), (moment(8, 0) - 1m, "replacement_past_contract_limit"))
 
-    _ = tern.enter([Call { ..suez_until(8), departs }, call("rotterdam", 17)])
+    _ = tern.set_voyage([Call { ..suez_until(8), departs }, call("rotterdam", 17)])
     expect tern.outlook() == outlook
   })
 }
 
 test "a plan takes `due_by` from its query, and refuses one in its body" {
   with_server(() => {
-    (tern, _) = tern_and_ann("2027-03-15", [at_suez, call("rotterdam", 20)])
+    (tern, _) = tern_and_ann("2027-03-15", [suez, call("rotterdam", 20)])
     (office, path) = (tern.office, "{tern.ship}/plan")
     expect office.post(path, `{"due_by": "2027-03-01"}`).status() == 400
     expect office.get(tern.ship).json_at("posts.0.relief") == "null"
@@ -2197,7 +2194,7 @@ test "a plan takes `due_by` from its query, and refuses one in its body" {
 
 test "a plan books nothing if its body isn't empty or an empty object" (name: Text, value: Text?) {
   with_server(() => {
-    (tern, _) = tern_and_ann("2027-03-15", [at_suez])
+    (tern, _) = tern_and_ann("2027-03-15", [suez])
     drawn = json.encode(Map.of_pairs([(name, value)]))
     for body in [drawn, json.encode(value), "[]", " ", `{}{}`, `{`, "due_by=2027-03-01"] {
       for body_type in [BodyType.json, BodyType.form, BodyType.text] {
