@@ -172,25 +172,55 @@ test "a crewing officer gives a seafarer from 0 to 365 days of rest, and none by
   })
 }
 
-// A ship with one spare bed, whose master and mate are a protected pair.
-fn ship_json(master: Sailor, mate: Sailor, cook: Sailor) -> Text {
-  """
-    \{"name": "Tern", "beds": 4, "captain_post": "master", "protected_pairs": [["master", "mate"]],
-      "posts": [
-        {post_json("master", 24, master, "2027-03-25")},
-        {post_json("mate", 6, mate, "2027-03-28")},
-        {post_json("cook", 2, cook, "2027-09-01")}]}
-    """
+data PostEntry {
+  code: Text,
+  holder: Sailor,
+  contract_ends: Text,
+  handover_hours: Int,
+  certificates: List<Text> = ["deck"],
 }
 
-fn post_json(post: Str, hours: Int, holder: Sailor, ends: Str) -> Text {
-  json.object()
-    .put("post", post)
-    .put("certificates", ["deck"])
-    .put("handover_hours", hours)
-    .put("holder", holder.id)
-    .put("contract_ends", ends)
-    .finish()
+fn post_entry(code: Str, holder: Sailor, ends: Str, hours: Int = 4) -> PostEntry {
+  PostEntry { code, holder, contract_ends: ends, handover_hours: hours }
+}
+
+// A ship as a crewing officer would enter it.
+data ShipEntry {
+  posts: List<PostEntry>,
+  name: Text = "Tern",
+  spare_beds: Int = 1,
+  captain_post: Text = "master",
+  protected_pairs: List<(Text, Text)> = [],
+}
+
+// The master and the mate are a protected pair, and the master's handover outlasts any one call.
+fn crew_of_three(master: Sailor, mate: Sailor, cook: Sailor) -> ShipEntry {
+  posts = [
+    post_entry("master", master, "2027-03-25", hours: 24),
+    post_entry("mate", mate, "2027-03-28", hours: 6),
+    post_entry("cook", cook, "2027-09-01", hours: 2),
+  ]
+  ShipEntry { posts, protected_pairs: [("master", "mate")] }
+}
+
+// Sends the entry, which may be refused.
+fn send_ship(office: TestClient, entry: ShipEntry) -> Reply {
+  posts = entry.posts.map(post => {
+    json.object()
+      .put("post", post.code)
+      .put("certificates", post.certificates)
+      .put("handover_hours", post.handover_hours)
+      .put("holder", post.holder.id)
+      .put("contract_ends", post.contract_ends)
+      .finish()
+  })
+
+  body = """
+    \{"name": "{entry.name}", "beds": {posts.size + entry.spare_beds},
+      "captain_post": "{entry.captain_post}",
+      "protected_pairs": {json.encode(entry.protected_pairs)}, "posts": [{posts.join(", ")}]}
+    """
+  office.post("/ships", body)
 }
 
 const rotterdam = call("rotterdam", 2)
@@ -200,48 +230,64 @@ const singapore = call("singapore", 27)
 
 fn voyage_json(calls: [Call]) -> Text { "\{\"calls\": {json.encode(calls)}}" }
 
-data Fleet { office: TestClient, master: Sailor, mate: Sailor, cook: Sailor, ship: Text }
+// A ship that has been entered. `master` is whoever it was entered with, and sends what a captain
+// does.
+data TestShip { office: TestClient, path: Text, master: Sailor, entry: ShipEntry }
 
-fn fleet() -> Fleet {
+// Enters the ship, and then its voyage if it has one.
+fn enter_ship(office: TestClient, entry: ShipEntry, calls: [Call] = []) -> TestShip {
+  path = "/ships/{send_ship(office, entry).text_at("id")}"
+  ship = TestShip { office, path, master: entry.holder("master"), entry }
+  if not calls.is_empty() { _ = ship.set_voyage(calls) }
+  ship
+}
+
+fn ShipEntry.holder(self, code: Str) -> Sailor {
+  @posts.first_where(post => post.code == code)?.holder else panic("the ship has no {code}")
+}
+
+// Whoever held that post when the ship was entered.
+fn TestShip.holder(self, code: Str) -> Sailor { @entry.holder(code) }
+
+// Tern, with Max, Mia and Cal as her crew of three, on the sample voyage.
+fn usual_ship() -> TestShip {
   office = log_in("office")
-  (master, mate, cook) = (sailor(office, "max"), sailor(office, "mia"), sailor(office, "cal"))
-  id = office.post("/ships", ship_json(master, mate, cook)).text_at("id")
-  expect office.put("/ships/{id}/voyage", voyage_json([rotterdam, suez, colombo, singapore]))
-      .status()
-    == 200
-  Fleet { office, master, mate, cook, ship: "/ships/{id}" }
+  (max, mia, cal) = (sailor(office, "max"), sailor(office, "mia"), sailor(office, "cal"))
+  enter_ship(office, crew_of_three(max, mia, cal), [rotterdam, suez, colombo, singapore])
 }
 
 test "a ship is shown to its captain and to crewing officers" {
   with_server(() => {
-    Fleet { office, master, mate, ship, .. } = fleet()
-    expect office.get("/ships").text_at("ships.0.name") == "Tern"
-    expect office.get(ship).json_at("protected_pairs") == `[["master","mate"]]`
-    expect master.client.get(ship).text_at("posts.1.holder.seafarer.name") == "mia"
-    for path in ["", "/report", "/posts/mate/alternatives"] {
-      expect mate.client.get("{ship}{path}").status() == 404
+    tern = usual_ship()
+    expect tern.office.get("/ships").text_at("ships.0.name") == "Tern"
+    expect tern.office.get(tern.path).json_at("protected_pairs") == `[["master","mate"]]`
+    expect tern.master.client.get(tern.path).text_at("posts.1.holder.seafarer.name") == "mia"
+    for rest in ["", "/report", "/posts/mate/alternatives"] {
+      expect tern.holder("mate").client.get("{tern.path}{rest}").status() == 404
     }
   })
 }
 
 test "a ship is entered with a different holder for each post, and a bed for each" {
   with_server(() => {
-    Fleet { office, cook, .. } = fleet()
-    people = ["ann", "bo", "cy"].map(name => enrolled(office, name))
-    good = ship_json(people[0], people[1], people[2])
-    for (body, code) in [
-      (ship_json(people[0], people[1], people[1]), "already_assigned"),
-      (ship_json(people[0], people[1], cook), "already_assigned"),
-      (ship_json(people[0], people[1], nobody), "bad_request"),
-      (good.replace(`"beds": 4`, `"beds": 2`), "no_bed"),
-      (good.replace(`"cook"`, `"mate"`), "bad_request"),
-      (good.replace(`["master", "mate"]`, `["mate", "mate"]`), "bad_request"),
-      (good.replace(`["master", "mate"]`, `["mate", "bosun"]`), "bad_request"),
+    tern = usual_ship()
+    office = tern.office
+    (ann, bo, cy) = (enrolled(office, "ann"), enrolled(office, "bo"), enrolled(office, "cy"))
+    good = crew_of_three(ann, bo, cy)
+    two_mates = good.posts[..2] + [post_entry("mate", cy, "2027-09-01")]
+    for (entry, code) in [
+      (crew_of_three(ann, bo, bo), "already_assigned"),
+      (crew_of_three(ann, bo, tern.holder("cook")), "already_assigned"),
+      (crew_of_three(ann, bo, nobody), "bad_request"),
+      (ShipEntry { ..good, spare_beds: -1 }, "no_bed"),
+      (ShipEntry { ..good, posts: two_mates }, "bad_request"),
+      (ShipEntry { ..good, protected_pairs: [("mate", "mate")] }, "bad_request"),
+      (ShipEntry { ..good, protected_pairs: [("mate", "bosun")] }, "bad_request"),
     ] {
-      expect office.post("/ships", body).text_at("error") == code
+      expect send_ship(office, entry).text_at("error") == code
     }
 
-    expect office.post("/ships", good).status() == 201
+    expect send_ship(office, good).status() == 201
   })
 }
 
@@ -249,11 +295,10 @@ test "a ship is saved with its captain's post, and every pair and certificate th
   with_server(() => {
     office = log_in("office")
     (max, mia, cal) = (sailor(office, "max"), sailor(office, "mia"), sailor(office, "cal"))
-    body = ship_json(max, mia, cal)
-      .replace(`"captain_post": "master"`, `"captain_post": "mate"`)
-      .replace(`[["master", "mate"]]`, `[["master", "mate"], ["cook", "mate"]]`)
-      .replace(`["deck"]`, `["deck","tanker"]`)
-    ship = "/ships/{office.post("/ships", body).text_at("id")}"
+    var entry = ShipEntry { ..crew_of_three(max, mia, cal), captain_post: "mate" }
+    entry.protected_pairs.push(("cook", "mate"))
+    for edit post in entry.posts { post.certificates.push("tanker") }
+    ship = enter_ship(office, entry).path
     expect max.client.get(ship).status() == 404
     saved = mia.client.get(ship)
     expect saved.text_at("captain_post") == "mate" and saved.int_at("beds") == 4
@@ -266,34 +311,34 @@ test "a ship is saved with its captain's post, and every pair and certificate th
 
 test "the captain revises the voyage, whose calls have to be in order" {
   with_server(() => {
-    tern = fleet()
-    (captain, path) = (tern.master.client, "{tern.ship}/voyage")
-    expect tern.mate.client.put(path, voyage_json([suez])).status() == 404
+    tern = usual_ship()
+    (captain, path) = (tern.master.client, "{tern.path}/voyage")
+    expect tern.holder("mate").client.put(path, voyage_json([suez])).status() == 404
     expect tern.revise([suez, rotterdam]).status() == 400
     expect tern.revise([suez, call("suez", 11)]).status() == 400
     expect tern.revise([Call { ..suez, departs: moment(20, 9) }, colombo]).status() == 400
     expect captain.put(path, voyage_json([suez]).replace("T20", "T08")).status() == 400
     expect tern.revise([suez, colombo]).status() == 200
-    expect captain.get(tern.ship).text_at("calls.0.port") == "suez"
+    expect captain.get(tern.path).text_at("calls.0.port") == "suez"
   })
 }
 
 test "a call allows a crew change unless it says otherwise, and its times need no milliseconds" {
   with_server(() => {
-    tern = fleet()
+    tern = usual_ship()
     body = """
       \{"calls": [\{"id": "suez", "port": "suez",
         "arrives": "2027-03-10T08:00:00Z", "departs": "2027-03-10T20:00:00Z"}]}
       """
-    expect tern.master.client.put("{tern.ship}/voyage", body).status() == 200
-    expect tern.office.get(tern.ship).json_at("calls") == json.encode([suez])
+    expect tern.master.client.put("{tern.path}/voyage", body).status() == 200
+    expect tern.office.get(tern.path).json_at("calls") == json.encode([suez])
   })
 }
 
 test "the ship arrives at each call in turn, and can't be revised out of the port that it's in" {
   with_server(() => {
-    tern = fleet()
-    (captain, ship) = (tern.master.client, tern.ship)
+    tern = usual_ship()
+    (captain, ship) = (tern.master.client, tern.path)
     expect captain.post("{ship}/calls/suez/arrival", "").text_at("error") == "not_next_call"
     expect captain.post("{ship}/calls/rotterdam/departure", "").text_at("error") == "not_in_port"
     expect captain.post("{ship}/calls/rotterdam/arrival", "").json_at("is_in_port") == "true"
@@ -309,15 +354,15 @@ fn replacement(office: TestClient, name: Str) -> Sailor {
   person
 }
 
-fn Fleet.book(self, post: Str, by: Sailor, joins: Str?, leaves: Str) -> Reply {
+fn TestShip.book(self, post: Str, by: Sailor, joins: Str?, leaves: Str) -> Reply {
   var body = json.object().put("replacement", by.id).put("leaves", leaves)
   if joins is some(call) { body = body.put("joins", call) }
-  @office.put("{@ship}/posts/{post}/relief", body.finish())
+  @office.put("{@path}/posts/{post}/relief", body.finish())
 }
 
 test "a relief is booked with its handover, and holds its replacement until it's canceled" {
   with_server(() => {
-    tern = fleet()
+    tern = usual_ship()
     ann = replacement(tern.office, "ann")
     expect tern.book("master", ann, "suez", "suez").text_at("error") == "handover_too_short"
     booked = tern.book("master", ann, "suez", "colombo")
@@ -326,8 +371,8 @@ test "a relief is booked with its handover, and holds its replacement until it's
     expect booked.text_at("posts.0.relief.holder_leaves_on") == "2027-03-20"
 
     expect tern.book("cook", ann, "rotterdam", "rotterdam").text_at("error") == "already_assigned"
-    expect tern.master.client.delete("{tern.ship}/posts/master/relief").status() == 403
-    expect tern.office.delete("{tern.ship}/posts/master/relief").status() == 200
+    expect tern.master.client.delete("{tern.path}/posts/master/relief").status() == 403
+    expect tern.office.delete("{tern.path}/posts/master/relief").status() == 200
     expect tern.book("cook", ann, "rotterdam", "rotterdam").status() == 200
     expect tern.book("bosun", ann, "suez", "suez").status() == 404
     expect tern.book("cook", ann, "suez", "atlantis").text_at("error") == "no_such_call"
@@ -337,7 +382,7 @@ test "a relief is booked with its handover, and holds its replacement until it's
 
 test "a handover keeps the spare bed, and a protected pair leaves at different calls" {
   with_server(() => {
-    tern = fleet()
+    tern = usual_ship()
     (ann, bo) = (replacement(tern.office, "ann"), replacement(tern.office, "bo"))
     expect tern.book("master", ann, "suez", "colombo").status() == 200
     expect tern.book("mate", bo, "suez", "suez").text_at("error") == "no_bed"
@@ -348,7 +393,7 @@ test "a handover keeps the spare bed, and a protected pair leaves at different c
 
 test "when two bookings race for the last bed, only one gets it" {
   with_server(() => {
-    tern = fleet()
+    tern = usual_ship()
     asks = [("mate", replacement(tern.office, "ann")), ("cook", replacement(tern.office, "bo"))]
     statuses = simulate(only: [], () => {
       tasks.map_index(2, i => tern.book(asks[i].0, asks[i].1, "suez", "suez").status())
@@ -360,11 +405,9 @@ test "when two bookings race for the last bed, only one gets it" {
 
 test "when two ships race for one replacement, only one gets them" {
   with_server(() => {
-    tern = fleet()
+    tern = usual_ship()
     people = ["ann", "bo", "cy", "di"].map(name => replacement(tern.office, name))
-    other = tern.office.post("/ships", ship_json(people[0], people[1], people[2])).text_at("id")
-    ships = [tern, Fleet { ..tern, ship: "/ships/{other}" }]
-    expect tern.office.put("/ships/{other}/voyage", voyage_json([suez])).status() == 200
+    ships = [tern, enter_ship(tern.office, crew_of_three(people[0], people[1], people[2]), [suez])]
     expect tern.book("cook", people[0], "suez", "suez").text_at("error") == "already_assigned"
     statuses = simulate(only: [], () => {
       tasks.map_index(2, i => ships[i].book("cook", people[3], "suez", "suez").status())
@@ -375,22 +418,22 @@ test "when two ships race for one replacement, only one gets them" {
 }
 
 // The captain sends the voyage, and gets the report unless it's refused.
-fn Fleet.revise(self, calls: [Call]) -> Reply {
-  @master.client.put("{@ship}/voyage", voyage_json(calls))
+fn TestShip.revise(self, calls: [Call]) -> Reply {
+  @master.client.put("{@path}/voyage", voyage_json(calls))
 }
 
 // A crewing officer sends it, and it has to be accepted.
-fn Fleet.set_voyage(self, calls: [Call]) -> Reply {
-  reply = @office.put("{@ship}/voyage", voyage_json(calls))
+fn TestShip.set_voyage(self, calls: [Call]) -> Reply {
+  reply = @office.put("{@path}/voyage", voyage_json(calls))
   expect reply.status() == 200
   reply
 }
 
-fn Fleet.post_field(self, path: Str) -> Text { @office.get(@ship).text_at("posts.{path}") }
+fn TestShip.post_field(self, field: Str) -> Text { @office.get(@path).text_at("posts.{field}") }
 
 test "a relief follows its calls through a revision, until one makes it unworkable" {
   with_server(() => {
-    tern = fleet()
+    tern = usual_ship()
     ann = replacement(tern.office, "ann")
     for (stops, reason) in [
       ([suez, singapore], "call_dropped"),
@@ -411,7 +454,7 @@ test "a relief follows its calls through a revision, until one makes it unworkab
 
 test "when two reliefs come to need one bed, the contract that ends first keeps it" {
   with_server(() => {
-    tern = fleet()
+    tern = usual_ship()
     expect tern.book("cook", replacement(tern.office, "ann"), "suez", "colombo").status() == 200
     expect tern.book("mate", replacement(tern.office, "bo"), "singapore", "singapore").status()
       == 200
@@ -423,8 +466,8 @@ test "when two reliefs come to need one bed, the contract that ends first keeps 
 
 test "a change of readiness, papers, contract or beds breaks a relief too, and so does sailing" {
   with_server(() => {
-    tern = fleet()
-    (office, ship, ann) = (tern.office, tern.ship, sailor(tern.office, "ann"))
+    tern = usual_ship()
+    (office, ship, ann) = (tern.office, tern.path, sailor(tern.office, "ann"))
     ann.give_readiness("2027-03-01")
     reason = each(
       "not_ready",
@@ -439,8 +482,9 @@ test "a change of readiness, papers, contract or beds breaks a relief too, and s
     reply = match reason {
       "not_ready" => ann.send_readiness(ann.client, "2027-03-03")
       "not_certified" => office.patch("/seafarers/{ann.id}", `{"certificates":{}}`)
-      "holder_not_permitted" => office.patch("/seafarers/{tern.mate.id}", `{"ports":["suez"]}`)
-      "past_contract_limit" => tern.set_limit(tern.mate, "2027-03-01")
+      "holder_not_permitted" =>
+        office.patch("/seafarers/{tern.holder("mate").id}", `{"ports":["suez"]}`)
+      "past_contract_limit" => tern.set_limit(tern.holder("mate"), "2027-03-01")
       "no_bed" => office.put("{ship}/beds", `{"beds":3}`)
       else => office.post("{ship}/calls/rotterdam/departure", "")
     }
@@ -462,11 +506,11 @@ fn verdict(reply: Reply) -> Text {
 }
 
 // Sends one of the captain's records.
-fn Fleet.record(self, path: Str) -> Text { verdict(@master.client.post("{@ship}/{path}", "")) }
+fn TestShip.record(self, event: Str) -> Text { verdict(@master.client.post("{@path}/{event}", "")) }
 
 test "the master hands over until the next port, and their replacement is then the captain" {
   with_server(() => {
-    tern = fleet()
+    tern = usual_ship()
     ann = sailor(tern.office, "ann")
     for each in [ann, tern.master] { each.give_readiness("2027-03-01") }
 
@@ -478,16 +522,16 @@ test "the master hands over until the next port, and their replacement is then t
     expect tern.record("posts/master/sign-on") == "ok"
     expect tern.record("posts/master/sign-off") == "not_booked_here"
     expect tern.record("calls/rotterdam/departure") == "ok"
-    expect tern.office.get(tern.ship).int_at("people_aboard") == 4
+    expect tern.office.get(tern.path).int_at("people_aboard") == 4
     expect tern.post_field("0.holder.seafarer.name") == "max"
-    expect ann.client.get(tern.ship).status() == 404
+    expect ann.client.get(tern.path).status() == 404
 
     set_clock(10, 9)
     expect tern.record("posts/master/sign-off") == "not_in_port"
     expect tern.record("calls/suez/arrival") == "ok"
     expect tern.record("posts/master/sign-off") == "ok"
-    expect tern.master.client.get(tern.ship).status() == 404
-    expect ann.client.get(tern.ship).int_at("people_aboard") == 3
+    expect tern.master.client.get(tern.path).status() == 404
+    expect ann.client.get(tern.path).int_at("people_aboard") == 3
     expect tern.post_field("0.holder.contract_ends") == "2027-05-31"
     expect tern.office.get("/seafarers/{tern.master.id}").json_at("readiness") == "null"
 
@@ -499,7 +543,7 @@ test "the master hands over until the next port, and their replacement is then t
 
 test "a handover is timed from when the replacement really comes aboard" {
   with_server(() => {
-    tern = fleet()
+    tern = usual_ship()
     expect tern.book("mate", replacement(tern.office, "ann"), "rotterdam", "rotterdam").status()
       == 200
     set_clock(2, 15)
@@ -516,8 +560,8 @@ test "a handover is timed from when the replacement really comes aboard" {
 
 test "while the ship stays in port past its time, a relief that begins there still works" {
   with_server(() => {
-    tern = fleet()
-    (cook, ann) = (tern.cook, replacement(tern.office, "ann"))
+    tern = usual_ship()
+    (cook, ann) = (tern.holder("cook"), replacement(tern.office, "ann"))
     expect tern.book("master", ann, "rotterdam", "suez").status() == 200
     set_clock(2, 9)
     expect tern.record("calls/rotterdam/arrival") == "ok"
@@ -528,8 +572,8 @@ test "while the ship stays in port past its time, a relief that begins there sti
       "booked again" => tern.book("master", ann, "rotterdam", "suez")
       else => {
         set_papers(tern.office, ann, ports: ["rotterdam"])
-        expect tern.office.delete("{tern.ship}/posts/master/relief").status() == 200
-        tern.office.post("{tern.ship}/plan", "")
+        expect tern.office.delete("{tern.path}/posts/master/relief").status() == 200
+        tern.office.post("{tern.path}/plan", "")
       }
     }
 
@@ -542,7 +586,7 @@ test "while the ship stays in port past its time, a relief that begins there sti
 
 test "a replacement only signs on within their dates of readiness, however long the ship stays" {
   with_server(() => {
-    tern = fleet()
+    tern = usual_ship()
     ann = replacement(tern.office, "ann")
     _ = tern.set_voyage([Call { ..suez, departs: moment(12, 20) }])
     ann.give_readiness("2027-03-11", until: "2027-03-11", by: tern.office)
@@ -557,14 +601,14 @@ test "a replacement only signs on within their dates of readiness, however long 
 
 test "a holder who loses their port keeps their bed, until they're booked to leave elsewhere" {
   with_server(() => {
-    tern = fleet()
+    tern = usual_ship()
     (ann, bo) = (replacement(tern.office, "ann"), replacement(tern.office, "bo"))
     expect tern.book("mate", ann, "rotterdam", "suez").status() == 200
     expect tern.book("cook", bo, "singapore", "singapore").status() == 200
     set_clock(2, 9)
     expect tern.record("calls/rotterdam/arrival") == "ok"
     expect tern.record("posts/mate/sign-on") == "ok"
-    expect tern.office.delete("{tern.ship}/posts/mate/relief").text_at("error")
+    expect tern.office.delete("{tern.path}/posts/mate/relief").text_at("error")
       == "handover_under_way"
 
     expect tern.revise([rotterdam, colombo, singapore]).status() == 200
@@ -573,7 +617,7 @@ test "a holder who loses their port keeps their bed, until they're booked to lea
     if each(true, false) {
       expect tern.book("mate", ann, none, "colombo").status() == 200
     } else {
-      expect tern.office.post("{tern.ship}/posts/mate/call-off", "").int_at("people_aboard") == 3
+      expect tern.office.post("{tern.path}/posts/mate/call-off", "").int_at("people_aboard") == 3
     }
 
     expect tern.book("cook", bo, "singapore", "singapore").status() == 200
@@ -581,7 +625,7 @@ test "a holder who loses their port keeps their bed, until they're booked to lea
 }
 
 // The mate's replacement has signed on in Rotterdam, for a handover that lasts until Colombo.
-fn Fleet.start_handover(self, by: Sailor) {
+fn TestShip.start_handover(self, by: Sailor) {
   expect @book("mate", by, "rotterdam", "colombo").status() == 200
   set_clock(2, 9)
   expect @record("calls/rotterdam/arrival") == "ok" and @record("posts/mate/sign-on") == "ok"
@@ -589,9 +633,9 @@ fn Fleet.start_handover(self, by: Sailor) {
 
 test "a handover is only called off in a port where the replacement can go ashore" {
   with_server(() => {
-    tern = fleet()
+    tern = usual_ship()
     (office, ann) = (tern.office, replacement(tern.office, "ann"))
-    call_off = "{tern.ship}/posts/mate/call-off"
+    call_off = "{tern.path}/posts/mate/call-off"
     expect office.post(call_off, "").text_at("error") == "replacement_not_aboard"
     tern.start_handover(ann)
     expect tern.record("calls/rotterdam/departure") == "ok"
@@ -604,11 +648,11 @@ test "a handover is only called off in a port where the replacement can go ashor
     _ = tern.set_voyage([suez, colombo])
     set_papers(office, ann, ports: ["colombo"])
     expect office.post(call_off, "").text_at("error") == "replacement_not_permitted"
-    expect office.get(tern.ship).int_at("people_aboard") == 4
+    expect office.get(tern.path).int_at("people_aboard") == 4
 
     // The holder stays, so their ports don't matter.
     set_papers(office, ann, ports: ["suez"])
-    set_papers(office, tern.mate, ports: ["colombo"])
+    set_papers(office, tern.holder("mate"), ports: ["colombo"])
     called_off = office.post(call_off, "")
     expect called_off.text_at("posts.1.holder.seafarer.name") == "mia"
     for field in ["successor", "relief", "broken"] {
@@ -619,7 +663,7 @@ test "a handover is only called off in a port where the replacement can go ashor
 
 test "going home clears readiness that has begun, and keeps dates for a later tour" {
   with_server(() => {
-    tern = fleet()
+    tern = usual_ship()
     (office, ann) = (tern.office, replacement(tern.office, "ann"))
     tern.start_handover(ann)
     expect tern.book("mate", ann, none, "rotterdam").status() == 200
@@ -627,16 +671,16 @@ test "going home clears readiness that has begun, and keeps dates for a later to
 
     (from, is_kept) = each(("2027-03-02", false), ("2027-03-03", true))
     way = each("sign-off", "call-off", "removal")
-    leaver = if way == "call-off" { ann } else { tern.mate }
+    leaver = if way == "call-off" { ann } else { tern.holder("mate") }
     if way == "removal" {
-      expect office.post("{tern.ship}/posts/mate/call-off", "").status() == 200
+      expect office.post("{tern.path}/posts/mate/call-off", "").status() == 200
     }
 
     leaver.give_readiness(from, by: office)
     match way {
       "sign-off" => expect tern.record("posts/mate/sign-off") == "ok"
-      "call-off" => expect office.post("{tern.ship}/posts/mate/call-off", "").status() == 200
-      else => expect office.delete(tern.ship).status() == 204
+      "call-off" => expect office.post("{tern.path}/posts/mate/call-off", "").status() == 200
+      else => expect office.delete(tern.path).status() == 204
     }
 
     left = office.get("/seafarers/{leaver.id}").json_at("readiness")
@@ -650,7 +694,7 @@ test "going home clears readiness that has begun, and keeps dates for a later to
 
 test "a revision reports the broken relief, with the last alternatives that can be booked" {
   with_server(() => {
-    tern = fleet()
+    tern = usual_ship()
     ann = replacement(tern.office, "ann")
     expect tern.book("master", ann, "suez", "colombo").status() == 200
     report = tern.revise([rotterdam, suez, call("colombo", 26), call("singapore", 28)])
@@ -664,15 +708,15 @@ test "a revision reports the broken relief, with the last alternatives that can 
 
     kill()
     start([])
-    expect tern.office.get("{tern.ship}/report").body == report.body
+    expect tern.office.get("{tern.path}/report").body == report.body
     expect tern.book("master", ann, "rotterdam", "suez").status() == 200
-    expect tern.office.get("{tern.ship}/report").int_at("broken.size") == 0
+    expect tern.office.get("{tern.path}/report").int_at("broken.size") == 0
   })
 }
 
 test "a revision reports every relief that it breaks, most urgent first" {
   with_server(() => {
-    tern = fleet()
+    tern = usual_ship()
     for (post, joins, leaves) in [
       ("cook", "rotterdam", "rotterdam"),
       ("master", "suez", "colombo"),
@@ -689,8 +733,8 @@ test "a revision reports every relief that it breaks, most urgent first" {
 
 test "the list of ships has each one's broken posts, in the order that they were entered" {
   with_server(() => {
-    tern = fleet()
-    expect tern.set_limit(tern.cook, "2027-03-12").status() == 200
+    tern = usual_ship()
+    expect tern.set_limit(tern.holder("cook"), "2027-03-12").status() == 200
     for (post, call) in [("cook", "suez"), ("mate", "colombo")] {
       expect tern.book(post, replacement(tern.office, "new-{post}"), call, call).status() == 200
     }
@@ -698,50 +742,48 @@ test "the list of ships has each one's broken posts, in the order that they were
     expect tern.office.get("/ships").json_at("ships.0.broken") == "[]"
     expect tern.revise([]).text_at("broken.0.post") == "cook"
     expect tern.office.get("/ships").json_at("ships.0.broken") == `["mate","cook"]`
-    expect tern.office.delete("{tern.ship}/posts/mate/relief").status() == 200
+    expect tern.office.delete("{tern.path}/posts/mate/relief").status() == 200
     expect tern.office.get("/ships").json_at("ships.0.broken") == `["cook"]`
   })
 }
 
 test "a contract is due if it ends by the voyage's last day, or by today if that's later" {
   with_server(() => {
-    tern = fleet()
+    tern = usual_ship()
     expect tern.set_voyage([Call { ..suez, departs: moment(24, 23) }]).int_at("unbooked.size") == 0
     expect tern.set_voyage([Call { ..suez, departs: moment(25, 0) }]).int_at("unbooked.size") == 1
     set_clock(28, 0)
-    expect log_in("office").get("{tern.ship}/report").int_at("unbooked.size") == 2
+    expect log_in("office").get("{tern.path}/report").int_at("unbooked.size") == 2
   })
 }
 
 test "nobody who's aboard another ship, or booked for one, is offered or planned" {
   with_server(() => {
-    tern = fleet()
+    tern = usual_ship()
     people = ["ann", "bo", "cy", "di"].map(name => replacement(tern.office, name))
-    id = tern.office.post("/ships", ship_json(people[0], people[1], people[2])).text_at("id")
-    other = Fleet { ..tern, ship: "/ships/{id}" }
-    _ = other.set_voyage([suez])
+    other = enter_ship(tern.office, crew_of_three(people[0], people[1], people[2]), [suez])
     expect other.book("cook", people[3], "suez", "suez").status() == 200
-    expect tern.office.get("{tern.ship}/posts/master/alternatives").int_at("alternatives.size") == 0
-    expect tern.office.post("{tern.ship}/plan", "").json_at("unbooked") == `["master"]`
+    expect tern.office.get("{tern.path}/posts/master/alternatives").int_at("alternatives.size") == 0
+    expect tern.office.post("{tern.path}/plan", "").json_at("unbooked") == `["master"]`
 
     // A relief that breaks sets its replacement free.
     _ = other.set_voyage([])
-    expect relief_at(tern.office.post("{tern.ship}/plan", ""), "booked.0.relief")
+    expect relief_at(tern.office.post("{tern.path}/plan", ""), "booked.0.relief")
       == "di suez colombo"
   })
 }
 
 test "with no alternative, the report shows the extension that would get the holder home" {
   with_server(() => {
-    tern = fleet()
+    tern = usual_ship()
     ann = replacement(tern.office, "ann")
     report = tern.revise([colombo, singapore])
     expect report.int_at("unbooked.0.alternatives.size") == 0
     expect report.text_at("unbooked.0.if_extended.holder_leaves_on") == "2027-03-27"
     expect tern.set_limit(tern.master, "2027-03-27").status() == 200
     expect tern.book("master", ann, "colombo", "singapore").status() == 200
-    expect tern.office.get("{tern.ship}/posts/master/alternatives").int_at("alternatives.size") == 1
-    expect tern.office.get("{tern.ship}/posts/cook/alternatives").int_at("alternatives.size") == 0
+    expect tern.office.get("{tern.path}/posts/master/alternatives").int_at("alternatives.size") == 1
+    expect tern.office.get("{tern.path}/posts/cook/alternatives").int_at("alternatives.size") == 0
   })
 }
 
@@ -752,13 +794,9 @@ test "the extension that's shown is the shortest, even if the replacement has to
     master = enrolled(office, "max")
     set_papers(office, master, ports: ["colombo"])
     _ = replacement(office, "ann")
-    body = """
-      \{"name": "Tern", "beds": 2, "captain_post": "master", "protected_pairs": [],
-        "posts": [{post_json("master", hours, master, "2027-03-18")}]}
-      """
-    ship = "/ships/{office.post("/ships", body).text_at("id")}"
-    long_stay = voyage_json([suez, Call { ..colombo, departs: moment(24, 20) }])
-    report = office.put("{ship}/voyage", long_stay)
+    tern =
+      enter_ship(office, ShipEntry { posts: [post_entry("master", master, "2027-03-18", hours)] })
+    report = tern.set_voyage([suez, Call { ..colombo, departs: moment(24, 20) }])
     expect report.int_at("unbooked.0.alternatives.size") == 0
     expect report.text_at("unbooked.0.if_extended.holder_leaves_on") == "2027-03-20"
     expect relief_at(report, "unbooked.0.if_extended") == relief
@@ -767,32 +805,32 @@ test "the extension that's shown is the shortest, even if the replacement has to
 
 test "a holder whose certificate ends before their contract is pointed out" {
   with_server(() => {
-    tern = fleet()
-    expect tern.office.get(tern.ship).json_at("posts.2.holder.is_certified") == "true"
-    set_papers(tern.office, tern.cook, certified_until: "2027-08-31")
-    expect tern.office.get(tern.ship).json_at("posts.2.holder.is_certified") == "false"
+    tern = usual_ship()
+    expect tern.office.get(tern.path).json_at("posts.2.holder.is_certified") == "true"
+    set_papers(tern.office, tern.holder("cook"), certified_until: "2027-08-31")
+    expect tern.office.get(tern.path).json_at("posts.2.holder.is_certified") == "false"
   })
 }
 
 test "a plan books everyone who's due, and leaves alone what's booked" {
   with_server(() => {
-    tern = fleet()
+    tern = usual_ship()
     for name in ["ann", "bo"] { _ = replacement(tern.office, name) }
-    planned = tern.office.post("{tern.ship}/plan", "")
+    planned = tern.office.post("{tern.path}/plan", "")
     expect planned.int_at("booked.size") == 1 and planned.json_at("unbooked") == "[]"
     expect tern.post_field("0.relief.leaves.id") == "colombo"
 
     // The mate's contract ends the day after the voyage does.
-    expect tern.office.get("{tern.ship}/report").int_at("unbooked.size") == 0
-    expect tern.office.get("{tern.ship}/report?due_by=2027-03-28").int_at("unbooked.size") == 1
-    expect tern.office.post("{tern.ship}/plan?due_by=2027-03-28", "").int_at("booked.size") == 1
+    expect tern.office.get("{tern.path}/report").int_at("unbooked.size") == 0
+    expect tern.office.get("{tern.path}/report?due_by=2027-03-28").int_at("unbooked.size") == 1
+    expect tern.office.post("{tern.path}/plan?due_by=2027-03-28", "").int_at("booked.size") == 1
     expect tern.post_field("1.relief.leaves.id") == "singapore"
 
-    again = tern.office.post("{tern.ship}/plan?due_by=2027-09-01", "")
+    again = tern.office.post("{tern.path}/plan?due_by=2027-09-01", "")
     expect again.int_at("booked.size") == 0 and again.json_at("unbooked") == `["cook"]`
     expect again.json_at("undecided") == "[]"
     _ = replacement(tern.office, "cy")
-    expect tern.office.post("{tern.ship}/plan?due_by=2027-09-01", "")
+    expect tern.office.post("{tern.path}/plan?due_by=2027-09-01", "")
         .text_at("booked.0.relief.leaves.id")
       == "rotterdam"
   })
@@ -800,35 +838,35 @@ test "a plan books everyone who's due, and leaves alone what's booked" {
 
 test "a plan that races a revision never leaves a relief at a call that has gone" {
   with_server(() => {
-    tern = fleet()
+    tern = usual_ship()
     for name in ["ann", "bo"] { _ = replacement(tern.office, name) }
     (planned, revised) = simulate(
       only: [],
       () => tasks.all(
-        () => tern.office.post("{tern.ship}/plan", ""),
+        () => tern.office.post("{tern.path}/plan", ""),
         () => tern.revise([suez, singapore]),
       ),
     )
 
     expect revised.status() == 200
     expect planned.status() == 200 or planned.text_at("error") == "plan_outdated"
-    expect tern.office.get(tern.ship).json_at("posts.0.relief") == "null"
+    expect tern.office.get(tern.path).json_at("posts.0.relief") == "null"
   })
 }
 
 test "a plan that races a revision books the calls that it chose, or none" {
   with_server(() => {
-    tern = fleet()
+    tern = usual_ship()
     _ = replacement(tern.office, "ann")
     longer = [rotterdam, call("antwerp", 4), call("hamburg", 6), suez, colombo, singapore]
     (planned, revised) = simulate(
       only: [],
-      () => tasks.all(() => tern.office.post("{tern.ship}/plan", ""), () => tern.revise(longer)),
+      () => tasks.all(() => tern.office.post("{tern.path}/plan", ""), () => tern.revise(longer)),
     )
 
     // On either voyage, the master's last chance is Colombo.
     expect revised.status() == 200
-    saved = tern.office.get(tern.ship)
+    saved = tern.office.get(tern.path)
     if planned.status() == 200 {
       expect relief_at(saved, "posts.0.relief") == "ann suez colombo"
     } else {
@@ -838,19 +876,16 @@ test "a plan that races a revision books the calls that it chose, or none" {
   })
 }
 
-// Another ship like the first, on the same voyage, whose crew aren't ready to join any other.
-fn Fleet.sister(self) -> Fleet {
-  people = ["di", "ed", "flo"].map(name => enrolled(@office, name))
-  ship = "/ships/{@office.post("/ships", ship_json(people[0], people[1], people[2])).text_at("id")}"
-  expect @office.put("{ship}/voyage", voyage_json([rotterdam, suez, colombo, singapore])).status()
-    == 200
-  Fleet { ..self, ship }
+// Another ship like `usual_ship`, whose crew aren't ready to join any other.
+fn sister_ship(office: TestClient) -> TestShip {
+  (di, ed, flo) = (enrolled(office, "di"), enrolled(office, "ed"), enrolled(office, "flo"))
+  enter_ship(office, crew_of_three(di, ed, flo), [rotterdam, suez, colombo, singapore])
 }
 
 test "when two ships' plans choose one replacement, the loser is told to ask again" {
   with_server(() => {
-    tern = fleet()
-    ships = [tern.ship, tern.sister().ship]
+    tern = usual_ship()
+    ships = [tern.path, sister_ship(tern.office).path]
     for name in ["ann", "bo"] { _ = replacement(tern.office, name) }
     replies = simulate(only: [], () => {
       tasks.map_index(2, i => tern.office.post("{ships[i]}/plan", ""))
@@ -866,20 +901,20 @@ test "when two ships' plans choose one replacement, the loser is told to ask aga
 
 test "however its replacement is lost meanwhile, a plan is only ever refused as outdated" {
   with_server(() => {
-    tern = fleet()
-    (office, other) = (tern.office, tern.sister())
+    tern = usual_ship()
+    (office, other) = (tern.office, sister_ship(tern.office))
     (ann, crew) = (replacement(office, "ann"), ["bo", "cy"].map(name => enrolled(office, name)))
     way = each("readiness", "papers", "this ship", "another ship", "a new ship")
     (planned, _) = simulate(
       only: [],
       () => tasks.all(
-        () => office.post("{tern.ship}/plan", ""),
+        () => office.post("{tern.path}/plan", ""),
         () => match way {
           "readiness" => office.delete("/seafarers/{ann.id}/readiness")
           "papers" => office.patch("/seafarers/{ann.id}", `{"certificates":{}}`)
           "this ship" => tern.book("cook", ann, "rotterdam", "rotterdam")
           "another ship" => other.book("cook", ann, "suez", "suez")
-          else => office.post("/ships", ship_json(ann, crew[0], crew[1]))
+          else => send_ship(office, crew_of_three(ann, crew[0], crew[1]))
         },
       ),
     )
@@ -890,43 +925,46 @@ test "however its replacement is lost meanwhile, a plan is only ever refused as 
 
 test "both people in a relief can see it, and can see that it has broken" {
   with_server(() => {
-    tern = fleet()
+    tern = usual_ship()
     ann = sailor(tern.office, "ann")
     ann.give_readiness("2027-03-01")
     expect tern.book("mate", ann, "suez", "suez").status() == 200
-    expect tern.cook.client.get("/seafarers/{ann.id}/posts").status() == 404
-    for person in [ann, tern.mate] {
+    expect tern.holder("cook").client.get("/seafarers/{ann.id}/posts").status() == 404
+    for person in [ann, tern.holder("mate")] {
       expect person.client.get("/seafarers/{person.id}/posts")
           .text_at("posts.0.post.relief.leaves.port")
         == "suez"
     }
 
     expect tern.revise([colombo]).status() == 200
-    for person in [ann, tern.mate] {
+    for person in [ann, tern.holder("mate")] {
       own = person.client.get("/seafarers/{person.id}/posts")
       expect own.int_at("posts.size") == 1
       expect own.text_at("posts.0.post.broken.reason") == "call_dropped"
     }
 
-    expect tern.office.delete("{tern.ship}/posts/mate/relief").status() == 200
+    expect tern.office.delete("{tern.path}/posts/mate/relief").status() == 200
     expect ann.client.get("/seafarers/{ann.id}/posts").int_at("posts.size") == 0
   })
 }
 
 test "a ship with no reliefs booked can be removed, which frees its crew" {
   with_server(() => {
-    tern = fleet()
+    tern = usual_ship()
     expect tern.book("mate", replacement(tern.office, "ann"), "suez", "suez").status() == 200
-    expect tern.office.delete(tern.ship).text_at("error") == "has_reliefs"
-    expect tern.office.delete("{tern.ship}/posts/mate/relief").status() == 200
-    expect tern.office.delete(tern.ship).status() == 204
-    expect tern.office.post("/ships", ship_json(tern.master, tern.mate, tern.cook)).status() == 201
+    expect tern.office.delete(tern.path).text_at("error") == "has_reliefs"
+    expect tern.office.delete("{tern.path}/posts/mate/relief").status() == 200
+    expect tern.office.delete(tern.path).status() == 204
+    expect send_ship(
+      tern.office,
+      crew_of_three(tern.master, tern.holder("mate"), tern.holder("cook")),
+    ).status() == 201
   })
 }
 
 test "a handover that has broken is still shown to its replacement, and still holds the ship" {
   with_server(() => {
-    tern = fleet()
+    tern = usual_ship()
     ann = replacement(tern.office, "ann")
     tern.start_handover(ann)
 
@@ -935,7 +973,7 @@ test "a handover that has broken is still shown to its replacement, and still ho
     own = tern.office.get("/seafarers/{ann.id}/posts")
     expect own.text_at("posts.0.post.broken.reason") == "call_dropped"
     expect own.text_at("posts.0.post.successor.contract_ends") == "2027-05-31"
-    expect tern.office.delete(tern.ship).text_at("error") == "has_reliefs"
+    expect tern.office.delete(tern.path).text_at("error") == "has_reliefs"
   })
 }
 
@@ -949,18 +987,12 @@ const rtm_2_later = port_call("rtm-2", "rotterdam", moment(22, 13), moment(22, 2
 const hamburg = port_call("hamburg", "hamburg", moment(27, 6), moment(27, 22))
 
 // A ship that works two terminals in Rotterdam, with Ann and Bo, who are ready to join.
-fn two_terminals() -> (Fleet, Sailor, Sailor) {
+fn two_terminals() -> (TestShip, Sailor, Sailor) {
   office = log_in("office")
   (master, mate) = (sailor(office, "max"), sailor(office, "mia"))
-  body = """
-    \{"name": "Tern", "beds": 3, "captain_post": "master", "protected_pairs": [["master", "mate"]],
-      "posts": [
-        {post_json("master", 4, master, "2027-03-24")},
-        {post_json("mate", 4, mate, "2027-03-25")}]}
-    """
-  ship = "/ships/{office.post("/ships", body).text_at("id")}"
-  tern = Fleet { office, master, mate, cook: mate, ship }
-  _ = tern.set_voyage([suez, rtm_1, rtm_2, hamburg])
+  posts = [post_entry("master", master, "2027-03-24"), post_entry("mate", mate, "2027-03-25")]
+  entry = ShipEntry { posts, protected_pairs: [("master", "mate")] }
+  tern = enter_ship(office, entry, [suez, rtm_1, rtm_2, hamburg])
   (tern, replacement(office, "ann"), replacement(office, "bo"))
 }
 
@@ -974,7 +1006,7 @@ fn relief_at(reply: Reply, path: Str) -> Text {
 test "a plan doesn't send a protected pair home from two terminals of one port" {
   with_server(() => {
     (tern, _, _) = two_terminals()
-    planned = tern.office.post("{tern.ship}/plan", "")
+    planned = tern.office.post("{tern.path}/plan", "")
     expect relief_at(planned, "booked.0.relief") == "ann rtm-2 rtm-2"
     expect relief_at(planned, "booked.1.relief") == "bo suez suez"
   })
@@ -989,7 +1021,7 @@ test "a protected pair can't be booked to leave in one visit, and isn't offered 
       expect refused.status() == 409 and refused.text_at("error") == "protected_pair"
     }
 
-    offered = tern.office.get("{tern.ship}/posts/mate/alternatives")
+    offered = tern.office.get("{tern.path}/posts/mate/alternatives")
     expect offered.int_at("alternatives.size") == 1
     expect relief_at(offered, "alternatives.0") == "bo suez suez"
   })
@@ -1053,7 +1085,7 @@ test "an officer who has signed off counts for the whole visit, even at a call t
       and tern.record("posts/master/sign-on") == "ok"
     move_clock(4h)
     expect tern.record("posts/master/sign-off") == "ok"
-    expect tern.office.post("{tern.ship}/calls/rtm-1/departure", "").status() == 200
+    expect tern.office.post("{tern.path}/calls/rtm-1/departure", "").status() == 200
     kill()
     start([])
 
@@ -1077,10 +1109,10 @@ test "a revision can't put a call that's over back before the last one that the 
     expect tern.record("posts/master/sign-on") == "ok"
     move_clock(4h)
     expect tern.record("posts/master/sign-off") == "ok"
-    expect tern.office.post("{tern.ship}/calls/rtm-1/departure", "").status() == 200
+    expect tern.office.post("{tern.path}/calls/rtm-1/departure", "").status() == 200
 
     whole = voyage_json([suez, rtm_1, rtm_2, hamburg])
-    resent = tern.office.put("{tern.ship}/voyage", whole)
+    resent = tern.office.put("{tern.path}/voyage", whole)
     expect tern.book("mate", bo, "rtm-2", "rtm-2").status() == 409
     expect resent.text_at("error") == "call_is_over"
 
@@ -1092,7 +1124,7 @@ test "a revision can't put a call that's over back before the last one that the 
 
 test "a ship that left a call ahead of its times can be given calls before those times" {
   with_server(() => {
-    tern = fleet()
+    tern = usual_ship()
     _ = tern.set_voyage([colombo])
     for step in ["arrival", "departure"] { expect tern.record("calls/colombo/{step}") == "ok" }
     expect tern.revise([suez]).status() == 200
@@ -1103,49 +1135,45 @@ const at_rotterdam = port_call("rotterdam", "rotterdam", moment(20, 6), moment(2
 
 // A ship with no protected pair, whose master has to go home from Suez, with Ann and Bo,
 // who are ready from the 1st and the 2nd.
-fn bound_for_suez() -> (Fleet, Sailor, Sailor) {
+fn bound_for_suez() -> (TestShip, Sailor, Sailor) {
   office = log_in("office")
   (master, mate) = (sailor(office, "max"), sailor(office, "mia"))
-  body = """
-    \{"name": "Tern", "beds": 3, "captain_post": "master", "protected_pairs": [],
-      "posts": [
-        {post_json("master", 4, master, "2027-03-12")},
-        {post_json("mate", 48, mate, "2027-03-25")}]}
-    """
-  ship = "/ships/{office.post("/ships", body).text_at("id")}"
-  tern = Fleet { office, master, mate, cook: mate, ship }
-  _ = tern.set_voyage([suez, at_rotterdam, hamburg])
+  posts = [
+    post_entry("master", master, "2027-03-12"),
+    post_entry("mate", mate, "2027-03-25", hours: 48),
+  ]
+  tern = enter_ship(office, ShipEntry { posts }, [suez, at_rotterdam, hamburg])
   (ann, bo) = (replacement(office, "ann"), replacement(office, "bo"))
   bo.give_readiness("2027-03-02", by: office)
   (tern, ann, bo)
 }
 
 // The same ship, with Ann, who's booked to relieve the master at Suez.
-fn booked_for_suez() -> (Fleet, Sailor) {
+fn booked_for_suez() -> (TestShip, Sailor) {
   (tern, ann, _) = bound_for_suez()
   expect tern.book("master", ann, "suez", "suez").status() == 200
   (tern, ann)
 }
 
-fn Fleet.set_limit(self, whose: Sailor, ends: Str) -> Reply {
-  @office.put("{@ship}/contracts/{whose.id}", json.object().put("contract_ends", ends).finish())
+fn TestShip.set_limit(self, whose: Sailor, ends: Str) -> Reply {
+  @office.put("{@path}/contracts/{whose.id}", json.object().put("contract_ends", ends).finish())
 }
 
 test "a late ship keeps its relief through other changes, until the captain revises the voyage" {
   with_server(() => {
     (tern, ann) = booked_for_suez()
-    (office, mia, other) = (tern.office, tern.mate, tern.sister())
+    (office, mia, other) = (tern.office, tern.holder("mate"), sister_ship(tern.office))
     set_clock(10, 17)
     reply = match each("readiness", "contract", "beds", "handover", "papers") {
       "readiness" => mia.send_readiness(mia.client, "2028-01-01")
       "contract" => tern.set_limit(tern.master, "2027-03-13")
-      "beds" => office.put("{tern.ship}/beds", `{"beds":4}`)
+      "beds" => office.put("{tern.path}/beds", `{"beds":4}`)
       "handover" => tern.set_handover("master", 6)
       else => office.patch("/seafarers/{ann.id}", `{"name":"Ann Lee"}`)
     }
 
     expect reply.status() == 200
-    expect office.get(tern.ship).json_at("posts.0.broken") == "null"
+    expect office.get(tern.path).json_at("posts.0.broken") == "null"
     expect tern.post_field("0.relief.handover_starts") == "2027-03-10T08:00:00.000Z"
     expect other.book("cook", ann, "colombo", "colombo").text_at("error") == "already_assigned"
 
@@ -1162,7 +1190,7 @@ test "a departure that's recorded late keeps a relief at the next call" {
     expect tern.record("calls/suez/arrival") == "ok"
     set_clock(21, 8)
     expect tern.record("calls/suez/departure") == "ok"
-    expect tern.office.get(tern.ship).json_at("posts.0.broken") == "null"
+    expect tern.office.get(tern.path).json_at("posts.0.broken") == "null"
     expect tern.overdue() == only("master", "call_is_over")
 
     later = port_call("rotterdam", "rotterdam", moment(23, 6), moment(23, 22))
@@ -1177,7 +1205,7 @@ test "an extension doesn't free the bed of a late relief, so it's no better than
     expect tern.book("mate", bo, "suez", "rotterdam").status() == 200
     set_clock(11, 9)
     expect tern.overdue() == only("mate", "call_is_over")
-    report = "{tern.ship}/report"
+    report = "{tern.path}/report"
     expect tern.office.get(report).text_at("unbooked.0.if_extended.holder_leaves_on")
       == "2027-03-27"
 
@@ -1195,11 +1223,11 @@ test "a late relief goes by the clock in a revision, and when it no longer works
     (reply, reason) = match each("voyage", "readiness", "beds", "departure") {
       "voyage" => (tern.set_voyage([suez, at_rotterdam, hamburg]), "handover_too_short")
       "readiness" => (tern.office.delete("/seafarers/{ann.id}/readiness"), "not_ready")
-      "beds" => (tern.office.put("{tern.ship}/beds", `{"beds":2}`), "handover_too_short")
+      "beds" => (tern.office.put("{tern.path}/beds", `{"beds":2}`), "handover_too_short")
       else => {
         expect tern.record("calls/suez/arrival") == "ok"
         expect tern.record("posts/master/sign-on") == "handover_too_short"
-        (tern.office.post("{tern.ship}/calls/suez/departure", ""), "missed")
+        (tern.office.post("{tern.path}/calls/suez/departure", ""), "missed")
       }
     }
 
@@ -1223,12 +1251,12 @@ fn only(post: Str, reason: Str) -> Text {
   "[{json.object().put("post", post).put("reason", reason).finish()}]"
 }
 
-fn Fleet.overdue(self) -> Text { @office.get("{@ship}/report").json_at("overdue") }
+fn TestShip.overdue(self) -> Text { @office.get("{@path}/report").json_at("overdue") }
 
 test "a relief that isn't made in time is reported as overdue, and stays booked" {
   with_server(() => {
     (tern, _) = booked_for_suez()
-    booked = tern.office.get(tern.ship).json_at("posts.0")
+    booked = tern.office.get(tern.path).json_at("posts.0")
     for (at, overdue) in [
       (moment(10, 15) + 59m, "[]"),
       (moment(10, 16) + 1m, only("master", "handover_too_short")),
@@ -1237,14 +1265,14 @@ test "a relief that isn't made in time is reported as overdue, and stays booked"
     ] {
       set_clock_to(at)
       for query in ["", "?due_by=2027-03-01"] {
-        report = tern.master.client.get("{tern.ship}/report{query}")
+        report = tern.master.client.get("{tern.path}/report{query}")
         expect report.json_at("overdue") == overdue
         expect report.json_at("broken") == "[]"
         expect not report.json_at("unbooked").contains(`"master"`)
       }
 
-      expect tern.office.post("{tern.ship}/plan", "").status() == 200
-      expect tern.office.get(tern.ship).json_at("posts.0") == booked
+      expect tern.office.post("{tern.path}/plan", "").status() == 200
+      expect tern.office.get(tern.path).json_at("posts.0") == booked
     }
   })
 }
@@ -1273,7 +1301,7 @@ test "overdue posts come most urgent first" {
     expect tern.book("master", ann, "hamburg", "hamburg").status() == 200
     expect tern.book("mate", bo, "suez", "rotterdam").status() == 200
     set_clock(27, 23)
-    report = tern.office.get("{tern.ship}/report")
+    report = tern.office.get("{tern.path}/report")
     expect [0, 1].map(at => report.text_at("overdue.{at}.post")).join(" ") == "mate master"
   })
 }
@@ -1281,9 +1309,9 @@ test "overdue posts come most urgent first" {
 test "the report lists a holder who isn't certified, which doesn't make their post due" {
   with_server(() => {
     (tern, _) = booked_for_suez()
-    path = "{tern.ship}/report"
-    expect tern.set_limit(tern.mate, "2027-06-25").status() == 200
-    set_papers(tern.office, tern.mate, certified_until: "2027-06-24")
+    path = "{tern.path}/report"
+    expect tern.set_limit(tern.holder("mate"), "2027-06-25").status() == 200
+    set_papers(tern.office, tern.holder("mate"), certified_until: "2027-06-24")
     for report in [
       tern.office.get(path),
       tern.master.client.get("{path}?due_by=2027-03-01"),
@@ -1292,8 +1320,8 @@ test "the report lists a holder who isn't certified, which doesn't make their po
       expect report.json_at("uncertified") == `["mate"]` and report.json_at("unbooked") == "[]"
     }
 
-    expect tern.office.post("{tern.ship}/plan", "").json_at("booked") == "[]"
-    set_papers(tern.office, tern.mate, certified_until: "2027-06-25")
+    expect tern.office.post("{tern.path}/plan", "").json_at("booked") == "[]"
+    set_papers(tern.office, tern.holder("mate"), certified_until: "2027-06-25")
     expect tern.office.get(path).json_at("uncertified") == "[]"
   })
 }
@@ -1302,11 +1330,11 @@ test "uncertified posts come in the order that they were entered, booked or not"
   with_server(() => {
     (tern, _) = booked_for_suez()
     expect tern.set_limit(tern.master, "2027-03-27").status() == 200
-    for each in [tern.mate, tern.master] {
+    for each in [tern.holder("mate"), tern.master] {
       set_papers(tern.office, each, certified_until: "2027-03-01")
     }
 
-    expect tern.office.get("{tern.ship}/report").json_at("uncertified") == `["master","mate"]`
+    expect tern.office.get("{tern.path}/report").json_at("uncertified") == `["master","mate"]`
   })
 }
 
@@ -1317,26 +1345,22 @@ const may = 61
 const at_colombo = port_call("colombo", "colombo", moment(april + 10, 8), moment(april + 12, 20))
 
 // Three ships with one post each, whose masters are Max, Sam and Gus.
-data Rotation { office: TestClient, tern: Fleet, skua: Fleet, gull: Fleet, ann: Sailor }
+data Rotation { office: TestClient, tern: TestShip, skua: TestShip, gull: TestShip, ann: Sailor }
 
-fn ship_of_one(office: TestClient, name: Str, holder: Str, ends: Str, calls: [Call]) -> Fleet {
-  master = sailor(office, holder)
-  body = """
-    \{"name": "{name}", "beds": 2, "captain_post": "master", "protected_pairs": [],
-      "posts": [{post_json("master", 4, master, ends)}]}
-    """
-  ship = "/ships/{office.post("/ships", body).text_at("id")}"
-  entered = Fleet { office, master, mate: master, cook: master, ship }
-  _ = entered.set_voyage(calls)
-  entered
+// A ship whose only post is the master's.
+fn ship_of_one(office: TestClient, name: Str, master: Str, ends: Str, calls: [Call]) -> TestShip {
+  posts = [post_entry("master", sailor(office, master), ends)]
+  enter_ship(office, ShipEntry { name, posts }, calls)
 }
 
 // Books the master's relief at one call.
-fn Fleet.relieve(self, by: Sailor, call: Str) -> Text { verdict(@book("master", by, call, call)) }
+fn TestShip.relieve(self, by: Sailor, call: Str) -> Text {
+  verdict(@book("master", by, call, call))
+}
 
 // When the master's relief starts, as in "04-10T08:00", or why it broke.
-fn Fleet.outlook(self) -> Text {
-  ship = @office.get(@ship)
+fn TestShip.outlook(self) -> Text {
+  ship = @office.get(@path)
   if ship.json_at("posts.0.relief") == "null" { return ship.text_at("posts.0.broken.reason") }
   ship.text_at("posts.0.relief.handover_starts").trim_prefix("2027-").first_bytes(11)
 }
@@ -1357,21 +1381,21 @@ fn rotation() -> Rotation {
   Rotation { office, tern, skua, gull, ann }
 }
 
-fn Fleet.sign_on_at_suez(self) {
+fn TestShip.sign_on_at_suez(self) {
   set_clock(10, 8)
   for step in ["calls/suez/arrival", "posts/master/sign-on"] { expect @record(step) == "ok" }
 }
 
-fn Fleet.sail_to_colombo(self) {
+fn TestShip.sail_to_colombo(self) {
   for step in ["antwerp/arrival", "antwerp/departure", "colombo/arrival"] {
     expect @record("calls/{step}") == "ok"
   }
 }
 
 // The officer logs in again, since every session may have run out by then.
-fn Fleet.sign_on_at(self, at: Moment) -> Text {
+fn TestShip.sign_on_at(self, at: Moment) -> Text {
   set_clock_to(at)
-  verdict(log_in("office").post("{@ship}/posts/master/sign-on", ""))
+  verdict(log_in("office").post("{@path}/posts/master/sign-on", ""))
 }
 
 test "after a sign-off, nobody is booked or signs on until their rest is over" {
@@ -1410,7 +1434,7 @@ test "a ship can be entered with a holder who's still resting" {
     set_clock(10, 13)
     expect tern.record("posts/master/sign-off") == "ok"
     crew = ["bo", "cy"].map(name => enrolled(office, name))
-    expect office.post("/ships", ship_json(tern.master, crew[0], crew[1])).status() == 201
+    expect send_ship(office, crew_of_three(tern.master, crew[0], crew[1])).status() == 201
   })
 }
 
@@ -1435,7 +1459,7 @@ test "a holder whose own relief is booked can be booked for one next tour, after
     max.give_readiness("2027-03-10")
     expect skua.relieve(max, "colombo") == "not_ready"
     max.give_readiness("2027-03-11")
-    expect office.delete("{tern.ship}/posts/master/relief").status() == 200
+    expect office.delete("{tern.path}/posts/master/relief").status() == 200
     expect skua.relieve(max, "colombo") == "already_assigned"
     expect tern.relieve(ann, "suez") == "ok"
 
@@ -1446,12 +1470,12 @@ test "a holder whose own relief is booked can be booked for one next tour, after
 
     // Nor can someone who's booked be entered on a new ship.
     crew = ["bo", "cy"].map(name => enrolled(office, name))
-    expect verdict(office.post("/ships", ship_json(ann, crew[0], crew[1]))) == "already_assigned"
+    expect verdict(send_ship(office, crew_of_three(ann, crew[0], crew[1]))) == "already_assigned"
   })
 }
 
-fn Fleet.offers(self) -> List<Text> {
-  reply = @office.get("{@ship}/posts/master/alternatives")
+fn TestShip.offers(self) -> List<Text> {
+  reply = @office.get("{@path}/posts/master/alternatives")
   List.filled_by(reply.int_at("alternatives.size"), at => relief_at(reply, "alternatives.{at}"))
 }
 
@@ -1460,10 +1484,10 @@ test "alternatives, extensions and plans consider a next tour" {
     Rotation { office, skua, .. } = rotation()
     expect skua.offers() == ["max singapore singapore", "max colombo colombo"]
     expect skua.set_limit(skua.master, "2027-04-09").status() == 200
-    expect relief_at(office.get("{skua.ship}/report"), "unbooked.0.if_extended")
+    expect relief_at(office.get("{skua.path}/report"), "unbooked.0.if_extended")
       == "max colombo colombo"
     expect skua.set_limit(skua.master, "2027-04-30").status() == 200
-    expect relief_at(office.post("{skua.ship}/plan?due_by=2027-04-30", ""), "booked.0.relief")
+    expect relief_at(office.post("{skua.path}/plan?due_by=2027-04-30", ""), "booked.0.relief")
       == "max singapore singapore"
   })
 }
@@ -1477,12 +1501,12 @@ test "a plan that races the loss of its replacement's own relief is refused as o
     outcome = simulate(
       only: [],
       () => tasks.all(
-        () => office.post("{skua.ship}/plan?due_by=2027-04-30", ""),
-        () => verdict(office.delete("{tern.ship}/posts/master/relief")),
+        () => office.post("{skua.path}/plan?due_by=2027-04-30", ""),
+        () => verdict(office.delete("{tern.path}/posts/master/relief")),
       ),
     )
 
-    is_booked = office.get(skua.ship).json_at("posts.0.relief") != "null"
+    is_booked = office.get(skua.path).json_at("posts.0.relief") != "null"
     expect outcome.1 == if is_booked { "has_next_tour" } else { "ok" }
     expect verdict(outcome.0) == "ok" or (verdict(outcome.0) == "plan_outdated" and not is_booked)
   })
@@ -1504,7 +1528,7 @@ test "a revision moves a next tour or breaks the chain, and only reports on its 
     }
 
     for other in [ships.skua, ships.gull] {
-      expect tern.master.client.get(other.ship).status() == 404
+      expect tern.master.client.get(other.path).status() == 404
     }
   })
 }
@@ -1521,13 +1545,13 @@ test "an officer can't undo a rotation by accident, but can from its far end" {
   with_server(() => {
     ships = chain()
     Rotation { office, tern, skua, gull, ann } = ships
-    expect verdict(office.delete("{tern.ship}/posts/master/relief")) == "has_next_tour"
+    expect verdict(office.delete("{tern.path}/posts/master/relief")) == "has_next_tour"
     expect tern.relieve(ann, "rotterdam") == "has_next_tour"
     expect skua.relieve(tern.master, "singapore") == "has_next_tour"
     expect ships.outlook() == as_chained
     expect tern.offers() == ["ann suez suez"]
 
-    expect office.delete("{gull.ship}/posts/master/relief").status() == 200
+    expect office.delete("{gull.path}/posts/master/relief").status() == 200
     expect skua.relieve(tern.master, "singapore") == "ok" and tern.relieve(ann, "rotterdam") == "ok"
   })
 }
@@ -1549,7 +1573,7 @@ test "a late sign-off moves a next tour, and keeps the readiness for it" {
     skua.sail_to_colombo()
     expect skua.sign_on_at(moment(april + 11, 0) - 1m) == "not_rested"
     expect skua.sign_on_at(moment(april + 11, 0)) == "ok"
-    expect relief_at(log_in("office").get(ships.gull.ship), "posts.0.relief")
+    expect relief_at(log_in("office").get(ships.gull.path), "posts.0.relief")
       == "sam hamburg hamburg"
   })
 }
@@ -1563,7 +1587,7 @@ test "a next tour is overdue while its replacement is kept aboard, and breaks wh
     expect skua.overdue() == "[]"
     set_clock(13, 0)
     expect skua.overdue() == only("master", "not_rested") and tern.overdue() == "[]"
-    expect office.put("{skua.ship}/beds", `{"beds":3}`).status() == 200
+    expect office.put("{skua.path}/beds", `{"beds":3}`).status() == 200
     expect ships.outlook() == as_chained
 
     if each(true, false) {
@@ -1599,7 +1623,7 @@ test "a late sign-on moves a next tour, a call-off breaks it, and neither is ref
     for step in ["calls/suez/arrival", "posts/master/sign-on"] { expect tern.record(step) == "ok" }
     expect "{ships.skua.outlook()} {ships.gull.outlook()}" == later
 
-    expect ships.office.post("{tern.ship}/posts/master/call-off", "").status() == 200
+    expect ships.office.post("{tern.path}/posts/master/call-off", "").status() == 200
     expect ships.skua.outlook() == if day == 12 { "not_relieved" } else { "not_rested" }
     expect ships.gull.outlook() == "not_relieved"
   })
@@ -1607,12 +1631,12 @@ test "a late sign-on moves a next tour, a call-off breaks it, and neither is ref
 
 test "a chain can come back to the ship that was revised, whose report then shows the break" {
   with_server(() => {
-    tern = fleet()
+    tern = usual_ship()
     skua = ship_of_one(tern.office, "Skua", "sam", "2027-04-30", [call("hamburg", 12)])
-    tern.mate.give_readiness("2027-03-11")
+    tern.holder("mate").give_readiness("2027-03-11")
     skua.master.give_readiness("2027-03-13")
     expect tern.book("mate", replacement(tern.office, "ann"), "suez", "suez").status() == 200
-    expect skua.relieve(tern.mate, "hamburg") == "ok"
+    expect skua.relieve(tern.holder("mate"), "hamburg") == "ok"
     expect tern.book("cook", skua.master, "colombo", "colombo").status() == 200
 
     report = tern.revise([call("suez", 12), call("colombo", 21)])
@@ -1641,7 +1665,7 @@ test "a next tour that races a change to the first relief never outlasts what it
       () => tasks.all(
         () => skua.relieve(tern.master, "colombo"),
         () => match way {
-          "cancel" => verdict(office.delete("{tern.ship}/posts/master/relief"))
+          "cancel" => verdict(office.delete("{tern.path}/posts/master/relief"))
           "revision" => verdict(tern.revise([call("suez", 13)]))
           else => gull.relieve(tern.master, "hamburg")
         },
@@ -1669,26 +1693,22 @@ test "whatever fails, a revision breaks the whole chain or changes nothing" {
 }
 
 // A ship whose master and cook each have a handover of 4 hours, and Ann, who could only be master.
-fn wanting_a_master() -> (Fleet, Sailor) {
+fn wanting_a_master() -> (TestShip, Sailor) {
   office = log_in("office")
   (master, cook, ann) = (sailor(office, "max"), sailor(office, "cy"), sailor(office, "ann"))
   galley = `{"certificates":{"galley":"2030-01-01"}}`
   expect office.patch("/seafarers/{cook.id}", galley).status() == 200
-  body = """
-    \{"name": "Tern", "beds": 3, "captain_post": "master", "protected_pairs": [],
-      "posts": [
-        {post_json("master", 4, master, "2027-03-25")},
-        {post_json("cook", 4, cook, "2027-03-25").replace(`"deck"`, `"galley"`)}]}
-    """
-  ship = "/ships/{office.post("/ships", body).text_at("id")}"
-  tern = Fleet { office, master, mate: cook, cook, ship }
-  _ = tern.set_voyage([suez, call("rotterdam", 20)])
+  posts = [
+    post_entry("master", master, "2027-03-25"),
+    PostEntry { ..post_entry("cook", cook, "2027-03-25"), certificates: ["galley"] },
+  ]
+  tern = enter_ship(office, ShipEntry { posts }, [suez, call("rotterdam", 20)])
   ann.give_readiness("2027-03-01")
   (tern, ann)
 }
 
-fn Fleet.set_handover(self, post: Str, hours: Int) -> Reply {
-  @office.put("{@ship}/posts/{post}/handover", json.object().put("handover_hours", hours).finish())
+fn TestShip.set_handover(self, post: Str, hours: Int) -> Reply {
+  @office.put("{@path}/posts/{post}/handover", json.object().put("handover_hours", hours).finish())
 }
 
 // The master's and the cook's.
@@ -1699,14 +1719,14 @@ fn handover_hours(ship: Reply) -> (Int, Int) {
 test "a handover's new length is for that post alone, can be given again and outlasts a restart" {
   with_server(() => {
     (tern, _) = wanting_a_master()
-    was = tern.office.get(tern.ship)
+    was = tern.office.get(tern.path)
     changed = tern.set_handover("master", 6)
     expect changed.status() == 200 and handover_hours(changed) == (6, 4)
     expect changed.body.replace(`"handover_hours":6`, `"handover_hours":4`) == was.body
     expect tern.set_handover("master", 6).body == changed.body
     kill()
     start([])
-    expect tern.office.get(tern.ship).body == changed.body
+    expect tern.office.get(tern.path).body == changed.body
   })
 }
 
@@ -1732,7 +1752,7 @@ test "bookings, alternatives and plans go by a handover's new length" {
     expect tern.set_handover("master", 24).status() == 200
     expect tern.relieve(ann, "suez") == "handover_too_short"
     expect tern.offers() == ["ann suez rotterdam"]
-    planned = tern.office.post("{tern.ship}/plan?due_by=2027-03-25", "")
+    planned = tern.office.post("{tern.path}/plan?due_by=2027-03-25", "")
     expect planned.int_at("booked.size") == 1 and planned.text_at("booked.0.post") == "master"
     expect relief_at(planned, "booked.0.relief") == "ann suez rotterdam"
   })
@@ -1755,7 +1775,7 @@ test "a handover that's under way counts its new length from the sign-on, and th
     set_clock_to(ends)
     expect tern.record("posts/master/sign-off") == "ok"
     expect tern.post_field("0.holder.seafarer.name") == "ann"
-    expect handover_hours(tern.office.get(tern.ship)) == (hours, 4)
+    expect handover_hours(tern.office.get(tern.path)) == (hours, 4)
   })
 }
 
@@ -1776,13 +1796,13 @@ test "a broken relief stays broken at a new length that would fit, until it's bo
 test "only a crewing officer gives a handover a new length, of 1 to 8,760 whole hours" {
   with_server(() => {
     (tern, ann) = wanting_a_master()
-    (office, path) = (tern.office, "{tern.ship}/posts/master/handover")
-    was = office.get(tern.ship)
+    (office, path) = (tern.office, "{tern.path}/posts/master/handover")
+    was = office.get(tern.path)
     for each in [tern.master, ann] {
       expect each.client.put(path, `{"handover_hours":6}`).status() == 403
     }
 
-    bad_beds = office.put("{tern.ship}/beds", `{"beds":0}`)
+    bad_beds = office.put("{tern.path}/beds", `{"beds":0}`)
     for body in [
       `{"handover_hours":0}`,
       `{"handover_hours":8761}`,
@@ -1794,8 +1814,8 @@ test "only a crewing officer gives a handover a new length, of 1 to 8,760 whole 
     }
 
     expect tern.set_handover("bosun", 6).status() == 404
-    expect Fleet { ..tern, ship: "/ships/nothing" }.set_handover("master", 6).status() == 404
-    expect office.get(tern.ship).body == was.body
+    expect TestShip { ..tern, path: "/ships/nothing" }.set_handover("master", 6).status() == 404
+    expect office.get(tern.path).body == was.body
     for hours in [1, 8760] {
       expect handover_hours(tern.set_handover("master", hours)) == (hours, 4)
     }
@@ -1812,13 +1832,13 @@ test "a longer handover breaks a relief if it would outlast the call, or the hol
     expect tern.relieve(ann, "suez") == "ok"
     expect tern.set_handover("master", longest).status() == 200 and tern.outlook() == "03-10T08:00"
     expect tern.set_handover("master", longest + 1).text_at("posts.0.broken.reason") == reason
-    expect tern.office.get("{tern.ship}/report").text_at("broken.0.broken.reason") == reason
+    expect tern.office.get("{tern.path}/report").text_at("broken.0.broken.reason") == reason
   })
 }
 
 test "a handover that's under way and is made too long breaks, and keeps its bed" {
   with_server(() => {
-    tern = fleet()
+    tern = usual_ship()
     (ann, bo) = (replacement(tern.office, "ann"), replacement(tern.office, "bo"))
     tern.start_handover(ann)
     expect tern.book("mate", ann, none, "rotterdam").status() == 200
@@ -1865,14 +1885,14 @@ test "a booking or a plan that races a longer handover never leaves too little t
       () => tasks.all(
         () => tern.set_handover("master", 24),
         () => if is_plan {
-          verdict(tern.office.post("{tern.ship}/plan?due_by=2027-03-25", ""))
+          verdict(tern.office.post("{tern.path}/plan?due_by=2027-03-25", ""))
         } else {
           tern.relieve(ann, "suez")
         },
       ),
     )
 
-    saved = tern.office.get(tern.ship)
+    saved = tern.office.get(tern.path)
     expect handover_hours(saved) == (24, 4)
     if changed.json_at("posts.0.broken") != "null" {
       expect booked == "ok" and tern.outlook() == "handover_too_short"
@@ -1886,7 +1906,7 @@ test "a booking or a plan that races a longer handover never leaves too little t
 }
 
 // Tern alone, with Max as her master until that day, and Ann, who's ready from the 1st.
-fn tern_and_ann(ends: Str, calls: [Call]) -> (Fleet, Sailor) {
+fn tern_and_ann(ends: Str, calls: [Call]) -> (TestShip, Sailor) {
   office = log_in("office")
   (tern, ann) = (ship_of_one(office, "Tern", "max", ends, calls), sailor(office, "ann"))
   ann.give_readiness("2027-03-01")
@@ -1896,7 +1916,7 @@ fn tern_and_ann(ends: Str, calls: [Call]) -> (Fleet, Sailor) {
 const after_suez: List<Call> = [call("rotterdam", 20), call("hamburg", 24)]
 
 // Ann has signed on at Suez, and the ship has sailed without Max signing off.
-fn missed_at_suez(ends: Str) -> (Fleet, Sailor) {
+fn missed_at_suez(ends: Str) -> (TestShip, Sailor) {
   (tern, ann) = tern_and_ann(ends, [suez] + after_suez)
   expect tern.relieve(ann, "suez") == "ok"
   tern.sign_on_at_suez()
@@ -1908,10 +1928,10 @@ test "a holder isn't offered, planned or booked to leave at a call that's over" 
   with_server(() => {
     (tern, ann) = missed_at_suez("2027-03-25")
     set_clock(23, 9)
-    report = tern.office.get("{tern.ship}/report")
+    report = tern.office.get("{tern.path}/report")
     expect report.int_at("broken.0.alternatives.size") == 1
     expect report.text_at("broken.0.alternatives.0.leaves.id") == "hamburg"
-    expect tern.office.post("{tern.ship}/plan", "").text_at("booked.0.relief.holder_leaves_on")
+    expect tern.office.post("{tern.path}/plan", "").text_at("booked.0.relief.holder_leaves_on")
       == "2027-03-24"
     expect verdict(tern.book("master", ann, none, "rotterdam")) == "call_is_over"
 
@@ -1924,13 +1944,13 @@ test "an extension passes by a call that's over, unless the ship is in it" {
   with_server(() => {
     (tern, _) = missed_at_suez(each("2027-03-21", "2027-03-19"))
     set_clock(23, 9)
-    report = tern.office.get("{tern.ship}/report")
+    report = tern.office.get("{tern.path}/report")
     expect report.int_at("broken.0.alternatives.size") == 0
     expect report.text_at("broken.0.if_extended.leaves.id") == "hamburg"
 
     expect tern.set_limit(tern.master, "2027-03-19").status() == 200
     expect tern.record("calls/rotterdam/arrival") == "ok"
-    expect tern.office.get("{tern.ship}/report").text_at("broken.0.if_extended.holder_leaves_on")
+    expect tern.office.get("{tern.path}/report").text_at("broken.0.if_extended.holder_leaves_on")
       == "2027-03-20"
   })
 }
@@ -1944,7 +1964,7 @@ test "a handover whose last call is over is overdue, and only a revision breaks 
     expect tern.overdue() == "[]"
     move_clock(1m)
     expect tern.overdue() == only("master", "call_is_over")
-    expect tern.office.put("{tern.ship}/beds", `{"beds":3}`).text_at("posts.0.relief.leaves.id")
+    expect tern.office.put("{tern.path}/beds", `{"beds":3}`).text_at("posts.0.relief.leaves.id")
       == "rotterdam"
 
     if each(true, false) {
@@ -1969,7 +1989,7 @@ test "a call that's over is closed to the holder while the ship is still in an e
 
 // Ann's contract and certificate end on the 22nd. She has signed on at Suez, and the ship has
 // sailed for Rotterdam, where Max is to leave on the 20th.
-fn on_a_short_tour() -> (Fleet, Sailor) {
+fn on_a_short_tour() -> (TestShip, Sailor) {
   (tern, ann) = tern_and_ann("2027-04-30", [suez, call("rotterdam", 20)])
   set_papers(tern.office, ann, tour_days: 12)
   set_papers(tern.office, ann, certified_until: "2027-03-22")
@@ -2001,7 +2021,7 @@ test "a replacement past her contract limit is overdue, and can't take over unti
     expect tern.post_field("0.holder.seafarer.name") == "max"
 
     if each(true, false) {
-      expect verdict(tern.office.post("{tern.ship}/posts/master/call-off", "")) == "ok"
+      expect verdict(tern.office.post("{tern.path}/posts/master/call-off", "")) == "ok"
     } else {
       set_papers(tern.office, ann, certified_until: "2030-01-01")
       expect tern.set_limit(ann, "2027-06-30").status() == 200 and tern.overdue() == "[]"
@@ -2020,13 +2040,13 @@ test "if both are past their contract limits, the holder's is the reason that's 
 }
 
 // The master's `is_certified`, in each reply that shows it.
-fn Fleet.shown_as_certified(self) -> List<Text> {
+fn TestShip.shown_as_certified(self) -> List<Text> {
   [
-    @office.get(@ship).json_at("posts.0.holder.is_certified"),
-    @office.put("{@ship}/beds", `{"beds":2}`).json_at("posts.0.holder.is_certified"),
+    @office.get(@path).json_at("posts.0.holder.is_certified"),
+    @office.put("{@path}/beds", `{"beds":2}`).json_at("posts.0.holder.is_certified"),
     @office.get("/seafarers/{@master.id}/posts").json_at("posts.0.post.holder.is_certified"),
-    @office.get("{@ship}/report?due_by=2027-03-22").json_at("unbooked.0.holder.is_certified"),
-    @office.get("{@ship}/posts/master/alternatives").json_at("holder.is_certified"),
+    @office.get("{@path}/report?due_by=2027-03-22").json_at("unbooked.0.holder.is_certified"),
+    @office.get("{@path}/posts/master/alternatives").json_at("holder.is_certified"),
   ]
 }
 
@@ -2041,7 +2061,7 @@ test "a holder who has overstayed isn't certified from the day after their certi
       set_papers(tern.office, tern.master, certified_until: until)
       set_clock_to(at)
       for query in ["", "?due_by=2027-03-01"] {
-        expect tern.office.get("{tern.ship}/report{query}").json_at("uncertified")
+        expect tern.office.get("{tern.path}/report{query}").json_at("uncertified")
           == if is_certified { "[]" } else { `["master"]` }
       }
 
@@ -2055,8 +2075,8 @@ test "a replacement who's aboard isn't certified once her certificate has ended"
     (tern, _) = on_a_short_tour()
     for (day, shown) in [(22, "true"), (23, "false")] {
       set_clock(day, 0)
-      expect tern.office.get(tern.ship).json_at("posts.0.successor.is_certified") == shown
-      expect tern.office.get("{tern.ship}/report").json_at("uncertified") == "[]"
+      expect tern.office.get(tern.path).json_at("posts.0.successor.is_certified") == shown
+      expect tern.office.get("{tern.path}/report").json_at("uncertified") == "[]"
     }
   })
 }
@@ -2072,15 +2092,8 @@ fn tight_chain() -> Rotation {
   (tern, ann) = tern_and_ann("2027-03-25", [Call { ..suez, departs: moment(14, 20) }])
   (office, max) = (tern.office, tern.master)
   (sam, cook) = (sailor(office, "sam"), sailor(office, "cy"))
-  body = """
-    \{"name": "Skua", "beds": 3, "captain_post": "master", "protected_pairs": [],
-      "posts": [
-        {post_json("master", 4, sam, "2027-04-30")},
-        {post_json("cook", 4, cook, "2027-09-01")}]}
-    """
-  ship = "/ships/{office.post("/ships", body).text_at("id")}"
-  skua = Fleet { office, master: sam, mate: cook, cook, ship }
-  _ = skua.set_voyage(long_stay_in_colombo)
+  posts = [post_entry("master", sam, "2027-04-30"), post_entry("cook", cook, "2027-09-01")]
+  skua = enter_ship(office, ShipEntry { name: "Skua", posts }, long_stay_in_colombo)
   gull = ship_of_one(office, "Gull", "gus", "2027-05-31", [call("hamburg", may + 15)])
   set_papers(office, max, rest_days: 30)
   set_papers(office, max, tour_days: 10)
@@ -2098,15 +2111,15 @@ fn tight_chain() -> Rotation {
 test "a next tour that would fail with an earlier start keeps its own, and so does the chain" {
   with_server(() => {
     Rotation { office, tern, skua, gull, .. } = tight_chain()
-    booked = [skua, gull].map(each => office.get(each.ship).json_at("posts"))
+    booked = [skua, gull].map(each => office.get(each.path).json_at("posts"))
     match each("the cook's dates", "beds", "voyage") {
-      "the cook's dates" => skua.cook.give_readiness("2027-12-01")
-      "beds" => expect office.put("{skua.ship}/beds", `{"beds":4}`).status() == 200
+      "the cook's dates" => skua.holder("cook").give_readiness("2027-12-01")
+      "beds" => expect office.put("{skua.path}/beds", `{"beds":4}`).status() == 200
       else => _ = skua.set_voyage(long_stay_in_colombo)
     }
 
     expect skua.outlook() == "04-13T00:00" and skua.overdue() == "[]"
-    expect [skua, gull].map(each => office.get(each.ship).json_at("posts")) == booked
+    expect [skua, gull].map(each => office.get(each.path).json_at("posts")) == booked
     set_papers(office, tern.master, tour_days: 120)
     expect skua.outlook() == "04-10T08:00"
   })
@@ -2129,7 +2142,7 @@ test "going home sooner doesn't break a next tour that would fail with an earlie
 
 // Ann has a tour of 10 days, and is ready from the 8th, the last day of a long stay in Suez. She's
 // booked to join there, for Max to leave on the 17th.
-fn ready_just_in_time() -> (Fleet, Sailor) {
+fn ready_just_in_time() -> (TestShip, Sailor) {
   (tern, ann) = tern_and_ann("2027-03-25", [suez_until(8), call("rotterdam", 17)])
   set_papers(tern.office, ann, tour_days: 10)
   ann.give_readiness("2027-03-08")
@@ -2161,7 +2174,7 @@ test "a relief that keeps its start and then loses its bed breaks for the bed" {
   with_server(() => {
     (tern, ann) = ready_just_in_time()
     ann.give_readiness("2027-03-01")
-    expect tern.office.put("{tern.ship}/beds", `{"beds":1}`).status() == 200
+    expect tern.office.put("{tern.path}/beds", `{"beds":1}`).status() == 200
     expect tern.outlook() == "no_bed"
   })
 }
@@ -2182,9 +2195,9 @@ test "a relief doesn't keep a start that's no longer within its call, even with 
 test "a plan takes `due_by` from its query, and refuses one in its body" {
   with_server(() => {
     (tern, _) = tern_and_ann("2027-03-15", [suez, call("rotterdam", 20)])
-    (office, path) = (tern.office, "{tern.ship}/plan")
+    (office, path) = (tern.office, "{tern.path}/plan")
     expect office.post(path, `{"due_by": "2027-03-01"}`).status() == 400
-    expect office.get(tern.ship).json_at("posts.0.relief") == "null"
+    expect office.get(tern.path).json_at("posts.0.relief") == "null"
     expect office.post("{path}?due_by=2027-03-01", "").json_at("booked") == "[]"
     planned =
       office.post(path, each("", `{}`, "\{ }\n"), each(BodyType.json, BodyType.form, BodyType.text))
@@ -2198,11 +2211,11 @@ test "a plan books nothing if its body isn't empty or an empty object" (name: Te
     drawn = json.encode(Map.of_pairs([(name, value)]))
     for body in [drawn, json.encode(value), "[]", " ", `{}{}`, `{`, "due_by=2027-03-01"] {
       for body_type in [BodyType.json, BodyType.form, BodyType.text] {
-        expect tern.office.post("{tern.ship}/plan", body, body_type).status() == 400
+        expect tern.office.post("{tern.path}/plan", body, body_type).status() == 400
       }
     }
 
-    expect tern.office.get(tern.ship).json_at("posts.0.relief") == "null"
+    expect tern.office.get(tern.path).json_at("posts.0.relief") == "null"
   })
 }
 
@@ -2219,20 +2232,20 @@ test "one start replaces an officer, whose bookings stay and whose name can't be
   with_server(() => {
     (tern, _) = booked_for_suez()
     restart(added: "second", removed: each("office", "OFFICE"))
-    expect tern.office.get(tern.ship).status() == 401 and login_status("office") == 401
-    expect relief_at(log_in("second").get(tern.ship), "posts.0.relief") == "ann suez suez"
+    expect tern.office.get(tern.path).status() == 401 and login_status("office") == 401
+    expect relief_at(log_in("second").get(tern.path), "posts.0.relief") == "ann suez suez"
 
     for name in ["office", "Office"] {
       power_loss()
       restart(added: name, removed: "")
-      expect tern.office.get(tern.ship).status() == 401 and login_status(name) == 401
+      expect tern.office.get(tern.path).status() == 401 and login_status(name) == 401
     }
   })
 }
 
 test "the last officer, a seafarer or a stranger isn't removed, and the service warns and starts" {
   with_server(() => {
-    tern = fleet()
+    tern = usual_ship()
     for (added, removed, warning) in [
       ("office", "office", "is the last officer"),
       ("max", "office", "is the last officer"),  // A seafarer's login can't be added.
@@ -2243,7 +2256,7 @@ test "the last officer, a seafarer or a stranger isn't removed, and the service 
       since = checkpoint()
       restart(added, removed)
       expect tern.office.get("/ships").status() == 200
-      expect login_status("max") == 200 and tern.master.client.get(tern.ship).status() == 200
+      expect login_status("max") == 200 and tern.master.client.get(tern.path).status() == 200
       expect since.was_logged(warning)
     }
   })
@@ -2306,11 +2319,11 @@ test "an officer whom an old release added can be removed, and can't be added ag
 test "no reply tells a seafarer about someone else's record" {
   set_time_limit(5m)
   two_worlds.run(with_server, worlds => {
-    tern = fleet()
+    tern = usual_ship()
     (ann, bo) = (sailor(tern.office, "ann"), sailor(tern.office, "bo"))
     _ = worlds.secretly(
       owner: ann.client,
-      outsiders: [bo.client, tern.cook.client, anonymous()],
+      outsiders: [bo.client, tern.holder("cook").client, anonymous()],
       () => {
         set_papers(tern.office, ann, tour_days: 45)
         ann.send_readiness(ann.client, "2027-03-05")
@@ -2322,17 +2335,17 @@ test "no reply tells a seafarer about someone else's record" {
 test "no reply tells a seafarer about a relief that they have no part in" {
   set_time_limit(5m)
   two_worlds.run(with_server, worlds => {
-    tern = fleet()
+    tern = usual_ship()
     (ann, bo) = (replacement(tern.office, "ann"), sailor(tern.office, "bo"))
     _ = worlds.secretly(
       owner: tern.master.client,
-      outsiders: [bo.client, tern.cook.client, anonymous()],
+      outsiders: [bo.client, tern.holder("cook").client, anonymous()],
       () => tern.book("mate", ann, "rotterdam", "rotterdam"),
     )
 
     expect tern.record("calls/rotterdam/arrival") == "ok"
-    for outsider in [bo.client, tern.cook.client] {
-      for step in ["sign-on", "sign-off"] { _ = outsider.post("{tern.ship}/posts/mate/{step}", "") }
+    for outsider in [bo.client, tern.holder("cook").client] {
+      for step in ["sign-on", "sign-off"] { _ = outsider.post("{tern.path}/posts/mate/{step}", "") }
     }
   })
 }
@@ -2341,13 +2354,13 @@ test "no reply tells a seafarer about a relief that they have no part in" {
 test "whatever fails, a plan is booked whole or not at all, and a retry finishes it" {
   set_time_limit(120s)
   with_server(() => {
-    tern = fleet()
+    tern = usual_ship()
     for name in ["ann", "bo"] { _ = replacement(tern.office, name) }
     (office, path) =
-      (tern.office.with_header("idempotency-key", "k"), "{tern.ship}/plan?due_by=2027-03-31")
+      (tern.office.with_header("idempotency-key", "k"), "{tern.path}/plan?due_by=2027-03-31")
     reply = simulate(() => office.post(path, ""))
 
-    saved = tern.office.get(tern.ship)
+    saved = tern.office.get(tern.path)
     booked = [0, 1].count(at => saved.json_at("posts.{at}.relief") != "null")
     expect booked == 2 or (booked == 0 and reply.end is not :status(200))
     expect office.post(path, "").int_at("booked.size") == 2
@@ -2357,18 +2370,18 @@ test "whatever fails, a plan is booked whole or not at all, and a retry finishes
 test "whatever fails during a sign-off, the post has one holder and nobody is lost" {
   set_time_limit(120s)
   with_server(() => {
-    tern = fleet()
+    tern = usual_ship()
     expect tern.book("mate", replacement(tern.office, "ann"), "rotterdam", "rotterdam").status()
       == 200
     set_clock(2, 9)
     expect tern.record("calls/rotterdam/arrival") == "ok"
       and tern.record("posts/mate/sign-on") == "ok"
     set_clock(2, 16)
-    reply = simulate(() => tern.master.client.post("{tern.ship}/posts/mate/sign-off", ""))
+    reply = simulate(() => tern.master.client.post("{tern.path}/posts/mate/sign-off", ""))
 
     found = (
       tern.post_field("1.holder.seafarer.name"),
-      tern.office.get(tern.ship).int_at("people_aboard"),
+      tern.office.get(tern.path).int_at("people_aboard"),
     )
     expect found == ("ann", 3) or (found == ("mia", 4) and reply.end is not :status(200))
   })
@@ -2383,15 +2396,13 @@ fn set_up_ship(name: Str) -> Customer {
   for each in [master, one, two] { each.give_readiness("2027-03-01") }
 
   crew = ["mate", "cook"].map(post => enrolled(office, "{name}-{post}"))
-  body = ship_json(master, crew[0], crew[1]).replace("Tern", name)
-  ship = "/ships/{office.post("/ships", body).text_at("id")}"
-  tern = Fleet { office, master, mate: master, cook: master, ship }
+  tern = enter_ship(office, ShipEntry { ..crew_of_three(master, crew[0], crew[1]), name })
   expect tern.revise([rotterdam, suez, colombo, singapore]).status() == 200
   expect tern.record("calls/rotterdam/arrival") == "ok"
 
   expect tern.book("mate", two, "rotterdam", "rotterdam").status() == 200
   expect tern.record("posts/mate/sign-on") == "ok"
-  expect office.post("{ship}/posts/mate/call-off", "").status() == 200
+  expect office.post("{tern.path}/posts/mate/call-off", "").status() == 200
   two.give_readiness("2027-03-05")
   expect tern.book("master", two, "suez", "colombo").status() == 200
   expect tern.set_handover("master", 30).status() == 200
@@ -2453,8 +2464,8 @@ fn set_up_search(name: Str) -> Customer {
   }
 
   move_clock(6h)
-  other = office.post("/ships", ship_json(people[2], people[3], people[4])).text_at("id")
-  expect office.delete("/ships/{other}").status() == 204
+  other = enter_ship(office, crew_of_three(people[2], people[3], people[4]))
+  expect office.delete(other.path).status() == 204
   customer
 }
 
