@@ -1,43 +1,31 @@
 // These tests run the real server on a simulated network, disk and clock.
-import json { Json }
+import json
 import sim
 import tasks
 import server/access_test { Customer }
 import server/request_search
 import server/scenarios {
-  BodyType, Reply, TestClient, anonymous, as_user, checkpoint, kill, move_clock, power_loss, start,
+  anonymous, BodyType, checkpoint, kill, move_clock, power_loss, Reply, start,
 }
 import server/two_worlds
 import ./samples { call, moment }
 import ./voyage { Call }
+import ./scenes/helpers/people {
+  enroll, enrolled, join, nobody, papers, replacement, Sailor, sailor, set_papers,
+}
+import ./scenes/helpers/service {
+  log_in, login_status, only, relief_at, restart, set_clock, set_clock_to, verdict, with_server,
+}
+import ./scenes/helpers/setups {
+  after_suez, april, as_chained, colombo_in_april, late_rotterdam, booked_for_suez, bound_for_suez,
+  chain, colombo, hamburg, may, missed_at_suez, on_a_short_tour, port_call, Rotation, rotation,
+  rotterdam, ship_of_one, singapore, sister_ship, suez, tern_and_ann, usual_ship,
+}
+import ./scenes/helpers/ships {
+  crew_of_three, enter_ship, post_entry, PostEntry, send_ship, ShipEntry, TestShip, voyage_json,
+}
 
 with scenarios
-
-fn with_server(scene: fn()) {
-  settings = ["OFFICER_NAME=office", "OFFICER_PASSWORD=office password"]
-  scenarios.run(main, settings: settings, scene)
-}
-
-fn log_in(name: Str) -> TestClient {
-  as_user(name)
-    .with_login(anonymous().post("/login", "name={name}&password={name}+password", :form))
-}
-
-// Everyone holds the same certificate, and may use the same ports.
-const papers = """
-  "tour_days": 90,
-  "certificates": \{"deck": "2030-01-01"},
-  "ports": ["rotterdam", "suez", "colombo", "singapore", "hamburg", "antwerp"]
-  """
-
-fn enroll(office: TestClient, name: Str) -> Reply {
-  office.post("/seafarers", "\{\"login\": \"{name}\", \"name\": \"{name}\", {papers}}")
-}
-
-fn join(name: Str, invitation: Str) -> Reply {
-  body = json.object().put("invitation", invitation).put("password", "{name} password").finish()
-  anonymous().post("/join", body)
-}
 
 test "an enrolled seafarer chooses a password, once, even after a crash" {
   with_server(() => {
@@ -58,55 +46,6 @@ test "a login can't be enrolled twice, and trying doesn't spoil the invitation" 
     expect enroll(office, "office").status() == 409
     expect join("ann", invitation).status() == 204
   })
-}
-
-data Sailor { id: Text, client: TestClient }
-
-// Enrolls someone who never chooses a password, so their client isn't signed in.
-fn enrolled(office: TestClient, name: Str) -> Sailor {
-  Sailor { id: enroll(office, name).text_at("id"), client: anonymous() }
-}
-
-// Enrolls someone, who joins and logs in.
-fn sailor(office: TestClient, name: Str) -> Sailor {
-  reply = enroll(office, name)
-  expect join(name, reply.text_at("invitation")).status() == 204
-  Sailor { id: reply.text_at("id"), client: log_in(name) }
-}
-
-const nobody = Sailor { id: "nobody", client: TestClient {} }
-
-// Sends their dates of readiness as that caller, who may be refused.
-fn Sailor.send_readiness(self, by: TestClient, from: Str, until: Str? = none) -> Reply {
-  var body = json.object().put("from", from)
-  if until is some(last) { body = body.put("until", last) }
-  by.put("/seafarers/{@id}/readiness", body.finish())
-}
-
-// They give their dates themselves, unless it's `by` someone else.
-fn Sailor.give_readiness(self, from: Str, until: Str? = none, by: TestClient? = none) {
-  expect @send_readiness(by else @client, from, until).status() == 200
-}
-
-// Changes those of their papers that are named.
-fn set_papers(
-  office: TestClient,
-  whose: Sailor,
-  tour_days: Int? = none,
-  rest_days: Int? = none,
-  certified_until: Str? = none,
-  ports: List<Text>? = none,
-) {
-  certificates = certified_until.map(day => Map.of_pairs([(Text("deck"), Text(day))]))
-  body = json.encode(PaperChanges { tour_days, rest_days, certificates, ports })
-  expect office.patch("/seafarers/{whose.id}", body).status() == 200
-}
-
-data PaperChanges is Json {
-  tour_days: Int?,
-  rest_days: Int?,
-  certificates: Map<Text, Text>?,
-  ports: List<Text>?,
 }
 
 test "a new invitation replaces a forgotten password" {
@@ -170,90 +109,6 @@ test "a crewing officer gives a seafarer from 0 to 365 days of rest, and none by
     id = office.post("/seafarers", bo).text_at("id")
     expect office.get("/seafarers/{id}").int_at("rest_days") == 45
   })
-}
-
-data PostEntry {
-  code: Text,
-  holder: Sailor,
-  contract_ends: Text,
-  handover_hours: Int,
-  certificates: List<Text> = ["deck"],
-}
-
-fn post_entry(code: Str, holder: Sailor, ends: Str, hours: Int = 4) -> PostEntry {
-  PostEntry { code, holder, contract_ends: ends, handover_hours: hours }
-}
-
-// A ship as a crewing officer would enter it.
-data ShipEntry {
-  posts: List<PostEntry>,
-  name: Text = "Tern",
-  spare_beds: Int = 1,
-  captain_post: Text = "master",
-  protected_pairs: List<(Text, Text)> = [],
-}
-
-// The master and the mate are a protected pair, and the master's handover outlasts any one call.
-fn crew_of_three(master: Sailor, mate: Sailor, cook: Sailor) -> ShipEntry {
-  posts = [
-    post_entry("master", master, "2027-03-25", hours: 24),
-    post_entry("mate", mate, "2027-03-28", hours: 6),
-    post_entry("cook", cook, "2027-09-01", hours: 2),
-  ]
-  ShipEntry { posts, protected_pairs: [("master", "mate")] }
-}
-
-// Sends the entry, which may be refused.
-fn send_ship(office: TestClient, entry: ShipEntry) -> Reply {
-  posts = entry.posts.map(post => {
-    json.object()
-      .put("post", post.code)
-      .put("certificates", post.certificates)
-      .put("handover_hours", post.handover_hours)
-      .put("holder", post.holder.id)
-      .put("contract_ends", post.contract_ends)
-      .finish()
-  })
-
-  body = """
-    \{"name": "{entry.name}", "beds": {posts.size + entry.spare_beds},
-      "captain_post": "{entry.captain_post}",
-      "protected_pairs": {json.encode(entry.protected_pairs)}, "posts": [{posts.join(", ")}]}
-    """
-  office.post("/ships", body)
-}
-
-const rotterdam = call("rotterdam", 2)
-const suez = call("suez", 10)
-const colombo = call("colombo", 20)
-const singapore = call("singapore", 27)
-
-fn voyage_json(calls: [Call]) -> Text { "\{\"calls\": {json.encode(calls)}}" }
-
-// A ship that has been entered. `master` is whoever it was entered with, and sends what a captain
-// does.
-data TestShip { office: TestClient, path: Text, master: Sailor, entry: ShipEntry }
-
-// Enters the ship, and then its voyage if it has one.
-fn enter_ship(office: TestClient, entry: ShipEntry, calls: [Call] = []) -> TestShip {
-  path = "/ships/{send_ship(office, entry).text_at("id")}"
-  ship = TestShip { office, path, master: entry.holder("master"), entry }
-  if not calls.is_empty() { _ = ship.set_voyage(calls) }
-  ship
-}
-
-fn ShipEntry.holder(self, code: Str) -> Sailor {
-  @posts.first_where(post => post.code == code)?.holder else panic("the ship has no {code}")
-}
-
-// Whoever held that post when the ship was entered.
-fn TestShip.holder(self, code: Str) -> Sailor { @entry.holder(code) }
-
-// Tern, with Max, Mia and Cal as her crew of three, on the sample voyage.
-fn usual_ship() -> TestShip {
-  office = log_in("office")
-  (max, mia, cal) = (sailor(office, "max"), sailor(office, "mia"), sailor(office, "cal"))
-  enter_ship(office, crew_of_three(max, mia, cal), [rotterdam, suez, colombo, singapore])
 }
 
 test "a ship is shown to its captain and to crewing officers" {
@@ -347,19 +202,6 @@ test "the ship arrives at each call in turn, and can't be revised out of the por
   })
 }
 
-// Enrolls someone who's ready from the first of March.
-fn replacement(office: TestClient, name: Str) -> Sailor {
-  person = enrolled(office, name)
-  person.give_readiness("2027-03-01", by: office)
-  person
-}
-
-fn TestShip.book(self, post: Str, by: Sailor, joins: Str?, leaves: Str) -> Reply {
-  var body = json.object().put("replacement", by.id).put("leaves", leaves)
-  if joins is some(call) { body = body.put("joins", call) }
-  @office.put("{@path}/posts/{post}/relief", body.finish())
-}
-
 test "a relief is booked with its handover, and holds its replacement until it's canceled" {
   with_server(() => {
     tern = usual_ship()
@@ -416,20 +258,6 @@ test "when two ships race for one replacement, only one gets them" {
     expect statuses.sorted() == [200, 409]
   })
 }
-
-// The captain sends the voyage, and gets the report unless it's refused.
-fn TestShip.revise(self, calls: [Call]) -> Reply {
-  @master.client.put("{@path}/voyage", voyage_json(calls))
-}
-
-// A crewing officer sends it, and it has to be accepted.
-fn TestShip.set_voyage(self, calls: [Call]) -> Reply {
-  reply = @office.put("{@path}/voyage", voyage_json(calls))
-  expect reply.status() == 200
-  reply
-}
-
-fn TestShip.post_field(self, field: Str) -> Text { @office.get(@path).text_at("posts.{field}") }
 
 test "a relief follows its calls through a revision, until one makes it unworkable" {
   with_server(() => {
@@ -495,18 +323,6 @@ test "a change of readiness, papers, contract or beds breaks a relief too, and s
     expect office.delete("{ship}/posts/mate/relief").json_at("posts.1.broken") == "null"
   })
 }
-
-fn set_clock_to(at: Moment) { move_clock(at - Moment.from_ms(checkpoint().at)) }
-
-fn set_clock(day: Int, hour: Int) { set_clock_to(moment(day, hour)) }
-
-// Returns "ok", or why the request was refused.
-fn verdict(reply: Reply) -> Text {
-  if reply.status() == 200 { "ok" } else { reply.text_at("error") }
-}
-
-// Sends one of the captain's records.
-fn TestShip.record(self, event: Str) -> Text { verdict(@master.client.post("{@path}/{event}", "")) }
 
 test "the master hands over until the next port, and their replacement is then the captain" {
   with_server(() => {
@@ -622,13 +438,6 @@ test "a holder who loses their port keeps their bed, until they're booked to lea
 
     expect tern.book("cook", bo, "singapore", "singapore").status() == 200
   })
-}
-
-// The mate's replacement has signed on in Rotterdam, for a handover that lasts until Colombo.
-fn TestShip.start_handover(self, by: Sailor) {
-  expect @book("mate", by, "rotterdam", "colombo").status() == 200
-  set_clock(2, 9)
-  expect @record("calls/rotterdam/arrival") == "ok" and @record("posts/mate/sign-on") == "ok"
 }
 
 test "a handover is only called off in a port where the replacement can go ashore" {
@@ -876,12 +685,6 @@ test "a plan that races a revision books the calls that it chose, or none" {
   })
 }
 
-// Another ship like `usual_ship`, whose crew aren't ready to join any other.
-fn sister_ship(office: TestClient) -> TestShip {
-  (di, ed, flo) = (enrolled(office, "di"), enrolled(office, "ed"), enrolled(office, "flo"))
-  enter_ship(office, crew_of_three(di, ed, flo), [rotterdam, suez, colombo, singapore])
-}
-
 test "when two ships' plans choose one replacement, the loser is told to ask again" {
   with_server(() => {
     tern = usual_ship()
@@ -977,14 +780,9 @@ test "a handover that has broken is still shown to its replacement, and still ho
   })
 }
 
-fn port_call(id: Str, port: Str, arrives: Moment, departs: Moment) -> Call {
-  Call { id, port, arrives, departs }
-}
-
 const rtm_1 = port_call("rtm-1", "rotterdam", moment(20, 6), moment(20, 12))
 const rtm_2 = port_call("rtm-2", "rotterdam", moment(20, 13), moment(20, 22))
 const rtm_2_later = port_call("rtm-2", "rotterdam", moment(22, 13), moment(22, 22))
-const hamburg = port_call("hamburg", "hamburg", moment(27, 6), moment(27, 22))
 
 // A ship that works two terminals in Rotterdam, with Ann and Bo, who are ready to join.
 fn two_terminals() -> (TestShip, Sailor, Sailor) {
@@ -994,13 +792,6 @@ fn two_terminals() -> (TestShip, Sailor, Sailor) {
   entry = ShipEntry { posts, protected_pairs: [("master", "mate")] }
   tern = enter_ship(office, entry, [suez, rtm_1, rtm_2, hamburg])
   (tern, replacement(office, "ann"), replacement(office, "bo"))
-}
-
-// A relief in a reply, as "replacement joins leaves".
-fn relief_at(reply: Reply, path: Str) -> Text {
-  ["replacement.name", "joins.id", "leaves.id"]
-    .map(field => reply.text_at("{path}.{field}"))
-    .join(" ")
 }
 
 test "a plan doesn't send a protected pair home from two terminals of one port" {
@@ -1131,34 +922,6 @@ test "a ship that left a call ahead of its times can be given calls before those
   })
 }
 
-const at_rotterdam = port_call("rotterdam", "rotterdam", moment(20, 6), moment(20, 22))
-
-// A ship with no protected pair, whose master has to go home from Suez, with Ann and Bo,
-// who are ready from the 1st and the 2nd.
-fn bound_for_suez() -> (TestShip, Sailor, Sailor) {
-  office = log_in("office")
-  (master, mate) = (sailor(office, "max"), sailor(office, "mia"))
-  posts = [
-    post_entry("master", master, "2027-03-12"),
-    post_entry("mate", mate, "2027-03-25", hours: 48),
-  ]
-  tern = enter_ship(office, ShipEntry { posts }, [suez, at_rotterdam, hamburg])
-  (ann, bo) = (replacement(office, "ann"), replacement(office, "bo"))
-  bo.give_readiness("2027-03-02", by: office)
-  (tern, ann, bo)
-}
-
-// The same ship, with Ann, who's booked to relieve the master at Suez.
-fn booked_for_suez() -> (TestShip, Sailor) {
-  (tern, ann, _) = bound_for_suez()
-  expect tern.book("master", ann, "suez", "suez").status() == 200
-  (tern, ann)
-}
-
-fn TestShip.set_limit(self, whose: Sailor, ends: Str) -> Reply {
-  @office.put("{@path}/contracts/{whose.id}", json.object().put("contract_ends", ends).finish())
-}
-
 test "a late ship keeps its relief through other changes, until the captain revises the voyage" {
   with_server(() => {
     (tern, ann) = booked_for_suez()
@@ -1177,7 +940,7 @@ test "a late ship keeps its relief through other changes, until the captain revi
     expect tern.post_field("0.relief.handover_starts") == "2027-03-10T08:00:00.000Z"
     expect other.book("cook", ann, "colombo", "colombo").text_at("error") == "already_assigned"
 
-    _ = tern.set_voyage([call("suez", 11), at_rotterdam, hamburg])
+    _ = tern.set_voyage([call("suez", 11), late_rotterdam, hamburg])
     expect tern.post_field("0.relief.handover_starts") == "2027-03-11T08:00:00.000Z"
   })
 }
@@ -1221,7 +984,7 @@ test "a late relief goes by the clock in a revision, and when it no longer works
     (tern, ann) = booked_for_suez()
     set_clock(10, 17)
     (reply, reason) = match each("voyage", "readiness", "beds", "departure") {
-      "voyage" => (tern.set_voyage([suez, at_rotterdam, hamburg]), "handover_too_short")
+      "voyage" => (tern.set_voyage([suez, late_rotterdam, hamburg]), "handover_too_short")
       "readiness" => (tern.office.delete("/seafarers/{ann.id}/readiness"), "not_ready")
       "beds" => (tern.office.put("{tern.path}/beds", `{"beds":2}`), "handover_too_short")
       else => {
@@ -1239,19 +1002,12 @@ test "a late relief goes by the clock in a revision, and when it no longer works
 test "a late relief that no longer works as booked is kept if it can start later" {
   with_server(() => {
     (tern, ann) = booked_for_suez()
-    _ = tern.set_voyage([Call { ..suez, departs: moment(12, 20) }, at_rotterdam, hamburg])
+    _ = tern.set_voyage([Call { ..suez, departs: moment(12, 20) }, late_rotterdam, hamburg])
     set_clock(10, 17)
     ann.give_readiness("2027-03-11", by: tern.office)
     expect tern.post_field("0.relief.handover_starts") == "2027-03-11T00:00:00.000Z"
   })
 }
-
-// A report's `overdue` list that has just that post.
-fn only(post: Str, reason: Str) -> Text {
-  "[{json.object().put("post", post).put("reason", reason).finish()}]"
-}
-
-fn TestShip.overdue(self) -> Text { @office.get("{@path}/report").json_at("overdue") }
 
 test "a relief that isn't made in time is reported as overdue, and stays booked" {
   with_server(() => {
@@ -1315,7 +1071,7 @@ test "the report lists a holder who isn't certified, which doesn't make their po
     for report in [
       tern.office.get(path),
       tern.master.client.get("{path}?due_by=2027-03-01"),
-      tern.set_voyage([suez, at_rotterdam, hamburg]),
+      tern.set_voyage([suez, late_rotterdam, hamburg]),
     ] {
       expect report.json_at("uncertified") == `["mate"]` and report.json_at("unbooked") == "[]"
     }
@@ -1336,54 +1092,6 @@ test "uncertified posts come in the order that they were entered, booked or not"
 
     expect tern.office.get("{tern.path}/report").json_at("uncertified") == `["master","mate"]`
   })
-}
-
-// Days in April and May, as days in March.
-const april = 31
-const may = 61
-
-const at_colombo = port_call("colombo", "colombo", moment(april + 10, 8), moment(april + 12, 20))
-
-// Three ships with one post each, whose masters are Max, Sam and Gus.
-data Rotation { office: TestClient, tern: TestShip, skua: TestShip, gull: TestShip, ann: Sailor }
-
-// A ship whose only post is the master's.
-fn ship_of_one(office: TestClient, name: Str, master: Str, ends: Str, calls: [Call]) -> TestShip {
-  posts = [post_entry("master", sailor(office, master), ends)]
-  enter_ship(office, ShipEntry { name, posts }, calls)
-}
-
-// Books the master's relief at one call.
-fn TestShip.relieve(self, by: Sailor, call: Str) -> Text {
-  verdict(@book("master", by, call, call))
-}
-
-// When the master's relief starts, as in "04-10T08:00", or why it broke.
-fn TestShip.outlook(self) -> Text {
-  ship = @office.get(@path)
-  if ship.json_at("posts.0.relief") == "null" { return ship.text_at("posts.0.broken.reason") }
-  ship.text_at("posts.0.relief.handover_starts").trim_prefix("2027-").first_bytes(11)
-}
-
-// Max and Sam need 30 days of rest, and Ann is booked to relieve Max on the 10th.
-fn rotation() -> Rotation {
-  office = log_in("office")
-  tern = ship_of_one(office, "Tern", "max", "2027-03-25", [suez, call("rotterdam", 20)])
-  skua_calls = [call("antwerp", april + 5), at_colombo, call("singapore", april + 25)]
-  skua = ship_of_one(office, "Skua", "sam", "2027-04-30", skua_calls)
-  gull = ship_of_one(office, "Gull", "gus", "2027-05-31", [call("hamburg", may + 15)])
-  ann = sailor(office, "ann")
-  for each in [tern, skua] { set_papers(office, each.master, rest_days: 30) }
-  tern.master.give_readiness("2027-03-11")
-  skua.master.give_readiness("2027-05-01")
-  ann.give_readiness("2027-03-01")
-  expect tern.relieve(ann, "suez") == "ok"
-  Rotation { office, tern, skua, gull, ann }
-}
-
-fn TestShip.sign_on_at_suez(self) {
-  set_clock(10, 8)
-  for step in ["calls/suez/arrival", "posts/master/sign-on"] { expect @record(step) == "ok" }
 }
 
 fn TestShip.sail_to_colombo(self) {
@@ -1438,19 +1146,6 @@ test "a ship can be entered with a holder who's still resting" {
   })
 }
 
-// Max is also booked for Skua, and Sam for Gull.
-fn chain() -> Rotation {
-  ships = rotation()
-  expect ships.skua.relieve(ships.tern.master, "colombo") == "ok"
-  expect ships.gull.relieve(ships.skua.master, "hamburg") == "ok"
-  expect ships.outlook() == as_chained
-  ships
-}
-
-const as_chained = "03-10T08:00 04-10T08:00 05-15T08:00"
-
-fn Rotation.outlook(self) -> Text { [@tern, @skua, @gull].map(each => each.outlook()).join(" ") }
-
 test "a holder whose own relief is booked can be booked for one next tour, after their rest" {
   with_server(() => {
     Rotation { office, tern, skua, gull, ann } = rotation()
@@ -1472,11 +1167,6 @@ test "a holder whose own relief is booked can be booked for one next tour, after
     crew = ["bo", "cy"].map(name => enrolled(office, name))
     expect verdict(send_ship(office, crew_of_three(ann, crew[0], crew[1]))) == "already_assigned"
   })
-}
-
-fn TestShip.offers(self) -> List<Text> {
-  reply = @office.get("{@path}/posts/master/alternatives")
-  List.filled_by(reply.int_at("alternatives.size"), at => relief_at(reply, "alternatives.{at}"))
 }
 
 test "alternatives, extensions and plans consider a next tour" {
@@ -1707,10 +1397,6 @@ fn wanting_a_master() -> (TestShip, Sailor) {
   (tern, ann)
 }
 
-fn TestShip.set_handover(self, post: Str, hours: Int) -> Reply {
-  @office.put("{@path}/posts/{post}/handover", json.object().put("handover_hours", hours).finish())
-}
-
 // The master's and the cook's.
 fn handover_hours(ship: Reply) -> (Int, Int) {
   (ship.int_at("posts.0.handover_hours"), ship.int_at("posts.1.handover_hours"))
@@ -1905,25 +1591,6 @@ test "a booking or a plan that races a longer handover never leaves too little t
   })
 }
 
-// Tern alone, with Max as her master until that day, and Ann, who's ready from the 1st.
-fn tern_and_ann(ends: Str, calls: [Call]) -> (TestShip, Sailor) {
-  office = log_in("office")
-  (tern, ann) = (ship_of_one(office, "Tern", "max", ends, calls), sailor(office, "ann"))
-  ann.give_readiness("2027-03-01")
-  (tern, ann)
-}
-
-const after_suez: List<Call> = [call("rotterdam", 20), call("hamburg", 24)]
-
-// Ann has signed on at Suez, and the ship has sailed without Max signing off.
-fn missed_at_suez(ends: Str) -> (TestShip, Sailor) {
-  (tern, ann) = tern_and_ann(ends, [suez] + after_suez)
-  expect tern.relieve(ann, "suez") == "ok"
-  tern.sign_on_at_suez()
-  expect tern.record("calls/suez/departure") == "ok" and tern.outlook() == "missed"
-  (tern, ann)
-}
-
 test "a holder isn't offered, planned or booked to leave at a call that's over" {
   with_server(() => {
     (tern, ann) = missed_at_suez("2027-03-25")
@@ -1985,18 +1652,6 @@ test "a call that's over is closed to the holder while the ship is still in an e
     expect verdict(tern.book("master", ann, "suez", "rotterdam")) == "call_is_over"
     expect verdict(tern.book("master", ann, "suez", "hamburg")) == "ok"
   })
-}
-
-// Ann's contract and certificate end on the 22nd. She has signed on at Suez, and the ship has
-// sailed for Rotterdam, where Max is to leave on the 20th.
-fn on_a_short_tour() -> (TestShip, Sailor) {
-  (tern, ann) = tern_and_ann("2027-04-30", [suez, call("rotterdam", 20)])
-  set_papers(tern.office, ann, tour_days: 12)
-  set_papers(tern.office, ann, certified_until: "2027-03-22")
-  expect verdict(tern.book("master", ann, "suez", "rotterdam")) == "ok"
-  tern.sign_on_at_suez()
-  expect tern.record("calls/suez/departure") == "ok"
-  (tern, ann)
 }
 
 test "a replacement takes over on the last day of her contract, even if the ship is late" {
@@ -2082,7 +1737,7 @@ test "a replacement who's aboard isn't certified once her certificate has ended"
 }
 
 const long_stay_in_colombo: List<Call> = [
-  Call { ..at_colombo, departs: moment(april + 15, 20) },
+  Call { ..colombo_in_april, departs: moment(april + 15, 20) },
   call("singapore", april + 23),
 ]
 
@@ -2128,7 +1783,7 @@ test "a next tour that would fail with an earlier start keeps its own, and so do
 test "going home sooner doesn't break a next tour that would fail with an earlier start" {
   with_server(() => {
     Rotation { office, tern, skua, .. } = rotation()
-    _ = skua.set_voyage([at_colombo, call("singapore", april + 22)])
+    _ = skua.set_voyage([colombo_in_april, call("singapore", april + 22)])
     set_papers(office, tern.master, tour_days: 10)
     tern.master.give_readiness("2027-03-13")
     expect tern.revise([call("suez", 12)]).status() == 200
@@ -2217,15 +1872,6 @@ test "a plan books nothing if its body isn't empty or an empty object" (name: Te
 
     expect tern.office.get(tern.path).json_at("posts.0.relief") == "null"
   })
-}
-
-fn login_status(name: Str) -> Int {
-  anonymous().post("/login", "name={name}&password={name}+password", :form).status()
-}
-
-// Restarts the server with settings that add one officer and remove another.
-fn restart(added: Str, removed: Str) {
-  start(["OFFICER_NAME={added}", "OFFICER_PASSWORD={added} password", "REMOVE_OFFICER={removed}"])
 }
 
 test "one start replaces an officer, whose bookings stay and whose name can't be added again" {
