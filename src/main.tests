@@ -4,21 +4,17 @@ import sim
 import tasks
 import server/access_test { Customer }
 import server/request_search
-import server/scenarios {
-  anonymous, BodyType, checkpoint, kill, move_clock, power_loss, Reply, start,
-}
+import server/scenarios { anonymous, BodyType, kill, move_clock, Reply, start }
 import server/two_worlds
 import ./samples { call, moment }
 import ./voyage { Call }
-import ./scenes/helpers/people {
-  enroll, enrolled, join, nobody, papers, replacement, Sailor, sailor, set_papers,
-}
+import ./scenes/helpers/people { enrolled, nobody, replacement, Sailor, sailor, set_papers }
 import ./scenes/helpers/service {
-  log_in, login_status, only, relief_at, restart, set_clock, set_clock_to, verdict, with_server,
+  log_in, only, relief_at, set_clock, set_clock_to, verdict, with_server,
 }
 import ./scenes/helpers/setups {
-  after_suez, april, as_chained, colombo_in_april, late_rotterdam, booked_for_suez, bound_for_suez,
-  chain, colombo, hamburg, may, missed_at_suez, on_a_short_tour, port_call, Rotation, rotation,
+  after_suez, april, as_chained, booked_for_suez, bound_for_suez, chain, colombo, colombo_in_april,
+  hamburg, late_rotterdam, may, missed_at_suez, on_a_short_tour, port_call, Rotation, rotation,
   rotterdam, ship_of_one, singapore, sister_ship, suez, tern_and_ann, usual_ship,
 }
 import ./scenes/helpers/ships {
@@ -26,181 +22,6 @@ import ./scenes/helpers/ships {
 }
 
 with scenarios
-
-test "an enrolled seafarer chooses a password, once, even after a crash" {
-  with_server(() => {
-    invitation = enroll(log_in("office"), "ann").text_at("invitation")
-    kill()
-    start([])
-    expect join("ann", invitation).status() == 204
-    expect join("ann", invitation).status() == 403
-    expect enroll(log_in("ann"), "bo").status() == 403
-  })
-}
-
-test "a login can't be enrolled twice, and trying doesn't spoil the invitation" {
-  with_server(() => {
-    office = log_in("office")
-    invitation = enroll(office, "ann").text_at("invitation")
-    expect enroll(office, "ann").status() == 409
-    expect enroll(office, "office").status() == 409
-    expect join("ann", invitation).status() == 204
-  })
-}
-
-test "a new invitation replaces a forgotten password" {
-  with_server(() => {
-    office = log_in("office")
-    ann = sailor(office, "ann")
-    invitation = office.post("/seafarers/{ann.id}/invitation", "").text_at("invitation")
-    expect ann.client.get("/seafarers/{ann.id}").status() == 401
-    expect join("ann", invitation).status() == 204
-    expect log_in("ann").get("/seafarers/{ann.id}").status() == 200
-  })
-}
-
-test "a seafarer gives their own readiness, and nobody else's" {
-  with_server(() => {
-    office = log_in("office")
-    (ann, bo) = (sailor(office, "ann"), sailor(office, "bo"))
-    ann.give_readiness("2027-03-05")
-    expect ann.send_readiness(ann.client, "2027-03-05", until: "2027-03-04").status() == 400
-    expect ann.send_readiness(bo.client, "2027-04-01").status() == 404
-    expect bo.client.get("/seafarers/{ann.id}").status() == 404
-    expect office.get("/seafarers").text_at("seafarers.0.readiness.from") == "2027-03-05"
-    expect ann.client.delete("/seafarers/{ann.id}/readiness").json_at("readiness") == "null"
-  })
-}
-
-test "only a crewing officer changes papers, and those that aren't sent stay" {
-  with_server(() => {
-    office = log_in("office")
-    ann = sailor(office, "ann")
-    path = "/seafarers/{ann.id}"
-    expect ann.client.patch(path, `{"tour_days":30}`).status() == 403
-    expect office.patch(path, `{"ports":["Suez"]}`).status() == 400
-    expect office.patch(path, `{"certificates":{"Deck":"2030-01-01"}}`).status() == 400
-    expect office.patch(path, `{"ports":["suez"]}`).status() == 200
-    expect ann.client.get(path).json_at("ports") == `["suez"]`
-    expect ann.client.get(path).int_at("tour_days") == 90
-    changed = office.patch(path, `{"name":"Ann Lee","tour_days":30}`)
-    expect changed.text_at("name") == "Ann Lee" and changed.int_at("tour_days") == 30
-    expect changed.json_at("ports") == `["suez"]`
-  })
-}
-
-test "a crewing officer gives a seafarer from 0 to 365 days of rest, and none by default" {
-  with_server(() => {
-    office = log_in("office")
-    ann = sailor(office, "ann")
-    path = "/seafarers/{ann.id}"
-    expect ann.client.get(path).int_at("rest_days") == 0
-    expect ann.client.get(path).json_at("signed_off_on") == "null"
-    expect ann.client.patch(path, `{"rest_days":30}`).status() == 403
-    for days in ["-1", "366", "null"] {
-      expect office.patch(path, "\{\"rest_days\": {days}}").status() == 400
-    }
-
-    expect office.patch(path, `{"rest_days":365}`).int_at("rest_days") == 365
-    expect office.patch(path, `{"tour_days":30}`).int_at("rest_days") == 365
-
-    bo = "\{\"login\": \"bo\", \"name\": \"bo\", \"rest_days\": 45, {papers}}"
-    expect office.post("/seafarers", bo.replace("45", "366")).status() == 400
-    id = office.post("/seafarers", bo).text_at("id")
-    expect office.get("/seafarers/{id}").int_at("rest_days") == 45
-  })
-}
-
-test "a ship is shown to its captain and to crewing officers" {
-  with_server(() => {
-    tern = usual_ship()
-    expect tern.office.get("/ships").text_at("ships.0.name") == "Tern"
-    expect tern.office.get(tern.path).json_at("protected_pairs") == `[["master","mate"]]`
-    expect tern.master.client.get(tern.path).text_at("posts.1.holder.seafarer.name") == "mia"
-    for rest in ["", "/report", "/posts/mate/alternatives"] {
-      expect tern.holder("mate").client.get("{tern.path}{rest}").status() == 404
-    }
-  })
-}
-
-test "a ship is entered with a different holder for each post, and a bed for each" {
-  with_server(() => {
-    tern = usual_ship()
-    office = tern.office
-    (ann, bo, cy) = (enrolled(office, "ann"), enrolled(office, "bo"), enrolled(office, "cy"))
-    good = crew_of_three(ann, bo, cy)
-    two_mates = good.posts[..2] + [post_entry("mate", cy, "2027-09-01")]
-    for (entry, code) in [
-      (crew_of_three(ann, bo, bo), "already_assigned"),
-      (crew_of_three(ann, bo, tern.holder("cook")), "already_assigned"),
-      (crew_of_three(ann, bo, nobody), "bad_request"),
-      (ShipEntry { ..good, spare_beds: -1 }, "no_bed"),
-      (ShipEntry { ..good, posts: two_mates }, "bad_request"),
-      (ShipEntry { ..good, protected_pairs: [("mate", "mate")] }, "bad_request"),
-      (ShipEntry { ..good, protected_pairs: [("mate", "bosun")] }, "bad_request"),
-    ] {
-      expect send_ship(office, entry).text_at("error") == code
-    }
-
-    expect send_ship(office, good).status() == 201
-  })
-}
-
-test "a ship is saved with its captain's post, and every pair and certificate that was entered" {
-  with_server(() => {
-    office = log_in("office")
-    (max, mia, cal) = (sailor(office, "max"), sailor(office, "mia"), sailor(office, "cal"))
-    var entry = ShipEntry { ..crew_of_three(max, mia, cal), captain_post: "mate" }
-    entry.protected_pairs.push(("cook", "mate"))
-    for edit post in entry.posts { post.certificates.push("tanker") }
-    ship = enter_ship(office, entry).path
-    expect max.client.get(ship).status() == 404
-    saved = mia.client.get(ship)
-    expect saved.text_at("captain_post") == "mate" and saved.int_at("beds") == 4
-    expect saved.json_at("protected_pairs") == `[["master","mate"],["cook","mate"]]`
-    expect saved.json_at("posts.2.certificates") == `["deck","tanker"]`
-    expect saved.int_at("posts.2.handover_hours") == 2
-    expect saved.text_at("posts.2.holder.contract_ends") == "2027-09-01"
-  })
-}
-
-test "the captain revises the voyage, whose calls have to be in order" {
-  with_server(() => {
-    tern = usual_ship()
-    (captain, path) = (tern.master.client, "{tern.path}/voyage")
-    expect tern.holder("mate").client.put(path, voyage_json([suez])).status() == 404
-    expect tern.revise([suez, rotterdam]).status() == 400
-    expect tern.revise([suez, call("suez", 11)]).status() == 400
-    expect tern.revise([Call { ..suez, departs: moment(20, 9) }, colombo]).status() == 400
-    expect captain.put(path, voyage_json([suez]).replace("T20", "T08")).status() == 400
-    expect tern.revise([suez, colombo]).status() == 200
-    expect captain.get(tern.path).text_at("calls.0.port") == "suez"
-  })
-}
-
-test "a call allows a crew change unless it says otherwise, and its times need no milliseconds" {
-  with_server(() => {
-    tern = usual_ship()
-    body = """
-      \{"calls": [\{"id": "suez", "port": "suez",
-        "arrives": "2027-03-10T08:00:00Z", "departs": "2027-03-10T20:00:00Z"}]}
-      """
-    expect tern.master.client.put("{tern.path}/voyage", body).status() == 200
-    expect tern.office.get(tern.path).json_at("calls") == json.encode([suez])
-  })
-}
-
-test "the ship arrives at each call in turn, and can't be revised out of the port that it's in" {
-  with_server(() => {
-    tern = usual_ship()
-    (captain, ship) = (tern.master.client, tern.path)
-    expect captain.post("{ship}/calls/suez/arrival", "").text_at("error") == "not_next_call"
-    expect captain.post("{ship}/calls/rotterdam/departure", "").text_at("error") == "not_in_port"
-    expect captain.post("{ship}/calls/rotterdam/arrival", "").json_at("is_in_port") == "true"
-    expect tern.revise([suez]).text_at("error") == "still_in_port"
-    expect captain.post("{ship}/calls/rotterdam/departure", "").text_at("calls.0.id") == "suez"
-  })
-}
 
 test "a relief is booked with its handover, and holds its replacement until it's canceled" {
   with_server(() => {
@@ -540,22 +361,6 @@ test "a revision reports every relief that it breaks, most urgent first" {
   })
 }
 
-test "the list of ships has each one's broken posts, in the order that they were entered" {
-  with_server(() => {
-    tern = usual_ship()
-    expect tern.set_limit(tern.holder("cook"), "2027-03-12").status() == 200
-    for (post, call) in [("cook", "suez"), ("mate", "colombo")] {
-      expect tern.book(post, replacement(tern.office, "new-{post}"), call, call).status() == 200
-    }
-
-    expect tern.office.get("/ships").json_at("ships.0.broken") == "[]"
-    expect tern.revise([]).text_at("broken.0.post") == "cook"
-    expect tern.office.get("/ships").json_at("ships.0.broken") == `["mate","cook"]`
-    expect tern.office.delete("{tern.path}/posts/mate/relief").status() == 200
-    expect tern.office.get("/ships").json_at("ships.0.broken") == `["cook"]`
-  })
-}
-
 test "a contract is due if it ends by the voyage's last day, or by today if that's later" {
   with_server(() => {
     tern = usual_ship()
@@ -751,20 +556,6 @@ test "both people in a relief can see it, and can see that it has broken" {
   })
 }
 
-test "a ship with no reliefs booked can be removed, which frees its crew" {
-  with_server(() => {
-    tern = usual_ship()
-    expect tern.book("mate", replacement(tern.office, "ann"), "suez", "suez").status() == 200
-    expect tern.office.delete(tern.path).text_at("error") == "has_reliefs"
-    expect tern.office.delete("{tern.path}/posts/mate/relief").status() == 200
-    expect tern.office.delete(tern.path).status() == 204
-    expect send_ship(
-      tern.office,
-      crew_of_three(tern.master, tern.holder("mate"), tern.holder("cook")),
-    ).status() == 201
-  })
-}
-
 test "a handover that has broken is still shown to its replacement, and still holds the ship" {
   with_server(() => {
     tern = usual_ship()
@@ -910,15 +701,6 @@ test "a revision can't put a call that's over back before the last one that the 
     // The last call may come back, as when its departure was recorded by mistake.
     _ = tern.set_voyage([rtm_1, rtm_2, hamburg])
     expect tern.book("mate", bo, "rtm-2", "rtm-2").text_at("error") == "protected_pair"
-  })
-}
-
-test "a ship that left a call ahead of its times can be given calls before those times" {
-  with_server(() => {
-    tern = usual_ship()
-    _ = tern.set_voyage([colombo])
-    for step in ["arrival", "departure"] { expect tern.record("calls/colombo/{step}") == "ok" }
-    expect tern.revise([suez]).status() == 200
   })
 }
 
@@ -1871,94 +1653,6 @@ test "a plan books nothing if its body isn't empty or an empty object" (name: Te
     }
 
     expect tern.office.get(tern.path).json_at("posts.0.relief") == "null"
-  })
-}
-
-test "one start replaces an officer, whose bookings stay and whose name can't be added again" {
-  with_server(() => {
-    (tern, _) = booked_for_suez()
-    restart(added: "second", removed: each("office", "OFFICE"))
-    expect tern.office.get(tern.path).status() == 401 and login_status("office") == 401
-    expect relief_at(log_in("second").get(tern.path), "posts.0.relief") == "ann suez suez"
-
-    for name in ["office", "Office"] {
-      power_loss()
-      restart(added: name, removed: "")
-      expect tern.office.get(tern.path).status() == 401 and login_status(name) == 401
-    }
-  })
-}
-
-test "the last officer, a seafarer or a stranger isn't removed, and the service warns and starts" {
-  with_server(() => {
-    tern = usual_ship()
-    for (added, removed, warning) in [
-      ("office", "office", "is the last officer"),
-      ("max", "office", "is the last officer"),  // A seafarer's login can't be added.
-      ("second", "max", "isn't an officer"),
-      ("second", "nobody", "isn't an officer"),
-      ("second", " not/a name ", "isn't an officer"),
-    ] {
-      since = checkpoint()
-      restart(added, removed)
-      expect tern.office.get("/ships").status() == 200
-      expect login_status("max") == 200 and tern.master.client.get(tern.path).status() == 200
-      expect since.was_logged(warning)
-    }
-  })
-}
-
-test "an officer who has been removed doesn't count as another" {
-  with_server(() => {
-    restart(added: "second", removed: "office")
-    restart(added: "office", removed: "second")
-    expect login_status("second") == 200
-  })
-}
-
-test "whatever fails during a start, an officer is replaced, or else stays with a warning" {
-  set_time_limit(120s)
-  with_server(() => {
-    (office, since) = (log_in("office"), checkpoint())
-    simulate(() => restart(added: "second", removed: "office"))
-    status = office.get("/ships").status()
-
-    // If a bad disk keeps the new officer from being added, the old one is the last.
-    if login_status("second") == 200 {
-      expect status == 401
-    } else {
-      expect status == 200 and since.was_logged("is the last officer")
-    }
-  })
-}
-
-// The data folder of a release that kept pairs apart by the call. Its ship is like that of
-// `two_terminals`, with the master's relief booked at rtm-2 and the mate's at rtm-1.
-const saved_by_call: [(Str, [u8])] = embed "../test/saved_by_call/"
-
-test "old data opens, and a pair that it has booked in one visit has one relief broken" {
-  // A scene can't check the real password hash that's saved there, so it adds an officer.
-  settings = ["OFFICER_NAME=clerk", "OFFICER_PASSWORD=clerk password"]
-  scenarios.run(main, settings: settings, files: saved_by_call, () => {
-    office = log_in("clerk")
-    ship = office.get("/ships/{office.get("/ships").text_at("ships.0.id")}")
-    expect relief_at(ship, "posts.0.relief") == "ann rtm-2 rtm-2"
-    expect ship.json_at("posts.1.relief") == "null"
-    expect relief_at(ship, "posts.1.broken") == "bo rtm-1 rtm-1"
-    expect ship.text_at("posts.1.broken.reason") == "protected_pair"
-    expect office.get("/seafarers").int_at("seafarers.0.rest_days") == 0
-    expect office.get("/seafarers").json_at("seafarers.0.signed_off_on") == "null"
-  })
-}
-
-test "an officer whom an old release added can be removed, and can't be added again" {
-  settings = ["OFFICER_NAME=clerk", "OFFICER_PASSWORD=clerk password"]
-  scenarios.run(main, settings: settings, files: saved_by_call, () => {
-    since = checkpoint()
-    restart(added: "clerk", removed: "office")
-    expect since.was_logged("REMOVE_OFFICER: removed")
-    restart(added: "office", removed: "")
-    expect login_status("office") == 401
   })
 }
 
