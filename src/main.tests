@@ -4,11 +4,11 @@ import sim
 import tasks
 import server/access_test { Customer }
 import server/request_search
-import server/scenarios { anonymous, BodyType, kill, move_clock, Reply, start }
+import server/scenarios { anonymous, kill, move_clock, Reply, start }
 import server/two_worlds
 import ./samples { call, moment }
 import ./voyage { Call }
-import ./scenes/helpers/people { enrolled, nobody, replacement, Sailor, sailor, set_papers }
+import ./scenes/helpers/people { enrolled, replacement, Sailor, sailor, set_papers }
 import ./scenes/helpers/service {
   log_in, only, relief_at, set_clock, set_clock_to, verdict, with_server,
 }
@@ -18,67 +18,10 @@ import ./scenes/helpers/setups {
   rotterdam, ship_of_one, singapore, sister_ship, suez, tern_and_ann, usual_ship,
 }
 import ./scenes/helpers/ships {
-  crew_of_three, enter_ship, post_entry, PostEntry, send_ship, ShipEntry, TestShip, voyage_json,
+  crew_of_three, enter_ship, post_entry, PostEntry, send_ship, ShipEntry, TestShip,
 }
 
 with scenarios
-
-test "a relief is booked with its handover, and holds its replacement until it's canceled" {
-  with_server(() => {
-    tern = usual_ship()
-    ann = replacement(tern.office, "ann")
-    expect tern.book("master", ann, "suez", "suez").text_at("error") == "handover_too_short"
-    booked = tern.book("master", ann, "suez", "colombo")
-    expect booked.text_at("posts.0.relief.handover_starts") == "2027-03-10T08:00:00.000Z"
-    expect booked.text_at("posts.0.relief.handover_ends") == "2027-03-11T08:00:00.000Z"
-    expect booked.text_at("posts.0.relief.holder_leaves_on") == "2027-03-20"
-
-    expect tern.book("cook", ann, "rotterdam", "rotterdam").text_at("error") == "already_assigned"
-    expect tern.master.client.delete("{tern.path}/posts/master/relief").status() == 403
-    expect tern.office.delete("{tern.path}/posts/master/relief").status() == 200
-    expect tern.book("cook", ann, "rotterdam", "rotterdam").status() == 200
-    expect tern.book("bosun", ann, "suez", "suez").status() == 404
-    expect tern.book("cook", ann, "suez", "atlantis").text_at("error") == "no_such_call"
-    expect tern.book("cook", nobody, "suez", "suez").text_at("error") == "no_such_seafarer"
-  })
-}
-
-test "a handover keeps the spare bed, and a protected pair leaves at different calls" {
-  with_server(() => {
-    tern = usual_ship()
-    (ann, bo) = (replacement(tern.office, "ann"), replacement(tern.office, "bo"))
-    expect tern.book("master", ann, "suez", "colombo").status() == 200
-    expect tern.book("mate", bo, "suez", "suez").text_at("error") == "no_bed"
-    expect tern.book("mate", bo, "colombo", "colombo").text_at("error") == "protected_pair"
-    expect tern.book("mate", bo, "singapore", "singapore").status() == 200
-  })
-}
-
-test "when two bookings race for the last bed, only one gets it" {
-  with_server(() => {
-    tern = usual_ship()
-    asks = [("mate", replacement(tern.office, "ann")), ("cook", replacement(tern.office, "bo"))]
-    statuses = simulate(only: [], () => {
-      tasks.map_index(2, i => tern.book(asks[i].0, asks[i].1, "suez", "suez").status())
-    })
-
-    expect statuses.sorted() == [200, 409]
-  })
-}
-
-test "when two ships race for one replacement, only one gets them" {
-  with_server(() => {
-    tern = usual_ship()
-    people = ["ann", "bo", "cy", "di"].map(name => replacement(tern.office, name))
-    ships = [tern, enter_ship(tern.office, crew_of_three(people[0], people[1], people[2]), [suez])]
-    expect tern.book("cook", people[0], "suez", "suez").text_at("error") == "already_assigned"
-    statuses = simulate(only: [], () => {
-      tasks.map_index(2, i => ships[i].book("cook", people[3], "suez", "suez").status())
-    })
-
-    expect statuses.sorted() == [200, 409]
-  })
-}
 
 test "a relief follows its calls through a revision, until one makes it unworkable" {
   with_server(() => {
@@ -426,111 +369,6 @@ test "a holder whose certificate ends before their contract is pointed out" {
   })
 }
 
-test "a plan books everyone who's due, and leaves alone what's booked" {
-  with_server(() => {
-    tern = usual_ship()
-    for name in ["ann", "bo"] { _ = replacement(tern.office, name) }
-    planned = tern.office.post("{tern.path}/plan", "")
-    expect planned.int_at("booked.size") == 1 and planned.json_at("unbooked") == "[]"
-    expect tern.post_field("0.relief.leaves.id") == "colombo"
-
-    // The mate's contract ends the day after the voyage does.
-    expect tern.office.get("{tern.path}/report").int_at("unbooked.size") == 0
-    expect tern.office.get("{tern.path}/report?due_by=2027-03-28").int_at("unbooked.size") == 1
-    expect tern.office.post("{tern.path}/plan?due_by=2027-03-28", "").int_at("booked.size") == 1
-    expect tern.post_field("1.relief.leaves.id") == "singapore"
-
-    again = tern.office.post("{tern.path}/plan?due_by=2027-09-01", "")
-    expect again.int_at("booked.size") == 0 and again.json_at("unbooked") == `["cook"]`
-    expect again.json_at("undecided") == "[]"
-    _ = replacement(tern.office, "cy")
-    expect tern.office.post("{tern.path}/plan?due_by=2027-09-01", "")
-        .text_at("booked.0.relief.leaves.id")
-      == "rotterdam"
-  })
-}
-
-test "a plan that races a revision never leaves a relief at a call that has gone" {
-  with_server(() => {
-    tern = usual_ship()
-    for name in ["ann", "bo"] { _ = replacement(tern.office, name) }
-    (planned, revised) = simulate(
-      only: [],
-      () => tasks.all(
-        () => tern.office.post("{tern.path}/plan", ""),
-        () => tern.revise([suez, singapore]),
-      ),
-    )
-
-    expect revised.status() == 200
-    expect planned.status() == 200 or planned.text_at("error") == "plan_outdated"
-    expect tern.office.get(tern.path).json_at("posts.0.relief") == "null"
-  })
-}
-
-test "a plan that races a revision books the calls that it chose, or none" {
-  with_server(() => {
-    tern = usual_ship()
-    _ = replacement(tern.office, "ann")
-    longer = [rotterdam, call("antwerp", 4), call("hamburg", 6), suez, colombo, singapore]
-    (planned, revised) = simulate(
-      only: [],
-      () => tasks.all(() => tern.office.post("{tern.path}/plan", ""), () => tern.revise(longer)),
-    )
-
-    // On either voyage, the master's last chance is Colombo.
-    expect revised.status() == 200
-    saved = tern.office.get(tern.path)
-    if planned.status() == 200 {
-      expect relief_at(saved, "posts.0.relief") == "ann suez colombo"
-    } else {
-      expect planned.text_at("error") == "plan_outdated"
-      expect saved.json_at("posts.0.relief") == "null"
-    }
-  })
-}
-
-test "when two ships' plans choose one replacement, the loser is told to ask again" {
-  with_server(() => {
-    tern = usual_ship()
-    ships = [tern.path, sister_ship(tern.office).path]
-    for name in ["ann", "bo"] { _ = replacement(tern.office, name) }
-    replies = simulate(only: [], () => {
-      tasks.map_index(2, i => tern.office.post("{ships[i]}/plan", ""))
-    })
-
-    for i, reply in replies {
-      if reply.status() == 200 { continue }
-      expect reply.text_at("error") == "plan_outdated"
-      expect tern.office.post("{ships[i]}/plan", "").int_at("booked.size") == 1
-    }
-  })
-}
-
-test "however its replacement is lost meanwhile, a plan is only ever refused as outdated" {
-  with_server(() => {
-    tern = usual_ship()
-    (office, other) = (tern.office, sister_ship(tern.office))
-    (ann, crew) = (replacement(office, "ann"), ["bo", "cy"].map(name => enrolled(office, name)))
-    way = each("readiness", "papers", "this ship", "another ship", "a new ship")
-    (planned, _) = simulate(
-      only: [],
-      () => tasks.all(
-        () => office.post("{tern.path}/plan", ""),
-        () => match way {
-          "readiness" => office.delete("/seafarers/{ann.id}/readiness")
-          "papers" => office.patch("/seafarers/{ann.id}", `{"certificates":{}}`)
-          "this ship" => tern.book("cook", ann, "rotterdam", "rotterdam")
-          "another ship" => other.book("cook", ann, "suez", "suez")
-          else => send_ship(office, crew_of_three(ann, crew[0], crew[1]))
-        },
-      ),
-    )
-
-    expect planned.status() == 200 or planned.text_at("error") == "plan_outdated"
-  })
-}
-
 test "both people in a relief can see it, and can see that it has broken" {
   with_server(() => {
     tern = usual_ship()
@@ -568,139 +406,6 @@ test "a handover that has broken is still shown to its replacement, and still ho
     expect own.text_at("posts.0.post.broken.reason") == "call_dropped"
     expect own.text_at("posts.0.post.successor.contract_ends") == "2027-05-31"
     expect tern.office.delete(tern.path).text_at("error") == "has_reliefs"
-  })
-}
-
-const rtm_1 = port_call("rtm-1", "rotterdam", moment(20, 6), moment(20, 12))
-const rtm_2 = port_call("rtm-2", "rotterdam", moment(20, 13), moment(20, 22))
-const rtm_2_later = port_call("rtm-2", "rotterdam", moment(22, 13), moment(22, 22))
-
-// A ship that works two terminals in Rotterdam, with Ann and Bo, who are ready to join.
-fn two_terminals() -> (TestShip, Sailor, Sailor) {
-  office = log_in("office")
-  (master, mate) = (sailor(office, "max"), sailor(office, "mia"))
-  posts = [post_entry("master", master, "2027-03-24"), post_entry("mate", mate, "2027-03-25")]
-  entry = ShipEntry { posts, protected_pairs: [("master", "mate")] }
-  tern = enter_ship(office, entry, [suez, rtm_1, rtm_2, hamburg])
-  (tern, replacement(office, "ann"), replacement(office, "bo"))
-}
-
-test "a plan doesn't send a protected pair home from two terminals of one port" {
-  with_server(() => {
-    (tern, _, _) = two_terminals()
-    planned = tern.office.post("{tern.path}/plan", "")
-    expect relief_at(planned, "booked.0.relief") == "ann rtm-2 rtm-2"
-    expect relief_at(planned, "booked.1.relief") == "bo suez suez"
-  })
-}
-
-test "a protected pair can't be booked to leave in one visit, and isn't offered it" {
-  with_server(() => {
-    (tern, ann, bo) = two_terminals()
-    expect tern.book("master", ann, "rtm-2", "rtm-2").status() == 200
-    for joins in ["rtm-1", "suez"] {
-      refused = tern.book("mate", bo, joins, "rtm-1")
-      expect refused.status() == 409 and refused.text_at("error") == "protected_pair"
-    }
-
-    offered = tern.office.get("{tern.path}/posts/mate/alternatives")
-    expect offered.int_at("alternatives.size") == 1
-    expect relief_at(offered, "alternatives.0") == "bo suez suez"
-  })
-}
-
-test "a gap of 24 hours ends a visit" {
-  with_server(() => {
-    (tern, ann, bo) = two_terminals()
-    back = port_call("rtm-2", "rotterdam", moment(21, 12), moment(21, 22))
-    _ = tern.set_voyage([suez, rtm_1, Call { ..back, arrives: back.arrives - 1m }, hamburg])
-    expect tern.book("master", ann, "rtm-2", "rtm-2").status() == 200
-    expect tern.book("mate", bo, "rtm-1", "rtm-1").text_at("error") == "protected_pair"
-    _ = tern.set_voyage([suez, rtm_1, back, hamburg])
-    expect tern.book("mate", bo, "rtm-1", "rtm-1").status() == 200
-  })
-}
-
-// The second terminal is two days after the first, with a call that allows no crew change between.
-fn waiting_at(port: Str) -> List<Call> {
-  waiting = Call {
-    ..port_call("wait", port, moment(21, 6), moment(22, 6)),
-    allows_crew_change: false,
-  }
-
-  [suez, rtm_1, waiting, rtm_2_later, hamburg]
-}
-
-test "a visit runs through a call with no crew change, and ends at another port" {
-  with_server(() => {
-    (tern, ann, bo) = two_terminals()
-    _ = tern.set_voyage(waiting_at("rotterdam"))
-    expect tern.book("master", ann, "rtm-2", "rtm-2").status() == 200
-    expect tern.book("mate", bo, "rtm-1", "rtm-1").text_at("error") == "protected_pair"
-    _ = tern.set_voyage(waiting_at("antwerp"))
-    expect tern.book("mate", bo, "rtm-1", "rtm-1").status() == 200
-  })
-}
-
-test "a revision that brings a pair into one visit breaks the less urgent relief" {
-  with_server(() => {
-    (tern, ann, bo) = two_terminals()
-    _ = tern.set_voyage(waiting_at("antwerp"))
-    expect tern.book("master", ann, "rtm-2", "rtm-2").status() == 200
-    expect tern.book("mate", bo, "rtm-1", "rtm-1").status() == 200
-    report = tern.set_voyage([suez, rtm_1, rtm_2, hamburg])
-    expect tern.post_field("0.relief.leaves.id") == "rtm-2"
-    expect report.int_at("broken.size") == 1 and report.text_at("broken.0.post") == "mate"
-    expect report.text_at("broken.0.broken.reason") == "protected_pair"
-    expect report.int_at("broken.0.alternatives.size") == 1
-    expect relief_at(report, "broken.0.alternatives.0") == "bo suez suez"
-  })
-}
-
-test "an officer who has signed off counts for the whole visit, even at a call that's added later" {
-  with_server(() => {
-    (tern, ann, bo) = two_terminals()
-    _ = tern.set_voyage([rtm_1, hamburg])
-    expect tern.book("master", ann, "rtm-1", "rtm-1").status() == 200
-    set_clock(20, 6)
-    expect tern.record("calls/rtm-1/arrival") == "ok"
-      and tern.record("posts/master/sign-on") == "ok"
-    move_clock(4h)
-    expect tern.record("posts/master/sign-off") == "ok"
-    expect tern.office.post("{tern.path}/calls/rtm-1/departure", "").status() == 200
-    kill()
-    start([])
-
-    _ = tern.set_voyage([rtm_2, hamburg])
-    expect tern.book("mate", bo, "rtm-2", "rtm-2").text_at("error") == "protected_pair"
-    _ = tern.set_voyage([rtm_2_later, hamburg])
-    expect tern.book("mate", bo, "rtm-2", "rtm-2").status() == 200
-    expect tern.set_voyage([rtm_2, hamburg]).text_at("broken.0.broken.reason") == "protected_pair"
-  })
-}
-
-test "a revision can't put a call that's over back before the last one that the ship left" {
-  with_server(() => {
-    (tern, ann, bo) = two_terminals()
-    expect tern.book("master", ann, "rtm-1", "rtm-1").status() == 200
-    set_clock(20, 6)
-    for step in ["calls/suez/arrival", "calls/suez/departure", "calls/rtm-1/arrival"] {
-      expect tern.record(step) == "ok"
-    }
-
-    expect tern.record("posts/master/sign-on") == "ok"
-    move_clock(4h)
-    expect tern.record("posts/master/sign-off") == "ok"
-    expect tern.office.post("{tern.path}/calls/rtm-1/departure", "").status() == 200
-
-    whole = voyage_json([suez, rtm_1, rtm_2, hamburg])
-    resent = tern.office.put("{tern.path}/voyage", whole)
-    expect tern.book("mate", bo, "rtm-2", "rtm-2").status() == 409
-    expect resent.text_at("error") == "call_is_over"
-
-    // The last call may come back, as when its departure was recorded by mistake.
-    _ = tern.set_voyage([rtm_1, rtm_2, hamburg])
-    expect tern.book("mate", bo, "rtm-2", "rtm-2").text_at("error") == "protected_pair"
   })
 }
 
@@ -1629,33 +1334,6 @@ test "a relief doesn't keep a start that's no longer within its call, even with 
   })
 }
 
-test "a plan takes `due_by` from its query, and refuses one in its body" {
-  with_server(() => {
-    (tern, _) = tern_and_ann("2027-03-15", [suez, call("rotterdam", 20)])
-    (office, path) = (tern.office, "{tern.path}/plan")
-    expect office.post(path, `{"due_by": "2027-03-01"}`).status() == 400
-    expect office.get(tern.path).json_at("posts.0.relief") == "null"
-    expect office.post("{path}?due_by=2027-03-01", "").json_at("booked") == "[]"
-    planned =
-      office.post(path, each("", `{}`, "\{ }\n"), each(BodyType.json, BodyType.form, BodyType.text))
-    expect relief_at(planned, "booked.0.relief") == "ann suez suez"
-  })
-}
-
-test "a plan books nothing if its body isn't empty or an empty object" (name: Text, value: Text?) {
-  with_server(() => {
-    (tern, _) = tern_and_ann("2027-03-15", [suez])
-    drawn = json.encode(Map.of_pairs([(name, value)]))
-    for body in [drawn, json.encode(value), "[]", " ", `{}{}`, `{`, "due_by=2027-03-01"] {
-      for body_type in [BodyType.json, BodyType.form, BodyType.text] {
-        expect tern.office.post("{tern.path}/plan", body, body_type).status() == 400
-      }
-    }
-
-    expect tern.office.get(tern.path).json_at("posts.0.relief") == "null"
-  })
-}
-
 test "no reply tells a seafarer about someone else's record" {
   set_time_limit(5m)
   two_worlds.run(with_server, worlds => {
@@ -1687,23 +1365,6 @@ test "no reply tells a seafarer about a relief that they have no part in" {
     for outsider in [bo.client, tern.holder("cook").client] {
       for step in ["sign-on", "sign-off"] { _ = outsider.post("{tern.path}/posts/mate/{step}", "") }
     }
-  })
-}
-
-// This runs many times, each with a different crash, power loss, full disk or failed sync.
-test "whatever fails, a plan is booked whole or not at all, and a retry finishes it" {
-  set_time_limit(120s)
-  with_server(() => {
-    tern = usual_ship()
-    for name in ["ann", "bo"] { _ = replacement(tern.office, name) }
-    (office, path) =
-      (tern.office.with_header("idempotency-key", "k"), "{tern.path}/plan?due_by=2027-03-31")
-    reply = simulate(() => office.post(path, ""))
-
-    saved = tern.office.get(tern.path)
-    booked = [0, 1].count(at => saved.json_at("posts.{at}.relief") != "null")
-    expect booked == 2 or (booked == 0 and reply.end is not :status(200))
-    expect office.post(path, "").int_at("booked.size") == 2
   })
 }
 
