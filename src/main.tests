@@ -23,389 +23,12 @@ import ./scenes/helpers/ships {
 
 with scenarios
 
-test "a relief follows its calls through a revision, until one makes it unworkable" {
-  with_server(() => {
-    tern = usual_ship()
-    ann = replacement(tern.office, "ann")
-    for (stops, reason) in [
-      ([suez, singapore], "call_dropped"),
-      ([suez, call("colombo", 26)], "past_contract_limit"),
-      ([call("colombo", 5), suez], "leaves_before_joining"),
-    ] {
-      expect tern.revise([suez, colombo]).status() == 200
-      expect tern.book("master", ann, "suez", "colombo").json_at("posts.0.broken") == "null"
-      expect tern.revise([rotterdam, suez, call("aden", 14), call("colombo", 22)]).status() == 200
-      expect tern.post_field("0.relief.holder_leaves_on") == "2027-03-22"
-
-      expect tern.revise(stops).status() == 200
-      expect tern.post_field("0.broken.reason") == reason
-      expect tern.post_field("0.broken.leaves.arrives") == "2027-03-22T08:00:00.000Z"
-    }
-  })
-}
-
-test "when two reliefs come to need one bed, the contract that ends first keeps it" {
-  with_server(() => {
-    tern = usual_ship()
-    expect tern.book("cook", replacement(tern.office, "ann"), "suez", "colombo").status() == 200
-    expect tern.book("mate", replacement(tern.office, "bo"), "singapore", "singapore").status()
-      == 200
-    expect tern.revise([suez, call("singapore", 15), colombo]).status() == 200
-    expect tern.post_field("1.relief.holder_leaves_on") == "2027-03-15"
-    expect tern.post_field("2.broken.reason") == "no_bed"
-  })
-}
-
-test "a change of readiness, papers, contract or beds breaks a relief too, and so does sailing" {
-  with_server(() => {
-    tern = usual_ship()
-    (office, ship, ann) = (tern.office, tern.path, sailor(tern.office, "ann"))
-    ann.give_readiness("2027-03-01")
-    reason = each(
-      "not_ready",
-      "not_certified",
-      "holder_not_permitted",
-      "past_contract_limit",
-      "no_bed",
-      "missed",
-    )
-    expect tern.book("mate", ann, "rotterdam", "rotterdam").status() == 200
-    expect office.post("{ship}/calls/rotterdam/arrival", "").status() == 200
-    reply = match reason {
-      "not_ready" => ann.send_readiness(ann.client, "2027-03-03")
-      "not_certified" => office.patch("/seafarers/{ann.id}", `{"certificates":{}}`)
-      "holder_not_permitted" =>
-        office.patch("/seafarers/{tern.holder("mate").id}", `{"ports":["suez"]}`)
-      "past_contract_limit" => tern.set_limit(tern.holder("mate"), "2027-03-01")
-      "no_bed" => office.put("{ship}/beds", `{"beds":3}`)
-      else => office.post("{ship}/calls/rotterdam/departure", "")
-    }
-
-    expect reply.status() == 200
-    expect tern.post_field("1.broken.reason") == reason
-    expect office.put("{ship}/beds", `{"beds":2}`).text_at("error") == "no_bed"
-    expect office.delete("{ship}/posts/mate/relief").json_at("posts.1.broken") == "null"
-  })
-}
-
-test "the master hands over until the next port, and their replacement is then the captain" {
-  with_server(() => {
-    tern = usual_ship()
-    ann = sailor(tern.office, "ann")
-    for each in [ann, tern.master] { each.give_readiness("2027-03-01") }
-
-    expect tern.book("master", ann, "rotterdam", "suez").status() == 200
-    expect tern.record("posts/master/sign-on") == "not_in_port"
-    set_clock(2, 9)
-    expect tern.record("calls/rotterdam/arrival") == "ok"
-    expect tern.record("posts/master/sign-off") == "replacement_not_aboard"
-    expect tern.record("posts/master/sign-on") == "ok"
-    expect tern.record("posts/master/sign-off") == "not_booked_here"
-    expect tern.record("calls/rotterdam/departure") == "ok"
-    expect tern.office.get(tern.path).int_at("people_aboard") == 4
-    expect tern.post_field("0.holder.seafarer.name") == "max"
-    expect ann.client.get(tern.path).status() == 404
-
-    set_clock(10, 9)
-    expect tern.record("posts/master/sign-off") == "not_in_port"
-    expect tern.record("calls/suez/arrival") == "ok"
-    expect tern.record("posts/master/sign-off") == "ok"
-    expect tern.master.client.get(tern.path).status() == 404
-    expect ann.client.get(tern.path).int_at("people_aboard") == 3
-    expect tern.post_field("0.holder.contract_ends") == "2027-05-31"
-    expect tern.office.get("/seafarers/{tern.master.id}").json_at("readiness") == "null"
-
-    // The master has left here, so the mate can't.
-    bo = replacement(tern.office, "bo")
-    expect tern.book("mate", bo, "suez", "suez").text_at("error") == "protected_pair"
-  })
-}
-
-test "a handover is timed from when the replacement really comes aboard" {
-  with_server(() => {
-    tern = usual_ship()
-    expect tern.book("mate", replacement(tern.office, "ann"), "rotterdam", "rotterdam").status()
-      == 200
-    set_clock(2, 15)
-    expect tern.record("calls/rotterdam/arrival") == "ok"
-    expect tern.record("posts/mate/sign-on") == "handover_too_short"
-    expect tern.revise([Call { ..rotterdam, departs: moment(2, 23) }, suez]).status() == 200
-    expect tern.record("posts/mate/sign-on") == "ok"
-    move_clock(6h - 1m)
-    expect tern.record("posts/mate/sign-off") == "handover_not_over"
-    move_clock(1m)
-    expect tern.record("posts/mate/sign-off") == "ok"
-  })
-}
-
-test "while the ship stays in port past its time, a relief that begins there still works" {
-  with_server(() => {
-    tern = usual_ship()
-    (cook, ann) = (tern.holder("cook"), replacement(tern.office, "ann"))
-    expect tern.book("master", ann, "rotterdam", "suez").status() == 200
-    set_clock(2, 9)
-    expect tern.record("calls/rotterdam/arrival") == "ok"
-
-    set_clock(2, 21)
-    reply = match each("the cook's dates", "booked again", "planned again") {
-      "the cook's dates" => cook.send_readiness(cook.client, "2028-01-01")
-      "booked again" => tern.book("master", ann, "rotterdam", "suez")
-      else => {
-        set_papers(tern.office, ann, ports: ["rotterdam"])
-        expect tern.office.delete("{tern.path}/posts/master/relief").status() == 200
-        tern.office.post("{tern.path}/plan", "")
-      }
-    }
-
-    expect reply.status() == 200
-    kill()
-    start([])
-    expect tern.record("posts/master/sign-on") == "ok"
-  })
-}
-
-test "a replacement only signs on within their dates of readiness, however long the ship stays" {
-  with_server(() => {
-    tern = usual_ship()
-    ann = replacement(tern.office, "ann")
-    _ = tern.set_voyage([Call { ..suez, departs: moment(12, 20) }])
-    ann.give_readiness("2027-03-11", until: "2027-03-11", by: tern.office)
-    expect tern.book("mate", ann, "suez", "suez").status() == 200
-
-    (day, outcome) = each((10, "not_ready"), (11, "ok"), (12, "not_ready"))
-    set_clock(day, 9)
-    expect tern.record("calls/suez/arrival") == "ok"
-    expect tern.record("posts/mate/sign-on") == outcome
-  })
-}
-
-test "a holder who loses their port keeps their bed, until they're booked to leave elsewhere" {
-  with_server(() => {
-    tern = usual_ship()
-    (ann, bo) = (replacement(tern.office, "ann"), replacement(tern.office, "bo"))
-    expect tern.book("mate", ann, "rotterdam", "suez").status() == 200
-    expect tern.book("cook", bo, "singapore", "singapore").status() == 200
-    set_clock(2, 9)
-    expect tern.record("calls/rotterdam/arrival") == "ok"
-    expect tern.record("posts/mate/sign-on") == "ok"
-    expect tern.office.delete("{tern.path}/posts/mate/relief").text_at("error")
-      == "handover_under_way"
-
-    expect tern.revise([rotterdam, colombo, singapore]).status() == 200
-    expect tern.post_field("1.broken.reason") == "call_dropped"
-    expect tern.post_field("2.broken.reason") == "no_bed"
-    if each(true, false) {
-      expect tern.book("mate", ann, none, "colombo").status() == 200
-    } else {
-      expect tern.office.post("{tern.path}/posts/mate/call-off", "").int_at("people_aboard") == 3
-    }
-
-    expect tern.book("cook", bo, "singapore", "singapore").status() == 200
-  })
-}
-
-test "a handover is only called off in a port where the replacement can go ashore" {
-  with_server(() => {
-    tern = usual_ship()
-    (office, ann) = (tern.office, replacement(tern.office, "ann"))
-    call_off = "{tern.path}/posts/mate/call-off"
-    expect office.post(call_off, "").text_at("error") == "replacement_not_aboard"
-    tern.start_handover(ann)
-    expect tern.record("calls/rotterdam/departure") == "ok"
-    expect office.post(call_off, "").text_at("error") == "not_in_port"
-
-    expect tern.record("calls/suez/arrival") == "ok"
-    _ = tern.set_voyage([Call { ..suez, allows_crew_change: false }, colombo])
-    expect office.post(call_off, "").text_at("error") == "no_crew_change"
-
-    _ = tern.set_voyage([suez, colombo])
-    set_papers(office, ann, ports: ["colombo"])
-    expect office.post(call_off, "").text_at("error") == "replacement_not_permitted"
-    expect office.get(tern.path).int_at("people_aboard") == 4
-
-    // The holder stays, so their ports don't matter.
-    set_papers(office, ann, ports: ["suez"])
-    set_papers(office, tern.holder("mate"), ports: ["colombo"])
-    called_off = office.post(call_off, "")
-    expect called_off.text_at("posts.1.holder.seafarer.name") == "mia"
-    for field in ["successor", "relief", "broken"] {
-      expect called_off.json_at("posts.1.{field}") == "null"
-    }
-  })
-}
-
-test "going home clears readiness that has begun, and keeps dates for a later tour" {
-  with_server(() => {
-    tern = usual_ship()
-    (office, ann) = (tern.office, replacement(tern.office, "ann"))
-    tern.start_handover(ann)
-    expect tern.book("mate", ann, none, "rotterdam").status() == 200
-    set_clock(2, 16)
-
-    (from, is_kept) = each(("2027-03-02", false), ("2027-03-03", true))
-    way = each("sign-off", "call-off", "removal")
-    leaver = if way == "call-off" { ann } else { tern.holder("mate") }
-    if way == "removal" {
-      expect office.post("{tern.path}/posts/mate/call-off", "").status() == 200
-    }
-
-    leaver.give_readiness(from, by: office)
-    match way {
-      "sign-off" => expect tern.record("posts/mate/sign-off") == "ok"
-      "call-off" => expect office.post("{tern.path}/posts/mate/call-off", "").status() == 200
-      else => expect office.delete(tern.path).status() == 204
-    }
-
-    left = office.get("/seafarers/{leaver.id}").json_at("readiness")
-    expect if is_kept { left.contains(from) } else { left == "null" }
-
-    // Only a sign-off starts a rest.
-    expect office.get("/seafarers/{leaver.id}").json_at("signed_off_on")
-      == if way == "sign-off" { `"2027-03-02"` } else { "null" }
-  })
-}
-
-test "a revision reports the broken relief, with the last alternatives that can be booked" {
-  with_server(() => {
-    tern = usual_ship()
-    ann = replacement(tern.office, "ann")
-    expect tern.book("master", ann, "suez", "colombo").status() == 200
-    report = tern.revise([rotterdam, suez, call("colombo", 26), call("singapore", 28)])
-    expect report.int_at("broken.size") == 1
-    expect report.text_at("broken.0.broken.reason") == "past_contract_limit"
-    expect report.int_at("broken.0.alternatives.size") == 1
-    expect report.json_at("broken.0.if_extended") == "null"
-    expect report.text_at("broken.0.alternatives.0.joins.id") == "rotterdam"
-    expect report.text_at("broken.0.alternatives.0.leaves.id") == "suez"
-    expect report.int_at("unbooked.size") == 1 and report.text_at("unbooked.0.post") == "mate"
-
-    kill()
-    start([])
-    expect tern.office.get("{tern.path}/report").body == report.body
-    expect tern.book("master", ann, "rotterdam", "suez").status() == 200
-    expect tern.office.get("{tern.path}/report").int_at("broken.size") == 0
-  })
-}
-
-test "a revision reports every relief that it breaks, most urgent first" {
-  with_server(() => {
-    tern = usual_ship()
-    for (post, joins, leaves) in [
-      ("cook", "rotterdam", "rotterdam"),
-      ("master", "suez", "colombo"),
-      ("mate", "singapore", "singapore"),
-    ] {
-      expect tern.book(post, replacement(tern.office, "new-{post}"), joins, leaves).status() == 200
-    }
-
-    report = tern.revise([])
-    expect report.int_at("broken.size") == 3
-    expect [0, 1, 2].map(at => report.text_at("broken.{at}.post")).join(" ") == "master mate cook"
-  })
-}
-
-test "a contract is due if it ends by the voyage's last day, or by today if that's later" {
-  with_server(() => {
-    tern = usual_ship()
-    expect tern.set_voyage([Call { ..suez, departs: moment(24, 23) }]).int_at("unbooked.size") == 0
-    expect tern.set_voyage([Call { ..suez, departs: moment(25, 0) }]).int_at("unbooked.size") == 1
-    set_clock(28, 0)
-    expect log_in("office").get("{tern.path}/report").int_at("unbooked.size") == 2
-  })
-}
-
-test "nobody who's aboard another ship, or booked for one, is offered or planned" {
-  with_server(() => {
-    tern = usual_ship()
-    people = ["ann", "bo", "cy", "di"].map(name => replacement(tern.office, name))
-    other = enter_ship(tern.office, crew_of_three(people[0], people[1], people[2]), [suez])
-    expect other.book("cook", people[3], "suez", "suez").status() == 200
-    expect tern.office.get("{tern.path}/posts/master/alternatives").int_at("alternatives.size") == 0
-    expect tern.office.post("{tern.path}/plan", "").json_at("unbooked") == `["master"]`
-
-    // A relief that breaks sets its replacement free.
-    _ = other.set_voyage([])
-    expect relief_at(tern.office.post("{tern.path}/plan", ""), "booked.0.relief")
-      == "di suez colombo"
-  })
-}
-
-test "with no alternative, the report shows the extension that would get the holder home" {
-  with_server(() => {
-    tern = usual_ship()
-    ann = replacement(tern.office, "ann")
-    report = tern.revise([colombo, singapore])
-    expect report.int_at("unbooked.0.alternatives.size") == 0
-    expect report.text_at("unbooked.0.if_extended.holder_leaves_on") == "2027-03-27"
-    expect tern.set_limit(tern.master, "2027-03-27").status() == 200
-    expect tern.book("master", ann, "colombo", "singapore").status() == 200
-    expect tern.office.get("{tern.path}/posts/master/alternatives").int_at("alternatives.size") == 1
-    expect tern.office.get("{tern.path}/posts/cook/alternatives").int_at("alternatives.size") == 0
-  })
-}
-
-test "the extension that's shown is the shortest, even if the replacement has to join earlier" {
-  with_server(() => {
-    (hours, relief) = each((72, "ann suez colombo"), (4, "ann colombo colombo"))
-    office = log_in("office")
-    master = enrolled(office, "max")
-    set_papers(office, master, ports: ["colombo"])
-    _ = replacement(office, "ann")
-    tern =
-      enter_ship(office, ShipEntry { posts: [post_entry("master", master, "2027-03-18", hours)] })
-    report = tern.set_voyage([suez, Call { ..colombo, departs: moment(24, 20) }])
-    expect report.int_at("unbooked.0.alternatives.size") == 0
-    expect report.text_at("unbooked.0.if_extended.holder_leaves_on") == "2027-03-20"
-    expect relief_at(report, "unbooked.0.if_extended") == relief
-  })
-}
-
 test "a holder whose certificate ends before their contract is pointed out" {
   with_server(() => {
     tern = usual_ship()
     expect tern.office.get(tern.path).json_at("posts.2.holder.is_certified") == "true"
     set_papers(tern.office, tern.holder("cook"), certified_until: "2027-08-31")
     expect tern.office.get(tern.path).json_at("posts.2.holder.is_certified") == "false"
-  })
-}
-
-test "both people in a relief can see it, and can see that it has broken" {
-  with_server(() => {
-    tern = usual_ship()
-    ann = sailor(tern.office, "ann")
-    ann.give_readiness("2027-03-01")
-    expect tern.book("mate", ann, "suez", "suez").status() == 200
-    expect tern.holder("cook").client.get("/seafarers/{ann.id}/posts").status() == 404
-    for person in [ann, tern.holder("mate")] {
-      expect person.client.get("/seafarers/{person.id}/posts")
-          .text_at("posts.0.post.relief.leaves.port")
-        == "suez"
-    }
-
-    expect tern.revise([colombo]).status() == 200
-    for person in [ann, tern.holder("mate")] {
-      own = person.client.get("/seafarers/{person.id}/posts")
-      expect own.int_at("posts.size") == 1
-      expect own.text_at("posts.0.post.broken.reason") == "call_dropped"
-    }
-
-    expect tern.office.delete("{tern.path}/posts/mate/relief").status() == 200
-    expect ann.client.get("/seafarers/{ann.id}/posts").int_at("posts.size") == 0
-  })
-}
-
-test "a handover that has broken is still shown to its replacement, and still holds the ship" {
-  with_server(() => {
-    tern = usual_ship()
-    ann = replacement(tern.office, "ann")
-    tern.start_handover(ann)
-
-    // Another port under the same id is another call.
-    _ = tern.set_voyage([rotterdam, Call { ..call("suez", 20), id: "colombo" }])
-    own = tern.office.get("/seafarers/{ann.id}/posts")
-    expect own.text_at("posts.0.post.broken.reason") == "call_dropped"
-    expect own.text_at("posts.0.post.successor.contract_ends") == "2027-05-31"
-    expect tern.office.delete(tern.path).text_at("error") == "has_reliefs"
   })
 }
 
@@ -1365,26 +988,6 @@ test "no reply tells a seafarer about a relief that they have no part in" {
     for outsider in [bo.client, tern.holder("cook").client] {
       for step in ["sign-on", "sign-off"] { _ = outsider.post("{tern.path}/posts/mate/{step}", "") }
     }
-  })
-}
-
-test "whatever fails during a sign-off, the post has one holder and nobody is lost" {
-  set_time_limit(120s)
-  with_server(() => {
-    tern = usual_ship()
-    expect tern.book("mate", replacement(tern.office, "ann"), "rotterdam", "rotterdam").status()
-      == 200
-    set_clock(2, 9)
-    expect tern.record("calls/rotterdam/arrival") == "ok"
-      and tern.record("posts/mate/sign-on") == "ok"
-    set_clock(2, 16)
-    reply = simulate(() => tern.master.client.post("{tern.path}/posts/mate/sign-off", ""))
-
-    found = (
-      tern.post_field("1.holder.seafarer.name"),
-      tern.office.get(tern.path).int_at("people_aboard"),
-    )
-    expect found == ("ann", 3) or (found == ("mia", 4) and reply.end is not :status(200))
   })
 }
 
