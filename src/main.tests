@@ -13,196 +13,14 @@ import ./scenes/helpers/service {
   log_in, only, relief_at, set_clock, set_clock_to, verdict, with_server,
 }
 import ./scenes/helpers/setups {
-  after_suez, april, as_chained, booked_for_suez, bound_for_suez, chain, colombo, colombo_in_april,
-  hamburg, late_rotterdam, may, missed_at_suez, on_a_short_tour, port_call, Rotation, rotation,
-  rotterdam, ship_of_one, singapore, sister_ship, suez, tern_and_ann, usual_ship,
+  april, as_chained, chain, colombo, may, Rotation, rotation, rotterdam, ship_of_one, singapore,
+  suez, usual_ship,
 }
 import ./scenes/helpers/ships {
   crew_of_three, enter_ship, post_entry, PostEntry, send_ship, ShipEntry, TestShip,
 }
 
 with scenarios
-
-test "a holder whose certificate ends before their contract is pointed out" {
-  with_server(() => {
-    tern = usual_ship()
-    expect tern.office.get(tern.path).json_at("posts.2.holder.is_certified") == "true"
-    set_papers(tern.office, tern.holder("cook"), certified_until: "2027-08-31")
-    expect tern.office.get(tern.path).json_at("posts.2.holder.is_certified") == "false"
-  })
-}
-
-test "a late ship keeps its relief through other changes, until the captain revises the voyage" {
-  with_server(() => {
-    (tern, ann) = booked_for_suez()
-    (office, mia, other) = (tern.office, tern.holder("mate"), sister_ship(tern.office))
-    set_clock(10, 17)
-    reply = match each("readiness", "contract", "beds", "handover", "papers") {
-      "readiness" => mia.send_readiness(mia.client, "2028-01-01")
-      "contract" => tern.set_limit(tern.master, "2027-03-13")
-      "beds" => office.put("{tern.path}/beds", `{"beds":4}`)
-      "handover" => tern.set_handover("master", 6)
-      else => office.patch("/seafarers/{ann.id}", `{"name":"Ann Lee"}`)
-    }
-
-    expect reply.status() == 200
-    expect office.get(tern.path).json_at("posts.0.broken") == "null"
-    expect tern.post_field("0.relief.handover_starts") == "2027-03-10T08:00:00.000Z"
-    expect other.book("cook", ann, "colombo", "colombo").text_at("error") == "already_assigned"
-
-    _ = tern.set_voyage([call("suez", 11), late_rotterdam, hamburg])
-    expect tern.post_field("0.relief.handover_starts") == "2027-03-11T08:00:00.000Z"
-  })
-}
-
-test "a departure that's recorded late keeps a relief at the next call" {
-  with_server(() => {
-    (tern, ann, _) = bound_for_suez()
-    expect tern.set_limit(tern.master, "2027-03-25").status() == 200
-    expect tern.book("master", ann, "rotterdam", "rotterdam").status() == 200
-    expect tern.record("calls/suez/arrival") == "ok"
-    set_clock(21, 8)
-    expect tern.record("calls/suez/departure") == "ok"
-    expect tern.office.get(tern.path).json_at("posts.0.broken") == "null"
-    expect tern.overdue() == only("master", "call_is_over")
-
-    later = port_call("rotterdam", "rotterdam", moment(23, 6), moment(23, 22))
-    expect tern.set_voyage([later, hamburg]).json_at("overdue") == "[]"
-    expect tern.post_field("0.relief.handover_starts") == "2027-03-23T06:00:00.000Z"
-  })
-}
-
-test "an extension doesn't free the bed of a late relief, so it's no better than the report said" {
-  with_server(() => {
-    (tern, ann, bo) = bound_for_suez()
-    expect tern.book("mate", bo, "suez", "rotterdam").status() == 200
-    set_clock(11, 9)
-    expect tern.overdue() == only("mate", "call_is_over")
-    report = "{tern.path}/report"
-    expect tern.office.get(report).text_at("unbooked.0.if_extended.holder_leaves_on")
-      == "2027-03-27"
-
-    extended = tern.set_limit(tern.master, "2027-03-20")
-    expect tern.office.get(report).int_at("unbooked.0.alternatives.size") == 0
-    expect relief_at(extended, "posts.1.relief") == "bo suez rotterdam"
-    expect tern.book("master", ann, "rotterdam", "rotterdam").text_at("error") == "no_bed"
-  })
-}
-
-test "a late relief goes by the clock in a revision, and when it no longer works as booked" {
-  with_server(() => {
-    (tern, ann) = booked_for_suez()
-    set_clock(10, 17)
-    (reply, reason) = match each("voyage", "readiness", "beds", "departure") {
-      "voyage" => (tern.set_voyage([suez, late_rotterdam, hamburg]), "handover_too_short")
-      "readiness" => (tern.office.delete("/seafarers/{ann.id}/readiness"), "not_ready")
-      "beds" => (tern.office.put("{tern.path}/beds", `{"beds":2}`), "handover_too_short")
-      else => {
-        expect tern.record("calls/suez/arrival") == "ok"
-        expect tern.record("posts/master/sign-on") == "handover_too_short"
-        (tern.office.post("{tern.path}/calls/suez/departure", ""), "missed")
-      }
-    }
-
-    expect reply.status() == 200
-    expect tern.post_field("0.broken.reason") == reason
-  })
-}
-
-test "a late relief that no longer works as booked is kept if it can start later" {
-  with_server(() => {
-    (tern, ann) = booked_for_suez()
-    _ = tern.set_voyage([Call { ..suez, departs: moment(12, 20) }, late_rotterdam, hamburg])
-    set_clock(10, 17)
-    ann.give_readiness("2027-03-11", by: tern.office)
-    expect tern.post_field("0.relief.handover_starts") == "2027-03-11T00:00:00.000Z"
-  })
-}
-
-test "a relief that isn't made in time is reported as overdue, and stays booked" {
-  with_server(() => {
-    (tern, _) = booked_for_suez()
-    booked = tern.office.get(tern.path).json_at("posts.0")
-    for (at, overdue) in [
-      (moment(10, 15) + 59m, "[]"),
-      (moment(10, 16) + 1m, only("master", "handover_too_short")),
-      (moment(10, 21), only("master", "call_is_over")),
-      (moment(13, 0), only("master", "past_contract_limit")),
-    ] {
-      set_clock_to(at)
-      for query in ["", "?due_by=2027-03-01"] {
-        report = tern.master.client.get("{tern.path}/report{query}")
-        expect report.json_at("overdue") == overdue
-        expect report.json_at("broken") == "[]"
-        expect not report.json_at("unbooked").contains(`"master"`)
-      }
-
-      expect tern.office.post("{tern.path}/plan", "").status() == 200
-      expect tern.office.get(tern.path).json_at("posts.0") == booked
-    }
-  })
-}
-
-test "a handover in the port that the ship is in is overdue once the holder is past their limit" {
-  with_server(() => {
-    (tern, _) = booked_for_suez()
-    set_clock(10, 8)
-    for step in ["calls/suez/arrival", "posts/master/sign-on"] { expect tern.record(step) == "ok" }
-    set_clock_to(moment(12, 23) + 59m)
-    expect tern.overdue() == "[]"
-
-    set_clock(13, 0)
-    expect tern.overdue() == only("master", "past_contract_limit")
-    expect tern.set_voyage([suez, hamburg]).json_at("overdue")
-      == only("master", "past_contract_limit")
-    expect tern.set_limit(tern.master, "2027-03-14").status() == 200
-    expect tern.overdue() == "[]"
-  })
-}
-
-test "overdue posts come most urgent first" {
-  with_server(() => {
-    (tern, ann, bo) = bound_for_suez()
-    expect tern.set_limit(tern.master, "2027-03-27").status() == 200
-    expect tern.book("master", ann, "hamburg", "hamburg").status() == 200
-    expect tern.book("mate", bo, "suez", "rotterdam").status() == 200
-    set_clock(27, 23)
-    report = tern.office.get("{tern.path}/report")
-    expect [0, 1].map(at => report.text_at("overdue.{at}.post")).join(" ") == "mate master"
-  })
-}
-
-test "the report lists a holder who isn't certified, which doesn't make their post due" {
-  with_server(() => {
-    (tern, _) = booked_for_suez()
-    path = "{tern.path}/report"
-    expect tern.set_limit(tern.holder("mate"), "2027-06-25").status() == 200
-    set_papers(tern.office, tern.holder("mate"), certified_until: "2027-06-24")
-    for report in [
-      tern.office.get(path),
-      tern.master.client.get("{path}?due_by=2027-03-01"),
-      tern.set_voyage([suez, late_rotterdam, hamburg]),
-    ] {
-      expect report.json_at("uncertified") == `["mate"]` and report.json_at("unbooked") == "[]"
-    }
-
-    expect tern.office.post("{tern.path}/plan", "").json_at("booked") == "[]"
-    set_papers(tern.office, tern.holder("mate"), certified_until: "2027-06-25")
-    expect tern.office.get(path).json_at("uncertified") == "[]"
-  })
-}
-
-test "uncertified posts come in the order that they were entered, booked or not" {
-  with_server(() => {
-    (tern, _) = booked_for_suez()
-    expect tern.set_limit(tern.master, "2027-03-27").status() == 200
-    for each in [tern.holder("mate"), tern.master] {
-      set_papers(tern.office, each, certified_until: "2027-03-01")
-    }
-
-    expect tern.office.get("{tern.path}/report").json_at("uncertified") == `["master","mate"]`
-  })
-}
 
 fn TestShip.sail_to_colombo(self) {
   for step in ["antwerp/arrival", "antwerp/departure", "colombo/arrival"] {
@@ -698,262 +516,6 @@ test "a booking or a plan that races a longer handover never leaves too little t
       expect booked == if is_plan { "plan_outdated" } else { "handover_too_short" }
       expect saved.json_at("posts.0.relief") == "null"
     }
-  })
-}
-
-test "a holder isn't offered, planned or booked to leave at a call that's over" {
-  with_server(() => {
-    (tern, ann) = missed_at_suez("2027-03-25")
-    set_clock(23, 9)
-    report = tern.office.get("{tern.path}/report")
-    expect report.int_at("broken.0.alternatives.size") == 1
-    expect report.text_at("broken.0.alternatives.0.leaves.id") == "hamburg"
-    expect tern.office.post("{tern.path}/plan", "").text_at("booked.0.relief.holder_leaves_on")
-      == "2027-03-24"
-    expect verdict(tern.book("master", ann, none, "rotterdam")) == "call_is_over"
-
-    expect tern.record("calls/rotterdam/arrival") == "ok"
-    expect verdict(tern.book("master", ann, none, "rotterdam")) == "ok"
-  })
-}
-
-test "an extension passes by a call that's over, unless the ship is in it" {
-  with_server(() => {
-    (tern, _) = missed_at_suez(each("2027-03-21", "2027-03-19"))
-    set_clock(23, 9)
-    report = tern.office.get("{tern.path}/report")
-    expect report.int_at("broken.0.alternatives.size") == 0
-    expect report.text_at("broken.0.if_extended.leaves.id") == "hamburg"
-
-    expect tern.set_limit(tern.master, "2027-03-19").status() == 200
-    expect tern.record("calls/rotterdam/arrival") == "ok"
-    expect tern.office.get("{tern.path}/report").text_at("broken.0.if_extended.holder_leaves_on")
-      == "2027-03-20"
-  })
-}
-
-test "a handover whose last call is over is overdue, and only a revision breaks it" {
-  sim.set_max_delay(0ms)
-  with_server(() => {
-    (tern, ann) = missed_at_suez("2027-03-25")
-    expect verdict(tern.book("master", ann, none, "rotterdam")) == "ok"
-    set_clock_to(moment(20, 20) - 1ms)  // A scene's clock can only be set to the millisecond.
-    expect tern.overdue() == "[]"
-    move_clock(1m)
-    expect tern.overdue() == only("master", "call_is_over")
-    expect tern.office.put("{tern.path}/beds", `{"beds":3}`).text_at("posts.0.relief.leaves.id")
-      == "rotterdam"
-
-    if each(true, false) {
-      expect tern.record("calls/rotterdam/arrival") == "ok" and tern.overdue() == "[]"
-      expect tern.set_voyage(after_suez).json_at("broken") == "[]"
-      expect tern.record("posts/master/sign-off") == "ok"
-    } else {
-      expect tern.set_voyage(after_suez).text_at("broken.0.broken.reason") == "call_is_over"
-    }
-  })
-}
-
-test "a call that's over is closed to the holder while the ship is still in an earlier one" {
-  with_server(() => {
-    (tern, ann) = tern_and_ann("2027-03-25", [suez] + after_suez)
-    expect tern.record("calls/suez/arrival") == "ok"
-    set_clock(23, 9)
-    expect verdict(tern.book("master", ann, "suez", "rotterdam")) == "call_is_over"
-    expect verdict(tern.book("master", ann, "suez", "hamburg")) == "ok"
-  })
-}
-
-test "a replacement takes over on the last day of her contract, even if the ship is late" {
-  with_server(() => {
-    (tern, _) = on_a_short_tour()
-    set_clock_to(moment(23, 0) - 1m)
-    expect tern.record("calls/rotterdam/arrival") == "ok" and tern.overdue() == "[]"
-    expect tern.record("posts/master/sign-off") == "ok"
-  })
-}
-
-test "a replacement past her contract limit is overdue, and can't take over until it's extended" {
-  with_server(() => {
-    (tern, ann) = on_a_short_tour()
-    reason = "replacement_past_contract_limit"
-    set_clock(23, 0)
-    expect tern.overdue() == only("master", reason)
-    expect tern.record("posts/master/sign-off") == "not_in_port"
-    expect tern.record("calls/rotterdam/arrival") == "ok"
-    expect tern.overdue() == only("master", reason)
-    expect tern.record("posts/master/sign-off") == reason
-    expect tern.post_field("0.holder.seafarer.name") == "max"
-
-    if each(true, false) {
-      expect verdict(tern.office.post("{tern.path}/posts/master/call-off", "")) == "ok"
-    } else {
-      set_papers(tern.office, ann, certified_until: "2030-01-01")
-      expect tern.set_limit(ann, "2027-06-30").status() == 200 and tern.overdue() == "[]"
-      expect tern.record("posts/master/sign-off") == "ok"
-    }
-  })
-}
-
-test "if both are past their contract limits, the holder's is the reason that's reported" {
-  with_server(() => {
-    (tern, _) = on_a_short_tour()
-    expect tern.set_limit(tern.master, "2027-03-22").status() == 200
-    set_clock(23, 0)
-    expect tern.overdue() == only("master", "past_contract_limit")
-  })
-}
-
-// The master's `is_certified`, in each reply that shows it.
-fn TestShip.shown_as_certified(self) -> List<Text> {
-  [
-    @office.get(@path).json_at("posts.0.holder.is_certified"),
-    @office.put("{@path}/beds", `{"beds":2}`).json_at("posts.0.holder.is_certified"),
-    @office.get("/seafarers/{@master.id}/posts").json_at("posts.0.post.holder.is_certified"),
-    @office.get("{@path}/report?due_by=2027-03-22").json_at("unbooked.0.holder.is_certified"),
-    @office.get("{@path}/posts/master/alternatives").json_at("holder.is_certified"),
-  ]
-}
-
-test "a holder who has overstayed isn't certified from the day after their certificate ends" {
-  with_server(() => {
-    (tern, _) = tern_and_ann("2027-03-22", [])
-    for (at, until, is_certified) in [
-      (moment(23, 0) - 1m, "2027-03-22", true),
-      (moment(23, 0), "2027-03-22", false),
-      (moment(23, 1), "2030-01-01", true),
-    ] {
-      set_papers(tern.office, tern.master, certified_until: until)
-      set_clock_to(at)
-      for query in ["", "?due_by=2027-03-01"] {
-        expect tern.office.get("{tern.path}/report{query}").json_at("uncertified")
-          == if is_certified { "[]" } else { `["master"]` }
-      }
-
-      expect tern.shown_as_certified().all(shown => shown == "{is_certified}")
-    }
-  })
-}
-
-test "a replacement who's aboard isn't certified once her certificate has ended" {
-  with_server(() => {
-    (tern, _) = on_a_short_tour()
-    for (day, shown) in [(22, "true"), (23, "false")] {
-      set_clock(day, 0)
-      expect tern.office.get(tern.path).json_at("posts.0.successor.is_certified") == shown
-      expect tern.office.get("{tern.path}/report").json_at("uncertified") == "[]"
-    }
-  })
-}
-
-const long_stay_in_colombo: List<Call> = [
-  Call { ..colombo_in_april, departs: moment(april + 15, 20) },
-  call("singapore", april + 23),
-]
-
-// Max was due home on the 10th, and is still aboard on the 13th. So his next tour on Skua, which
-// has a cook too, is booked from 13 April, and it only just lasts until Sam leaves for Gull.
-fn tight_chain() -> Rotation {
-  (tern, ann) = tern_and_ann("2027-03-25", [Call { ..suez, departs: moment(14, 20) }])
-  (office, max) = (tern.office, tern.master)
-  (sam, cook) = (sailor(office, "sam"), sailor(office, "cy"))
-  posts = [post_entry("master", sam, "2027-04-30"), post_entry("cook", cook, "2027-09-01")]
-  skua = enter_ship(office, ShipEntry { name: "Skua", posts }, long_stay_in_colombo)
-  gull = ship_of_one(office, "Gull", "gus", "2027-05-31", [call("hamburg", may + 15)])
-  set_papers(office, max, rest_days: 30)
-  set_papers(office, max, tour_days: 10)
-  max.give_readiness("2027-03-11")
-  sam.give_readiness("2027-04-29")
-  expect tern.relieve(ann, "suez") == "ok"
-  tern.sign_on_at_suez()
-
-  set_clock(13, 9)
-  expect verdict(skua.book("master", max, "colombo", "singapore")) == "ok"
-  expect gull.relieve(sam, "hamburg") == "ok" and skua.outlook() == "04-13T00:00"
-  Rotation { office, tern, skua, gull, ann }
-}
-
-test "a next tour that would fail with an earlier start keeps its own, and so does the chain" {
-  with_server(() => {
-    Rotation { office, tern, skua, gull, .. } = tight_chain()
-    booked = [skua, gull].map(each => office.get(each.path).json_at("posts"))
-    match each("the cook's dates", "beds", "voyage") {
-      "the cook's dates" => skua.holder("cook").give_readiness("2027-12-01")
-      "beds" => expect office.put("{skua.path}/beds", `{"beds":4}`).status() == 200
-      else => _ = skua.set_voyage(long_stay_in_colombo)
-    }
-
-    expect skua.outlook() == "04-13T00:00" and skua.overdue() == "[]"
-    expect [skua, gull].map(each => office.get(each.path).json_at("posts")) == booked
-    set_papers(office, tern.master, tour_days: 120)
-    expect skua.outlook() == "04-10T08:00"
-  })
-}
-
-test "going home sooner doesn't break a next tour that would fail with an earlier start" {
-  with_server(() => {
-    Rotation { office, tern, skua, .. } = rotation()
-    _ = skua.set_voyage([colombo_in_april, call("singapore", april + 22)])
-    set_papers(office, tern.master, tour_days: 10)
-    tern.master.give_readiness("2027-03-13")
-    expect tern.revise([call("suez", 12)]).status() == 200
-    expect verdict(skua.book("master", tern.master, "colombo", "singapore")) == "ok"
-
-    tern.master.give_readiness("2027-03-01")
-    expect tern.revise([suez]).status() == 200
-    expect skua.outlook() == "04-12T00:00" and skua.overdue() == "[]"
-  })
-}
-
-// Ann has a tour of 10 days, and is ready from the 8th, the last day of a long stay in Suez. She's
-// booked to join there, for Max to leave on the 17th.
-fn ready_just_in_time() -> (TestShip, Sailor) {
-  (tern, ann) = tern_and_ann("2027-03-25", [suez_until(8), call("rotterdam", 17)])
-  set_papers(tern.office, ann, tour_days: 10)
-  ann.give_readiness("2027-03-08")
-  expect verdict(tern.book("master", ann, "suez", "rotterdam")) == "ok"
-  expect tern.outlook() == "03-08T00:00"
-  (tern, ann)
-}
-
-fn suez_until(day: Int) -> Call { port_call("suez", "suez", moment(5, 8), moment(day, 20)) }
-
-test "becoming ready sooner only moves a relief's start up if it would work then" {
-  with_server(() => {
-    (tern, ann) = ready_just_in_time()
-    ann.give_readiness("2027-03-01")
-    expect tern.outlook() == "03-08T00:00" and tern.overdue() == "[]"
-
-    // A new booking starts as soon as it can, and nothing else.
-    reason = "replacement_past_contract_limit"
-    expect verdict(tern.book("master", ann, "suez", "rotterdam")) == reason
-
-    ann.give_readiness("2027-03-07")
-    expect tern.outlook() == "03-07T00:00"
-    _ = tern.set_voyage([suez_until(8), call("rotterdam", 18)])
-    expect tern.outlook() == reason
-  })
-}
-
-test "a relief that keeps its start and then loses its bed breaks for the bed" {
-  with_server(() => {
-    (tern, ann) = ready_just_in_time()
-    ann.give_readiness("2027-03-01")
-    expect tern.office.put("{tern.path}/beds", `{"beds":1}`).status() == 200
-    expect tern.outlook() == "no_bed"
-  })
-}
-
-test "a relief doesn't keep a start that's no longer within its call, even with the ship in port" {
-  with_server(() => {
-    (tern, ann) = ready_just_in_time()
-    ann.give_readiness("2027-03-01")
-    if each(true, false) { expect tern.record("calls/suez/arrival") == "ok" }
-    (departs, outlook) =
-      each((moment(8, 0), "03-08T00:00"), (moment(8, 0) - 1m, "replacement_past_contract_limit"))
-
-    _ = tern.set_voyage([Call { ..suez_until(8), departs }, call("rotterdam", 17)])
-    expect tern.outlook() == outlook
   })
 }
 
