@@ -36,3 +36,14 @@ test "a new invitation replaces a forgotten password" {
     expect log_in("ann").get("/seafarers/{ann.id}").status() == 200
   })
 }
+
+test "logging out ends just that session, even after a restart" {
+  with_server(() => {
+    (first, second) = (log_in("office"), log_in("office"))
+    expect second.post("/logout", "").status() == 204
+    expect second.get("/ships").status() == 401 and first.get("/ships").status() == 200
+    kill()
+    start([])
+    expect second.get("/ships").status() == 401 and first.get("/ships").status() == 200
+  })
+}

@@ -2,9 +2,9 @@
 import server/scenarios
 import ../samples { call }
 import ../voyage { Call }
-import ./helpers/people { replacement, sailor }
-import ./helpers/service { set_clock, with_server }
-import ./helpers/setups { colombo, rotterdam, singapore, suez, usual_ship }
+import ./helpers/people { enrolled, replacement, sailor, set_papers }
+import ./helpers/service { set_clock, verdict, with_server }
+import ./helpers/setups { colombo, rotterdam, singapore, suez, tern_and_ann, usual_ship }
 
 with scenarios
 
@@ -95,6 +95,24 @@ test "a holder who loses their port keeps their bed, until they're booked to lea
     }
 
     expect tern.book("cook", bo, "singapore", "singapore").status() == 200
+  })
+}
+
+test "a replacement who's aboard keeps her bed, and her contract has to last until she takes over" {
+  with_server(() => {
+    (tern, ann) = tern_and_ann("2027-03-25", [suez, call("rotterdam", 20)])
+    set_papers(tern.office, ann, tour_days: 120)
+    expect verdict(tern.book("master", ann, "suez", "rotterdam")) == "ok"
+    tern.sign_on_at_suez()
+    expect tern.post_field("0.successor.contract_ends") == "2027-07-08"
+    expect verdict(tern.office.put("{tern.path}/beds", `{"beds":1}`)) == "no_bed"
+    expect tern.record("posts/master/sign-on") == "handover_under_way"
+    expect verdict(tern.set_limit(enrolled(tern.office, "bo"), "2027-03-20")) == "not_aboard"
+
+    booked = tern.office.get(tern.path).json_at("posts.0.relief")
+    expect tern.set_limit(ann, "2027-03-20").json_at("posts.0.relief") == booked
+    expect tern.set_limit(ann, "2027-03-19").text_at("posts.0.broken.reason")
+      == "replacement_past_contract_limit"
   })
 }
 

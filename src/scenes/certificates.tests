@@ -1,6 +1,6 @@
 // People aboard whose certificates end too soon.
 import server/scenarios
-import ../samples { moment }
+import ../samples { call, moment }
 import ./helpers/people { set_papers }
 import ./helpers/service { set_clock, set_clock_to, with_server }
 import ./helpers/setups {
@@ -90,5 +90,21 @@ test "a replacement who's aboard isn't certified once her certificate has ended"
       expect tern.office.get(tern.path).json_at("posts.0.successor.is_certified") == shown
       expect tern.office.get("{tern.path}/report").json_at("uncertified") == "[]"
     }
+  })
+}
+
+test "an extension past the holder's certificate is proposed and accepted, and then reported" {
+  with_server(() => {
+    (tern, ann) = tern_and_ann("2027-03-05", [suez, call("rotterdam", 20)])
+    set_papers(tern.office, tern.master, certified_until: "2027-03-05")
+    report = tern.office.get("{tern.path}/report")
+    expect report.json_at("unbooked.0.alternatives") == "[]"
+      and report.json_at("uncertified") == "[]"
+    expect report.text_at("unbooked.0.if_extended.holder_leaves_on") == "2027-03-10"
+
+    expect tern.set_limit(tern.master, "2027-03-10").status() == 200
+    expect tern.relieve(ann, "suez") == "ok"
+    expect tern.office.get("{tern.path}/report").body
+      == `{"broken":[],"unbooked":[],"overdue":[],"uncertified":["master"]}`
   })
 }

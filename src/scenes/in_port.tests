@@ -1,10 +1,11 @@
 // Signing on, signing off and calling a handover off.
+import sim
 import server/scenarios { kill, move_clock, start }
-import ../samples { moment }
+import ../samples { call, moment }
 import ../voyage { Call }
 import ./helpers/people { replacement, sailor, set_papers }
 import ./helpers/service { set_clock, with_server }
-import ./helpers/setups { colombo, rotterdam, suez, usual_ship }
+import ./helpers/setups { colombo, rotterdam, suez, tern_and_ann, usual_ship }
 
 with scenarios
 
@@ -55,6 +56,21 @@ test "a handover is timed from when the replacement really comes aboard" {
     expect tern.record("posts/mate/sign-off") == "handover_not_over"
     move_clock(1m)
     expect tern.record("posts/mate/sign-off") == "ok"
+  })
+}
+
+test "a time that's sent with a sign-on or a sign-off is ignored" {
+  sim.set_max_delay(0ms)  // Otherwise she signs on a few milliseconds after 08:00.
+  with_server(() => {
+    (tern, ann) = tern_and_ann("2027-03-25", [suez, call("rotterdam", 20)])
+    (captain, post) = (tern.master.client, "{tern.path}/posts/master")
+    expect tern.relieve(ann, "suez") == "ok" and tern.record("calls/suez/arrival") == "ok"
+    set_clock(10, 8)
+    signed_on = captain.post("{post}/sign-on", `{"at": "2027-03-09T08:00:00Z"}`)
+    expect signed_on.text_at("posts.0.relief.handover_starts") == "2027-03-10T08:00:00.000Z"
+    set_clock(10, 12)
+    expect captain.post("{post}/sign-off", `{"at": "2027-03-09T12:00:00Z"}`).status() == 200
+    expect tern.office.get("/seafarers/{tern.master.id}").text_at("signed_off_on") == "2027-03-10"
   })
 }
 

@@ -3,12 +3,12 @@ import tasks
 import server/scenarios { kill, start }
 import ../samples { call, moment }
 import ../voyage { Call }
-import ./helpers/people { enrolled, replacement, set_papers }
+import ./helpers/people { enrolled, replacement, sailor, set_papers }
 import ./helpers/service { log_in, only, relief_at, set_clock, set_clock_to, verdict, with_server }
 import ./helpers/setups {
   april, as_chained, chain, may, Rotation, rotation, ship_of_one, suez, usual_ship,
 }
-import ./helpers/ships { crew_of_three, send_ship, TestShip }
+import ./helpers/ships { crew_of_three, enter_ship, post_entry, send_ship, ShipEntry, TestShip }
 
 with scenarios
 
@@ -251,6 +251,33 @@ test "a chain can come back to the ship that was revised, whose report then show
     expect report.status() == 200 and skua.outlook() == "not_rested"
     expect report.int_at("broken.size") == 1 and report.text_at("broken.0.post") == "cook"
     expect report.text_at("broken.0.broken.reason") == "not_relieved"
+  })
+}
+
+test "the ship that changed is settled first, so a relief can lose its bed to one that then breaks" {
+  with_server(() => {
+    office = log_in("office")
+    (max, mia, cy) = (sailor(office, "max"), sailor(office, "mia"), sailor(office, "cy"))
+    posts = [
+      post_entry("master", max, "2027-03-25"),
+      post_entry("mate", mia, "2027-03-26"),
+      post_entry("cook", cy, "2027-03-27"),
+    ]
+    calls = [call("suez", 5), call("rotterdam", 20), call("hamburg", 24), call("cork", 26)]
+    tern = enter_ship(office, ShipEntry { posts }, calls)
+    gull = ship_of_one(office, "Gull", "bo", "2027-03-25", [call("doha", 10)])
+    (ann, bo, eve) = (replacement(office, "ann"), gull.master, replacement(office, "eve"))
+    max.give_readiness("2027-03-06")
+    bo.give_readiness("2027-03-11")
+    expect tern.relieve(ann, "suez") == "ok" and gull.relieve(max, "doha") == "ok"
+    expect verdict(tern.book("mate", bo, "rotterdam", "hamburg")) == "ok"
+    expect verdict(tern.book("cook", eve, "cork", "cork")) == "ok"
+
+    expect tern.revise([calls[1], call("cork", 22), calls[2]]).status() == 200
+    expect [0, 1, 2].map(at => tern.post_field("{at}.broken.reason")).join(" ")
+      == "call_dropped not_relieved no_bed"
+    expect gull.outlook() == "not_relieved"
+    expect verdict(tern.book("cook", eve, "cork", "cork")) == "ok"
   })
 }
 

@@ -4,7 +4,7 @@ import ../samples { call, moment }
 import ../voyage { Call }
 import ./helpers/people { enrolled, replacement, set_papers }
 import ./helpers/service { log_in, relief_at, set_clock, with_server }
-import ./helpers/setups { colombo, rotterdam, singapore, suez, usual_ship }
+import ./helpers/setups { colombo, rotterdam, singapore, suez, tern_and_ann, usual_ship }
 import ./helpers/ships { crew_of_three, enter_ship, post_entry, ShipEntry }
 
 with scenarios
@@ -55,6 +55,19 @@ test "a contract is due if it ends by the voyage's last day, or by today if that
     expect tern.set_voyage([Call { ..suez, departs: moment(25, 0) }]).int_at("unbooked.size") == 1
     set_clock(28, 0)
     expect log_in("office").get("{tern.path}/report").int_at("unbooked.size") == 2
+  })
+}
+
+test "a report goes by `due_by`, refuses one that isn't a day, and ignores a misspelled one" {
+  with_server(() => {
+    (tern, _) = tern_and_ann("2027-03-15", [suez, call("rotterdam", 20)])
+    (office, path) = (tern.office, "{tern.path}/report")
+    expect office.get("{path}?due_by=2027-03-01").body
+      == `{"broken":[],"unbooked":[],"overdue":[],"uncertified":[]}`
+    misspelled = office.get("{path}?dueby=2027-03-01")
+    expect misspelled.int_at("unbooked.size") == 1
+      and misspelled.text_at("unbooked.0.post") == "master"
+    expect office.get("{path}?due_by=soon").status() == 400
   })
 }
 

@@ -7,7 +7,7 @@ import ./service { log_in }
 pub const papers = """
   "tour_days": 90,
   "certificates": \{"deck": "2030-01-01"},
-  "ports": ["rotterdam", "suez", "colombo", "singapore", "hamburg", "antwerp"]
+  "ports": ["rotterdam", "suez", "colombo", "singapore", "hamburg", "antwerp", "cork", "doha"]
   """
 
 pub fn enroll(office: TestClient, name: Str) -> Reply {
