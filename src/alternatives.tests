@@ -1,18 +1,10 @@
 import ./samples { able_seafarer, call, march, moment, ports, sample_post, World }
 import ./voyage { Call }
 
-// Each relief as "replacement joins leaves".
-fn described(ship: Ship, reliefs: [Relief]) -> List<Text> {
-  reliefs.map(relief => {
-    joins = relief.joins.map(at => ship.calls[at].id) else "aboard"
-    "{relief.replacement} {joins} {ship.calls[relief.leaves].id}"
-  })
-}
-
 fn last_workable(world: World, at: Size) -> List<Text> {
   people = world.people()
   search = Search(world.ship, people, world.now)
-  described(world.ship, search.last_workable(at, search.qualified(at)))
+  search.last_workable(at, search.qualified(at)).map(relief => world.described(relief))
 }
 
 test "the alternatives are the last calls within the contract, each with the shortest overlap" {
@@ -56,7 +48,7 @@ test "someone who can't get home within their contract is shown the soonest way 
   people = world.people()
   search = Search(world.ship, people, world.now)
   soonest = search.soonest_if_extended(0, search.qualified(0)) else panic("there's a way")
-  expect described(world.ship, [soonest]) == ["ann colombo colombo"]
+  expect world.described(soonest) == "ann colombo colombo"
 }
 
 test "with the replacement aboard, the alternatives are the last calls at which to leave" {

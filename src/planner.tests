@@ -10,11 +10,7 @@ fn World.plan(self, steps: Int = usual_steps) -> Plan {
 
 // Each pairing as "post replacement joins leaves".
 fn World.pairings(self) -> List<Text> {
-  @plan().pairings.map(pairing => {
-    Relief { replacement, joins, leaves, .. } = pairing.relief
-    joining = joins.map(at => @ship.calls[at].id) else "aboard"
-    "{@ship.posts[pairing.at].code} {replacement} {joining} {@ship.calls[leaves].id}"
-  })
+  @plan().pairings.map(each => "{@ship.posts[each.at].code} {@described(each.relief)}")
 }
 
 fn World.permit(edit self, id: Str, codes: [Code]) {

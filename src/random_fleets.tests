@@ -9,12 +9,12 @@ import ./post { Post, Relief }
 import ./refusal { Refusal }
 import ./report
 import ./roster { Roster }
-import ./samples { able_seafarer, march, moment, sample_post }
+import ./samples { able_seafarer, march, moment, passes_rules, sample_post, tx_for }
 import ./seafarer { Readiness, Seafarer }
 import ./ship { Ship }
 import ./ship_changes
 import ./ship_view
-import ./state { officer_role, State }
+import ./state { State }
 import ./voyage { Call }
 
 const ship_ids: List<Text> = ["tern", "skua", "gull"]
@@ -58,10 +58,8 @@ fn random_fleet(edit rng: Rng) -> Fleet {
 // Makes an edit as that user. If it isn't refused, it has to pass every rule on a save.
 fn Fleet.save(edit self, user: Str, make_edit: fn(edit State, saved_state.Tx) fails error.Error) {
   before = copy @state
-  var tx = saved_state.fake_tx(user, @now, if user == "office" { officer_role } else { 0 })
-  make_edit(edit @state, tx)
-  saved_state.run_rules(before, @state, edit tx)
-  expect tx.broken_rule is none
+  make_edit(edit @state, tx_for(user, @now))
+  expect passes_rules(user, before, @state, @now)
 }
 
 // Changes a ship, unless the ship itself refuses. No later tour may stand in the way.

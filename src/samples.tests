@@ -1,11 +1,13 @@
 // Plain values for the tests. Days are in March 2027, and run on past its end.
 import time { Date }
+import server/saved_state { Tx }
 import server/store
 import ./names { Code }
-import ./post { Contract, Post }
+import ./post { Contract, Post, Relief }
 import ./roster { Person, Roster }
 import ./seafarer { Ports, Readiness, Seafarer, Seafarers }
 import ./ship { Pair, Ship }
+import ./state { officer_role, State }
 import ./voyage { Call }
 
 pub fn march(day: Int) -> Date {
@@ -75,4 +77,22 @@ pub fn World.people(self) -> List<Person> {
     seafarer = whereabouts.as_candidate(record, @ship.people_joining().has(id), @now)
     Person { id, seafarer, whereabouts }
   })
+}
+
+// A relief as "replacement joins leaves".
+pub fn World.described(self, relief: Relief) -> Text {
+  joins = relief.joins.map(at => @ship.calls[at].id) else "aboard"
+  "{relief.replacement} {joins} {@ship.calls[relief.leaves].id}"
+}
+
+// "office" is a crewing officer, and any other user is a seafarer.
+pub fn tx_for(user_id: Str, now: Moment) -> Tx {
+  saved_state.fake_tx(user_id, now, if user_id == "office" { officer_role } else { 0 })
+}
+
+// Whether `State.rules` lets that user save this change.
+pub fn passes_rules(user_id: Str, before: State, after: State, now: Moment) -> Bool {
+  var tx = tx_for(user_id, now)
+  saved_state.run_rules(before, after, edit tx)
+  tx.broken_rule is none
 }

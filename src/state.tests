@@ -1,6 +1,6 @@
 // These tests break each rule in `State.rules` on purpose. The routes never do, so nothing else
 // would notice if a rule were weakened or removed.
-import ./samples { call, march, moment, ports, sample_post, World }
+import ./samples { call, march, moment, passes_rules, ports, sample_post, World }
 import ./seafarer { Readiness }
 import ./ship { Pair }
 
@@ -40,7 +40,7 @@ fn is_allowed_in(take world: World, user_id: Str, make_edit: fn(edit State, edit
   var after = copy before
   make_edit(edit after, edit world.ship)
   if after.ships.has("tern") { after.ships.put("tern", world.ship) }
-  passes_rules(user_id, before, after)
+  passes_rules(user_id, before, after, now)
 }
 
 fn who_may(make_edit: fn(edit State, edit Ship)) -> List<Text> {
@@ -240,20 +240,14 @@ fn State.edit_ship(edit self, id: Str, change: fn(edit Ship, Roster)) {
   @ships.put(id, ship)
 }
 
-fn passes_rules(user_id: Str, before: State, after: State) -> Bool {
-  var tx = saved_state.fake_tx(user_id, now, if user_id == "office" { officer_role } else { 0 })
-  saved_state.run_rules(before, after, edit tx)
-  tx.broken_rule is none
-}
-
 test "a relief can't be lost or delayed under a next tour without breaking it" {
   (before, user) = (with_next_tour(), each("office", "master"))
   calls = [call("rotterdam", 2), call(each("suez", "aden"), 20)]
   var after = copy before
   after.edit_ship("tern", (ship, roster) => ship.revise(calls, roster, now))
-  expect not passes_rules(user, before, after)
+  expect not passes_rules(user, before, after, now)
   after.edit_ship("skua", (ship, roster) => ship.recheck(roster, now))
-  expect passes_rules(user, before, after)
+  expect passes_rules(user, before, after, now)
 }
 
 test "a captain who breaks a next tour can do nothing else to its ship" {
@@ -270,7 +264,8 @@ test "a captain who breaks a next tour can do nothing else to its ship" {
     }
   })
 
-  expect passes_rules("office", before, after) and not passes_rules("master", before, after)
+  expect passes_rules("office", before, after, now)
+    and not passes_rules("master", before, after, now)
 }
 
 test "a captain can't break a next tour whose replacement still goes home on the same day" {
@@ -278,5 +273,6 @@ test "a captain can't break a next tour whose replacement still goes home on the
   var after = copy before, claimed = before.roster("skua", [])
   claimed.whereabouts["mate"] = :aboard
   after.edit_ship("skua", (ship, _) => ship.recheck(claimed, now))
-  expect passes_rules("office", before, after) and not passes_rules("master", before, after)
+  expect passes_rules("office", before, after, now)
+    and not passes_rules("master", before, after, now)
 }
