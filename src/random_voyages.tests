@@ -8,6 +8,7 @@ import ./names { Code }
 import ./permissions
 import ./planner
 import ./post { Post, Relief }
+import ./random/helpers/change { Change, restatements }
 import ./report
 import ./roster { Whereabouts }
 import ./samples { able_seafarer, march, moment, ports, sample_post, World }
@@ -75,33 +76,25 @@ fn everyone() -> List<Text> { post_codes.map(code => Text(code)) + ashore }
 // Makes one change, which may be refused.
 fn World.take_step(edit self, edit rng: Rng) {
   (at, id) = (Size(rng.below(3)), pick(edit rng, everyone()))
-  match rng.below(12) {
-    0 => @ship.revise(random_calls(edit rng, @ship, @now), @roster, @now)
-    1 => {
-      @roster.seafarers.put(id, random_seafarer(edit rng))
-      @ship.recheck(@roster, @now)
-    }
-    2 => @ship.set_contract_limit(id, time.date(@now + 24h * rng.below(9)), @roster, @now)
+  drawn: Change = match rng.below(12) {
+    0 => :voyage(random_calls(edit rng, @ship, @now))
+    1 => :record(id, random_seafarer(edit rng))
+    2 => :contract_limit(id, time.date(@now + 24h * rng.below(9)))
     3 => if rng.below(2) == 0 {
-      @ship.set_beds(3 + rng.below(3), @roster, @now)
+      :beds(3 + rng.below(3))
     } else {
-      @ship.set_handover(at, pick(edit rng, [2, 6, 20, 60]), @roster, @now)
+      :handover(at, pick(edit rng, [2, 6, 20, 60]))
     }
-    4 => if rng.below(2) == 0 { @ship.cancel(at, @roster) } else { @ship.call_off(at, @roster) }
-    5 | 6 => {
-      relief = rng.choice(@bookable(@ship, at)) else return
-      @ship.book(at, relief.replacement, relief.joins, relief.leaves, @roster, @now)
-    }
+    4 => if rng.below(2) == 0 { :cancellation(at) } else { :call_off(at) }
+    5 | 6 => :booking(at, rng.choice(@bookable(@ship, at)) else return)
     7 | 8 => {
       @now += 1h * rng.below(7)
-      if @ship.posts[at].successor is none {
-        @ship.sign_on(at, @roster, @now)
-      } else {
-        @ship.sign_off(at, @roster, @now)
-      }
+      if @ship.posts[at].successor is none { :sign_on(at) } else { :sign_off(at) }
     }
-    else => @sail_on(edit rng)
+    else => return @sail_on(edit rng)
   }
+
+  drawn.apply(edit self)
 }
 
 // Arrives and signs on most of those who are due, or signs off most of those who are, and departs.
@@ -297,26 +290,22 @@ fn Logbook.has_partner_gone(self, ship: Ship, at: Size, call: Size) -> Bool {
 
 test "the rules on a save never refuse what a captain or the ship's people may do" (seed: u64) {
   var rng = random.new(seed)
-  sail(seed, 40, (_, World { ship: was, roster, now }) => {
-    call_id = was.calls.first()?.id else "none"
-    for step in 0..10 {
-      var ship = copy was
-      {
-        match step {
-          0 => ship.recheck(roster, now)
-          1 => ship.revise(random_calls(edit rng, was, now), roster, now)
-          2 => ship.arrive(call_id)
-          3 => ship.depart(call_id, roster, now)
-          4..=6 => ship.sign_on(step - 4, roster, now)
-          else => ship.sign_off(step - 7, roster, now)
-        }
-      } catch _ {
-        continue
-      }
-
+  sail(seed, 40, (_, world) => {
+    World { ship: was, roster, now } = world
+    var allowed: List<Change> = [
+      :recheck,
+      :voyage(random_calls(edit rng, was, now)),
+      :arrival,
+      :departure,
+    ]
+    for at in 0..was.posts.size { allowed += [:sign_on(at), :sign_off(at)] }
+    for each in allowed {
+      var changed = copy world
+      each.apply(edit changed) catch _ { continue }
+      ship = changed.ship
       expect permissions.keeps_particulars(was, ship) and permissions.keeps_bookings(was, ship)
       expect permissions.keeps_contracts(was, ship, roster.seafarers, now)
-      if step == 0 {
+      if each is :recheck {
         expect was.people().all(id => permissions.may_change(id, was, ship))
         expect was.people().all(id => permissions.may_recheck(id, was, ship, _ => false))
       }
@@ -341,23 +330,16 @@ test "a relief is only broken if it couldn't be booked again as it was" (seed: u
 
 test "a change that alters no fact never stops a replacement from signing on" (seed: u64) {
   var rng = random.new(seed)
-  sail(seed, 40, (_, World { ship: was, roster, now: earlier }) => {
-    now = earlier + 1h * rng.below(36)
-    for at, post in was.posts {
-      var untouched = copy was
-      untouched.sign_on(at, roster, now) catch _ { continue }
-      for step in 0..5 {
-        var ship = copy was
-        match step {
-          0 => ship.recheck(roster, now)
-          1 => ship.revise(was.calls, roster, now)
-          2 => ship.set_beds(was.beds, roster, now)
-          3 => ship.set_handover(at, post.handover_hours, roster, now)
-          else => ship.set_contract_limit(post.holder.seafarer, post.holder.ends, roster, now)
-        }
-
-        expect ship.posts[at].broken is none
-        ship.sign_on(at, roster, now)
+  sail(seed, 40, (_, after) => {
+    world = after.later(1h * rng.below(36))
+    for at in 0..world.ship.posts.size {
+      var untouched = copy world.ship
+      untouched.sign_on(at, world.roster, world.now) catch _ { continue }
+      for each in restatements(world, at) + [Change.voyage(world.ship.calls)] {
+        var changed = copy world
+        each.apply(edit changed)
+        expect changed.ship.posts[at].broken is none
+        changed.ship.sign_on(at, world.roster, world.now)
       }
     }
   })
@@ -385,20 +367,13 @@ test "an earlier start never breaks a relief, or makes it overdue" (seed: u64) {
       if booked.starts < after.now { continue }
       var world = copy after
       calls = world.tempt_to_start_early(at, booked, joins)
-      World { ship: was, roster, now } = world
-      var ship = copy was
-      for step in 0..6 {
-        match step {
-          0 => ship.recheck_post(at, roster, now)
-          1 => ship.revise(calls, roster, now)
-          2 => ship.recheck(roster, now)
-          3 => ship.set_beds(was.beds, roster, now)
-          4 => ship.set_handover(at, post.handover_hours, roster, now)
-          else => ship.set_contract_limit(post.holder.seafarer, post.holder.ends, roster, now)
-        }
+      for each in [Change.recheck_post(at), :voyage(calls)] + restatements(world, at) {
+        each.apply(edit world)
+        World { ship, roster, now } = world
 
         // The revision may join two visits, or break a late handover, which then keeps its bed.
-        if step == 1 and ship.posts[at].broken?.reason is some(:protected_pair | :no_bed) { break }
+        has_no_room = ship.posts[at].broken?.reason is some(:protected_pair | :no_bed)
+        if each is :voyage(_) and has_no_room { break }
         expect ship.posts[at].relief is some(kept) and kept.starts <= booked.starts
         expect ship.why_overdue(at, roster, now) is none
       }
@@ -410,20 +385,17 @@ fn World.later(self, wait: Duration) -> World {
   World { ship: @ship, roster: copy @roster, now: @now + wait }
 }
 
-// Makes one change that isn't a revision, which may be refused. What it is doesn't depend on `now`.
-fn World.change_facts(edit self, seed: u64) {
-  var rng = random.new(seed)
+// Any change of facts but a revision.
+fn random_facts(edit rng: Rng) -> Change {
   id = pick(edit rng, everyone())
-  match rng.below(5) {
-    0 => {
-      @roster.seafarers.put(id, random_seafarer(edit rng))
-      @ship.recheck(@roster, @now)
-    }
-    1 => @ship.set_contract_limit(id, march(1 + rng.below(40)), @roster, @now)
-    2 => @ship.set_beds(3 + rng.below(3), @roster, @now)
-    3 => @ship.set_handover(rng.below(3), 1 + rng.below(30), @roster, @now)
-    else => @ship.depart(@ship.calls.first()?.id else return, @roster, @now)
-  }
+  choices: List<Change> = [
+    :record(id, random_seafarer(edit rng)),
+    :contract_limit(id, march(1 + rng.below(40))),
+    :beds(3 + rng.below(3)),
+    :handover(rng.below(3), 1 + rng.below(30)),
+    :departure,
+  ]
+  pick(edit rng, choices)
 }
 
 test "a change that would leave a relief alone now keeps it however late it comes" (seed: u64) {
@@ -431,9 +403,9 @@ test "a change that would leave a relief alone now keeps it however late it come
   sail(seed, 40, (_, world) => {
     longest_wait = pick(edit rng, [24, 240, 24_000])
     var prompt = copy world, late = world.later(1h * rng.below(longest_wait))
-    change = u64(rng.below(1_000_000))
-    prompt.change_facts(change) catch _ { return }
-    late.change_facts(change)
+    drawn = random_facts(edit rng)
+    drawn.apply(edit prompt) catch _ { return }
+    drawn.apply(edit late)
     for at, post in prompt.ship.posts {
       if post.relief is some(relief) and relief.starts == world.ship.posts[at].relief?.starts {
         // One that's held back from an earlier start moves up to the present, once that would work.
