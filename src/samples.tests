@@ -79,6 +79,27 @@ pub fn World.people(self) -> List<Person> {
   })
 }
 
+pub fn World.later(self, wait: Duration) -> World {
+  World { ship: @ship, roster: copy @roster, now: @now + wait }
+}
+
+// Every relief that `Ship.book` accepts for the post, found by trying them all.
+pub fn World.bookable(self, ship: Ship, at: Size) -> List<Relief> {
+  var found = List<Relief>(), trial = copy ship
+  for id in @roster.seafarers.all().keys() {
+    for leaves in 0..ship.calls.size {
+      for choice in 0..=leaves + 1 {
+        joins: Size? = if choice <= leaves { choice } else { none }
+        trial.book(at, id, joins, leaves, @roster, @now) catch _ { continue }
+        found.push(trial.posts[at].relief else panic("it was booked"))
+        trial = copy ship
+      }
+    }
+  }
+
+  found
+}
+
 // A relief as "replacement joins leaves".
 pub fn World.described(self, relief: Relief) -> Text {
   joins = relief.joins.map(at => @ship.calls[at].id) else "aboard"
