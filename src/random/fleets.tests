@@ -4,18 +4,18 @@ import error
 import random { Rng }
 import time { Date }
 import server/saved_state
-import ./planner
-import ./post { Post, Relief }
-import ./refusal { Refusal }
-import ./report
-import ./roster { Roster }
-import ./samples { able_seafarer, march, moment, passes_rules, sample_post, tx_for }
-import ./seafarer { Readiness, Seafarer }
-import ./ship { Ship }
-import ./ship_changes
-import ./ship_view
-import ./state { State }
-import ./voyage { Call }
+import ../planner
+import ../post { Post, Relief }
+import ../refusal { Refusal }
+import ../report
+import ../roster { Roster }
+import ../samples { able_seafarer, march, moment, passes_rules, sample_post, tx_for }
+import ../seafarer { Readiness, Seafarer }
+import ../ship { Ship }
+import ../ship_changes
+import ../ship_view
+import ../state { State }
+import ../voyage { Call }
 
 const ship_ids: List<Text> = ["tern", "skua", "gull"]
 
