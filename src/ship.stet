@@ -1,6 +1,6 @@
 // A ship and its posts. Only this module can change one, and each change has to keep the claims
 // below the type.
-part ship_lemmas
+part ship/lookups, ship/upgrade, ship/lemmas
 
 import time { Date }
 import server/store
@@ -87,58 +87,6 @@ pub Ship is store.Row {
   fn upgrade(take old: ShipV1) -> Ship { old.by_visit() }
 }
 
-// A ship as it was saved when a pair only had to leave at different calls.
-type ShipV1 {
-  name: Name,
-  beds: Beds,
-  posts: List<Post>,
-  captain_post: Size,
-  pairs: List<Pair>,
-  calls: Calls = [],
-  is_in_port: Bool = false,
-}
-  claim @captain_post < @posts.size
-  claim if @is_in_port { @calls.size > 0 }
-  // allow(slow-guard): there are at most `max_posts` of them.
-  claim are_all_different_people(@posts)
-  // allow(slow-guard): there are at most 100 posts and 100 calls.
-  claim has_enough_beds(@posts, @calls.size, @beds)
-  claim are_pairs_apart_here(@posts, @pairs)
-  claim are_all_timely(@posts, @calls, is_in_port: false)
-
-pub ShipV1 is store.Row
-
-// Gives each relief its room again, most urgent first, as a revision does. A handover that breaks
-// keeps its bed, so more than the pair's relief may break.
-fn ShipV1.by_visit(self) -> Ship {
-  claim never panics
-  claim differ_only_in_reliefs(@posts, result.posts) and loses_no_relief(@posts, result.posts)
-
-  ShipV1 { name, beds, posts, captain_post, pairs, calls, is_in_port } = self
-  var ship = Ship { name, beds, posts, captain_post, pairs: [], calls, is_in_port }
-  released = ship.release_reliefs(:protected_pair)
-  ship.pairs = pairs
-  for at in released {
-    invariant identical(ship.calls, calls) and differ_only_in_reliefs(posts, ship.posts)
-    invariant loses_no_relief(posts, ship.posts)
-
-    relief = posts[at].relief else continue
-    ship.reserve(at, relief) catch reason {
-      ship.posts[at].broken = posts[at].released(calls, reason).broken
-    }
-  }
-
-  ship
-}
-
-// The claim about beds counts bookings. This says that those who are really aboard have beds too.
-pub proof fn those_aboard_have_beds(ship: Ship) {
-  claim ship.posts.size + ship.posts.count(post => post.successor is not none) <= ship.beds
-
-  prove ship.posts.count(post => post.successor is not none)
-    <= ship.posts.count(post => is_doubled(post, 0))
-}
-
 pub fn Ship.new(
   name: Name,
   beds: Beds,
@@ -158,107 +106,6 @@ pub fn Ship.new(
   }
 
   Ship { name, beds, posts, captain_post, pairs }
-}
-
-// The captain is whoever is responsible for the captain's post now.
-pub fn Ship.captain(self) -> Str { @posts[@captain_post].holder.seafarer }
-
-pub fn Ship.post_held_by(self, id: Str) -> Size? {
-  @posts.find_where(post => post.holder.seafarer == id)
-}
-
-// Everyone who's aboard or booked to join.
-pub fn Ship.people(self) -> List<Text> {
-  claim every id: Text {
-    result.has(id) == any post in @posts { post.holder.seafarer == id or newcomer(post) == id }
-  }
-
-  @posts.map(post => post.holder.seafarer) + @posts.filter_map(post => post.incoming())
-}
-
-pub fn Ship.post_position(self, code: Str) -> Size {
-  @posts.find_where(post => post.code == code) else fail Refusal.no_such_post
-}
-
-pub fn Ship.call_position(self, id: Str) -> Size {
-  @calls.find_where(call => call.id == id) else fail Refusal.no_such_call
-}
-
-pub fn Ship.people_aboard(self) -> List<Text> {
-  claim every id: Text {
-    result.has(id) == any post in @posts {
-      post.holder.seafarer == id or post.successor?.contract.seafarer == id
-    }
-  }
-
-  @posts.map(post => post.holder.seafarer)
-    + @posts.filter_map(post => post.successor?.contract.seafarer)
-}
-
-// Those who are booked, and haven't signed on yet.
-pub fn Ship.people_joining(self) -> List<Text> {
-  claim every id: Text {
-    result.has(id) == any post in @posts { post.successor is none and newcomer(post) == id }
-  }
-
-  @posts.filter_map(post => if post.successor is none { post.relief?.replacement } else { none })
-}
-
-pub fn Ship.post_to_join(self, id: Str) -> Size? {
-  @posts.find_where(post => post.successor is none and post.relief?.replacement == id)
-}
-
-// The day that the post's holder is booked to go home.
-pub fn Ship.holder_leaves_on(self, at: Size) -> Date? {
-  relief = try @posts[at].relief
-  relief_rules.leaving_date(@posts[at], relief.starts, @calls[relief.leaves])
-}
-
-// Where someone who's aboard is, as the ship of their next tour would see it.
-pub fn Ship.way_home(self, id: Str) -> Whereabouts {
-  at = @post_held_by(id) else return :aboard
-  :leaving(@holder_leaves_on(at) else return :aboard)
-}
-
-pub fn Ship.free_beds(self, call: Int) -> Int {
-  claim if call >= 0 {
-    result == @beds - @posts.size - @posts.count(post => is_doubled(post, call))
-  }
-
-  @beds - @posts.size - @posts.count(post => post.needs_spare_bed(call))
-}
-
-// The positions of the posts that form a protected pair with this one.
-pub fn Ship.partners(self, at: Size) -> List<Size> {
-  @pairs.filter_map(pair => {
-    if pair.first == at { pair.second } else if pair.second == at { pair.first } else { none }
-  })
-}
-
-// Whether the first of the calls is in the same visit as the last that the ship left.
-fn Ship.continues_visit(self) -> Bool {
-  @last_call is some(left) and @calls.first() is some(next) and next.continues(left)
-}
-
-// Whether a holder of that post has gone home in the visit that this call is in, or is booked to.
-fn Ship.loses_holder_in_visit(self, at: Size, call: Size) -> Bool {
-  require at < @posts.size and call < @calls.size
-  claim result == leaves_in_visit(@posts[at], call, @calls, @last_call)
-
-  (post, visit) = (@posts[at], visit_of(@calls, call))
-  (post.relief is some(relief) and visit_of(@calls, relief.leaves) == visit)
-    or (visit == 0 and post.was_relieved_this_visit(@continues_visit()))
-}
-
-pub fn Ship.partner_leaves_in_visit(self, at: Size, call: Size) -> Bool {
-  require call < @calls.size
-
-  @partners(at).any(partner => @loses_holder_in_visit(partner, call))
-}
-
-// Whether a replacement for that post would have a bed at that call, counting one that it holds.
-pub fn Ship.has_bed_for(self, at: Size, call: Size) -> Bool {
-  @posts[at].needs_spare_bed(call) or @free_beds(call) >= 1
 }
 
 // Returns why the rest of the ship has no room for this relief, in place of the post's present one.
@@ -666,43 +513,6 @@ fn Ship.restore(edit self, at: Size, booked_start: Moment?, roster: Roster, now:
       room_ignores_reports(self, with_reliefs_before(@posts, at), before.posts, at, relief)
     }
   }
-}
-
-// The posts' positions, in the order in which they get a bed or a replacement that several want:
-// handovers that are under way, and then the contracts that end first.
-pub fn Ship.by_urgency(self) -> List<Size> {
-  claim every at in 0..@posts.size { result.has(at) }
-  claim every at in result { at < @posts.size }
-  claim every i in 0..result.size {
-    every j in i + 1..result.size { is_more_urgent(@posts, result[i], result[j]) }
-  }
-
-  positions = List.filled_by(@posts.size, at => Size(at))
-  positions.sorted_by(at => (@posts[at].successor is none, @posts[at].holder.ends))
-}
-
-// The last day that the voyage tells us anything about, or today if that's later.
-pub fn Ship.horizon(self, now: Moment) -> Date {
-  time.date(max(now, @calls.last()?.departs else now))
-}
-
-// The posts that have no relief booked and need one, most urgent first.
-pub fn Ship.wanting_relief(self, due_by: Date) -> List<Size> {
-  // **Nobody is overlooked.** Reports and plans start from this list.
-  claim every at in 0..@posts.size {
-    post = @posts[at]
-    result.has(at)
-      == (post.relief is none
-        and (post.broken is not none or post.successor is not none or post.holder.ends <= due_by))
-  }
-
-  claim every i in 1..result.size { is_more_urgent(@posts, result[i - 1], result[i]) }
-
-  @by_urgency().filter(at => {
-    post = @posts[at]
-    is_due = post.holder.ends <= due_by or post.broken is not none or post.successor is not none
-    is_due and post.relief is none
-  })
 }
 
 // Why the post's booked relief is overdue, or none if it's in time or there isn't one.

@@ -1,5 +1,13 @@
-// What follows from the claims in ship.stet, and the lemmas that their proofs use.
+// What follows from the claims on a ship, and the lemmas that their proofs use.
 part of ship
+
+// The claim about beds counts bookings. This says that those who are really aboard have beds too.
+pub proof fn those_aboard_have_beds(ship: Ship) {
+  claim ship.posts.size + ship.posts.count(post => post.successor is not none) <= ship.beds
+
+  prove ship.posts.count(post => post.successor is not none)
+    <= ship.posts.count(post => is_doubled(post, 0))
+}
 
 // **No needless break.** Whatever the order of urgency, a change breaks nothing if the ship could
 // have kept all of its reliefs. `ideal` is that ship, which has to keep the claims on its type.
