@@ -1,0 +1,365 @@
+// Changes of facts, and how the reliefs are settled after one.
+part of ship
+
+// Breaks the reliefs that no longer work, after a change to a seafarer's record.
+pub fn Ship.recheck(edit self, roster: Roster, now: Moment) {
+  claim @can_make_all(roster)
+  claim carries_reliefs_over(old self, self, roster, now, is_revision: false)
+  claim differ_only_in_reliefs(old @posts, @posts)
+
+  starts = @booked_starts()
+  released = @release_reliefs()
+  @restore_reliefs(released, starts, roster, now)
+}
+
+// The same for one relief whose replacement has yet to join. It takes no room from the others.
+pub fn Ship.recheck_post(edit self, at: Size, roster: Roster, now: Moment) {
+  require at < @posts.size and @posts[at].successor is none
+  claim @is_only_rechecked(old self)
+  claim every other in 0..@posts.size {
+    other == at or identical(@posts[other], (old @posts)[other])
+  }
+
+  // It isn't broken if it still works as it was booked.
+  claim if (old @posts[at]).relief is some(was) and was.joins is some(joining) {
+    if was.starts <= @calls[joining].departs and @can_make(at, was, roster) {
+      @posts[at].relief is not none
+    }
+  }
+
+  // It stands exactly if it still works: as it was booked if that start has passed or an earlier
+  // one would fail, or else starting as soon as it can.
+  claim if (old @posts[at]).relief is some(was)
+      and was.joins is some(joining)
+      and booked_record(was.replacement, roster) is some(person) {
+    soonest = Relief { ..was, starts: relief_rules.first_chance(@calls[joining], person, now) }
+    is_too_soon = was.starts <= @calls[joining].departs and not @can_make(at, soonest, roster)
+    kept = if (was.starts < now or is_too_soon) and @can_make(at, was, roster) {
+      was
+    } else {
+      soonest
+    }
+
+    @posts[at].relief == if @can_make(at, kept, roster) { some(kept) } else { none }
+  }
+
+  Relief { replacement, joins, leaves, starts } = @posts[at].relief else return
+  spec booked = Relief { replacement, joins, leaves, starts }
+  prove @has_room_for(at, booked)
+  prove every other: Moment { @has_room_for(at, Relief { ..booked, starts: other }) }
+
+  @book_again(at, replacement, joins, leaves, starts, roster, now) catch reason {
+    @posts[at] = @posts[at].released(@calls, reason)
+  }
+}
+
+// The only changes are to reliefs whose replacement has yet to join. Each has another start, or is
+// on record as broken, just as it was booked.
+pub spec fn Ship.is_only_rechecked(self, was: Ship) -> Bool {
+  identical(self, Ship { ..was, posts: @posts })
+    and differ_only_in_reliefs(was.posts, @posts)
+    and every at in 0..@posts.size { is_rechecked(was.posts[at], @posts[at], @calls) }
+}
+
+// Replaces all of the calls that the ship has yet to leave.
+pub fn Ship.revise(edit self, calls: Calls, roster: Roster, now: Moment) {
+  claim if succeeds { @calls == calls and @can_make_all(roster) }
+  claim if succeeds { permissions.keeps_bookings(old self, self) }
+  claim if succeeds {
+    carries_reliefs_over(old self, self, roster, now, is_revision: true)
+  }
+
+  // Nobody stays booked to go home in the past.
+  claim if succeeds {
+    every post in @posts {
+      if post.relief is some(relief) { can_still_leave_at(relief.leaves, @calls, @is_in_port, now) }
+    }
+  }
+
+  claim if fails { identical(self, old self) }
+  claim succeeds
+    == ((not old @is_in_port
+        or (calls.size > 0
+          and calls[0].id == (old @calls)[0].id
+          and calls[0].port == (old @calls)[0].port))
+      and if @last_call is some(left) and calls.size > 0 {
+        left.arrives <= calls[0].departs or now <= calls[0].departs
+      })
+
+  claim if old @is_in_port {
+    @is_in_port and @calls[0].id == (old @calls)[0].id and @calls[0].port == (old @calls)[0].port
+  }
+
+  if @is_in_port and not (calls.first() is some(first) and first.is_same_as(@calls[0])) {
+    fail Refusal.still_in_port
+  }
+
+  // A call from further back would come between the last one and the rest of its visit. One that
+  // isn't over yet is allowed, since the ship may have made the last one far ahead of its times.
+  if @last_call is some(left) and calls.first() is some(next) {
+    if next.departs < min(left.arrives, now) { fail Refusal.call_is_over }
+  }
+
+  // The captain has just given the real times, so no relief keeps a start that has passed.
+  starts =
+    @booked_starts().map(each => if each is some(start) and now <= start { each } else { none })
+  released = @release_reliefs()
+  @calls = calls
+  @restore_reliefs(released, starts, roster, now)
+}
+
+pub fn Ship.set_beds(edit self, beds: Beds, roster: Roster, now: Moment) {
+  claim if fails { identical(self, old self) }
+  claim if succeeds { @beds == beds and @can_make_all(roster) }
+  claim if succeeds {
+    carries_reliefs_over(old self, self, roster, now, is_revision: false)
+  }
+
+  claim succeeds == (beds >= @posts.size + (old @posts).count(post => post.successor is not none))
+
+  if beds < @posts.size + @posts.count(post => post.successor is not none) { fail Refusal.no_bed }
+  starts = @booked_starts()
+  released = @release_reliefs()
+  @beds = beds
+  @restore_reliefs(released, starts, roster, now)
+}
+
+// Sets the length of a post's handover, even one that's booked or under way.
+pub fn Ship.set_handover(edit self, at: Size, hours: HandoverHours, roster: Roster, now: Moment) {
+  require at < @posts.size
+  claim @can_make_all(roster)
+  claim carries_reliefs_over(old self, self, roster, now, is_revision: false)
+
+  // That post's length is set, and no other's changes.
+  claim every other in 0..@posts.size {
+    @posts[other].handover_hours
+      == if other == at { hours } else { (old @posts)[other].handover_hours }
+  }
+
+  starts = @booked_starts()
+  released = @release_reliefs()
+  @posts[at].handover_hours = hours
+  @restore_reliefs(released, starts, roster, now)
+}
+
+pub fn Ship.set_contract_limit(edit self, id: Str, ends: Date, roster: Roster, now: Moment) {
+  claim if fails { identical(self, old self) }
+  claim if succeeds { @can_make_all(roster) }
+  claim if succeeds {
+    carries_reliefs_over(old self, self, roster, now, is_revision: false)
+  }
+
+  claim succeeds == (old self).people_aboard().has(id)
+
+  // That seafarer's limit is set, and nobody else's moves.
+  claim if succeeds {
+    every at in 0..@posts.size {
+      (was, post) = ((old @posts)[at], @posts[at])
+      post.holder == with_limit(was.holder, id, ends)
+        and post.successor?.contract == was.successor.map(it => with_limit(it.contract, id, ends))
+    }
+  }
+
+  at = @posts.find_where(
+    post => post.holder.seafarer == id or post.successor?.contract.seafarer == id
+  ) else fail Refusal.not_aboard
+  starts = @booked_starts()
+  released = @release_reliefs()
+  if @posts[at].holder.seafarer == id {
+    @posts[at].holder.ends = ends
+  } else if edit @posts[at].successor is some(successor) {
+    successor.contract.ends = ends
+  }
+
+  @restore_reliefs(released, starts, roster, now)
+}
+
+spec fn with_limit(contract: Contract, id: Str, ends: Date) -> Contract {
+  if contract.seafarer == id { Contract { ..contract, ends } } else { contract }
+}
+
+// A change of facts is never refused for the sake of a booking. So each one releases every relief,
+// is made, and then books them again. Those that can't be are left broken.
+//
+// Returns the positions of the posts that had a relief. `reason` is what's reported for one whose
+// call has gone.
+fn Ship.release_reliefs(edit self, reason: Refusal = :call_dropped) -> List<Size> {
+  claim identical(self, Ship { ..old self, posts: @posts })
+  claim differ_only_in_reliefs(old @posts, @posts) and @posts.all(post => post.relief is none)
+  claim every at in 0..@posts.size {
+    was = (old @posts)[at]
+    result.has(at) == (was.relief is not none)
+      and if was.relief is some(relief) {
+        @posts[at].broken is some(broken)
+          and booking_of(relief, @calls) == booking_in(broken, relief.starts)
+      } else {
+        @posts[at].broken == was.broken
+      }
+  }
+
+  proof those_aboard_have_beds(self)
+  booked = @by_urgency().filter(at => @posts[at].relief is not none)
+  @posts = @posts.map(post => post.released(@calls, reason))
+  booked
+}
+
+// When each post's handover is booked to start.
+fn Ship.booked_starts(self) -> List<Moment?> { @posts.map(post => post.relief?.starts) }
+
+// It takes them most urgent first, by the contracts as they are after the change. `starts` has the
+// time that each post's relief may keep, if the ship is just late or an earlier start would fail.
+fn Ship.restore_reliefs(
+  edit self,
+  released: [Size],
+  starts: [Moment?],
+  roster: Roster,
+  now: Moment,
+) {
+  require starts.size == @posts.size
+  proved require @posts.all(post => post.relief is none)
+  claim identical(self, Ship { ..old self, posts: @posts })
+  claim @can_make_all(roster)
+  claim every at in 0..@posts.size {
+    @has_restored(old @posts, at, released.has(at), starts[at], roster, now)
+  }
+
+  order = @by_urgency()
+  for done, at in order {
+    invariant @can_make_all(roster)
+    invariant every other in 0..@posts.size {
+      @has_restored(
+        old @posts,
+        other,
+        order[..done].has(other) and released.has(other),
+        starts[other],
+        roster,
+        now,
+      )
+    }
+
+    spec before = self
+    prove every other in 0..@posts.size {
+      order[..done].has(other) == is_more_urgent(@posts, other, at)
+    }
+
+    if released.has(at) { @restore(at, starts[at], roster, now) }
+    proof more_urgent_stay_settled(before, self, at, roster, now)
+  }
+}
+
+// A relief that was released is settled, and any other post is as it was.
+spec fn Ship.has_restored(
+  self,
+  before: [Post],
+  at: Int,
+  is_released: Bool,
+  starts: Moment?,
+  roster: Roster,
+  now: Moment,
+) -> Bool {
+  was = before.get(at) else return false
+  if not is_released { return @posts.get(at) is some(post) and identical(post, was) }
+  was.broken is some(broken) and is_settled(self, at, booking_in(broken, starts), roster, now)
+}
+
+// Books one released relief again, or records why it can't be.
+fn Ship.restore(edit self, at: Size, booked_start: Moment?, roster: Roster, now: Moment) {
+  require at < @posts.size
+  proved require every other in 0..@posts.size {
+    is_more_urgent(@posts, other, at) or @posts[other].relief is none
+  }
+
+  claim identical(self, Ship { ..old self, posts: @posts })
+  claim differ_only_in_reliefs(old @posts, @posts)
+  claim every other in 0..@posts.size {
+    other == at or identical(@posts[other], (old @posts)[other])
+  }
+
+  claim if @posts[at].relief is some(relief) { @can_make(at, relief, roster) }
+  claim (old @posts[at]).broken is some(was)
+    and is_settled(self, at, booking_in(was, booked_start), roster, now)
+
+  broken = @posts[at].broken else panic("a released relief is kept as broken")
+  leaves = @calls.find_where(call => call.is_same_as(broken.leaves)) else return
+  var joins: Size? = none
+  if broken.joins is some(joining) {
+    joins = @calls.find_where(call => call.is_same_as(joining)) else return
+  }
+
+  spec before = self
+  spec booking = booking_in(broken, booked_start)
+  spec asked = carried_over(self, at, booking, roster, now)
+  @book_again(at, broken.replacement, joins, leaves, booked_start, roster, now) catch reason {
+    @posts[at].broken = BrokenRelief { ..broken, reason }
+  }
+
+  prove carried_over(self, at, booking, roster, now) == asked
+  prove if asked is some(relief) {
+    @can_make(at, relief, roster) == before.can_make(at, relief, roster)
+  }
+
+  prove if asked is some(relief) {
+    has_room_in(self, with_reliefs_before(@posts, at), at, relief)
+      == before.has_room_for(at, relief)
+  } by {
+    if asked is some(relief) {
+      room_ignores_reports(self, with_reliefs_before(@posts, at), before.posts, at, relief)
+    }
+  }
+}
+
+// Books a relief that was booked before. If `booked_start` has passed, it tries that before it goes
+// by the clock, and otherwise it tries that if an earlier start would fail.
+fn Ship.book_again(
+  edit self,
+  at: Size,
+  id: Str,
+  joins: Size?,
+  leaves: Size,
+  booked_start: Moment?,
+  roster: Roster,
+  now: Moment,
+) {
+  require at < @posts.size and (joins else 0) < @calls.size
+  claim if fails { identical(self, old self) }
+  claim if booked_record(id, roster) is some(person) {
+    soonest = relief_rules.soonest((old @posts)[at], @calls, id, person, joins, leaves, now)
+    if retimed(old self, at, soonest, booked_start, roster, now) is some(asked) {
+      succeeds == ((old self).can_make(at, asked, roster) and (old self).has_room_for(at, asked))
+        and if succeeds { @has_just_booked(old self, at, asked) }
+    } else {
+      fails
+    }
+  } else {
+    fails
+  }
+
+  if booked_start is some(starts) and starts < now {
+    as_booked = Relief { replacement: id, joins, leaves, starts }
+    if (@obstacle(at, as_booked, roster) else @clash(at, as_booked)) is none {
+      return @reserve(at, as_booked)
+    }
+  }
+
+  record = roster.seafarers.get(id) else fail Refusal.no_such_seafarer
+  replacement = roster.locate(id).as_booked(record)
+  relief = relief_rules.soonest(@posts[at], @calls, id, replacement, joins, leaves, now)
+  reason = @obstacle(at, relief, roster, now) else return @reserve(at, relief)
+
+  // An earlier start ends the replacement's contract earlier too, which may be too soon.
+  if booked_start is some(starts)
+      and joins is some(call)
+      and now <= starts <= @calls[call].departs {
+    as_booked = Relief { ..relief, starts }
+    if @obstacle(at, as_booked, roster) is none { return @reserve(at, as_booked) }
+  }
+
+  fail reason
+}
+
+// The post at that position has this relief, and nothing else has changed.
+spec fn Ship.has_just_booked(self, was: Ship, at: Int, relief: Relief) -> Bool {
+  post = was.posts.get(at) else return false
+  identical(self, Ship { ..was, posts: @posts })
+    and identical(@posts, was.posts.with_item_at(at, Post { ..post, relief, broken: none }))
+}
