@@ -15,6 +15,13 @@ pub data Roster { seafarers: Seafarers, whereabouts: Map<Text, Whereabouts> = Ma
 
 pub fn Roster.locate(self, id: Str) -> Whereabouts { @whereabouts.get(id) else :ashore }
 
+// The record of someone who's aboard a ship or booked for one. Records are never removed.
+pub fn Roster.record(self, id: Str) -> Seafarer {
+  claim @seafarers.row(id) is some(saved) and identical(saved, result)
+
+  @seafarers.get(id) else panic("a ship's people are all enrolled")
+}
+
 pub fn Whereabouts.is_bookable(self) -> Bool { self is :ashore | :leaving(_) }
 
 // The record that a booked relief is judged by. For a next tour, the rest counts from the day that

@@ -144,17 +144,19 @@ pub fn Ship.book(
   }
 
   if joins is some(call) and call >= @calls.size { fail Refusal.no_such_call }
-  candidate = @candidate(replacement_id, roster, now) else fail Refusal.no_such_seafarer
+  if not roster.seafarers.has(replacement_id) { fail Refusal.no_such_seafarer }
+  candidate = @candidate(replacement_id, roster, now)
   relief = relief_rules.soonest(@posts[at], @calls, replacement_id, candidate, joins, leaves, now)
   if @booking_obstacle(at, relief, candidate, roster, now) is some(reason) { fail reason }
   @reserve(at, relief)
 }
 
-fn Ship.candidate(self, id: Str, roster: Roster, now: Moment) -> Seafarer? {
-  claim identical(result, candidate_record(id, @posts, roster, now))
+// Their record, as a new booking on this ship sees it.
+fn Ship.candidate(self, id: Str, roster: Roster, now: Moment) -> Seafarer {
+  claim identical(some(result), candidate_record(id, @posts, roster, now))
 
   has_next_tour = @posts.any(post => post.relief?.replacement == id)
-  roster.locate(id).as_candidate(try roster.seafarers.get(id), has_next_tour, now)
+  roster.locate(id).as_candidate(roster.record(id), has_next_tour, now)
 }
 
 // Returns why a new booking of this relief would be refused, or none if it wouldn't.
@@ -170,7 +172,7 @@ fn Ship.booking_obstacle(
   claim (result is none) == @can_book(at, relief, candidate, roster, now)
 
   post = @posts[at]
-  holder = roster.seafarers.get(post.holder.seafarer) else panic("a ship's people are all enrolled")
+  holder = roster.record(post.holder.seafarer)
   if relief_rules.obstacle(relief, post, @calls, @is_in_port, holder, candidate, now)
       is some(reason) {
     return reason
@@ -253,7 +255,7 @@ pub fn Ship.why_overdue(self, at: Size, roster: Roster, now: Moment) -> Refusal?
     return :replacement_past_contract_limit
   }
 
-  candidate = @candidate(id, roster, now) else panic("a ship's people are all enrolled")
+  candidate = @candidate(id, roster, now)
   var again = relief_rules.soonest(post, @calls, id, candidate, joins, leaves, now)
   again.starts = max(again.starts, starts)
   @booking_obstacle(at, again, candidate, roster, now)

@@ -120,9 +120,8 @@ pub fn Ship.sign_on(edit self, at: Size, roster: Roster, now: Moment) {
   if booked.joins != 0 { fail Refusal.not_booked_here }
   if roster.locate(booked.replacement) is not :ashore { fail Refusal.not_relieved }
 
-  holder = roster.seafarers.get(post.holder.seafarer) else panic("a ship's people are all enrolled")
-  replacement =
-    roster.seafarers.get(booked.replacement) else panic("a ship's people are all enrolled")
+  holder = roster.record(post.holder.seafarer)
+  replacement = roster.record(booked.replacement)
   ends = time.date(now).plus_days(replacement.tour_days) else panic("the calendar has years left")
   successor = Successor { contract: Contract { seafarer: booked.replacement, ends }, since: now }
   relief = Relief { ..booked, joins: none, starts: now }
@@ -197,7 +196,7 @@ pub fn Ship.sign_off(edit self, at: Size, roster: Roster, now: Moment) {
   successor = post.successor else fail Refusal.replacement_not_aboard
   if not @is_in_port { fail Refusal.not_in_port }
   if post.relief?.leaves != 0 { fail Refusal.not_booked_here }
-  holder = roster.seafarers.get(post.holder.seafarer) else panic("a ship's people are all enrolled")
+  holder = roster.record(post.holder.seafarer)
   if relief_rules.leaving_obstacle(@calls[0], holder) is some(reason) { fail reason }
   if now < successor.since + post.handover() { fail Refusal.handover_not_over }
   if successor.contract.ends < time.date(now) { fail Refusal.replacement_past_contract_limit }
@@ -226,8 +225,7 @@ pub fn Ship.call_off(edit self, at: Size, roster: Roster) {
   successor = post.successor else fail Refusal.replacement_not_aboard
   if not @is_in_port { fail Refusal.not_in_port }
   if not @calls[0].allows_crew_change { fail Refusal.no_crew_change }
-  replacement =
-    roster.seafarers.get(successor.contract.seafarer) else panic("a ship's people are all enrolled")
+  replacement = roster.record(successor.contract.seafarer)
   if not replacement.ports.has(@calls[0].port) { fail Refusal.replacement_not_permitted }
   @posts[at].successor = none
   @posts[at].relief = none
