@@ -1,8 +1,9 @@
 // Finds the ways in which one post could be relieved, beside the reliefs that are booked already.
 // These are only proposals. `Ship.book` decides.
 import time { Date }
+import ./obstacles
 import ./post { Post, Relief }
-import ./relief_rules
+import ./relief_times
 import ./roster { Person, Whereabouts }
 import ./seafarer { Seafarer }
 import ./ship { Ship }
@@ -32,8 +33,8 @@ pub fn Search.new(ship: Ship, people: [Person], now: Moment) -> Search {
   var pool = people.map((Person { id, seafarer, whereabouts }) => {
     can_join = List.filled_by(ship.calls.size, joins => {
       (call, is_here) = (ship.calls[joins], ship.is_in_port and joins == 0)
-      starts = relief_rules.soonest_start(call, seafarer, now)
-      relief_rules.joining_obstacle(call, is_here, starts, seafarer) is none
+      starts = relief_times.soonest_start(call, seafarer, now)
+      obstacles.joining_obstacle(call, is_here, starts, seafarer) is none
     })
 
     Candidate { id, seafarer, whereabouts, can_join, available: seafarer.available_from(now) }
@@ -109,7 +110,7 @@ fn Search.post_ending_by(self, at: Size, limit: Date) -> Post {
 }
 
 fn Search.leaving_date(self, at: Size, option: Option) -> Date {
-  relief_rules.leaving_date(@ship.posts[at], @relief(at, option).starts, @ship.calls[option.leaves])
+  relief_times.leaving_date(@ship.posts[at], @relief(at, option).starts, @ship.calls[option.leaves])
 }
 
 // The options for one of several posts that are planned together, best first. There are enough
@@ -140,7 +141,7 @@ pub fn Search.options_among(self, at: Size, posts: [Size]) -> List<Option> {
 
 pub fn Search.relief(self, at: Size, option: Option) -> Relief {
   Candidate { id, seafarer, .. } = @pool[option.candidate]
-  relief_rules.soonest(
+  relief_times.soonest(
     @ship.posts[at],
     @ship.calls,
     id,
@@ -169,8 +170,7 @@ fn Search.ways_to_leave(self, at: Size, post: Post) -> List<Option> {
     .map(leaves => Option { candidate, joins: none, leaves })
     .filter(option => {
       relief = @relief(at, option)
-      relief_rules.obstacle(relief, post, @ship.calls, @ship.is_in_port, holder, replacement)
-        is none
+      obstacles.obstacle(relief, post, @ship.calls, @ship.is_in_port, holder, replacement) is none
     })
 }
 
@@ -181,7 +181,7 @@ fn Search.leaving_calls(self, at: Size, post: Post) -> List<Size> {
   var found = List<Size>()
   for leaves, call in @ship.calls {
     if call.is_over(@now, is_here: @ship.is_in_port and leaves == 0) { continue }
-    is_suitable = relief_rules.leaving_obstacle(call, holder) is none
+    is_suitable = obstacles.leaving_obstacle(call, holder) is none
     if is_suitable and not @ship.partner_leaves_in_visit(at, leaves) { found.push(leaves) }
   }
 
@@ -242,7 +242,7 @@ fn Search.ways_to_join(
     promptest = max(calls[joins].arrives, @now)
     exits = suitable.filter(leaves => {
       joins <= leaves < full_at
-        and relief_rules.timing_obstacle(post, promptest, calls[leaves], Int.max_value()) is none
+        and obstacles.timing_obstacle(post, promptest, calls[leaves], Int.max_value()) is none
     })
 
     found = @ways_to_join_at(post, qualified, joins, exits, breadth)
@@ -274,8 +274,8 @@ fn Search.ways_to_join_at(
     if can_wait[last_visit] == breadth.candidates { break }
     Candidate { seafarer, can_join, .. } = @pool[each.candidate]
     if not can_join[joins] { continue }
-    starts = relief_rules.soonest_start(@ship.calls[joins], seafarer, @now)
-    last_day = relief_rules.last_day_of_contract(post, starts, seafarer)
+    starts = relief_times.soonest_start(@ship.calls[joins], seafarer, @now)
+    last_day = relief_times.last_day_of_contract(post, starts, seafarer)
     if last_day <= too_soon or last_day > each.certified_until { continue }
 
     workable = @workable_exits(post, starts, last_day, exits, breadth.leaving_visits)
@@ -309,7 +309,7 @@ fn Search.workable_exits(
   var found = List<Size>()
   for leaves in exits {
     if found.last() is some(earlier) and @visits[earlier] == @visits[leaves] { continue }
-    match relief_rules.timing_obstacle(post, starts, @ship.calls[leaves], last_day) {
+    match obstacles.timing_obstacle(post, starts, @ship.calls[leaves], last_day) {
       none => found.push(leaves)
       some(:handover_too_short) => {}
       some(_) => break  // A contract has ended, so every later call is too late as well.

@@ -5,10 +5,12 @@ part ship/lookups, ship/booking, ship/settling, ship/in_port, ship/upgrade, ship
 import time { Date }
 import server/store
 import ./names { Name }
+import ./obstacles
 import ./permissions
 import ./post { BrokenRelief, Contract, HandoverHours, Post, Relief, Successor }
 import ./refusal { Refusal }
 import ./relief_rules { can_still_leave_at, is_timely, is_workable }
+import ./relief_times
 import ./revision_rules {
   Booking, booking_in, booking_of, booking_to_keep, carries_reliefs_over, is_more_urgent,
   is_rechecked, is_settled, retimed, with_reliefs_before, works_as_booked, carried_as_booked,

@@ -2,7 +2,7 @@
 import json { Json }
 import time { Date }
 import ./post { BrokenRelief, Contract, Post, Relief }
-import ./relief_rules
+import ./relief_times
 import ./ship { Ship }
 import ./state { State }
 import ./voyage { Call }
@@ -50,7 +50,7 @@ pub fn of_relief(state: State, ship: Ship, post: Post, relief: Relief) -> Relief
     leaves: leaving,
     handover_starts: relief.starts,
     handover_ends: relief.starts + post.handover(),
-    holder_leaves_on: relief_rules.leaving_date(post, relief.starts, leaving),
+    holder_leaves_on: relief_times.leaving_date(post, relief.starts, leaving),
   }
 }
 

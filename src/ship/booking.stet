@@ -92,7 +92,7 @@ pub fn Ship.obstacle(
   holder = roster.seafarers.get(post.holder.seafarer) else return :no_such_seafarer
   record = roster.seafarers.get(relief.replacement) else return :no_such_seafarer
   replacement = whereabouts.as_booked(record)
-  relief_rules.obstacle(relief, post, @calls, @is_in_port, holder, replacement, asked_at)
+  obstacles.obstacle(relief, post, @calls, @is_in_port, holder, replacement, asked_at)
 }
 
 pub fn Ship.has_unworkable_relief(self, roster: Roster) -> Bool {
@@ -136,7 +136,7 @@ pub fn Ship.book(
   claim if candidate_record(replacement_id, old @posts, roster, now) is some(person)
       and (joins else 0) < @calls.size {
     asked =
-      relief_rules.soonest((old @posts)[at], @calls, replacement_id, person, joins, leaves, now)
+      relief_times.soonest((old @posts)[at], @calls, replacement_id, person, joins, leaves, now)
     succeeds == (old self).can_book(at, asked, person, roster, now)
       and if succeeds {
         identical(@posts[at], Post { ..(old @posts)[at], relief: asked, broken: none })
@@ -146,7 +146,7 @@ pub fn Ship.book(
   if joins is some(call) and call >= @calls.size { fail Refusal.no_such_call }
   if not roster.seafarers.has(replacement_id) { fail Refusal.no_such_seafarer }
   candidate = @candidate(replacement_id, roster, now)
-  relief = relief_rules.soonest(@posts[at], @calls, replacement_id, candidate, joins, leaves, now)
+  relief = relief_times.soonest(@posts[at], @calls, replacement_id, candidate, joins, leaves, now)
   if @booking_obstacle(at, relief, candidate, roster, now) is some(reason) { fail reason }
   @reserve(at, relief)
 }
@@ -173,8 +173,7 @@ fn Ship.booking_obstacle(
 
   post = @posts[at]
   holder = roster.record(post.holder.seafarer)
-  if relief_rules.obstacle(relief, post, @calls, @is_in_port, holder, candidate, now)
-      is some(reason) {
+  if obstacles.obstacle(relief, post, @calls, @is_in_port, holder, candidate, now) is some(reason) {
     return reason
   }
 
@@ -185,7 +184,7 @@ fn Ship.booking_obstacle(
   }
 
   :booked_elsewhere(next_starts) = roster.locate(post.holder.seafarer) else return none
-  leaves_on = relief_rules.leaving_date(post, relief.starts, @calls[relief.leaves])
+  leaves_on = relief_times.leaving_date(post, relief.starts, @calls[relief.leaves])
   if holder.has_rest_between(leaves_on, time.date(next_starts)) { none } else { :has_next_tour }
 }
 
@@ -242,7 +241,7 @@ pub fn Ship.why_overdue(self, at: Size, roster: Roster, now: Moment) -> Refusal?
       and candidate_record(was.replacement, @posts, roster, now) is some(person) {
     post = @posts[at]
     soonest =
-      relief_rules.soonest(post, @calls, was.replacement, person, was.joins, was.leaves, now)
+      relief_times.soonest(post, @calls, was.replacement, person, was.joins, was.leaves, now)
     again = if soonest.starts < was.starts { was } else { soonest }
     (result is none)
       == (@can_book(at, again, person, roster, now) and not has_overstayer(post, time.date(now)))
@@ -256,7 +255,7 @@ pub fn Ship.why_overdue(self, at: Size, roster: Roster, now: Moment) -> Refusal?
   }
 
   candidate = @candidate(id, roster, now)
-  var again = relief_rules.soonest(post, @calls, id, candidate, joins, leaves, now)
+  var again = relief_times.soonest(post, @calls, id, candidate, joins, leaves, now)
   again.starts = max(again.starts, starts)
   @booking_obstacle(at, again, candidate, roster, now)
 }

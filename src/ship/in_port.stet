@@ -126,8 +126,7 @@ pub fn Ship.sign_on(edit self, at: Size, roster: Roster, now: Moment) {
   successor = Successor { contract: Contract { seafarer: booked.replacement, ends }, since: now }
   relief = Relief { ..booked, joins: none, starts: now }
   joined = Post { ..post, successor, relief }
-  if relief_rules.obstacle(relief, joined, @calls, @is_in_port, holder, replacement)
-      is some(reason) {
+  if obstacles.obstacle(relief, joined, @calls, @is_in_port, holder, replacement) is some(reason) {
     fail reason
   }
 
@@ -197,7 +196,7 @@ pub fn Ship.sign_off(edit self, at: Size, roster: Roster, now: Moment) {
   if not @is_in_port { fail Refusal.not_in_port }
   if post.relief?.leaves != 0 { fail Refusal.not_booked_here }
   holder = roster.record(post.holder.seafarer)
-  if relief_rules.leaving_obstacle(@calls[0], holder) is some(reason) { fail reason }
+  if obstacles.leaving_obstacle(@calls[0], holder) is some(reason) { fail reason }
   if now < successor.since + post.handover() { fail Refusal.handover_not_over }
   if successor.contract.ends < time.date(now) { fail Refusal.replacement_past_contract_limit }
   edit relieved = @posts[at]

@@ -52,7 +52,7 @@ pub fn Ship.post_to_join(self, id: Str) -> Size? {
 // The day that the post's holder is booked to go home.
 pub fn Ship.holder_leaves_on(self, at: Size) -> Date? {
   relief = try @posts[at].relief
-  relief_rules.leaving_date(@posts[at], relief.starts, @calls[relief.leaves])
+  relief_times.leaving_date(@posts[at], relief.starts, @calls[relief.leaves])
 }
 
 // Where someone who's aboard is, as the ship of their next tour would see it.

@@ -323,7 +323,7 @@ fn Ship.book_again(
   require at < @posts.size and (joins else 0) < @calls.size
   claim if fails { identical(self, old self) }
   claim if booked_record(id, roster) is some(person) {
-    soonest = relief_rules.soonest((old @posts)[at], @calls, id, person, joins, leaves, now)
+    soonest = relief_times.soonest((old @posts)[at], @calls, id, person, joins, leaves, now)
     if retimed(old self, at, soonest, booked_start, roster, now) is some(asked) {
       succeeds == ((old self).can_make(at, asked, roster) and (old self).has_room_for(at, asked))
         and if succeeds { @has_just_booked(old self, at, asked) }
@@ -343,7 +343,7 @@ fn Ship.book_again(
 
   record = roster.seafarers.get(id) else fail Refusal.no_such_seafarer
   replacement = roster.locate(id).as_booked(record)
-  relief = relief_rules.soonest(@posts[at], @calls, id, replacement, joins, leaves, now)
+  relief = relief_times.soonest(@posts[at], @calls, id, replacement, joins, leaves, now)
   reason = @obstacle(at, relief, roster, now) else return @reserve(at, relief)
 
   // An earlier start ends the replacement's contract earlier too, which may be too soon.

@@ -1,4 +1,5 @@
 import ./post { Contract, Successor }
+import ./relief_times
 import ./samples { able_seafarer, march, moment, ports, sample_calls, sample_post }
 import ./seafarer { Readiness }
 
@@ -18,7 +19,7 @@ fn verdict(change: fn(edit Case)) -> Refusal? {
   var case = Case {}
   change(edit case)
   Case { post, calls, is_in_port, holder, replacement, joins, leaves, now } = case
-  relief = soonest(post, calls, "ann", replacement, joins, leaves, now)
+  relief = relief_times.soonest(post, calls, "ann", replacement, joins, leaves, now)
   obstacle(relief, post, calls, is_in_port, holder, replacement)
 }
 
