@@ -30,11 +30,11 @@ pub type Search {
 
 // `people` has the ship's own people, and everyone who's free to join it.
 pub fn Search.new(ship: Ship, people: [Person], now: Moment) -> Search {
+  voyage = ship.voyage()
   var pool = people.map((Person { id, seafarer, whereabouts }) => {
     can_join = List.filled_by(ship.calls.size, joins => {
-      (call, is_here) = (ship.calls[joins], ship.is_in_port and joins == 0)
-      starts = relief_times.soonest_start(call, seafarer, now)
-      obstacles.joining_obstacle(call, is_here, starts, seafarer) is none
+      starts = relief_times.soonest_start(ship.calls[joins], seafarer, now)
+      obstacles.joining_obstacle(voyage, joins, starts, seafarer) is none
     })
 
     Candidate { id, seafarer, whereabouts, can_join, available: seafarer.available_from(now) }
@@ -170,7 +170,7 @@ fn Search.ways_to_leave(self, at: Size, post: Post) -> List<Option> {
     .map(leaves => Option { candidate, joins: none, leaves })
     .filter(option => {
       relief = @relief(at, option)
-      obstacles.obstacle(relief, post, @ship.calls, @ship.is_in_port, holder, replacement) is none
+      obstacles.obstacle(relief, post, @ship.voyage(), holder, replacement) is none
     })
 }
 
@@ -180,7 +180,7 @@ fn Search.leaving_calls(self, at: Size, post: Post) -> List<Size> {
   holder = @pool[@position(post.holder.seafarer)].seafarer
   var found = List<Size>()
   for leaves, call in @ship.calls {
-    if call.is_over(@now, is_here: @ship.is_in_port and leaves == 0) { continue }
+    if @ship.voyage().is_over(leaves, @now) { continue }
     is_suitable = obstacles.leaving_obstacle(call, holder) is none
     if is_suitable and not @ship.partner_leaves_in_visit(at, leaves) { found.push(leaves) }
   }

@@ -6,24 +6,25 @@ import ./refusal { Refusal }
 import ./relief_rules { can_still_leave_at, is_workable }
 import ./relief_times { last_day_of_contract, leaving_date }
 import ./seafarer { Seafarer }
-import ./voyage { Call }
+import ./voyage { Call, Voyage }
 
 // Returns the first reason why the relief can't be made, or none if it can. Without `asked_at`,
 // it's judged by its own times, even if they've passed.
 pub fn obstacle(
   relief: Relief,
   post: Post,
-  calls: [Call],
-  is_in_port: Bool,
+  voyage: Voyage,
   holder: Seafarer,
   replacement: Seafarer,
   asked_at: Moment? = none,
 ) -> Refusal? {
   claim (result is none)
-    == (is_workable(relief, post, calls, is_in_port, holder, replacement)
-      and if asked_at is some(now) { can_still_leave_at(relief.leaves, calls, is_in_port, now) })
+    == (is_workable(relief, post, voyage.calls, voyage.is_in_port, holder, replacement)
+      and if asked_at is some(now) {
+        can_still_leave_at(relief.leaves, voyage.calls, voyage.is_in_port, now)
+      })
 
-  leaving = calls.get(relief.leaves) else return :no_such_call
+  leaving = voyage.calls.get(relief.leaves) else return :no_such_call
   if post.successor is some(successor) {
     is_theirs =
       relief.replacement == successor.contract.seafarer and relief.starts == successor.since
@@ -31,18 +32,13 @@ pub fn obstacle(
   } else {
     joins = relief.joins else return :replacement_not_aboard
     if joins > relief.leaves { return :leaves_before_joining }
-    is_here = is_in_port and joins == 0
-    if joining_obstacle(calls[joins], is_here, relief.starts, replacement) is some(reason) {
-      return reason
-    }
+    if joining_obstacle(voyage, joins, relief.starts, replacement) is some(reason) { return reason }
   }
 
   last_day = last_day_of_contract(post, relief.starts, replacement)
   if not replacement.is_certified(post.certificates, last_day) { return :not_certified }
   if leaving_obstacle(leaving, holder) is some(reason) { return reason }
-  if asked_at is some(now) and leaving.is_over(now, is_here: is_in_port and relief.leaves == 0) {
-    return :call_is_over
-  }
+  if asked_at is some(now) and voyage.is_over(relief.leaves, now) { return :call_is_over }
 
   timing_obstacle(post, relief.starts, leaving, last_day)
 }
@@ -56,20 +52,23 @@ pub fn timing_obstacle(post: Post, starts: Moment, leaving: Call, last_day: Int)
   none
 }
 
-// `is_here` says whether the ship is at that call now. Nobody counts on it to stay past its time,
-// so the replacement has to be ready and rested by then too.
+// Nobody counts on the ship to stay past its time, even if it's in that call now. So the
+// replacement has to be ready and rested by then too.
 pub fn joining_obstacle(
-  call: Call,
-  is_here: Bool,
+  voyage: Voyage,
+  joins: Size,
   starts: Moment,
   replacement: Seafarer,
 ) -> Refusal? {
+  require joins < voyage.calls.size
+
+  call = voyage.calls[joins]
   if not call.allows_crew_change { return :no_crew_change }
   if not replacement.ports.has(call.port) { return :replacement_not_permitted }
   needed_on = time.date(min(starts, call.departs))
   if not replacement.is_ready_on(needed_on) { return :not_ready }
   if not replacement.is_rested_on(needed_on) { return :not_rested }
-  if starts < call.arrives or call.is_over(starts, is_here) { return :call_is_over }
+  if starts < call.arrives or voyage.is_over(joins, starts) { return :call_is_over }
   if not replacement.is_ready_on(time.date(starts)) { return :not_ready }
   none
 }

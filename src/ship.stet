@@ -25,7 +25,7 @@ import ./ship_rules {
   has_same_holders, has_same_posts, has_same_successors, has_signed_off, is_doubled, is_free_for,
   keeps_pairs_apart, leaves_in_visit, loses_no_relief, newcomer, remembers_sign_offs,
 }
-import ./voyage { Call, Calls, visit_of }
+import ./voyage { Call, Calls, visit_of, Voyage }
 
 pub const max_posts = 100
 

@@ -15,9 +15,6 @@ pub data Call is Json {
 // Another port under the same id is another call, since nobody has arranged to travel there.
 pub fn Call.is_same_as(self, other: Call) -> Bool { @id == other.id and @port == other.port }
 
-// `is_here` says whether the ship is at this call, which then isn't over, even if it was due to be.
-pub fn Call.is_over(self, now: Moment, is_here: Bool) -> Bool { now > @departs and not is_here }
-
 // Whether this call is in the same visit to a port as the one just before it.
 pub fn Call.continues(self, earlier: Call) -> Bool {
   @port == earlier.port and @arrives - earlier.departs < 24h
@@ -32,6 +29,18 @@ pub fn visit_of(calls: [Call], call: Size) -> Size {
   var first = call
   while first > 0 and calls[first].continues(calls[first - 1]) { first -= 1 }
   first
+}
+
+// The calls that a ship has yet to leave, and whether it's in the first of them.
+pub data Voyage { calls: [Call], is_in_port: Bool }
+
+// Whether it's too late at that moment for the call at that position. The one that the ship is in
+// isn't over, even if it was due to be.
+pub fn Voyage.is_over(self, call: Size, at: Moment) -> Bool {
+  require call < @calls.size
+
+  is_here = @is_in_port and call == 0
+  at > @calls[call].departs and not is_here
 }
 
 // The calls that a ship has yet to leave.

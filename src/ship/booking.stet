@@ -92,7 +92,7 @@ pub fn Ship.obstacle(
   holder = roster.seafarers.get(post.holder.seafarer) else return :no_such_seafarer
   record = roster.seafarers.get(relief.replacement) else return :no_such_seafarer
   replacement = whereabouts.as_booked(record)
-  obstacles.obstacle(relief, post, @calls, @is_in_port, holder, replacement, asked_at)
+  obstacles.obstacle(relief, post, @voyage(), holder, replacement, asked_at)
 }
 
 pub fn Ship.has_unworkable_relief(self, roster: Roster) -> Bool {
@@ -173,7 +173,7 @@ fn Ship.booking_obstacle(
 
   post = @posts[at]
   holder = roster.record(post.holder.seafarer)
-  if obstacles.obstacle(relief, post, @calls, @is_in_port, holder, candidate, now) is some(reason) {
+  if obstacles.obstacle(relief, post, @voyage(), holder, candidate, now) is some(reason) {
     return reason
   }
 

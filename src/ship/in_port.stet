@@ -126,7 +126,7 @@ pub fn Ship.sign_on(edit self, at: Size, roster: Roster, now: Moment) {
   successor = Successor { contract: Contract { seafarer: booked.replacement, ends }, since: now }
   relief = Relief { ..booked, joins: none, starts: now }
   joined = Post { ..post, successor, relief }
-  if obstacles.obstacle(relief, joined, @calls, @is_in_port, holder, replacement) is some(reason) {
+  if obstacles.obstacle(relief, joined, @voyage(), holder, replacement) is some(reason) {
     fail reason
   }
 

@@ -4,6 +4,8 @@ part of ship
 // The captain is whoever is responsible for the captain's post now.
 pub fn Ship.captain(self) -> Str { @posts[@captain_post].holder.seafarer }
 
+pub fn Ship.voyage(self) -> Voyage { Voyage { calls: @calls, is_in_port: @is_in_port } }
+
 pub fn Ship.post_held_by(self, id: Str) -> Size? {
   @posts.find_where(post => post.holder.seafarer == id)
 }
