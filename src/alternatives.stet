@@ -170,7 +170,7 @@ fn Search.ways_to_leave(self, at: Size, post: Post) -> List<Option> {
     .map(leaves => Option { candidate, joins: none, leaves })
     .filter(option => {
       relief = @relief(at, option)
-      obstacles.obstacle(relief, post, @ship.voyage(), holder, replacement) is none
+      obstacles.obstacle(relief, post, @ship.voyage(), holder, replacement, :by_own_times) is none
     })
 }
 

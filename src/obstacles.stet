@@ -8,19 +8,23 @@ import ./relief_times { last_day_of_contract, leaving_date }
 import ./seafarer { Seafarer }
 import ./voyage { Call, Voyage }
 
-// Returns the first reason why the relief can't be made, or none if it can. Without `asked_at`,
-// it's judged by its own times, even if they've passed.
+// The two questions that can be asked about a relief.
+pub type Judged =
+  | by_own_times      // Would it work at its own times, even if they've passed?
+  | by_clock(Moment)  // Would it, and is the call to leave at not over yet at this moment?
+
+// Returns the first reason why the relief can't be made, or none if it can.
 pub fn obstacle(
   relief: Relief,
   post: Post,
   voyage: Voyage,
   holder: Seafarer,
   replacement: Seafarer,
-  asked_at: Moment? = none,
+  judged: Judged,
 ) -> Refusal? {
   claim (result is none)
     == (is_workable(relief, post, voyage.calls, voyage.is_in_port, holder, replacement)
-      and if asked_at is some(now) {
+      and if judged is :by_clock(now) {
         can_still_leave_at(relief.leaves, voyage.calls, voyage.is_in_port, now)
       })
 
@@ -38,7 +42,7 @@ pub fn obstacle(
   last_day = last_day_of_contract(post, relief.starts, replacement)
   if not replacement.is_certified(post.certificates, last_day) { return :not_certified }
   if leaving_obstacle(leaving, holder) is some(reason) { return reason }
-  if asked_at is some(now) and voyage.is_over(relief.leaves, now) { return :call_is_over }
+  if judged is :by_clock(now) and voyage.is_over(relief.leaves, now) { return :call_is_over }
 
   timing_obstacle(post, relief.starts, leaving, last_day)
 }

@@ -20,7 +20,7 @@ fn verdict(change: fn(edit Case)) -> Refusal? {
   change(edit case)
   Case { post, calls, is_in_port, holder, replacement, joins, leaves, now } = case
   relief = relief_times.soonest(post, calls, "ann", replacement, joins, leaves, now)
-  obstacle(relief, post, Voyage { calls, is_in_port }, holder, replacement)
+  obstacle(relief, post, Voyage { calls, is_in_port }, holder, replacement, :by_own_times)
 }
 
 test "a handover that doesn't fit the stay in port lasts until the next port" {

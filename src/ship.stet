@@ -5,7 +5,7 @@ part ship/lookups, ship/booking, ship/settling, ship/in_port, ship/upgrade, ship
 import time { Date }
 import server/store
 import ./names { Name }
-import ./obstacles
+import ./obstacles { Judged }
 import ./permissions
 import ./post { BrokenRelief, Contract, HandoverHours, Post, Relief, Successor }
 import ./refusal { Refusal }

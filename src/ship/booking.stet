@@ -73,33 +73,28 @@ spec fn Ship.can_make_all(self, roster: Roster) -> Bool {
   }
 }
 
-// Returns why a relief that was booked can no longer be made, or none if it can. Without
-// `asked_at`, it's judged by its own times, even if they've passed.
-pub fn Ship.obstacle(
-  self,
-  at: Size,
-  relief: Relief,
-  roster: Roster,
-  asked_at: Moment? = none,
-) -> Refusal? {
+// Returns why a relief that was booked can no longer be made, or none if it can.
+pub fn Ship.obstacle(self, at: Size, relief: Relief, roster: Roster, judged: Judged) -> Refusal? {
   require at < @posts.size
   claim (result is none)
     == (@can_make(at, relief, roster)
-      and if asked_at is some(now) { can_still_leave_at(relief.leaves, @calls, @is_in_port, now) })
+      and if judged is :by_clock(now) {
+        can_still_leave_at(relief.leaves, @calls, @is_in_port, now)
+      })
 
   (post, whereabouts) = (@posts[at], roster.locate(relief.replacement))
   if relief.joins is not none and not whereabouts.is_bookable() { return :not_relieved }
   holder = roster.seafarers.get(post.holder.seafarer) else return :no_such_seafarer
   record = roster.seafarers.get(relief.replacement) else return :no_such_seafarer
   replacement = whereabouts.as_booked(record)
-  obstacles.obstacle(relief, post, @voyage(), holder, replacement, asked_at)
+  obstacles.obstacle(relief, post, @voyage(), holder, replacement, judged)
 }
 
 pub fn Ship.has_unworkable_relief(self, roster: Roster) -> Bool {
   claim result == not @can_make_all(roster)
 
   any at in 0..@posts.size {
-    @posts[at].relief is some(relief) and @obstacle(at, relief, roster) is not none
+    @posts[at].relief is some(relief) and @obstacle(at, relief, roster, :by_own_times) is not none
   }
 }
 
@@ -173,7 +168,8 @@ fn Ship.booking_obstacle(
 
   post = @posts[at]
   holder = roster.record(post.holder.seafarer)
-  if obstacles.obstacle(relief, post, @voyage(), holder, candidate, now) is some(reason) {
+  if obstacles.obstacle(relief, post, @voyage(), holder, candidate, :by_clock(now))
+      is some(reason) {
     return reason
   }
 

@@ -126,7 +126,8 @@ pub fn Ship.sign_on(edit self, at: Size, roster: Roster, now: Moment) {
   successor = Successor { contract: Contract { seafarer: booked.replacement, ends }, since: now }
   relief = Relief { ..booked, joins: none, starts: now }
   joined = Post { ..post, successor, relief }
-  if obstacles.obstacle(relief, joined, @voyage(), holder, replacement) is some(reason) {
+  if obstacles.obstacle(relief, joined, @voyage(), holder, replacement, :by_own_times)
+      is some(reason) {
     fail reason
   }
 

@@ -336,7 +336,7 @@ fn Ship.book_again(
 
   if booked_start is some(starts) and starts < now {
     as_booked = Relief { replacement: id, joins, leaves, starts }
-    if (@obstacle(at, as_booked, roster) else @clash(at, as_booked)) is none {
+    if (@obstacle(at, as_booked, roster, :by_own_times) else @clash(at, as_booked)) is none {
       return @reserve(at, as_booked)
     }
   }
@@ -344,14 +344,14 @@ fn Ship.book_again(
   record = roster.seafarers.get(id) else fail Refusal.no_such_seafarer
   replacement = roster.locate(id).as_booked(record)
   relief = relief_times.soonest(@posts[at], @calls, id, replacement, joins, leaves, now)
-  reason = @obstacle(at, relief, roster, now) else return @reserve(at, relief)
+  reason = @obstacle(at, relief, roster, :by_clock(now)) else return @reserve(at, relief)
 
   // An earlier start ends the replacement's contract earlier too, which may be too soon.
   if booked_start is some(starts)
       and joins is some(call)
       and now <= starts <= @calls[call].departs {
     as_booked = Relief { ..relief, starts }
-    if @obstacle(at, as_booked, roster) is none { return @reserve(at, as_booked) }
+    if @obstacle(at, as_booked, roster, :by_own_times) is none { return @reserve(at, as_booked) }
   }
 
   fail reason
