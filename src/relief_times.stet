@@ -16,7 +16,8 @@ pub fn leaving_date(post: Post, starts: Moment, leaving: Call) -> Date {
   time.date(max(leaving.arrives, starts + post.handover()))
 }
 
-// The relief in which the handover starts as soon as it can. It may not be workable.
+// The relief in which the handover starts as soon as it can, from `earliest` on. It may not be
+// workable.
 pub fn soonest(
   post: Post,
   calls: [Call],
@@ -24,22 +25,24 @@ pub fn soonest(
   replacement: Seafarer,
   joins: Size?,
   leaves: Size,
-  now: Moment,
+  earliest: Moment,
 ) -> Relief {
   require if joins is some(at) { at < calls.size } else { true }
   claim result.replacement == replacement_id and result.joins == joins and result.leaves == leaves
-  claim if joins is some(at) { result.starts == first_chance(calls[at], replacement, now) }
+  claim if joins is some(at) {
+    result.starts == first_chance(calls[at], replacement, earliest)
+  }
 
   claim if joins is none and post.successor is some(successor) { result.starts == successor.since }
 
   starts = match joins {
-    some(at) => soonest_start(calls[at], replacement, now)
-    none => post.successor?.since else now
+    some(at) => soonest_start(calls[at], replacement, earliest)
+    none => post.successor?.since else earliest
   }
 
   Relief { replacement: replacement_id, joins, leaves, starts }
 }
 
-pub fn soonest_start(joining: Call, replacement: Seafarer, now: Moment) -> Moment {
-  replacement.available_from(max(joining.arrives, now))
+pub fn soonest_start(joining: Call, replacement: Seafarer, earliest: Moment) -> Moment {
+  replacement.available_from(max(joining.arrives, earliest))
 }

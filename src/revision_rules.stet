@@ -49,7 +49,6 @@ pub spec fn booking_of(relief: Relief, calls: [Call]) -> Booking? {
   Booking { ..booking, joins: try calls.get(joins) }
 }
 
-// A revision goes by the clock, so it keeps no start that has passed.
 pub spec fn booking_to_keep(
   relief: Relief,
   calls: [Call],
@@ -57,7 +56,12 @@ pub spec fn booking_to_keep(
   is_revision: Bool,
 ) -> Booking? {
   booking = try booking_of(relief, calls)
-  if is_revision and relief.starts < now { Booking { ..booking, starts: none } } else { booking }
+  Booking { ..booking, starts: start_to_keep(relief.starts, now, is_revision) }
+}
+
+// A revision goes by the clock, so it keeps no start that has passed.
+pub spec fn start_to_keep(starts: Moment, now: Moment, is_revision: Bool) -> Moment? {
+  if is_revision and starts < now { none } else { starts }
 }
 
 pub spec fn booking_in(broken: BrokenRelief, starts: Moment?) -> Booking {

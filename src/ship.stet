@@ -1,6 +1,6 @@
 // A ship and its posts. Only this module can change one, and each change has to keep the claims
 // below the type. Its methods are in the parts.
-part ship/lookups, ship/booking, ship/settling, ship/in_port, ship/upgrade, ship/lemmas
+part ship/lookups, ship/booking, ship/settling, ship/starts, ship/in_port, ship/upgrade, ship/lemmas
 
 import time { Date }
 import server/store
@@ -13,8 +13,8 @@ import ./relief_rules { can_still_leave_at, is_timely, is_workable }
 import ./relief_times
 import ./revision_rules {
   Booking, booking_in, booking_of, booking_to_keep, carries_reliefs_over, is_more_urgent,
-  is_rechecked, is_settled, retimed, with_reliefs_before, works_as_booked, carried_as_booked,
-  carried_over,
+  is_rechecked, is_settled, retimed, start_to_keep, with_reliefs_before, works_as_booked,
+  carried_as_booked, carried_over,
 }
 import ./roster { Roster, Whereabouts }
 import ./rotation_rules { booked_record, can_come, candidate_record, spares_next_tour }

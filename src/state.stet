@@ -210,7 +210,7 @@ fn State.can_join(self, id: Str) -> Bool {
   is_workable = @ships.read(ship_id, ship => {
     ship.post_to_join(id) is some(at)
       and ship.posts[at].relief is some(relief)
-      and ship.obstacle(at, relief, @roster(ship_id, [id]), :by_own_times) is none
+      and ship.works_at_own_times(at, relief, @roster(ship_id, [id]))
   })
 
   is_workable == true

@@ -116,8 +116,8 @@ test "a change that would leave a relief alone now keeps it however late it come
       if post.relief is some(relief) and relief.starts == world.ship.posts[at].relief?.starts {
         // One that's held back from an earlier start moves up to the present, once that would work.
         sooner = Relief { ..relief, starts: late.now }
-        moves_up = late.now < relief.starts
-          and late.ship.obstacle(at, sooner, late.roster, :by_own_times) is none
+        moves_up =
+          late.now < relief.starts and late.ship.works_at_own_times(at, sooner, late.roster)
         expect late.ship.posts[at].relief == if moves_up { sooner } else { relief }
       }
     }

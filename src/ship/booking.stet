@@ -74,7 +74,7 @@ spec fn Ship.can_make_all(self, roster: Roster) -> Bool {
 }
 
 // Returns why a relief that was booked can no longer be made, or none if it can.
-pub fn Ship.obstacle(self, at: Size, relief: Relief, roster: Roster, judged: Judged) -> Refusal? {
+fn Ship.obstacle(self, at: Size, relief: Relief, roster: Roster, judged: Judged) -> Refusal? {
   require at < @posts.size
   claim (result is none)
     == (@can_make(at, relief, roster)
@@ -90,11 +90,17 @@ pub fn Ship.obstacle(self, at: Size, relief: Relief, roster: Roster, judged: Jud
   obstacles.obstacle(relief, post, @voyage(), holder, replacement, judged)
 }
 
+pub fn Ship.works_at_own_times(self, at: Size, relief: Relief, roster: Roster) -> Bool {
+  require at < @posts.size
+
+  @obstacle(at, relief, roster, :by_own_times) is none
+}
+
 pub fn Ship.has_unworkable_relief(self, roster: Roster) -> Bool {
   claim result == not @can_make_all(roster)
 
   any at in 0..@posts.size {
-    @posts[at].relief is some(relief) and @obstacle(at, relief, roster, :by_own_times) is not none
+    @posts[at].relief is some(relief) and not @works_at_own_times(at, relief, roster)
   }
 }
 
@@ -217,41 +223,4 @@ pub fn Ship.cancel(edit self, at: Size, roster: Roster) {
 
   @posts[at].relief = none
   @posts[at].broken = none
-}
-
-// Why the post's booked relief is overdue, or none if it's in time or there isn't one.
-pub fn Ship.why_overdue(self, at: Size, roster: Roster, now: Moment) -> Refusal? {
-  require at < @posts.size
-  claim if @posts[at].relief is none { result is none }
-  claim if @posts[at].relief is not none and has_overstayer(@posts[at], time.date(now)) {
-    if @posts[at].holder.ends < time.date(now) {
-      result == :past_contract_limit
-    } else {
-      result == :replacement_past_contract_limit
-    }
-  }
-
-  // Within the limits, it's overdue exactly if the same relief couldn't be booked now, starting no
-  // earlier than it's booked to.
-  claim if @posts[at].relief is some(was)
-      and candidate_record(was.replacement, @posts, roster, now) is some(person) {
-    post = @posts[at]
-    soonest =
-      relief_times.soonest(post, @calls, was.replacement, person, was.joins, was.leaves, now)
-    again = if soonest.starts < was.starts { was } else { soonest }
-    (result is none)
-      == (@can_book(at, again, person, roster, now) and not has_overstayer(post, time.date(now)))
-  }
-
-  post = @posts[at]
-  Relief { replacement: id, joins, leaves, starts } = try post.relief
-  if post.holder.ends < time.date(now) { return :past_contract_limit }
-  if post.successor is some(successor) and successor.contract.ends < time.date(now) {
-    return :replacement_past_contract_limit
-  }
-
-  candidate = @candidate(id, roster, now)
-  var again = relief_times.soonest(post, @calls, id, candidate, joins, leaves, now)
-  again.starts = max(again.starts, starts)
-  @booking_obstacle(at, again, candidate, roster, now)
 }

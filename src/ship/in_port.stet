@@ -32,7 +32,7 @@ pub fn Ship.depart(edit self, call_id: Str, roster: Roster, now: Moment) {
 
   if not @is_in_port or @calls[0].id != call_id { fail Refusal.not_in_port }
   starts = @booked_starts()
-  released = @release_reliefs(:missed)
+  _ = @release_reliefs(Occasion.departure.if_call_has_gone)
   continues_visit = @continues_visit()
   for edit post in @posts {
     post.was_relieved_last_visit = post.was_relieved_this_visit(continues_visit)
@@ -42,7 +42,7 @@ pub fn Ship.depart(edit self, call_id: Str, roster: Roster, now: Moment) {
   @is_in_port = false
   @last_call = @calls[0]
   @calls = copy @calls[1..]
-  @restore_reliefs(released, starts, roster, now)
+  @restore_reliefs(starts, :departure, roster, now)
 }
 
 // The replacement has arrived. Their contract and the handover start now, and the holder stays

@@ -1,6 +1,14 @@
 // Changes of facts, and how the reliefs are settled after one.
 part of ship
 
+// The kinds of change, which differ in what they do to a relief. In a revision the captain has just
+// given the real times, so no relief keeps a start that has passed.
+table Occasion | allows_late_start: Bool | if_call_has_gone: Refusal {
+  revision     | false                   | :call_dropped
+  departure    | true                    | :missed
+  other        | true                    | :call_dropped
+}
+
 // Breaks the reliefs that no longer work, after a change to a seafarer's record.
 pub fn Ship.recheck(edit self, roster: Roster, now: Moment) {
   claim @can_make_all(roster)
@@ -8,8 +16,8 @@ pub fn Ship.recheck(edit self, roster: Roster, now: Moment) {
   claim differ_only_in_reliefs(old @posts, @posts)
 
   starts = @booked_starts()
-  released = @release_reliefs()
-  @restore_reliefs(released, starts, roster, now)
+  _ = @release_reliefs(Occasion.other.if_call_has_gone)
+  @restore_reliefs(starts, :other, roster, now)
 }
 
 // The same for one relief whose replacement has yet to join. It takes no room from the others.
@@ -43,12 +51,11 @@ pub fn Ship.recheck_post(edit self, at: Size, roster: Roster, now: Moment) {
     @posts[at].relief == if @can_make(at, kept, roster) { some(kept) } else { none }
   }
 
-  Relief { replacement, joins, leaves, starts } = @posts[at].relief else return
-  spec booked = Relief { replacement, joins, leaves, starts }
+  booked = copy (@posts[at].relief else return)
   prove @has_room_for(at, booked)
   prove every other: Moment { @has_room_for(at, Relief { ..booked, starts: other }) }
 
-  @book_again(at, replacement, joins, leaves, starts, roster, now) catch reason {
+  @book_again(at, booked, :other, roster, now) catch reason {
     @posts[at] = @posts[at].released(@calls, reason)
   }
 }
@@ -100,12 +107,10 @@ pub fn Ship.revise(edit self, calls: Calls, roster: Roster, now: Moment) {
     if next.departs < min(left.arrives, now) { fail Refusal.call_is_over }
   }
 
-  // The captain has just given the real times, so no relief keeps a start that has passed.
-  starts =
-    @booked_starts().map(each => if each is some(start) and now <= start { each } else { none })
-  released = @release_reliefs()
+  starts = @booked_starts()
+  _ = @release_reliefs(Occasion.revision.if_call_has_gone)
   @calls = calls
-  @restore_reliefs(released, starts, roster, now)
+  @restore_reliefs(starts, :revision, roster, now)
 }
 
 pub fn Ship.set_beds(edit self, beds: Beds, roster: Roster, now: Moment) {
@@ -119,9 +124,9 @@ pub fn Ship.set_beds(edit self, beds: Beds, roster: Roster, now: Moment) {
 
   if beds < @posts.size + @posts.count(post => post.successor is not none) { fail Refusal.no_bed }
   starts = @booked_starts()
-  released = @release_reliefs()
+  _ = @release_reliefs(Occasion.other.if_call_has_gone)
   @beds = beds
-  @restore_reliefs(released, starts, roster, now)
+  @restore_reliefs(starts, :other, roster, now)
 }
 
 // Sets the length of a post's handover, even one that's booked or under way.
@@ -137,9 +142,9 @@ pub fn Ship.set_handover(edit self, at: Size, hours: HandoverHours, roster: Rost
   }
 
   starts = @booked_starts()
-  released = @release_reliefs()
+  _ = @release_reliefs(Occasion.other.if_call_has_gone)
   @posts[at].handover_hours = hours
-  @restore_reliefs(released, starts, roster, now)
+  @restore_reliefs(starts, :other, roster, now)
 }
 
 pub fn Ship.set_contract_limit(edit self, id: Str, ends: Date, roster: Roster, now: Moment) {
@@ -164,14 +169,14 @@ pub fn Ship.set_contract_limit(edit self, id: Str, ends: Date, roster: Roster, n
     post => post.holder.seafarer == id or post.successor?.contract.seafarer == id
   ) else fail Refusal.not_aboard
   starts = @booked_starts()
-  released = @release_reliefs()
+  _ = @release_reliefs(Occasion.other.if_call_has_gone)
   if @posts[at].holder.seafarer == id {
     @posts[at].holder.ends = ends
   } else if edit @posts[at].successor is some(successor) {
     successor.contract.ends = ends
   }
 
-  @restore_reliefs(released, starts, roster, now)
+  @restore_reliefs(starts, :other, roster, now)
 }
 
 spec fn with_limit(contract: Contract, id: Str, ends: Date) -> Contract {
@@ -206,12 +211,12 @@ fn Ship.release_reliefs(edit self, reason: Refusal = :call_dropped) -> List<Size
 // When each post's handover is booked to start.
 fn Ship.booked_starts(self) -> List<Moment?> { @posts.map(post => post.relief?.starts) }
 
-// It takes them most urgent first, by the contracts as they are after the change. `starts` has the
-// time that each post's relief may keep, if the ship is just late or an earlier start would fail.
+// It takes them most urgent first, by the contracts as they are after the change. `starts` has
+// when each post's relief was to start, if it had one.
 fn Ship.restore_reliefs(
   edit self,
-  released: [Size],
   starts: [Moment?],
+  occasion: Occasion,
   roster: Roster,
   now: Moment,
 ) {
@@ -220,7 +225,7 @@ fn Ship.restore_reliefs(
   claim identical(self, Ship { ..old self, posts: @posts })
   claim @can_make_all(roster)
   claim every at in 0..@posts.size {
-    @has_restored(old @posts, at, released.has(at), starts[at], roster, now)
+    @has_restored(old @posts, at, starts[at], occasion, roster, now)
   }
 
   order = @by_urgency()
@@ -230,8 +235,8 @@ fn Ship.restore_reliefs(
       @has_restored(
         old @posts,
         other,
-        order[..done].has(other) and released.has(other),
-        starts[other],
+        if order[..done].has(other) { starts[other] } else { none },
+        occasion,
         roster,
         now,
       )
@@ -242,7 +247,7 @@ fn Ship.restore_reliefs(
       order[..done].has(other) == is_more_urgent(@posts, other, at)
     }
 
-    if released.has(at) { @restore(at, starts[at], roster, now) }
+    if starts[at] is some(booked_start) { @restore(at, booked_start, occasion, roster, now) }
     proof more_urgent_stay_settled(before, self, at, roster, now)
   }
 }
@@ -252,18 +257,26 @@ spec fn Ship.has_restored(
   self,
   before: [Post],
   at: Int,
-  is_released: Bool,
-  starts: Moment?,
+  booked_start: Moment?,
+  occasion: Occasion,
   roster: Roster,
   now: Moment,
 ) -> Bool {
   was = before.get(at) else return false
-  if not is_released { return @posts.get(at) is some(post) and identical(post, was) }
-  was.broken is some(broken) and is_settled(self, at, booking_in(broken, starts), roster, now)
+  starts = booked_start else return @posts.get(at) is some(post) and identical(post, was)
+  kept = start_to_keep(starts, now, occasion is :revision)
+  was.broken is some(broken) and is_settled(self, at, booking_in(broken, kept), roster, now)
 }
 
 // Books one released relief again, or records why it can't be.
-fn Ship.restore(edit self, at: Size, booked_start: Moment?, roster: Roster, now: Moment) {
+fn Ship.restore(
+  edit self,
+  at: Size,
+  starts: Moment,
+  occasion: Occasion,
+  roster: Roster,
+  now: Moment,
+) {
   require at < @posts.size
   proved require every other in 0..@posts.size {
     is_more_urgent(@posts, other, at) or @posts[other].relief is none
@@ -277,7 +290,13 @@ fn Ship.restore(edit self, at: Size, booked_start: Moment?, roster: Roster, now:
 
   claim if @posts[at].relief is some(relief) { @can_make(at, relief, roster) }
   claim (old @posts[at]).broken is some(was)
-    and is_settled(self, at, booking_in(was, booked_start), roster, now)
+    and is_settled(
+      self,
+      at,
+      booking_in(was, start_to_keep(starts, now, occasion is :revision)),
+      roster,
+      now,
+    )
 
   broken = @posts[at].broken else panic("a released relief is kept as broken")
   leaves = @calls.find_where(call => call.is_same_as(broken.leaves)) else return
@@ -287,9 +306,10 @@ fn Ship.restore(edit self, at: Size, booked_start: Moment?, roster: Roster, now:
   }
 
   spec before = self
-  spec booking = booking_in(broken, booked_start)
+  spec booking = booking_in(broken, start_to_keep(starts, now, occasion is :revision))
   spec asked = carried_over(self, at, booking, roster, now)
-  @book_again(at, broken.replacement, joins, leaves, booked_start, roster, now) catch reason {
+  booked = Relief { replacement: broken.replacement, joins, leaves, starts }
+  @book_again(at, booked, occasion, roster, now) catch reason {
     @posts[at].broken = BrokenRelief { ..broken, reason }
   }
 
@@ -306,60 +326,4 @@ fn Ship.restore(edit self, at: Size, booked_start: Moment?, roster: Roster, now:
       room_ignores_reports(self, with_reliefs_before(@posts, at), before.posts, at, relief)
     }
   }
-}
-
-// Books a relief that was booked before. If `booked_start` has passed, it tries that before it goes
-// by the clock, and otherwise it tries that if an earlier start would fail.
-fn Ship.book_again(
-  edit self,
-  at: Size,
-  id: Str,
-  joins: Size?,
-  leaves: Size,
-  booked_start: Moment?,
-  roster: Roster,
-  now: Moment,
-) {
-  require at < @posts.size and (joins else 0) < @calls.size
-  claim if fails { identical(self, old self) }
-  claim if booked_record(id, roster) is some(person) {
-    soonest = relief_times.soonest((old @posts)[at], @calls, id, person, joins, leaves, now)
-    if retimed(old self, at, soonest, booked_start, roster, now) is some(asked) {
-      succeeds == ((old self).can_make(at, asked, roster) and (old self).has_room_for(at, asked))
-        and if succeeds { @has_just_booked(old self, at, asked) }
-    } else {
-      fails
-    }
-  } else {
-    fails
-  }
-
-  if booked_start is some(starts) and starts < now {
-    as_booked = Relief { replacement: id, joins, leaves, starts }
-    if (@obstacle(at, as_booked, roster, :by_own_times) else @clash(at, as_booked)) is none {
-      return @reserve(at, as_booked)
-    }
-  }
-
-  record = roster.seafarers.get(id) else fail Refusal.no_such_seafarer
-  replacement = roster.locate(id).as_booked(record)
-  relief = relief_times.soonest(@posts[at], @calls, id, replacement, joins, leaves, now)
-  reason = @obstacle(at, relief, roster, :by_clock(now)) else return @reserve(at, relief)
-
-  // An earlier start ends the replacement's contract earlier too, which may be too soon.
-  if booked_start is some(starts)
-      and joins is some(call)
-      and now <= starts <= @calls[call].departs {
-    as_booked = Relief { ..relief, starts }
-    if @obstacle(at, as_booked, roster, :by_own_times) is none { return @reserve(at, as_booked) }
-  }
-
-  fail reason
-}
-
-// The post at that position has this relief, and nothing else has changed.
-spec fn Ship.has_just_booked(self, was: Ship, at: Int, relief: Relief) -> Bool {
-  post = was.posts.get(at) else return false
-  identical(self, Ship { ..was, posts: @posts })
-    and identical(@posts, was.posts.with_item_at(at, Post { ..post, relief, broken: none }))
 }
