@@ -31,18 +31,17 @@ pub fn Ship.depart(edit self, call_id: Str, roster: Roster, now: Moment) {
   }
 
   if not @is_in_port or @calls[0].id != call_id { fail Refusal.not_in_port }
-  starts = @booked_starts()
-  _ = @release_reliefs(Occasion.departure.if_call_has_gone)
-  continues_visit = @continues_visit()
-  for edit post in @posts {
-    post.was_relieved_last_visit = post.was_relieved_this_visit(continues_visit)
-    post.was_relieved_here = false
-  }
+  change_facts(edit self, :departure, roster, now, ship => {
+    continues_visit = ship.continues_visit()
+    for edit post in ship.posts {
+      post.was_relieved_last_visit = post.was_relieved_this_visit(continues_visit)
+      post.was_relieved_here = false
+    }
 
-  @is_in_port = false
-  @last_call = @calls[0]
-  @calls = copy @calls[1..]
-  @restore_reliefs(starts, :departure, roster, now)
+    ship.is_in_port = false
+    ship.last_call = ship.calls[0]
+    ship.calls = copy ship.calls[1..]
+  })
 }
 
 // The replacement has arrived. Their contract and the handover start now, and the holder stays

@@ -15,9 +15,7 @@ pub fn Ship.recheck(edit self, roster: Roster, now: Moment) {
   claim carries_reliefs_over(old self, self, roster, now, is_revision: false)
   claim differ_only_in_reliefs(old @posts, @posts)
 
-  starts = @booked_starts()
-  _ = @release_reliefs(Occasion.other.if_call_has_gone)
-  @restore_reliefs(starts, :other, roster, now)
+  change_facts(edit self, :other, roster, now, _ => {})
 }
 
 // The same for one relief whose replacement has yet to join. It takes no room from the others.
@@ -107,10 +105,7 @@ pub fn Ship.revise(edit self, calls: Calls, roster: Roster, now: Moment) {
     if next.departs < min(left.arrives, now) { fail Refusal.call_is_over }
   }
 
-  starts = @booked_starts()
-  _ = @release_reliefs(Occasion.revision.if_call_has_gone)
-  @calls = calls
-  @restore_reliefs(starts, :revision, roster, now)
+  change_facts(edit self, :revision, roster, now, ship => ship.calls = calls)
 }
 
 pub fn Ship.set_beds(edit self, beds: Beds, roster: Roster, now: Moment) {
@@ -123,10 +118,13 @@ pub fn Ship.set_beds(edit self, beds: Beds, roster: Roster, now: Moment) {
   claim succeeds == (beds >= @posts.size + (old @posts).count(post => post.successor is not none))
 
   if beds < @posts.size + @posts.count(post => post.successor is not none) { fail Refusal.no_bed }
-  starts = @booked_starts()
-  _ = @release_reliefs(Occasion.other.if_call_has_gone)
-  @beds = beds
-  @restore_reliefs(starts, :other, roster, now)
+  spec was = self
+  change_facts(edit self, :other, roster, now, ship => {
+    prove differ_only_in_reliefs(was.posts, ship.posts)
+    ship.beds = beds
+  })
+
+  prove @posts.size == was.posts.size
 }
 
 // Sets the length of a post's handover, even one that's booked or under way.
@@ -141,10 +139,7 @@ pub fn Ship.set_handover(edit self, at: Size, hours: HandoverHours, roster: Rost
       == if other == at { hours } else { (old @posts)[other].handover_hours }
   }
 
-  starts = @booked_starts()
-  _ = @release_reliefs(Occasion.other.if_call_has_gone)
-  @posts[at].handover_hours = hours
-  @restore_reliefs(starts, :other, roster, now)
+  change_facts(edit self, :other, roster, now, ship => ship.posts[at].handover_hours = hours)
 }
 
 pub fn Ship.set_contract_limit(edit self, id: Str, ends: Date, roster: Roster, now: Moment) {
@@ -168,24 +163,36 @@ pub fn Ship.set_contract_limit(edit self, id: Str, ends: Date, roster: Roster, n
   at = @posts.find_where(
     post => post.holder.seafarer == id or post.successor?.contract.seafarer == id
   ) else fail Refusal.not_aboard
-  starts = @booked_starts()
-  _ = @release_reliefs(Occasion.other.if_call_has_gone)
-  if @posts[at].holder.seafarer == id {
-    @posts[at].holder.ends = ends
-  } else if edit @posts[at].successor is some(successor) {
-    successor.contract.ends = ends
-  }
-
-  @restore_reliefs(starts, :other, roster, now)
+  change_facts(edit self, :other, roster, now, ship => {
+    if ship.posts[at].holder.seafarer == id {
+      ship.posts[at].holder.ends = ends
+    } else if edit ship.posts[at].successor is some(successor) {
+      successor.contract.ends = ends
+    }
+  })
 }
 
 spec fn with_limit(contract: Contract, id: Str, ends: Date) -> Contract {
   if contract.seafarer == id { Contract { ..contract, ends } } else { contract }
 }
 
-// A change of facts is never refused for the sake of a booking. So each one releases every relief,
-// is made, and then books them again. Those that can't be are left broken.
+// A change of facts is never refused for the sake of a booking. So this releases every relief,
+// makes the change, and then books them again. Those that can't be are left broken.
 //
+// It isn't a method, since a claim on every method would have to hold whatever `change` did.
+fn change_facts(
+  edit ship: Ship,
+  occasion: Occasion,
+  roster: Roster,
+  now: Moment,
+  change: fn(edit Ship),
+) {
+  starts = ship.posts.map(post => post.relief?.starts)
+  _ = ship.release_reliefs(occasion.if_call_has_gone)
+  change(edit ship)
+  ship.restore_reliefs(starts, occasion, roster, now)
+}
+
 // Returns the positions of the posts that had a relief. `reason` is what's reported for one whose
 // call has gone.
 fn Ship.release_reliefs(edit self, reason: Refusal = :call_dropped) -> List<Size> {
@@ -207,9 +214,6 @@ fn Ship.release_reliefs(edit self, reason: Refusal = :call_dropped) -> List<Size
   @posts = @posts.map(post => post.released(@calls, reason))
   booked
 }
-
-// When each post's handover is booked to start.
-fn Ship.booked_starts(self) -> List<Moment?> { @posts.map(post => post.relief?.starts) }
 
 // It takes them most urgent first, by the contracts as they are after the change. `starts` has
 // when each post's relief was to start, if it had one.
