@@ -113,7 +113,7 @@ holder's rest counts from that day.
 
 ## What's proved
 These are claims in src/ship.stet, in the terms of src/ship_rules.stet, src/relief_rules.stet,
-src/revision_rules.stet and src/rotation_rules.stet. Each is about one ship, given people's records
+src/settling_rules.stet and src/rotation_rules.stet. Each is about one ship, given people's records
 and what they've arranged with other ships. Gathering those facts is only tested.
 - Each post has one holder, who only changes at a sign-off. Nobody is in two posts of one ship.
 - The people aboard, and those booked to be, never outnumber the beds at any call.

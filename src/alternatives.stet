@@ -9,12 +9,13 @@ import ./seafarer { Seafarer }
 import ./ship { Ship }
 import ./voyage { visit_of }
 
-// `can_join` has an item for each call. It's the same for every post, so it's only worked out once.
+// `can_join_at` has an item for each call. It's the same for every post, so it's only worked out
+// once.
 pub data Candidate {
   id: Text,
   seafarer: read Seafarer,
   whereabouts: Whereabouts,
-  can_join: List<Bool>,
+  can_join_at: List<Bool>,
   available: Moment,
 }
 
@@ -32,12 +33,13 @@ pub type Search {
 pub fn Search.new(ship: Ship, people: [Person], now: Moment) -> Search {
   voyage = ship.voyage()
   var pool = people.map((Person { id, seafarer, whereabouts }) => {
-    can_join = List.filled_by(ship.calls.size, joins => {
+    can_join_at = List.filled_by(ship.calls.size, joins => {
       starts = relief_times.soonest_start(ship.calls[joins], seafarer, now)
       obstacles.joining_obstacle(voyage, joins, starts, seafarer) is none
     })
 
-    Candidate { id, seafarer, whereabouts, can_join, available: seafarer.available_from(now) }
+    available = seafarer.available_from(now)
+    Candidate { id, seafarer, whereabouts, can_join_at, available }
   })
 
   // Whoever has been ready longest comes first.
@@ -196,8 +198,8 @@ pub fn Search.qualified(self, at: Size) -> List<Qualified> {
   post = @ship.posts[at]
   taken = Set.of(@ship.people().filter(id => post.incoming() != id))
   var found = List<Qualified>()
-  for candidate, Candidate { id, seafarer, can_join, .. } in @pool {
-    if taken.has(id) or not can_join.has(true) { continue }
+  for candidate, Candidate { id, seafarer, can_join_at, .. } in @pool {
+    if taken.has(id) or not can_join_at.has(true) { continue }
     certified_until = seafarer.certified_until(post.certificates) else continue
     found.push(Qualified { candidate, certified_until })
   }
@@ -272,8 +274,8 @@ fn Search.ways_to_join_at(
   var too_soon: Int = time.date(@ship.calls[exits[0]].arrives).day_number() - 1
   for each in qualified {
     if can_wait[last_visit] == breadth.candidates { break }
-    Candidate { seafarer, can_join, .. } = @pool[each.candidate]
-    if not can_join[joins] { continue }
+    Candidate { seafarer, can_join_at, .. } = @pool[each.candidate]
+    if not can_join_at[joins] { continue }
     starts = relief_times.soonest_start(@ship.calls[joins], seafarer, @now)
     last_day = relief_times.last_day_of_contract(post, starts, seafarer)
     if last_day <= too_soon or last_day > each.certified_until { continue }

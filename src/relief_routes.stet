@@ -59,13 +59,13 @@ fn plan(
 }
 
 // `joins` and `leaves` are calls' ids. `joins` is left out if the replacement is already aboard.
-data Booking is Json { replacement: Text, joins: Code? = none, leaves: Code }
+data NewRelief is Json { replacement: Text, joins: Code? = none, leaves: Code }
 
-fn book(officer: Staff<Text>, request: Request, id: Str, post: Str, booking: Booking) -> Response {
-  change_ship_as_officer(officer, request, id, [booking.replacement], (ship, roster, now) => {
+fn book(officer: Staff<Text>, request: Request, id: Str, post: Str, new: NewRelief) -> Response {
+  change_ship_as_officer(officer, request, id, [new.replacement], (ship, roster, now) => {
     at = ship.post_position(post)
-    joins = if booking.joins is some(call) { some(ship.call_position(call)) } else { none }
-    ship.book(at, booking.replacement, joins, ship.call_position(booking.leaves), roster, now)
+    joins = if new.joins is some(call) { some(ship.call_position(call)) } else { none }
+    ship.book(at, new.replacement, joins, ship.call_position(new.leaves), roster, now)
   })
 }
 

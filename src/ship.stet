@@ -11,14 +11,14 @@ import ./post { BrokenRelief, Contract, HandoverHours, Post, Relief, Successor }
 import ./refusal { Refusal }
 import ./relief_rules { can_still_leave_at, is_timely, is_workable }
 import ./relief_times
-import ./revision_rules {
-  Booking, booking_in, booking_of, booking_to_keep, carries_reliefs_over, is_more_urgent,
-  is_rechecked, is_settled, retimed, start_to_keep, with_reliefs_before, works_as_booked,
-  carried_as_booked, carried_over,
-}
 import ./roster { Roster, Whereabouts }
 import ./rotation_rules { booked_record, can_come, candidate_record, spares_next_tour }
 import ./seafarer { Seafarer }
+import ./settling_rules {
+  Booking, booking_in, booking_of, booking_to_keep, carried_as_booked, carried_over,
+  carries_reliefs_over, is_more_urgent, is_rechecked, is_settled, retimed, start_to_keep,
+  with_reliefs_before, works_as_booked,
+}
 import ./ship_rules {
   are_all_different_people, are_all_timely, are_pairs_apart_here, differ_only_in_reliefs,
   has_enough_beds, has_overstayer, has_room_in, has_same_contracts, has_same_handover_hours,

@@ -176,10 +176,11 @@ pub State is saved_state.Stored {
     // so this looks from each side.
     still_workable = ships.all_changes(before.ships, (ship_id, _, now) => {
       ship = now else return true
-      after.can_make_reliefs(ship_id) and ship.people_aboard().all(id => after.can_join(id))
+      after.can_make_reliefs(ship_id)
+        and ship.people_aboard().all(id => after.can_make_relief_by(id))
     })
       and seafarers.all_changes(before.seafarers, (id, _, _) => {
-        after.can_join(id)
+        after.can_make_relief_by(id)
           and if after.ship_aboard(id) is some(ship_id) {
             after.can_make_reliefs(ship_id)
           } else {
@@ -205,7 +206,7 @@ fn State.can_make_reliefs(self, ship_id: Str) -> Bool {
 }
 
 // Whether the relief that this seafarer is booked to join for, if there is one, is workable.
-fn State.can_join(self, id: Str) -> Bool {
+fn State.can_make_relief_by(self, id: Str) -> Bool {
   ship_id = @ship_to_join(id) else return true
   is_workable = @ships.read(ship_id, ship => {
     ship.post_to_join(id) is some(at)

@@ -87,17 +87,18 @@ fn Fleet.change_record(edit self, user: Str, id: Str, record: Seafarer) {
   @save(user, (state, tx) => ship_changes.put_record(edit state, id, record, tx.now))
 }
 
-data Booking { replacement: Text, joins: Size?, leaves: Size }
+// What a crewing officer could ask to book.
+data Choice { replacement: Text, joins: Size?, leaves: Size }
 
 // Every relief at one call that the ship would accept for the post, found by trying them all.
-fn Fleet.bookable(self, id: Str, at: Size) -> List<Booking> {
+fn Fleet.bookable(self, id: Str, at: Size) -> List<Choice> {
   (ship, roster) = (@ship(id), @state.roster(id, people))
-  var found = List<Booking>(), trial = copy ship
+  var found = List<Choice>(), trial = copy ship
   for leaves in 0..ship.calls.size {
     joins: Size? = if ship.posts[at].successor is none { leaves } else { none }
     for replacement in people {
       trial.book(at, replacement, joins, leaves, roster, @now) catch _ { continue }
-      found.push(Booking { replacement, joins, leaves })
+      found.push(Choice { replacement, joins, leaves })
       trial = copy ship
     }
   }
@@ -265,11 +266,7 @@ test "reports and plans agree with what a fleet would really book" (seed: u64) {
     (ship, roster) = (fleet.ship(id), fleet.state.roster(id, people))
     offered = report.of_post(fleet.state, id, ship, at, fleet.now).alternatives.map(view => {
       joins = if view.joins is some(call) { some(ship.call_position(call.id)) } else { none }
-      Booking {
-        replacement: view.replacement.id,
-        joins,
-        leaves: ship.call_position(view.leaves.id),
-      }
+      Choice { replacement: view.replacement.id, joins, leaves: ship.call_position(view.leaves.id) }
     })
 
     for each in offered { expect fleet.refusal(id, at, each) is none }
@@ -282,7 +279,7 @@ test "reports and plans agree with what a fleet would really book" (seed: u64) {
         and time.date(fleet.now) <= post.holder.ends {
       overdue = report.of_ship(fleet.state, id, ship, report.Due {}, fleet.now).overdue
       expect overdue.first_where(each => each.post == post.code)?.reason
-        == fleet.refusal(id, at, Booking { replacement, joins, leaves })?.name
+        == fleet.refusal(id, at, Choice { replacement, joins, leaves })?.name
     }
 
     var planned = copy ship
@@ -291,7 +288,7 @@ test "reports and plans agree with what a fleet would really book" (seed: u64) {
   })
 }
 
-fn Fleet.refusal(self, id: Str, at: Size, asked: Booking) -> Refusal? {
+fn Fleet.refusal(self, id: Str, at: Size, asked: Choice) -> Refusal? {
   var trial = @ship(id)
   roster = @state.roster(id, people)
   trial.book(at, asked.replacement, asked.joins, asked.leaves, roster, @now) catch refusal {
