@@ -101,102 +101,139 @@ pub State is saved_state.Stored {
 
   fn rules(before: State, after: State, edit tx: Tx) {
     // A new table won't compile until it's listed here.
-    State { seafarers, ships } = after
+    State { seafarers: _, ships: _ } = after
 
     is_officer = tx.role >= officer_role
 
-    papers_by_officer = is_officer or seafarers.all_changes(before.seafarers, (_, was, now) => {
-      was is some(earlier) and now is some(later) and permissions.keeps_papers(earlier, later)
-    })
+    kept_papers = tx.keeps_rule(
+      "only a crewing officer changes a seafarer's papers",
+      is_officer or changes_no_papers(before, after),
+    )
+    proved require kept_papers
 
-    kept_papers_by_officer =
-      tx.keeps_rule("only a crewing officer changes a seafarer's papers", papers_by_officer)
-    proved require kept_papers_by_officer
+    tx.guard_rule(
+      "only a seafarer or a crewing officer gives their readiness",
+      is_officer or gives_only_own_readiness(before, after, tx.user_id, tx.now),
+    )
 
-    own_readiness = is_officer or seafarers.all_changes(before.seafarers, (id, was, now) => {
-      is_used_up = was?.readiness is some(ready)
-        and ready.from <= time.date(tx.now)
-        and now?.readiness is none
-        and before.ship_to_join(id) is none
-        and ship_left(before, after, id) is some(ship)
-        and ship.captain() == tx.user_id
-      id == tx.user_id or was?.readiness == now?.readiness or is_used_up
-    })
+    tx.guard_rule(
+      "only a sign-off changes the day of someone's last one",
+      has_true_sign_offs(before, after, tx.now),
+    )
 
-    tx.guard_rule("only a seafarer or a crewing officer gives their readiness", own_readiness)
-
-    true_sign_offs = seafarers.all_changes(before.seafarers, (id, was, now) => {
-      was?.signed_off_on == now?.signed_off_on
-        or (now?.signed_off_on == time.date(tx.now) and ship_left(before, after, id) is not none)
-    })
-
-    tx.guard_rule("only a sign-off changes the day of someone's last one", true_sign_offs)
-
-    particulars = is_officer
-      or all_ship_edits(before, after, (was, now) => permissions.keeps_particulars(was, now))
     kept_particulars = tx.keeps_rule(
       "only a crewing officer enters a ship, removes it or changes its beds",
-      particulars,
+      is_officer or changes_no_particulars(before, after),
     )
     proved require kept_particulars
 
-    contracts = is_officer or all_ship_edits(before, after, (was, now) => {
-      permissions.keeps_contracts(was, now, seafarers, tx.now)
-    })
-
-    kept_contracts =
-      tx.keeps_rule("only a crewing officer changes a contract or calls off a handover", contracts)
+    kept_contracts = tx.keeps_rule(
+      "only a crewing officer changes a contract or calls off a handover",
+      is_officer or changes_no_contract(before, after, tx.now),
+    )
     proved require kept_contracts
 
-    bookings = is_officer
-      or all_ship_edits(before, after, (was, now) => permissions.keeps_bookings(was, now))
-    kept_bookings =
-      tx.keeps_rule("only a crewing officer books, moves or cancels a relief", bookings)
+    kept_bookings = tx.keeps_rule(
+      "only a crewing officer books, moves or cancels a relief",
+      is_officer or changes_no_booking(before, after),
+    )
     proved require kept_bookings
 
-    voyage = is_officer
-      or all_ship_edits(before, after, (was, now) => permissions.may_change(tx.user_id, was, now))
     kept_voyage = tx.keeps_rule(
       "only a crewing officer or the captain revises a voyage or records its events",
-      voyage,
+      is_officer or changes_only_own_voyage(before, after, tx.user_id),
     )
     proved require kept_voyage
 
-    next_tours_only = is_officer or ships.all_changes(before.ships, (ship_id, was, now) => {
-      was is some(earlier)
-        and now is some(later)
-        and permissions.may_recheck(tx.user_id, earlier, later, id => {
-          before.whereabouts(id, ship_id) != after.whereabouts(id, ship_id)
-        })
-    })
+    tx.guard_rule(
+      "a change only reaches another ship through a next tour",
+      is_officer or reaches_only_next_tours(before, after, tx.user_id),
+    )
 
-    tx.guard_rule("a change only reaches another ship through a next tour", next_tours_only)
-
-    // A relief depends on its ship, two records and any ship that its replacement is still aboard,
-    // so this looks from each side.
-    still_workable = ships.all_changes(before.ships, (ship_id, _, now) => {
-      ship = now else return true
-      after.can_make_reliefs(ship_id)
-        and ship.people_aboard().all(id => after.can_make_relief_by(id))
-    })
-      and seafarers.all_changes(before.seafarers, (id, _, _) => {
-        after.can_make_relief_by(id)
-          and if after.ship_aboard(id) is some(ship_id) {
-            after.can_make_reliefs(ship_id)
-          } else {
-            true
-          }
-      })
-
-    tx.guard_rule("every booked relief is workable", still_workable)
+    tx.guard_rule("every booked relief is workable", leaves_reliefs_workable(before, after))
   }
+}
+
+fn changes_no_papers(before: State, after: State) -> Bool {
+  after.seafarers.all_changes(before.seafarers, (_, old_row, new_row) => {
+    old_row is some(earlier) and new_row is some(later) and permissions.keeps_papers(earlier, later)
+  })
+}
+
+// A captain may also clear the readiness that a sign-off uses up.
+fn gives_only_own_readiness(before: State, after: State, user_id: Str, now: Moment) -> Bool {
+  after.seafarers.all_changes(before.seafarers, (id, old_row, new_row) => {
+    is_used_up = old_row?.readiness is some(ready)
+      and ready.from <= time.date(now)
+      and new_row?.readiness is none
+      and before.ship_to_join(id) is none
+      and ship_left(before, after, id) is some(ship)
+      and ship.captain() == user_id
+    id == user_id or old_row?.readiness == new_row?.readiness or is_used_up
+  })
+}
+
+fn has_true_sign_offs(before: State, after: State, now: Moment) -> Bool {
+  after.seafarers.all_changes(before.seafarers, (id, old_row, new_row) => {
+    old_row?.signed_off_on == new_row?.signed_off_on
+      or (new_row?.signed_off_on == time.date(now) and ship_left(before, after, id) is not none)
+  })
+}
+
+fn changes_no_particulars(before: State, after: State) -> Bool {
+  all_ship_edits(
+    before,
+    after,
+    (_, earlier, later) => permissions.keeps_particulars(earlier, later),
+  )
+}
+
+fn changes_no_contract(before: State, after: State, now: Moment) -> Bool {
+  all_ship_edits(before, after, (_, earlier, later) => {
+    permissions.keeps_contracts(earlier, later, after.seafarers, now)
+  })
+}
+
+fn changes_no_booking(before: State, after: State) -> Bool {
+  all_ship_edits(before, after, (_, earlier, later) => permissions.keeps_bookings(earlier, later))
+}
+
+fn changes_only_own_voyage(before: State, after: State, user_id: Str) -> Bool {
+  all_ship_edits(before, after, (_, earlier, later) => {
+    permissions.may_change(user_id, earlier, later)
+  })
+}
+
+fn reaches_only_next_tours(before: State, after: State, user_id: Str) -> Bool {
+  all_ship_edits(before, after, (ship_id, earlier, later) => {
+    permissions.may_recheck(user_id, earlier, later, id => {
+      before.whereabouts(id, ship_id) != after.whereabouts(id, ship_id)
+    })
+  })
+}
+
+// A relief depends on its ship, two records and any ship that its replacement is still aboard, so
+// this looks from each side.
+fn leaves_reliefs_workable(before: State, after: State) -> Bool {
+  after.ships.all_changes(before.ships, (ship_id, _, new_row) => {
+    ship = new_row else return true
+    after.can_make_reliefs(ship_id) and ship.people_aboard().all(id => after.can_make_relief_by(id))
+  })
+    and after.seafarers.all_changes(before.seafarers, (id, _, _) => {
+      after.can_make_relief_by(id)
+        and if after.ship_aboard(id) is some(ship_id) {
+          after.can_make_reliefs(ship_id)
+        } else {
+          true
+        }
+    })
 }
 
 // Whether each ship that changed was there before and still is, and changed in a way that's
 // allowed.
-fn all_ship_edits(before: State, after: State, is_allowed: fn(Ship, Ship) -> Bool) -> Bool {
-  after.ships.all_changes(before.ships, (_, was, now) => {
-    was is some(earlier) and now is some(later) and is_allowed(earlier, later)
+fn all_ship_edits(before: State, after: State, is_allowed: fn(Str, Ship, Ship) -> Bool) -> Bool {
+  after.ships.all_changes(before.ships, (id, old_row, new_row) => {
+    old_row is some(earlier) and new_row is some(later) and is_allowed(id, earlier, later)
   })
 }
 
@@ -220,6 +257,10 @@ fn State.can_make_relief_by(self, id: Str) -> Bool {
 // The ship that this seafarer has just signed off, as it was before.
 fn ship_left(before: State, after: State, id: Str) -> Ship? {
   ship_id = try before.ship_aboard(id)
-  (was, now) = (try before.ships.get(ship_id), try after.ships.get(ship_id))
-  if was.post_held_by(id) is not none and now.post_held_by(id) is none { was } else { none }
+  (earlier, later) = (try before.ships.get(ship_id), try after.ships.get(ship_id))
+  if earlier.post_held_by(id) is not none and later.post_held_by(id) is none {
+    earlier
+  } else {
+    none
+  }
 }
