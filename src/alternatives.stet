@@ -119,6 +119,10 @@ fn Search.leaving_date(self, at: Size, option: Option) -> Date {
 // that the others can't take them all: each of them takes one person, and each partner one visit.
 // Beds are left to the caller, since its plan may free some.
 pub fn Search.options_among(self, at: Size, posts: [Size]) -> List<Option> {
+  // Only a holder whose relief is booked can have a next tour. So this one has no rest to be home
+  // in time for, and the post needs no `post_ending_by`.
+  require @ship.posts[at].relief is none
+
   post = @ship.posts[at]
   if post.successor is not none { return @ways_to_leave(at, post) }
   breadth = Breadth {
@@ -134,7 +138,8 @@ pub fn Search.options_among(self, at: Size, posts: [Size]) -> List<Option> {
   if promptest == qualified { return preferred }
 
   // Those who are preferred may still be resting when the ship comes in, and so keep a bed for more
-  // calls than someone else would.
+  // calls than someone else would. It's the promptest that are sure to have a plan if there is one,
+  // as `ways_to_join_at` explains.
   Set.of(preferred + @ways_to_join(at, post, promptest, breadth)).keys().sorted_by(option => {
     Option { candidate, joins, leaves } = option
     (-(joins else 0), not @was_booked(at, candidate), candidate, leaves)
@@ -255,8 +260,16 @@ fn Search.ways_to_join(
   options
 }
 
-// The options of the first few candidates for one joining call. Those whose tours end too soon for
-// the later exits don't crowd out someone who could wait for them.
+// The options of the first few candidates for one joining call, at the calls in `exits`.
+//
+// With one leaving visit, as for alternatives, those are simply the first for whom an exit works.
+// A plan needs more, since a partner may take the only visit that a short tour lasts until. So
+// someone is only passed over once `breadth.candidates` others, who came before them, can each stay
+// as long as they could.
+//
+// That loses no plan if `qualified` has the promptest first. The other posts take one person each,
+// so one of those others is still free. They start no later and stay long enough, so they can let
+// the holder go in the same visit or an earlier free one, and need no bed that the plan didn't use.
 fn Search.ways_to_join_at(
   self,
   post: Post,
@@ -267,10 +280,12 @@ fn Search.ways_to_join_at(
 ) -> List<Option> {
   last_visit = @visits[exits.last() else return []]
 
-  // How many of those who were kept can wait for each visit, or have no need to.
+  // For each visit, how many of those who were kept can wait for it. The counts never rise from one
+  // visit to the next, so once the last has enough, they all have.
   var can_wait = List.filled(last_visit + 1, 0), options = List<Option>()
 
-  // A contract that ends by this day number adds nothing.
+  // Someone whose contract ends by this day number is skipped without trying the exits. At first
+  // that's anyone who'd be gone before the first of them.
   var too_soon: Int = time.date(@ship.calls[exits[0]].arrives).day_number() - 1
   for each in qualified {
     if can_wait[last_visit] == breadth.candidates { break }
@@ -282,8 +297,13 @@ fn Search.ways_to_join_at(
 
     workable = @workable_exits(post, starts, last_day, exits, breadth.leaving_visits)
     latest = workable.last() else continue
+
+    // The last visit that they can wait for. If they have more visits than the partners can take,
+    // one of those is always free. Leaving there only frees the bed sooner, so they count for all.
     reach = if workable.size == breadth.leaving_visits { last_visit } else { @visits[latest] }
     if can_wait[reach] >= breadth.candidates {
+      // They aren't needed. Nor is anyone after them whose contract ends no later, who starts no
+      // sooner either, and so has no exit that they lack.
       too_soon = last_day
       continue
     }

@@ -32,6 +32,7 @@ pub fn Whereabouts.as_booked(self, take seafarer: Seafarer) -> Seafarer {
 }
 
 // The record that a new booking is judged by, which is as it will be once they've gone home.
+// `has_next_tour` says whether they're booked for the ship that's asking.
 pub fn Whereabouts.as_candidate(
   self,
   take seafarer: Seafarer,

@@ -87,7 +87,12 @@ pub fn State.people_for(self, ship_id: Str, ship: Ship, now: Moment) -> List<Per
     if not own.has(id) and row.read(seafarer => seafarer.readiness is none) { continue }
     whereabouts = @whereabouts(id, ship_id)
     if not own.has(id) and not whereabouts.is_bookable() { continue }
-    seafarer = whereabouts.as_candidate(row.value(), has_next_tour: own.has(id), now)
+
+    // This only matters for a holder on another ship. If they're one of this ship's people too,
+    // they can only be booked to join it. That's their next tour, so going home keeps their
+    // readiness.
+    has_next_tour = own.has(id)
+    seafarer = whereabouts.as_candidate(row.value(), has_next_tour, now)
     found.push(Person { id, seafarer, whereabouts })
   }
 
