@@ -1,72 +1,93 @@
 # Crew Reliefs at Port
-An HTTP service that books seafarers' replacements at a ship's port calls. It pairs each departure
-with a replacement and an overlap for the handover. When the captain revises the voyage, it reports
-the reliefs that broke, and the last workable alternatives. NOTES.md has the finer rules.
+This is an HTTP service for a shipping company's crewing office. Seafarers can only go home when
+their ship is in a suitable port and someone has come to take their place. The service books those
+changes of crew at a ship's port calls. When the captain revises the voyage, it reports the bookings
+that no longer work, and the last alternatives that do.
 
-The two officers of a protected pair never leave in one *visit* to a port. Two calls that follow
-each other are in one visit if they have the same port, and the second arrives less than 24 hours
-after the first departs. A visit is a whole run of such calls, whether or not they allow crew
-changes. Beds, handovers, signing on and signing off go by the call.
-
-## Rest and next tours
-A seafarer's `rest_days` whole days lie between a sign-off and their next sign-on. With 30, someone
-who signs off on 10 March can start a handover from 00:00 on 10 April. A relief whose joining call
-departs before then gets `not_rested`, and so does an early sign-on. A call-off or a ship's removal
-starts no rest, and entering a ship ignores it.
-
-A holder whose own relief is booked can be booked for one *next tour*, on another ship. It's an
-ordinary relief there, and alternatives, `if_extended` and plans consider them like anyone else.
-- Their rest counts from their `holder_leaves_on`. New bookings and `overdue` count from today, if
-  that's later.
-- To be booked, they need readiness that begins after `holder_leaves_on`. Once they are, it needn't,
-  and going home doesn't clear it.
-- They can't sign on until they've signed off (`not_relieved`).
-- Whenever the day that they go home moves, the next tour is judged again. It may start at another
-  time in the same call, or break. If their own relief breaks or is called off, it breaks with
-  `not_relieved`. That carries on to the next tour of whoever they were to relieve, and so on, in
-  the same request, and whatever breaks stays broken.
-- A revision only reports on its own ship, so watch each ship's `broken` in `GET /ships`.
-- An officer gets `has_next_tour` for canceling their relief, or for moving it so that they wouldn't
-  be rested in time. To undo or delay a rotation, start at its far end. A longer handover isn't
-  refused for that, so it can move or break their next tour.
+- A **post** is a job on a ship that has to be filled at all times, such as the master's.
+- Its **holder** is the one person who's responsible for it. Their *contract limit* is the last day
+  that they may spend aboard.
+- A **relief** is a booking that sends a holder home. It names their replacement, the call at which
+  the replacement joins, and the call at which the holder leaves. It's *broken* once a change has
+  made it unworkable.
+- A **handover** is the time that both spend aboard, so it needs a spare bed. It starts when the
+  replacement *signs on*, and may last until a later port. The holder stays responsible until they
+  *sign off*.
 
 ## Running it
     stet build
     OFFICER_NAME=office OFFICER_PASSWORD='a long password' tmp/main
 
 That adds a crewing officer, if the name is new, and listens on 127.0.0.1:8080 (`HOST`, `PORT`).
-The data is kept in data/ (`DATA`). With curl and jq:
+The data is kept in data/ (`DATA`).
+
+### From entering a ship to the sign-off
+Run these steps in another shell, with curl and jq. The officer sends them all here, though Ann
+could give her own readiness, and the captain could revise the voyage and record what happens on it.
+
+First log in, and enroll two seafarers. Ann is ashore, and is ready to join from today.
 
 ```sh
 api() { curl -s -X "$1" "127.0.0.1:8080$2" -H "Authorization: Bearer $token" --json "${3:-}"; }
+in_hours() { jq -nr "now + $1 * 3600 | todate"; }
+in_days() { jq -nr "now + $1 * 86400 | todate | .[:10]"; }
 token=$(curl -s 127.0.0.1:8080/login -d name=office -d 'password=a long password' | jq -r .token)
 
 enroll() {
   api POST /seafarers '{"login": "'$1'", "name": "'$1'", "tour_days": 120,
-    "certificates": {"master": "2042-01-01"}, "ports": ["rotterdam", "suez", "colombo"]}' | jq -r .id
+    "certificates": {"master": "'$(in_days 700)'"}, "ports": ["rotterdam", "suez"]}' | jq -r .id
 }
 max=$(enroll max) ann=$(enroll ann)
-api PUT /seafarers/$ann/readiness '{"from": "2040-03-01"}' > /dev/null
-
-ship=$(api POST /ships '{"name": "Tern", "beds": 2, "captain_post": "master", "protected_pairs": [],
-  "posts": [{"post": "master", "certificates": ["master"], "handover_hours": 24,
-             "holder": "'$max'", "contract_ends": "2040-03-25"}]}' | jq -r .id)
-
-voyage() {
-  api PUT /ships/$ship/voyage '{"calls": [
-    {"id": "a", "port": "rotterdam", "arrives": "2040-03-02T08:00:00Z", "departs": "2040-03-02T20:00:00Z"},
-    {"id": "b", "port": "suez", "arrives": "2040-03-10T08:00:00Z", "departs": "2040-03-10T20:00:00Z"},
-    {"id": "c", "port": "colombo", "arrives": "'$1'T08:00:00Z", "departs": "'$1'T20:00:00Z"}]}'
-}
-voyage 2040-03-20 > /dev/null
-
-# The handover is longer than any stay in port. This prints ["ann","suez","colombo"].
-api POST "/ships/$ship/plan?due_by=2040-03-31" |
-  jq -c '.booked[].relief | [.replacement.name, .joins.port, .leaves.port]'
-
-# Colombo slips past the contract limit. This prints ["past_contract_limit","rotterdam","suez"].
-voyage 2040-03-27 | jq -c '.broken[] | [.broken.reason, (.alternatives[0] | .joins.port, .leaves.port)]'
+api PUT /seafarers/$ann/readiness '{"from": "'$(in_days 0)'"}' > /dev/null
 ```
+
+Enter the ship with Max as her master for 15 more days, and then her voyage. She's due in Rotterdam
+now, and in Suez in 10 days.
+
+```sh
+ship=$(api POST /ships '{"name": "Tern", "beds": 2, "captain_post": "master", "protected_pairs": [],
+  "posts": [{"post": "master", "certificates": ["master"], "handover_hours": 1,
+             "holder": "'$max'", "contract_ends": "'$(in_days 15)'"}]}' | jq -r .id)
+
+call() {
+  echo '{"id": "'$1'", "port": "'$1'",
+    "arrives": "'$(in_hours $2)'", "departs": "'$(in_hours $(($2 + 12)))'"}'
+}
+voyage() { api PUT /ships/$ship/voyage "{\"calls\": [$(call rotterdam 0), $(call suez $1)]}"; }
+voyage 240 > /dev/null
+```
+
+Ask for a plan, which books each holder who's due at their last chance. Then Suez slips to 20 days
+from now, which breaks the relief, so book the alternative that the report gives.
+
+```sh
+api POST "/ships/$ship/plan?due_by=$(in_days 30)" |
+  jq -c '.booked[].relief | [.replacement.name, .joins.port, .leaves.port]'
+# ["ann","suez","suez"]
+
+voyage 480 | jq -c '.broken[] | [.broken.reason, (.alternatives[0] | .joins.port, .leaves.port)]'
+# ["past_contract_limit","rotterdam","rotterdam"]
+
+api PUT /ships/$ship/posts/master/relief \
+  '{"replacement": "'$ann'", "joins": "rotterdam", "leaves": "rotterdam"}' > /dev/null
+```
+
+Last, record what happens in port. The handover goes by the real clock, so Max has to wait an hour.
+
+```sh
+record() {
+  api POST /ships/$ship/$1 | jq -c '.error // [.posts[0].holder.seafarer.name, .people_aboard]'
+}
+record calls/rotterdam/arrival  # ["max",1]
+record posts/master/sign-on     # ["max",2]
+record posts/master/sign-off    # "handover_not_over"
+sleep 3600
+record posts/master/sign-off    # ["ann",1]
+```
+
+**An arrival or a sign-off can't be undone,** so check before you record one. The service doesn't
+compare it with the day that the call is due. A sign-off passes the post on at once, and the
+holder's rest counts from that day.
 
 ### Removing an officer
     REMOVE_OFFICER=office OFFICER_NAME=second OFFICER_PASSWORD='another password' tmp/main
@@ -92,7 +113,7 @@ is `{"error", "message"}`, and src/refusal.stet lists the codes that come with a
 | `PUT`, `DELETE /seafarers/:id/readiness` | self | `from`, `until?`. The days on which they can join |
 | `GET /seafarers/:id`, `GET /seafarers/:id/posts` | self | Their record, with `signed_off_on`, and their posts and reliefs on every ship |
 | `GET /seafarers`, `GET /ships` | | A page, by `?limit=` and `?from=`, which is the last page's `next`. Each ship has the codes of its `broken` posts |
-| `POST /ships`, `DELETE /ships/:id` | | As above. A protected pair is two posts, as in `["master", "mate"]` |
+| `POST /ships`, `DELETE /ships/:id` | | As in the example. A protected pair is two posts, as in `["master", "mate"]` |
 | `GET /ships/:id` | captain | Its posts, reliefs and calls |
 | `PUT /ships/:id/beds` | | `beds` |
 | `PUT /ships/:id/posts/:post/handover` | | `handover_hours`, from 1 to 8,760. It applies at once, even to a relief that's booked or under way, which breaks if it no longer works |
@@ -107,9 +128,35 @@ is `{"error", "message"}`, and src/refusal.stet lists the codes that come with a
 | `POST /ships/:id/posts/:post/sign-off` | captain | The holder goes home, and the replacement takes over |
 | `POST /ships/:id/posts/:post/call-off` | | The replacement goes ashore again, and the holder stays |
 
-**An arrival or a sign-off can't be undone,** so check before you record one. The service doesn't
-compare it with the day that the call is due. A sign-off passes the post on at once, and the
-holder's rest counts from that day.
+## Protected pairs
+A *protected pair* is two posts whose holders never leave in one *visit* to a port. Two calls that
+follow each other are in one visit if they have the same port, and the second arrives less than 24
+hours after the first departs. A visit is a whole run of such calls, whether or not they allow crew
+changes. Beds, handovers, signing on and signing off go by the call.
+
+## Rest and next tours
+A seafarer's `rest_days` whole days lie between a sign-off and their next sign-on. With 30, someone
+who signs off on 10 March can start a handover from 00:00 on 10 April. A relief whose joining call
+departs before then gets `not_rested`, and so does an early sign-on. A call-off or a ship's removal
+starts no rest, and entering a ship ignores it.
+
+A holder whose own relief is booked can be booked for one *next tour*, on another ship. It's an
+ordinary relief there, and alternatives, `if_extended` and plans consider them like anyone else.
+- Their rest counts from their `holder_leaves_on`. New bookings and `overdue` count from today, if
+  that's later.
+- To be booked, they need readiness that begins after `holder_leaves_on`. Once they are, it needn't,
+  and going home doesn't clear it.
+- They can't sign on until they've signed off (`not_relieved`).
+- Whenever the day that they go home moves, the next tour is judged again. It may start at another
+  time in the same call, or break. If their own relief breaks or is called off, it breaks with
+  `not_relieved`. That carries on to the next tour of whoever they were to relieve, and so on, in
+  the same request, and whatever breaks stays broken.
+- A revision only reports on its own ship, so watch each ship's `broken` in `GET /ships`.
+- An officer gets `has_next_tour` for canceling their relief, or for moving it so that they wouldn't
+  be rested in time. To undo or delay a rotation, start at its far end. A longer handover isn't
+  refused for that, so it can move or break their next tour.
+
+NOTES.md has the finer rules.
 
 ## What's proved
 These are claims in src/ship.stet, in the terms of src/ship_rules.stet, src/relief_rules.stet,
