@@ -159,110 +159,76 @@ ordinary relief there, and alternatives, `if_extended` and plans consider them l
 NOTES.md has the finer rules.
 
 ## What's proved
-These are claims in src/ship.stet, in the terms of src/ship_rules.stet, src/relief_rules.stet,
-src/settling_rules.stet and src/rotation_rules.stet. Each is about one ship, given people's records
-and what they've arranged with other ships. Gathering those facts is only tested.
-- Each post has one holder, who only changes at a sign-off. Nobody is in two posts of one ship.
-- The people aboard, and those booked to be, never outnumber the beds at any call.
-- Two officers of a protected pair are never booked to leave in one visit. Once one has signed off,
-  the other is neither booked to leave nor signs off in that visit, even after the ship has left the
-  call. That goes by the voyage's times as they stand, and not by when the ship really moved.
-  NOTES.md says what that lets through.
-- A replacement only signs on at the call that's booked, on a day when they're ready and rested, and
-  aboard no other ship. Their contract ends one tour after that day, and a contract's limit only
-  moves when it's set.
-- A holder only signs off in a port that they may use, to a replacement who has been aboard for the
-  whole handover. A handover is only called off in a port that the replacement may use. Both need a
-  call that allows a crew change. Nobody takes over a post past their own contract limit.
-- Every booked relief has time for its handover, within the holder's contract limit. When it's
-  booked, and after each revision, both people may use their ports, and the replacement is ready,
-  rested and certified. That goes by the times that were booked. Nothing says that people keep to
-  them, so someone can still be aboard past their limit.
-- Nobody is booked to go home at a call whose departure time has passed, unless the ship is in it,
-  and no revision leaves them booked there.
-- Someone on another ship is only booked if their own relief is booked in time for their rest. A
-  holder who has a next tour can't have their relief canceled, or moved into their rest.
-- A booking or a call-off is only refused if it would break a rule, and so is a sign-off at the call
-  that's booked.
-- Someone who's ashore can sign on at the call that's booked if the relief would work starting then.
-  If they're late and it wouldn't, they're refused.
-- A handover's length only changes when it's set, so it outlasts the holder. Setting one changes no
-  other post's, and nobody's contract.
-- After a revision, a departure, or a change of beds, handover length, contract or record, a relief
-  keeps its replacement and its calls if it works, and the more urgent ones leave room for it.
-  Otherwise it's on record as broken. One that was broken already stays so.
-- It then starts as soon as it can. If that would fail, it keeps a booked start that's still to
-  come, is within its call and works. So no change breaks such a relief by moving its start earlier.
-- Nothing breaks if the ship could keep all of its reliefs in that way. But that's judged before the
-  change reaches other ships. If a chain of next tours comes back, a relief may have broken that
-  would have worked in the end.
-- Only a revision breaks a relief just because time has passed. In the other changes, a start that
-  has passed is kept if the relief would work starting then.
-- A next tour that's judged again stands or breaks by the same test of whether it works.
-- A post that has a relief keeps one on record, booked or broken, until it's made or given up.
-- A departure takes just that call off the voyage, and is never refused for a booking's sake.
-- The list that reports and plans start from has every post that's broken, or is due and has no
-  relief, most urgent first. That a plan never moves a booked relief is checked on every call.
-- A booked relief counts as overdue exactly if its holder, or a replacement who's aboard, is past
-  their limit, or it couldn't be booked now, starting no earlier than it's booked to.
-- A ship that was saved before visits were counted is upgraded to one that keeps the rules on
-  posts, beds and pairs, with the same holders and every relief still on record.
+The three promises of SPEC.md are proved for every change to a ship (src/ship.stet).
+1. **Every post has exactly one holder,** who only changes at a sign-off. Nobody is in two posts of
+   one ship.
+2. **The people aboard never outnumber the beds** at any call, counting those who are booked to join.
+3. **A protected pair is never booked to leave in one visit.** Once one has signed off, the other is
+   neither booked to leave nor signs off in that visit. That goes by the voyage's times, and not by
+   when the ship really moved. NOTES.md says what that lets through.
 
-Anyone aboard past their contract limit has their post in the default report. A holder who lacks one
-of the post's certificates, or whose certificate has run out, is in every report's `uncertified`
-(src/report.stet).
+These are proved too, in src/ship/ and in the terms of the four `_rules` files.
+- **Booking.** A relief is booked exactly if it breaks no rule. It leaves time for the handover
+  within both contracts, both people may use their ports, the replacement is ready, rested and
+  certified, and the call to leave at isn't over. That goes by the times that were booked. Nothing
+  says that people keep to them, so someone can still be aboard past their limit.
+- **Changes.** After a change, a relief keeps its replacement and its calls if it works and the more
+  urgent ones leave room for it, and starts when NOTES.md says. Otherwise it's on record as broken.
+  Nothing breaks if the ship could keep all of its reliefs, but that's judged before the change
+  reaches other ships. If a chain of next tours comes back, a relief may have broken that would have
+  worked in the end. Contracts and handovers' lengths only change where they're set.
+- **In port.** A replacement only signs on at the booked call, when they're ready, rested and aboard
+  no other ship. A holder only signs off after the whole handover, to someone who's within their own
+  limit. Nobody is put ashore in a port that they may not use, or at a call with no crew change. A
+  departure is never refused for a booking's sake.
+- **Next tours.** Someone on another ship is only booked if their own relief is booked in time for
+  their rest, and that relief then can't be canceled or moved into the rest. Carrying a change on to
+  other ships only moves or breaks reliefs that haven't begun (src/next_tours.stet).
+- **Reports.** Reports and plans start from every post that's broken, or is due and has no relief.
+  A relief counts as overdue exactly when NOTES.md says. Anyone aboard past their limit has their
+  post in the default report, and a holder whose certificate is missing or has run out is in every
+  report's `uncertified` (src/report.stet).
+- **Old data.** A ship that was saved before visits were counted opens with the three promises kept,
+  the same holders, and every relief still on record.
+- **Who may do what,** on every route (src/state.stet). Only a crewing officer changes papers, enters
+  or removes a ship, changes its beds, a handover's length or a contract limit, or books, moves,
+  cancels or calls off a relief. Only they or the captain revise a voyage or record its events.
+  That doesn't say who can make a relief break. A record or a ship that you may not see gets the same
+  refusal as one that doesn't exist (src/access.stet).
 
-Carrying a change on to next tours does nothing to any ship but move the start of a relief that
-hasn't begun, or put it on record as broken (src/next_tours.stet).
+Each proof about a ship takes people's records, and what they've arranged with other ships, as
+given. Gathering those facts is only tested. The proofs don't say that a route passes on what was
+asked, or that a reply shows what was saved, apart from the overstays and certificates in a report.
+They trust the store and logging in, and say nothing of a request that panics.
 
-These are proved for every route, in src/state.stet and src/permissions.stet, and are checked on
-every save too.
-- Only a crewing officer changes papers, enters or removes a ship, changes its beds, a handover's
-  length or a contract limit, or books, moves, cancels or calls off a relief.
-- Only they or the ship's captain revise its voyage, or record an arrival, a departure, a sign-on or
-  a sign-off.
-
-Those two don't say who can make a relief break. That's only checked on every save, as below.
-
-It's also proved that when going home clears readiness, it keeps any that has yet to begin
-(src/seafarer.stet). Looking up a record or a ship that you may not see gets the same refusal as
-one that doesn't exist (src/access.stet).
-
-The proofs don't say that a route passes on what was asked, or that a reply shows what was saved,
-except for those two things about the report. They trust the store and logging in, and say nothing
-of a request that panics.
-
-## What's checked on every save
-- Nobody is aboard two ships, or booked to join two.
-- No save leaves an unworkable relief booked, even if it only changes a seafarer's record, or the
-  ship that a replacement has yet to leave.
+### Checked as it runs
+That a plan never moves a booked relief is checked on every call. Every save checks who may do what,
+as above, and these rules, which aren't proved.
+- Nobody is aboard two ships, or booked to join two, and no unworkable relief is left booked.
 - Only a seafarer or a crewing officer changes their readiness, apart from what a sign-off uses up.
-- Only a sign-off changes `signed_off_on`.
+  Only a sign-off changes `signed_off_on`.
 - On a ship that they have no part in, a captain or a seafarer only affects a next tour whose
   replacement's way home has changed.
 
-## What's only tested
-- That the alternatives are the last ones and who's offered first, that `if_extended` is the
-  shortest extension, and that a plan leaves out no post that it could have booked. Those are
-  compared with trying everything, on small random ships, even once calls are over.
-- Which reason a refusal, a broken relief or an overdue one gives, and which reliefs an upgrade
-  keeps.
-- That a report lists just the reliefs that count as overdue, most urgent first, and just the
-  holders who aren't certified.
-- That whoever takes over a post is certified on that day, and that a plan with a body is refused.
-- That a plan that's overtaken by another change is refused, and that sending calls that are over
-  again doesn't let a pair leave in one visit.
-- That a sign-off, a call-off and removing a ship each count as going home, that someone with a next
-  tour keeps their readiness, and that a sign-off starts a rest.
-- That a change judges just the next tours whose way home it changes, even in a chain that comes
-  back to the first ship. That's tried on small random fleets.
-- That a removed officer is shut out for good, and that the last one is never removed.
-- That a ship and a seafarer's papers are saved as they were entered.
-- What else replies show and to whom, and that none tells a seafarer who isn't a captain about a
-  relief that they have no part in, or about the record of someone whose post they have no part in.
-- That races, crashes and a full disk lose nothing that was acknowledged, and that generated
-  sequences of requests, sign-offs among them, break no rule.
+### Only tested
+The tests in src/scenes/ run the whole server, with a file for each rule. Those in src/random/ try
+small random ships and fleets, and src/main.tests tries every route as every kind of caller.
+- **The searches.** Alternatives are the last ones and in the right order, `if_extended` is the
+  shortest extension, and a plan leaves out no post that it could have booked. Those are compared
+  with trying everything. A plan that's overtaken by a change, or has a body, is refused.
+- **Reasons and replies.** The right reason is given for a refusal, a break or an overdue relief. A
+  report lists just those who are overdue or uncertified, in order. Replies show what they should,
+  and tell a seafarer who isn't a captain nothing of a relief or a post that they have no part in.
+- **People.** Whoever takes over is certified on that day. A sign-off, a call-off and removing a ship
+  each count as going home, a sign-off starts a rest, and someone with a next tour keeps their
+  readiness. A change judges just the next tours whose way home it changes. Sending old calls again
+  doesn't let a pair leave in one visit.
+- **Saving.** Ships and papers are saved as they were entered, and an upgrade keeps the right
+  reliefs. A removed officer is shut out for good, and the last one is never removed. Races, crashes
+  and a full disk lose nothing that was acknowledged, and generated requests break no rule.
 
+## Speed
 test/largest.stet runs the largest ship and a chain of next tours, and slow/largest.sh does so with
 5,000 seafarers ashore. Its slowest request took about 4 seconds, and breaking a chain of 4,900
-reliefs took about 0.1.
+reliefs took about 0.1. A plan can take longer than that. One for the largest ship took 14 seconds,
+in a review that tried next tours, mixed tour lengths, and holders who may use few ports.
