@@ -1,5 +1,5 @@
 // Sails small random fleets, whose people rotate, through the path that the routes take. Each step
-// is compared with the rules on rest and next tours in NOTES.md.
+// is compared with the rules on rest and next tours in README.md and NOTES.md.
 import error
 import random { Rng }
 import time { Date }
