@@ -162,7 +162,8 @@ NOTES.md has the finer rules.
 The three promises of SPEC.md are proved for every change to a ship (src/ship.stet).
 1. **Every post has exactly one holder,** who only changes at a sign-off. Nobody is in two posts of
    one ship.
-2. **The people aboard never outnumber the beds** at any call, counting those who are booked to join.
+2. **The people aboard never outnumber the beds** at any call, counting those who are booked to
+   join.
 3. **A protected pair is never booked to leave in one visit.** Once one has signed off, the other is
    neither booked to leave nor signs off in that visit. That goes by the voyage's times, and not by
    when the ship really moved. NOTES.md says what that lets through.
@@ -176,25 +177,27 @@ These are proved too, in src/ship/ and in the terms of the four `_rules` files.
   urgent ones leave room for it, and starts when NOTES.md says. Otherwise it's on record as broken.
   Nothing breaks if the ship could keep all of its reliefs, but that's judged before the change
   reaches other ships. If a chain of next tours comes back, a relief may have broken that would have
-  worked in the end. Contracts and handovers' lengths only change where they're set.
+  worked in the end. A contract's limit and a handover's length only move when they're set.
 - **In port.** A replacement only signs on at the booked call, when they're ready, rested and aboard
-  no other ship. A holder only signs off after the whole handover, to someone who's within their own
-  limit. Nobody is put ashore in a port that they may not use, or at a call with no crew change. A
-  departure is never refused for a booking's sake.
+  no other ship, and their contract lasts one tour. A holder only signs off after the whole
+  handover, to someone who's within their own limit. A sign-off or a call-off needs a call that
+  allows a crew change, in a port that the person who leaves may use. None of the three is refused
+  at the booked call if it would work, and a departure is never refused for a booking's sake.
 - **Next tours.** Someone on another ship is only booked if their own relief is booked in time for
-  their rest, and that relief then can't be canceled or moved into the rest. Carrying a change on to
-  other ships only moves or breaks reliefs that haven't begun (src/next_tours.stet).
+  their rest, and an officer then can't cancel that relief or move it into the rest. Carrying a
+  change on to other ships only moves or breaks reliefs that haven't begun (src/next_tours.stet).
+  When going home clears readiness, it keeps any that has yet to begin (src/seafarer.stet).
 - **Reports.** Reports and plans start from every post that's broken, or is due and has no relief.
   A relief counts as overdue exactly when NOTES.md says. Anyone aboard past their limit has their
   post in the default report, and a holder whose certificate is missing or has run out is in every
   report's `uncertified` (src/report.stet).
 - **Old data.** A ship that was saved before visits were counted opens with the three promises kept,
   the same holders, and every relief still on record.
-- **Who may do what,** on every route (src/state.stet). Only a crewing officer changes papers, enters
-  or removes a ship, changes its beds, a handover's length or a contract limit, or books, moves,
-  cancels or calls off a relief. Only they or the captain revise a voyage or record its events.
-  That doesn't say who can make a relief break. A record or a ship that you may not see gets the same
-  refusal as one that doesn't exist (src/access.stet).
+- **Who may do what,** on every route (src/state.stet). Only a crewing officer changes papers,
+  enters or removes a ship, changes its beds, a handover's length or a contract limit, or books,
+  moves, cancels or calls off a relief. Only they or the captain revise a voyage or record its
+  events. That doesn't say who can make a relief break. A record or a ship that you may not see gets
+  the same refusal as one that doesn't exist (src/access.stet).
 
 Each proof about a ship takes people's records, and what they've arranged with other ships, as
 given. Gathering those facts is only tested. The proofs don't say that a route passes on what was
@@ -218,9 +221,10 @@ small random ships and fleets, and src/main.tests tries every route as every kin
   with trying everything. A plan that's overtaken by a change, or has a body, is refused.
 - **Reasons and replies.** The right reason is given for a refusal, a break or an overdue relief. A
   report lists just those who are overdue or uncertified, in order. Replies show what they should,
-  and tell a seafarer who isn't a captain nothing of a relief or a post that they have no part in.
-- **People.** Whoever takes over is certified on that day. A sign-off, a call-off and removing a ship
-  each count as going home, a sign-off starts a rest, and someone with a next tour keeps their
+  and tell a seafarer who isn't a captain nothing about a relief that they have no part in, or about
+  the record of someone whose post they have no part in.
+- **People.** Whoever takes over is certified on that day. A sign-off, a call-off and removing a
+  ship each count as going home, a sign-off starts a rest, and someone with a next tour keeps their
   readiness. A change judges just the next tours whose way home it changes. Sending old calls again
   doesn't let a pair leave in one visit.
 - **Saving.** Ships and papers are saved as they were entered, and an upgrade keeps the right
