@@ -118,6 +118,8 @@ pub fn Ship.set_beds(edit self, beds: Beds, roster: Roster, now: Moment) {
   claim succeeds == (beds >= @posts.size + (old @posts).count(post => post.successor is not none))
 
   if beds < @posts.size + @posts.count(post => post.successor is not none) { fail Refusal.no_bed }
+
+  // The proof has to be told that releasing the reliefs leaves everyone aboard.
   spec was = self
   change_facts(edit self, :other, roster, now, ship => {
     prove differ_only_in_reliefs(was.posts, ship.posts)
@@ -234,6 +236,7 @@ fn Ship.restore_reliefs(
 
   order = @by_urgency()
   for done, at in order {
+    // Every relief that's booked so far works, and the posts still to come are untouched.
     invariant @can_make_all(roster)
     invariant every other in 0..@posts.size {
       @has_restored(
