@@ -3,10 +3,8 @@ import random
 import time
 import ../permissions
 import ../post { Relief }
-import ../roster
 import ../samples { march, moment, World }
 import ../seafarer { Readiness }
-import ../ship
 import ../voyage { Call }
 import ./helpers/change { Change, restatements }
 import ./helpers/voyages { pick, random_calls, random_facts, sail }

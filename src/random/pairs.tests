@@ -1,7 +1,5 @@
 // On random voyages, those aboard have beds, and a protected pair never leaves in one visit.
-import ../post
 import ../samples { World }
-import ../ship
 import ../voyage { Call }
 import ./helpers/logbook { Logbook }
 import ./helpers/voyages { sail }

@@ -7,7 +7,6 @@ import ../planner
 import ../post { Relief }
 import ../report
 import ../samples { march, World }
-import ../ship
 import ../state { State }
 import ./helpers/voyages { sail }
 
