@@ -233,6 +233,6 @@ small random ships and fleets, and src/main.tests tries every route as every kin
 
 ## Speed
 test/largest.stet runs the largest ship and a chain of next tours, and slow/largest.sh does so with
-5,000 seafarers ashore. Its slowest request took about 4 seconds, and breaking a chain of 4,900
-reliefs took about 0.1. A plan can take longer than that. One for the largest ship took 14 seconds,
+5,000 seafarers ashore. Its slowest request took about 5 seconds, and breaking a chain of 4,900
+reliefs took about 0.2. A plan can take longer than that. One for the largest ship took 14 seconds,
 in a review that tried next tours, mixed tour lengths, and holders who may use few ports.
