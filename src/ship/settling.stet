@@ -196,7 +196,7 @@ fn change_facts(
 }
 
 // Returns the positions of the posts that had a relief. `reason` is what's reported for one whose
-// call has gone.
+// call has gone. The upgrade of old ships calls this too, so a change here affects saved data.
 fn Ship.release_reliefs(edit self, reason: Refusal = :call_dropped) -> List<Size> {
   claim identical(self, Ship { ..old self, posts: @posts })
   claim differ_only_in_reliefs(old @posts, @posts) and @posts.all(post => post.relief is none)
